@@ -1,0 +1,3 @@
+// Coarsens a robot's obstacle map to fit small radio messages.
+
+pub module
