@@ -1,0 +1,73 @@
+// The nested squares that a map is divided into.
+//
+// The root is the smallest square that holds the map and whose side is a power of two. A square
+// splits into four quarters, in the order top left, top right, bottom left, bottom right. Those
+// that lie wholly beyond the map's edges are left out.
+
+import ./grid { Cell, Rect, Side, max_level, max_side }
+
+pub type Level = Int where 0 <= it <= max_level
+pub type Coordinate = Int where 0 <= it < max_side
+
+// (x, y) is the top left cell, and the side is 2^level cells long.
+pub data Square { x: Coordinate, y: Coordinate, level: Level }
+
+// A square that isn't split any further, with the value of all its cells.
+pub data Tile { square: Square, cell: Cell }
+
+// The size of a map, and the level of its root.
+pub type Layout { pub readonly width: Side, pub readonly height: Side, pub readonly levels: Level }
+
+pub Layout is Equal
+
+pub fn Layout.new(width: Side, height: Side) -> Layout {
+  Layout { width, height, levels: u64(max(width, height) - 1).bit_width() }
+}
+
+pub fn Layout.root(self) -> Square { Square { x: 0, y: 0, level: @levels } }
+
+// Whether any of the square is on the map.
+pub fn Layout.has(self, square: Square) -> Bool { square.x < @width and square.y < @height }
+
+// Returns the part of the square that's on the map.
+pub fn Layout.clip(self, square: Square) -> Rect {
+  require @has(square)
+
+  side = 1 << square.level
+  Rect {
+    x: square.x,
+    y: square.y,
+    width: min(side, @width - square.x),
+    height: min(side, @height - square.y),
+  }
+}
+
+// Returns the largest of the nested squares whose top left cell is (x, y).
+pub fn Layout.largest_at(self, x: Coordinate, y: Coordinate) -> Square {
+  Square { x, y, level: min(u32(x | y).trailing_zeros(), @levels) }
+}
+
+// Returns the largest square that starts where this one ends, or none at the end of the map.
+pub fn Layout.after(self, square: Square) -> Square? {
+  for level in square.level..@levels {
+    side = 1 << level
+    left = square.x.round_down(2 * side)
+    top = square.y.round_down(2 * side)
+    quarter = ((square.x >> level) & 1) + 2 * ((square.y >> level) & 1)
+    for later in quarter + 1..4 {
+      x = left + later % 2 * side
+      y = top + later / 2 * side
+      if x < @width and y < @height { return Square { x, y, level } }
+    }
+  }
+
+  none
+}
+
+// Returns one of the four quarters, which may be off the map.
+pub fn Square.quarter(self, index: Int) -> Square {
+  require @level > 0, 0 <= index < 4
+
+  level = @level - 1
+  Square { x: @x + ((index % 2) << level), y: @y + ((index / 2) << level), level }
+}
