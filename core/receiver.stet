@@ -60,7 +60,7 @@ pub fn Receiver.add(edit self, bytes: [u8]) fails PacketError {
 // Whether every packet has arrived, so that what's still unknown wasn't just lost on the way.
 pub fn Receiver.is_complete(self) -> Bool { @first_missing is none }
 
-// Returns the map that the packets describe. To skip the ones that are refused, use a Receiver.
+// Returns the map that the packets describe, and fails if any of them is refused.
 pub fn decode(packets: [List<u8>], max_cells: Size = system.default_decode_limit) -> Grid
     fails PacketError {
   var receiver = Receiver.new(max_cells)

@@ -1,0 +1,19 @@
+// Maps for the tests to work on.
+
+import random
+import ../core/grid { Cell, Grid, Rect }
+
+// Returns a floor with walls, clutter and unexplored patches. It's mostly free, so that a robot can
+// often get somewhere.
+pub fn random_map(edit rng: random.Rng, max_side: Int) -> Grid {
+  var map = Grid.filled(1 + rng.below(max_side), 1 + rng.below(max_side), :free)
+  for _ in 0..rng.below(map.width * map.height / 12 + 3) {
+    x = rng.below(map.width)
+    y = rng.below(map.height)
+    width = if rng.chance(0.5) { 1 } else { 1 + rng.below(min(map.width - x, 8)) }
+    height = if rng.chance(0.5) { 1 } else { 1 + rng.below(min(map.height - y, 8)) }
+    map.fill(Rect { x, y, width, height }, Cell.all[rng.below(3)])
+  }
+
+  map
+}
