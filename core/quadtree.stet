@@ -13,7 +13,7 @@ fn Node.tile(self) -> Tile {
 }
 
 // The nodes are in the order that packets use.
-pub type Quadtree { layout: Layout, nodes: List<Node> }
+pub type Quadtree { pub readonly layout: Layout, nodes: List<Node> }
 
 pub fn Quadtree.new(map: Survey) -> Quadtree {
   var tree = Quadtree { layout: map.layout, nodes: [] }
@@ -35,8 +35,12 @@ fn Quadtree.add_square(edit self, map: Survey, square: Square) {
   }
 }
 
+pub inline fn Quadtree.each_tile(self, visit: fn(Tile)) {
+  for node in @nodes { visit(node.tile()) }
+}
+
 pub fn Quadtree.packets(self, packet_bytes: Size) -> List<List<u8>> {
   var packer = packet.Packer.new(@layout, packet_bytes)
-  for node in @nodes { packer.add(node.tile()) }
+  @each_tile(tile => packer.add(tile))
   packer.finish()
 }
