@@ -1,6 +1,7 @@
-// Slow and obvious versions of the spec's terms, which use nothing of the package but its Grid.
+// Slow and obvious versions of the spec's terms, which use only the package's data types.
 
 import ../core/grid { Grid }
+import ../core/routes { Place }
 
 // Whether a robot whose top left cell is (x, y) covers only free cells.
 pub fn fits(map: Grid, robot_width: Int, x: Int, y: Int) -> Bool {
@@ -11,4 +12,35 @@ pub fn fits(map: Grid, robot_width: Int, x: Int, y: Int) -> Bool {
   }
 
   true
+}
+
+// Returns each pose that the robot can get to, if it starts anywhere that covers the cell (x, y).
+pub fn reachable(map: Grid, robot_width: Int, x: Int, y: Int) -> Set<(Int, Int)> {
+  var found = Set<(Int, Int)>(), to_try = covering(robot_width, x, y)
+  while to_try.pop() is some((left, top)) {
+    if found.has((left, top)) or not fits(map, robot_width, left, top) { continue }
+    found.add((left, top))
+    to_try.extend([(left + 1, top), (left - 1, top), (left, top + 1), (left, top - 1)])
+  }
+
+  found
+}
+
+// Returns the names of each two places that the robot can travel between, in both orders.
+pub fn connections(map: Grid, robot_width: Int, places: [Place]) -> Set<(Text, Text)> {
+  var pairs = Set<(Text, Text)>()
+  for from in places {
+    poses = reachable(map, robot_width, from.x, from.y)
+    for to in places {
+      if from.name != to.name and poses.has_any(Set.of(covering(robot_width, to.x, to.y))) {
+        pairs.add((from.name, to.name))
+      }
+    }
+  }
+
+  pairs
+}
+
+fn covering(robot_width: Int, x: Int, y: Int) -> List<(Int, Int)> {
+  List.filled_by(robot_width * robot_width, i => (x - i % robot_width, y - i / robot_width))
 }

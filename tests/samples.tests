@@ -2,6 +2,7 @@
 
 import random
 import ../core/grid { Cell, Grid, Rect }
+import ../core/routes { Place }
 
 // Returns a floor with walls, clutter and unexplored patches. It's mostly free, so that a robot can
 // often get somewhere.
@@ -16,4 +17,13 @@ pub fn random_map(edit rng: random.Rng, max_side: Int) -> Grid {
   }
 
   map
+}
+
+// Some of the places may be on the same cell, or on one that isn't free.
+pub fn random_places(edit rng: random.Rng, map: Grid) -> List<Place> {
+  List.filled_by(rng.below(7), i => Place {
+    name: "place {i}",
+    x: rng.below(map.width),
+    y: rng.below(map.height),
+  })
 }
