@@ -28,7 +28,7 @@ pub fn encode(map: Grid, budget: Budget) -> Encoding fails BudgetTooSmall {
   min_bytes = packet.min_bytes(squares.layout)
   if budget.packet_bytes < min_bytes { fail :needs_packet_bytes(min_bytes) }
 
-  packets = Quadtree.new(squares).packets(budget.packet_bytes)
+  packets = Quadtree.new(squares).packets(0, budget.packet_bytes)
   if packets.size > budget.packets { fail :needs_packets(packets.size) }
   Encoding { packets }
 }

@@ -3,8 +3,8 @@
 // The robot is a square. Its pose is the position of its top left cell.
 
 import ./grid { Point, Side }
-import ./quadtree { Quadtree }
 import ./squares { Level }
+import ./survey { Survey }
 
 pub const max_toll = 16
 pub const no_room: u8 = 255
@@ -20,12 +20,12 @@ pub data Poses { robot_width: Side, stride: Int, tolls: List<u8> }
 // bits.
 fn toll(level: Level) -> u8 { u8(max(max_toll >> level, 1)) }
 
-pub fn Poses.new(tree: Quadtree, robot_width: Side) -> Poses {
-  stride = tree.layout.width + 1
-  var tolls = List.filled(stride * (tree.layout.height + 2), no_room)
-  tree.each_tile(tile => {
+pub fn Poses.new(map: Survey, robot_width: Side) -> Poses {
+  stride = map.layout.width + 1
+  var tolls = List.filled(stride * (map.layout.height + 2), no_room)
+  map.each_tile(map.layout.root(), tile => {
     if tile.cell != :free { return }
-    rect = tree.layout.clip(tile.square)
+    rect = map.layout.clip(tile.square)
     for y in rect.y..rect.y + rect.height {
       tolls[(y + 1) * stride + rect.x..][..rect.width].fill(toll(tile.square.level))
     }

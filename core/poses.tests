@@ -2,11 +2,8 @@ import random
 import ../tests/model
 import ../tests/samples
 import ./grid { Grid }
-import ./survey { Survey }
 
-fn poses_of(map: Grid, robot_width: Side) -> Poses {
-  Poses.new(Quadtree.new(Survey.new(map)), robot_width)
-}
+fn poses_of(map: Grid, robot_width: Side) -> Poses { Poses.new(Survey.new(map), robot_width) }
 
 fn Poses.toll_at(self, x: Int, y: Int) -> u8 { @tolls[@index(Point { x, y })] }
 

@@ -2,11 +2,10 @@ import random
 import ../tests/model
 import ../tests/samples
 import ./grid { Grid, Side }
-import ./quadtree { Quadtree }
 import ./survey { Survey }
 
 fn plan_on(map: Grid, robot_width: Side, places: [Place]) -> RoutePlan {
-  plan(Poses.new(Quadtree.new(Survey.new(map)), robot_width), places)
+  plan(Poses.new(Survey.new(map), robot_width), places)
 }
 
 fn pairs_in(groups: [List<Text>]) -> Set<(Text, Text)> {

@@ -1,14 +1,15 @@
 // Says in one lookup which kinds of cell a square holds, for each of a map's nested squares.
 
-import ./grid { Cell, Grid }
-import ./squares { Layout, Square }
+import ./grid { Cell, Grid, Rect }
+import ./squares { Layout, Square, Tile }
 
-// What a square holds, with a bit for each kind of cell.
+// What a square holds, with a bit for each kind of cell, and one for floor that has to stay free.
 pub type Marks = u8
 
 const free_mark: Marks = 1
 const blocked_mark: Marks = 2
 const unknown_mark: Marks = 4
+const protected_mark: Marks = 8
 
 fn mark_of(cell: Cell) -> Marks {
   match cell {
@@ -20,9 +21,17 @@ fn mark_of(cell: Cell) -> Marks {
 
 // Returns the value of all of a square's cells, or none if they differ.
 pub fn uniform_cell(marks: Marks) -> Cell? {
-  if marks == free_mark { return :free }
+  if marks & ~protected_mark == free_mark { return :free }
   if marks == blocked_mark { return :blocked }
   if marks == unknown_mark { return :unknown }
+  none
+}
+
+// Returns what a square of mixed cells becomes if its floor is given up, or none if it has to be
+// split: it's on a route, or it has both walls and unexplored space.
+pub fn merged_cell(marks: Marks) -> Cell? {
+  if marks == free_mark | blocked_mark { return :blocked }
+  if marks == free_mark | unknown_mark { return :unknown }
   none
 }
 
@@ -43,6 +52,28 @@ pub fn Survey.new(map: Grid) -> Survey {
 pub fn Survey.marks(self, square: Square) -> Marks {
   layer = @layers[square.level]
   layer.marks[(square.y >> square.level) * layer.width + (square.x >> square.level)]
+}
+
+// Marks every square that overlaps this piece of floor.
+pub fn Survey.protect(edit self, floor: Rect) {
+  for level, edit layer in @layers {
+    left = floor.x >> level
+    right = (floor.x + floor.width - 1) >> level
+    for y in (floor.y >> level)..=((floor.y + floor.height - 1) >> level) {
+      for edit marks in layer.marks[y * layer.width..][left..right + 1] { marks |= protected_mark }
+    }
+  }
+}
+
+// Visits the largest uniform squares that make up this one.
+pub fn Survey.each_tile(self, square: Square, visit: fn(Tile)) {
+  decreases square.level
+
+  if uniform_cell(@marks(square)) is some(cell) { return visit(Tile { square, cell }) }
+  for index in 0..4 {
+    quarter = square.quarter(index)
+    if @layout.has(quarter) { @each_tile(quarter, visit) }
+  }
 }
 
 simd fn marks_of(cells: [Cell]) -> List<Marks> {

@@ -1,0 +1,88 @@
+import random
+import ../tests/samples
+import ./grid { Grid, Rect }
+import ./receiver
+
+fn Quadtree.map_at(self, stage: Size) -> Grid { receiver.decode(@packets(stage, 32)) }
+
+fn Quadtree.bits_at(self, stage: Size) -> Int {
+  var bits = 0
+  @each_node(stage, node => { bits += node.bits })
+  bits
+}
+
+fn stages(map: Survey) -> List<Text> {
+  tree = Quadtree.new(map)
+  List.filled_by(tree.last_stage + 1, stage => "{tree.map_at(stage)}".replace("\n", " "))
+}
+
+fn floor_of(map: Grid) -> Int { map.cells.count(cell => cell == :free) }
+
+// Tries every way to merge a square, and returns the most floor that each number of bits can keep.
+fn every_choice(map: Grid, x: Int, y: Int, side: Int) -> Map<Int, Int> {
+  var cells = List<Cell>()
+  for row in y..min(y + side, map.height) {
+    cells.extend(map.row(row)[min(x, map.width)..min(x + side, map.width)])
+  }
+
+  if cells.is_empty() { return Map.of_pairs([(0, 0)]) }
+  tile_bits = Int(side > 1) + if cells.has(:blocked) { 1 } else { 2 }
+  if Set.of(cells).size == 1 {
+    return Map.of_pairs([(tile_bits, cells.count(cell => cell == :free))])
+  }
+
+  var best = Map.of_pairs([(1, 0)])
+  half = side / 2
+  for (left, top) in [(x, y), (x + half, y), (x, y + half), (x + half, y + half)] {
+    var sums = Map<Int, Int>()
+    for bits, floor in every_choice(map, left, top, half) {
+      for other_bits, other_floor in best {
+        edit most = sums.get_or_insert(bits + other_bits, 0)
+        most = max(most, floor + other_floor)
+      }
+    }
+
+    best = sums
+  }
+
+  if not (cells.has(:blocked) and cells.has(:unknown)) { _ = best.get_or_insert(tile_bits, 0) }
+  best
+}
+
+test "the smallest scrap goes first, and joins its neighbors' kind" {
+  expect stages(Survey.new(Grid.parse("#.??\n..?.\n#?..\n..?#")))
+    == ["#.?? ..?. #?.. ..?#", "#.?? ..?? #?.. ..?#", "##?? ##?? #?.. ..?#"]
+}
+
+test "a square with protected floor is never merged" {
+  var map = Survey.new(Grid.parse("#..#\n...."))
+  expect stages(map).last() == "#### ####"
+  map.protect(Rect { x: 1, y: 1, width: 1, height: 1 })
+  expect stages(map) == ["#..# ....", "#.## ..##"]
+}
+
+test "no choice of merges keeps more floor than a stage does in as few bits" (seed: u32) {
+  var rng = random.new(seed)
+  map = samples.random_map(edit rng, 16)
+  tree = Quadtree.new(Survey.new(map))
+  choices = every_choice(map, 0, 0, 1 << tree.layout.levels)
+  for stage in 0..=tree.last_stage {
+    bits = tree.bits_at(stage)
+    floor = floor_of(tree.map_at(stage))
+    expect choices.get(bits) == floor
+    expect choices.all((other_bits, other_floor) => other_bits > bits or other_floor <= floor)
+  }
+
+  expect tree.map_at(0) == map
+  expect choices.keys().min() == tree.bits_at(tree.last_stage)
+}
+
+test "a later stage never takes more packets" (seed: u32) {
+  var rng = random.new(seed)
+  tree = Quadtree.new(Survey.new(samples.random_map(edit rng, 32)))
+  size = packet.min_bytes(tree.layout) + rng.below(3)
+  counts = List.filled_by(tree.last_stage + 1, stage => tree.packet_count(stage, size))
+  expect counts.reversed().is_sorted()
+  stage = rng.below(counts.size)
+  expect tree.packets(stage, size).size == counts[stage]
+}
