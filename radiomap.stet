@@ -6,6 +6,7 @@ import system
 import ./core/encoder
 import ./core/grid
 import ./core/receiver
+import ./core/routes
 
 pub type Cell = grid.Cell
 pub type Grid = grid.Grid
@@ -14,6 +15,11 @@ pub type Point = grid.Point
 pub type Rect = grid.Rect
 pub type Side = grid.Side
 
+pub type Place = routes.Place
+pub type PlaceError = encoder.PlaceError
+pub type Route = routes.Route
+pub type RoutePlan = routes.RoutePlan
+
 pub type Budget = encoder.Budget
 pub type BudgetTooSmall = encoder.BudgetTooSmall
 pub type Encoding = encoder.Encoding
@@ -21,9 +27,11 @@ pub type Encoding = encoder.Encoding
 pub type PacketError = receiver.PacketError
 pub type Receiver = receiver.Receiver
 
-// Describes the map in packets that fit the budget.
-pub fn encode(map: Grid, budget: Budget) -> Encoding fails BudgetTooSmall {
-  encoder.encode(map, budget)
+// Describes the map in packets that fit the budget, giving up scraps of floor if it has to. Places
+// that a square robot, `robot_width` cells wide, can travel between stay connected.
+pub fn encode(map: Grid, places: [Place], robot_width: Side, budget: Budget) -> Encoding
+    fails BudgetTooSmall | PlaceError {
+  encoder.encode(map, places, robot_width, budget)
 }
 
 // Returns the map that the packets describe, in which the areas of missing packets are unknown. It

@@ -28,6 +28,11 @@ pub data RoutePlan {
   stops: List<Rect>,
 }
 
+// Returns all the floor that has to stay free. The rectangles may overlap.
+pub fn RoutePlan.protected_floor(self) -> List<Rect> {
+  @stops + @routes.flat_map(route => route.corridor)
+}
+
 type Stop { place: Size, pose: Point }
 
 // The places have to be on the map.

@@ -1,5 +1,6 @@
-import radiomap { Budget, Cell, Grid, decode, encode }
+import radiomap { Budget, BudgetTooSmall, Cell, Grid, Place, decode, encode }
 import random
+import ./model
 import ./samples
 
 const plenty = Budget { packets: 100_000, packet_bytes: 16 }
@@ -7,14 +8,14 @@ const plenty = Budget { packets: 100_000, packet_bytes: 16 }
 test "with room to spare, the map arrives exactly" (seed: u32) {
   var rng = random.new(seed)
   map = samples.random_map(edit rng, 40)
-  packets = encode(map, plenty).packets
+  packets = encode(map, [], 1, plenty).packets
   expect packets.all(packet => packet.size <= 16)
   expect decode(packets) == map
 }
 
 test "a map of one kind of cell takes one small packet" {
   map = Grid.filled(each(1, 300), each(1, 2, 513), each(Cell.all))
-  expect decode(encode(map, Budget { packets: 1, packet_bytes: 12 }).packets) == map
+  expect decode(encode(map, [], 1, Budget { packets: 1, packet_bytes: 12 }).packets) == map
 }
 
 test "the longest sides can be sent" {
@@ -22,12 +23,120 @@ test "the longest sides can be sent" {
   var map = Grid.filled(width, height, :free)
   map.set(0, 0, :unknown)
   map.set(width - 1, height - 1, :blocked)
-  expect decode(encode(map, plenty).packets) == map
+  expect decode(encode(map, [], 1, plenty).packets) == map
 }
 
 test "a budget that's too small is reported, with what would do" {
   map = Grid.parse("#?#?#?#?#?#?#?#?")
-  expect encode(map, Budget { packets: 9, packet_bytes: each(0, 7) }) fails :needs_packet_bytes(8)
-  expect encode(map, Budget { packets: each(0, 3), packet_bytes: 8 }) fails :needs_packets(4)
-  expect decode(encode(map, Budget { packets: 4, packet_bytes: 8 }).packets) == map
+  expect encode(map, [], 1, Budget {
+    packets: 9,
+    packet_bytes: each(0, 7),
+  }) fails :needs_packet_bytes(8)
+
+  expect encode(map, [], 1, Budget { packets: each(0, 3), packet_bytes: 8 }) fails :needs_packets(4)
+  expect decode(encode(map, [], 1, Budget { packets: 4, packet_bytes: 8 }).packets) == map
+}
+
+fn radio(packets: Size) -> Budget { Budget { packets, packet_bytes: 10 } }
+
+// Returns the fewest packets that will do, as the failure reports it.
+fn fewest_packets(map: Grid, places: [Place], robot_width: Int) -> Int {
+  _ = encode(map, places, robot_width, radio(0)) catch BudgetTooSmall(:needs_packets(count)) {
+    return count
+  }
+
+  panic("no map fits in no packets")
+}
+
+test "a tight budget closes a doorway only if no route needs it" {
+  map = Grid.parse("""
+    ...#....
+    ........
+    ........
+    ...#....
+    ...#....
+    ...#....
+    ........
+    ...#...#
+    """)
+
+  places = [Place { name: "west", x: 0, y: 1 }, Place { name: "east", x: 7, y: 1 }]
+
+  // The tiles of this map take 31 bits, which is just what one packet has room for.
+  expect "{decode(encode(map, places, 2, radio(1)).packets)}" == """
+    ...#....
+    ........
+    ........
+    ...#....
+    ########
+    ########
+    ########
+    ########
+    """
+
+  // In a byte less, the upper doorway could only be sent closed.
+  smaller = Budget { packets: 1, packet_bytes: 9 }
+  expect encode(map, places, 2, smaller) fails :needs_packets(2)
+  expect decode(encode(map, [], 2, smaller).packets).at(3, 1) == :blocked
+}
+
+test "at every budget, only floor is lost and places stay connected" (seed: u32) {
+  var rng = random.new(seed)
+  map = samples.random_map(edit rng, 24)
+  places = samples.random_places(edit rng, map)
+  robot_width = 1 + rng.below(4)
+  connections = model.connections(map, robot_width, places)
+  fewest = fewest_packets(map, places, robot_width)
+  expect encode(map, places, robot_width, radio(fewest - 1)) fails :needs_packets(_)
+
+  var coarser = Grid.filled(map.width, map.height, :blocked)
+  for count in [fewest, fewest + 1, fewest + 2 + rng.below(6)] {
+    packets = encode(map, places, robot_width, radio(count)).packets
+    expect packets.size <= count and packets.all(packet => packet.size <= 10)
+
+    received = decode(packets)
+    expect received.width == map.width and received.height == map.height
+    for i, cell in map.cells {
+      expect cell == :free or received.cells[i] == cell
+
+      // A larger budget keeps all that a smaller one does.
+      expect coarser.cells[i] != :free or received.cells[i] == :free
+    }
+
+    expect model.connections(received, robot_width, places) == connections
+    coarser = received
+  }
+}
+
+test "a lost packet leaves its area unknown, and nothing else changes" (seed: u32) {
+  var rng = random.new(seed)
+  map = samples.random_map(edit rng, 24)
+  places = samples.random_places(edit rng, map)
+  var packets = encode(map, places, 2, radio(fewest_packets(map, places, 2) + 3)).packets
+  whole = decode(packets)
+  rng.shuffle(edit packets)
+  cut = rng.below(packets.size + 1)
+  heard = decode(packets[..cut])
+  lost = decode(packets[cut..])
+  for y in 0..map.height {
+    for x in 0..map.width {
+      expect (heard.at(x, y), lost.at(x, y)) == (whole.at(x, y), :unknown)
+        or (heard.at(x, y), lost.at(x, y)) == (:unknown, whole.at(x, y))
+    }
+  }
+}
+
+test "a place has to be on the map, and have a name of its own" {
+  map = Grid.filled(4, 4, :free)
+  dock = Place { name: "dock", x: 3, y: 3 }
+  expect encode(map, [Place { ..dock, x: each(-1, 4, Int.max_value()) }], 1, plenty) fails :off_map(
+    "dock"
+  )
+  expect encode(map, [dock, Place { ..dock, x: 0 }], 1, plenty) fails :same_name("dock")
+}
+
+test "a budget can be as large as a Size" {
+  map = Grid.parse(".#?")
+  huge = Budget { packets: 1 << 56, packet_bytes: 1 << 56 }
+  expect decode(encode(map, [], 32_768, huge).packets) == map
 }
