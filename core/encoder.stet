@@ -1,10 +1,12 @@
 // Fits a map into a radio's budget.
 
-import ./grid { Grid, Side }
+import ./grid { Grid, Rect, Side }
 import ./packet
 import ./poses { Poses }
 import ./quadtree { Quadtree }
+import ./receiver
 import ./routes { Place, RoutePlan }
+import ./sacrifice
 import ./squares { Layout }
 import ./survey { Survey }
 
@@ -35,7 +37,24 @@ pub PlaceError is Shown {
   }
 }
 
-pub data Encoding { packets: List<List<u8>>, plan: RoutePlan }
+pub type Encoding {
+  pub readonly packets: List<List<u8>>,
+
+  // The map that a receiver has once every packet has arrived.
+  pub readonly received: Grid,
+
+  // The floor that was given up, as strips one cell high that don't overlap.
+  pub readonly sacrificed: List<Rect>,
+  pub readonly plan: RoutePlan,
+}
+
+// The number of free cells that were given up.
+pub fn Encoding.sacrificed_area(self) -> Int { @sacrificed.sum(strip => strip.width) }
+
+// Draws the map with x for sacrificed floor, and o for the protected corridors.
+pub fn Encoding.picture(self) -> Text {
+  sacrifice.picture(@received, @sacrificed, @plan.protected_floor())
+}
 
 pub fn encode(map: Grid, places: [Place], robot_width: Side, budget: Budget) -> Encoding
     fails BudgetTooSmall | PlaceError {
@@ -48,7 +67,9 @@ pub fn encode(map: Grid, places: [Place], robot_width: Side, budget: Budget) -> 
   for floor in plan.protected_floor() { survey.protect(floor) }
 
   tree = Quadtree.new(survey)
-  Encoding { packets: tree.packets(first_stage_that_fits(tree, budget), budget.packet_bytes), plan }
+  packets = tree.packets(first_stage_that_fits(tree, budget), budget.packet_bytes)
+  received = receiver.decode(packets) catch e { panic("a receiver would refuse our packets: {e}") }
+  Encoding { packets, sacrificed: sacrifice.lost_floor(map, received), received, plan }
 }
 
 fn check_places(map: Grid, places: [Place]) fails PlaceError {

@@ -140,3 +140,38 @@ test "a budget can be as large as a Size" {
   huge = Budget { packets: 1 << 56, packet_bytes: 1 << 56 }
   expect decode(encode(map, [], 32_768, huge).packets) == map
 }
+
+test "the sacrificed floor is exactly what the receiver doesn't get" (seed: u32) {
+  var rng = random.new(seed)
+  map = samples.random_map(edit rng, 40)
+  places = samples.random_places(edit rng, map)
+  encoding = encode(map, places, 2, radio(fewest_packets(map, places, 2) + rng.below(4)))
+  var restored = decode(encoding.packets)
+  expect restored == encoding.received
+  expect encoding.sacrificed_area()
+    == map.cells.count(cell => cell == :free) - restored.cells.count(cell => cell == :free)
+
+  for strip in encoding.sacrificed { restored.fill(strip, :free) }
+  expect restored == map
+}
+
+test "the picture shows the sacrificed floor and the corridor" {
+  map = Grid.parse("""
+    ........
+    ........
+    #..?....
+    .#??...#
+    """)
+
+  places = [Place { name: "west", x: 0, y: 0 }, Place { name: "east", x: 7, y: 0 }]
+
+  // The exact map takes 42 bits, and the two cheapest merges save the 11 that don't fit.
+  encoding = encode(map, places, 2, radio(1))
+  expect encoding.sacrificed_area() == 3
+  expect encoding.picture() == """
+    oooooooo
+    oooooooo
+    #xx?....
+    x#??...#
+    """
+}
