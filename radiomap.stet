@@ -31,6 +31,9 @@ pub type Receiver = receiver.Receiver
 // that a square robot, `robot_width` cells wide, can travel between stay connected.
 pub fn encode(map: Grid, places: [Place], robot_width: Side, budget: Budget) -> Encoding
     fails BudgetTooSmall | PlaceError {
+  claim if succeeds { result.keeps_promises(map, budget) }
+  claim if succeeds { decode(result.packets) == result.received }
+
   encoder.encode(map, places, robot_width, budget)
 }
 

@@ -3,6 +3,7 @@
 import ./grid { Grid, Rect, Side }
 import ./packet
 import ./poses { Poses }
+import ./promises
 import ./quadtree { Quadtree }
 import ./receiver
 import ./routes { Place, RoutePlan }
@@ -58,6 +59,9 @@ pub fn Encoding.picture(self) -> Text {
 
 pub fn encode(map: Grid, places: [Place], robot_width: Side, budget: Budget) -> Encoding
     fails BudgetTooSmall | PlaceError {
+  claim if succeeds { result.keeps_promises(map, budget) }
+  claim if succeeds { receiver.decode(result.packets) == result.received }
+
   check_places(map, places)
   min_bytes = packet.min_bytes(Layout.new(map.width, map.height))
   if budget.packet_bytes < min_bytes { fail BudgetTooSmall.needs_packet_bytes(min_bytes) }
@@ -69,7 +73,29 @@ pub fn encode(map: Grid, places: [Place], robot_width: Side, budget: Budget) -> 
   tree = Quadtree.new(survey)
   packets = tree.packets(first_stage_that_fits(tree, budget), budget.packet_bytes)
   received = receiver.decode(packets) catch e { panic("a receiver would refuse our packets: {e}") }
-  Encoding { packets, sacrificed: sacrifice.lost_floor(map, received), received, plan }
+  encoding = Encoding { packets, sacrificed: sacrifice.lost_floor(map, received), received, plan }
+
+  // A robot will drive by this map, so a bug above has to end in a panic and not in a collision.
+  if not encoding.check(map, budget) { panic("the encoding breaks a promise") }
+  encoding
+}
+
+pub spec fn Encoding.keeps_promises(self, map: Grid, budget: Budget) -> Bool {
+  @packets.size <= budget.packets
+    and (every bytes in @packets { bytes.size <= budget.packet_bytes })
+    and promises.loses_only_floor(map, @received)
+    and every route in @plan.routes {
+      every leg in route.corridor { promises.is_free(@received, leg) }
+    }
+}
+
+fn Encoding.check(self, map: Grid, budget: Budget) -> Bool {
+  claim result == @keeps_promises(map, budget)
+
+  @packets.size <= budget.packets
+    and @packets.all(bytes => bytes.size <= budget.packet_bytes)
+    and promises.check_cells(map, @received)
+    and @plan.routes.all(route => route.corridor.all(leg => promises.check_free(@received, leg)))
 }
 
 fn check_places(map: Grid, places: [Place]) fails PlaceError {

@@ -131,6 +131,10 @@ pub data Contents { layout: Layout, tag: u16, start: Square, next: Square?, tile
 
 // Returns none if the packet is damaged.
 pub fn read(padded: [u8]) -> Contents? {
+  claim if result is some(contents) {
+    every tile in contents.tiles { contents.layout.has(tile.square) }
+  }
+
   last = try padded.find_last_where(byte => byte != 0)
   packet = padded[..last + 1]
   if packet.size < 4 or packet.load_le16(0) != checksum(0, packet[2..]) { return none }
@@ -139,6 +143,9 @@ pub fn read(padded: [u8]) -> Contents? {
   (layout, start) = try read_header(packet)
   var position = header_bits(layout.levels), tiles = List<Tile>(), next: Square? = start
   while position < end {
+    invariant every tile in tiles { layout.has(tile.square) }
+    invariant if next is some(square) { layout.has(square) }
+
     (tile, size) = read_tile(low_bits.peek_at(packet, position), try next)
     tiles.push(tile)
     position += size

@@ -90,6 +90,8 @@ fn Merge.costs_no_more_than(self, other: Merge) -> Bool {
 type Builder { nodes: List<Node> = [], merges: List<Merge> = [] }
 
 inline fn Builder.add_square(edit self, map: Survey, square: Square) -> Totals {
+  decreases (square.level, 1)
+
   marks = map.marks(square)
   cell = survey.uniform_cell(marks) else return @add_mixed(map, square, survey.merged_cell(marks))
   @add_node(map.layout, Tile { square, cell }, stage: 0)
@@ -100,7 +102,10 @@ inline fn Builder.add_square(edit self, map: Survey, square: Square) -> Totals {
   }
 }
 
+// allow(deep-input): each call goes down a level, and there are at most `max_level` of them.
 fn Builder.add_mixed(edit self, map: Survey, square: Square, merged: Cell?) -> Totals {
+  decreases (square.level, 0)
+
   node = @nodes.size
   first_inner = @merges.size
   if merged is some(cell) {

@@ -23,7 +23,7 @@ pub type Receiver {
   max_cells: Size,
   tag: u16? = none,
 
-  // For each packet that has arrived, where it starts and where the following one does.
+  // Where each packet that came out of turn starts, and where the one after it does.
   links: Map<Square, Square?> = Map(),
   first_missing: Square?,
 }
@@ -37,6 +37,8 @@ pub fn Receiver.new(max_cells: Size = system.default_decode_limit) -> Receiver {
 // Adds a packet's area to the map. Packets may come in any order, and more than once. The first
 // that is accepted decides which map this receiver is for.
 pub fn Receiver.add(edit self, bytes: [u8]) fails PacketError {
+  claim never panics
+  claim terminates
   claim if fails { identical(self, old self) }
 
   contents = packet.read(bytes) else fail :damaged
@@ -54,7 +56,11 @@ pub fn Receiver.add(edit self, bytes: [u8]) fails PacketError {
   for tile in contents.tiles { @map.fill(layout.clip(tile.square), tile.cell) }
 
   @links[contents.start] = contents.next
-  while @first_missing is some(start) and @links.get(start) is some(next) { @first_missing = next }
+  while @first_missing is some(start) and @links.swap_remove(start) is some(next) {
+    decreases @links.size
+
+    @first_missing = next
+  }
 }
 
 // Whether every packet has arrived, so that what's still unknown wasn't just lost on the way.

@@ -49,6 +49,8 @@ pub fn Layout.largest_at(self, x: Coordinate, y: Coordinate) -> Square {
 
 // Returns the largest square that starts where this one ends, or none at the end of the map.
 pub fn Layout.after(self, square: Square) -> Square? {
+  claim if result is some(next) { @has(next) }
+
   for level in square.level..@levels {
     side = 1 << level
     left = square.x.round_down(2 * side)
