@@ -11,7 +11,7 @@ pub const no_room: u8 = 255
 
 // A toll for each pose, or `no_room` if the robot would cover anything but free cells.
 //
-// There's a row of `no_room` above and below the map, and a column between each row and the next.
+// There's a row of `no_room` above and below the map, and some between each row and the next.
 // So every pose that has room also has four neighbors, at 1 and `stride` on either side.
 pub data Poses { robot_width: Side, stride: Int, tolls: List<u8> }
 
@@ -21,7 +21,8 @@ pub data Poses { robot_width: Side, stride: Int, tolls: List<u8> }
 fn toll(level: Level) -> u8 { u8(max(max_toll >> level, 1)) }
 
 pub fn Poses.new(map: Survey, robot_width: Side) -> Poses {
-  stride = map.layout.width + 1
+  // A stride near a power of two would put all of a search's front in the same few cache sets.
+  stride = map.layout.width.round_up(64) + 32
   var tolls = List.filled(stride * (map.layout.height + 2), no_room)
   map.each_tile(map.layout.root(), tile => {
     if tile.cell != :free { return }

@@ -93,6 +93,8 @@ inline fn Builder.add_square(edit self, map: Survey, square: Square) -> Totals {
   decreases (square.level, 1)
 
   marks = map.marks(square)
+
+  // allow(deep-input): each call goes down a level, and there are at most `max_level` of them.
   cell = survey.uniform_cell(marks) else return @add_mixed(map, square, survey.merged_cell(marks))
   @add_node(map.layout, Tile { square, cell }, stage: 0)
   rect = map.layout.clip(square)
@@ -102,7 +104,6 @@ inline fn Builder.add_square(edit self, map: Survey, square: Square) -> Totals {
   }
 }
 
-// allow(deep-input): each call goes down a level, and there are at most `max_level` of them.
 fn Builder.add_mixed(edit self, map: Survey, square: Square, merged: Cell?) -> Totals {
   decreases (square.level, 0)
 

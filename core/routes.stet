@@ -123,9 +123,21 @@ fn Search.spread(edit self, meetings_wanted: Int) {
   var cost = 0, front = List<Visit>()
   while @meetings.size < meetings_wanted and @buckets.any(bucket => not bucket.is_empty()) {
     swap(edit front, edit @buckets[cost])
-    for visit in front { @step_from(visit, cost) }
+    for index, visit in front {
+      if front.get(index + 8) is some(later) { @prefetch_around(later.pose) }
+      @step_from(visit, cost)
+    }
+
     front.clear()
     cost = (cost + 1) % bucket_count
+  }
+}
+
+// A front crosses many rows, so on a large map nearly every step would wait for memory.
+inline fn Search.prefetch_around(self, pose: Int) {
+  for row in -1..=1 {
+    @floor.tolls.prefetch(pose + row * @floor.stride)
+    @first_stop.prefetch(pose + row * @floor.stride)
   }
 }
 
