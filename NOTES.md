@@ -21,3 +21,24 @@
 6. The floor that's reported as sacrificed is exactly the floor that the receiver doesn't get.
 7. Nothing that comes over the radio crashes the receiver, and a packet that it refuses changes
    nothing.
+
+## Other rules
+- Sacrificed floor becomes blocked if it's merged with a wall, and unknown if it's merged with
+  unexplored space. A square that's all floor is only lost as part of a larger one.
+- If the exact map fits, nothing is given up. With more packets of the same size, no floor is lost
+  that fewer would have kept.
+- The robot stays on the map and on free cells. Everything beyond the edges is unknown.
+- The spot where the robot stands at a place is protected too, even if the place is cut off. It's as
+  nearly centered on the place as there's room for.
+- A place with no room for the robot, or no way to another place, isn't an error. It's listed as cut
+  off. A place that's off the map, or has another's name, is an error.
+- A place in a pinch between two corners can be visited from both sides, and so can be in two groups.
+- Routes prefer open floor, which is cheap to send, so they aren't always the shortest. There are
+  just enough to join each group, and the trip between two of its places may get longer.
+- The number of packets that a failure asks for is the least for the routes that were found. Other
+  routes might need fewer.
+- Places and their names aren't sent.
+- A receiver with no packets has a map of one unknown cell, since it doesn't know the size yet.
+- A radio may pad a packet with zeros.
+- Damage and packets of another map are each detected by 16 bits, so about one in 65,536 gets through.
+  Neither stops a deliberate forgery.
