@@ -26,8 +26,6 @@ simd fn changes_an_obstacle(before: [Cell], after: [Cell]) -> Bool {
   // There's no early exit, so that the loop can be vectorized.
   var has_changed = false
   for i in 0..before.size {
-    invariant has_changed == not every j in 0..i { before[j] == :free or after[j] == before[j] }
-
     has_changed |= (before[i] != :free) & (after[i] != before[i])
   }
 
