@@ -33,6 +33,7 @@ pub fn encode(map: Grid, places: [Place], robot_width: Side, budget: Budget) -> 
     fails BudgetTooSmall | PlaceError {
   claim if succeeds { result.keeps_promises(map, budget) }
   claim if succeeds { decode(result.packets) == result.received }
+  claim if succeeds { result.reports_sacrifice(map) }
 
   encoder.encode(map, places, robot_width, budget)
 }

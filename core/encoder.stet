@@ -50,7 +50,11 @@ pub type Encoding {
 }
 
 // The number of free cells that were given up.
-pub fn Encoding.sacrificed_area(self) -> Int { @sacrificed.sum(strip => strip.width) }
+pub fn Encoding.sacrificed_area(self) -> Int {
+  claim result == @sacrificed.sum(strip => strip.width)
+
+  @sacrificed.sum(strip => strip.width)
+}
 
 // Draws the map with x for sacrificed floor, and o for the protected corridors.
 pub fn Encoding.picture(self) -> Text {
@@ -61,6 +65,7 @@ pub fn encode(map: Grid, places: [Place], robot_width: Side, budget: Budget) -> 
     fails BudgetTooSmall | PlaceError {
   claim if succeeds { result.keeps_promises(map, budget) }
   claim if succeeds { receiver.decode(result.packets) == result.received }
+  claim if succeeds { result.reports_sacrifice(map) }
 
   check_places(map, places)
   min_bytes = packet.min_bytes(Layout.new(map.width, map.height))
@@ -87,6 +92,14 @@ pub spec fn Encoding.keeps_promises(self, map: Grid, budget: Budget) -> Bool {
     and every route in @plan.routes {
       every leg in route.corridor { promises.is_free(@received, leg) }
     }
+}
+
+// The strips cover just the floor that the receiver doesn't get, and their widths add up to its
+// area.
+pub spec fn Encoding.reports_sacrifice(self, map: Grid) -> Bool {
+  sacrifice.lists_lost_floor(@sacrificed, map, @received)
+    and (every strip in @sacrificed { sacrifice.is_strip(map, strip) })
+    and @sacrificed.sum(strip => strip.width) == sacrifice.lost_area(map, @received)
 }
 
 fn Encoding.check(self, map: Grid, budget: Budget) -> Bool {

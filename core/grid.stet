@@ -17,6 +17,10 @@ pub data Point { x: Int, y: Int }
 // The cells from (x, y) up to, but not including, (x + width, y + height).
 pub data Rect { x: Int, y: Int, width: Int, height: Int }
 
+pub spec fn Rect.has(self, x: Int, y: Int) -> Bool {
+  @x <= x < @x + @width and @y <= y < @y + @height
+}
+
 // The cells are stored a row at a time, from the top.
 pub type Grid {
   pub readonly width: Side,
@@ -40,6 +44,11 @@ pub GridError is Shown {
 }
 
 pub fn Grid.filled(width: Side, height: Side, cell: Cell) -> Grid {
+  claim result.width == width and result.height == height
+  claim every y in 0..height {
+    every x in 0..width { result.cell(x, y) == cell }
+  }
+
   Grid { width, height, cells: List.filled(width * height, cell) }
 }
 
@@ -79,11 +88,19 @@ pub fn Grid.has_rect(self, rect: Rect) -> Bool {
 
 // Everything beyond the map's edges is unknown.
 pub fn Grid.at(self, x: Int, y: Int) -> Cell {
+  claim result == @cell(x, y)
+
   if @has(x, y) { @cells[y * @width + x] } else { :unknown }
+}
+
+// The same as `at`, for claims.
+pub spec fn Grid.cell(self, x: Int, y: Int) -> Cell {
+  if 0 <= x < @width and 0 <= y < @height { @cells[y * @width + x] } else { :unknown }
 }
 
 pub fn Grid.row(self, y: Int) -> [Cell] {
   require 0 <= y < @height
+  claim result.size == @width and every x in 0..@width { result[x] == @cell(x, y) }
 
   @cells[y * @width..(y + 1) * @width]
 }
@@ -96,9 +113,21 @@ pub fn Grid.set(edit self, x: Int, y: Int, cell: Cell) {
 
 pub fn Grid.fill(edit self, rect: Rect, cell: Cell) {
   require @has_rect(rect)
+  claim @width == old @width and @height == old @height
+  claim every y in 0..@height {
+    every x in 0..@width {
+      @cell(x, y) == if rect.has(x, y) { cell } else { (old self).cell(x, y) }
+    }
+  }
 
-  for y in rect.y..rect.y + rect.height {
-    start = y * @width + rect.x
+  for row in rect.y..rect.y + rect.height {
+    invariant every y in 0..@height {
+      every x in 0..@width {
+        @cell(x, y) == if rect.has(x, y) and y < row { cell } else { (old self).cell(x, y) }
+      }
+    }
+
+    start = row * @width + rect.x
     @cells[start..start + rect.width].fill(cell)
   }
 }

@@ -1,32 +1,108 @@
 // Compares a map with what its receiver gets.
 
-import ./grid { Cell, Grid, Rect }
+import ./grid { Grid, Rect, max_side }
+
+// Whether a cell is free on the map, and isn't for the receiver.
+pub spec fn is_lost(map: Grid, received: Grid, x: Int, y: Int) -> Bool {
+  map.cell(x, y) == :free and received.cell(x, y) != :free
+}
+
+// Each lost cell is in one of the strips, and no other cell is in any, on the map or off it.
+pub spec fn lists_lost_floor(strips: [Rect], map: Grid, received: Grid) -> Bool {
+  every y: Int {
+    every x: Int {
+      strips.count(strip => strip.has(x, y)) == Int(is_lost(map, received, x, y))
+    }
+  }
+}
+
+pub spec fn lost_area(map: Grid, received: Grid) -> Int {
+  range_list(0, map.height).sum(y => lost_in_row(map, received, y))
+}
+
+spec fn lost_in_row(map: Grid, received: Grid, y: Int) -> Int {
+  range_list(0, map.width).count(x => is_lost(map, received, x, y))
+}
+
+pub spec fn is_strip(map: Grid, strip: Rect) -> Bool {
+  strip.height == 1
+    and 0 <= strip.y < map.height
+    and 0 <= strip.x < strip.x + strip.width <= map.width
+}
 
 // Returns the floor of `map` that isn't free in `received`, as strips one cell high, in reading
 // order.
 pub fn lost_floor(map: Grid, received: Grid) -> List<Rect> {
   require map.width == received.width, map.height == received.height
+  claim lists_lost_floor(result, map, received)
+  claim every strip in result { is_strip(map, strip) }
+  claim result.sum(strip => strip.width) == lost_area(map, received)
+  claim never panics
 
   var strips = List<Rect>()
-  for y in 0..map.height { add_strips(map.row(y), received.row(y), y, edit strips) }
+  for row in 0..map.height {
+    invariant every y: Int {
+      every x: Int {
+        strips.count(strip => strip.has(x, y)) == Int(y < row and is_lost(map, received, x, y))
+      }
+    }
+
+    invariant every strip in strips { is_strip(map, strip) }
+    invariant strips.size <= row * max_side
+    invariant strips.sum(strip => strip.width)
+      == range_list(0, row).sum(y => lost_in_row(map, received, y))
+
+    add_strips(map, received, row, edit strips)
+  }
+
   strips
 }
 
-fn add_strips(row: [Cell], received: [Cell], y: Int, edit strips: List<Rect>) {
-  require row.size == received.size
-
-  var start = 0
-  for x in 0..row.size {
-    if row[x] == :free and received[x] != :free { continue }
-    if start < x {
-      strips.push(Rect { x: start, y, width: x - start, height: 1 })
+fn add_strips(map: Grid, received: Grid, row: Int, edit strips: List<Rect>) {
+  require map.width == received.width, map.height == received.height, 0 <= row < map.height
+  proved require every strip in strips { is_strip(map, strip) }
+  claim every strip in strips { is_strip(map, strip) }
+  claim strips.size <= old strips.size + map.width
+  claim every y: Int {
+    every x: Int {
+      strips.count(strip => strip.has(x, y))
+        == (old strips).count(strip => strip.has(x, y))
+          + Int(y == row and is_lost(map, received, x, y))
     }
-
-    start = x + 1
   }
 
-  if start < row.size {
-    strips.push(Rect { x: start, y, width: row.size - start, height: 1 })
+  claim strips.sum(strip => strip.width)
+    == (old strips).sum(strip => strip.width) + lost_in_row(map, received, row)
+
+  before = map.row(row)
+  after = received.row(row)
+  var start = 0
+  for column in 0..before.size {
+    invariant 0 <= start <= column and strips.size <= old strips.size + start
+    invariant every x in start..column { is_lost(map, received, x, row) }
+    invariant every strip in strips { is_strip(map, strip) }
+    invariant every y: Int {
+      every x: Int {
+        strips.count(strip => strip.has(x, y))
+          == (old strips).count(strip => strip.has(x, y))
+            + Int(y == row and x < start and is_lost(map, received, x, y))
+      }
+    }
+
+    invariant strips.sum(strip => strip.width) + column - start
+      == (old strips).sum(strip => strip.width)
+        + range_list(0, column).count(x => is_lost(map, received, x, row))
+
+    if before[column] == :free and after[column] != :free { continue }
+    if start < column {
+      strips.push(Rect { x: start, y: row, width: column - start, height: 1 })
+    }
+
+    start = column + 1
+  }
+
+  if start < before.size {
+    strips.push(Rect { x: start, y: row, width: before.size - start, height: 1 })
   }
 }
 
