@@ -98,6 +98,13 @@ pub spec fn Grid.cell(self, x: Int, y: Int) -> Cell {
   if 0 <= x < @width and 0 <= y < @height { @cells[y * @width + x] } else { :unknown }
 }
 
+// Whether all of a rectangle is floor, and so is on the map.
+pub spec fn Grid.is_free(self, rect: Rect) -> Bool {
+  every y in rect.y..rect.y + rect.height {
+    every x in rect.x..rect.x + rect.width { @cell(x, y) == :free }
+  }
+}
+
 pub fn Grid.row(self, y: Int) -> [Cell] {
   require 0 <= y < @height
   claim result.size == @width and every x in 0..@width { result[x] == @cell(x, y) }

@@ -2,9 +2,12 @@
 //
 // The robot is a square. Its pose is the position of its top left cell.
 
-import ./grid { Point, Side }
-import ./squares { Level }
+part proofs/poses
+
+import ./grid { Grid, Point, Rect, Side, max_side }
+import ./squares { Level, Square }
 import ./survey { Survey }
+import ./travel { covers, fits, has_way }
 
 pub const max_toll = 16
 pub const no_room: u8 = 255
@@ -13,7 +16,22 @@ pub const no_room: u8 = 255
 //
 // There's a row of `no_room` above and below the map, and some between each row and the next.
 // So every pose that has room also has four neighbors, at 1 and `stride` on either side.
-pub data Poses { robot_width: Side, stride: Int, tolls: List<u8> }
+pub data Poses { robot_width: Side, stride: Stride, tolls: List<u8>, map: ProofOnly<Grid> }
+
+type Stride = Int where 1 <= it <= max_side + 32
+
+// Whether the robot fits at just those poses that aren't `no_room`.
+pub spec fn Poses.shows_room(self) -> Bool {
+  @stride > @map.width
+    and @tolls.size == @stride * (@map.height + 2)
+    and every index in 0..@tolls.size {
+      (@tolls[index] != no_room) == fits(@map, @robot_width, @pose(index))
+    }
+}
+
+pub spec fn are_tolls(tolls: [u8]) -> Bool {
+  every toll in tolls { toll <= max_toll or toll == no_room }
+}
 
 // A route keeps every square that it touches from being merged, and it touches twice as many when
 // they're half as wide. So the toll draws routes away from ragged walls, to where they cost few
@@ -21,37 +39,131 @@ pub data Poses { robot_width: Side, stride: Int, tolls: List<u8> }
 fn toll(level: Level) -> u8 { u8(max(max_toll >> level, 1)) }
 
 pub fn Poses.new(map: Survey, robot_width: Side) -> Poses {
+  claim result.map == map.map and result.robot_width == robot_width
+  claim result.shows_room() and are_tolls(result.tolls)
+
   // A stride near a power of two would put all of a search's front in the same few cache sets.
-  stride = map.layout.width.round_up(64) + 32
+  stride: Stride = map.layout.width.round_up(64) + 32
   var tolls = List.filled(stride * (map.layout.height + 2), no_room)
-  map.each_tile(map.layout.root(), tile => {
-    if tile.cell != :free { return }
-    rect = map.layout.clip(tile.square)
-    for y in rect.y..rect.y + rect.height {
-      tolls[(y + 1) * stride + rect.x..][..rect.width].fill(toll(tile.square.level))
-    }
-  })
+  add_tolls(map, map.layout.root(), stride, edit tolls)
+  prove shows_floor(tolls, stride, map.map, 1, 1)
 
   // A pose has the highest toll of the cells that it covers. Each pass doubles how far that looks.
   var spare = List.filled(tolls.size, u8(0))
-  for step in [1, stride] {
+  for pass, step in [1, stride] {
+    invariant spare.size == tolls.size and are_tolls(tolls)
+    invariant shows_floor(
+      tolls,
+      stride,
+      map.map,
+      if pass > 0 { robot_width } else { 1 },
+      if pass > 1 { robot_width } else { 1 },
+    )
+
     var reach = 1
     while reach < robot_width {
+      invariant 1 <= reach <= robot_width and spare.size == tolls.size and are_tolls(tolls)
+      invariant shows_floor(
+        tolls,
+        stride,
+        map.map,
+        if pass > 0 { robot_width } else { reach },
+        if pass > 0 { reach } else { 1 },
+      )
       decreases robot_width - reach
 
       gain = min(reach, robot_width - reach)
       highest_of_pairs(tolls, gain * step, edit spare)
+      proof if pass == 0 {
+        pairs_look_across(tolls, spare, stride, map.map, reach, gain)
+      } else {
+        pairs_look_down(tolls, spare, stride, map.map, robot_width, reach, gain)
+      }
+
       swap(edit tolls, edit spare)
       reach += gain
     }
   }
 
-  Poses { robot_width, stride, tolls }
+  poses = Poses { robot_width, stride, tolls, map: map.map }
+  proof floor_is_room(poses)
+  poses
+}
+
+// Gives each free cell of the square the toll of the largest free square that holds it.
+fn add_tolls(map: Survey, square: Square, stride: Stride, edit tolls: [u8]) {
+  proved require map.layout.nests(square), has_rows(tolls, stride, map.map), are_tolls(tolls)
+  decreases square.level
+  claim never panics except ["deep recursion"]
+  claim are_tolls(tolls)
+  claim every y in -1..map.map.height + 1 {
+    every x in 0..stride {
+      has_room(tolls, stride, x, y)
+        == (has_room(old tolls, stride, x, y) or (square.has(x, y) and map.map.cell(x, y) == :free))
+    }
+  }
+
+  proof survey.marks_are_true(map, square)
+  if survey.uniform_cell(map.marks(square)) is some(cell) {
+    if cell == :free {
+      fill_tolls(map.layout.clip(square), toll(square.level), stride, edit tolls, map.map)
+    }
+
+    return
+  }
+
+  for index in 0..4 {
+    invariant are_tolls(tolls)
+    invariant every y in -1..map.map.height + 1 {
+      every x in 0..stride {
+        has_room(tolls, stride, x, y)
+          == (has_room(old tolls, stride, x, y)
+            or (is_in_first_quarters(square, index, x, y) and map.map.cell(x, y) == :free))
+      }
+    }
+
+    proof squares.quarter_is(square, index)
+    quarter = square.quarter(index)
+    if map.layout.has(quarter) { add_tolls(map, quarter, stride, edit tolls) }
+  }
+}
+
+inline fn fill_tolls(
+  rect: Rect,
+  amount: u8,
+  stride: Stride,
+  edit tolls: [u8],
+  map: ProofOnly<Grid>,
+) {
+  proved require map.has_rect(rect),
+    amount <= max_toll,
+    has_rows(tolls, stride, map),
+    are_tolls(tolls)
+  claim are_tolls(tolls)
+  claim every y in -1..map.height + 1 {
+    every x in 0..stride {
+      has_room(tolls, stride, x, y) == (has_room(old tolls, stride, x, y) or rect.has(x, y))
+    }
+  }
+
+  for row in rect.y..rect.y + rect.height {
+    invariant are_tolls(tolls)
+    invariant every y in -1..map.height + 1 {
+      every x in 0..stride {
+        has_room(tolls, stride, x, y)
+          == (has_room(old tolls, stride, x, y) or (rect.has(x, y) and y < row))
+      }
+    }
+
+    start = (row + 1) * stride + rect.x
+    tolls[start..start + rect.width].fill(amount)
+  }
 }
 
 // Pairs each toll with the one that's `distance` further on. There's no room past the end.
 simd fn highest_of_pairs(tolls: [u8], distance: Size, edit highest: [u8]) {
   require highest.size == tolls.size
+  claim are_highest(highest, tolls, distance)
 
   further = tolls[min(distance, tolls.size)..]
   for i in 0..further.size { highest[i] = max(tolls[i], further[i]) }
@@ -69,6 +181,14 @@ pub fn Poses.pose(self, index: Int) -> Point {
 // Usually there's one, as nearly centered on the cell as there's room for. But a cell in a pinch
 // between two corners can be covered from both sides, and then there's a pose for each side.
 pub fn Poses.stops_at(self, cell: Point) -> List<Point> {
+  proved require @shows_room(), @map.has(cell.x, cell.y)
+  claim never panics
+  claim result.size <= @robot_width
+  claim every stop in result { @visits(stop, cell) }
+  claim every pose: Point {
+    if @visits(pose, cell) { @reaches_any(pose, result) }
+  }
+
   left = max(cell.x - @robot_width + 1, 0)
   top = max(cell.y - @robot_width + 1, 0)
   center = Point { x: cell.x - @robot_width / 2, y: cell.y - @robot_width / 2 }
@@ -76,16 +196,41 @@ pub fn Poses.stops_at(self, cell: Point) -> List<Point> {
   // In any row, the poses that cover the cell and have room are side by side, since two of them
   // cover all that those in between do. So a side is a series of rows whose spans overlap.
   var stops = List<Point>(), previous = (0, 0)
-  for y in top..=cell.y {
-    row = @tolls[@index(Point { x: left, y })..][..cell.x - left + 1]
-    start = left + (row.find_where(toll => toll != no_room) else 0)
-    end = start + row.count(toll => toll != no_room)
+  proof nothing_fits_above(self, cell)
+  for y in top..cell.y + 1 {
+    invariant stops.size <= y - top and every stop in stops {
+      @visits(stop, cell) and 0 <= stop.x < max_side and 0 <= stop.y < max_side
+    }
+
+    invariant every pose: Point {
+      if @visits(pose, cell) and pose.y < y { @reaches_any(pose, stops) }
+    }
+
+    invariant 0 <= previous.0 <= previous.1 <= @map.width
+    invariant previous.0 == previous.1
+      or (stops.size > 0 and @span_reaches(previous, y - 1, stops[stops.size - 1]))
+
+    (start, end) = @span_at(cell, left, y)
+    spec before = stops
     if start < end {
       nearest = Point { x: center.x.clamp(start, end - 1), y }
+      proof span_is_joined(self, cell, (start, end), nearest)
       if max(start, previous.0) >= min(end, previous.1) {
         stops.push(nearest)
-      } else if distance(nearest, center) < distance(stops[stops.size - 1], center) {
-        stops[stops.size - 1] = nearest
+        proof stop_is_added(self, before, nearest)
+      } else {
+        proof spans_are_joined(self, previous, (start, end), before[before.size - 1], nearest)
+        if distance(nearest, center) < distance(stops[stops.size - 1], center) {
+          stops[stops.size - 1] = nearest
+          proof stop_is_moved(self, before, nearest)
+        }
+      }
+
+      prove @span_reaches((start, end), y, stops[stops.size - 1])
+      prove every pose: Point {
+        if @visits(pose, cell) and pose.y == y { @reaches_any(pose, stops) }
+      } by {
+        span_reaches_a_stop(self, (start, end), pose, stops)
       }
     }
 
@@ -93,6 +238,43 @@ pub fn Poses.stops_at(self, cell: Point) -> List<Point> {
   }
 
   stops
+}
+
+// Whether the robot fits at this pose, and covers the cell.
+pub spec fn Poses.visits(self, pose: Point, cell: Point) -> Bool {
+  fits(@map, @robot_width, pose) and covers(@robot_width, pose, cell)
+}
+
+// Whether there's a way from this pose to one of the stops.
+pub spec fn Poses.reaches_any(self, pose: Point, stops: [Point]) -> Bool {
+  any stop in stops { has_way(@map, @robot_width, pose, stop) }
+}
+
+// Returns the columns, from `left` on, of the poses in row y that visit the cell.
+fn Poses.span_at(self, cell: Point, left: Int, y: Int) -> (Int, Int) {
+  proved require @shows_room(), @map.has(cell.x, cell.y)
+  proved require left == max(cell.x - @robot_width + 1, 0),
+    max(cell.y - @robot_width + 1, 0) <= y <= cell.y
+  claim never panics
+  claim 0 <= result.0 <= result.1 <= @map.width
+  claim every x: Int { @visits(Point { x, y }, cell) == (result.0 <= x < result.1) }
+
+  proof pose_has_index(self, Point { x: cell.x, y })
+  row = @tolls[@index(Point { x: left, y })..][..cell.x - left + 1]
+  prove every x in left..cell.x + 1 {
+    (row[x - left] != no_room) == @visits(Point { x, y }, cell)
+  } by {
+    pose_has_index(self, Point { x, y })
+  }
+
+  proof nothing_fits_above(self, cell)
+  first = row.find_where(toll => toll != no_room) else return (left, left)
+  last = row.find_last_where(toll => toll != no_room) else first
+  prove every x in left + first..left + last + 1 { @visits(Point { x, y }, cell) } by {
+    fits_in_between(@map, @robot_width, y, left + first, x, left + last)
+  }
+
+  (left + first, left + last + 1)
 }
 
 fn distance(a: Point, b: Point) -> Int { (a.x - b.x).abs() + (a.y - b.y).abs() }

@@ -1,7 +1,9 @@
 // Says in one lookup which kinds of cell a square holds, for each of a map's nested squares.
 
-import ./grid { Cell, Grid, Rect }
-import ./squares { Layout, Square, Tile }
+part proofs/survey
+
+import ./grid { Cell, Grid, Rect, Side }
+import ./squares { Layout, Level, Square, Tile }
 
 // What a square holds, with a bit for each kind of cell, and one for floor that has to stay free.
 pub type Marks = u8
@@ -36,56 +38,161 @@ pub fn merged_cell(marks: Marks) -> Cell? {
 }
 
 // The marks of all the squares of one level, a row at a time.
-type Layer { width: Int, height: Int, marks: List<Marks> }
+type Layer { width: Side, height: Side, marks: List<Marks> } where marks.size == width * height
 
-pub type Survey { pub readonly layout: Layout, layers: List<Layer> }
+pub type Survey {
+  pub readonly layout: Layout,
+  layers: List<Layer>,
+  pub readonly map: ProofOnly<Grid>,
+}
+  claim @layout.width == @map.width and @layout.height == @map.height
+  claim @layers.size == @layout.levels + 1
+  claim every level in 0..@layers.size { @layers[level].sums_up(@map, level) }
+  claim @layers[0].protects_only_floor(@map)
 
 pub fn Survey.new(map: Grid) -> Survey {
+  claim result.map == map
+
   layout = Layout.new(map.width, map.height)
   var layers: List<Layer> = [
     Layer { width: map.width, height: map.height, marks: marks_of(map.cells) },
   ]
-  for level in 0..layout.levels { layers.push(layers[level].halved()) }
-  Survey { layout, layers }
+  for level in 0..layout.levels {
+    invariant layers.size == level + 1
+    invariant every below in 0..layers.size { layers[below].sums_up(map, below) }
+    invariant layers[0].protects_only_floor(map)
+
+    halved = layers[level].halved()
+    proof halving_sums_up(layers[level], halved, map, level)
+    layers.push(halved)
+  }
+
+  Survey { layout, layers, map: proof_only(map) }
 }
 
 pub fn Survey.marks(self, square: Square) -> Marks {
+  proved require @layout.nests(square)
+  claim never panics
+  claim result & ~protected_mark == kinds_in(@map, square)
+  claim result == @layers[square.level].at(square.x >> square.level, square.y >> square.level)
+
   layer = @layers[square.level]
+  proof shift_keeps_order(square.x, @layout.width - 1, square.level)
+  proof shift_keeps_order(square.y, @layout.height - 1, square.level)
   layer.marks[(square.y >> square.level) * layer.width + (square.x >> square.level)]
+}
+
+// Whether every square that holds this cell is marked as protected.
+pub spec fn Survey.protects(self, x: Int, y: Int) -> Bool {
+  every level in 0..@layout.levels + 1 {
+    @layers[level].at(x >> level, y >> level) & protected_mark != 0
+  }
 }
 
 // Marks every square that overlaps this piece of floor.
 pub fn Survey.protect(edit self, floor: Rect) {
-  for level, edit layer in @layers {
-    left = floor.x >> level
-    right = (floor.x + floor.width - 1) >> level
-    for y in (floor.y >> level)..=((floor.y + floor.height - 1) >> level) {
-      for edit marks in layer.marks[y * layer.width..][left..right + 1] { marks |= protected_mark }
+  proved require floor.width > 0, floor.height > 0, @map.is_free(floor)
+  claim never panics
+  claim @map == old @map and @layout == old @layout
+  claim every y in 0..@layout.height {
+    every x in 0..@layout.width {
+      if floor.has(x, y) or (old self).protects(x, y) { @protects(x, y) }
     }
+  }
+
+  prove @map.cell(floor.x, floor.y) == :free
+  prove @map.cell(floor.x + floor.width - 1, floor.y + floor.height - 1) == :free
+  for level in 0..@layers.size {
+    invariant @layers.size == old @layers.size
+    invariant every i in 0..level { @layers[i].is_protected((old @layers)[i], shrunk(floor, i)) }
+    invariant every i in level..@layers.size { @layers[i] == (old @layers)[i] }
+
+    proof shrunk_is_inside(@layers[level], @map, floor, level)
+    @layers[level].protect(shrunk(floor, level))
+  }
+
+  prove every i in 0..@layers.size { @layers[i].sums_up(@map, i) } by {
+    protecting_keeps_kinds(@layers[i], (old @layers)[i], shrunk(floor, i), @map, i)
+  }
+
+  prove shrunk(floor, 0) == floor
+  prove every y in 0..@layout.height {
+    every x in 0..@layout.width {
+      every i in 0..@layers.size {
+        if floor.has(x, y) or (old self).protects(x, y) {
+          @layers[i].at(x >> i, y >> i) & protected_mark != 0
+        }
+      }
+    }
+  } by {
+    cell_is_protected(@layers[i], (old @layers)[i], @map, floor, i, x, y)
   }
 }
 
-// Visits the largest uniform squares that make up this one.
-pub fn Survey.each_tile(self, square: Square, visit: fn(Tile)) {
-  decreases square.level
-
-  if uniform_cell(@marks(square)) is some(cell) { return visit(Tile { square, cell }) }
-  for index in 0..4 {
-    quarter = square.quarter(index)
-    if @layout.has(quarter) { @each_tile(quarter, visit) }
+// Returns the squares of a level that overlap some floor, as columns and rows of that level's
+// layer.
+fn shrunk(floor: Rect, level: Level) -> Rect {
+  left = floor.x >> level
+  top = floor.y >> level
+  Rect {
+    x: left,
+    y: top,
+    width: ((floor.x + floor.width - 1) >> level) - left + 1,
+    height: ((floor.y + floor.height - 1) >> level) - top + 1,
   }
+}
+
+fn Layer.protect(edit self, squares: Rect) {
+  proved require @has_rect(squares)
+  claim never panics
+  claim @is_protected(old self, squares)
+
+  for row in squares.y..squares.y + squares.height {
+    invariant @is_protected(old self, Rect { ..squares, height: row - squares.y })
+
+    start = row * @width + squares.x
+    add_protected_mark(edit @marks[start..start + squares.width])
+  }
+}
+
+fn add_protected_mark(edit row: [Marks]) {
+  claim every x in 0..row.size { row[x] == (old row)[x] | protected_mark }
+
+  for edit marks in row { marks |= protected_mark }
 }
 
 simd fn marks_of(cells: [Cell]) -> List<Marks> {
+  claim result.size == cells.size and every i in 0..cells.size { result[i] == mark_of(cells[i]) }
+
   List.filled_by(cells.size, i => mark_of(cells[i]))
 }
 
 fn Layer.halved(self) -> Layer {
+  claim never panics
+  claim result.is_half_of(self)
+
   width = @width.ceil_div(2)
   height = @height.ceil_div(2)
   var marks = List.filled(width * height, u8(0))
-  for y in 0..@height {
-    add_pairs(@marks[y * @width..][..@width], edit marks[y / 2 * width..][..width])
+  for row in 0..@height {
+    invariant marks.size == width * height
+    invariant every y in 0..height {
+      every x in 0..width {
+        marks[y * width + x]
+          == (if 2 * y < row { @pair(x, 2 * y) } else { 0 })
+            | (if 2 * y + 1 < row { @pair(x, 2 * y + 1) } else { 0 })
+      }
+    }
+
+    spec before = marks
+    start = row / 2 * width
+    add_pairs(@marks[row * @width..][..@width], edit marks[start..start + width])
+    prove every x in 0..width { marks[start + x] == before[start + x] | @pair(x, row) }
+    prove every y in 0..height {
+      every x in 0..width {
+        y == row / 2 or marks[y * width + x] == before[y * width + x]
+      }
+    }
   }
 
   Layer { width, height, marks }
@@ -94,6 +201,10 @@ fn Layer.halved(self) -> Layer {
 // Adds the marks of each two squares in a row to the larger square that holds them.
 simd fn add_pairs(row: [Marks], edit halved: [Marks]) {
   require halved.size == (row.size + 1) / 2
+  claim every x in 0..halved.size {
+    halved[x]
+      == (old halved)[x] | row[2 * x] | (if 2 * x + 1 < row.size { row[2 * x + 1] } else { 0 })
+  }
 
   for x in 0..row.size / 2 { halved[x] |= row[2 * x] | row[2 * x + 1] }
   if row.size % 2 == 1 { halved[row.size / 2] |= row[row.size - 1] }

@@ -1,0 +1,213 @@
+// Why the tolls show where the robot fits, and why a place's stops stand for all its poses.
+
+part of poses
+
+spec fn has_rows(tolls: [u8], stride: Stride, map: Grid) -> Bool {
+  stride > map.width and tolls.size == stride * (map.height + 2)
+}
+
+spec fn has_room(tolls: [u8], stride: Stride, x: Int, y: Int) -> Bool {
+  index = (y + 1) * stride + x
+  0 <= index < tolls.size and tolls[index] != no_room
+}
+
+// There's room at just those positions where a rectangle of this size is free.
+spec fn shows_floor(tolls: [u8], stride: Stride, map: Grid, width: Side, height: Side) -> Bool {
+  has_rows(tolls, stride, map) and every y in -1..map.height + 1 {
+    every x in 0..stride {
+      has_room(tolls, stride, x, y) == map.is_free(Rect { x, y, width, height })
+    }
+  }
+}
+
+spec fn are_highest(highest: [u8], tolls: [u8], distance: Size) -> Bool {
+  highest.size == tolls.size and every i in 0..tolls.size {
+    highest[i]
+      == if i + distance < tolls.size { max(tolls[i], tolls[i + distance]) } else { no_room }
+  }
+}
+
+// Whether the cell is in one of the square's first `count` quarters.
+spec fn is_in_first_quarters(square: Square, count: Int, x: Int, y: Int) -> Bool {
+  half = (1 << square.level) / 2
+  square.has(x, y) and Int(x >= square.x + half) + 2 * Int(y >= square.y + half) < count
+}
+
+proof fn pairs_look_across(
+  tolls: [u8],
+  highest: [u8],
+  stride: Stride,
+  map: Grid,
+  reach: Side,
+  gain: Side,
+) {
+  require gain <= reach, reach + gain <= max_side
+  require shows_floor(tolls, stride, map, reach, 1), are_highest(highest, tolls, gain)
+  claim shows_floor(highest, stride, map, reach + gain, 1)
+
+  prove every y in -1..map.height + 1 {
+    every x in 0..stride {
+      has_room(highest, stride, x, y) == map.is_free(Rect { x, y, width: reach + gain, height: 1 })
+    }
+  } by {
+    spec near = Rect { x, y, width: reach, height: 1 }
+    spec far = Rect { ..near, x: x + gain }
+    prove has_room(highest, stride, x, y)
+      == (has_room(tolls, stride, x, y) and has_room(tolls, stride, x + gain, y))
+    halves_are_free(map, Rect { ..near, width: reach + gain }, near, far)
+    if map.is_free(near) {
+      prove map.cell(x + reach - 1, y) == :free
+      prove has_room(tolls, stride, x + gain, y) == map.is_free(far)
+    }
+  }
+}
+
+proof fn pairs_look_down(
+  tolls: [u8],
+  highest: [u8],
+  stride: Stride,
+  map: Grid,
+  width: Side,
+  reach: Side,
+  gain: Side,
+) {
+  require gain <= reach, reach + gain <= max_side
+  require shows_floor(tolls, stride, map, width, reach), are_highest(highest, tolls, gain * stride)
+  claim shows_floor(highest, stride, map, width, reach + gain)
+
+  prove every y in -1..map.height + 1 {
+    every x in 0..stride {
+      has_room(highest, stride, x, y) == map.is_free(Rect { x, y, width, height: reach + gain })
+    }
+  } by {
+    spec near = Rect { x, y, width, height: reach }
+    spec far = Rect { ..near, y: y + gain }
+    prove has_room(highest, stride, x, y)
+      == (has_room(tolls, stride, x, y) and has_room(tolls, stride, x, y + gain))
+    halves_are_free(map, Rect { ..near, height: reach + gain }, near, far)
+    if map.is_free(near) {
+      prove map.cell(x, y + reach - 1) == :free
+      prove has_room(tolls, stride, x, y + gain) == map.is_free(far)
+    }
+  }
+}
+
+proof fn halves_are_free(map: Grid, whole: Rect, near: Rect, far: Rect) {
+  require near.x == whole.x, near.y == whole.y, near.width == far.width, near.height == far.height
+  require far.x + far.width == whole.x + whole.width, far.y + far.height == whole.y + whole.height
+  require (far.y == near.y and near.x <= far.x <= near.x + near.width)
+    or (far.x == near.x and near.y <= far.y <= near.y + near.height)
+  claim map.is_free(whole) == (map.is_free(near) and map.is_free(far))
+}
+
+proof fn floor_is_room(poses: Poses) {
+  require shows_floor(poses.tolls, poses.stride, poses.map, poses.robot_width, poses.robot_width)
+  claim poses.shows_room()
+
+  prove every index in 0..poses.tolls.size {
+    (poses.tolls[index] != no_room) == fits(poses.map, poses.robot_width, poses.pose(index))
+  } by {
+    spec pose = poses.pose(index)
+    prove -1 <= pose.y <= poses.map.height and 0 <= pose.x < poses.stride
+    prove has_room(poses.tolls, poses.stride, pose.x, pose.y) == (poses.tolls[index] != no_room)
+  }
+}
+
+pub proof fn pose_has_index(poses: Poses, pose: Point) {
+  require poses.shows_room(), 0 <= pose.x < poses.stride, -1 <= pose.y <= poses.map.height
+  claim 0 <= poses.index(pose) < poses.tolls.size and poses.pose(poses.index(pose)) == pose
+
+  index_splits(pose.y + 1, pose.x, poses.stride)
+}
+
+proof fn nothing_fits_above(poses: Poses, cell: Point) {
+  claim every pose: Point {
+    if poses.visits(pose, cell) { pose.x >= 0 and pose.y >= 0 }
+  } by {
+    travel.fit_is_on_map(poses.map, poses.robot_width, pose)
+  }
+}
+
+proof fn fits_in_between(map: Grid, width: Side, y: Int, left: Int, x: Int, right: Int) {
+  require left <= x <= right < left + width
+  require fits(map, width, Point { x: left, y }), fits(map, width, Point { x: right, y })
+  claim fits(map, width, Point { x, y })
+}
+
+// There's a way to the stop from each pose in this span of row y.
+spec fn Poses.span_reaches(self, span: (Int, Int), y: Int, stop: Point) -> Bool {
+  every pose: Point {
+    if pose.y == y and span.0 <= pose.x < span.1 { has_way(@map, @robot_width, pose, stop) }
+  }
+}
+
+proof fn span_is_joined(poses: Poses, cell: Point, span: (Int, Int), stop: Point) {
+  require 0 <= span.0 <= stop.x < span.1 <= poses.map.width
+  require every x in span.0..span.1 { poses.visits(Point { x, y: stop.y }, cell) }
+  claim poses.span_reaches(span, stop.y, stop)
+
+  prove every pose: Point {
+    if pose.y == stop.y and span.0 <= pose.x < span.1 {
+      has_way(poses.map, poses.robot_width, pose, stop)
+    }
+  } by {
+    travel.row_is_way(poses.map, poses.robot_width, stop.y, pose.x, stop.x)
+  }
+}
+
+proof fn spans_are_joined(
+  poses: Poses,
+  above: (Int, Int),
+  below: (Int, Int),
+  old_stop: Point,
+  stop: Point,
+) {
+  require 0 <= max(above.0, below.0) < min(above.1, below.1) <= max_side, 0 <= stop.y < max_side
+  require poses.span_reaches(above, stop.y - 1, old_stop), poses.span_reaches(below, stop.y, stop)
+  claim has_way(poses.map, poses.robot_width, old_stop, stop)
+  claim poses.span_reaches(below, stop.y, old_stop)
+
+  spec map = poses.map
+  spec width = poses.robot_width
+  spec upper = Point { x: max(above.0, below.0), y: stop.y - 1 }
+  spec lower = Point { ..upper, y: stop.y }
+  travel.way_ends_fit(map, width, upper, old_stop)
+  travel.way_ends_fit(map, width, lower, stop)
+  travel.move_is_way(map, width, upper, lower)
+  travel.way_reverses(map, width, upper, old_stop)
+  travel.ways_join(map, width, old_stop, upper, lower)
+  travel.ways_join(map, width, old_stop, lower, stop)
+  travel.way_reverses(map, width, old_stop, stop)
+  prove every pose: Point {
+    if pose.y == stop.y and below.0 <= pose.x < below.1 { has_way(map, width, pose, old_stop) }
+  } by {
+    travel.ways_join(map, width, pose, stop, old_stop)
+  }
+}
+
+proof fn stop_is_added(poses: Poses, stops: [Point], stop: Point) {
+  claim every pose: Point {
+    if poses.reaches_any(pose, stops) { poses.reaches_any(pose, stops + [stop]) }
+  }
+}
+
+proof fn stop_is_moved(poses: Poses, stops: [Point], stop: Point) {
+  require stops.size > 0, has_way(poses.map, poses.robot_width, stops[stops.size - 1], stop)
+
+  spec moved = stops.with_item_at(stops.size - 1, stop)
+  claim every pose: Point {
+    if poses.reaches_any(pose, stops) { poses.reaches_any(pose, moved) }
+  } by {
+    if has_way(poses.map, poses.robot_width, pose, stops[stops.size - 1]) {
+      travel.ways_join(poses.map, poses.robot_width, pose, stops[stops.size - 1], stop)
+      prove moved[stops.size - 1] == stop
+    }
+  }
+}
+
+proof fn span_reaches_a_stop(poses: Poses, span: (Int, Int), pose: Point, stops: [Point]) {
+  require stops.size > 0,
+    poses.span_reaches(span, pose.y, stops[stops.size - 1]),
+    span.0 <= pose.x < span.1
+  claim poses.reaches_any(pose, stops)
+}

@@ -1,0 +1,243 @@
+// What a survey's marks say about the cells of its map.
+
+part of survey
+
+spec fn Layer.at(self, x: Int, y: Int) -> Marks {
+  if 0 <= x < @width and 0 <= y < @height { @marks[y * @width + x] } else { 0 }
+}
+
+spec fn Layer.has_rect(self, rect: Rect) -> Bool {
+  0 <= rect.x <= rect.x + rect.width <= @width and 0 <= rect.y <= rect.y + rect.height <= @height
+}
+
+spec fn Layer.pair(self, x: Int, y: Int) -> Marks { @at(2 * x, y) | @at(2 * x + 1, y) }
+
+spec fn Layer.is_half_of(self, below: Layer) -> Bool {
+  @width == (below.width + 1) / 2 and @height == (below.height + 1) / 2 and every y in 0..@height {
+    every x in 0..@width { @at(x, y) == below.pair(x, 2 * y) | below.pair(x, 2 * y + 1) }
+  }
+}
+
+// The kinds of cell in the square at column x and row y of a level.
+spec fn kinds(map: Grid, level: Int, x: Int, y: Int) -> Marks {
+  decreases level
+  claim result < protected_mark
+
+  if level <= 0 {
+    return if 0 <= x < map.width and 0 <= y < map.height { mark_of(map.cell(x, y)) } else { 0 }
+  }
+
+  kinds(map, level - 1, 2 * x, 2 * y)
+    | kinds(map, level - 1, 2 * x + 1, 2 * y)
+    | kinds(map, level - 1, 2 * x, 2 * y + 1)
+    | kinds(map, level - 1, 2 * x + 1, 2 * y + 1)
+}
+
+pub spec fn kinds_in(map: Grid, square: Square) -> Marks {
+  kinds(map, square.level, square.x >> square.level, square.y >> square.level)
+}
+
+// How many squares of a level it takes to span this many cells.
+spec fn span(cells: Side, level: Int) -> Int {
+  if 0 <= level < 16 { ((cells - 1) >> level) + 1 } else { 1 }
+}
+
+spec fn Layer.sums_up(self, map: Grid, level: Int) -> Bool {
+  @width == span(map.width, level)
+    and @height == span(map.height, level)
+    and every y in 0..@height {
+      every x in 0..@width { @at(x, y) & ~protected_mark == kinds(map, level, x, y) }
+    }
+}
+
+spec fn Layer.protects_only_floor(self, map: Grid) -> Bool {
+  every y in 0..@height {
+    every x in 0..@width { @at(x, y) & protected_mark == 0 or map.cell(x, y) == :free }
+  }
+}
+
+spec fn Layer.is_protected(self, before: Layer, squares: Rect) -> Bool {
+  @width == before.width and @height == before.height and every y in 0..@height {
+    every x in 0..@width {
+      @at(x, y)
+        == if squares.has(x, y) { before.at(x, y) | protected_mark } else { before.at(x, y) }
+    }
+  }
+}
+
+proof fn shift_keeps_order(a: Int, b: Int, level: Level) {
+  claim if 0 <= a <= b { 0 <= a >> level <= b >> level } by { cases level }
+}
+
+proof fn span_halves(cells: Side, level: Level) {
+  require level > 0
+  claim span(cells, level) == (span(cells, level - 1) + 1) / 2 by { cases level }
+}
+
+proof fn nothing_beyond_edges(map: Grid, level: Level, x: Int, y: Int) {
+  require x >= span(map.width, level) or y >= span(map.height, level)
+  decreases level
+  claim kinds(map, level, x, y) == 0
+
+  if level > 0 {
+    span_halves(map.width, level)
+    span_halves(map.height, level)
+    nothing_beyond_edges(map, level - 1, 2 * x, 2 * y)
+    nothing_beyond_edges(map, level - 1, 2 * x + 1, 2 * y)
+    nothing_beyond_edges(map, level - 1, 2 * x, 2 * y + 1)
+    nothing_beyond_edges(map, level - 1, 2 * x + 1, 2 * y + 1)
+  }
+}
+
+proof fn marks_are_kinds(layer: Layer, map: Grid, level: Level, x: Int, y: Int) {
+  require layer.sums_up(map, level), x >= 0, y >= 0
+  claim layer.at(x, y) & ~protected_mark == kinds(map, level, x, y)
+
+  if x >= layer.width or y >= layer.height { nothing_beyond_edges(map, level, x, y) }
+}
+
+proof fn kinds_add_up(a: Marks, b: Marks, c: Marks, d: Marks) {
+  spec mask = ~protected_mark
+  claim ((a | b) | (c | d)) & mask == (a & mask) | (b & mask) | (c & mask) | (d & mask) by bits
+}
+
+proof fn protected_mark_is_apart(marks: Marks) {
+  claim (marks | protected_mark) & ~protected_mark == marks & ~protected_mark by bits
+  claim (marks | protected_mark) & protected_mark != 0 by bits
+}
+
+proof fn halving_sums_up(below: Layer, layer: Layer, map: Grid, level: Level) {
+  require level < 15, below.sums_up(map, level), layer.is_half_of(below)
+  claim layer.sums_up(map, level + 1)
+
+  span_halves(map.width, level + 1)
+  span_halves(map.height, level + 1)
+  prove every y in 0..layer.height {
+    every x in 0..layer.width {
+      layer.at(x, y) & ~protected_mark == kinds(map, level + 1, x, y)
+    }
+  } by {
+    marks_are_kinds(below, map, level, 2 * x, 2 * y)
+    marks_are_kinds(below, map, level, 2 * x + 1, 2 * y)
+    marks_are_kinds(below, map, level, 2 * x, 2 * y + 1)
+    marks_are_kinds(below, map, level, 2 * x + 1, 2 * y + 1)
+    kinds_add_up(
+      below.at(2 * x, 2 * y),
+      below.at(2 * x + 1, 2 * y),
+      below.at(2 * x, 2 * y + 1),
+      below.at(2 * x + 1, 2 * y + 1),
+    )
+    prove layer.at(x, y) == below.pair(x, 2 * y) | below.pair(x, 2 * y + 1)
+    unfold kinds(map, level + 1, x, y) 1
+  }
+}
+
+proof fn protecting_keeps_kinds(
+  layer: Layer,
+  before: Layer,
+  squares: Rect,
+  map: Grid,
+  level: Level,
+) {
+  require before.sums_up(map, level), layer.is_protected(before, squares)
+  claim layer.sums_up(map, level)
+
+  prove every y in 0..layer.height {
+    every x in 0..layer.width {
+      layer.at(x, y) & ~protected_mark == before.at(x, y) & ~protected_mark
+    }
+  } by {
+    protected_mark_is_apart(before.at(x, y))
+  }
+}
+
+proof fn shrunk_is_inside(layer: Layer, map: Grid, floor: Rect, level: Level) {
+  require layer.sums_up(map, level), map.has_rect(floor), floor.width > 0, floor.height > 0
+  claim layer.has_rect(shrunk(floor, level)) by { cases level }
+}
+
+proof fn cell_is_protected(
+  layer: Layer,
+  before: Layer,
+  map: Grid,
+  floor: Rect,
+  level: Level,
+  x: Int,
+  y: Int,
+) {
+  require before.sums_up(map, level), map.has_rect(floor), map.has(x, y)
+  require layer.is_protected(before, shrunk(floor, level))
+  claim if floor.has(x, y) or before.at(x >> level, y >> level) & protected_mark != 0 {
+    layer.at(x >> level, y >> level) & protected_mark != 0
+  }
+
+  shrunk_has(floor, x, y, level)
+  shift_keeps_order(x, map.width - 1, level)
+  shift_keeps_order(y, map.height - 1, level)
+  protected_mark_is_apart(before.at(x >> level, y >> level))
+}
+
+proof fn shrunk_has(floor: Rect, x: Int, y: Int, level: Level) {
+  require 0 <= floor.x <= floor.x + floor.width <= 1 << 15,
+    0 <= floor.y <= floor.y + floor.height <= 1 << 15
+  claim if floor.has(x, y) { shrunk(floor, level).has(x >> level, y >> level) } by { cases level }
+}
+
+proof fn kinds_have_cell(map: Grid, level: Level, x: Int, y: Int) {
+  require 0 <= x < map.width, 0 <= y < map.height
+  decreases level
+  claim kinds(map, level, x >> level, y >> level) & mark_of(map.cell(x, y)) != 0
+
+  if level > 0 {
+    kinds_have_cell(map, level - 1, x, y)
+    prove 2 * (x >> level) <= x >> (level - 1) <= 2 * (x >> level) + 1 by { cases level }
+    prove 2 * (y >> level) <= y >> (level - 1) <= 2 * (y >> level) + 1 by { cases level }
+  }
+}
+
+proof fn square_has_same_column(square: Square, x: Int, y: Int) {
+  require square.is_aligned(), square.has(x, y)
+  claim x >> square.level == square.x >> square.level by { cases square.level }
+  claim y >> square.level == square.y >> square.level by { cases square.level }
+}
+
+// Whether all of the map's cells in the tile have its value.
+pub spec fn is_exact(map: Grid, tile: Tile) -> Bool {
+  every y in 0..map.height {
+    every x in 0..map.width {
+      if tile.square.has(x, y) { map.cell(x, y) == tile.cell }
+    }
+  }
+}
+
+// Whether the only cells that the tile changes are floor that isn't protected.
+pub spec fn Survey.allows(self, tile: Tile) -> Bool {
+  every y in 0..@map.height {
+    every x in 0..@map.width {
+      if tile.square.has(x, y) and @map.cell(x, y) != tile.cell {
+        @map.cell(x, y) == :free and not @protects(x, y)
+      }
+    }
+  }
+}
+
+pub proof fn marks_are_true(survey: Survey, square: Square) {
+  require survey.layout.nests(square)
+
+  spec marks = survey.marks(square)
+  claim if uniform_cell(marks) is some(cell) { is_exact(survey.map, Tile { square, cell }) }
+  claim if merged_cell(marks) is some(cell) { survey.allows(Tile { square, cell }) }
+  claim square.level > 0 or uniform_cell(marks) is not none
+
+  prove every y in 0..survey.map.height {
+    every x in 0..survey.map.width {
+      if square.has(x, y) {
+        marks & mark_of(survey.map.cell(x, y)) != 0
+          and (marks & protected_mark != 0 or not survey.protects(x, y))
+      }
+    }
+  } by {
+    square_has_same_column(square, x, y)
+    kinds_have_cell(survey.map, square.level, x, y)
+  }
+}

@@ -1,0 +1,86 @@
+// Ways can be started, turned round and joined.
+
+part of travel
+
+pub proof fn fit_is_on_map(map: Grid, width: Side, pose: Point) {
+  require fits(map, width, pose)
+  claim 0 <= pose.x <= map.width - width and 0 <= pose.y <= map.height - width
+
+  prove map.cell(pose.x, pose.y) == :free
+  prove map.cell(pose.x + width - 1, pose.y + width - 1) == :free
+}
+
+proof fn way_exists(way: Way, map: Grid, width: Side, from: Point, to: Point) {
+  require way.leads(map, width, from, to)
+  claim has_way(map, width, from, to) by { unfold has_way(map, width, from, to) }
+}
+
+pub proof fn move_is_way(map: Grid, width: Side, from: Point, to: Point) {
+  require fits(map, width, from), fits(map, width, to), is_move(from, to)
+  claim has_way(map, width, from, to)
+
+  way_exists(Way { poses: [from, to] }, map, width, from, to)
+}
+
+pub proof fn way_reverses(map: Grid, width: Side, from: Point, to: Point) {
+  require has_way(map, width, from, to)
+  claim has_way(map, width, to, from)
+
+  unfold has_way(map, width, from, to)
+  prove every way: Way {
+    if way.leads(map, width, from, to) { has_way(map, width, to, from) }
+  } by {
+    way_exists(Way { poses: way.poses.reversed() }, map, width, to, from)
+  }
+}
+
+pub proof fn ways_join(map: Grid, width: Side, from: Point, middle: Point, to: Point) {
+  require has_way(map, width, from, middle), has_way(map, width, middle, to)
+  claim has_way(map, width, from, to)
+
+  unfold has_way(map, width, from, middle)
+  unfold has_way(map, width, middle, to)
+  prove every first: Way {
+    every second: Way {
+      if first.leads(map, width, from, middle) and second.leads(map, width, middle, to) {
+        has_way(map, width, from, to)
+      }
+    }
+  } by {
+    way_exists(Way { poses: first.poses + second.poses }, map, width, from, to)
+  }
+}
+
+pub proof fn way_ends_fit(map: Grid, width: Side, from: Point, to: Point) {
+  require has_way(map, width, from, to)
+  claim fits(map, width, from) and fits(map, width, to)
+
+  unfold has_way(map, width, from, to)
+}
+
+// The robot can slide along a row in which it fits at every step.
+pub proof fn row_is_way(map: Grid, width: Side, y: Int, from: Int, to: Int) {
+  require 0 <= from <= map.width, 0 <= to <= map.width
+  require every x in min(from, to)..max(from, to) + 1 { fits(map, width, Point { x, y }) }
+  decreases max(from, to) - min(from, to)
+  claim has_way(map, width, Point { x: from, y }, Point { x: to, y })
+
+  spec next = if from < to { from + 1 } else if from > to { from - 1 } else { from }
+  move_is_way(map, width, Point { x: from, y }, Point { x: next, y })
+  if from != to {
+    row_is_way(map, width, y, next, to)
+    ways_join(map, width, Point { x: from, y }, Point { x: next, y }, Point { x: to, y })
+  }
+}
+
+pub proof fn way_is_travel(
+  map: Grid,
+  width: Side,
+  start: Point,
+  end: Point,
+  from: Point,
+  to: Point,
+) {
+  require covers(width, start, from), covers(width, end, to), has_way(map, width, start, end)
+  claim can_travel(map, width, from, to) by { unfold can_travel(map, width, from, to) }
+}
