@@ -34,6 +34,11 @@ pub fn encode(map: Grid, places: [Place], robot_width: Side, budget: Budget) -> 
   claim if succeeds { result.keeps_promises(map, budget) }
   claim if succeeds { decode(result.packets) == result.received }
   claim if succeeds { result.reports_sacrifice(map) }
+  claim if succeeds {
+    routes.keeps_connections(map, result.received, robot_width, places)
+  }
+
+  claim if succeeds { result.plan.has_true_routes(robot_width, places) }
 
   encoder.encode(map, places, robot_width, budget)
 }

@@ -66,6 +66,11 @@ pub fn encode(map: Grid, places: [Place], robot_width: Side, budget: Budget) -> 
   claim if succeeds { result.keeps_promises(map, budget) }
   claim if succeeds { receiver.decode(result.packets) == result.received }
   claim if succeeds { result.reports_sacrifice(map) }
+  claim if succeeds {
+    routes.keeps_connections(map, result.received, robot_width, places)
+  }
+
+  claim if succeeds { result.plan.has_true_routes(robot_width, places) }
 
   check_places(map, places)
   min_bytes = packet.min_bytes(Layout.new(map.width, map.height))
@@ -73,7 +78,7 @@ pub fn encode(map: Grid, places: [Place], robot_width: Side, budget: Budget) -> 
 
   var survey = Survey.new(map)
   plan = routes.plan(Poses.new(survey, robot_width), places)
-  for floor in plan.protected_floor() { survey.protect(floor) }
+  protect(edit survey, plan.protected_floor())
 
   tree = Quadtree.new(survey)
   packets = tree.packets(first_stage_that_fits(tree, budget), budget.packet_bytes)
@@ -89,9 +94,7 @@ pub spec fn Encoding.keeps_promises(self, map: Grid, budget: Budget) -> Bool {
   @packets.size <= budget.packets
     and (every bytes in @packets { bytes.size <= budget.packet_bytes })
     and promises.loses_only_floor(map, @received)
-    and every route in @plan.routes {
-      every leg in route.corridor { promises.is_free(@received, leg) }
-    }
+    and @plan.is_free_in(@received)
 }
 
 // The strips cover just the floor that the receiver doesn't get, and their widths add up to its
@@ -108,15 +111,41 @@ fn Encoding.check(self, map: Grid, budget: Budget) -> Bool {
   @packets.size <= budget.packets
     and @packets.all(bytes => bytes.size <= budget.packet_bytes)
     and promises.check_cells(map, @received)
+    and @plan.stops.all(stop => promises.check_free(@received, stop))
     and @plan.routes.all(route => route.corridor.all(leg => promises.check_free(@received, leg)))
 }
 
+// Each place is on the map, and has a name of its own.
+pub spec fn are_valid(map: Grid, places: [Place]) -> Bool {
+  (every place in places { map.has(place.x, place.y) }) and routes.have_own_names(places)
+}
+
 fn check_places(map: Grid, places: [Place]) fails PlaceError {
+  claim succeeds == are_valid(map, places)
+
   var names = Set<Text>()
-  for place in places {
+  for index, place in places {
+    invariant are_valid(map, places[..index])
+    invariant every name: Text {
+      names.has(name) == any earlier in places[..index] { earlier.name == name }
+    }
+
     if not map.has(place.x, place.y) { fail :off_map(place.name) }
     if names.has(place.name) { fail :same_name(place.name) }
     names.add(place.name)
+  }
+}
+
+fn protect(edit survey: Survey, floor: [Rect]) {
+  proved require routes.is_floor(survey.map, floor)
+  claim survey.map == old survey.map and survey.layout == old survey.layout
+  claim every rect in floor { survey.protects_all(rect) }
+
+  for index, rect in floor {
+    invariant survey.map == old survey.map and survey.layout == old survey.layout
+    invariant every earlier in floor[..index] { survey.protects_all(earlier) }
+
+    survey.protect(rect)
   }
 }
 

@@ -32,17 +32,10 @@ simd fn changes_an_obstacle(before: [Cell], after: [Cell]) -> Bool {
   has_changed
 }
 
-pub spec fn is_free(map: Grid, floor: Rect) -> Bool {
-  every y in floor.y..floor.y + floor.height {
-    every x in floor.x..floor.x + floor.width {
-      0 <= x < map.width and 0 <= y < map.height and map.at(x, y) == :free
-    }
-  }
-}
-
 pub fn check_free(map: Grid, floor: Rect) -> Bool {
-  claim result == is_free(map, floor)
+  claim result == (floor.width > 0 and floor.height > 0 and map.is_free(floor))
 
+  if floor.width <= 0 or floor.height <= 0 { return false }
   for y in floor.y..floor.y + floor.height {
     for x in floor.x..floor.x + floor.width {
       if map.at(x, y) != :free { return false }

@@ -4,15 +4,49 @@
 // aren't joined yet meet, the ways back to their places make a route. So each pose is visited at
 // most once, however many places there are.
 
+part proofs/routes, proofs/search
+
 import graph { UnionFind }
-import ./grid { Point, Rect }
+import ./grid { Grid, Point, Rect, Side }
 import ./poses { Poses, max_toll, no_room }
+import ./travel { can_travel, covers, fits, has_way, is_move }
 
 // The robot is at a place when it covers the cell (x, y).
 pub data Place { name: Text, x: Int, y: Int }
 
+pub spec fn Place.cell(self) -> Point { Point { x: @x, y: @y } }
+
+pub spec fn have_own_names(places: [Place]) -> Bool {
+  every j in 0..places.size {
+    every i in 0..j { places[i].name != places[j].name }
+  }
+}
+
+// Places that the robot can travel between on the map are still connected on the other one.
+pub spec fn keeps_connections(map: Grid, other: Grid, width: Side, places: [Place]) -> Bool {
+  every from in places {
+    every to in places {
+      if can_travel(map, width, from.cell(), to.cell()) {
+        can_travel(other, width, from.cell(), to.cell())
+      }
+    }
+  }
+}
+
 // The corridor has the area that the robot sweeps on each straight leg, in order.
 pub data Route { from: Text, to: Text, corridor: List<Rect> }
+
+// The corridor alone takes the robot from one of its places to the other, whatever is around it.
+pub spec fn Route.joins(self, width: Side, from: Place, to: Place) -> Bool {
+  @from == from.name and @to == to.name and every other: Grid {
+    if is_floor(other, @corridor) { can_travel(other, width, from.cell(), to.cell()) }
+  }
+}
+
+// Each of the rectangles has some cells, and they're all free.
+pub spec fn is_floor(map: Grid, rects: [Rect]) -> Bool {
+  every rect in rects { rect.width > 0 and rect.height > 0 and map.is_free(rect) }
+}
 
 pub data RoutePlan {
   // Each group has two or more places that the robot can travel between, in the order given.
@@ -30,29 +64,50 @@ pub data RoutePlan {
 
 // Returns all the floor that has to stay free. The rectangles may overlap.
 pub fn RoutePlan.protected_floor(self) -> List<Rect> {
+  claim every map: Grid { is_floor(map, result) == @is_free_in(map) }
+
   @stops + @routes.flat_map(route => route.corridor)
+}
+
+pub spec fn RoutePlan.is_free_in(self, map: Grid) -> Bool {
+  is_floor(map, @stops) and every route in @routes { is_floor(map, route.corridor) }
+}
+
+pub spec fn RoutePlan.has_true_routes(self, width: Side, places: [Place]) -> Bool {
+  every route in @routes {
+    any from in places {
+      any to in places { route.joins(width, from, to) }
+    }
+  }
 }
 
 type Stop { place: Size, pose: Point }
 
-// The places have to be on the map.
 pub fn plan(take floor: Poses, places: [Place]) -> RoutePlan {
-  var stops = List<Stop>()
-  for index, place in places {
-    for pose in floor.stops_at(Point { x: place.x, y: place.y }) {
-      stops.push(Stop { place: index, pose })
-    }
+  spec map = old floor.map
+  spec width = old floor.robot_width
+  proved require floor.shows_room(), poses.are_tolls(floor.tolls)
+  proved require every place in places { floor.map.has(place.x, place.y) }
+  claim result.is_free_in(map)
+  claim every other: Grid {
+    if result.is_free_in(other) { keeps_connections(map, other, width, places) }
   }
 
-  var search = Search.new(floor)
-  for index, stop in stops { search.start_at(stop.pose, index) }
-  search.spread(stops.size - 1)
+  claim result.has_true_routes(width, places)
 
-  routes = search.meetings.map(meeting => Route {
-    from: places[stops[meeting.from.stop].place].name,
-    to: places[stops[meeting.to.stop].place].name,
-    corridor: search.corridor(meeting),
-  })
+  stops = stops_of(floor, places)
+  search = Search.run(floor, stops)
+  routes = search.meetings.map(meeting => search.route(meeting, stops, places))
+  footprints = stops.map(stop => swept(search.floor.robot_width, stop.pose, stop.pose))
+  prove every other: Grid {
+    if is_floor(other, footprints) and every route in routes { is_floor(other, route.corridor) } {
+      keeps_connections(map, other, width, places)
+    }
+  } by {
+    prove every i in 0..search.meetings.size { is_floor(other, routes[i].corridor) }
+    prove every i in 0..stops.size { other.is_free(footprints[i]) }
+    connections_are_kept(search, stops, places, other)
+  }
 
   groups = groups_of(stops, search.joined.labels(stops.size))
   connected = Set.of(groups.flat_map(group => group))
@@ -65,9 +120,35 @@ pub fn plan(take floor: Poses, places: [Place]) -> RoutePlan {
     groups: groups.map(group => group.map(index => places[index].name)),
     cut_off,
     routes,
-    stops: stops.map(stop => search.swept(stop.pose, stop.pose)),
+    stops: footprints,
   }
 }
+
+fn stops_of(floor: Poses, places: [Place]) -> List<Stop> {
+  proved require floor.shows_room(), every place in places { floor.map.has(place.x, place.y) }
+  claim never panics except [too_many_places]
+  claim result.size <= max_stops
+  claim are_stops(floor.map, floor.robot_width, result, places, places.size)
+
+  var stops = List<Stop>()
+  for index, place in places {
+    invariant stops.size <= max_stops
+      and are_stops(floor.map, floor.robot_width, stops, places, index)
+
+    found = floor.stops_at(Point { x: place.x, y: place.y })
+    added = found.map(pose => Stop { place: index, pose })
+    proof stops_are_added(floor, stops, places, index, found, added)
+    stops.append(added)
+    if stops.size > max_stops { too_many_places() }
+  }
+
+  stops
+}
+
+// A Visit has 32 bits for its stop. So many places would take hundreds of gigabytes.
+pub const max_stops = (1 << 32) - 1
+
+pub fn too_many_places() -> never { panic("there are billions of places") }
 
 // Returns the places of each set of stops that have the same label, if there are two or more.
 fn groups_of(stops: [Stop], labels: [Size]) -> List<List<Size>> {
@@ -99,98 +180,339 @@ type Search {
   buckets: List<List<Visit>>,
   joined: UnionFind = UnionFind.new(),
   meetings: List<Meeting> = [],
+
+  // Each stop's pose, and the visits that have left the buckets and are still to be stepped from.
+  stops: ProofOnly<List<Int>>,
+  waiting: ProofOnly<List<Visit>> = proof_only([]),
+
+  // How many poses hadn't been reached when each one was, which rises on the way back to a stop.
+  ages: ProofOnly<List<Int>>,
 }
 
-fn Search.new(take floor: Poses) -> Search {
+fn Search.run(take floor: Poses, stops: [Stop]) -> Search {
+  proved require floor.shows_room(), poses.are_tolls(floor.tolls), stops.size <= max_stops
+  proved require every stop in stops { fits(floor.map, floor.robot_width, stop.pose) }
+  claim never panics
+  claim terminates
+  claim result.floor.map == old floor.map and result.floor.robot_width == old floor.robot_width
+  claim result.is_finished(stops)
+
+  prove every stop in stops { has_index(floor, stop.pose) } by {
+    fitting_pose_has_index(floor, stop.pose)
+  }
+
+  var search = Search.new(floor, proof_only(stops.map(stop => index_of(floor, stop.pose))))
+  spec fresh = search
+  for index, stop in stops {
+    invariant search.is_sound() and search.has_same_setup(fresh) and search.waiting == []
+    invariant search.has_started(index)
+    invariant every toll in search.floor.tolls { toll <= at_stop or toll == no_room }
+
+    proof fitting_pose_has_index(search.floor, stop.pose)
+    search.start_at(stop.pose, index)
+  }
+
+  search.spread(stops.size - 1)
+  prove every i in 0..stops.size { search.floor.pose(search.stops[i]) == stops[i].pose } by {
+    fitting_pose_has_index(search.floor, stops[i].pose)
+  }
+
+  search
+}
+
+fn Search.new(take floor: Poses, stops: ProofOnly<List<Int>>) -> Search {
+  proved require floor.shows_room(), poses.are_tolls(floor.tolls), stops.size <= max_stops
+  claim result.is_sound()
+    and result.floor == old floor
+    and result.stops == stops
+    and result.waiting == []
+
   moves = [1, -1, floor.stride, -floor.stride]
   first_stop = List.filled(floor.tolls.size, u32(0))
-  Search { floor, moves, first_stop, buckets: List.filled(bucket_count, List<Visit>()) }
+  Search {
+    ages: proof_only(first_stop.map(_ => 0)),
+    floor,
+    moves,
+    first_stop,
+    buckets: List.filled(bucket_count, List<Visit>()),
+    stops,
+  }
 }
 
 fn Search.start_at(edit self, pose: Point, stop: Size) {
+  proved require @is_sound(), stop < @stops.size, @has_started(stop)
+  proved require has_index(@floor, pose), @stops[stop] == index_of(@floor, pose)
+  proved require every toll in @floor.tolls { toll <= at_stop or toll == no_room }
+  claim never panics
+  claim @is_sound() and @has_same_setup(old self) and @waiting == old @waiting
+  claim @has_started(stop + 1)
+  claim every toll in @floor.tolls { toll <= at_stop or toll == no_room }
+
   visit = Visit { pose: u32(@floor.index(pose)), stop: u32(stop) }
   if @floor.tolls[visit.pose] == at_stop {
     @meet(visit, visit.pose)
   } else {
-    @floor.tolls[visit.pose] = at_stop
-    @first_stop[visit.pose] = visit.stop
-    @buckets[0].push(visit)
+    @reach(visit, at_stop, 0)
   }
+
+  proof starts_are_kept(self, old self, stop)
 }
 
 // Goes on until there have been that many meetings, or there's nowhere left to go.
 fn Search.spread(edit self, meetings_wanted: Int) {
-  var cost = 0, front = List<Visit>()
-  while @meetings.size < meetings_wanted and @buckets.any(bucket => not bucket.is_empty()) {
-    swap(edit front, edit @buckets[cost])
-    for index, visit in front {
-      if front.get(index + 8) is some(later) { @prefetch_around(later.pose) }
-      @step_from(visit, cost)
-    }
+  proved require @is_sound(), @has_started(@stops.size), @waiting == []
+  claim never panics
+  claim terminates
+  claim @is_sound() and @has_same_setup(old self) and @has_started(@stops.size) and @waiting == []
+  claim @meetings.size >= meetings_wanted or every bucket in @buckets { bucket.is_empty() }
 
+  var cost = 0, front = List<Visit>()
+
+  // The number of buckets that have been emptied since a pose was last reached.
+  spec var idle = 0
+  while @meetings.size < meetings_wanted and @buckets.any(bucket => not bucket.is_empty()) {
+    invariant @is_sound()
+      and @has_same_setup(old self)
+      and @has_started(@stops.size)
+      and @waiting == []
+    invariant 0 <= cost < bucket_count and front == []
+    invariant idle >= 0 and are_empty_behind(@buckets, cost, idle)
+    decreases (@unreached(), bucket_count - idle)
+
+    prove idle < bucket_count
+    spec before = self
+    swap(edit front, edit @buckets[cost])
+    @waiting = proof_only(front)
+    proof bucket_is_taken(self, before, cost)
+    spec taken = self
+    @step_from_each(front, cost)
+    proof bucket_is_emptied(before.buckets, cost, idle)
+    spec idle = if @unreached() < before.unreached() { 0 } else { idle + 1 }
     front.clear()
     cost = (cost + 1) % bucket_count
   }
 }
 
+inline fn Search.step_from_each(edit self, front: [Visit], cost: Int) {
+  proved require @is_sound(), @has_started(@stops.size), @waiting == front, 0 <= cost < bucket_count
+  claim never panics
+  claim @is_sound() and @has_same_setup(old self) and @has_started(@stops.size) and @waiting == []
+  claim @gains_or_rests(old self)
+
+  for index, visit in front {
+    invariant @is_sound() and @has_same_setup(old self) and @has_started(@stops.size)
+    invariant @waiting == front[index..] and @gains_or_rests(old self)
+
+    if front.get(index + 8) is some(later) { @prefetch_around(later.pose) }
+    prove @waiting[0] == visit and @is_visit(visit)
+    spec before = self
+    @step_from(visit, cost)
+    proof starts_are_kept(self, before, @stops.size)
+    spec stepped = self
+    @waiting = proof_only(@waiting[1..])
+    proof visit_is_done(self, stepped)
+  }
+}
+
 // A front crosses many rows, so on a large map nearly every step would wait for memory.
-inline fn Search.prefetch_around(self, pose: Int) {
+inline fn Search.prefetch_around(self, pose: u32) {
   for row in -1..=1 {
-    @floor.tolls.prefetch(pose + row * @floor.stride)
-    @first_stop.prefetch(pose + row * @floor.stride)
+    @floor.tolls.prefetch(Int(pose) + row * @floor.stride)
+    @first_stop.prefetch(Int(pose) + row * @floor.stride)
   }
 }
 
 inline fn Search.step_from(edit self, visit: Visit, cost: Int) {
+  proved require @is_sound(), @is_visit(visit), 0 <= cost < bucket_count
+  claim never panics
+  claim @is_sound() and @extends(old self) and @gains_or_rests(old self)
+  claim @is_settled(visit.pose)
+
   for direction in 0..4 {
+    invariant @is_sound() and @extends(old self) and @gains_or_rests(old self) and @is_visit(visit)
+    invariant every earlier in 0..direction {
+      @is_joined_to(visit.pose, visit.pose + @moves[earlier])
+    }
+
+    spec before = self
+    proof room_has_neighbors(@floor, visit.pose)
     next = u32(Int(visit.pose) + @moves[direction])
     toll = @floor.tolls[next]
     if toll <= max_toll {
       // A toll doesn't depend on the way in, so the first arrival is the cheapest.
-      @floor.tolls[next] = arrived + u8(direction)
-      @first_stop[next] = visit.stop
-      @buckets[(cost + toll) % bucket_count].push(Visit { pose: next, stop: visit.stop })
+      @reach(
+        Visit { pose: next, stop: visit.stop },
+        arrived + u8(direction),
+        (cost + toll) % bucket_count,
+      )
     } else if toll != no_room and @first_stop[next] != visit.stop {
       @meet(visit, next)
     }
+
+    prove @extends(before)
+    proof extending_is_transitive(self, before, old self)
+    prove every earlier in 0..direction {
+      @is_joined_to(visit.pose, visit.pose + @moves[earlier])
+    } by {
+      join_is_kept(self, before, visit.pose, visit.pose + @moves[earlier])
+    }
+
+    prove @is_joined_to(visit.pose, next)
   }
+}
+
+// Marks a pose with how it was reached, and queues it.
+inline fn Search.reach(edit self, visit: Visit, mark: u8, bucket: Int) {
+  proved require @is_sound(), @can_reach(visit, mark), 0 <= bucket < bucket_count
+  claim never panics
+  claim @is_sound() and @extends(old self) and @unreached() < (old self).unreached()
+  claim @floor.tolls == (old @floor.tolls).with_item_at(visit.pose, mark) and @is_visit(visit)
+
+  @ages = proof_only(@ages.with_item_at(visit.pose, @unreached() - 1))
+  @floor.tolls[visit.pose] = mark
+  @first_stop[visit.pose] = visit.stop
+  @buckets[bucket].push(visit)
+  proof reaching_is_sound(self, old self, visit, mark, bucket)
 }
 
 fn Search.meet(edit self, from: Visit, pose: u32) {
+  proved require @is_sound(),
+    @is_reached(pose),
+    @is_meeting(Meeting { from, to: Visit { pose, stop: @first_stop[pose] } })
+  claim never panics
+  claim @is_sound() and @extends(old self) and @floor == old @floor and @buckets == old @buckets
+  claim root(@meetings, from.stop) == root(@meetings, @first_stop[pose])
+
   to = Visit { pose, stop: @first_stop[pose] }
+  proof meeting_merges_sets(@meetings, Meeting { from, to })
+  proof forest_has_few_meetings(@meetings, @stops.size)
   if @joined.union(from.stop, to.stop) { @meetings.push(Meeting { from, to }) }
+  prove @has_sound_sets()
+  proof meeting_is_sound(self, old self)
+}
+
+fn Search.route(self, meeting: Meeting, stops: [Stop], places: [Place]) -> Route {
+  spec width = @floor.robot_width
+  proved require @is_finished(stops),
+    @is_meeting(meeting),
+    are_stops(@floor.map, width, stops, places, places.size)
+  claim never panics
+  claim terminates
+  claim is_floor(@floor.map, result.corridor)
+  claim every other: Grid {
+    if is_floor(other, result.corridor) {
+      has_way(other, width, stops[meeting.from.stop].pose, stops[meeting.to.stop].pose)
+    }
+  }
+
+  claim any from in places {
+    any to in places { result.joins(width, from, to) }
+  }
+
+  from = stops[meeting.from.stop]
+  to = stops[meeting.to.stop]
+  out = @way_back(meeting.from.pose)
+  back = @way_back(meeting.to.pose)
+  proof neighbors_are_a_move(@floor, meeting.from.pose, meeting.to.pose)
+  proof paths_meet(@floor.map, width, out, back)
+  route = Route {
+    from: places[from.place].name,
+    to: places[to.place].name,
+    corridor: corridor(out.reversed() + back, @floor.robot_width, @floor.map),
+  }
+
+  prove every other: Grid {
+    if is_floor(other, route.corridor) {
+      can_travel(other, width, places[from.place].cell(), places[to.place].cell())
+    }
+  } by {
+    travel.way_is_travel(
+      other,
+      width,
+      from.pose,
+      to.pose,
+      places[from.place].cell(),
+      places[to.place].cell(),
+    )
+  }
+
+  prove route.joins(width, places[from.place], places[to.place])
+  route
 }
 
 // Returns each pose on the way from this one back to its stop.
-fn Search.way_back(self, start: Int) -> List<Int> {
-  var way: List<Int> = [start], pose = start
+fn Search.way_back(self, start: Int) -> List<Point> {
+  proved require @is_sound(), @is_reached(start)
+  claim never panics
+  claim terminates
+  claim 0 < result.size <= 1 << 32 and is_path(@floor.map, @floor.robot_width, result)
+  claim result[0] == @floor.pose(start)
+    and result[result.size - 1] == @floor.pose(@stops[@first_stop[start]])
+
+  var way: List<Point> = [@floor.pose(start)], pose = start
   while @floor.tolls[pose] != at_stop {
+    invariant @is_reached(pose) and @first_stop[pose] == @first_stop[start]
+    invariant 0 < way.size <= @ages[pose] + 1 and is_path(@floor.map, @floor.robot_width, way)
+    invariant way[0] == @floor.pose(start) and way[way.size - 1] == @floor.pose(pose)
+    decreases @ages.size - @ages[pose]
+
+    prove @has_trail(pose)
+    spec later = pose
     pose -= @moves[@floor.tolls[pose] - arrived]
-    way.push(pose)
+    prove @has_trail(pose)
+    proof neighbors_are_a_move(@floor, later, pose)
+    way.push(@floor.pose(pose))
   }
 
+  prove @has_trail(pose)
   way
 }
 
-fn Search.corridor(self, meeting: Meeting) -> List<Rect> {
-  way = @way_back(meeting.from.pose).reversed() + @way_back(meeting.to.pose)
+// Returns the area that the robot sweeps on each straight leg of a way.
+fn corridor(way: [Point], width: Side, map: ProofOnly<Grid>) -> List<Rect> {
+  proved require way.size >= 2, is_path(map, width, way)
+  claim never panics
+  claim is_floor(map, result)
+  claim every other: Grid {
+    if is_floor(other, result) { has_way(other, width, way[0], way[way.size - 1]) }
+  }
+
+  prove every pose in way { is_on_a_map(pose) } by { travel.fit_is_on_map(map, width, pose) }
   var legs = List<Rect>(), leg_start = way[0]
   for i in 1..way.size {
-    if i + 1 == way.size or way[i + 1] - way[i] != way[i] - way[i - 1] {
-      legs.push(@swept(@floor.pose(leg_start), @floor.pose(way[i])))
+    invariant is_on_a_map(leg_start) and legs.size < i and is_floor(map, legs)
+    invariant map.is_free(swept(width, leg_start, way[i - 1]))
+    invariant i == way.size or is_straight(leg_start, way[i - 1], way[i])
+    invariant every j in 0..i {
+      is_in_any(width, way[j], legs)
+        or (i < way.size and is_in(width, way[j], swept(width, leg_start, way[i - 1])))
+    }
+
+    proof leg_grows(map, width, leg_start, way[i - 1], way[i])
+    if i + 1 == way.size or step(way[i], way[i + 1]) != step(way[i - 1], way[i]) {
+      proof leg_is_added(width, legs, swept(width, leg_start, way[i]))
+      legs.push(swept(width, leg_start, way[i]))
       leg_start = way[i]
     }
+  }
+
+  prove every other: Grid {
+    if is_floor(other, legs) { has_way(other, width, way[0], way[way.size - 1]) }
+  } by {
+    corridor_has_way(other, width, way, legs)
   }
 
   legs
 }
 
+fn step(from: Point, to: Point) -> (Int, Int) { (to.x - from.x, to.y - from.y) }
+
 // Returns the area that the robot covers as it goes straight from one pose to another.
-fn Search.swept(self, from: Point, to: Point) -> Rect {
+fn swept(robot_width: Side, from: Point, to: Point) -> Rect {
   Rect {
     x: min(from.x, to.x),
     y: min(from.y, to.y),
-    width: (from.x - to.x).abs() + @floor.robot_width,
-    height: (from.y - to.y).abs() + @floor.robot_width,
+    width: (from.x - to.x).abs() + robot_width,
+    height: (from.y - to.y).abs() + robot_width,
   }
 }

@@ -89,6 +89,14 @@ pub spec fn Survey.protects(self, x: Int, y: Int) -> Bool {
   }
 }
 
+pub spec fn Survey.protects_all(self, floor: Rect) -> Bool {
+  every y in 0..@layout.height {
+    every x in 0..@layout.width {
+      if floor.has(x, y) { @protects(x, y) }
+    }
+  }
+}
+
 // Marks every square that overlaps this piece of floor.
 pub fn Survey.protect(edit self, floor: Rect) {
   proved require floor.width > 0, floor.height > 0, @map.is_free(floor)

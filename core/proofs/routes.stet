@@ -1,0 +1,318 @@
+// Why a corridor leads from one stop to another, and why the corridors keep every connection.
+
+part of routes
+
+// ### Corridors
+
+spec fn is_on_a_map(pose: Point) -> Bool {
+  0 <= pose.x < grid.max_side and 0 <= pose.y < grid.max_side
+}
+
+spec fn is_path(map: Grid, width: Side, path: [Point]) -> Bool {
+  (every pose in path { fits(map, width, pose) })
+    and every i in 1..path.size { is_move(path[i - 1], path[i]) }
+}
+
+proof fn paths_meet(map: Grid, width: Side, out: [Point], back: [Point]) {
+  require out.size > 0,
+    back.size > 0,
+    is_path(map, width, out),
+    is_path(map, width, back),
+    is_move(out[0], back[0])
+  claim is_path(map, width, out.reversed() + back)
+}
+
+// The move from `last` to `next` carries on in the direction of the leg so far.
+spec fn is_straight(start: Point, last: Point, next: Point) -> Bool {
+  start == last
+    or (start.x == last.x
+      and last.x == next.x
+      and (start.y < last.y < next.y or start.y > last.y > next.y))
+    or (start.y == last.y
+      and last.y == next.y
+      and (start.x < last.x < next.x or start.x > last.x > next.x))
+}
+
+// At this pose, all of the robot is inside the leg.
+spec fn is_in(width: Side, pose: Point, leg: Rect) -> Bool {
+  leg.x <= pose.x <= leg.x + leg.width - width and leg.y <= pose.y <= leg.y + leg.height - width
+}
+
+spec fn is_in_any(width: Side, pose: Point, legs: [Rect]) -> Bool {
+  any leg in legs { is_in(width, pose, leg) }
+}
+
+proof fn leg_grows(map: Grid, width: Side, start: Point, last: Point, next: Point) {
+  require is_on_a_map(start),
+    is_on_a_map(last),
+    is_on_a_map(next),
+    is_move(last, next),
+    is_straight(start, last, next)
+  require map.is_free(swept(width, start, last)), fits(map, width, next)
+  claim map.is_free(swept(width, start, next))
+}
+
+proof fn leg_is_added(width: Side, legs: [Rect], leg: Rect) {
+  claim every pose: Point {
+    is_in_any(width, pose, legs + [leg])
+      == (is_in_any(width, pose, legs) or is_in(width, pose, leg))
+  } by {
+    prove (legs + [leg])[legs.size] == leg
+  }
+}
+
+proof fn corridor_has_way(map: Grid, width: Side, path: [Point], legs: [Rect]) {
+  require path.size > 0,
+    is_floor(map, legs),
+    every i in 1..path.size { is_move(path[i - 1], path[i]) }
+  require every pose in path { is_in_any(width, pose, legs) }
+  claim has_way(map, width, path[0], path[path.size - 1])
+
+  prove every pose in path { fits(map, width, pose) }
+
+  travel.way_exists(travel.Way { poses: path }, map, width, path[0], path[path.size - 1])
+}
+
+// ### Stops
+
+spec fn reaches_stop(map: Grid, width: Side, stops: [Stop], place: Int, pose: Point) -> Bool {
+  any stop in stops { stop.place == place and has_way(map, width, pose, stop.pose) }
+}
+
+// The stops are those of the first `count` places, in order. Wherever the robot stands to visit one
+// of those, it can get to one of that place's stops.
+spec fn are_stops(map: Grid, width: Side, stops: [Stop], places: [Place], count: Int) -> Bool {
+  count <= places.size
+    and (every stop in stops {
+      stop.place < count
+        and fits(map, width, stop.pose)
+        and covers(width, stop.pose, places[stop.place].cell())
+    })
+    and (every j in 0..stops.size {
+      every i in 0..j { stops[i].place <= stops[j].place }
+    })
+    and every place in 0..count {
+      every pose: Point {
+        if fits(map, width, pose) and covers(width, pose, places[place].cell()) {
+          reaches_stop(map, width, stops, place, pose)
+        }
+      }
+    }
+}
+
+proof fn stops_are_added(
+  floor: Poses,
+  stops: [Stop],
+  places: [Place],
+  place: Size,
+  found: [Point],
+  added: [Stop],
+) {
+  spec map = floor.map
+  spec width = floor.robot_width
+
+  require place < places.size, are_stops(map, width, stops, places, place)
+  require every pose in found { floor.visits(pose, places[place].cell()) }
+  require every pose: Point {
+    if floor.visits(pose, places[place].cell()) { floor.reaches_any(pose, found) }
+  }
+
+  require added.size == found.size,
+    every i in 0..found.size { added[i] == Stop { place, pose: found[i] } }
+
+  claim are_stops(map, width, stops + added, places, place + 1)
+
+  prove every i in 0..found.size {
+    (stops + added)[stops.size + i] == Stop { place, pose: found[i] }
+  }
+
+  prove every pose: Point {
+    if floor.reaches_any(pose, found) { reaches_stop(map, width, stops + added, place, pose) }
+  }
+
+  prove every earlier in 0..place {
+    every pose: Point {
+      if reaches_stop(map, width, stops, earlier, pose) {
+        reaches_stop(map, width, stops + added, earlier, pose)
+      }
+    }
+  }
+}
+
+// ### Connections
+
+// The robot fits at each stop, and there's a way between the two stops of each meeting.
+spec fn is_open(map: Grid, width: Side, stops: [Stop], meetings: [Meeting]) -> Bool {
+  (every stop in stops { fits(map, width, stop.pose) }) and every meeting in meetings {
+    meeting.from.stop < stops.size
+      and meeting.to.stop < stops.size
+      and has_way(map, width, stops[meeting.from.stop].pose, stops[meeting.to.stop].pose)
+  }
+}
+
+proof fn joined_stops_have_way(
+  map: Grid,
+  width: Side,
+  stops: [Stop],
+  meetings: [Meeting],
+  a: Int,
+  b: Int,
+) {
+  require is_open(map, width, stops, meetings), 0 <= a < stops.size, 0 <= b < stops.size
+  require root(meetings, a) == root(meetings, b)
+  decreases meetings.size
+  claim has_way(map, width, stops[a].pose, stops[b].pose)
+
+  unfold root(meetings, a) 1
+  unfold root(meetings, b) 1
+  if meetings.last() is some(last) {
+    spec earlier = meetings[..meetings.size - 1]
+    if root(earlier, a) == root(earlier, b) {
+      joined_stops_have_way(map, width, stops, earlier, a, b)
+    } else {
+      spec is_forward = root(earlier, a) == root(earlier, last.from.stop)
+      spec near = if is_forward { last.from.stop } else { last.to.stop }
+      spec far = if is_forward { last.to.stop } else { last.from.stop }
+      joined_stops_have_way(map, width, stops, earlier, a, near)
+      joined_stops_have_way(map, width, stops, earlier, far, b)
+      travel.way_reverses(map, width, stops[last.from.stop].pose, stops[last.to.stop].pose)
+      travel.ways_join(map, width, stops[a].pose, stops[near].pose, stops[far].pose)
+      travel.ways_join(map, width, stops[a].pose, stops[far].pose, stops[b].pose)
+    }
+  } else {
+    travel.move_is_way(map, width, stops[a].pose, stops[a].pose)
+  }
+}
+
+// The meetings join a stop of one place to a stop of the other.
+spec fn are_joined(stops: [Stop], meetings: [Meeting], from: Int, to: Int) -> Bool {
+  any a in 0..stops.size {
+    any b in 0..stops.size {
+      stops[a].place == from and stops[b].place == to and root(meetings, a) == root(meetings, b)
+    }
+  }
+}
+
+proof fn connected_places_are_joined(
+  search: Search,
+  stops: [Stop],
+  places: [Place],
+  from: Int,
+  to: Int,
+) {
+  spec map = search.floor.map
+  spec width = search.floor.robot_width
+
+  require search.is_finished(stops), are_stops(map, width, stops, places, places.size)
+  require 0 <= from < places.size,
+    0 <= to < places.size,
+    can_travel(map, width, places[from].cell(), places[to].cell())
+
+  claim are_joined(stops, search.meetings, from, to)
+
+  unfold can_travel(map, width, places[from].cell(), places[to].cell())
+  prove every start: Point {
+    every end: Point {
+      if covers(width, start, places[from].cell())
+          and covers(width, end, places[to].cell())
+          and has_way(map, width, start, end) {
+        are_joined(stops, search.meetings, from, to)
+      }
+    }
+  } by {
+    travel.way_ends_fit(map, width, start, end)
+    prove reaches_stop(map, width, stops, from, start) and reaches_stop(map, width, stops, to, end)
+    way_joins_places(search, stops, from, to, start, end)
+  }
+}
+
+proof fn way_joins_places(
+  search: Search,
+  stops: [Stop],
+  from: Int,
+  to: Int,
+  start: Point,
+  end: Point,
+) {
+  spec map = search.floor.map
+  spec width = search.floor.robot_width
+
+  require search.is_finished(stops), has_way(map, width, start, end)
+  require reaches_stop(map, width, stops, from, start), reaches_stop(map, width, stops, to, end)
+
+  claim are_joined(stops, search.meetings, from, to)
+
+  prove every a in 0..stops.size {
+    every b in 0..stops.size {
+      if has_way(map, width, start, stops[a].pose) and has_way(map, width, end, stops[b].pose) {
+        root(search.meetings, a) == root(search.meetings, b)
+      }
+    }
+  } by {
+    travel.way_reverses(map, width, start, stops[a].pose)
+    travel.ways_join(map, width, stops[a].pose, start, end)
+    travel.ways_join(map, width, stops[a].pose, end, stops[b].pose)
+    connected_stops_are_joined(search, stops, a, b)
+  }
+}
+
+proof fn joined_places_are_connected(
+  map: Grid,
+  width: Side,
+  stops: [Stop],
+  meetings: [Meeting],
+  places: [Place],
+  from: Int,
+  to: Int,
+) {
+  require is_open(map, width, stops, meetings),
+    are_joined(stops, meetings, from, to),
+    0 <= from < places.size,
+    0 <= to < places.size
+  require every stop in stops {
+    stop.place < places.size and covers(width, stop.pose, places[stop.place].cell())
+  }
+
+  claim can_travel(map, width, places[from].cell(), places[to].cell())
+
+  prove every a in 0..stops.size {
+    every b in 0..stops.size {
+      if stops[a].place == from
+          and stops[b].place == to
+          and root(meetings, a) == root(meetings, b) {
+        can_travel(map, width, places[from].cell(), places[to].cell())
+      }
+    }
+  } by {
+    joined_stops_have_way(map, width, stops, meetings, a, b)
+    travel.way_is_travel(
+      map,
+      width,
+      stops[a].pose,
+      stops[b].pose,
+      places[from].cell(),
+      places[to].cell(),
+    )
+  }
+}
+
+proof fn connections_are_kept(search: Search, stops: [Stop], places: [Place], other: Grid) {
+  spec map = search.floor.map
+  spec width = search.floor.robot_width
+
+  require search.is_finished(stops), are_stops(map, width, stops, places, places.size)
+  require is_open(other, width, stops, search.meetings)
+
+  claim keeps_connections(map, other, width, places)
+
+  prove every from in 0..places.size {
+    every to in 0..places.size {
+      if can_travel(map, width, places[from].cell(), places[to].cell()) {
+        can_travel(other, width, places[from].cell(), places[to].cell())
+      }
+    }
+  } by {
+    connected_places_are_joined(search, stops, places, from, to)
+    joined_places_are_connected(other, width, stops, search.meetings, places, from, to)
+  }
+}

@@ -1,0 +1,562 @@
+// What stays true as the search spreads, and why it ends with every connected pair of stops joined.
+
+part of routes
+
+// ### Sets of stops
+
+// The lowest of the stops that the meetings join this one to.
+spec fn root(meetings: [Meeting], stop: Int) -> Int {
+  opaque
+
+  decreases meetings.size
+
+  last = meetings.last() else return stop
+  earlier = meetings[..meetings.size - 1]
+  merged(root(earlier, stop), root(earlier, last.from.stop), root(earlier, last.to.stop))
+}
+
+spec fn merged(root: Int, a: Int, b: Int) -> Int {
+  if root == a or root == b { min(a, b) } else { root }
+}
+
+// Each meeting is between two of the stops that weren't joined yet.
+spec fn is_forest(meetings: [Meeting], stop_count: Int) -> Bool {
+  opaque
+
+  decreases meetings.size
+
+  last = meetings.last() else return true
+  earlier = meetings[..meetings.size - 1]
+  is_forest(earlier, stop_count)
+    and last.from.stop < stop_count
+    and last.to.stop < stop_count
+    and root(earlier, last.from.stop) != root(earlier, last.to.stop)
+}
+
+proof fn meeting_merges_sets(meetings: [Meeting], meeting: Meeting) {
+  spec from = root(meetings, meeting.from.stop)
+  spec to = root(meetings, meeting.to.stop)
+  claim every stop: Int {
+    root(meetings + [meeting], stop) == merged(root(meetings, stop), from, to)
+  } by {
+    prove (meetings + [meeting])[..meetings.size] == meetings
+    unfold root(meetings + [meeting], stop) 1
+  }
+
+  claim every count: Int {
+    if is_forest(meetings, count)
+        and max(meeting.from.stop, meeting.to.stop) < count
+        and from != to {
+      is_forest(meetings + [meeting], count)
+    }
+  } by {
+    prove (meetings + [meeting])[..meetings.size] == meetings
+    unfold is_forest(meetings + [meeting], count) 1
+  }
+}
+
+spec fn set_count(meetings: [Meeting], stop_count: Int) -> Int {
+  range_list(0, stop_count).count(stop => root(meetings, stop) == stop)
+}
+
+proof fn forest_has_few_meetings(meetings: [Meeting], stop_count: Size) {
+  require is_forest(meetings, stop_count)
+  decreases meetings.size
+  claim every stop in 0..stop_count {
+    0 <= root(meetings, stop) <= stop
+      and root(meetings, root(meetings, stop)) == root(meetings, stop)
+  }
+
+  claim set_count(meetings, stop_count) + meetings.size == stop_count
+
+  unfold is_forest(meetings, stop_count) 1
+  if meetings.last() is some(last) {
+    spec earlier = meetings[..meetings.size - 1]
+    spec gone = max(root(earlier, last.from.stop), root(earlier, last.to.stop))
+    forest_has_few_meetings(earlier, stop_count)
+    meeting_merges_sets(earlier, last)
+    prove earlier + [last] == meetings
+    prove 0 <= gone < stop_count and root(earlier, gone) == gone
+    prove every stop in 0..stop_count {
+      (root(meetings, stop) == stop) == (root(earlier, stop) == stop and stop != gone)
+    }
+
+    one_set_is_gone(meetings, earlier, gone, stop_count)
+  } else {
+    prove every stop in 0..stop_count { root(meetings, stop) == stop } by {
+      unfold root(meetings, stop) 1
+    }
+  }
+}
+
+proof fn one_set_is_gone(meetings: [Meeting], earlier: [Meeting], gone: Int, count: Size) {
+  require gone >= 0, root(earlier, gone) == gone
+  require every stop in 0..count {
+    (root(meetings, stop) == stop) == (root(earlier, stop) == stop and stop != gone)
+  }
+
+  decreases count
+  claim set_count(meetings, count) == set_count(earlier, count) - Int(gone < count)
+
+  if count > 0 { one_set_is_gone(meetings, earlier, gone, count - 1) }
+}
+
+proof fn sets_are_counted(meetings: [Meeting], stop: Int, count: Size) {
+  require stop > 0, root(meetings, 0) == 0, root(meetings, stop) == stop
+  decreases count
+  claim set_count(meetings, count) >= Int(0 < count) + Int(stop < count)
+
+  if count > 0 { sets_are_counted(meetings, stop, count - 1) }
+}
+
+proof fn enough_meetings_join_all(meetings: [Meeting], stop_count: Size, stop: Int) {
+  require is_forest(meetings, stop_count), meetings.size >= stop_count - 1, 0 <= stop < stop_count
+  claim root(meetings, stop) == 0
+
+  forest_has_few_meetings(meetings, stop_count)
+  if root(meetings, stop) > 0 { sets_are_counted(meetings, root(meetings, stop), stop_count) }
+}
+
+// ### Poses as indexes
+
+spec fn index_of(floor: Poses, pose: Point) -> Int { (pose.y + 1) * floor.stride + pose.x }
+
+spec fn has_room(floor: Poses, index: Int) -> Bool {
+  0 <= index < floor.tolls.size and floor.tolls[index] != no_room
+}
+
+spec fn has_index(floor: Poses, pose: Point) -> Bool {
+  is_on_a_map(pose)
+    and has_room(floor, index_of(floor, pose))
+    and floor.pose(index_of(floor, pose)) == pose
+}
+
+spec fn is_near(floor: Poses, a: Int, b: Int) -> Bool {
+  -1 <= a - b <= 1 or a - b == floor.stride or b - a == floor.stride
+}
+
+proof fn fitting_pose_has_index(floor: Poses, pose: Point) {
+  require floor.shows_room(), fits(floor.map, floor.robot_width, pose)
+  claim has_index(floor, pose)
+
+  travel.fit_is_on_map(floor.map, floor.robot_width, pose)
+  poses.pose_has_index(floor, pose)
+}
+
+proof fn room_has_neighbors(floor: Poses, index: Int) {
+  require floor.shows_room(), has_room(floor, index)
+  claim floor.stride <= index < floor.tolls.size - floor.stride
+
+  travel.fit_is_on_map(floor.map, floor.robot_width, floor.pose(index))
+}
+
+proof fn neighbors_are_a_move(floor: Poses, a: Int, b: Int) {
+  require floor.shows_room(), has_room(floor, a), has_room(floor, b), is_near(floor, a, b)
+  claim is_move(floor.pose(a), floor.pose(b))
+
+  spec from = floor.pose(min(a, b))
+  spec to = if max(a, b) - min(a, b) <= 1 {
+    Point { ..from, x: from.x + max(a, b) - min(a, b) }
+  } else {
+    Point { ..from, y: from.y + 1 }
+  }
+
+  travel.fit_is_on_map(floor.map, floor.robot_width, from)
+  poses.pose_has_index(floor, to)
+  prove floor.index(to) == max(a, b)
+}
+
+// ### The search's invariant
+
+spec fn Search.unreached(self) -> Int { @floor.tolls.count(toll => toll <= max_toll) }
+
+spec fn Search.is_reached(self, pose: Int) -> Bool {
+  0 <= pose < @floor.tolls.size
+    and pose < @first_stop.size
+    and max_toll < @floor.tolls[pose] < no_room
+}
+
+spec fn Search.is_visit(self, visit: Visit) -> Bool {
+  @is_reached(visit.pose) and @first_stop[visit.pose] == visit.stop
+}
+
+spec fn Search.has_shape(self) -> Bool {
+  @floor.shows_room()
+    and @floor.tolls.size < 1 << 31
+    and @first_stop.size == @floor.tolls.size
+    and @ages.size == @floor.tolls.size
+    and @buckets.size == bucket_count
+    and @stops.size <= max_stops
+    and @moves[0] == 1
+    and @moves[1] == -1
+    and @moves[2] == @floor.stride
+    and @moves[3] == -@floor.stride
+}
+
+// The pose is its stop's, or was reached from an older one of the same stop.
+spec fn Search.has_trail(self, pose: Int) -> Bool {
+  if not (@is_reached(pose) and @ages.size == @floor.tolls.size) { return false }
+  mark = @floor.tolls[pose]
+  stop = @first_stop[pose]
+  if not (stop < @stops.size and @unreached() <= @ages[pose] < @ages.size) { return false }
+  if mark == at_stop { return @stops[stop] == pose }
+  if mark >= arrived + 4 { return false }
+  parent = pose - @moves[mark - arrived]
+  @is_reached(parent) and @first_stop[parent] == stop and @ages[parent] > @ages[pose]
+}
+
+spec fn Search.has_trails(self) -> Bool {
+  every pose in 0..@floor.tolls.size {
+    if @is_reached(pose) { @has_trail(pose) }
+  }
+}
+
+spec fn Search.has_sound_queue(self) -> Bool {
+  (every bucket in @buckets {
+    every visit in bucket { @is_visit(visit) }
+  }) and every visit in @waiting { @is_visit(visit) }
+}
+
+// A stop that shares its pose with an earlier one meets it there.
+spec fn Search.is_meeting(self, meeting: Meeting) -> Bool {
+  @is_visit(meeting.to)
+    and @is_reached(meeting.from.pose)
+    and is_near(@floor, meeting.from.pose, meeting.to.pose)
+    and meeting.from.stop < @stops.size
+    and meeting.to.stop < @stops.size
+    and @first_stop[meeting.from.pose] < @stops.size
+    and @stops[@first_stop[meeting.from.pose]] == @stops[meeting.from.stop]
+}
+
+spec fn Search.has_sound_sets(self) -> Bool {
+  is_forest(@meetings, @stops.size)
+    and (every stop: Int { @joined.smallest_in_set(stop) == root(@meetings, stop) })
+    and every meeting in @meetings { @is_meeting(meeting) }
+}
+
+// The other pose has no room, or was reached from a stop that's joined to this one's.
+spec fn Search.is_joined_to(self, pose: Int, other: Int) -> Bool {
+  not has_room(@floor, other)
+    or (@is_reached(pose)
+      and @is_reached(other)
+      and root(@meetings, @first_stop[pose]) == root(@meetings, @first_stop[other]))
+}
+
+spec fn Search.is_settled(self, pose: Int) -> Bool {
+  @is_joined_to(pose, pose + 1)
+    and @is_joined_to(pose, pose - 1)
+    and @is_joined_to(pose, pose + @floor.stride)
+    and @is_joined_to(pose, pose - @floor.stride)
+}
+
+spec fn has_pose(visits: [Visit], pose: Int) -> Bool {
+  any visit in visits { visit.pose == pose }
+}
+
+spec fn is_queued(buckets: [List<Visit>], pose: Int) -> Bool {
+  any bucket in buckets { has_pose(bucket, pose) }
+}
+
+spec fn Search.forgets_nothing(self) -> Bool {
+  every pose in 0..@floor.tolls.size {
+    if @is_reached(pose) {
+      @is_settled(pose) or is_queued(@buckets, pose) or has_pose(@waiting, pose)
+    }
+  }
+}
+
+spec fn Search.is_sound(self) -> Bool {
+  @has_shape() and @has_trails() and @has_sound_queue() and @has_sound_sets() and @forgets_nothing()
+}
+
+// The first `count` stops have been started from.
+spec fn Search.has_started(self, count: Int) -> Bool {
+  count <= @stops.size and every stop in 0..count {
+    @is_reached(@stops[stop])
+      and root(@meetings, @first_stop[@stops[stop]]) == root(@meetings, stop)
+  }
+}
+
+spec fn Search.has_same_setup(self, before: Search) -> Bool {
+  @floor.map == before.floor.map
+    and @floor.robot_width == before.floor.robot_width
+    and @floor.stride == before.floor.stride
+    and @floor.tolls.size == before.floor.tolls.size
+    and @first_stop.size == before.first_stop.size
+    and @moves == before.moves
+    and @stops == before.stops
+}
+
+// All that had been reached or joined still is.
+spec fn Search.extends(self, before: Search) -> Bool {
+  @has_same_setup(before)
+    and @waiting == before.waiting
+    and (every pose in 0..@floor.tolls.size {
+      has_room(@floor, pose) == has_room(before.floor, pose)
+        and if before.is_reached(pose) {
+          @is_reached(pose) and @first_stop[pose] == before.first_stop[pose]
+        }
+    })
+    and keeps_sets(@meetings, before.meetings)
+}
+
+spec fn keeps_sets(meetings: [Meeting], before: [Meeting]) -> Bool {
+  every a: Int {
+    every b: Int {
+      if root(before, a) == root(before, b) { root(meetings, a) == root(meetings, b) }
+    }
+  }
+}
+
+spec fn Search.gains_or_rests(self, before: Search) -> Bool {
+  @unreached() < before.unreached()
+    or (@unreached() == before.unreached() and @buckets == before.buckets)
+}
+
+spec fn Search.can_reach(self, visit: Visit, mark: u8) -> Bool {
+  if not (visit.pose < @floor.tolls.size
+      and @floor.tolls[visit.pose] <= max_toll
+      and visit.stop < @stops.size) {
+    return false
+  }
+
+  if mark == at_stop { return @stops[visit.stop] == visit.pose }
+  if not (arrived <= mark < arrived + 4) { return false }
+  parent = visit.pose - @moves[mark - arrived]
+  @is_reached(parent) and @first_stop[parent] == visit.stop
+}
+
+// ### Each step keeps it
+
+proof fn extending_is_transitive(search: Search, middle: Search, before: Search) {
+  require search.extends(middle), middle.extends(before)
+  claim search.extends(before)
+}
+
+proof fn join_is_kept(search: Search, before: Search, pose: Int, other: Int) {
+  require search.extends(before)
+  claim if before.is_joined_to(pose, other) { search.is_joined_to(pose, other) }
+}
+
+proof fn settled_is_kept(search: Search, before: Search, pose: Int) {
+  require search.extends(before)
+  claim if before.is_settled(pose) { search.is_settled(pose) }
+
+  join_is_kept(search, before, pose, pose + 1)
+  join_is_kept(search, before, pose, pose - 1)
+  join_is_kept(search, before, pose, pose + search.floor.stride)
+  join_is_kept(search, before, pose, pose - search.floor.stride)
+}
+
+proof fn starts_are_kept(search: Search, before: Search, count: Int) {
+  require search.extends(before), before.has_started(count)
+  claim search.has_started(count)
+}
+
+proof fn reaching_is_sound(search: Search, before: Search, visit: Visit, mark: u8, bucket: Int) {
+  require before.is_sound(), before.can_reach(visit, mark), 0 <= bucket < bucket_count
+  require search.has_same_setup(before), search.waiting == before.waiting
+  require search.meetings == before.meetings, identical(search.joined, before.joined)
+  require search.floor.tolls == before.floor.tolls.with_item_at(visit.pose, mark)
+  require search.first_stop == before.first_stop.with_item_at(visit.pose, visit.stop)
+  require search.ages == before.ages.with_item_at(visit.pose, before.unreached() - 1)
+  require search.buckets == before.buckets.with_item_at(bucket, before.buckets[bucket] + [visit])
+  claim search.is_sound()
+    and search.extends(before)
+    and search.unreached() == before.unreached() - 1
+
+  prove search.unreached() == before.unreached() - 1
+  prove search.extends(before)
+  prove search.has_shape()
+  prove search.has_trail(visit.pose) by {
+    if mark != at_stop {
+      prove before.has_trail(visit.pose - before.moves[mark - arrived])
+    }
+  }
+
+  prove every pose in 0..search.floor.tolls.size {
+    if before.is_reached(pose) { search.has_trail(pose) }
+  } by {
+    prove before.has_trail(pose)
+  }
+
+  prove search.has_trails()
+  prove search.has_sound_queue()
+  prove search.has_sound_sets()
+
+  visit_is_queued(before.buckets, bucket, visit)
+  prove every pose in 0..search.floor.tolls.size {
+    if before.is_settled(pose) { search.is_settled(pose) }
+  } by {
+    settled_is_kept(search, before, pose)
+  }
+
+  prove search.forgets_nothing()
+}
+
+proof fn visit_is_queued(buckets: [List<Visit>], bucket: Int, visit: Visit) {
+  require 0 <= bucket < buckets.size
+
+  spec after = buckets.with_item_at(bucket, buckets[bucket] + [visit])
+  claim is_queued(after, visit.pose) by { prove after[bucket][buckets[bucket].size] == visit }
+  claim every pose: Int {
+    if is_queued(buckets, pose) { is_queued(after, pose) }
+  } by {
+    prove every i in 0..buckets.size {
+      if has_pose(buckets[i], pose) { has_pose(after[i], pose) }
+    }
+  }
+}
+
+proof fn meeting_is_sound(search: Search, before: Search) {
+  require before.is_sound(), search.has_sound_sets(), keeps_sets(search.meetings, before.meetings)
+  require search.has_same_setup(before),
+    search.waiting == before.waiting,
+    search.floor == before.floor
+  require search.first_stop == before.first_stop,
+    search.ages == before.ages,
+    search.buckets == before.buckets
+  claim search.is_sound() and search.extends(before)
+
+  prove search.extends(before)
+  prove every pose in 0..search.floor.tolls.size {
+    if before.is_settled(pose) { search.is_settled(pose) }
+  } by {
+    settled_is_kept(search, before, pose)
+  }
+
+  prove search.has_trails()
+  prove search.forgets_nothing()
+}
+
+spec fn Search.differs_only_in_queue(self, before: Search) -> Bool {
+  @has_same_setup(before)
+    and @floor == before.floor
+    and @first_stop == before.first_stop
+    and @ages == before.ages
+    and @meetings == before.meetings
+    and identical(@joined, before.joined)
+}
+
+proof fn bucket_is_taken(search: Search, before: Search, bucket: Int) {
+  require before.is_sound(),
+    before.waiting == [],
+    0 <= bucket < bucket_count,
+    search.differs_only_in_queue(before)
+  require search.waiting == before.buckets[bucket],
+    search.buckets == before.buckets.with_item_at(bucket, [])
+  claim search.is_sound()
+
+  prove every pose: Int {
+    if is_queued(before.buckets, pose) {
+      is_queued(search.buckets, pose) or has_pose(search.waiting, pose)
+    }
+  } by {
+    prove every i in 0..bucket_count {
+      if i != bucket { search.buckets[i] == before.buckets[i] }
+    }
+  }
+
+  prove search.has_trails()
+  prove search.has_sound_queue()
+  prove search.forgets_nothing()
+}
+
+proof fn visit_is_done(search: Search, before: Search) {
+  require before.is_sound(), before.waiting.size > 0, before.is_settled(before.waiting[0].pose)
+  require search.differs_only_in_queue(before),
+    search.buckets == before.buckets,
+    search.waiting == before.waiting[1..]
+  claim search.is_sound()
+
+  prove every pose: Int {
+    if has_pose(before.waiting, pose) {
+      pose == before.waiting[0].pose or has_pose(search.waiting, pose)
+    }
+  }
+
+  prove search.has_trails()
+  prove search.has_sound_queue()
+  prove search.forgets_nothing()
+}
+
+// The `count` buckets before the one for this cost are empty.
+spec fn are_empty_behind(buckets: [List<Visit>], cost: Int, count: Int) -> Bool {
+  every i in 0..buckets.size {
+    if (if i < cost { cost - i } else { cost + bucket_count - i }) <= count {
+      buckets[i].is_empty()
+    }
+  }
+}
+
+proof fn bucket_is_emptied(buckets: [List<Visit>], cost: Int, count: Int) {
+  require buckets.size == bucket_count,
+    0 <= cost < bucket_count,
+    are_empty_behind(buckets, cost, count)
+  claim are_empty_behind(buckets.with_item_at(cost, []), (cost + 1) % bucket_count, count + 1)
+}
+
+// ### What a finished search has found
+
+spec fn Search.is_finished(self, stops: [Stop]) -> Bool {
+  @is_sound()
+    and @stops.size == stops.size
+    and @has_started(stops.size)
+    and (every i in 0..stops.size { @floor.pose(@stops[i]) == stops[i].pose })
+    and @waiting == []
+    and (@meetings.size >= stops.size - 1 or every bucket in @buckets { bucket.is_empty() })
+}
+
+// The pose was reached from a stop in this set.
+spec fn Search.is_in_set(self, pose: Point, set: Int) -> Bool {
+  index = index_of(@floor, pose)
+  @is_reached(index) and root(@meetings, @first_stop[index]) == set
+}
+
+proof fn path_stays_in_set(search: Search, path: [Point], set: Int, at: Int) {
+  require search.is_sound(),
+    search.waiting == [],
+    every bucket in search.buckets { bucket.is_empty() }
+  require is_path(search.floor.map, search.floor.robot_width, path),
+    0 <= at < path.size,
+    search.is_in_set(path[0], set)
+  decreases at
+  claim search.is_in_set(path[at], set)
+
+  if at > 0 {
+    path_stays_in_set(search, path, set, at - 1)
+    spec from = index_of(search.floor, path[at - 1])
+    spec to = index_of(search.floor, path[at])
+    fitting_pose_has_index(search.floor, path[at])
+    prove is_move(path[at - 1], path[at])
+    prove is_near(search.floor, from, to)
+    prove not is_queued(search.buckets, from)
+    prove search.is_settled(from)
+  }
+}
+
+proof fn connected_stops_are_joined(search: Search, stops: [Stop], a: Int, b: Int) {
+  spec map = search.floor.map
+  spec width = search.floor.robot_width
+
+  require search.is_finished(stops), 0 <= a < stops.size, 0 <= b < stops.size
+  require has_way(map, width, stops[a].pose, stops[b].pose)
+
+  claim root(search.meetings, a) == root(search.meetings, b)
+
+  if search.meetings.size >= stops.size - 1 {
+    enough_meetings_join_all(search.meetings, stops.size, a)
+    enough_meetings_join_all(search.meetings, stops.size, b)
+  } else {
+    prove index_of(search.floor, stops[a].pose) == search.stops[a]
+    prove index_of(search.floor, stops[b].pose) == search.stops[b]
+    unfold has_way(map, width, stops[a].pose, stops[b].pose)
+    prove every way: travel.Way {
+      if way.leads(map, width, stops[a].pose, stops[b].pose) {
+        root(search.meetings, a) == root(search.meetings, b)
+      }
+    } by {
+      path_stays_in_set(search, way.poses, root(search.meetings, a), way.poses.size - 1)
+    }
+  }
+}
