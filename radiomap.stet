@@ -39,6 +39,7 @@ pub fn encode(map: Grid, places: [Place], robot_width: Side, budget: Budget) -> 
   }
 
   claim if succeeds { result.plan.has_true_routes(robot_width, places) }
+  claim if succeeds { result.plan.has_true_groups(map, robot_width, places) }
 
   encoder.encode(map, places, robot_width, budget)
 }

@@ -71,6 +71,7 @@ pub fn encode(map: Grid, places: [Place], robot_width: Side, budget: Budget) -> 
   }
 
   claim if succeeds { result.plan.has_true_routes(robot_width, places) }
+  claim if succeeds { result.plan.has_true_groups(map, robot_width, places) }
 
   check_places(map, places)
   min_bytes = packet.min_bytes(Layout.new(map.width, map.height))

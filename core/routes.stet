@@ -73,6 +73,27 @@ pub spec fn RoutePlan.is_free_in(self, map: Grid) -> Bool {
   is_floor(map, @stops) and every route in @routes { is_floor(map, route.corridor) }
 }
 
+// Two places share a group if the robot can travel between them, and not otherwise. A place is cut
+// off if it can't get to any other.
+pub spec fn RoutePlan.has_true_groups(self, map: Grid, width: Side, places: [Place]) -> Bool {
+  (every i in 0..places.size {
+    every j in 0..places.size {
+      i == j
+        or shares_group(@groups, places[i].name, places[j].name)
+          == can_travel(map, width, places[i].cell(), places[j].cell())
+    }
+  })
+    and every i in 0..places.size {
+      @cut_off.has(places[i].name) == not any j in 0..places.size {
+        j != i and can_travel(map, width, places[i].cell(), places[j].cell())
+      }
+    }
+}
+
+spec fn shares_group<T: Exact>(groups: [List<T>], a: T, b: T) -> Bool {
+  any group in groups { group.has(a) and group.has(b) }
+}
+
 pub spec fn RoutePlan.has_true_routes(self, width: Side, places: [Place]) -> Bool {
   every route in @routes {
     any from in places {
@@ -88,12 +109,16 @@ pub fn plan(take floor: Poses, places: [Place]) -> RoutePlan {
   spec width = old floor.robot_width
   proved require floor.shows_room(), poses.are_tolls(floor.tolls)
   proved require every place in places { floor.map.has(place.x, place.y) }
+  proved require have_own_names(places)
   claim result.is_free_in(map)
   claim every other: Grid {
     if result.is_free_in(other) { keeps_connections(map, other, width, places) }
   }
 
   claim result.has_true_routes(width, places)
+  claim result.has_true_groups(map, width, places)
+  claim never panics except [too_many_places]
+  claim terminates
 
   stops = stops_of(floor, places)
   search = Search.run(floor, stops)
@@ -109,19 +134,62 @@ pub fn plan(take floor: Poses, places: [Place]) -> RoutePlan {
     connections_are_kept(search, stops, places, other)
   }
 
-  groups = groups_of(stops, search.joined.labels(stops.size))
-  connected = Set.of(groups.flat_map(group => group))
-  var cut_off = List<Text>()
-  for index, place in places {
-    if not connected.has(index) { cut_off.push(place.name) }
+  prove every i in 0..search.meetings.size { is_floor(map, routes[i].corridor) }
+  prove is_open(map, width, stops, search.meetings)
+  groups = groups_of(
+    stops,
+    search.joined.labels(stops.size),
+    proof_only(search.meetings),
+    proof_only(places.size),
+  )
+  proof groups_are_true(search, stops, places, groups)
+  names = groups.map(group => group.map(index => places[index].name))
+  proof names_keep_groups(places, groups, names)
+  RoutePlan { groups: names, cut_off: names_in_no_group(places, groups), routes, stops: footprints }
+}
+
+fn names_in_no_group(places: [Place], groups: [List<Size>]) -> List<Text> {
+  proved require have_own_names(places),
+    every group in groups { are_rising(group, places.size) and group.size >= 2 }
+  claim never panics
+  claim every i in 0..places.size {
+    result.has(places[i].name)
+      == not any j in 0..places.size { j != i and shares_group(groups, i, j) }
   }
 
-  RoutePlan {
-    groups: groups.map(group => group.map(index => places[index].name)),
-    cut_off,
-    routes,
-    stops: footprints,
+  var is_connected = List.filled(places.size, false)
+  for done, group in groups {
+    invariant is_connected.size == places.size
+    invariant every i in 0..places.size {
+      is_connected[i] == any earlier in groups[..done] { earlier.has(i) }
+    }
+
+    spec before = is_connected
+    for at, index in group {
+      invariant is_connected.size == places.size
+      invariant every i in 0..places.size { is_connected[i] == (before[i] or group[..at].has(i)) }
+
+      is_connected[index] = true
+    }
   }
+
+  prove every i in 0..places.size {
+    is_connected[i] == any j in 0..places.size { j != i and shares_group(groups, i, j) }
+  } by {
+    member_has_partner(groups, places.size, i)
+  }
+
+  var names = List<Text>()
+  for index, place in places {
+    invariant names.size <= index
+    invariant every i in 0..places.size {
+      names.has(places[i].name) == (i < index and not is_connected[i])
+    }
+
+    if not is_connected[index] { names.push(place.name) }
+  }
+
+  names
 }
 
 fn stops_of(floor: Poses, places: [Place]) -> List<Stop> {
@@ -151,14 +219,55 @@ pub const max_stops = (1 << 32) - 1
 pub fn too_many_places() -> never { panic("there are billions of places") }
 
 // Returns the places of each set of stops that have the same label, if there are two or more.
-fn groups_of(stops: [Stop], labels: [Size]) -> List<List<Size>> {
+fn groups_of(
+  stops: [Stop],
+  labels: [Size],
+  meetings: ProofOnly<List<Meeting>>,
+  place_count: ProofOnly<Size>,
+) -> List<List<Size>> {
+  proved require labels.size == stops.size, stops.size <= max_stops
+  proved require every i in 0..stops.size {
+    labels[i] == root(meetings, i) and stops[i].place < place_count
+  }
+
+  proved require every j in 0..stops.size {
+    every i in 0..j { stops[i].place <= stops[j].place }
+  }
+
+  claim never panics
+  claim every group in result { are_rising(group, place_count) and group.size >= 2 }
+  claim every from in 0..place_count {
+    every to in 0..place_count {
+      from == to or shares_group(result, from, to) == are_joined(stops, meetings, from, to)
+    }
+  }
+
   var groups = Map<Size, List<Size>>()
   for index, stop in stops {
+    invariant groups.size <= index
+    invariant every i in 0..index {
+      groups.get(labels[i]) is some(group) and group.has(stops[i].place)
+    }
+
+    invariant every label, group in groups {
+      are_rising(group, place_count)
+        and group.size <= index
+        and every place in group { has_label(stops, labels, index, place, label) }
+    }
+
     edit group = groups.get_or_insert(labels[index], [])
+    prove every place in group { place <= stop.place }
     if group.last() != stop.place { group.push(stop.place) }
   }
 
-  groups.values().filter(group => group.size >= 2)
+  all = groups.values()
+  prove every from in 0..place_count {
+    every to in 0..place_count {
+      shares_group(all, from, to) == are_joined(stops, meetings, from, to)
+    }
+  }
+
+  all.filter(group => group.size >= 2)
 }
 
 // A pose's index, and the stop whose front got there first.

@@ -316,3 +316,76 @@ proof fn connections_are_kept(search: Search, stops: [Stop], places: [Place], ot
     joined_places_are_connected(other, width, stops, search.meetings, places, from, to)
   }
 }
+
+// ### Groups
+
+spec fn are_rising(group: [Size], place_count: Int) -> Bool {
+  (every place in group { place < place_count }) and every j in 0..group.size {
+    every i in 0..j { group[i] < group[j] }
+  }
+}
+
+// One of the first `count` stops is this place's, and has this label.
+spec fn has_label(stops: [Stop], labels: [Size], count: Int, place: Int, label: Int) -> Bool {
+  any i in 0..min(count, min(stops.size, labels.size)) {
+    stops[i].place == place and labels[i] == label
+  }
+}
+
+proof fn member_has_partner(groups: [List<Size>], place_count: Size, place: Size) {
+  require every group in groups { are_rising(group, place_count) and group.size >= 2 }
+  claim (any group in groups { group.has(place) })
+    == any other in 0..place_count { other != place and shares_group(groups, place, other) }
+
+  if groups.first_where(group => group.has(place)) is some(group) {
+    spec other = if group[0] == place { group[1] } else { group[0] }
+    prove other != place and other < place_count and shares_group(groups, place, other)
+  }
+}
+
+proof fn groups_are_true(search: Search, stops: [Stop], places: [Place], groups: [List<Size>]) {
+  spec map = search.floor.map
+  spec width = search.floor.robot_width
+
+  require search.is_finished(stops),
+    are_stops(map, width, stops, places, places.size),
+    is_open(map, width, stops, search.meetings)
+  require every from in 0..places.size {
+    every to in 0..places.size {
+      from == to or shares_group(groups, from, to) == are_joined(stops, search.meetings, from, to)
+    }
+  }
+
+  claim every from in 0..places.size {
+    every to in 0..places.size {
+      from == to
+        or shares_group(groups, from, to)
+          == can_travel(map, width, places[from].cell(), places[to].cell())
+    }
+  } by {
+    if are_joined(stops, search.meetings, from, to) {
+      joined_places_are_connected(map, width, stops, search.meetings, places, from, to)
+    } else if can_travel(map, width, places[from].cell(), places[to].cell()) {
+      connected_places_are_joined(search, stops, places, from, to)
+    }
+  }
+}
+
+proof fn names_keep_groups(places: [Place], groups: [List<Size>], names: [List<Text>]) {
+  require have_own_names(places), names.size == groups.size
+  require every g in 0..groups.size {
+    names[g].size == groups[g].size and every k in 0..groups[g].size {
+      groups[g][k] < places.size and names[g][k] == places[groups[g][k]].name
+    }
+  }
+
+  claim every i in 0..places.size {
+    every j in 0..places.size {
+      shares_group(names, places[i].name, places[j].name) == shares_group(groups, i, j)
+    }
+  }
+
+  prove every g in 0..groups.size {
+    every i in 0..places.size { names[g].has(places[i].name) == groups[g].has(i) }
+  }
+}
