@@ -17,9 +17,11 @@
 // quarter, until a 1 stops it or it's a single cell. Then 0 is blocked, 1 0 is free and 1 1 is
 // unknown.
 
+part proofs/packet
+
 import crc
 import cursor/low_bits
-import ./grid { Cell }
+import ./grid { Cell, Grid }
 import ./squares { Layout, Level, Square, Tile }
 
 const crc16 = crc.Crc.of(0x8408)
@@ -39,6 +41,18 @@ pub fn tile_bits(layout: Layout, tile: Tile) -> Int {
   steps_down(layout, tile.square) + leaf_bits(tile.square.level, tile.cell)
 }
 
+// A tile's bits, with the first of them lowest.
+fn tile_code(layout: Layout, tile: Tile) -> Int {
+  value = match tile.cell {
+    :blocked => 0b0
+    :free => 0b01
+    :unknown => 0b11
+  }
+
+  leaf = if tile.square.level > 0 { 2 * value + 1 } else { value }
+  leaf << steps_down(layout, tile.square)
+}
+
 fn steps_down(layout: Layout, square: Square) -> Int {
   layout.largest_at(square.x, square.y).level - square.level
 }
@@ -50,7 +64,11 @@ pub fn min_bytes(layout: Layout) -> Int {
 }
 
 // Counts the packets that a series of tiles takes, filling each before it starts the next.
-pub type Meter { capacity: Int, room: Int = 0, pub readonly count: Int = 0 }
+pub type Meter {
+  pub readonly capacity: Int,
+  pub readonly room: Int = 0,
+  pub readonly count: Int = 0,
+}
 
 pub fn Meter.new(layout: Layout, packet_bytes: Size) -> Meter {
   require packet_bytes >= min_bytes(layout)
@@ -70,60 +88,207 @@ pub inline fn Meter.add(edit self, bits: Int) -> Bool {
   is_full
 }
 
-// Writes a map's tiles, which have to be added in order, as packets.
-pub type Packer {
-  layout: Layout,
-  meter: Meter,
-  writer: low_bits.Writer = low_bits.Writer.new(),
-  packets: List<List<u8>> = [],
+pub spec fn Meter.is_after(self, before: Meter, bits: Int) -> Bool {
+  @capacity == before.capacity
+    and @count == before.count + Int(bits > before.room)
+    and @room == (if bits > before.room { before.capacity } else { before.room }) - bits
 }
 
+// Writes a map's tiles, which have to be added in order, as packets.
+pub type Packer {
+  pub readonly layout: Layout,
+  pub readonly meter: Meter,
+  writer: low_bits.Writer = low_bits.Writer.new(),
+  packets: List<List<u8>> = [],
+  pub readonly packet_bytes: ProofOnly<Size>,
+
+  // The tiles so far, and the index of each packet's first one.
+  pub readonly tiles: ProofOnly<List<Tile>> = proof_only([]),
+  cuts: ProofOnly<List<Int>> = proof_only([]),
+}
+  claim @layout.is_run_from_root(@tiles)
+  claim @meter.capacity == 8 * @packet_bytes - header_bits(@layout.levels) - 1
+  claim @meter.capacity >= @layout.levels + 2 and 0 <= @meter.room <= @meter.capacity
+  claim @meter.count == @cuts.size and @cuts.size <= @tiles.size
+  claim every bytes in @packets { bytes.size <= @packet_bytes }
+  claim if @tiles.is_empty() {
+    @packets == [] and @meter.room == 0 and @writer.position() == 0
+  } else {
+    are_bodies(@packets, @layout, @tiles, @cuts)
+      and @cuts[@cuts.size - 1] < @tiles.size
+      and is_writing(@writer, @layout, @tiles[@cuts[@cuts.size - 1]..])
+      and @writer.position() + @meter.room + 1 == 8 * @packet_bytes
+  }
+
 pub fn Packer.new(layout: Layout, packet_bytes: Size) -> Packer {
-  Packer { layout, meter: Meter.new(layout, packet_bytes) }
+  claim result.layout == layout and result.packet_bytes == packet_bytes and result.tiles == []
+  claim result.meter == Meter.new(layout, packet_bytes)
+
+  Packer { layout, meter: Meter.new(layout, packet_bytes), packet_bytes: proof_only(packet_bytes) }
 }
 
 pub fn Packer.add(edit self, tile: Tile) {
-  if @meter.add(tile_bits(@layout, tile)) {
-    if @meter.count > 1 { @end_packet() }
-    @start_packet(tile.square)
+  proved require @layout.nests(tile.square), @layout.rest(@tiles) == @layout.corner(tile.square)
+  claim never panics
+  claim @layout == old @layout
+    and @packet_bytes == old @packet_bytes
+    and @tiles == old @tiles + [tile]
+  claim @meter.is_after(old @meter, tile_bits(@layout, tile))
+
+  proof squares.run_grows(@layout, @tiles, tile)
+  proof squares.run_is_short(@layout, @tiles)
+  proof code_fits(@layout, tile)
+  bits = tile_bits(@layout, tile)
+  spec current = if @tiles.is_empty() { @tiles } else { @tiles[@cuts[@cuts.size - 1]..] }
+  if @meter.add(bits) {
+    if @meter.count > 1 {
+      body = end_packet(
+        replace(edit @writer, low_bits.Writer.new()),
+        proof_only(@layout),
+        proof_only(current),
+      )
+      proof body_is_added(@packets, @layout, @tiles, @cuts, body)
+      @packets.push(body)
+    }
+
+    @cuts = proof_only(@cuts + [@tiles.size])
+    start_packet(edit @writer, @layout, tile.square)
+    put_tile(edit @writer, @layout, tile, proof_only([]))
+  } else {
+    put_tile(edit @writer, @layout, tile, proof_only(current))
   }
 
-  @writer.put(0, steps_down(@layout, tile.square))
-  if tile.square.level > 0 { @writer.put(1, 1) }
-  match tile.cell {
-    :blocked => @writer.put(0b0, 1)
-    :free => @writer.put(0b01, 2)
-    :unknown => @writer.put(0b11, 2)
+  proof bodies_ignore_later_tiles(@packets, @layout, @tiles, @cuts, tile)
+  prove (@tiles + [tile])[@cuts[@cuts.size - 1]..] == @tiles[@cuts[@cuts.size - 1]..] + [tile]
+  @tiles = proof_only(@tiles + [tile])
+}
+
+fn start_packet(edit writer: low_bits.Writer, layout: Layout, first: Square) {
+  proved require writer.position() == 0, layout.nests(first)
+  claim never panics
+  claim writer.position() == header_bits(layout.levels)
+    and has_written_header(writer, layout, first)
+
+  writer.put(0, 32)  // `finish` fills in the CRC and the tag.
+  put_field(edit writer, layout.levels, 4)
+  for index, number in [layout.width - 1, layout.height - 1, first.x, first.y] {
+    invariant writer.position() == fixed_header_bits + index * layout.levels
+    invariant every i in 0..index + 1 { has_written(writer, header_field(layout, first, i)) }
+
+    put_field(edit writer, number, layout.levels)
+    prove has_written(writer, header_field(layout, first, index + 1)) by { cases index }
   }
 }
 
-fn Packer.start_packet(edit self, first: Square) {
-  @writer.put(0, 32)  // `finish` fills in the CRC and the tag.
-  @writer.put(@layout.levels, 4)
-  for field in [@layout.width - 1, @layout.height - 1, first.x, first.y] {
-    @writer.put(field, @layout.levels)
+inline fn put_tile(
+  edit writer: low_bits.Writer,
+  layout: Layout,
+  tile: Tile,
+  earlier: ProofOnly<List<Tile>>,
+) {
+  proved require layout.nests(tile.square), writer.position() < 1 << 40
+  proved require if earlier.is_empty() {
+    writer.position() == header_bits(layout.levels)
+      and has_written_header(writer, layout, tile.square)
+  } else {
+    is_writing(writer, layout, earlier)
+  }
+
+  claim never panics
+  claim is_writing(writer, layout, earlier + [tile])
+  claim writer.position() == (old writer).position() + tile_bits(layout, tile)
+
+  proof code_fits(layout, tile)
+  put_field(edit writer, tile_code(layout, tile), tile_bits(layout, tile))
+  prove every i in 0..earlier.size + 1 { (earlier + [tile])[..i] == earlier[..i] }
+  prove every i in 0..earlier.size {
+    tile_field(layout, earlier + [tile], i) == tile_field(layout, earlier, i)
   }
 }
 
-fn Packer.end_packet(edit self) {
-  @writer.put(1, 1)
-  @packets.push(replace(edit @writer, low_bits.Writer.new()).finish())
+inline fn put_field(edit writer: low_bits.Writer, value: Int, bits: Int) {
+  proved require 0 <= bits <= 32, 0 <= value < 1 << bits, 32 <= writer.position() < 1 << 40
+  claim never panics
+  claim writer.position() == (old writer).position() + bits
+  claim has_written(writer, Field { at: (old writer).position(), bits, value })
+  claim every field: Field {
+    if has_written(old writer, field) { has_written(writer, field) }
+  }
+
+  writer.put(value, bits)
+  prove every field: Field {
+    if has_written(old writer, field) { has_written(writer, field) }
+  } by {
+    field_is_kept(writer, old writer, field)
+  }
 }
 
-pub fn Packer.finish(take self) -> List<List<u8>> {
+fn end_packet(
+  take writer: low_bits.Writer,
+  layout: ProofOnly<Layout>,
+  tiles: ProofOnly<List<Tile>>,
+) -> List<u8> {
+  proved require is_writing(writer, layout, tiles), writer.position() < 1 << 40
+  claim never panics
+  claim has_body(result, layout, tiles) and result.size == (old writer).position() / 8 + 1
+
+  put_field(edit writer, 1, 1)
+  spec ended = writer
+  writer.align()
+  proof padding_ends_body(writer, ended, layout, tiles)
+  writer.finish()
+}
+
+// A map's packets, and for claims, which tiles each of them has.
+pub data Broadcast { packets: List<List<u8>>, division: ProofOnly<Division> }
+
+pub fn Packer.finish(take self) -> Broadcast {
   require @meter.count > 0
+  claim never panics
+  claim result.division.layout == old @layout and result.division.tiles == old @tiles
+  claim result.division.is_sent_as(result.packets) and result.packets.size == old @meter.count
+  claim every bytes in result.packets { bytes.size <= old @packet_bytes }
 
-  @end_packet()
+  Packer { layout, writer, packets: bodies, tiles, cuts, .. } = take self
+  var packets = bodies
+  proof squares.run_is_short(layout, tiles)
+  last = end_packet(writer, proof_only(layout), proof_only(tiles[cuts[cuts.size - 1]..]))
+  proof body_is_added(packets, layout, tiles, cuts, last)
+  packets.push(last)
+  spec division = Division { layout, tiles, cuts: cuts + [tiles.size] }
 
   // The tag comes from the contents, so a sender can't forget to change it when its map changes.
   var tag = u16(0)
-  for packet in @packets { tag = checksum(tag, packet) }
-  for edit packet in @packets {
-    packet.store_le16(2, tag)
-    packet.store_le16(0, checksum(0, packet[2..]))
+  for packet in packets { tag = checksum(tag, packet) }
+  spec unsealed = packets
+  for index in 0..packets.size {
+    invariant packets.size == unsealed.size
+    invariant every i in index..packets.size { packets[i] == unsealed[i] }
+    invariant every i in 0..index {
+      packets[i].size == unsealed[i].size
+        and has_body(packets[i], layout, division.part(i))
+        and is_sealed(packets[i], tag)
+    }
+
+    seal(edit packets[index], tag, proof_only(layout), proof_only(division.part(index)))
   }
 
-  @packets
+  Broadcast { packets, division: proof_only(division) }
+}
+
+fn seal(edit packet: List<u8>, tag: u16, layout: ProofOnly<Layout>, tiles: ProofOnly<List<Tile>>) {
+  proved require has_body(packet, layout, tiles)
+  claim never panics
+  claim packet.size == old packet.size
+    and has_body(packet, layout, tiles)
+    and is_sealed(packet, tag)
+
+  prove packet.size > 4 by { unfold has_body(packet, layout, tiles) }
+  packet.store_le16(2, tag)
+  spec tagged = packet
+  packet.store_le16(0, checksum(0, packet[2..]))
+  prove packet[2..] == tagged[2..]
+  proof sealing_keeps_body(packet, old packet, layout, tiles)
 }
 
 // What one packet says. `next` is where the following packet starts, or none if this is the last.
@@ -131,45 +296,142 @@ pub data Contents { layout: Layout, tag: u16, start: Square, next: Square?, tile
 
 // Returns none if the packet is damaged.
 pub fn read(padded: [u8]) -> Contents? {
+  claim never panics
+  claim terminates
   claim if result is some(contents) {
     every tile in contents.tiles { contents.layout.has(tile.square) }
   }
 
+  claim every contents: Contents {
+    if spells(padded, contents) { result == contents }
+  }
+
+  prove every contents: Contents {
+    if spells(padded, contents) { has_frame(padded, contents) }
+  } by {
+    body_has_frame(padded, contents)
+  }
+
   last = try padded.find_last_where(byte => byte != 0)
   packet = padded[..last + 1]
+  prove every contents: Contents {
+    if spells(padded, contents) { packet == padded }
+  }
+
   if packet.size < 4 or packet.load_le16(0) != checksum(0, packet[2..]) { return none }
 
   end = 8 * last + u64(packet[last]).bit_width() - 1
   (layout, start) = try read_header(packet)
+  (tiles, next) = try read_tiles(packet, layout, start, end)
+  Contents { layout, tag: packet.load_le16(2), start, next, tiles }
+}
+
+// Returns the tiles from the header to the bit `end`, and where the tile after them would start.
+fn read_tiles(packet: [u8], layout: Layout, start: Square, end: Int) -> (List<Tile>, Square?)? {
+  proved require layout.has(start), end < 1 << 60
+  claim never panics
+  claim terminates
+  claim if result is some((tiles, _)) {
+    every tile in tiles { layout.has(tile.square) }
+  }
+
+  claim every sent: List<Tile> {
+    if has_tiles(packet, layout, sent, start, end) {
+      result is some((tiles, next)) and tiles == sent and next == layout.rest(sent)
+    }
+  }
+
   var position = header_bits(layout.levels), tiles = List<Tile>(), next: Square? = start
   while position < end {
-    invariant every tile in tiles { layout.has(tile.square) }
+    invariant position >= 0 and every tile in tiles { layout.has(tile.square) }
     invariant if next is some(square) { layout.has(square) }
+    invariant every sent: List<Tile> {
+      if has_tiles(packet, layout, sent, start, end) {
+        has_read(layout, sent, tiles, position, next)
+      }
+    }
 
-    (tile, size) = read_tile(low_bits.peek_at(packet, position), try next)
+    decreases max(end - position, 0)
+
+    bits = low_bits.peek_at(packet, position)
+    prove every sent: List<Tile> {
+      if has_tiles(packet, layout, sent, start, end) {
+        tiles.size < sent.size
+          and next is some(square)
+          and read_tile(bits, square) == (sent[tiles.size], tile_bits(layout, sent[tiles.size]))
+      }
+    } by {
+      next_tile_reads_back(packet, layout, sent, tiles, position, next, bits)
+    }
+
+    (tile, size) = read_tile(bits, try next)
+    prove every sent: List<Tile> {
+      if has_tiles(packet, layout, sent, start, end) {
+        layout.nests(tile.square)
+          and has_read(layout, sent, tiles + [tile], position + size, layout.next(tile.square))
+      }
+    } by {
+      tile_is_read(layout, sent, tiles, position, next)
+    }
+
     tiles.push(tile)
     position += size
     next = layout.after(tile.square)
   }
 
+  prove every sent: List<Tile> {
+    if has_tiles(packet, layout, sent, start, end) { tiles == sent }
+  } by {
+    offsets_rise(layout, sent, tiles.size)
+  }
+
   if position != end or tiles.is_empty() { return none }
-  Contents { layout, tag: packet.load_le16(2), start, next, tiles }
+  (tiles, next)
 }
 
 // Returns the map's layout, and the square where the packet's first tile starts.
 fn read_header(packet: [u8]) -> (Layout, Square)? {
-  levels = Int(low_bits.peek_at(packet, 32) & 0xf)
+  claim if result is some((layout, start)) { layout.has(start) }
+  claim every layout: Layout {
+    every first: Square {
+      if layout.nests(first) and has_header(packet, layout, first) {
+        result == (layout, layout.corner(first))
+      }
+    }
+  }
+
+  prove every layout: Layout {
+    every first: Square {
+      if has_header(packet, layout, first) { is_header(packet, layout, first) }
+    }
+  } by {
+    header_reads_back(packet, layout, first)
+  }
+
+  levels = read_level(packet)
   layout = Layout.new(read_field(packet, levels, 0) + 1, read_field(packet, levels, 1) + 1)
   start = layout.largest_at(read_field(packet, levels, 2), read_field(packet, levels, 3))
   if layout.levels != levels or not layout.has(start) { return none }
   (layout, start)
 }
 
+fn read_level(packet: [u8]) -> Level {
+  claim result == low_bits.number_at(packet, 32, 4)
+
+  bits = low_bits.peek_at(packet, 32)
+  proof low_bits.buffer_has_number(bits, packet, 32, 64, 4)
+  Int(bits & 0xf)
+}
+
 // Returns one of the header's four numbers, each of which is `levels` bits wide.
 fn read_field(packet: [u8], levels: Level, index: Int) -> Int {
   require 0 <= index < 4
+  claim result == low_bits.number_at(packet, fixed_header_bits + index * levels, levels)
+  claim 0 <= result < grid.max_side
 
-  bits = low_bits.peek_at(packet, fixed_header_bits + index * levels)
+  position = fixed_header_bits + index * levels
+  bits = low_bits.peek_at(packet, position)
+  proof low_bits.buffer_has_number(bits, packet, position, 64 - (position & 7), levels)
   Int(bits & ((u64(1) << levels) - 1))
 }
 

@@ -3,7 +3,7 @@ import random
 fn pack(layout: Layout, tiles: [Tile], packet_bytes: Size) -> List<List<u8>> {
   var packer = Packer.new(layout, packet_bytes)
   for tile in tiles { packer.add(tile) }
-  packer.finish()
+  packer.finish().packets
 }
 
 fn tile(x: Int, y: Int, level: Int, cell: Cell) -> Tile {

@@ -71,7 +71,7 @@ pub fn Quadtree.packet_count(self, stage: Size, packet_bytes: Size) -> Int {
 pub fn Quadtree.packets(self, stage: Size, packet_bytes: Size) -> List<List<u8>> {
   var packer = packet.Packer.new(@layout, packet_bytes)
   @each_node(stage, node => packer.add(node.tile()))
-  packer.finish()
+  packer.finish().packets
 }
 
 // The cells of floor that a square has, and the bits that it takes to send it exactly.

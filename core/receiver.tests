@@ -10,7 +10,7 @@ fn packets_of(row: Str) -> List<List<u8>> {
     packer.add(Tile { square: Square { x, y: 0, level: 0 }, cell })
   }
 
-  packer.finish()
+  packer.finish().packets
 }
 
 const hall = "#.....#.##...#.#"

@@ -237,3 +237,26 @@ pub proof fn run_covers_once(layout: Layout, tiles: [Tile], x: Coordinate, y: Co
     prove rank(0, 0) == 0
   }
 }
+
+pub proof fn run_grows(layout: Layout, tiles: [Tile], tile: Tile) {
+  require layout.is_run_from_root(tiles),
+    layout.nests(tile.square),
+    layout.rest(tiles) == layout.corner(tile.square)
+  claim layout.is_run_from_root(tiles + [tile])
+}
+
+// There are no more tiles than ranks.
+pub proof fn run_is_short(layout: Layout, tiles: [Tile]) {
+  require layout.is_run_from_root(tiles)
+  decreases tiles.size
+  claim tiles.size <= start_of(layout.rest(tiles)) <= 1 << 30
+
+  if tiles.last() is some(tile) {
+    run_is_short(layout, tiles[..tiles.size - 1])
+    prove start_of(layout.rest(tiles[..tiles.size - 1])) == tile.square.start() by {
+      prove rank(0, 0) == 0
+    }
+
+    next_skips_nothing(layout, tile.square)
+  }
+}
