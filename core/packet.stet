@@ -17,7 +17,7 @@
 // quarter, until a 1 stops it or it's a single cell. Then 0 is blocked, 1 0 is free and 1 1 is
 // unknown.
 
-part proofs/packet
+part proofs/packet, proofs/broadcast
 
 import crc
 import cursor/low_bits
@@ -43,6 +43,8 @@ pub fn tile_bits(layout: Layout, tile: Tile) -> Int {
 
 // A tile's bits, with the first of them lowest.
 fn tile_code(layout: Layout, tile: Tile) -> Int {
+  claim result == code_of(layout, tile)
+
   value = match tile.cell {
     :blocked => 0b0
     :free => 0b01

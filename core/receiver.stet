@@ -1,9 +1,11 @@
 // Rebuilds a map from whichever of its packets arrive.
 
+part proofs/receiver
+
 import system
 import ./grid { Grid }
-import ./packet
-import ./squares { Layout, Square }
+import ./packet { Broadcast, Contents }
+import ./squares { Layout, Square, Tile }
 
 pub type PacketError = damaged | other_map | map_too_large(Int)
 
@@ -20,17 +22,52 @@ pub PacketError is Shown {
 pub type Receiver {
   // All that has been heard so far. Before the first packet, it's a single unknown cell.
   pub readonly map: Grid,
-  max_cells: Size,
+  pub readonly max_cells: Size,
   tag: u16? = none,
 
   // Where each packet that came out of turn starts, and where the one after it does.
   links: Map<Square, Square?> = Map(),
   first_missing: Square?,
+
+  // The packets that have been accepted, for claims.
+  pub readonly heard: ProofOnly<List<List<u8>>> = proof_only([]),
+}
+  claim (@tag is none) == @heard.is_empty()
+  claim if @tag is none {
+    @map.cells == [:unknown] and @links.is_empty() and @first_missing is not none
+  }
+  claim if @first_missing is some(start) { not @links.has(start) }
+  claim every sent: Broadcast {
+    if sent.is_whole() and sent.has_all(@heard) and @tag is some(tag) {
+      tag == sent.tag()
+        and shows(@map, sent, @heard)
+        and has_size(@map, sent)
+        and tracks(@links, @first_missing, sent, @heard)
+    }
+  }
+
+// Each cell has the value that was sent if its packet was heard, and is unknown if it wasn't.
+pub spec fn shows(map: Grid, sent: Broadcast, heard: [List<u8>]) -> Bool {
+  every y in 0..sent.division.layout.height {
+    every x in 0..sent.division.layout.width {
+      map.cell(x, y) == if heard.has(sent.packet_for(x, y)) { sent.cell(x, y) } else { :unknown }
+    }
+  }
+}
+
+pub spec fn has_size(map: Grid, sent: Broadcast) -> Bool {
+  map.width == sent.division.layout.width and map.height == sent.division.layout.height
+}
+
+pub spec fn area(sent: Broadcast) -> Int {
+  sent.division.layout.width * sent.division.layout.height
 }
 
 // A packet of a few bytes can describe a map of 2^30 cells, each of which takes a byte. So if you
 // don't trust the sender, set `max_cells`.
 pub fn Receiver.new(max_cells: Size = system.default_decode_limit) -> Receiver {
+  claim result.heard == [] and result.max_cells == max_cells
+
   Receiver { map: Grid.filled(1, 1, :unknown), max_cells, first_missing: Layout.new(1, 1).root() }
 }
 
@@ -40,8 +77,24 @@ pub fn Receiver.add(edit self, bytes: [u8]) fails PacketError {
   claim never panics
   claim terminates
   claim if fails { identical(self, old self) }
+  claim if succeeds {
+    @heard == old @heard + [bytes] and @max_cells == old @max_cells
+  }
 
-  contents = packet.read(bytes) else fail :damaged
+  claim every sent: Broadcast {
+    if sent.is_whole() and sent.has_all(old @heard + [bytes]) and area(sent) <= @max_cells {
+      succeeds
+    }
+  }
+
+  found = packet.read(bytes)
+  prove every sent: Broadcast {
+    if sent.is_whole() { is_read(sent, bytes, found) }
+  } by {
+    packet_is_read(sent, bytes, found)
+  }
+
+  contents = found else fail :damaged
   layout = contents.layout
   if @tag is none {
     cell_count = layout.width * layout.height
@@ -53,23 +106,118 @@ pub fn Receiver.add(edit self, bytes: [u8]) fails PacketError {
     fail :other_map
   }
 
-  for tile in contents.tiles { @map.fill(layout.clip(tile.square), tile.cell) }
-
+  spec earlier = @heard
+  spec map_before = @map
+  spec links_before = @links
+  @heard = proof_only(@heard + [bytes])
+  paint(edit @map, layout, contents.tiles)
   @links[contents.start] = contents.next
-  while @first_missing is some(start) and @links.swap_remove(start) is some(next) {
-    decreases @links.size
+  prove every sent: Broadcast {
+    if sent.is_whole() and sent.has_all(@heard) {
+      @tag == sent.tag()
+        and shows(@map, sent, @heard)
+        and has_size(@map, sent)
+        and tracks(@links, @first_missing, sent, @heard)
+    }
+  } by {
+    prove @heard[earlier.size] == bytes and sent.packets.has(bytes) and sent.has_all(earlier)
+    prove is_read(sent, bytes, contents)
+      and layout == sent.division.layout
+      and contents.tag == sent.tag()
+    if earlier.is_empty() { nothing_is_tracked(links_before, sent) }
+    painting_shows(@map, map_before, sent, earlier, bytes, contents)
+    link_is_tracked(@links, links_before, @first_missing, sent, earlier, bytes, contents)
+  }
 
-    @first_missing = next
+  follow_links(edit @links, edit @first_missing, @heard)
+}
+
+fn paint(edit map: Grid, layout: Layout, tiles: [Tile]) {
+  proved require map.width == layout.width,
+    map.height == layout.height,
+    every tile in tiles { layout.has(tile.square) }
+  claim never panics
+  claim is_painted(map, old map, tiles)
+
+  for index, tile in tiles {
+    invariant is_painted(map, old map, tiles[..index])
+
+    spec before = map
+    map.fill(layout.clip(tile.square), tile.cell)
+    proof tile_is_painted(map, before, old map, tiles, index)
+  }
+}
+
+// Moves past each packet that has already come.
+fn follow_links(
+  edit links: Map<Square, Square?>,
+  edit first_missing: Square?,
+  heard: ProofOnly<List<List<u8>>>,
+) {
+  claim never panics
+  claim terminates
+  claim if first_missing is some(start) { not links.has(start) }
+  claim every sent: Broadcast {
+    if sent.is_whole() and tracks(old links, old first_missing, sent, heard) {
+      tracks(links, first_missing, sent, heard)
+    }
+  }
+
+  while first_missing is some(start) and links.get(start) is some(next) {
+    invariant every sent: Broadcast {
+      if sent.is_whole() and tracks(old links, old first_missing, sent, heard) {
+        tracks(links, first_missing, sent, heard)
+      }
+    }
+
+    decreases links.size
+
+    spec before = links
+    first_missing = next
+    _ = links.swap_remove(start)
+    prove every sent: Broadcast {
+      if sent.is_whole() and tracks(before, start, sent, heard) {
+        tracks(links, first_missing, sent, heard)
+      }
+    } by {
+      link_is_followed(links, before, start, first_missing, sent, heard)
+    }
   }
 }
 
 // Whether every packet has arrived, so that what's still unknown wasn't just lost on the way.
-pub fn Receiver.is_complete(self) -> Bool { @first_missing is none }
+pub fn Receiver.is_complete(self) -> Bool {
+  claim every sent: Broadcast {
+    if sent.is_whole() and sent.has_all(@heard) {
+      result == every bytes in sent.packets { @heard.has(bytes) }
+    }
+  } by {
+    completion_is_true(self, sent)
+  }
+
+  @first_missing is none
+}
 
 // Returns the map that the packets describe, and fails if any of them is refused.
 pub fn decode(packets: [List<u8>], max_cells: Size = system.default_decode_limit) -> Grid
     fails PacketError {
+  claim never panics
+  claim terminates
+  claim every sent: Broadcast {
+    if sent.is_whole() and sent.has_all(packets) and area(sent) <= max_cells {
+      succeeds
+        and shows(result, sent, packets)
+        and (has_size(result, sent) or result.cells == [:unknown])
+        and (packets.is_empty() or has_size(result, sent))
+    }
+  }
+
   var receiver = Receiver.new(max_cells)
-  for bytes in packets { receiver.add(bytes) }
+  for index, bytes in packets {
+    invariant receiver.heard == packets[..index] and receiver.max_cells == max_cells
+
+    receiver.add(bytes)
+  }
+
   receiver.map
 }

@@ -29,11 +29,9 @@ spec fn size_of(layout: Layout, tile: Tile) -> Int {
 spec fn code_of(layout: Layout, tile: Tile) -> Int {
   opaque
 
-  claim if layout.nests(tile.square) and steps_down(layout, tile.square) >= 0 {
-    result == tile_code(layout, tile)
-  }
-
-  if steps_down(layout, tile.square) >= 0 { tile_code(layout, tile) } else { 0 }
+  value = if tile.cell == :blocked { 0 } else if tile.cell == :free { 1 } else { 3 }
+  (if tile.square.level > 0 { 2 * value + 1 } else { value })
+    << max(steps_down(layout, tile.square), 0)
 }
 
 // The bit that follows a packet's header and these tiles.
@@ -65,8 +63,9 @@ proof fn offsets_rise(layout: Layout, tiles: [Tile], count: Int) {
 proof fn code_fits(layout: Layout, tile: Tile) {
   require layout.nests(tile.square)
   claim steps_down(layout, tile.square) >= 0 and 1 <= tile_bits(layout, tile) <= layout.levels + 2
-  claim 0 <= tile_code(layout, tile) < 1 << tile_bits(layout, tile)
+  claim 0 <= code_of(layout, tile) < 1 << tile_bits(layout, tile)
 
+  unfold code_of(layout, tile)
   squares.corner_is_no_smaller(layout, tile.square)
 }
 
@@ -431,6 +430,7 @@ proof fn next_tile_reads_back(
   code_fits(layout, tile)
   prove has_field(bytes, tile_field(layout, sent, found.size))
   low_bits.buffer_has_number(bits, bytes, position, 64 - position % 8, tile_bits(layout, tile))
+  unfold code_of(layout, tile)
   code_reads_back(bits, layout.corner(tile.square), tile.square.level, tile.cell)
 }
 

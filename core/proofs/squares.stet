@@ -260,3 +260,29 @@ pub proof fn run_is_short(layout: Layout, tiles: [Tile]) {
     next_skips_nothing(layout, tile.square)
   }
 }
+
+pub proof fn run_rises(layout: Layout, tiles: [Tile], i: Int, j: Int) {
+  require layout.is_run(tiles), 0 <= i < j < tiles.size
+  decreases j
+  claim tiles[i].square.end() <= tiles[j].square.start()
+
+  if i < j - 1 { run_rises(layout, tiles, i, j - 1) }
+  next_skips_nothing(layout, tiles[j - 1].square)
+}
+
+pub proof fn run_has_no_overlap(
+  layout: Layout,
+  tiles: [Tile],
+  i: Int,
+  j: Int,
+  x: Coordinate,
+  y: Coordinate,
+) {
+  require layout.is_run(tiles), 0 <= i < tiles.size, 0 <= j < tiles.size
+  require tiles[i].square.has(x, y), tiles[j].square.has(x, y)
+  claim i == j
+
+  square_is_range(tiles[i].square, x, y)
+  square_is_range(tiles[j].square, x, y)
+  if i != j { run_rises(layout, tiles, min(i, j), max(i, j)) }
+}
