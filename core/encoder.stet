@@ -82,7 +82,7 @@ pub fn encode(map: Grid, places: [Place], robot_width: Side, budget: Budget) -> 
   protect(edit survey, plan.protected_floor())
 
   tree = Quadtree.new(survey)
-  packets = tree.packets(first_stage_that_fits(tree, budget), budget.packet_bytes)
+  packets = tree.packets(first_stage_that_fits(tree, budget), budget.packet_bytes).packets
   received = receiver.decode(packets) catch e { panic("a receiver would refuse our packets: {e}") }
   encoding = Encoding { packets, sacrificed: sacrifice.lost_floor(map, received), received, plan }
 
@@ -151,6 +151,13 @@ fn protect(edit survey: Survey, floor: [Rect]) {
 }
 
 fn first_stage_that_fits(tree: Quadtree, budget: Budget) -> Size fails BudgetTooSmall {
+  proved require budget.packet_bytes >= packet.min_bytes(tree.layout)
+  claim never panics
+  claim terminates
+  claim if succeeds {
+    tree.packets_needed(result, budget.packet_bytes) <= budget.packets
+  }
+
   if tree.packet_count(0, budget.packet_bytes) <= budget.packets { return 0 }
   fewest = tree.packet_count(tree.last_stage, budget.packet_bytes)
   if fewest > budget.packets { fail :needs_packets(fewest) }

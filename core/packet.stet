@@ -72,6 +72,11 @@ pub type Meter {
   pub readonly count: Int = 0,
 }
 
+// The bits that a packet has for its tiles.
+pub spec fn capacity(layout: Layout, packet_bytes: Int) -> Int {
+  8 * packet_bytes - header_bits(layout.levels) - 1
+}
+
 pub fn Meter.new(layout: Layout, packet_bytes: Size) -> Meter {
   require packet_bytes >= min_bytes(layout)
 

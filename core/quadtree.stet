@@ -5,10 +5,12 @@
 // choice of merges has both fewer bits and more floor than a stage does. (This is the optimal tree
 // pruning of Breiman, Friedman, Olshen and Stone.)
 
-import ./grid { Cell }
-import ./packet
+part proofs/quadtree
+
+import ./grid { Cell, Grid, max_level, max_side }
+import ./packet { Broadcast }
 import ./squares { Layout, Square, Tile }
-import ./survey { Survey }
+import ./survey { Survey, holds }
 
 // A square that is a tile or may become one. The fields are narrow since there can be millions.
 type Node {
@@ -23,7 +25,7 @@ type Node {
 
   // The index of the first node after those inside this one.
   end: u32,
-}
+} where x < max_side and y < max_side and level <= max_level
 
 const no_stage = u32.max_value()
 
@@ -32,46 +34,117 @@ fn Node.tile(self) -> Tile {
 }
 
 // The nodes are in the order that packets use, with each before those inside it.
-pub type Quadtree { layout: Layout, nodes: List<Node>, pub readonly last_stage: Size }
+pub type Quadtree {
+  pub readonly layout: Layout,
+  nodes: List<Node>,
+  pub readonly last_stage: Size,
+  pub readonly survey: ProofOnly<Survey>,
+}
+  claim @layout == @survey.layout and @last_stage < 1 << 32
+  claim 0 < @nodes.size < 1 << 32 and @layout.corner(@nodes[0].tile().square) == @layout.root()
+  claim are_closed(@survey, @nodes, 0, none)
 
 pub fn Quadtree.new(map: Survey) -> Quadtree {
+  claim never panics except ["deep recursion"]
+  claim terminates
+  claim result.survey == map
+
   var builder = Builder {}
   _ = builder.add_square(map, map.layout.root())
   var nodes = take builder.nodes, merges = take builder.merges
 
   // The sort is stable, so a merge stays after those inside it that have the same price.
   merges.sort_by_int(merge => merge.price())
-  for index, merge in merges { nodes[merge.node].stage = u32(index + 1) }
-  Quadtree { layout: map.layout, nodes, last_stage: merges.size }
+  spec built = nodes
+  for index, merge in merges {
+    invariant differ_only_in_stages(nodes, built)
+
+    prove is_split(built, merge.node)
+    nodes[merge.node].stage = u32(index + 1)
+  }
+
+  proof stages_keep_closed(map, nodes, built)
+  Quadtree { layout: map.layout, nodes, last_stage: merges.size, survey: proof_only(map) }
 }
 
-inline fn Quadtree.each_node(self, stage: Size, visit: fn(Node)) {
-  require stage <= @last_stage
+// Returns the first node from this one on that's a tile at the stage. They all start at one cell.
+inline fn Quadtree.first_tile(self, from: Int, stage: Size) -> Size {
+  proved require 0 <= from <= @nodes.size
+  claim never panics
+  claim terminates
+  claim from <= result <= @nodes.size and (result == @nodes.size) == (from == @nodes.size)
+  claim start_at(@layout, @nodes, result, none) == start_at(@layout, @nodes, from, none)
+  claim result == tile_from(@nodes, from, stage)
 
-  var index = 0
-  while index < @nodes.size {
-    node = @nodes[index]
-    if node.stage <= stage {
-      visit(node)
-      index = node.end
-    } else {
-      index += 1
-    }
+  var index = from
+  while index < @nodes.size and @nodes[index].stage > stage {
+    invariant from <= index <= @nodes.size and (index == @nodes.size) == (from == @nodes.size)
+    invariant start_at(@layout, @nodes, index, none) == start_at(@layout, @nodes, from, none)
+    invariant tile_from(@nodes, index, stage) == tile_from(@nodes, from, stage)
+
+    prove is_closed(@survey, @nodes, index, none)
+    index += 1
   }
+
+  index
 }
 
 // A merged tile is never longer than the first tile that it replaces, so this never grows from one
 // stage to the next.
 pub fn Quadtree.packet_count(self, stage: Size, packet_bytes: Size) -> Int {
-  var meter = packet.Meter.new(@layout, packet_bytes)
-  @each_node(stage, node => { _ = meter.add(node.bits) })
+  proved require packet_bytes >= packet.min_bytes(@layout)
+  claim never panics
+  claim terminates
+  claim result == @packets_needed(stage, packet_bytes)
+
+  var meter = packet.Meter.new(@layout, packet_bytes), index = @first_tile(0, stage)
+  spec capacity = meter.capacity
+  while index < @nodes.size {
+    invariant 0 <= meter.count <= index
+      and meter.capacity == capacity
+      and -256 < meter.room <= capacity
+    invariant meter.count + packets_from(@nodes, index, stage, capacity, meter.room)
+      == @packets_needed(stage, packet_bytes)
+    decreases @nodes.size - index
+
+    prove is_closed(@survey, @nodes, index, none)
+    node = @nodes[index]
+    _ = meter.add(node.bits)
+    index = @first_tile(node.end, stage)
+  }
+
   meter.count
 }
 
-pub fn Quadtree.packets(self, stage: Size, packet_bytes: Size) -> List<List<u8>> {
-  var packer = packet.Packer.new(@layout, packet_bytes)
-  @each_node(stage, node => packer.add(node.tile()))
-  packer.finish().packets
+pub fn Quadtree.packets(self, stage: Size, packet_bytes: Size) -> Broadcast {
+  proved require packet_bytes >= packet.min_bytes(@layout)
+  claim never panics
+  claim terminates
+  claim result.is_whole() and result.division.layout == @layout
+  claim every tile in result.division.tiles { @survey.allows(tile) }
+  claim result.packets.size == @packets_needed(stage, packet_bytes)
+  claim every bytes in result.packets { bytes.size <= packet_bytes }
+
+  var packer = packet.Packer.new(@layout, packet_bytes), index = @first_tile(0, stage)
+  spec capacity = packer.meter.capacity
+  while index < @nodes.size {
+    invariant packer.layout == @layout
+      and packer.packet_bytes == packet_bytes
+      and packer.meter.capacity == capacity
+    invariant index <= @nodes.size
+      and @layout.rest(packer.tiles) == start_at(@layout, @nodes, index, none)
+    invariant every tile in packer.tiles { @survey.allows(tile) }
+    invariant packer.meter.count + packets_from(@nodes, index, stage, capacity, packer.meter.room)
+      == @packets_needed(stage, packet_bytes)
+    decreases @nodes.size - index
+
+    prove is_closed(@survey, @nodes, index, none)
+    node = @nodes[index]
+    packer.add(node.tile())
+    index = @first_tile(node.end, stage)
+  }
+
+  packer.finish()
 }
 
 // The cells of floor that a square has, and the bits that it takes to send it exactly.
@@ -79,6 +152,7 @@ type Totals { floor: Int, bits: Int }
 
 // What merging a node loses and saves, beyond the merges inside it that come earlier.
 type Merge { node: u32, lost: u32, saved: u32 }
+  claim @saved > 0
 
 // The floor lost for each bit saved, in fixed point.
 fn Merge.price(self) -> Int { (Int(@lost) << 20) / @saved }
@@ -90,14 +164,23 @@ fn Merge.costs_no_more_than(self, other: Merge) -> Bool {
 type Builder { nodes: List<Node> = [], merges: List<Merge> = [] }
 
 inline fn Builder.add_square(edit self, map: Survey, square: Square) -> Totals {
+  proved require map.layout.nests(square), @has_room_for(square)
   decreases (square.level, 1)
+  claim never panics except ["deep recursion"]
+  claim terminates
+  claim @has_added(old self, map, square)
+    and fit_square(result, @merges[old @merges.size..], map.map, square)
 
   marks = map.marks(square)
+  proof survey.marks_are_true(map, square)
+  proof survey.marks_say_what_is_held(map, square)
 
   // allow(deep-input): each call goes down a level, and there are at most `max_level` of them.
   cell = survey.uniform_cell(marks) else return @add_mixed(map, square, survey.merged_cell(marks))
   @add_node(map.layout, Tile { square, cell }, stage: 0)
+  prove is_closed(map, @nodes, old @nodes.size, map.layout.next(square))
   rect = map.layout.clip(square)
+  proof clipped_area_is_less(map.layout, square)
   Totals {
     floor: if cell == :free { rect.width * rect.height } else { 0 },
     bits: packet.leaf_bits(square.level, cell),
@@ -105,7 +188,13 @@ inline fn Builder.add_square(edit self, map: Survey, square: Square) -> Totals {
 }
 
 fn Builder.add_mixed(edit self, map: Survey, square: Square, merged: Cell?) -> Totals {
+  proved require map.layout.nests(square), @has_room_for(square), square.level > 0
+  proved require if merged is some(cell) { can_merge(map, Tile { square, cell }) }
   decreases (square.level, 0)
+  claim never panics except ["deep recursion"]
+  claim terminates
+  claim @has_added(old self, map, square)
+    and fit_square(result, @merges[old @merges.size..], map.map, square)
 
   node = @nodes.size
   first_inner = @merges.size
@@ -113,24 +202,56 @@ fn Builder.add_mixed(edit self, map: Survey, square: Square, merged: Cell?) -> T
     @add_node(map.layout, Tile { square, cell }, stage: no_stage)
   }
 
+  spec opened = self
   var totals = Totals { floor: 0, bits: 1 }
   for index in 0..4 {
+    invariant @has_added_quarters(opened, map, square, index)
+    invariant fit_quarters(totals, @merges[first_inner..], map.map, square, index)
+
+    spec before = self
+    spec totals_before = totals
+    proof squares.quarter_is(square, index)
+    proof quarter_has_room(self, opened, map, square, index)
     quarter = square.quarter(index)
-    if not map.layout.has(quarter) { continue }
+    if not map.layout.has(quarter) {
+      proof quarter_is_skipped(self, opened, totals, map, square, index)
+      continue
+    }
+
     part = @add_square(map, quarter)
     totals = Totals { floor: totals.floor + part.floor, bits: totals.bits + part.bits }
+    proof quarter_is_added(self, before, opened, map, square, index)
+    prove @merges[first_inner..] == before.merges[first_inner..] + @merges[before.merges.size..]
+    proof totals_add_up(
+      totals,
+      totals_before,
+      part,
+      before.merges[first_inner..],
+      @merges[before.merges.size..],
+      map.map,
+      square,
+      index,
+    )
   }
 
+  proof quarters_fit_square(totals, @merges[first_inner..], map, square, merged)
+  spec split = self
   if merged is some(cell) {
     @nodes[node].end = u32(@nodes.size)
     saved = totals.bits - packet.leaf_bits(square.level, cell)
     @add_merge(Merge { node: u32(node), lost: u32(totals.floor), saved: u32(saved) }, first_inner)
+    proof merge_closes_square(self, split, opened, old self, map, Tile { square, cell })
   }
 
   totals
 }
 
 inline fn Builder.add_node(edit self, layout: Layout, tile: Tile, stage: u32) {
+  proved require layout.nests(tile.square), @nodes.size < 1 << 31
+  claim never panics
+  claim @has_pushed(old self, layout, tile) and @nodes[old @nodes.size].stage == stage
+
+  proof squares.corner_is_no_smaller(layout, tile.square)
   @nodes.push(Node {
     x: u16(tile.square.x),
     y: u16(tile.square.y),
@@ -147,26 +268,62 @@ inline fn Builder.add_node(edit self, layout: Layout, tile: Tile, stage: u32) {
 // price, which may let in more of them. The rest are never worth making by themselves, and are
 // dropped.
 fn Builder.add_merge(edit self, whole: Merge, first_inner: Size) {
-  var rest = whole
-  loop {
-    var remaining = whole
-    for inner in @merges[first_inner..] {
-      if inner.costs_no_more_than(rest) {
-        remaining.lost -= inner.lost
-        remaining.saved -= inner.saved
-      }
-    }
+  spec inside = (old @merges)[first_inner..]
+  proved require first_inner <= @merges.size, @merges.size < 1 << 32
+  proved require are_inside(@merges[first_inner..], whole)
+  claim never panics
+  claim terminates
+  claim @nodes == old @nodes and @has_merged(old self, whole.node, first_inner)
+  claim saved_by(@merges[first_inner..]) == whole.saved
+    and lost_by(@merges[first_inner..]) == whole.lost
 
+  var rest = whole
+  spec var limit: Merge? = none
+  loop {
+    invariant rest.saved > 0 and is_rest(rest, whole, inside, limit)
+    decreases rest.saved
+
+    remaining = without_cheap(whole, @merges[first_inner..], rest)
+    proof price_rises(remaining, rest, whole, inside, limit)
     if remaining == rest { break }
+    spec limit = rest
     rest = remaining
   }
 
+  prove lost_by(cheap(inside, rest)) + rest.lost == whole.lost
+    and saved_by(cheap(inside, rest)) + rest.saved == whole.saved
   var kept = first_inner
   for index in first_inner..@merges.size {
+    invariant first_inner <= kept <= index and @merges.size == old @merges.size
+    invariant @merges[..first_inner] == (old @merges)[..first_inner]
+    invariant every i in index..@merges.size { @merges[i] == (old @merges)[i] }
+    invariant @merges[first_inner..kept] == cheap(inside[..index - first_inner], rest)
+
     @merges[kept] = @merges[index]
     kept += Int(@merges[index].costs_no_more_than(rest))
   }
 
   @merges.truncate(kept)
   @merges.push(rest)
+  prove @merges[first_inner..] == cheap(inside, rest) + [rest]
+}
+
+// Returns what's left of a merge after those inside it that cost no more than `limit`.
+inline fn without_cheap(whole: Merge, inside: [Merge], limit: Merge) -> Merge {
+  proved require are_inside(inside, whole)
+  claim never panics
+  claim is_without(result, whole, cheap(inside, limit))
+
+  var remaining = whole
+  for index, inner in inside {
+    invariant remaining.saved > 0 and is_without(remaining, whole, cheap(inside[..index], limit))
+
+    proof cheap_are_fewer(inside, index + 1, limit)
+    if inner.costs_no_more_than(limit) {
+      remaining.lost -= inner.lost
+      remaining.saved -= inner.saved
+    }
+  }
+
+  remaining
 }

@@ -3,11 +3,15 @@ import ../tests/samples
 import ./grid { Grid, Rect }
 import ./receiver
 
-fn Quadtree.map_at(self, stage: Size) -> Grid { receiver.decode(@packets(stage, 32)) }
+fn Quadtree.map_at(self, stage: Size) -> Grid { receiver.decode(@packets(stage, 32).packets) }
 
 fn Quadtree.bits_at(self, stage: Size) -> Int {
-  var bits = 0
-  @each_node(stage, node => { bits += node.bits })
+  var bits = 0, index = @first_tile(0, stage)
+  while @nodes.get(index) is some(node) {
+    bits += node.bits
+    index = @first_tile(node.end, stage)
+  }
+
   bits
 }
 
@@ -84,5 +88,5 @@ test "a later stage never takes more packets" (seed: u32) {
   counts = List.filled_by(tree.last_stage + 1, stage => tree.packet_count(stage, size))
   expect counts.reversed().is_sorted()
   stage = rng.below(counts.size)
-  expect tree.packets(stage, size).size == counts[stage]
+  expect tree.packets(stage, size).packets.size == counts[stage]
 }

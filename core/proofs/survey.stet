@@ -241,3 +241,98 @@ pub proof fn marks_are_true(survey: Survey, square: Square) {
     kinds_have_cell(survey.map, square.level, x, y)
   }
 }
+
+// Whether the square has any cell of this kind.
+pub spec fn holds(map: Grid, square: Square, cell: Cell) -> Bool {
+  opaque
+
+  kinds_in(map, square) & mark_of(cell) != 0
+}
+
+proof fn quarter_has_column(square: Square, index: Int) {
+  require square.is_aligned(), square.level > 0, 0 <= index < 4
+  claim square.part(index).x >> (square.level - 1)
+      == 2 * (square.x >> square.level) + index % 2 by {
+    cases square.level
+  }
+
+  claim square.part(index).y >> (square.level - 1)
+      == 2 * (square.y >> square.level) + index / 2 by {
+    cases square.level
+  }
+}
+
+pub proof fn quarters_hold_the_same(map: Grid, square: Square, cell: Cell) {
+  require square.is_aligned(), square.level > 0
+  claim holds(map, square, cell)
+    == (holds(map, square.part(0), cell)
+      or holds(map, square.part(1), cell)
+      or holds(map, square.part(2), cell)
+      or holds(map, square.part(3), cell))
+
+  prove every index in 0..4 {
+    kinds_in(map, square.part(index)) == kinds(
+      map,
+      square.level - 1,
+      2 * (square.x >> square.level) + index % 2,
+      2 * (square.y >> square.level) + index / 2,
+    )
+  } by {
+    squares.quarter_is(square, index)
+    quarter_has_column(square, index)
+  }
+
+  prove kinds_in(map, square)
+    == kinds_in(map, square.part(0))
+      | kinds_in(map, square.part(1))
+      | kinds_in(map, square.part(2))
+      | kinds_in(map, square.part(3))
+
+  marks_add_up(
+    kinds_in(map, square.part(0)),
+    kinds_in(map, square.part(1)),
+    kinds_in(map, square.part(2)),
+    kinds_in(map, square.part(3)),
+    mark_of(cell),
+  )
+  unfold holds(map, square, cell)
+  unfold holds(map, square.part(0), cell)
+  unfold holds(map, square.part(1), cell)
+  unfold holds(map, square.part(2), cell)
+  unfold holds(map, square.part(3), cell)
+}
+
+proof fn marks_add_up(a: Marks, b: Marks, c: Marks, d: Marks, mark: Marks) {
+  claim ((a | b | c | d) & mark != 0)
+    == (a & mark != 0 or b & mark != 0 or c & mark != 0 or d & mark != 0) by bits
+}
+
+pub proof fn nothing_is_held_off_the_map(map: Grid, square: Square) {
+  require square.is_aligned(), square.x >= map.width or square.y >= map.height
+  claim every cell: Cell { not holds(map, square, cell) }
+
+  prove square.x < map.width or square.x >> square.level >= span(map.width, square.level) by {
+    cases square.level
+  }
+
+  prove square.y < map.height or square.y >> square.level >= span(map.height, square.level) by {
+    cases square.level
+  }
+
+  nothing_beyond_edges(map, square.level, square.x >> square.level, square.y >> square.level)
+}
+
+pub proof fn marks_say_what_is_held(survey: Survey, square: Square) {
+  require survey.layout.nests(square)
+
+  spec marks = survey.marks(square)
+  claim if uniform_cell(marks) is some(only) {
+    every cell: Cell { holds(survey.map, square, cell) == (cell == only) }
+  }
+
+  claim if merged_cell(marks) is some(other) {
+    other != :free and every cell: Cell {
+      holds(survey.map, square, cell) == (cell == other or cell == :free)
+    }
+  }
+}
