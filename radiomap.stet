@@ -31,6 +31,8 @@ pub type Receiver = receiver.Receiver
 // that a square robot, `robot_width` cells wide, can travel between stay connected.
 pub fn encode(map: Grid, places: [Place], robot_width: Side, budget: Budget) -> Encoding
     fails BudgetTooSmall | PlaceError {
+  claim never panics except ["deep recursion", routes.too_many_places]
+  claim terminates
   claim if succeeds { result.keeps_promises(map, budget) }
   claim if succeeds { decode(result.packets) == result.received }
   claim if succeeds { result.reports_sacrifice(map) }

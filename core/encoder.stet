@@ -1,12 +1,13 @@
 // Fits a map into a radio's budget.
 
+part proofs/encoder
+
 import ./grid { Grid, Rect, Side }
-import ./packet
+import ./packet { Broadcast }
 import ./poses { Poses }
-import ./promises
 import ./quadtree { Quadtree }
 import ./receiver
-import ./routes { Place, RoutePlan }
+import ./routes { Place, RoutePlan, too_many_places }
 import ./sacrifice
 import ./squares { Layout }
 import ./survey { Survey }
@@ -63,6 +64,8 @@ pub fn Encoding.picture(self) -> Text {
 
 pub fn encode(map: Grid, places: [Place], robot_width: Side, budget: Budget) -> Encoding
     fails BudgetTooSmall | PlaceError {
+  claim never panics except ["deep recursion", too_many_places]
+  claim terminates
   claim if succeeds { result.keeps_promises(map, budget) }
   claim if succeeds { receiver.decode(result.packets) == result.received }
   claim if succeeds { result.reports_sacrifice(map) }
@@ -77,24 +80,43 @@ pub fn encode(map: Grid, places: [Place], robot_width: Side, budget: Budget) -> 
   min_bytes = packet.min_bytes(Layout.new(map.width, map.height))
   if budget.packet_bytes < min_bytes { fail BudgetTooSmall.needs_packet_bytes(min_bytes) }
 
+  (plan, tree) = prepare(map, places, robot_width)
+  sent = tree.packets(first_stage_that_fits(tree, budget), budget.packet_bytes)
+  received = receiver.decode(sent.packets) catch _ { never }
+  proof receiver_gets_allowed_map(tree.survey, sent, received)
+  proof only_floor_is_lost(tree.survey, received)
+  proof plan_stays_free(tree.survey, plan, received)
+  Encoding {
+    packets: sent.packets,
+    sacrificed: sacrifice.lost_floor(map, received),
+    received,
+    plan,
+  }
+}
+
+// Finds the routes, and the stages of coarsening that leave them free.
+fn prepare(map: Grid, places: [Place], robot_width: Side) -> (RoutePlan, Quadtree) {
+  proved require are_valid(map, places)
+  claim never panics except ["deep recursion", too_many_places]
+  claim terminates
+  claim result.1.survey.map == map and protects_plan(result.1.survey, result.0)
+  claim result.0.is_free_in(map)
+  claim result.0.has_true_routes(robot_width, places)
+    and result.0.has_true_groups(map, robot_width, places)
+  claim every other: Grid {
+    if result.0.is_free_in(other) { routes.keeps_connections(map, other, robot_width, places) }
+  }
+
   var survey = Survey.new(map)
   plan = routes.plan(Poses.new(survey, robot_width), places)
   protect(edit survey, plan.protected_floor())
-
-  tree = Quadtree.new(survey)
-  packets = tree.packets(first_stage_that_fits(tree, budget), budget.packet_bytes).packets
-  received = receiver.decode(packets) catch e { panic("a receiver would refuse our packets: {e}") }
-  encoding = Encoding { packets, sacrificed: sacrifice.lost_floor(map, received), received, plan }
-
-  // A robot will drive by this map, so a bug above has to end in a panic and not in a collision.
-  if not encoding.check(map, budget) { panic("the encoding breaks a promise") }
-  encoding
+  (plan, Quadtree.new(survey))
 }
 
 pub spec fn Encoding.keeps_promises(self, map: Grid, budget: Budget) -> Bool {
   @packets.size <= budget.packets
     and (every bytes in @packets { bytes.size <= budget.packet_bytes })
-    and promises.loses_only_floor(map, @received)
+    and sacrifice.loses_only_floor(map, @received)
     and @plan.is_free_in(@received)
 }
 
@@ -106,16 +128,6 @@ pub spec fn Encoding.reports_sacrifice(self, map: Grid) -> Bool {
     and @sacrificed.sum(strip => strip.width) == sacrifice.lost_area(map, @received)
 }
 
-fn Encoding.check(self, map: Grid, budget: Budget) -> Bool {
-  claim result == @keeps_promises(map, budget)
-
-  @packets.size <= budget.packets
-    and @packets.all(bytes => bytes.size <= budget.packet_bytes)
-    and promises.check_cells(map, @received)
-    and @plan.stops.all(stop => promises.check_free(@received, stop))
-    and @plan.routes.all(route => route.corridor.all(leg => promises.check_free(@received, leg)))
-}
-
 // Each place is on the map, and has a name of its own.
 pub spec fn are_valid(map: Grid, places: [Place]) -> Bool {
   (every place in places { map.has(place.x, place.y) }) and routes.have_own_names(places)
@@ -123,10 +135,13 @@ pub spec fn are_valid(map: Grid, places: [Place]) -> Bool {
 
 fn check_places(map: Grid, places: [Place]) fails PlaceError {
   claim succeeds == are_valid(map, places)
+  claim never panics except [too_many_places]
 
+  if places.size > routes.max_stops { too_many_places() }
   var names = Set<Text>()
   for index, place in places {
     invariant are_valid(map, places[..index])
+    invariant names.size <= index
     invariant every name: Text {
       names.has(name) == any earlier in places[..index] { earlier.name == name }
     }
@@ -141,6 +156,7 @@ fn protect(edit survey: Survey, floor: [Rect]) {
   proved require routes.is_floor(survey.map, floor)
   claim survey.map == old survey.map and survey.layout == old survey.layout
   claim every rect in floor { survey.protects_all(rect) }
+  claim never panics
 
   for index, rect in floor {
     invariant survey.map == old survey.map and survey.layout == old survey.layout

@@ -65,6 +65,10 @@ pub data RoutePlan {
 // Returns all the floor that has to stay free. The rectangles may overlap.
 pub fn RoutePlan.protected_floor(self) -> List<Rect> {
   claim every map: Grid { is_floor(map, result) == @is_free_in(map) }
+  claim every stop in @stops { result.has(stop) }
+  claim every route in @routes {
+    every leg in route.corridor { result.has(leg) }
+  }
 
   @stops + @routes.flat_map(route => route.corridor)
 }

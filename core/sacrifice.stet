@@ -2,6 +2,14 @@
 
 import ./grid { Grid, Rect, max_side }
 
+// Each blocked cell is still blocked, and each unknown cell is still unknown.
+pub spec fn loses_only_floor(map: Grid, received: Grid) -> Bool {
+  received.width == map.width
+    and received.height == map.height
+    and received.cells.size == map.cells.size
+    and every i in 0..map.cells.size { map.cells[i] == :free or received.cells[i] == map.cells[i] }
+}
+
 // Whether a cell is free on the map, and isn't for the receiver.
 pub spec fn is_lost(map: Grid, received: Grid, x: Int, y: Int) -> Bool {
   map.cell(x, y) == :free and received.cell(x, y) != :free

@@ -1,0 +1,61 @@
+// Why the map that the packets decode to has all the walls, unknown space and protected floor.
+
+part of encoder
+
+spec fn protects_plan(survey: Survey, plan: RoutePlan) -> Bool {
+  (every stop in plan.stops { survey.protects_all(stop) }) and every route in plan.routes {
+    every leg in route.corridor { survey.protects_all(leg) }
+  }
+}
+
+// The only cells that differ from the survey's map are floor that isn't protected.
+spec fn is_allowed(survey: Survey, received: Grid) -> Bool {
+  map = survey.map
+  received.width == map.width and received.height == map.height and every y in 0..map.height {
+    every x in 0..map.width {
+      received.cell(x, y) == map.cell(x, y)
+        or (map.cell(x, y) == :free and not survey.protects(x, y))
+    }
+  }
+}
+
+proof fn receiver_gets_allowed_map(survey: Survey, sent: Broadcast, received: Grid) {
+  require sent.is_whole(), sent.division.layout == survey.layout
+  require every tile in sent.division.tiles { survey.allows(tile) }
+  require receiver.has_size(received, sent), receiver.shows(received, sent, sent.packets)
+  claim is_allowed(survey, received)
+
+  prove every y in 0..received.height {
+    every x in 0..received.width {
+      received.cell(x, y) == survey.map.cell(x, y)
+        or (survey.map.cell(x, y) == :free and not survey.protects(x, y))
+    }
+  } by {
+    packet.cell_has_tile(sent, x, y)
+    prove sent.packets.has(sent.packet_for(x, y))
+  }
+}
+
+proof fn only_floor_is_lost(survey: Survey, received: Grid) {
+  spec map = survey.map
+
+  require is_allowed(survey, received)
+
+  claim sacrifice.loses_only_floor(map, received)
+
+  prove every i in 0..map.cells.size {
+    map.cells[i] == :free or received.cells[i] == map.cells[i]
+  } by {
+    prove map.cell(i % map.width, i / map.width) == map.cells[i]
+    prove received.cell(i % map.width, i / map.width) == received.cells[i]
+  }
+}
+
+proof fn plan_stays_free(survey: Survey, plan: RoutePlan, received: Grid) {
+  require is_allowed(survey, received), plan.is_free_in(survey.map), protects_plan(survey, plan)
+  claim plan.is_free_in(received)
+
+  prove every rect: Rect {
+    if survey.map.is_free(rect) and survey.protects_all(rect) { received.is_free(rect) }
+  }
+}
