@@ -48,6 +48,36 @@ pub type Encoding {
   // The floor that was given up, as strips one cell high that don't overlap.
   pub readonly sacrificed: List<Rect>,
   pub readonly plan: RoutePlan,
+  sent: ProofOnly<Broadcast>,
+}
+  claim @sent.is_whole() and @sent.packets == @packets
+  claim receiver.has_size(@received, @sent) and receiver.shows(@received, @sent, @packets)
+
+// This leaves out `sent`, which only claims can read.
+pub Encoding is Equal {
+  fn equals(self, other: Encoding) -> Bool {
+    @packets == other.packets
+      and @received == other.received
+      and @sacrificed == other.sacrificed
+      and @plan == other.plan
+  }
+}
+
+// The one packet that a cell of the map is sent in.
+pub spec fn Encoding.packet_for(self, x: Int, y: Int) -> [u8] { @sent.packet_for(x, y) }
+
+// Each of these packets is one of the encoding's. Some may be left out, repeated or out of turn.
+pub spec fn Encoding.has_all(self, heard: [List<u8>]) -> Bool {
+  every bytes in heard { @packets.has(bytes) }
+}
+
+// Each cell has its value in `received` if its packet was heard, and is unknown if it wasn't.
+pub spec fn Encoding.is_heard_as(self, map: Grid, heard: [List<u8>]) -> Bool {
+  every y: Int {
+    every x: Int {
+      map.cell(x, y) == if heard.has(@packet_for(x, y)) { @received.cell(x, y) } else { :unknown }
+    }
+  }
 }
 
 // The number of free cells that were given up.
@@ -91,6 +121,7 @@ pub fn encode(map: Grid, places: [Place], robot_width: Side, budget: Budget) -> 
     sacrificed: sacrifice.lost_floor(map, received),
     received,
     plan,
+    sent: proof_only(sent),
   }
 }
 

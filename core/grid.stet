@@ -98,6 +98,20 @@ pub spec fn Grid.cell(self, x: Int, y: Int) -> Cell {
   if 0 <= x < @width and 0 <= y < @height { @cells[y * @width + x] } else { :unknown }
 }
 
+pub proof fn same_cells_are_equal(a: Grid, b: Grid) {
+  require a.width == b.width, a.height == b.height
+  require every y in 0..a.height {
+    every x in 0..a.width { a.cell(x, y) == b.cell(x, y) }
+  }
+
+  claim a == b
+
+  prove every i in 0..a.cells.size { a.cells[i] == b.cells[i] } by {
+    prove a.cell(i % a.width, i / a.width) == a.cells[i]
+    prove b.cell(i % a.width, i / a.width) == b.cells[i]
+  }
+}
+
 // Whether all of a rectangle is floor, and so is on the map.
 pub spec fn Grid.is_free(self, rect: Rect) -> Bool {
   every y in rect.y..rect.y + rect.height {

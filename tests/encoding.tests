@@ -175,3 +175,10 @@ test "the picture shows the sacrificed floor and the corridor" {
     x#??...#
     """
 }
+
+test "encodings are equal if they send and report the same" {
+  map = Grid.parse("..#")
+  expect encode(map, [], 1, plenty) == encode(map, [], 1, radio(1))
+  expect encode(map, [], 1, plenty) != encode(Grid.parse("..?"), [], 1, plenty)
+  expect encode(map, [], 1, plenty) != encode(map, [Place { name: "dock", x: 0, y: 0 }], 1, plenty)
+}

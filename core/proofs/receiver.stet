@@ -210,3 +210,13 @@ proof fn completion_is_true(receiver: Receiver, sent: Broadcast) {
     }
   }
 }
+
+pub proof fn map_shows_heard(receiver: Receiver, sent: Broadcast) {
+  require sent.is_whole(), sent.has_all(receiver.heard)
+  claim shows(receiver.map, sent, receiver.heard)
+  claim if receiver.heard.is_empty() {
+    receiver.map.cells == [:unknown]
+  } else {
+    has_size(receiver.map, sent)
+  }
+}

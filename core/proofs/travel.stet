@@ -84,3 +84,31 @@ pub proof fn way_is_travel(
   require covers(width, start, from), covers(width, end, to), has_way(map, width, start, end)
   claim can_travel(map, width, from, to) by { unfold can_travel(map, width, from, to) }
 }
+
+pub proof fn less_floor_adds_no_trip(map: Grid, less: Grid, width: Side, from: Point, to: Point) {
+  require every y in 0..less.height {
+    every x in 0..less.width { less.cell(x, y) != :free or map.cell(x, y) == :free }
+  }
+
+  claim if can_travel(less, width, from, to) { can_travel(map, width, from, to) }
+
+  prove every pose: Point {
+    if fits(less, width, pose) { fits(map, width, pose) }
+  }
+
+  prove every start: Point {
+    every end: Point {
+      if has_way(less, width, start, end) { has_way(map, width, start, end) }
+    }
+  } by {
+    unfold has_way(less, width, start, end)
+    prove every way: Way {
+      if way.leads(less, width, start, end) { has_way(map, width, start, end) }
+    } by {
+      way_exists(way, map, width, start, end)
+    }
+  }
+
+  unfold can_travel(less, width, from, to)
+  unfold can_travel(map, width, from, to)
+}

@@ -1,0 +1,74 @@
+// The rules that are about several calls: one robot encodes a map, and another hears some of it.
+
+import ./core/encoder
+import ./core/travel { can_travel }
+import ./radiomap { Budget, Encoding, Grid, Place, Receiver, Side, decode, encode }
+
+// An encoding's packets are accepted in any order and any number of times, whichever are missing.
+// Each cell then has its value if its packet is there, and is unknown if it isn't.
+pub proof fn any_packets_decode(encoding: Encoding, heard: [List<u8>]) {
+  require encoding.has_all(heard)
+  claim encoding.is_heard_as(decode(heard), heard)
+
+  encoder.packets_decode(encoding, heard)
+}
+
+// The same is true of a receiver, whatever it has refused along the way. It's complete just when it
+// has heard every packet, and then it has the whole map.
+pub proof fn receiver_has_what_it_heard(encoding: Encoding, receiver: Receiver) {
+  require encoding.has_all(receiver.heard)
+  claim encoding.is_heard_as(receiver.map, receiver.heard)
+  claim receiver.is_complete() == every bytes in encoding.packets { receiver.heard.has(bytes) }
+  claim if receiver.is_complete() { receiver.map == encoding.received }
+
+  encoder.receiver_hears(encoding, receiver)
+}
+
+// However little a receiver has heard, its robot is never told that a wall or an unexplored cell is
+// floor, or that an unexplored cell is a wall.
+pub proof fn receiver_is_never_misled(
+  map: Grid,
+  places: [Place],
+  robot_width: Side,
+  budget: Budget,
+  receiver: Receiver,
+  x: Int,
+  y: Int,
+) {
+  claim if encode(map, places, robot_width, budget) returns encoding
+      and encoding.has_all(receiver.heard) {
+    map.at(x, y) == :free
+      or receiver.map.at(x, y) == map.at(x, y)
+      or receiver.map.at(x, y) == :unknown
+  }
+
+  if encode(map, places, robot_width, budget) returns encoding
+      and encoding.has_all(receiver.heard) {
+    receiver_has_what_it_heard(encoding, receiver)
+  }
+}
+
+// A robot whose receiver is complete can make just those trips between places that the sender
+// could.
+pub proof fn complete_receiver_has_same_trips(
+  map: Grid,
+  places: [Place],
+  robot_width: Side,
+  budget: Budget,
+  receiver: Receiver,
+  from: Place,
+  to: Place,
+) {
+  require places.has(from), places.has(to), receiver.is_complete()
+  claim if encode(map, places, robot_width, budget) returns encoding
+      and encoding.has_all(receiver.heard) {
+    can_travel(receiver.map, robot_width, from.cell(), to.cell())
+      == can_travel(map, robot_width, from.cell(), to.cell())
+  }
+
+  if encode(map, places, robot_width, budget) returns encoding
+      and encoding.has_all(receiver.heard) {
+    receiver_has_what_it_heard(encoding, receiver)
+    travel.less_floor_adds_no_trip(map, receiver.map, robot_width, from.cell(), to.cell())
+  }
+}
