@@ -2,7 +2,7 @@
 
 import ./core/encoder
 import ./core/travel { can_travel }
-import ./radiomap { Budget, Encoding, Grid, Place, Receiver, Side, decode, encode }
+import ./radiomap { Budget, BudgetTooSmall, Encoding, Grid, Place, Receiver, Side, decode, encode }
 
 // An encoding's packets are accepted in any order and any number of times, whichever are missing.
 // Each cell then has its value if its packet is there, and is unknown if it isn't.
@@ -70,5 +70,34 @@ pub proof fn complete_receiver_has_same_trips(
       and encoding.has_all(receiver.heard) {
     receiver_has_what_it_heard(encoding, receiver)
     travel.less_floor_adds_no_trip(map, receiver.map, robot_width, from.cell(), to.cell())
+  }
+}
+
+// If `encode` asks for a number of packets, then it doesn't fail with that many, or with more.
+pub proof fn asked_packets_are_enough(
+  map: Grid,
+  places: [Place],
+  robot_width: Side,
+  small: Budget,
+  larger: Budget,
+) {
+  require larger.packet_bytes == small.packet_bytes
+  claim if encode(map, places, robot_width, small) fails BudgetTooSmall(:needs_packets(count))
+      and larger.packets >= count {
+    not (encode(map, places, robot_width, larger) fails _)
+  }
+}
+
+// If it asks for larger packets, it doesn't ask again once it has them.
+pub proof fn asked_size_is_enough(
+  map: Grid,
+  places: [Place],
+  robot_width: Side,
+  small: Budget,
+  larger: Budget,
+) {
+  claim if encode(map, places, robot_width, small) fails BudgetTooSmall(:needs_packet_bytes(size))
+      and larger.packet_bytes >= size {
+    not (encode(map, places, robot_width, larger) fails BudgetTooSmall(:needs_packet_bytes(_)))
   }
 }

@@ -42,6 +42,9 @@ pub fn encode(map: Grid, places: [Place], robot_width: Side, budget: Budget) -> 
 
   claim if succeeds { result.plan.has_true_routes(robot_width, places) }
   claim if succeeds { result.plan.has_true_groups(map, robot_width, places) }
+  claim (fails PlaceError) == not encoder.are_valid(map, places)
+  claim if fails BudgetTooSmall(:needs_packets(count)) { count > budget.packets }
+  claim if fails BudgetTooSmall(:needs_packet_bytes(size)) { budget.packet_bytes < size <= 15 }
 
   encoder.encode(map, places, robot_width, budget)
 }
@@ -50,5 +53,8 @@ pub fn encode(map: Grid, places: [Place], robot_width: Side, budget: Budget) -> 
 // fails if any packet is refused. To skip those and carry on, use a Receiver.
 pub fn decode(packets: [List<u8>], max_cells: Size = system.default_decode_limit) -> Grid
     fails PacketError {
+  claim never panics
+  claim terminates
+
   receiver.decode(packets, max_cells)
 }

@@ -105,6 +105,19 @@ pub fn encode(map: Grid, places: [Place], robot_width: Side, budget: Budget) -> 
 
   claim if succeeds { result.plan.has_true_routes(robot_width, places) }
   claim if succeeds { result.plan.has_true_groups(map, robot_width, places) }
+  claim (fails PlaceError) == not are_valid(map, places)
+  claim if fails BudgetTooSmall(:needs_packets(count)) { count > budget.packets }
+  claim if fails BudgetTooSmall(:needs_packet_bytes(size)) { budget.packet_bytes < size <= 15 }
+
+  // What the budget has to be, for the rules in proved.stet.
+  spec least_bytes = packet.min_bytes(Layout.new(map.width, map.height))
+  claim (fails BudgetTooSmall(:needs_packet_bytes(_)))
+    == (are_valid(map, places) and budget.packet_bytes < least_bytes)
+  claim if fails BudgetTooSmall(:needs_packet_bytes(size)) { size == least_bytes }
+  claim if fails BudgetTooSmall(:needs_packets(count)) {
+    tree = prepare(map, places, robot_width).1
+    count == tree.packets_needed(tree.last_stage, budget.packet_bytes)
+  }
 
   check_places(map, places)
   min_bytes = packet.min_bytes(Layout.new(map.width, map.height))
@@ -199,6 +212,12 @@ fn protect(edit survey: Survey, floor: [Rect]) {
 
 fn first_stage_that_fits(tree: Quadtree, budget: Budget) -> Size fails BudgetTooSmall {
   proved require budget.packet_bytes >= packet.min_bytes(tree.layout)
+  claim if fails problem {
+    problem is :needs_packets(count)
+      and count > budget.packets
+      and count == tree.packets_needed(tree.last_stage, budget.packet_bytes)
+  }
+
   claim never panics
   claim terminates
   claim if succeeds {
