@@ -52,6 +52,9 @@ pub type Encoding {
 }
   claim @sent.is_whole() and @sent.packets == @packets
   claim receiver.has_size(@received, @sent) and receiver.shows(@received, @sent, @packets)
+  claim @plan.is_free_in(@received)
+  claim every strip in @sacrificed { sacrifice.is_strip(@received, strip) }
+  claim @sacrificed.sum(strip => strip.width) <= 1 << 30
 
 // This leaves out `sent`, which only claims can read.
 pub Encoding is Equal {
@@ -82,6 +85,7 @@ pub spec fn Encoding.is_heard_as(self, map: Grid, heard: [List<u8>]) -> Bool {
 
 // The number of free cells that were given up.
 pub fn Encoding.sacrificed_area(self) -> Int {
+  claim never panics
   claim result == @sacrificed.sum(strip => strip.width)
 
   @sacrificed.sum(strip => strip.width)
@@ -89,7 +93,14 @@ pub fn Encoding.sacrificed_area(self) -> Int {
 
 // Draws the map with x for sacrificed floor, and o for the protected corridors.
 pub fn Encoding.picture(self) -> Text {
-  sacrifice.picture(@received, @sacrificed, @plan.protected_floor())
+  claim never panics
+
+  protected = @plan.protected_floor()
+  prove every rect in protected { @received.has_rect(rect) } by {
+    grid.floor_is_on_map(@received, rect)
+  }
+
+  sacrifice.picture(@received, @sacrificed, protected)
 }
 
 pub fn encode(map: Grid, places: [Place], robot_width: Side, budget: Budget) -> Encoding

@@ -54,6 +54,8 @@ pub fn Grid.filled(width: Side, height: Side, cell: Cell) -> Grid {
 
 // Makes a map from its cells, given a row at a time from the top.
 pub fn Grid.new(width: Int, height: Int, take cells: List<Cell>) -> Grid fails GridError {
+  claim never panics
+
   if not (1 <= width <= max_side and 1 <= height <= max_side) { fail :bad_size }
   if cells.size != width * height { fail :wrong_cell_count }
   Grid { width, height, cells }
@@ -61,6 +63,8 @@ pub fn Grid.new(width: Int, height: Int, take cells: List<Cell>) -> Grid fails G
 
 // Reads a map that has a line for each row, with . for free, # for blocked and ? for unknown.
 pub fn Grid.parse(text: Str) -> Grid fails GridError {
+  claim never panics
+
   rows = text.lines()
   width = rows.first()?.size else fail :bad_size
   var cells = List<Cell>()
@@ -117,6 +121,14 @@ pub spec fn Grid.is_free(self, rect: Rect) -> Bool {
   every y in rect.y..rect.y + rect.height {
     every x in rect.x..rect.x + rect.width { @cell(x, y) == :free }
   }
+}
+
+pub proof fn floor_is_on_map(map: Grid, rect: Rect) {
+  require rect.width > 0, rect.height > 0, map.is_free(rect)
+  claim map.has_rect(rect)
+
+  prove map.cell(rect.x, rect.y) == :free
+  prove map.cell(rect.x + rect.width - 1, rect.y + rect.height - 1) == :free
 }
 
 pub fn Grid.row(self, y: Int) -> [Cell] {

@@ -45,6 +45,7 @@ pub fn lost_floor(map: Grid, received: Grid) -> List<Rect> {
   claim lists_lost_floor(result, map, received)
   claim every strip in result { is_strip(map, strip) }
   claim result.sum(strip => strip.width) == lost_area(map, received)
+  claim result.sum(strip => strip.width) <= 1 << 30
   claim never panics
 
   var strips = List<Rect>()
@@ -57,6 +58,7 @@ pub fn lost_floor(map: Grid, received: Grid) -> List<Rect> {
 
     invariant every strip in strips { is_strip(map, strip) }
     invariant strips.size <= row * max_side
+    invariant strips.sum(strip => strip.width) <= row * max_side
     invariant strips.sum(strip => strip.width)
       == range_list(0, row).sum(y => lost_in_row(map, received, y))
 
@@ -117,12 +119,21 @@ fn add_strips(map: Grid, received: Grid, row: Int, edit strips: List<Rect>) {
 // Draws a map as `Grid.text` does, with x for the floor that was sacrificed and o for what was
 // protected.
 pub fn picture(map: Grid, sacrificed: [Rect], protected: [Rect]) -> Text {
+  proved require every rect in sacrificed { map.has_rect(rect) }
+  proved require every rect in protected { map.has_rect(rect) }
+  claim never panics
+
   var symbols = map.cells.map(cell => cell.symbol)
-  for rect in sacrificed { draw(edit symbols, map.width, rect, 'x') }
-  for rect in protected { draw(edit symbols, map.width, rect, 'o') }
+  for rect in sacrificed { draw(edit symbols, map, rect, 'x') }
+  for rect in protected { draw(edit symbols, map, rect, 'o') }
   symbols.chunks(map.width).map(row => row.utf8_lossy()).join("\n")
 }
 
-fn draw(edit symbols: [u8], width: Int, rect: Rect, symbol: u8) {
-  for y in rect.y..rect.y + rect.height { symbols[y * width + rect.x..][..rect.width].fill(symbol) }
+fn draw(edit symbols: [u8], map: Grid, rect: Rect, symbol: u8) {
+  proved require symbols.size == map.cells.size, map.has_rect(rect)
+  claim never panics
+
+  for y in rect.y..rect.y + rect.height {
+    symbols[y * map.width + rect.x..][..rect.width].fill(symbol)
+  }
 }
