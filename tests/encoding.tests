@@ -1,4 +1,4 @@
-import radiomap { Budget, BudgetTooSmall, Cell, Grid, Place, decode, encode }
+import radiomap { Budget, BudgetTooSmall, Cell, Grid, Place, Receiver, decode, encode }
 import random
 import ./model
 import ./samples
@@ -181,4 +181,50 @@ test "encodings are equal if they send and report the same" {
   expect encode(map, [], 1, plenty) == encode(map, [], 1, radio(1))
   expect encode(map, [], 1, plenty) != encode(Grid.parse("..?"), [], 1, plenty)
   expect encode(map, [], 1, plenty) != encode(map, [Place { name: "dock", x: 0, y: 0 }], 1, plenty)
+}
+
+test "wide robots and many places, on maps of a hundred cells a side" (seed: u32) {
+  set_time_limit(120s)
+  var rng = random.new(seed)
+  map = samples.random_rooms(edit rng)
+  robot_width = 3 + rng.below(7)
+  places = List.filled_by(2 + rng.below(9), i => Place {
+    name: "place {i}",
+    x: rng.below(map.width),
+    y: rng.below(map.height),
+  })
+
+  connections = model.connections(map, robot_width, places)
+  encoding = encode(map, places, robot_width, radio(fewest_packets(map, places, robot_width)))
+  expect model.connections(decode(encoding.packets), robot_width, places) == connections
+
+  // Each corridor is enough by itself.
+  for route in encoding.plan.routes {
+    var corridor = Grid.filled(map.width, map.height, :blocked)
+    for leg in route.corridor { corridor.fill(leg, :free) }
+    ends = places.filter(place => place.name == route.from or place.name == route.to)
+    expect route.from == route.to
+      or model.connections(corridor, robot_width, ends).has((route.from, route.to))
+  }
+}
+
+test "a receiver ignores damaged and stale packets among padded and repeated ones" {
+  var rng = random.new(each(0..20))
+  map = samples.random_rooms(edit rng)
+  var earlier = copy map
+  earlier.set(rng.below(map.width), rng.below(map.height), :unknown)
+  packets = encode(map, [], 1, plenty).packets
+  stale = encode(earlier, [], 1, plenty).packets
+
+  var receiver = Receiver.new(), shuffled = packets + packets
+  rng.shuffle(edit shuffled)
+  for bytes in shuffled {
+    var damaged = copy bytes
+    damaged[rng.below(bytes.size)] ^= u8(1 + rng.below(255))
+    expect receiver.add(damaged) fails :damaged
+    receiver.add(bytes + List.filled(rng.below(3), u8(0)))
+    expect receiver.add(stale[rng.below(stale.size)]) fails :other_map
+  }
+
+  expect receiver.is_complete() and receiver.map == map
 }

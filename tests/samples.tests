@@ -27,3 +27,24 @@ pub fn random_places(edit rng: random.Rng, map: Grid) -> List<Place> {
     y: rng.below(map.height),
   })
 }
+
+// Returns a floor that thin walls divide into rooms, with doors from 3 to 12 cells wide. A row of
+// tolls is padded to a multiple of 64 cells, so the width is often near one.
+pub fn random_rooms(edit rng: random.Rng) -> Grid {
+  width = if rng.chance(0.5) { 63 + rng.below(3) } else { 50 + rng.below(80) }
+  var map = Grid.filled(width, 50 + rng.below(50), :free)
+  for _ in 0..2 {
+    x = rng.below(map.width)
+    map.fill(Rect { x, y: 0, width: 1, height: map.height }, :blocked)
+    map.fill(Rect { x, y: rng.below(map.height - 12), width: 1, height: 3 + rng.below(10) }, :free)
+    y = rng.below(map.height)
+    map.fill(Rect { x: 0, y, width: map.width, height: 1 }, :blocked)
+    map.fill(Rect { x: rng.below(map.width - 12), y, width: 3 + rng.below(10), height: 1 }, :free)
+  }
+
+  for _ in 0..12 {
+    map.set(rng.below(map.width), rng.below(map.height), :blocked)
+  }
+
+  map
+}
