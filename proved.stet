@@ -4,13 +4,17 @@ import ./core/encoder
 import ./core/travel { can_travel }
 import ./radiomap { Budget, BudgetTooSmall, Encoding, Grid, Place, Receiver, Side, decode, encode }
 
+// Each cell of the map is sent in one of the packets.
+pub proof fn each_cell_has_a_packet(encoding: Encoding, x: Int, y: Int) {
+  require encoding.received.has(x, y)
+  claim encoding.packets.has(encoding.packet_for(x, y))
+}
+
 // An encoding's packets are accepted in any order and any number of times, whichever are missing.
 // Each cell then has its value if its packet is there, and is unknown if it isn't.
 pub proof fn any_packets_decode(encoding: Encoding, heard: [List<u8>]) {
   require encoding.has_all(heard)
   claim encoding.is_heard_as(decode(heard), heard)
-
-  encoder.packets_decode(encoding, heard)
 }
 
 // The same is true of a receiver, whatever it has refused along the way. It's complete just when it

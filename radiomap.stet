@@ -33,15 +33,21 @@ pub fn encode(map: Grid, places: [Place], robot_width: Side, budget: Budget) -> 
     fails BudgetTooSmall | PlaceError {
   claim never panics except ["deep recursion", routes.too_many_places]
   claim terminates
+
+  // The packets fit the budget, only floor is lost, and none of that is on a route.
   claim if succeeds { result.keeps_promises(map, budget) }
   claim if succeeds { decode(result.packets) == result.received }
   claim if succeeds { result.reports_sacrifice(map) }
+
+  // Connected places stay connected, and the plan says truly which they are.
   claim if succeeds {
     routes.keeps_connections(map, result.received, robot_width, places)
   }
 
   claim if succeeds { result.plan.has_true_routes(robot_width, places) }
   claim if succeeds { result.plan.has_true_groups(map, robot_width, places) }
+
+  // It only fails for a bad place, or by asking for more than the budget has.
   claim (fails PlaceError) == not encoder.are_valid(map, places)
   claim if fails BudgetTooSmall(:needs_packets(count)) { count > budget.packets }
   claim if fails BudgetTooSmall(:needs_packet_bytes(size)) { budget.packet_bytes < size <= 15 }

@@ -195,8 +195,6 @@ fn check_places(map: Grid, places: [Place]) fails PlaceError {
   if places.size > routes.max_stops { too_many_places() }
   var names = Set<Text>()
   for index, place in places {
-    invariant are_valid(map, places[..index])
-    invariant names.size <= index
     invariant every name: Text {
       names.has(name) == any earlier in places[..index] { earlier.name == name }
     }
@@ -213,12 +211,7 @@ fn protect(edit survey: Survey, floor: [Rect]) {
   claim every rect in floor { survey.protects_all(rect) }
   claim never panics
 
-  for index, rect in floor {
-    invariant survey.map == old survey.map and survey.layout == old survey.layout
-    invariant every earlier in floor[..index] { survey.protects_all(earlier) }
-
-    survey.protect(rect)
-  }
+  for rect in floor { survey.protect(rect) }
 }
 
 fn first_stage_that_fits(tree: Quadtree, budget: Budget) -> Size fails BudgetTooSmall {

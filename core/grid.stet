@@ -112,7 +112,6 @@ pub proof fn same_cells_are_equal(a: Grid, b: Grid) {
 
   prove every i in 0..a.cells.size { a.cells[i] == b.cells[i] } by {
     prove a.cell(i % a.width, i / a.width) == a.cells[i]
-    prove b.cell(i % a.width, i / a.width) == b.cells[i]
   }
 }
 
@@ -126,9 +125,6 @@ pub spec fn Grid.is_free(self, rect: Rect) -> Bool {
 pub proof fn floor_is_on_map(map: Grid, rect: Rect) {
   require rect.width > 0, rect.height > 0, map.is_free(rect)
   claim map.has_rect(rect)
-
-  prove map.cell(rect.x, rect.y) == :free
-  prove map.cell(rect.x + rect.width - 1, rect.y + rect.height - 1) == :free
 }
 
 pub fn Grid.row(self, y: Int) -> [Cell] {

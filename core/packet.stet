@@ -142,9 +142,7 @@ pub fn Packer.add(edit self, tile: Tile) {
     and @tiles == old @tiles + [tile]
   claim @meter.is_after(old @meter, tile_bits(@layout, tile))
 
-  proof squares.run_grows(@layout, @tiles, tile)
   proof squares.run_is_short(@layout, @tiles)
-  proof code_fits(@layout, tile)
   bits = tile_bits(@layout, tile)
   spec current = if @tiles.is_empty() { @tiles } else { @tiles[@cuts[@cuts.size - 1]..] }
   if @meter.add(bits) {
@@ -166,7 +164,6 @@ pub fn Packer.add(edit self, tile: Tile) {
   }
 
   proof bodies_ignore_later_tiles(@packets, @layout, @tiles, @cuts, tile)
-  prove (@tiles + [tile])[@cuts[@cuts.size - 1]..] == @tiles[@cuts[@cuts.size - 1]..] + [tile]
   @tiles = proof_only(@tiles + [tile])
 }
 
@@ -183,7 +180,6 @@ fn start_packet(edit writer: low_bits.Writer, layout: Layout, first: Square) {
     invariant every i in 0..index + 1 { has_written(writer, header_field(layout, first, i)) }
 
     put_field(edit writer, number, layout.levels)
-    prove has_written(writer, header_field(layout, first, index + 1)) by { cases index }
   }
 }
 
@@ -207,10 +203,6 @@ inline fn put_tile(
 
   proof code_fits(layout, tile)
   put_field(edit writer, tile_code(layout, tile), tile_bits(layout, tile))
-  prove every i in 0..earlier.size + 1 { (earlier + [tile])[..i] == earlier[..i] }
-  prove every i in 0..earlier.size {
-    tile_field(layout, earlier + [tile], i) == tile_field(layout, earlier, i)
-  }
 }
 
 inline fn put_field(edit writer: low_bits.Writer, value: Int, bits: Int) {
@@ -269,8 +261,6 @@ pub fn Packer.finish(take self) -> Broadcast {
   for packet in packets { tag = checksum(tag, packet) }
   spec unsealed = packets
   for index in 0..packets.size {
-    invariant packets.size == unsealed.size
-    invariant every i in index..packets.size { packets[i] == unsealed[i] }
     invariant every i in 0..index {
       packets[i].size == unsealed[i].size
         and has_body(packets[i], layout, division.part(i))
@@ -290,11 +280,8 @@ fn seal(edit packet: List<u8>, tag: u16, layout: ProofOnly<Layout>, tiles: Proof
     and has_body(packet, layout, tiles)
     and is_sealed(packet, tag)
 
-  prove packet.size > 4 by { unfold has_body(packet, layout, tiles) }
   packet.store_le16(2, tag)
-  spec tagged = packet
   packet.store_le16(0, checksum(0, packet[2..]))
-  prove packet[2..] == tagged[2..]
   proof sealing_keeps_body(packet, old packet, layout, tiles)
 }
 
@@ -315,8 +302,6 @@ pub fn read(padded: [u8]) -> Contents? {
 
   prove every contents: Contents {
     if spells(padded, contents) { has_frame(padded, contents) }
-  } by {
-    body_has_frame(padded, contents)
   }
 
   last = try padded.find_last_where(byte => byte != 0)
@@ -350,7 +335,6 @@ fn read_tiles(packet: [u8], layout: Layout, start: Square, end: Int) -> (List<Ti
 
   var position = header_bits(layout.levels), tiles = List<Tile>(), next: Square? = start
   while position < end {
-    invariant position >= 0 and every tile in tiles { layout.has(tile.square) }
     invariant if next is some(square) { layout.has(square) }
     invariant every sent: List<Tile> {
       if has_tiles(packet, layout, sent, start, end) {
@@ -372,14 +356,6 @@ fn read_tiles(packet: [u8], layout: Layout, start: Square, end: Int) -> (List<Ti
     }
 
     (tile, size) = read_tile(bits, try next)
-    prove every sent: List<Tile> {
-      if has_tiles(packet, layout, sent, start, end) {
-        layout.nests(tile.square)
-          and has_read(layout, sent, tiles + [tile], position + size, layout.next(tile.square))
-      }
-    } by {
-      tile_is_read(layout, sent, tiles, position, next)
-    }
 
     tiles.push(tile)
     position += size
@@ -411,8 +387,6 @@ fn read_header(packet: [u8]) -> (Layout, Square)? {
     every first: Square {
       if has_header(packet, layout, first) { is_header(packet, layout, first) }
     }
-  } by {
-    header_reads_back(packet, layout, first)
   }
 
   levels = read_level(packet)
@@ -426,7 +400,6 @@ fn read_level(packet: [u8]) -> Level {
   claim result == low_bits.number_at(packet, 32, 4)
 
   bits = low_bits.peek_at(packet, 32)
-  proof low_bits.buffer_has_number(bits, packet, 32, 64, 4)
   Int(bits & 0xf)
 }
 

@@ -46,12 +46,10 @@ pub fn Poses.new(map: Survey, robot_width: Side) -> Poses {
   stride: Stride = map.layout.width.round_up(64) + 32
   var tolls = List.filled(stride * (map.layout.height + 2), no_room)
   add_tolls(map, map.layout.root(), stride, edit tolls)
-  prove shows_floor(tolls, stride, map.map, 1, 1)
 
   // A pose has the highest toll of the cells that it covers. Each pass doubles how far that looks.
   var spare = List.filled(tolls.size, u8(0))
   for pass, step in [1, stride] {
-    invariant spare.size == tolls.size and are_tolls(tolls)
     invariant shows_floor(
       tolls,
       stride,
@@ -62,14 +60,6 @@ pub fn Poses.new(map: Survey, robot_width: Side) -> Poses {
 
     var reach = 1
     while reach < robot_width {
-      invariant 1 <= reach <= robot_width and spare.size == tolls.size and are_tolls(tolls)
-      invariant shows_floor(
-        tolls,
-        stride,
-        map.map,
-        if pass > 0 { robot_width } else { reach },
-        if pass > 0 { reach } else { 1 },
-      )
       decreases robot_width - reach
 
       gain = min(reach, robot_width - reach)
@@ -147,7 +137,6 @@ inline fn fill_tolls(
   }
 
   for row in rect.y..rect.y + rect.height {
-    invariant are_tolls(tolls)
     invariant every y in -1..map.height + 1 {
       every x in 0..stride {
         has_room(tolls, stride, x, y)
@@ -206,7 +195,6 @@ pub fn Poses.stops_at(self, cell: Point) -> List<Point> {
       if @visits(pose, cell) and pose.y < y { @reaches_any(pose, stops) }
     }
 
-    invariant 0 <= previous.0 <= previous.1 <= @map.width
     invariant previous.0 == previous.1
       or (stops.size > 0 and @span_reaches(previous, y - 1, stops[stops.size - 1]))
 
@@ -217,20 +205,12 @@ pub fn Poses.stops_at(self, cell: Point) -> List<Point> {
       proof span_is_joined(self, cell, (start, end), nearest)
       if max(start, previous.0) >= min(end, previous.1) {
         stops.push(nearest)
-        proof stop_is_added(self, before, nearest)
       } else {
         proof spans_are_joined(self, previous, (start, end), before[before.size - 1], nearest)
         if distance(nearest, center) < distance(stops[stops.size - 1], center) {
           stops[stops.size - 1] = nearest
           proof stop_is_moved(self, before, nearest)
         }
-      }
-
-      prove @span_reaches((start, end), y, stops[stops.size - 1])
-      prove every pose: Point {
-        if @visits(pose, cell) and pose.y == y { @reaches_any(pose, stops) }
-      } by {
-        span_reaches_a_stop(self, (start, end), pose, stops)
       }
     }
 
@@ -259,20 +239,12 @@ fn Poses.span_at(self, cell: Point, left: Int, y: Int) -> (Int, Int) {
   claim 0 <= result.0 <= result.1 <= @map.width
   claim every x: Int { @visits(Point { x, y }, cell) == (result.0 <= x < result.1) }
 
-  proof pose_has_index(self, Point { x: cell.x, y })
   row = @tolls[@index(Point { x: left, y })..][..cell.x - left + 1]
-  prove every x in left..cell.x + 1 {
-    (row[x - left] != no_room) == @visits(Point { x, y }, cell)
-  } by {
-    pose_has_index(self, Point { x, y })
-  }
+  prove every x in left..cell.x + 1 { (row[x - left] != no_room) == @visits(Point { x, y }, cell) }
 
   proof nothing_fits_above(self, cell)
   first = row.find_where(toll => toll != no_room) else return (left, left)
   last = row.find_last_where(toll => toll != no_room) else first
-  prove every x in left + first..left + last + 1 { @visits(Point { x, y }, cell) } by {
-    fits_in_between(@map, @robot_width, y, left + first, x, left + last)
-  }
 
   (left + first, left + last + 1)
 }

@@ -56,12 +56,7 @@ pub fn Quadtree.new(map: Survey) -> Quadtree {
   // The sort is stable, so a merge stays after those inside it that have the same price.
   merges.sort_by_int(merge => merge.price())
   spec built = nodes
-  for index, merge in merges {
-    invariant differ_only_in_stages(nodes, built)
-
-    prove is_split(built, merge.node)
-    nodes[merge.node].stage = u32(index + 1)
-  }
+  for index, merge in merges { nodes[merge.node].stage = u32(index + 1) }
 
   proof stages_keep_closed(map, nodes, built)
   Quadtree { layout: map.layout, nodes, last_stage: merges.size, survey: proof_only(map) }
@@ -78,8 +73,6 @@ inline fn Quadtree.first_tile(self, from: Int, stage: Size) -> Size {
 
   var index = from
   while index < @nodes.size and @nodes[index].stage > stage {
-    invariant from <= index <= @nodes.size and (index == @nodes.size) == (from == @nodes.size)
-    invariant start_at(@layout, @nodes, index, none) == start_at(@layout, @nodes, from, none)
     invariant tile_from(@nodes, index, stage) == tile_from(@nodes, from, stage)
 
     prove is_closed(@survey, @nodes, index, none)
@@ -107,7 +100,6 @@ pub fn Quadtree.packet_count(self, stage: Size, packet_bytes: Size) -> Int {
       == @packets_needed(stage, packet_bytes)
     decreases @nodes.size - index
 
-    prove is_closed(@survey, @nodes, index, none)
     node = @nodes[index]
     _ = meter.add(node.bits)
     index = @first_tile(node.end, stage)
@@ -128,9 +120,6 @@ pub fn Quadtree.packets(self, stage: Size, packet_bytes: Size) -> Broadcast {
   var packer = packet.Packer.new(@layout, packet_bytes), index = @first_tile(0, stage)
   spec capacity = packer.meter.capacity
   while index < @nodes.size {
-    invariant packer.layout == @layout
-      and packer.packet_bytes == packet_bytes
-      and packer.meter.capacity == capacity
     invariant index <= @nodes.size
       and @layout.rest(packer.tiles) == start_at(@layout, @nodes, index, none)
     invariant every tile in packer.tiles { @survey.allows(tile) }
@@ -178,7 +167,6 @@ inline fn Builder.add_square(edit self, map: Survey, square: Square) -> Totals {
   // allow(deep-input): each call goes down a level, and there are at most `max_level` of them.
   cell = survey.uniform_cell(marks) else return @add_mixed(map, square, survey.merged_cell(marks))
   @add_node(map.layout, Tile { square, cell }, stage: 0)
-  prove is_closed(map, @nodes, old @nodes.size, map.layout.next(square))
   rect = map.layout.clip(square)
   proof clipped_area_is_less(map.layout, square)
   Totals {

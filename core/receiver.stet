@@ -22,7 +22,7 @@ pub PacketError is Shown {
 pub type Receiver {
   // All that has been heard so far. Before the first packet, it's a single unknown cell.
   pub readonly map: Grid,
-  pub readonly max_cells: Size,
+  max_cells: Size,
   tag: u16? = none,
 
   // Where each packet that came out of turn starts, and where the one after it does.
@@ -120,10 +120,6 @@ pub fn Receiver.add(edit self, bytes: [u8]) fails PacketError {
         and tracks(@links, @first_missing, sent, @heard)
     }
   } by {
-    prove @heard[earlier.size] == bytes and sent.packets.has(bytes) and sent.has_all(earlier)
-    prove is_read(sent, bytes, contents)
-      and layout == sent.division.layout
-      and contents.tag == sent.tag()
     if earlier.is_empty() { nothing_is_tracked(links_before, sent) }
     painting_shows(@map, map_before, sent, earlier, bytes, contents)
     link_is_tracked(@links, links_before, @first_missing, sent, earlier, bytes, contents)
@@ -139,13 +135,7 @@ fn paint(edit map: Grid, layout: Layout, tiles: [Tile]) {
   claim never panics
   claim is_painted(map, old map, tiles)
 
-  for index, tile in tiles {
-    invariant is_painted(map, old map, tiles[..index])
-
-    spec before = map
-    map.fill(layout.clip(tile.square), tile.cell)
-    proof tile_is_painted(map, before, old map, tiles, index)
-  }
+  for tile in tiles { map.fill(layout.clip(tile.square), tile.cell) }
 }
 
 // Moves past each packet that has already come.
@@ -164,12 +154,6 @@ fn follow_links(
   }
 
   while first_missing is some(start) and links.get(start) is some(next) {
-    invariant every sent: Broadcast {
-      if sent.is_whole() and tracks(old links, old first_missing, sent, heard) {
-        tracks(links, first_missing, sent, heard)
-      }
-    }
-
     decreases links.size
 
     spec before = links

@@ -163,14 +163,12 @@ fn names_in_no_group(places: [Place], groups: [List<Size>]) -> List<Text> {
 
   var is_connected = List.filled(places.size, false)
   for done, group in groups {
-    invariant is_connected.size == places.size
     invariant every i in 0..places.size {
       is_connected[i] == any earlier in groups[..done] { earlier.has(i) }
     }
 
     spec before = is_connected
     for at, index in group {
-      invariant is_connected.size == places.size
       invariant every i in 0..places.size { is_connected[i] == (before[i] or group[..at].has(i)) }
 
       is_connected[index] = true
@@ -185,7 +183,6 @@ fn names_in_no_group(places: [Place], groups: [List<Size>]) -> List<Text> {
 
   var names = List<Text>()
   for index, place in places {
-    invariant names.size <= index
     invariant every i in 0..places.size {
       names.has(places[i].name) == (i < index and not is_connected[i])
     }
@@ -209,7 +206,6 @@ fn stops_of(floor: Poses, places: [Place]) -> List<Stop> {
 
     found = floor.stops_at(Point { x: place.x, y: place.y })
     added = found.map(pose => Stop { place: index, pose })
-    proof stops_are_added(floor, stops, places, index, found, added)
     stops.append(added)
     if stops.size > max_stops { too_many_places() }
   }
@@ -315,21 +311,12 @@ fn Search.run(take floor: Poses, stops: [Stop]) -> Search {
   }
 
   var search = Search.new(floor, proof_only(stops.map(stop => index_of(floor, stop.pose))))
-  spec fresh = search
   for index, stop in stops {
-    invariant search.is_sound() and search.has_same_setup(fresh) and search.waiting == []
-    invariant search.has_started(index)
-    invariant every toll in search.floor.tolls { toll <= at_stop or toll == no_room }
-
     proof fitting_pose_has_index(search.floor, stop.pose)
     search.start_at(stop.pose, index)
   }
 
   search.spread(stops.size - 1)
-  prove every i in 0..stops.size { search.floor.pose(search.stops[i]) == stops[i].pose } by {
-    fitting_pose_has_index(search.floor, stops[i].pose)
-  }
-
   search
 }
 
@@ -367,8 +354,6 @@ fn Search.start_at(edit self, pose: Point, stop: Size) {
   } else {
     @reach(visit, at_stop, 0)
   }
-
-  proof starts_are_kept(self, old self, stop)
 }
 
 // Goes on until there have been that many meetings, or there's nowhere left to go.
@@ -392,14 +377,14 @@ fn Search.spread(edit self, meetings_wanted: Int) {
     invariant idle >= 0 and are_empty_behind(@buckets, cost, idle)
     decreases (@unreached(), bucket_count - idle)
 
+    // Some bucket isn't empty, so the search can't go all the way round the ring and gain nothing.
     prove idle < bucket_count
+
     spec before = self
     swap(edit front, edit @buckets[cost])
     @waiting = proof_only(front)
     proof bucket_is_taken(self, before, cost)
-    spec taken = self
     @step_from_each(front, cost)
-    proof bucket_is_emptied(before.buckets, cost, idle)
     spec idle = if @unreached() < before.unreached() { 0 } else { idle + 1 }
     front.clear()
     cost = (cost + 1) % bucket_count
@@ -413,14 +398,8 @@ inline fn Search.step_from_each(edit self, front: [Visit], cost: Int) {
   claim @gains_or_rests(old self)
 
   for index, visit in front {
-    invariant @is_sound() and @has_same_setup(old self) and @has_started(@stops.size)
-    invariant @waiting == front[index..] and @gains_or_rests(old self)
-
     if front.get(index + 8) is some(later) { @prefetch_around(later.pose) }
-    prove @waiting[0] == visit and @is_visit(visit)
-    spec before = self
     @step_from(visit, cost)
-    proof starts_are_kept(self, before, @stops.size)
     spec stepped = self
     @waiting = proof_only(@waiting[1..])
     proof visit_is_done(self, stepped)
@@ -447,7 +426,6 @@ inline fn Search.step_from(edit self, visit: Visit, cost: Int) {
       @is_joined_to(visit.pose, visit.pose + @moves[earlier])
     }
 
-    spec before = self
     proof room_has_neighbors(@floor, visit.pose)
     next = u32(Int(visit.pose) + @moves[direction])
     toll = @floor.tolls[next]
@@ -461,16 +439,6 @@ inline fn Search.step_from(edit self, visit: Visit, cost: Int) {
     } else if toll != no_room and @first_stop[next] != visit.stop {
       @meet(visit, next)
     }
-
-    prove @extends(before)
-    proof extending_is_transitive(self, before, old self)
-    prove every earlier in 0..direction {
-      @is_joined_to(visit.pose, visit.pose + @moves[earlier])
-    } by {
-      join_is_kept(self, before, visit.pose, visit.pose + @moves[earlier])
-    }
-
-    prove @is_joined_to(visit.pose, next)
   }
 }
 
@@ -485,7 +453,6 @@ inline fn Search.reach(edit self, visit: Visit, mark: u8, bucket: Int) {
   @floor.tolls[visit.pose] = mark
   @first_stop[visit.pose] = visit.stop
   @buckets[bucket].push(visit)
-  proof reaching_is_sound(self, old self, visit, mark, bucket)
 }
 
 fn Search.meet(edit self, from: Visit, pose: u32) {
@@ -498,10 +465,7 @@ fn Search.meet(edit self, from: Visit, pose: u32) {
 
   to = Visit { pose, stop: @first_stop[pose] }
   proof meeting_merges_sets(@meetings, Meeting { from, to })
-  proof forest_has_few_meetings(@meetings, @stops.size)
   if @joined.union(from.stop, to.stop) { @meetings.push(Meeting { from, to }) }
-  prove @has_sound_sets()
-  proof meeting_is_sound(self, old self)
 }
 
 fn Search.route(self, meeting: Meeting, stops: [Stop], places: [Place]) -> Route {
@@ -538,18 +502,8 @@ fn Search.route(self, meeting: Meeting, stops: [Stop], places: [Place]) -> Route
     if is_floor(other, route.corridor) {
       can_travel(other, width, places[from.place].cell(), places[to.place].cell())
     }
-  } by {
-    travel.way_is_travel(
-      other,
-      width,
-      from.pose,
-      to.pose,
-      places[from.place].cell(),
-      places[to.place].cell(),
-    )
   }
 
-  prove route.joins(width, places[from.place], places[to.place])
   route
 }
 
@@ -577,7 +531,6 @@ fn Search.way_back(self, start: Int) -> List<Point> {
     way.push(@floor.pose(pose))
   }
 
-  prove @has_trail(pose)
   way
 }
 
@@ -590,10 +543,9 @@ fn corridor(way: [Point], width: Side, map: ProofOnly<Grid>) -> List<Rect> {
     if is_floor(other, result) { has_way(other, width, way[0], way[way.size - 1]) }
   }
 
-  prove every pose in way { is_on_a_map(pose) } by { travel.fit_is_on_map(map, width, pose) }
+  prove every pose in way { is_on_a_map(pose) }
   var legs = List<Rect>(), leg_start = way[0]
   for i in 1..way.size {
-    invariant is_on_a_map(leg_start) and legs.size < i and is_floor(map, legs)
     invariant map.is_free(swept(width, leg_start, way[i - 1]))
     invariant i == way.size or is_straight(leg_start, way[i - 1], way[i])
     invariant every j in 0..i {
@@ -603,7 +555,6 @@ fn corridor(way: [Point], width: Side, map: ProofOnly<Grid>) -> List<Rect> {
 
     proof leg_grows(map, width, leg_start, way[i - 1], way[i])
     if i + 1 == way.size or step(way[i], way[i + 1]) != step(way[i - 1], way[i]) {
-      proof leg_is_added(width, legs, swept(width, leg_start, way[i]))
       legs.push(swept(width, leg_start, way[i]))
       leg_start = way[i]
     }

@@ -56,11 +56,7 @@ pub fn lost_floor(map: Grid, received: Grid) -> List<Rect> {
       }
     }
 
-    invariant every strip in strips { is_strip(map, strip) }
-    invariant strips.size <= row * max_side
     invariant strips.sum(strip => strip.width) <= row * max_side
-    invariant strips.sum(strip => strip.width)
-      == range_list(0, row).sum(y => lost_in_row(map, received, y))
 
     add_strips(map, received, row, edit strips)
   }
@@ -90,7 +86,6 @@ fn add_strips(map: Grid, received: Grid, row: Int, edit strips: List<Rect>) {
   for column in 0..before.size {
     invariant 0 <= start <= column and strips.size <= old strips.size + start
     invariant every x in start..column { is_lost(map, received, x, row) }
-    invariant every strip in strips { is_strip(map, strip) }
     invariant every y: Int {
       every x: Int {
         strips.count(strip => strip.has(x, y))

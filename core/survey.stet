@@ -111,10 +111,6 @@ pub fn Survey.protect(edit self, floor: Rect) {
   prove @map.cell(floor.x, floor.y) == :free
   prove @map.cell(floor.x + floor.width - 1, floor.y + floor.height - 1) == :free
   for level in 0..@layers.size {
-    invariant @layers.size == old @layers.size
-    invariant every i in 0..level { @layers[i].is_protected((old @layers)[i], shrunk(floor, i)) }
-    invariant every i in level..@layers.size { @layers[i] == (old @layers)[i] }
-
     proof shrunk_is_inside(@layers[level], @map, floor, level)
     @layers[level].protect(shrunk(floor, level))
   }
@@ -123,7 +119,6 @@ pub fn Survey.protect(edit self, floor: Rect) {
     protecting_keeps_kinds(@layers[i], (old @layers)[i], shrunk(floor, i), @map, i)
   }
 
-  prove shrunk(floor, 0) == floor
   prove every y in 0..@layout.height {
     every x in 0..@layout.width {
       every i in 0..@layers.size {
@@ -183,7 +178,6 @@ fn Layer.halved(self) -> Layer {
   height = @height.ceil_div(2)
   var marks = List.filled(width * height, u8(0))
   for row in 0..@height {
-    invariant marks.size == width * height
     invariant every y in 0..height {
       every x in 0..width {
         marks[y * width + x]

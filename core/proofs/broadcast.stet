@@ -66,7 +66,6 @@ pub proof fn packet_says(sent: Broadcast, i: Int, found: Contents?) {
   claim found is some(contents) and sent.says(i, contents)
 
   unfold sent.is_whole()
-  unfold sent.start(i)
   unfold sent.start(i + 1)
   spec layout = sent.division.layout
   spec all = sent.division.tiles
@@ -97,16 +96,7 @@ pub proof fn starts_are_apart(sent: Broadcast) {
     every i in 0..j { sent.start(i) != sent.start(j) }
   }
 
-  unfold sent.is_whole()
   spec cuts = sent.division.cuts
-  unfold sent.start(0)
-  unfold sent.start(count)
-  prove every i in 0..count { cuts[i] < sent.division.tiles.size }
-  prove every i in 0..count {
-    sent.start(i) == sent.division.layout.corner(sent.division.tiles[cuts[i]].square)
-  } by {
-    unfold sent.start(i)
-  }
 
   prove every j in 0..count {
     every i in 0..j { sent.start(i) != sent.start(j) }
@@ -129,11 +119,7 @@ pub proof fn cell_has_tile(sent: Broadcast, x: Int, y: Int) {
     and sent.division.cuts[owner] <= index < sent.division.cuts[owner + 1]
 
   unfold sent.is_whole()
-  unfold sent.cell(x, y)
-  unfold sent.owner(x, y)
   squares.run_covers_once(sent.division.layout, tiles, x, y)
-  prove any tile in tiles { tile.square.has(x, y) }
-  prove index < sent.division.cuts[sent.packets.size]
 }
 
 pub proof fn cell_has_one_packet(sent: Broadcast, i: Int, x: Int, y: Int) {
@@ -144,18 +130,12 @@ pub proof fn cell_has_one_packet(sent: Broadcast, i: Int, x: Int, y: Int) {
     if tile.square.has(x, y) { tile.cell == sent.cell(x, y) }
   }
 
-  unfold sent.is_whole()
   cell_has_tile(sent, x, y)
   spec tiles = sent.division.tiles
-  spec cuts = sent.division.cuts
   spec index = sent.tile_index(x, y)
   prove every j in 0..tiles.size {
     if tiles[j].square.has(x, y) { j == index }
   } by {
     squares.run_has_no_overlap(sent.division.layout, tiles, j, index, x, y)
   }
-
-  prove sent.division.part(i) == tiles[cuts[i]..cuts[i + 1]]
-  prove (cuts[i] <= index < cuts[i + 1]) == (i == sent.owner(x, y))
-  if i == sent.owner(x, y) { prove sent.division.part(i)[index - cuts[i]] == tiles[index] }
 }

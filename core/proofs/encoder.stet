@@ -32,7 +32,6 @@ proof fn receiver_gets_allowed_map(survey: Survey, sent: Broadcast, received: Gr
     }
   } by {
     packet.cell_has_tile(sent, x, y)
-    prove sent.packets.has(sent.packet_for(x, y))
   }
 }
 
@@ -47,50 +46,15 @@ proof fn only_floor_is_lost(survey: Survey, received: Grid) {
     map.cells[i] == :free or received.cells[i] == map.cells[i]
   } by {
     prove map.cell(i % map.width, i / map.width) == map.cells[i]
-    prove received.cell(i % map.width, i / map.width) == received.cells[i]
   }
 }
 
 proof fn plan_stays_free(survey: Survey, plan: RoutePlan, received: Grid) {
   require is_allowed(survey, received), plan.is_free_in(survey.map), protects_plan(survey, plan)
   claim plan.is_free_in(received)
-
-  prove every rect: Rect {
-    if survey.map.is_free(rect) and survey.protects_all(rect) { received.is_free(rect) }
-  }
 }
 
 // ### Receivers
-
-pub proof fn cell_has_packet(encoding: Encoding, x: Int, y: Int) {
-  require encoding.received.has(x, y)
-  claim encoding.packets.has(encoding.packet_for(x, y))
-
-  packet.cell_has_tile(encoding.sent, x, y)
-}
-
-proof fn shown_is_heard(encoding: Encoding, map: Grid, heard: [List<u8>]) {
-  require receiver.shows(map, encoding.sent, heard),
-    receiver.has_size(map, encoding.sent) or map.cells == [:unknown]
-  claim encoding.is_heard_as(map, heard)
-
-  prove every y in 0..encoding.received.height {
-    every x in 0..encoding.received.width {
-      encoding.received.cell(x, y) == encoding.sent.cell(x, y)
-    }
-  } by {
-    cell_has_packet(encoding, x, y)
-  }
-}
-
-pub proof fn packets_decode(encoding: Encoding, heard: [List<u8>]) {
-  require encoding.has_all(heard)
-  claim encoding.is_heard_as(receiver.decode(heard), heard)
-
-  prove encoding.sent.has_all(heard)
-
-  shown_is_heard(encoding, receiver.decode(heard), heard)
-}
 
 pub proof fn receiver_hears(encoding: Encoding, listener: receiver.Receiver) {
   spec has_every_packet = every bytes in encoding.packets { listener.heard.has(bytes) }
@@ -101,18 +65,6 @@ pub proof fn receiver_hears(encoding: Encoding, listener: receiver.Receiver) {
   claim listener.is_complete() == has_every_packet
   claim if has_every_packet { listener.map == encoding.received }
 
-  prove encoding.sent.has_all(listener.heard)
   receiver.map_shows_heard(listener, encoding.sent)
-  shown_is_heard(encoding, listener.map, listener.heard)
-  if has_every_packet {
-    packet.starts_are_apart(encoding.sent)
-    prove listener.heard.has(encoding.packets[0])
-    prove every y in 0..listener.map.height {
-      every x in 0..listener.map.width { listener.map.cell(x, y) == encoding.received.cell(x, y) }
-    } by {
-      cell_has_packet(encoding, x, y)
-    }
-
-    grid.same_cells_are_equal(listener.map, encoding.received)
-  }
+  if has_every_packet { grid.same_cells_are_equal(listener.map, encoding.received) }
 }

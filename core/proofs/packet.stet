@@ -55,9 +55,6 @@ spec fn tile_field(layout: Layout, tiles: [Tile], index: Int) -> Field {
 proof fn offsets_rise(layout: Layout, tiles: [Tile], count: Int) {
   require 0 <= count <= tiles.size
   claim offset(layout, tiles[..count]) + tiles.size - count <= offset(layout, tiles)
-
-  prove tiles == tiles[..count] + tiles[count..]
-  prove offset(layout, tiles[count..]) >= header_bits(layout.levels) + tiles.size - count
 }
 
 proof fn code_fits(layout: Layout, tile: Tile) {
@@ -65,7 +62,6 @@ proof fn code_fits(layout: Layout, tile: Tile) {
   claim steps_down(layout, tile.square) >= 0 and 1 <= tile_bits(layout, tile) <= layout.levels + 2
   claim 0 <= code_of(layout, tile) < 1 << tile_bits(layout, tile)
 
-  unfold code_of(layout, tile)
   squares.corner_is_no_smaller(layout, tile.square)
 }
 
@@ -154,14 +150,6 @@ proof fn padding_keeps_field(padded: low_bits.Writer, writer: low_bits.Writer, f
     has_written(writer, field)
   claim has_field(padded.out, field)
 
-  prove every i in field.at..field.at + field.bits {
-    low_bits.bit_at(padded.out, i)
-      == low_bits.written_bit(writer.out, writer.out.size, writer.buffer, i)
-  } by {
-    prove low_bits.bit_at(padded.out, i)
-      == low_bits.written_bit(padded.out, padded.out.size, padded.buffer, i)
-  }
-
   low_bits.written_number_reads_back(
     padded.out, writer.out, writer.out.size, writer.buffer, field.at, field.bits,
   )
@@ -198,17 +186,12 @@ proof fn padding_ends_body(
     padding_keeps_field(padded, writer, field)
   }
 
-  prove has_field(bytes, Field { at: end, bits: 1, value: 1 })
-  prove low_bits.bit_at(bytes, end) == 1
   prove every i in 0..8 { i <= end % 8 or Int(bytes[end / 8] >> i) % 2 == 0 } by {
     spec bit = 8 * (end / 8) + i
     low_bits.unwritten_bit_is_zero(writer.out, writer.out.size, writer.buffer, writer.pending, bit)
-    prove low_bits.written_bit(bytes, bytes.size, padded.buffer, bit) == 0
-    prove low_bits.bit_at(bytes, bit) == 0
   }
 
   highest_bit(bytes[end / 8], end % 8)
-  unfold has_body(bytes, layout, tiles)
 }
 
 proof fn sealing_keeps_body(bytes: [u8], before: [u8], layout: Layout, tiles: [Tile]) {
@@ -219,12 +202,7 @@ proof fn sealing_keeps_body(bytes: [u8], before: [u8], layout: Layout, tiles: [T
 
   prove every field: Field {
     if has_field(before, field) { has_field(bytes, field) }
-  } by {
-    low_bits.same_bits_give_same_number(bytes, field.at, before, field.at, field.bits)
   }
-
-  unfold has_body(before, layout, tiles)
-  unfold has_body(bytes, layout, tiles)
 }
 
 // ### A map's packets
@@ -277,12 +255,6 @@ proof fn body_is_added(
   require are_bodies(packets, layout, tiles, cuts), cuts[packets.size] < tiles.size
   require has_body(body, layout, tiles[cuts[packets.size]..])
   claim are_bodies(packets + [body], layout, tiles, cuts + [tiles.size])
-
-  prove every i in 0..packets.size {
-    part_of(tiles, cuts + [tiles.size], i) == part_of(tiles, cuts, i)
-  }
-
-  prove part_of(tiles, cuts + [tiles.size], packets.size) == tiles[cuts[packets.size]..]
 }
 
 proof fn bodies_ignore_later_tiles(
@@ -294,8 +266,6 @@ proof fn bodies_ignore_later_tiles(
 ) {
   require are_bodies(packets, layout, tiles, cuts)
   claim are_bodies(packets, layout, tiles + [tile], cuts)
-
-  prove every i in 0..packets.size { part_of(tiles + [tile], cuts, i) == part_of(tiles, cuts, i) }
 }
 
 // ### Reading
@@ -311,19 +281,6 @@ spec fn has_frame(bytes: [u8], contents: Contents) -> Bool {
     and has_tiles(bytes, contents.layout, contents.tiles, contents.start, end)
 }
 
-proof fn width_of_last_byte(byte: u8, at: Int) {
-  require 0 <= at < 8, byte >> at == 1
-  claim byte != 0 and u64(byte).bit_width() == at + 1 by bits
-}
-
-proof fn body_has_frame(bytes: [u8], contents: Contents) {
-  require spells(bytes, contents)
-  claim has_frame(bytes, contents)
-
-  unfold has_body(bytes, contents.layout, contents.tiles)
-  width_of_last_byte(bytes[bytes.size - 1], offset(contents.layout, contents.tiles) % 8)
-}
-
 spec fn is_header(bytes: [u8], layout: Layout, first: Square) -> Bool {
   n = layout.levels
   low_bits.number_at(bytes, 32, 4) == n
@@ -331,17 +288,6 @@ spec fn is_header(bytes: [u8], layout: Layout, first: Square) -> Bool {
     and low_bits.number_at(bytes, 36 + n, n) == layout.height - 1
     and low_bits.number_at(bytes, 36 + 2 * n, n) == first.x
     and low_bits.number_at(bytes, 36 + 3 * n, n) == first.y
-}
-
-proof fn header_reads_back(bytes: [u8], layout: Layout, first: Square) {
-  require has_header(bytes, layout, first)
-  claim is_header(bytes, layout, first)
-
-  prove has_field(bytes, header_field(layout, first, 0))
-    and has_field(bytes, header_field(layout, first, 1))
-  prove has_field(bytes, header_field(layout, first, 2))
-    and has_field(bytes, header_field(layout, first, 3))
-  prove has_field(bytes, header_field(layout, first, 4))
 }
 
 spec fn has_tiles(bytes: [u8], layout: Layout, tiles: [Tile], start: Square, end: Int) -> Bool {
@@ -374,8 +320,8 @@ spec fn has_read(
 proof fn steps_read_back(bits: u64, steps: Level, leaf: u8, size: Int) {
   require 1 <= size <= 3, bits & low_bits.low_mask(steps + size) == Int(leaf) << steps
   claim bits.trailing_zeros() >= steps by { cases steps }
-  claim leaf % 2 == 0 or bits.trailing_zeros() == steps by { cases steps }
-  claim (bits >> steps) & low_bits.low_mask(size) == leaf by { cases steps }
+  claim leaf % 2 == 0 or bits.trailing_zeros() == steps
+  claim (bits >> steps) & low_bits.low_mask(size) == leaf
 }
 
 proof fn value_reads_back(bits: u64, steps: Level, stop: Int, value: u8) {
@@ -384,9 +330,7 @@ proof fn value_reads_back(bits: u64, steps: Level, stop: Int, value: u8) {
     == (if stop == 1 { 2 * Int(value) + 1 } else { Int(value) })
 
   spec code = bits >> (steps + stop)
-  claim (code & 1 == 0) == (value == 0) and (value == 0 or (code & 2 == 0) == (value == 1)) by {
-    cases steps
-  }
+  claim (code & 1 == 0) == (value == 0) and (value == 0 or (code & 2 == 0) == (value == 1))
 }
 
 proof fn code_reads_back(bits: u64, start: Square, level: Level, cell: Cell) {
@@ -402,7 +346,6 @@ proof fn code_reads_back(bits: u64, start: Square, level: Level, cell: Cell) {
 
   spec leaf = if level > 0 { 2 * value + 1 } else { value }
   steps_read_back(bits, steps, u8(leaf), leaf_bits(level, cell))
-  prove min(bits.trailing_zeros(), start.level) == steps
   value_reads_back(bits, steps, Int(level > 0), u8(value))
 }
 
@@ -424,25 +367,8 @@ proof fn next_tile_reads_back(
     and next is some(start)
     and read_tile(bits, start) == (sent[found.size], tile_bits(layout, sent[found.size]))
 
-  prove found.size < sent.size
-
   spec tile = sent[found.size]
   code_fits(layout, tile)
-  prove has_field(bytes, tile_field(layout, sent, found.size))
   low_bits.buffer_has_number(bits, bytes, position, 64 - position % 8, tile_bits(layout, tile))
-  unfold code_of(layout, tile)
   code_reads_back(bits, layout.corner(tile.square), tile.square.level, tile.cell)
-}
-
-proof fn tile_is_read(layout: Layout, sent: [Tile], found: [Tile], position: Int, next: Square?) {
-  require layout.is_run(sent), has_read(layout, sent, found, position, next), found.size < sent.size
-
-  spec tile = sent[found.size]
-  claim has_read(
-    layout,
-    sent,
-    found + [tile],
-    position + tile_bits(layout, tile),
-    layout.next(tile.square),
-  )
 }

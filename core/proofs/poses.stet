@@ -51,14 +51,7 @@ proof fn pairs_look_across(
     }
   } by {
     spec near = Rect { x, y, width: reach, height: 1 }
-    spec far = Rect { ..near, x: x + gain }
-    prove has_room(highest, stride, x, y)
-      == (has_room(tolls, stride, x, y) and has_room(tolls, stride, x + gain, y))
-    halves_are_free(map, Rect { ..near, width: reach + gain }, near, far)
-    if map.is_free(near) {
-      prove map.cell(x + reach - 1, y) == :free
-      prove has_room(tolls, stride, x + gain, y) == map.is_free(far)
-    }
+    if map.is_free(near) { prove map.cell(x + reach - 1, y) == :free }
   }
 }
 
@@ -85,10 +78,6 @@ proof fn pairs_look_down(
     prove has_room(highest, stride, x, y)
       == (has_room(tolls, stride, x, y) and has_room(tolls, stride, x, y + gain))
     halves_are_free(map, Rect { ..near, height: reach + gain }, near, far)
-    if map.is_free(near) {
-      prove map.cell(x, y + reach - 1) == :free
-      prove has_room(tolls, stride, x, y + gain) == map.is_free(far)
-    }
   }
 }
 
@@ -103,35 +92,12 @@ proof fn halves_are_free(map: Grid, whole: Rect, near: Rect, far: Rect) {
 proof fn floor_is_room(poses: Poses) {
   require shows_floor(poses.tolls, poses.stride, poses.map, poses.robot_width, poses.robot_width)
   claim poses.shows_room()
-
-  prove every index in 0..poses.tolls.size {
-    (poses.tolls[index] != no_room) == fits(poses.map, poses.robot_width, poses.pose(index))
-  } by {
-    spec pose = poses.pose(index)
-    prove -1 <= pose.y <= poses.map.height and 0 <= pose.x < poses.stride
-    prove has_room(poses.tolls, poses.stride, pose.x, pose.y) == (poses.tolls[index] != no_room)
-  }
-}
-
-pub proof fn pose_has_index(poses: Poses, pose: Point) {
-  require poses.shows_room(), 0 <= pose.x < poses.stride, -1 <= pose.y <= poses.map.height
-  claim 0 <= poses.index(pose) < poses.tolls.size and poses.pose(poses.index(pose)) == pose
-
-  index_splits(pose.y + 1, pose.x, poses.stride)
 }
 
 proof fn nothing_fits_above(poses: Poses, cell: Point) {
   claim every pose: Point {
     if poses.visits(pose, cell) { pose.x >= 0 and pose.y >= 0 }
-  } by {
-    travel.fit_is_on_map(poses.map, poses.robot_width, pose)
   }
-}
-
-proof fn fits_in_between(map: Grid, width: Side, y: Int, left: Int, x: Int, right: Int) {
-  require left <= x <= right < left + width
-  require fits(map, width, Point { x: left, y }), fits(map, width, Point { x: right, y })
-  claim fits(map, width, Point { x, y })
 }
 
 // There's a way to the stop from each pose in this span of row y.
@@ -171,24 +137,9 @@ proof fn spans_are_joined(
   spec width = poses.robot_width
   spec upper = Point { x: max(above.0, below.0), y: stop.y - 1 }
   spec lower = Point { ..upper, y: stop.y }
-  travel.way_ends_fit(map, width, upper, old_stop)
-  travel.way_ends_fit(map, width, lower, stop)
   travel.move_is_way(map, width, upper, lower)
   travel.way_reverses(map, width, upper, old_stop)
   travel.ways_join(map, width, old_stop, upper, lower)
-  travel.ways_join(map, width, old_stop, lower, stop)
-  travel.way_reverses(map, width, old_stop, stop)
-  prove every pose: Point {
-    if pose.y == stop.y and below.0 <= pose.x < below.1 { has_way(map, width, pose, old_stop) }
-  } by {
-    travel.ways_join(map, width, pose, stop, old_stop)
-  }
-}
-
-proof fn stop_is_added(poses: Poses, stops: [Point], stop: Point) {
-  claim every pose: Point {
-    if poses.reaches_any(pose, stops) { poses.reaches_any(pose, stops + [stop]) }
-  }
 }
 
 proof fn stop_is_moved(poses: Poses, stops: [Point], stop: Point) {
@@ -200,14 +151,6 @@ proof fn stop_is_moved(poses: Poses, stops: [Point], stop: Point) {
   } by {
     if has_way(poses.map, poses.robot_width, pose, stops[stops.size - 1]) {
       travel.ways_join(poses.map, poses.robot_width, pose, stops[stops.size - 1], stop)
-      prove moved[stops.size - 1] == stop
     }
   }
-}
-
-proof fn span_reaches_a_stop(poses: Poses, span: (Int, Int), pose: Point, stops: [Point]) {
-  require stops.size > 0,
-    poses.span_reaches(span, pose.y, stops[stops.size - 1]),
-    span.0 <= pose.x < span.1
-  claim poses.reaches_any(pose, stops)
 }

@@ -47,12 +47,6 @@ spec fn differ_only_in_stages(nodes: [Node], built: [Node]) -> Bool {
 proof fn stages_keep_closed(map: Survey, nodes: [Node], built: [Node]) {
   require are_closed(map, built, 0, none), differ_only_in_stages(nodes, built)
   claim are_closed(map, nodes, 0, none)
-
-  prove every index in 0..nodes.size { is_closed(map, nodes, index, none) } by {
-    prove is_closed(map, built, index, none)
-    unfold is_tile_of(map, built[index])
-    unfold is_tile_of(map, nodes[index])
-  }
 }
 
 // ### Counting packets
@@ -146,14 +140,10 @@ spec fn area_of_quarters(square: Square, count: Int) -> Int {
 
 proof fn quarter_has_area(square: Square, index: Int) {
   require square.is_aligned(), square.level > 0, 0 <= index < 4
-  claim 4 * square.part(index).area() == square.area() and 4 <= square.area() <= 1 << 30 by {
-    cases square.level
-  }
+  claim 4 * square.part(index).area() == square.area() and 4 <= square.area() <= 1 << 30
 
   claim area_of_quarters(square, index + 1)
     == area_of_quarters(square, index) + square.part(index).area()
-
-  squares.quarter_is(square, index)
 }
 
 spec fn Builder.has_added_quarters(
@@ -188,8 +178,6 @@ proof fn quarter_has_room(
     opened.merges.size <= opened.nodes.size
   claim builder.has_room_for(square.part(index))
   claim 4 * square.part(index).area() == square.area() and square.area() <= 1 << 30
-
-  quarter_has_area(square, index)
 }
 
 proof fn quarter_is_skipped(
@@ -213,9 +201,7 @@ proof fn quarter_is_skipped(
   claim fit_quarters(totals, inside, map.map, square, index + 1)
 
   squares.quarter_is(square, index)
-  quarter_has_area(square, index)
   survey.nothing_is_held_off_the_map(map.map, square.part(index))
-  prove map.layout.first_from(square, index) == map.layout.first_from(square, index + 1)
 }
 
 proof fn quarter_is_added(
@@ -238,16 +224,11 @@ proof fn quarter_is_added(
   spec after = map.layout.first_from(square, index + 1)
   squares.quarter_is(square, index)
   quarter_has_area(square, index)
-  prove map.layout.next(quarter) == after
-  prove builder.extends(opened)
   if index > 0 {
     squares.later_quarter_is_largest(map.layout, square, index)
     prove map.layout.first_from(square, index) == quarter
-    prove start_at(map.layout, builder.nodes, before.nodes.size, after) == quarter
     prove every i in opened.nodes.size..before.nodes.size {
       is_closed(map, builder.nodes, i, after)
-    } by {
-      prove is_closed(map, before.nodes, i, quarter)
     }
   }
 }
@@ -291,21 +272,9 @@ proof fn merge_closes_square(
   claim builder.has_added(before, map, tile.square)
 
   spec after = map.layout.next(tile.square)
-  quarter_has_area(tile.square, 0)
-  prove is_split(builder.nodes, node)
   prove every i: Int { is_split(builder.nodes, i) == is_split(split.nodes, i) }
-  prove every i in before.merges.size..builder.merges.size {
-    is_split(builder.nodes, builder.merges[i].node)
-  } by {
-    prove builder.merges[before.merges.size..][i - before.merges.size] == builder.merges[i]
-  }
 
-  prove builder.extends(before)
-  prove is_tile_of(map, builder.nodes[node])
-  prove is_closed(map, builder.nodes, node, after)
-  prove every i in node + 1..builder.nodes.size { is_closed(map, builder.nodes, i, after) } by {
-    prove is_closed(map, split.nodes, i, after)
-  }
+  prove every i in node + 1..builder.nodes.size { is_closed(map, builder.nodes, i, after) }
 }
 
 // ### Why every merge saves some bits, and the totals fit in 32
@@ -386,12 +355,9 @@ proof fn totals_add_up(
   require fit_quarters(before, earlier, map, square, index),
     fit_square(part, added, map, square.part(index))
   require totals.floor == before.floor + part.floor, totals.bits == before.bits + part.bits
-  claim fit_quarters(totals, earlier + added, map, square, index + 1) by { cases index }
+  claim fit_quarters(totals, earlier + added, map, square, index + 1)
 
-  squares.quarter_is(square, index)
   quarter_has_area(square, index)
-  prove saved_by(earlier + added) == saved_by(earlier) + saved_by(added)
-  prove lost_by(earlier + added) == lost_by(earlier) + lost_by(added)
 }
 
 proof fn quarters_fit_square(
@@ -410,7 +376,6 @@ proof fn quarters_fit_square(
     totals.bits - saved_by(merges) > packet.leaf_bits(square.level, cell)
   }
 
-  quarter_has_area(square, 0)
   survey.quarters_hold_the_same(map.map, square, :free)
   survey.quarters_hold_the_same(map.map, square, :blocked)
   survey.quarters_hold_the_same(map.map, square, :unknown)
@@ -421,9 +386,6 @@ proof fn clipped_area_is_less(layout: Layout, square: Square) {
 
   spec rect = layout.clip(square)
   claim 0 <= rect.width * rect.height <= square.area() and (square.level == 0 or square.area() >= 4)
-
-  product_grows(rect.width, rect.height, 1 << square.level, 1 << square.level)
-  prove (1 << square.level) * (1 << square.level) == square.area() by { cases square.level }
 }
 
 // ### Why a merge's price settles
@@ -456,18 +418,11 @@ proof fn cheap_are_fewer(merges: [Merge], count: Int, limit: Merge) {
   require 0 <= count <= merges.size
   claim saved_by(cheap(merges[..count], limit)) <= saved_by(merges)
   claim lost_by(cheap(merges[..count], limit)) <= lost_by(merges)
-
-  prove merges == merges[..count] + merges[count..]
-  prove saved_by(merges[count..]) >= 0 and lost_by(merges[count..]) >= 0
 }
 
 proof fn price_is_transitive(a: Merge, b: Merge, c: Merge) {
   require b.saved > 0, is_cheap(a, b), is_cheap(b, c)
   claim is_cheap(a, c)
-
-  mul_monotonic(Int(a.lost) * b.saved, Int(b.lost) * a.saved, c.saved)
-  mul_monotonic(Int(b.lost) * c.saved, Int(c.lost) * b.saved, a.saved)
-  prove Int(a.lost) * c.saved * b.saved <= Int(c.lost) * a.saved * b.saved
 }
 
 spec fn cheap_before(merges: [Merge], limit: Merge?) -> [Merge] {
@@ -507,7 +462,4 @@ proof fn price_rises(remaining: Merge, rest: Merge, whole: Merge, inside: [Merge
   claim is_cheap(rest, remaining) and (remaining == rest or remaining.saved < rest.saved)
 
   limit_lets_in_cheap(inside, limit, rest)
-  spec saved = Int(rest.saved) - remaining.saved
-  spec lost = Int(rest.lost) - remaining.lost
-  prove saved >= 0 and lost >= 0 and lost * rest.saved <= rest.lost * saved
 }

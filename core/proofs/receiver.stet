@@ -47,23 +47,6 @@ spec fn tile_over(tiles: [Tile], x: Int, y: Int) -> Tile? {
   if last.square.has(x, y) { last } else { tile_over(tiles[..tiles.size - 1], x, y) }
 }
 
-proof fn tile_is_painted(map: Grid, before: Grid, first: Grid, tiles: [Tile], index: Int) {
-  require 0 <= index < tiles.size,
-    is_painted(before, first, tiles[..index]),
-    map.width == before.width,
-    map.height == before.height
-  require every y in 0..map.height {
-    every x in 0..map.width {
-      map.cell(x, y)
-        == if tiles[index].square.has(x, y) { tiles[index].cell } else { before.cell(x, y) }
-    }
-  }
-
-  claim is_painted(map, first, tiles[..index + 1])
-
-  prove tiles[..index + 1][..index] == tiles[..index]
-}
-
 proof fn painting_shows(
   map: Grid,
   before: Grid,
@@ -128,7 +111,6 @@ proof fn nothing_is_tracked(links: Map<Square, Square?>, sent: Broadcast) {
   claim tracks(links, sent.division.layout.root(), sent, [])
 
   packet.starts_are_apart(sent)
-  prove tracks_from(links, 0, sent, [])
 }
 
 proof fn link_is_tracked(
@@ -158,10 +140,6 @@ proof fn link_is_tracked(
   prove every i in 0..sent.packets.size {
     i == index or link_of(links, sent.start(i)) == link_of(before, sent.start(i))
   }
-
-  prove every first in 0..sent.packets.size + 1 {
-    if tracks_from(before, first, sent, heard) { tracks_from(links, first, sent, heard + [bytes]) }
-  }
 }
 
 proof fn link_is_followed(
@@ -187,8 +165,6 @@ proof fn link_is_followed(
     prove every i in 0..sent.packets.size {
       i == first or link_of(links, sent.start(i)) == link_of(before, sent.start(i))
     }
-
-    prove tracks_from(links, first + 1, sent, heard)
   }
 }
 
@@ -197,17 +173,8 @@ proof fn completion_is_true(receiver: Receiver, sent: Broadcast) {
   claim (receiver.first_missing is none)
     == every bytes in sent.packets { receiver.heard.has(bytes) }
 
-  packet.starts_are_apart(sent)
-  if receiver.tag is none {
-    prove not receiver.heard.has(sent.packets[0])
-  } else {
+  if receiver.tag is none {} else {
     prove tracks(receiver.links, receiver.first_missing, sent, receiver.heard)
-    prove every first in 0..sent.packets.size {
-      if receiver.first_missing == sent.start(first)
-          and tracks_from(receiver.links, first, sent, receiver.heard) {
-        not receiver.heard.has(sent.packets[first])
-      }
-    }
   }
 }
 

@@ -52,15 +52,6 @@ proof fn leg_grows(map: Grid, width: Side, start: Point, last: Point, next: Poin
   claim map.is_free(swept(width, start, next))
 }
 
-proof fn leg_is_added(width: Side, legs: [Rect], leg: Rect) {
-  claim every pose: Point {
-    is_in_any(width, pose, legs + [leg])
-      == (is_in_any(width, pose, legs) or is_in(width, pose, leg))
-  } by {
-    prove (legs + [leg])[legs.size] == leg
-  }
-}
-
 proof fn corridor_has_way(map: Grid, width: Side, path: [Point], legs: [Rect]) {
   require path.size > 0,
     is_floor(map, legs),
@@ -100,45 +91,6 @@ spec fn are_stops(map: Grid, width: Side, stops: [Stop], places: [Place], count:
     }
 }
 
-proof fn stops_are_added(
-  floor: Poses,
-  stops: [Stop],
-  places: [Place],
-  place: Size,
-  found: [Point],
-  added: [Stop],
-) {
-  spec map = floor.map
-  spec width = floor.robot_width
-
-  require place < places.size, are_stops(map, width, stops, places, place)
-  require every pose in found { floor.visits(pose, places[place].cell()) }
-  require every pose: Point {
-    if floor.visits(pose, places[place].cell()) { floor.reaches_any(pose, found) }
-  }
-
-  require added.size == found.size,
-    every i in 0..found.size { added[i] == Stop { place, pose: found[i] } }
-
-  claim are_stops(map, width, stops + added, places, place + 1)
-
-  prove every i in 0..found.size {
-    (stops + added)[stops.size + i] == Stop { place, pose: found[i] }
-  }
-
-  prove every pose: Point {
-    if floor.reaches_any(pose, found) { reaches_stop(map, width, stops + added, place, pose) }
-  }
-
-  prove every earlier in 0..place {
-    every pose: Point {
-      if reaches_stop(map, width, stops, earlier, pose) {
-        reaches_stop(map, width, stops + added, earlier, pose)
-      }
-    }
-  }
-}
-
 // ### Connections
 
 // The robot fits at each stop, and there's a way between the two stops of each meeting.
@@ -163,8 +115,6 @@ proof fn joined_stops_have_way(
   decreases meetings.size
   claim has_way(map, width, stops[a].pose, stops[b].pose)
 
-  unfold root(meetings, a) 1
-  unfold root(meetings, b) 1
   if meetings.last() is some(last) {
     spec earlier = meetings[..meetings.size - 1]
     if root(earlier, a) == root(earlier, b) {
@@ -177,7 +127,6 @@ proof fn joined_stops_have_way(
       joined_stops_have_way(map, width, stops, earlier, far, b)
       travel.way_reverses(map, width, stops[last.from.stop].pose, stops[last.to.stop].pose)
       travel.ways_join(map, width, stops[a].pose, stops[near].pose, stops[far].pose)
-      travel.ways_join(map, width, stops[a].pose, stops[far].pose, stops[b].pose)
     }
   } else {
     travel.move_is_way(map, width, stops[a].pose, stops[a].pose)
@@ -210,7 +159,6 @@ proof fn connected_places_are_joined(
 
   claim are_joined(stops, search.meetings, from, to)
 
-  unfold can_travel(map, width, places[from].cell(), places[to].cell())
   prove every start: Point {
     every end: Point {
       if covers(width, start, places[from].cell())
@@ -220,8 +168,6 @@ proof fn connected_places_are_joined(
       }
     }
   } by {
-    travel.way_ends_fit(map, width, start, end)
-    prove reaches_stop(map, width, stops, from, start) and reaches_stop(map, width, stops, to, end)
     way_joins_places(search, stops, from, to, start, end)
   }
 }
@@ -251,7 +197,6 @@ proof fn way_joins_places(
   } by {
     travel.way_reverses(map, width, start, stops[a].pose)
     travel.ways_join(map, width, stops[a].pose, start, end)
-    travel.ways_join(map, width, stops[a].pose, end, stops[b].pose)
     connected_stops_are_joined(search, stops, a, b)
   }
 }
@@ -285,14 +230,6 @@ proof fn joined_places_are_connected(
     }
   } by {
     joined_stops_have_way(map, width, stops, meetings, a, b)
-    travel.way_is_travel(
-      map,
-      width,
-      stops[a].pose,
-      stops[b].pose,
-      places[from].cell(),
-      places[to].cell(),
-    )
   }
 }
 
@@ -383,9 +320,5 @@ proof fn names_keep_groups(places: [Place], groups: [List<Size>], names: [List<T
     every j in 0..places.size {
       shares_group(names, places[i].name, places[j].name) == shares_group(groups, i, j)
     }
-  }
-
-  prove every g in 0..groups.size {
-    every i in 0..places.size { names[g].has(places[i].name) == groups[g].has(i) }
   }
 }

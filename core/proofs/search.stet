@@ -38,9 +38,6 @@ proof fn meeting_merges_sets(meetings: [Meeting], meeting: Meeting) {
   spec to = root(meetings, meeting.to.stop)
   claim every stop: Int {
     root(meetings + [meeting], stop) == merged(root(meetings, stop), from, to)
-  } by {
-    prove (meetings + [meeting])[..meetings.size] == meetings
-    unfold root(meetings + [meeting], stop) 1
   }
 
   claim every count: Int {
@@ -49,9 +46,6 @@ proof fn meeting_merges_sets(meetings: [Meeting], meeting: Meeting) {
         and from != to {
       is_forest(meetings + [meeting], count)
     }
-  } by {
-    prove (meetings + [meeting])[..meetings.size] == meetings
-    unfold is_forest(meetings + [meeting], count) 1
   }
 }
 
@@ -69,23 +63,12 @@ proof fn forest_has_few_meetings(meetings: [Meeting], stop_count: Size) {
 
   claim set_count(meetings, stop_count) + meetings.size == stop_count
 
-  unfold is_forest(meetings, stop_count) 1
   if meetings.last() is some(last) {
     spec earlier = meetings[..meetings.size - 1]
     spec gone = max(root(earlier, last.from.stop), root(earlier, last.to.stop))
     forest_has_few_meetings(earlier, stop_count)
-    meeting_merges_sets(earlier, last)
-    prove earlier + [last] == meetings
-    prove 0 <= gone < stop_count and root(earlier, gone) == gone
-    prove every stop in 0..stop_count {
-      (root(meetings, stop) == stop) == (root(earlier, stop) == stop and stop != gone)
-    }
 
     one_set_is_gone(meetings, earlier, gone, stop_count)
-  } else {
-    prove every stop in 0..stop_count { root(meetings, stop) == stop } by {
-      unfold root(meetings, stop) 1
-    }
   }
 }
 
@@ -140,7 +123,6 @@ proof fn fitting_pose_has_index(floor: Poses, pose: Point) {
   claim has_index(floor, pose)
 
   travel.fit_is_on_map(floor.map, floor.robot_width, pose)
-  poses.pose_has_index(floor, pose)
 }
 
 proof fn room_has_neighbors(floor: Poses, index: Int) {
@@ -153,17 +135,6 @@ proof fn room_has_neighbors(floor: Poses, index: Int) {
 proof fn neighbors_are_a_move(floor: Poses, a: Int, b: Int) {
   require floor.shows_room(), has_room(floor, a), has_room(floor, b), is_near(floor, a, b)
   claim is_move(floor.pose(a), floor.pose(b))
-
-  spec from = floor.pose(min(a, b))
-  spec to = if max(a, b) - min(a, b) <= 1 {
-    Point { ..from, x: from.x + max(a, b) - min(a, b) }
-  } else {
-    Point { ..from, y: from.y + 1 }
-  }
-
-  travel.fit_is_on_map(floor.map, floor.robot_width, from)
-  poses.pose_has_index(floor, to)
-  prove floor.index(to) == max(a, b)
 }
 
 // ### The search's invariant
@@ -328,107 +299,6 @@ spec fn Search.can_reach(self, visit: Visit, mark: u8) -> Bool {
 
 // ### Each step keeps it
 
-proof fn extending_is_transitive(search: Search, middle: Search, before: Search) {
-  require search.extends(middle), middle.extends(before)
-  claim search.extends(before)
-}
-
-proof fn join_is_kept(search: Search, before: Search, pose: Int, other: Int) {
-  require search.extends(before)
-  claim if before.is_joined_to(pose, other) { search.is_joined_to(pose, other) }
-}
-
-proof fn settled_is_kept(search: Search, before: Search, pose: Int) {
-  require search.extends(before)
-  claim if before.is_settled(pose) { search.is_settled(pose) }
-
-  join_is_kept(search, before, pose, pose + 1)
-  join_is_kept(search, before, pose, pose - 1)
-  join_is_kept(search, before, pose, pose + search.floor.stride)
-  join_is_kept(search, before, pose, pose - search.floor.stride)
-}
-
-proof fn starts_are_kept(search: Search, before: Search, count: Int) {
-  require search.extends(before), before.has_started(count)
-  claim search.has_started(count)
-}
-
-proof fn reaching_is_sound(search: Search, before: Search, visit: Visit, mark: u8, bucket: Int) {
-  require before.is_sound(), before.can_reach(visit, mark), 0 <= bucket < bucket_count
-  require search.has_same_setup(before), search.waiting == before.waiting
-  require search.meetings == before.meetings, identical(search.joined, before.joined)
-  require search.floor.tolls == before.floor.tolls.with_item_at(visit.pose, mark)
-  require search.first_stop == before.first_stop.with_item_at(visit.pose, visit.stop)
-  require search.ages == before.ages.with_item_at(visit.pose, before.unreached() - 1)
-  require search.buckets == before.buckets.with_item_at(bucket, before.buckets[bucket] + [visit])
-  claim search.is_sound()
-    and search.extends(before)
-    and search.unreached() == before.unreached() - 1
-
-  prove search.unreached() == before.unreached() - 1
-  prove search.extends(before)
-  prove search.has_shape()
-  prove search.has_trail(visit.pose) by {
-    if mark != at_stop {
-      prove before.has_trail(visit.pose - before.moves[mark - arrived])
-    }
-  }
-
-  prove every pose in 0..search.floor.tolls.size {
-    if before.is_reached(pose) { search.has_trail(pose) }
-  } by {
-    prove before.has_trail(pose)
-  }
-
-  prove search.has_trails()
-  prove search.has_sound_queue()
-  prove search.has_sound_sets()
-
-  visit_is_queued(before.buckets, bucket, visit)
-  prove every pose in 0..search.floor.tolls.size {
-    if before.is_settled(pose) { search.is_settled(pose) }
-  } by {
-    settled_is_kept(search, before, pose)
-  }
-
-  prove search.forgets_nothing()
-}
-
-proof fn visit_is_queued(buckets: [List<Visit>], bucket: Int, visit: Visit) {
-  require 0 <= bucket < buckets.size
-
-  spec after = buckets.with_item_at(bucket, buckets[bucket] + [visit])
-  claim is_queued(after, visit.pose) by { prove after[bucket][buckets[bucket].size] == visit }
-  claim every pose: Int {
-    if is_queued(buckets, pose) { is_queued(after, pose) }
-  } by {
-    prove every i in 0..buckets.size {
-      if has_pose(buckets[i], pose) { has_pose(after[i], pose) }
-    }
-  }
-}
-
-proof fn meeting_is_sound(search: Search, before: Search) {
-  require before.is_sound(), search.has_sound_sets(), keeps_sets(search.meetings, before.meetings)
-  require search.has_same_setup(before),
-    search.waiting == before.waiting,
-    search.floor == before.floor
-  require search.first_stop == before.first_stop,
-    search.ages == before.ages,
-    search.buckets == before.buckets
-  claim search.is_sound() and search.extends(before)
-
-  prove search.extends(before)
-  prove every pose in 0..search.floor.tolls.size {
-    if before.is_settled(pose) { search.is_settled(pose) }
-  } by {
-    settled_is_kept(search, before, pose)
-  }
-
-  prove search.has_trails()
-  prove search.forgets_nothing()
-}
-
 spec fn Search.differs_only_in_queue(self, before: Search) -> Bool {
   @has_same_setup(before)
     and @floor == before.floor
@@ -447,18 +317,6 @@ proof fn bucket_is_taken(search: Search, before: Search, bucket: Int) {
     search.buckets == before.buckets.with_item_at(bucket, [])
   claim search.is_sound()
 
-  prove every pose: Int {
-    if is_queued(before.buckets, pose) {
-      is_queued(search.buckets, pose) or has_pose(search.waiting, pose)
-    }
-  } by {
-    prove every i in 0..bucket_count {
-      if i != bucket { search.buckets[i] == before.buckets[i] }
-    }
-  }
-
-  prove search.has_trails()
-  prove search.has_sound_queue()
   prove search.forgets_nothing()
 }
 
@@ -469,13 +327,6 @@ proof fn visit_is_done(search: Search, before: Search) {
     search.waiting == before.waiting[1..]
   claim search.is_sound()
 
-  prove every pose: Int {
-    if has_pose(before.waiting, pose) {
-      pose == before.waiting[0].pose or has_pose(search.waiting, pose)
-    }
-  }
-
-  prove search.has_trails()
   prove search.has_sound_queue()
   prove search.forgets_nothing()
 }
@@ -487,13 +338,6 @@ spec fn are_empty_behind(buckets: [List<Visit>], cost: Int, count: Int) -> Bool 
       buckets[i].is_empty()
     }
   }
-}
-
-proof fn bucket_is_emptied(buckets: [List<Visit>], cost: Int, count: Int) {
-  require buckets.size == bucket_count,
-    0 <= cost < bucket_count,
-    are_empty_behind(buckets, cost, count)
-  claim are_empty_behind(buckets.with_item_at(cost, []), (cost + 1) % bucket_count, count + 1)
 }
 
 // ### What a finished search has found
@@ -525,13 +369,8 @@ proof fn path_stays_in_set(search: Search, path: [Point], set: Int, at: Int) {
 
   if at > 0 {
     path_stays_in_set(search, path, set, at - 1)
-    spec from = index_of(search.floor, path[at - 1])
-    spec to = index_of(search.floor, path[at])
     fitting_pose_has_index(search.floor, path[at])
     prove is_move(path[at - 1], path[at])
-    prove is_near(search.floor, from, to)
-    prove not is_queued(search.buckets, from)
-    prove search.is_settled(from)
   }
 }
 
@@ -546,11 +385,7 @@ proof fn connected_stops_are_joined(search: Search, stops: [Stop], a: Int, b: In
 
   if search.meetings.size >= stops.size - 1 {
     enough_meetings_join_all(search.meetings, stops.size, a)
-    enough_meetings_join_all(search.meetings, stops.size, b)
   } else {
-    prove index_of(search.floor, stops[a].pose) == search.stops[a]
-    prove index_of(search.floor, stops[b].pose) == search.stops[b]
-    unfold has_way(map, width, stops[a].pose, stops[b].pose)
     prove every way: travel.Way {
       if way.leads(map, width, stops[a].pose, stops[b].pose) {
         root(search.meetings, a) == root(search.meetings, b)

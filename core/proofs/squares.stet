@@ -24,26 +24,22 @@ pub proof fn quarter_is(square: Square, index: Int) {
 
   spec half = 1 << (square.level - 1)
   claim square.part(index).level == square.level - 1
-  claim square.part(index).x == square.x + (if index % 2 == 1 { half } else { 0 }) by {
-    cases square.level
-  }
+  claim square.part(index).x == square.x + (if index % 2 == 1 { half } else { 0 })
 
-  claim square.part(index).y == square.y + (if index >= 2 { half } else { 0 }) by {
-    cases square.level
-  }
+  claim square.part(index).y == square.y + (if index >= 2 { half } else { 0 })
 
-  claim square.part(index).is_aligned() by { cases square.level }
-  claim square.part(index).ancestor(square.level) == square by { cases square.level }
-  claim square.part(index).index() == index by { cases square.level }
+  claim square.part(index).is_aligned()
+  claim square.part(index).ancestor(square.level) == square
+  claim square.part(index).index() == index
 }
 
 proof fn quarters_are_in_order(square: Square) {
   require square.is_aligned(), square.level > 0
   claim square.part(0).start() == square.start()
-  claim square.part(1).start() == square.part(0).end() by { cases square.level }
-  claim square.part(2).start() == square.part(1).end() by { cases square.level }
-  claim square.part(3).start() == square.part(2).end() by { cases square.level }
-  claim square.part(3).end() == square.end() by { cases square.level }
+  claim square.part(1).start() == square.part(0).end()
+  claim square.part(2).start() == square.part(1).end()
+  claim square.part(3).start() == square.part(2).end()
+  claim square.part(3).end() == square.end()
 }
 
 // The square of that level which holds this one.
@@ -58,14 +54,11 @@ proof fn ancestors_nest(layout: Layout, square: Square, level: Level) {
   require layout.nests(square), square.level <= level < layout.levels
 
   spec parent = square.ancestor(level + 1)
-  claim layout.nests(parent) by { cases level }
-  claim square.ancestor(level).ancestor(level + 1) == parent by { cases level }
-  claim square.ancestor(level).index()
-      == ((square.x >> level) & 1) + 2 * ((square.y >> level) & 1) by {
-    cases level
-  }
+  claim layout.nests(parent)
+  claim square.ancestor(level).ancestor(level + 1) == parent
+  claim square.ancestor(level).index() == ((square.x >> level) & 1) + 2 * ((square.y >> level) & 1)
 
-  claim parent.part(square.ancestor(level).index()) == square.ancestor(level) by { cases level }
+  claim parent.part(square.ancestor(level).index()) == square.ancestor(level)
 }
 
 // What `after` returns: the next of the parent's quarters on the map, or else what's after the
@@ -111,7 +104,7 @@ pub spec fn Square.end(self) -> Int { @start() + @area() }
 
 pub proof fn square_is_range(square: Square, x: Coordinate, y: Coordinate) {
   require square.is_aligned()
-  claim square.has(x, y) == (square.start() <= rank(x, y) < square.end()) by { cases square.level }
+  claim square.has(x, y) == (square.start() <= rank(x, y) < square.end())
 }
 
 // No cell of the map has a rank in this range.
@@ -142,8 +135,6 @@ pub proof fn next_skips_nothing(layout: Layout, square: Square) {
   claim layout.resumes_at(square.end(), layout.next(square))
 
   if square.level == layout.levels {
-    prove square.x == 0 and square.y == 0
-    prove square.start() == 0
     prove every y in 0..layout.height {
       every x in 0..layout.width { rank(x, y) < square.end() }
     } by {
@@ -152,7 +143,6 @@ pub proof fn next_skips_nothing(layout: Layout, square: Square) {
   } else {
     ancestors_nest(layout, square, square.level)
     prove square.ancestor(square.level) == square
-    quarter_is(square.ancestor(square.level + 1), square.index())
     first_skips_nothing(layout, square.ancestor(square.level + 1), square.index() + 1)
   }
 }
@@ -162,14 +152,12 @@ proof fn first_skips_nothing(layout: Layout, square: Square, index: Int) {
   decreases (max_level - square.level, 1 + max(4 - index, 0))
   claim layout.resumes_at(square.part(index - 1).end(), layout.first_from(square, index))
 
-  quarter_is(square, index - 1)
   quarters_are_in_order(square)
   if index == 4 {
     next_skips_nothing(layout, square)
   } else {
     spec quarter = square.part(index)
     quarter_is(square, index)
-    prove quarter.start() == square.part(index - 1).end() by { cases index }
     if layout.has(quarter) {
       later_quarter_is_largest(layout, square, index)
     } else {
@@ -187,7 +175,7 @@ pub proof fn later_quarter_is_largest(layout: Layout, square: Square, index: Int
   require square.is_aligned(), 0 < square.level <= layout.levels, 1 <= index < 4
 
   spec quarter = square.part(index)
-  claim layout.largest_at(quarter.x, quarter.y) == quarter by { cases square.level }
+  claim layout.largest_at(quarter.x, quarter.y) == quarter
 }
 
 // The largest square with the same top left cell, which is where a tile starts.
@@ -195,12 +183,7 @@ pub spec fn Layout.corner(self, square: Square) -> Square { @largest_at(square.x
 
 pub proof fn corner_is_no_smaller(layout: Layout, square: Square) {
   require layout.nests(square)
-  claim square.level <= layout.corner(square).level by { cases square.level }
-}
-
-pub proof fn smaller_is_aligned(square: Square, level: Level) {
-  require square.is_aligned(), level <= square.level
-  claim Square { ..square, level }.is_aligned() by { cases level }
+  claim square.level <= layout.corner(square).level
 }
 
 // Each tile starts where the one before it ends.
@@ -233,16 +216,7 @@ pub proof fn run_covers_once(layout: Layout, tiles: [Tile], x: Coordinate, y: Co
     prove start_of(layout.rest(earlier)) == tile.square.start()
     next_skips_nothing(layout, tile.square)
     square_is_range(tile.square, x, y)
-  } else {
-    prove rank(0, 0) == 0
   }
-}
-
-pub proof fn run_grows(layout: Layout, tiles: [Tile], tile: Tile) {
-  require layout.is_run_from_root(tiles),
-    layout.nests(tile.square),
-    layout.rest(tiles) == layout.corner(tile.square)
-  claim layout.is_run_from_root(tiles + [tile])
 }
 
 // There are no more tiles than ranks.
@@ -253,9 +227,6 @@ pub proof fn run_is_short(layout: Layout, tiles: [Tile]) {
 
   if tiles.last() is some(tile) {
     run_is_short(layout, tiles[..tiles.size - 1])
-    prove start_of(layout.rest(tiles[..tiles.size - 1])) == tile.square.start() by {
-      prove rank(0, 0) == 0
-    }
 
     next_skips_nothing(layout, tile.square)
   }

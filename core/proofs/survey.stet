@@ -66,12 +66,12 @@ spec fn Layer.is_protected(self, before: Layer, squares: Rect) -> Bool {
 }
 
 proof fn shift_keeps_order(a: Int, b: Int, level: Level) {
-  claim if 0 <= a <= b { 0 <= a >> level <= b >> level } by { cases level }
+  claim if 0 <= a <= b { 0 <= a >> level <= b >> level }
 }
 
 proof fn span_halves(cells: Side, level: Level) {
   require level > 0
-  claim span(cells, level) == (span(cells, level - 1) + 1) / 2 by { cases level }
+  claim span(cells, level) == (span(cells, level - 1) + 1) / 2
 }
 
 proof fn nothing_beyond_edges(map: Grid, level: Level, x: Int, y: Int) {
@@ -80,8 +80,6 @@ proof fn nothing_beyond_edges(map: Grid, level: Level, x: Int, y: Int) {
   claim kinds(map, level, x, y) == 0
 
   if level > 0 {
-    span_halves(map.width, level)
-    span_halves(map.height, level)
     nothing_beyond_edges(map, level - 1, 2 * x, 2 * y)
     nothing_beyond_edges(map, level - 1, 2 * x + 1, 2 * y)
     nothing_beyond_edges(map, level - 1, 2 * x, 2 * y + 1)
@@ -111,24 +109,18 @@ proof fn halving_sums_up(below: Layer, layer: Layer, map: Grid, level: Level) {
   claim layer.sums_up(map, level + 1)
 
   span_halves(map.width, level + 1)
-  span_halves(map.height, level + 1)
   prove every y in 0..layer.height {
     every x in 0..layer.width {
       layer.at(x, y) & ~protected_mark == kinds(map, level + 1, x, y)
     }
   } by {
     marks_are_kinds(below, map, level, 2 * x, 2 * y)
-    marks_are_kinds(below, map, level, 2 * x + 1, 2 * y)
-    marks_are_kinds(below, map, level, 2 * x, 2 * y + 1)
-    marks_are_kinds(below, map, level, 2 * x + 1, 2 * y + 1)
     kinds_add_up(
       below.at(2 * x, 2 * y),
       below.at(2 * x + 1, 2 * y),
       below.at(2 * x, 2 * y + 1),
       below.at(2 * x + 1, 2 * y + 1),
     )
-    prove layer.at(x, y) == below.pair(x, 2 * y) | below.pair(x, 2 * y + 1)
-    unfold kinds(map, level + 1, x, y) 1
   }
 }
 
@@ -153,7 +145,7 @@ proof fn protecting_keeps_kinds(
 
 proof fn shrunk_is_inside(layer: Layer, map: Grid, floor: Rect, level: Level) {
   require layer.sums_up(map, level), map.has_rect(floor), floor.width > 0, floor.height > 0
-  claim layer.has_rect(shrunk(floor, level)) by { cases level }
+  claim layer.has_rect(shrunk(floor, level))
 }
 
 proof fn cell_is_protected(
@@ -172,15 +164,13 @@ proof fn cell_is_protected(
   }
 
   shrunk_has(floor, x, y, level)
-  shift_keeps_order(x, map.width - 1, level)
-  shift_keeps_order(y, map.height - 1, level)
   protected_mark_is_apart(before.at(x >> level, y >> level))
 }
 
 proof fn shrunk_has(floor: Rect, x: Int, y: Int, level: Level) {
   require 0 <= floor.x <= floor.x + floor.width <= 1 << 15,
     0 <= floor.y <= floor.y + floor.height <= 1 << 15
-  claim if floor.has(x, y) { shrunk(floor, level).has(x >> level, y >> level) } by { cases level }
+  claim if floor.has(x, y) { shrunk(floor, level).has(x >> level, y >> level) }
 }
 
 proof fn kinds_have_cell(map: Grid, level: Level, x: Int, y: Int) {
@@ -191,7 +181,7 @@ proof fn kinds_have_cell(map: Grid, level: Level, x: Int, y: Int) {
   if level > 0 {
     kinds_have_cell(map, level - 1, x, y)
     prove 2 * (x >> level) <= x >> (level - 1) <= 2 * (x >> level) + 1 by { cases level }
-    prove 2 * (y >> level) <= y >> (level - 1) <= 2 * (y >> level) + 1 by { cases level }
+    prove 2 * (y >> level) <= y >> (level - 1) <= 2 * (y >> level) + 1
   }
 }
 
@@ -251,15 +241,9 @@ pub spec fn holds(map: Grid, square: Square, cell: Cell) -> Bool {
 
 proof fn quarter_has_column(square: Square, index: Int) {
   require square.is_aligned(), square.level > 0, 0 <= index < 4
-  claim square.part(index).x >> (square.level - 1)
-      == 2 * (square.x >> square.level) + index % 2 by {
-    cases square.level
-  }
+  claim square.part(index).x >> (square.level - 1) == 2 * (square.x >> square.level) + index % 2
 
-  claim square.part(index).y >> (square.level - 1)
-      == 2 * (square.y >> square.level) + index / 2 by {
-    cases square.level
-  }
+  claim square.part(index).y >> (square.level - 1) == 2 * (square.y >> square.level) + index / 2
 }
 
 pub proof fn quarters_hold_the_same(map: Grid, square: Square, cell: Cell) {
@@ -278,7 +262,6 @@ pub proof fn quarters_hold_the_same(map: Grid, square: Square, cell: Cell) {
       2 * (square.y >> square.level) + index / 2,
     )
   } by {
-    squares.quarter_is(square, index)
     quarter_has_column(square, index)
   }
 
@@ -287,37 +270,11 @@ pub proof fn quarters_hold_the_same(map: Grid, square: Square, cell: Cell) {
       | kinds_in(map, square.part(1))
       | kinds_in(map, square.part(2))
       | kinds_in(map, square.part(3))
-
-  marks_add_up(
-    kinds_in(map, square.part(0)),
-    kinds_in(map, square.part(1)),
-    kinds_in(map, square.part(2)),
-    kinds_in(map, square.part(3)),
-    mark_of(cell),
-  )
-  unfold holds(map, square, cell)
-  unfold holds(map, square.part(0), cell)
-  unfold holds(map, square.part(1), cell)
-  unfold holds(map, square.part(2), cell)
-  unfold holds(map, square.part(3), cell)
-}
-
-proof fn marks_add_up(a: Marks, b: Marks, c: Marks, d: Marks, mark: Marks) {
-  claim ((a | b | c | d) & mark != 0)
-    == (a & mark != 0 or b & mark != 0 or c & mark != 0 or d & mark != 0) by bits
 }
 
 pub proof fn nothing_is_held_off_the_map(map: Grid, square: Square) {
   require square.is_aligned(), square.x >= map.width or square.y >= map.height
   claim every cell: Cell { not holds(map, square, cell) }
-
-  prove square.x < map.width or square.x >> square.level >= span(map.width, square.level) by {
-    cases square.level
-  }
-
-  prove square.y < map.height or square.y >> square.level >= span(map.height, square.level) by {
-    cases square.level
-  }
 
   nothing_beyond_edges(map, square.level, square.x >> square.level, square.y >> square.level)
 }

@@ -5,9 +5,6 @@ part of travel
 pub proof fn fit_is_on_map(map: Grid, width: Side, pose: Point) {
   require fits(map, width, pose)
   claim 0 <= pose.x <= map.width - width and 0 <= pose.y <= map.height - width
-
-  prove map.cell(pose.x, pose.y) == :free
-  prove map.cell(pose.x + width - 1, pose.y + width - 1) == :free
 }
 
 pub proof fn way_exists(way: Way, map: Grid, width: Side, from: Point, to: Point) {
@@ -51,13 +48,6 @@ pub proof fn ways_join(map: Grid, width: Side, from: Point, middle: Point, to: P
   }
 }
 
-pub proof fn way_ends_fit(map: Grid, width: Side, from: Point, to: Point) {
-  require has_way(map, width, from, to)
-  claim fits(map, width, from) and fits(map, width, to)
-
-  unfold has_way(map, width, from, to)
-}
-
 // The robot can slide along a row in which it fits at every step.
 pub proof fn row_is_way(map: Grid, width: Side, y: Int, from: Int, to: Int) {
   require 0 <= from <= map.width, 0 <= to <= map.width
@@ -73,18 +63,6 @@ pub proof fn row_is_way(map: Grid, width: Side, y: Int, from: Int, to: Int) {
   }
 }
 
-pub proof fn way_is_travel(
-  map: Grid,
-  width: Side,
-  start: Point,
-  end: Point,
-  from: Point,
-  to: Point,
-) {
-  require covers(width, start, from), covers(width, end, to), has_way(map, width, start, end)
-  claim can_travel(map, width, from, to) by { unfold can_travel(map, width, from, to) }
-}
-
 pub proof fn less_floor_adds_no_trip(map: Grid, less: Grid, width: Side, from: Point, to: Point) {
   require every y in 0..less.height {
     every x in 0..less.width { less.cell(x, y) != :free or map.cell(x, y) == :free }
@@ -95,20 +73,4 @@ pub proof fn less_floor_adds_no_trip(map: Grid, less: Grid, width: Side, from: P
   prove every pose: Point {
     if fits(less, width, pose) { fits(map, width, pose) }
   }
-
-  prove every start: Point {
-    every end: Point {
-      if has_way(less, width, start, end) { has_way(map, width, start, end) }
-    }
-  } by {
-    unfold has_way(less, width, start, end)
-    prove every way: Way {
-      if way.leads(less, width, start, end) { has_way(map, width, start, end) }
-    } by {
-      way_exists(way, map, width, start, end)
-    }
-  }
-
-  unfold can_travel(less, width, from, to)
-  unfold can_travel(map, width, from, to)
 }
