@@ -11,7 +11,7 @@
   space like the rest, and a tight budget may close it. To keep one, name a place in it.
 
 ## Rules that must always hold
-1. A blocked or unknown cell never becomes free.
+1. A blocked or unknown cell never becomes free, whichever packets are lost, repeated or out of turn.
 2. Only floor is given up: once every packet has arrived, each wall is still a wall, and each
    unexplored cell is still unknown.
 3. Named places that the robot could travel between stay connected, or the budget is reported as too
@@ -21,6 +21,8 @@
 6. The floor that's reported as sacrificed is exactly the floor that the receiver doesn't get.
 7. Nothing that comes over the radio crashes the receiver, and a packet that it refuses changes
    nothing.
+8. A receiver is complete just when every packet has arrived.
+9. `encode` always ends with an answer or a failure, and doesn't panic.
 
 ## Other rules
 - Sacrificed floor becomes blocked if it's merged with a wall, and unknown if it's merged with
@@ -33,6 +35,7 @@
 - A place with no room for the robot, or no way to another place, isn't an error. It's listed as cut
   off. A place that's off the map, or has another's name, is an error.
 - A place in a pinch between two corners can be visited from both sides, and so can be in two groups.
+  If there's a way round, a route may lead from that place to itself.
 - Routes prefer open floor, which is cheap to send, so they aren't always the shortest. There are
   just enough to join each group, and the trip between two of its places may get longer.
 - The number of packets that a failure asks for is the least for the routes that were found. Other

@@ -81,20 +81,47 @@ A map of pure speckle, which is the worst case, takes about 7 times as long to e
 | 32,768 | 1,134,694 | 56,677 | 105 s, in under 8 GB | 2.4 s |
 
 ## How sure it is
-**Proved.** No bytes can make `Receiver.add` panic or loop forever, short of running out of memory,
-and a packet that it refuses changes nothing.
-
-**Checked on every call.** `encode` decodes its own packets, and panics rather than return an answer
-that breaks one of these. It's proved that whatever it returns meets them:
-- Once all the packets are decoded, each blocked cell is still blocked and each unknown cell is still
-  unknown. So neither becomes free.
-- The corridors of the routes that it found are entirely free.
+**Proved,** for every map, set of places, robot width and budget. The claims are on `encode` in
+radiomap.stet, on `Receiver.add`, and in proved.stet. `encode` doesn't check its own answer.
+- Places that the robot could travel between are still connected once every packet has arrived, and
+  no others become connected. core/travel.stet says what it is to travel.
+- Each route's corridor is free, and is enough by itself to take the robot from one of its places to
+  the other. Two places share a group just when they're connected, and a place is listed as cut off
+  just when it can reach no other.
+- Each cell is sent in one packet. Whichever packets are lost, repeated or out of turn, a receiver
+  accepts the rest, if `max_cells` allows the map. A cell has its value in `encoding.received` if its
+  packet came, and is unknown if it didn't. So a blocked or unknown cell never becomes free.
+- `is_complete` is true just when every packet has arrived. Each wall is then still a wall, and each
+  unexplored cell is still unknown.
+- The sacrificed strips cover each cell of lost floor once, and nothing else. `sacrificed_area` is
+  the number of those cells.
 - The number of packets and the size of each are within the budget.
+- `encode` fails only for a bad place or by asking for more than the budget has. If it asks for more
+  packets, it doesn't fail once it has them. If it asks for larger ones, it asks only once, and for
+  at most 15 bytes.
+- `encode`, `decode` and `Receiver.add` always end, and don't panic, whatever bytes arrive. A packet
+  that's refused changes nothing. Nor do `Grid.new`, `Grid.parse`, `picture` or `sacrificed_area`
+  panic.
 
-**Only tested,** on generated maps and against slow, plain models:
-- That the routes join all the places that the robot could travel between, so they stay connected.
-- That packets decode in any order, a missing one leaves just its own area unknown, and damaged or
-  stale ones are refused.
-- That the sacrificed floor is reported exactly. On maps with no places, no other choice of squares
-  keeps more floor in as few bits.
-- That `encode` succeeds with the budget that it asks for, and doesn't fail its own check.
+**Where the proofs stop.**
+- What a receiver has is proved only while all that it has accepted are one encoding's packets, byte
+  for byte. A damaged or stale packet that gets past the 16-bit checks can show a wall as floor.
+- Places are proved to be connected only once every packet has arrived. A lost one may cut a route.
+- They don't cover running out of memory, or out of stack in the encoder's recursion, which goes down
+  at most 15 levels of squares. `encode` panics if it's given billions of places.
+- They assume the claims of Stet's own libraries, such as its bit writer and its union-find.
+
+**Checked at run time.** A side or a robot's width has to be from 1 to 32,768, and `Grid.set`, `fill`
+and `row` have to stay on the map. A call that breaks one of those panics.
+
+**Only tested:**
+- That damaged and stale packets are refused, that padded ones are accepted, and that `max_cells` is
+  enforced.
+- That no more floor is given up than has to be. A map that fits is sent exactly, a larger budget
+  keeps all that a smaller one does, and the budget that's asked for is the least for the routes
+  found. On maps with no places, no other choice of squares keeps more floor in as few bits.
+- What `Grid.parse` reads and `picture` draws, and which route and stopping spot are chosen.
+
+The tests also compare connections with a slow, plain model, on generated maps and on simulated lidar
+scans of about 300 cells a side with a robot 7 wide. test/large_maps.stet sends maps with the longest
+sides through a built program. slow/largest_map.sh sends the largest map, and has to be run by hand.
