@@ -100,8 +100,8 @@ radiomap.stet, on `Receiver.add`, and in proved.stet. `encode` doesn't check its
   packets, it doesn't fail once it has them. If it asks for larger ones, it asks only once, and for
   at most 15 bytes.
 - `encode`, `decode` and `Receiver.add` always end, and don't panic, whatever bytes arrive. A packet
-  that's refused changes nothing. Nor do `Grid.new`, `Grid.parse`, `picture` or `sacrificed_area`
-  panic.
+  that's refused changes nothing.
+- `Grid.new`, `Grid.parse`, `picture` and `sacrificed_area` don't panic.
 
 **Where the proofs stop.**
 - What a receiver has is proved only while all that it has accepted are one encoding's packets, byte
@@ -111,8 +111,8 @@ radiomap.stet, on `Receiver.add`, and in proved.stet. `encode` doesn't check its
   at most 15 levels of squares. `encode` panics if it's given billions of places.
 - They assume the claims of Stet's own libraries, such as its bit writer and its union-find.
 
-**Checked at run time.** A side or a robot's width has to be from 1 to 32,768, and `Grid.set`, `fill`
-and `row` have to stay on the map. A call that breaks one of those panics.
+**Checked at run time.** A robot's width and the sides given to `Grid.filled` have to be from 1 to
+32,768, and `Grid.set`, `fill` and `row` have to stay on the map. Otherwise the call panics.
 
 **Only tested:**
 - That damaged and stale packets are refused, that padded ones are accepted, and that `max_cells` is
