@@ -80,6 +80,20 @@ test "a tight budget closes a doorway only if no route needs it" {
   expect decode(encode(map, [], 2, smaller).packets).at(3, 1) == :blocked
 }
 
+test "a hall of pillars keeps most of its floor when the budget is a packet short" {
+  var map = Grid.filled(256, 256, :free)
+  for y in 3..256 by 16 {
+    for x in 3..256 by 16 { map.set(x, y, :blocked) }
+  }
+
+  // In 18 packets, each pillar can be sent as a square of 8 cells a side.
+  expect encode(map, [], 3, Budget { packets: 18, packet_bytes: 32 }).sacrificed_area() <= 256 * 63
+
+  // A packet less has room for all but about a tenth of those.
+  encoding = encode(map, [], 3, Budget { packets: 17, packet_bytes: 32 })
+  expect encoding.sacrificed_area() < map.cells.size / 3
+}
+
 test "at every budget, only floor is lost and places stay connected" (seed: u32) {
   var rng = random.new(seed)
   map = samples.random_map(edit rng, 24)
