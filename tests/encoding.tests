@@ -94,6 +94,28 @@ test "a hall of pillars keeps most of its floor when the budget is a packet shor
   expect encoding.sacrificed_area() < map.cells.size / 3
 }
 
+test "floor is given up only when every packet of the budget is used" (seed: u32) {
+  set_time_limit(120s)
+  var rng = random.new(seed)
+  map = if rng.chance(0.5) {
+    samples.random_warehouse(edit rng)
+  } else {
+    samples.random_map(edit rng, 40)
+  }
+
+  places = if rng.chance(0.5) { samples.random_places(edit rng, map) } else { [] }
+  robot_width = 1 + rng.below(3)
+
+  // From this size up, a packet has room for the four quarters of any square.
+  packet_bytes = 12 + rng.below(21)
+  exact = encode(map, places, robot_width, Budget { ..plenty, packet_bytes }).packets.size
+  for _ in 0..8 {
+    budget = Budget { packets: 1 + rng.below(exact), packet_bytes }
+    encoding = encode(map, places, robot_width, budget) catch BudgetTooSmall(_) { continue }
+    expect encoding.packets.size == budget.packets
+  }
+}
+
 test "at every budget, only floor is lost and places stay connected" (seed: u32) {
   var rng = random.new(seed)
   map = samples.random_map(edit rng, 24)

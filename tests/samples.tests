@@ -19,6 +19,21 @@ pub fn random_map(edit rng: random.Rng, max_side: Int) -> Grid {
   map
 }
 
+// Returns a floor with rows of identical pillars or shelves, so that many scraps cost the same.
+pub fn random_warehouse(edit rng: random.Rng) -> Grid {
+  var map = Grid.filled(16 + rng.below(49), 16 + rng.below(49), :free)
+  (across, down) = (2 + rng.below(8), 2 + rng.below(8))
+  (width, height) = (1 + rng.below(across), 1 + rng.below(down - 1))
+  cell: Cell = if rng.chance(0.5) { :blocked } else { :unknown }
+  for y in rng.below(down)..=map.height - height by down {
+    for x in rng.below(across)..=map.width - width by across {
+      map.fill(Rect { x, y, width, height }, cell)
+    }
+  }
+
+  map
+}
+
 // Some of the places may be on the same cell, or on one that isn't free.
 pub fn random_places(edit rng: random.Rng, map: Grid) -> List<Place> {
   List.filled_by(rng.below(7), i => Place {
