@@ -117,9 +117,10 @@ radiomap.stet, on `Receiver.add`, and in proved.stet. `encode` doesn't check its
 **Only tested:**
 - That damaged and stale packets are refused, that padded ones are accepted, and that `max_cells` is
   enforced.
-- That no more floor is given up than has to be. A map that fits is sent exactly, a larger budget
-  keeps all that a smaller one does, and the budget that's asked for is the least for the routes
-  found. On maps with no places, no other choice of squares keeps more floor in as few bits.
+- How much floor is kept. A map that fits is sent exactly, and a larger budget keeps all that a
+  smaller one does. With packets of 12 bytes or more, floor is given up only when every packet of the
+  budget is used. Another choice of squares may still keep a little more.
+- That the number of packets that's asked for is the least for the routes found.
 - What `Grid.parse` reads and `picture` draws, and which route and stopping spot are chosen.
 
 The tests also compare connections with a slow, plain model, on generated maps and on simulated lidar

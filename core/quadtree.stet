@@ -1,9 +1,12 @@
 // A map as nested squares, at every stage of coarsening.
 //
-// Stage 0 is the exact map. Each later stage merges one more square into a single tile, giving up
-// its floor. The merges that lose the least floor for each bit that they save come first, so no
-// choice of merges has both fewer bits and more floor than a stage does. (This is the optimal tree
-// pruning of Breiman, Friedman, Olshen and Stone.)
+// Stage 0 is the exact map. Each later stage joins the quarters of one more square into a single
+// tile, giving up their floor. That saves only a few bits, so some stage nearly fills any budget.
+//
+// A merge is all the stages that it takes to make one square a tile. Those that lose the least
+// floor for each bit that they save come first, so when one ends, no choice of merges has both
+// fewer bits and more floor. (This is the optimal tree pruning of Breiman, Friedman, Olshen and
+// Stone.)
 
 part proofs/quadtree
 
@@ -56,10 +59,35 @@ pub fn Quadtree.new(map: Survey) -> Quadtree {
   // The sort is stable, so a merge stays after those inside it that have the same price.
   merges.sort_by_int(merge => merge.price())
   spec built = nodes
-  for index, merge in merges { nodes[merge.node].stage = u32(index + 1) }
-
+  last_stage = set_stages(edit nodes, merges)
   proof stages_keep_closed(map, nodes, built)
-  Quadtree { layout: map.layout, nodes, last_stage: merges.size, survey: proof_only(map) }
+  Quadtree { layout: map.layout, nodes, last_stage, survey: proof_only(map) }
+}
+
+// Gives each square that has no stage yet one of its own, a merge at a time, and returns the last.
+fn set_stages(edit nodes: [Node], merges: [Merge]) -> Size {
+  proved require nodes.size < no_stage
+  proved require every merge in merges { merge.node < nodes.size }
+  proved require every node in nodes { node.end <= nodes.size }
+  claim never panics
+  claim result <= nodes.size and differ_only_in_stages(nodes, old nodes)
+
+  var stage = 0
+  for merge in merges {
+    invariant stage + unstaged(nodes) <= nodes.size and differ_only_in_stages(nodes, old nodes)
+
+    // Going backward, a square comes after all those inside it.
+    for index in reverse Int(merge.node)..nodes[merge.node].end {
+      invariant stage + unstaged(nodes) <= nodes.size and differ_only_in_stages(nodes, old nodes)
+
+      if nodes[index].stage == no_stage {
+        stage += 1
+        nodes[index].stage = u32(stage)
+      }
+    }
+  }
+
+  stage
 }
 
 // Returns the first node from this one on that's a tile at the stage. They all start at one cell.
@@ -253,8 +281,8 @@ inline fn Builder.add_node(edit self, layout: Layout, tile: Tile, stage: u32) {
 
 // `whole` is the merge of an exact square, and the merges from `first_inner` on are inside it.
 // Those that are no dearer come before it, so they're taken out of its totals. That raises its
-// price, which may let in more of them. The rest are never worth making by themselves, and are
-// dropped.
+// price, which may let in more of them. The rest are only worth making as steps of this one,
+// and are dropped from the list.
 fn Builder.add_merge(edit self, whole: Merge, first_inner: Size) {
   spec inside = (old @merges)[first_inner..]
   proved require first_inner <= @merges.size, @merges.size < 1 << 32

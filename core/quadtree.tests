@@ -20,6 +20,14 @@ fn stages(map: Survey) -> List<Text> {
   List.filled_by(tree.last_stage + 1, stage => "{tree.map_at(stage)}".replace("\n", " "))
 }
 
+// Returns the stage at which each merge ends.
+fn ends_of_merges(map: Survey) -> List<Int> {
+  tree = Quadtree.new(map)
+  var builder = Builder {}
+  _ = builder.add_square(map, map.layout.root())
+  builder.merges.map(merge => Int(tree.nodes[merge.node].stage))
+}
+
 fn floor_of(map: Grid) -> Int { map.cells.count(cell => cell == :free) }
 
 // Tries every way to merge a square, and returns the most floor that each number of bits can keep.
@@ -65,12 +73,12 @@ test "a square with protected floor is never merged" {
   expect stages(map) == ["#..# ....", "#.## ..##"]
 }
 
-test "no choice of merges keeps more floor than a stage does in as few bits" (seed: u32) {
+test "when a merge ends, no other choice keeps more floor in as few bits" (seed: u32) {
   var rng = random.new(seed)
   map = samples.random_map(edit rng, 16)
   tree = Quadtree.new(Survey.new(map))
   choices = every_choice(map, 0, 0, 1 << tree.layout.levels)
-  for stage in 0..=tree.last_stage {
+  for stage in [0] + ends_of_merges(Survey.new(map)) {
     bits = tree.bits_at(stage)
     floor = floor_of(tree.map_at(stage))
     expect choices.get(bits) == floor
@@ -79,6 +87,15 @@ test "no choice of merges keeps more floor than a stage does in as few bits" (se
 
   expect tree.map_at(0) == map
   expect choices.keys().min() == tree.bits_at(tree.last_stage)
+}
+
+test "each stage saves a few bits, and no more" (seed: u32) {
+  var rng = random.new(seed)
+  tree = Quadtree.new(Survey.new(samples.random_map(edit rng, 32)))
+  bits = List.filled_by(tree.last_stage + 1, stage => tree.bits_at(stage))
+
+  // A step down and four quarters take at most 13 bits, and the tile that replaces them at least 2.
+  for stage in 1..bits.size { expect 1 <= bits[stage - 1] - bits[stage] <= 11 }
 }
 
 test "a later stage never takes more packets" (seed: u32) {

@@ -40,9 +40,11 @@ spec fn are_closed(map: Survey, nodes: [Node], from: Int, after: Square?) -> Boo
 spec fn differ_only_in_stages(nodes: [Node], built: [Node]) -> Bool {
   nodes.size == built.size and every i in 0..nodes.size {
     nodes[i] == Node { ..built[i], stage: nodes[i].stage }
-      and (nodes[i].stage == built[i].stage or is_split(built, i))
+      and (nodes[i].stage == built[i].stage or built[i].stage == no_stage)
   }
 }
+
+spec fn unstaged(nodes: [Node]) -> Int { nodes.count(node => node.stage == no_stage) }
 
 proof fn stages_keep_closed(map: Survey, nodes: [Node], built: [Node]) {
   require are_closed(map, built, 0, none), differ_only_in_stages(nodes, built)
