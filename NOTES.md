@@ -8,7 +8,11 @@
   gives up only free space, so they never are. The border between them always costs its full price,
   which sets a lower limit on the budget even when there are no places.
 - **Which doorways stay open?** Those on the routes between named places. Any other doorway is free
-  space like the rest, and a tight budget may close it. To keep one, name a place in it.
+  space like the rest, and a tight budget may close it. A doorway is sure to stay open only if it's
+  the one way between two places. A place in it isn't enough, since the floor just beyond may be
+  given up, and a place on each side may be joined by a more open way round. Likewise a loop of four
+  places gets three routes, so neighbors may have to go the long way. Should a caller be able to name
+  a doorway that has to stay open? That would take a new argument to `encode`.
 
 ## Rules that must always hold
 1. A blocked or unknown cell never becomes free, whichever packets are lost, repeated or out of turn.

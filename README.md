@@ -62,9 +62,10 @@ Received:
 | `Receiver.new()`, `.add(packet)`, `.map`, `.is_complete()` | Rebuilds a map from packets in any order. It refuses one that's `:damaged` or from an `:other_map`, for which you start a new Receiver. |
 | `decode(packets)` | The same in one call, which fails if any packet is refused. |
 
-The robot is a square, `robot_width` cells wide, and is at a place when it covers that cell. NOTES.md
-has the other decisions, and core/packet.stet describes the bytes. A packet's header takes about 9
-bytes for a map of 256 cells a side.
+The robot is a square, `robot_width` cells wide, and is at a place when it covers that cell. A doorway
+is sure to stay open only if it's the one way between two places. NOTES.md has the other decisions,
+and core/packet.stet describes the bytes. A packet's header takes about 9 bytes for a map of 256 cells
+a side.
 
 demo/main.stet sends a clubhouse in 32-byte packets and loses one. To see it, build it with
 `stet build demo/main.stet -o tmp/demo` and run `tmp/demo`.
