@@ -44,6 +44,9 @@
   just enough to join each group, and the trip between two of its places may get longer.
 - The number of packets that a failure asks for is the least for the routes that were found. Other
   routes might need fewer.
+- The smallest packet that's allowed depends only on the map's longer side, so a radio that works goes
+  on working as the map is explored. It's 10 bytes for 256 cells and 12 for 1,024. A smaller one is
+  refused, even if this map's tiles would fit in a byte or two less.
 - Places and their names aren't sent.
 - A receiver with no packets has a map of one unknown cell, since it doesn't know the size yet.
 - A radio may pad a packet with zeros.

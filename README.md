@@ -121,7 +121,8 @@ radiomap.stet, on `Receiver.add`, and in proved.stet. `encode` doesn't check its
 - How much floor is kept. A map that fits is sent exactly, and a larger budget keeps all that a
   smaller one does. With packets of 12 bytes or more, floor is given up only when every packet of the
   budget is used. Another choice of squares may still keep a little more.
-- That the number of packets that's asked for is the least for the routes found.
+- That the number of packets that's asked for is the least for the routes found. The size that's asked
+  for suits any map with those sides, and may be a byte or two more than this one needs.
 - What `Grid.parse` reads and `picture` draws, and which route and stopping spot are chosen.
 
 The tests also compare connections with a slow, plain model, on generated maps and on simulated lidar

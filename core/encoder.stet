@@ -15,7 +15,7 @@ import ./survey { Survey }
 // The most that may be sent: this many packets, each of up to this many bytes.
 pub data Budget { packets: Size, packet_bytes: Size }
 
-// Each case has the least that would do.
+// The count is the least that would do. The size has room for any tile of a map with these sides.
 pub type BudgetTooSmall = needs_packets(Int) | needs_packet_bytes(Int)
 
 pub BudgetTooSmall is Shown {

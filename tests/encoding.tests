@@ -37,6 +37,15 @@ test "a budget that's too small is reported, with what would do" {
   expect decode(encode(map, [], 1, Budget { packets: 4, packet_bytes: 8 }).packets) == map
 }
 
+test "the smallest packet allowed depends on the map's sides, and not on its cells" {
+  (side, least) = each((256, 10), (1024, 12))
+  var map = Grid.filled(side, 4, :free)
+  map.set(0, 0, each(Cell.all))
+  smaller = Budget { ..plenty, packet_bytes: least - 1 }
+  expect encode(map, [], 1, smaller) fails :needs_packet_bytes(least)
+  expect encode(map, [], 1, Budget { ..plenty, packet_bytes: least }).received == map
+}
+
 fn radio(packets: Size) -> Budget { Budget { packets, packet_bytes: 10 } }
 
 // Returns the fewest packets that will do, as the failure reports it.
