@@ -1,12 +1,20 @@
 # Notes
 
 ## Open questions
+- **Are 16 bits enough to refuse a stale or damaged packet?** About one change to a map in 65,536
+  leaves its tag the same. A receiver then mixes the two versions, says that it's complete, and can
+  show a new wall as floor. At one change a second, that's a chance about once a day. About 7 in a
+  million damaged packets get through too, if the radio has no check of its own, and most of those
+  show some wall as floor. Making both checks 32 bits would change the format, and take about a fifth
+  more packets of 32 bytes. They're left at 16, since the radio carries so little.
 - **What shape is the robot?** The spec gives only a width. It's taken to be a square of that many
   cells, which slides up, down, left and right. A round robot could also use a diagonal passage that
   is too narrow for the square. Places that only such a passage joins are reported as not connected.
+  At 45 degrees, a robot 7 wide needs a passage 10 wide.
 - **May a wall and unexplored space ever be merged?** The spec keeps unexplored space distinct and
   gives up only free space, so they never are. The border between them always costs its full price,
-  which sets a lower limit on the budget even when there are no places.
+  which sets a lower limit on the budget even when there are no places. On one simulated lidar scan,
+  that border takes nearly all of the 31 packets needed, and merging the two would need only 2.
 - **Which doorways stay open?** Those on the routes between named places. Any other doorway is free
   space like the rest, and a tight budget may close it. A doorway is sure to stay open only if it's
   the one way between two places. A place in it isn't enough, since the floor just beyond may be
@@ -50,5 +58,4 @@
 - Places and their names aren't sent.
 - A receiver with no packets has a map of one unknown cell, since it doesn't know the size yet.
 - A radio may pad a packet with zeros.
-- Damage and packets of another map are each detected by 16 bits, so about one in 65,536 gets through.
-  Neither stops a deliberate forgery.
+- The checks for damage and for packets of another map don't stop a deliberate forgery.

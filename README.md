@@ -72,7 +72,8 @@ demo/main.stet sends a clubhouse in 32-byte packets and loses one. To see it, bu
 
 ## Speed
 bench/main.stet gave these times on one core, for furnished rooms with 20 places and 32-byte packets.
-A map of pure speckle, which is the worst case, takes about 7 times as long to encode.
+A map of pure speckle, which is the worst case, takes 6 to 10 times as long to encode. It also
+needs about 22 bytes of memory for each cell, which would be some 24 GB for the largest map.
 
 | Cells a side | Packets if exact | Fewest packets | Encode | Decode |
 |-:|-:|-:|-:|-:|
@@ -123,7 +124,8 @@ radiomap.stet, on `Receiver.add`, and in proved.stet. `encode` doesn't check its
   budget is used. Another choice of squares may still keep a little more.
 - That the number of packets that's asked for is the least for the routes found. The size that's asked
   for suits any map with those sides, and may be a byte or two more than this one needs.
-- What `Grid.parse` reads and `picture` draws, and which route and stopping spot are chosen.
+- What `Grid.parse` reads and `picture` draws, which route and stopping spot are chosen, and that
+  the routes listed in `encoding.plan` are enough to join each group.
 
 The tests also compare connections with a slow, plain model, on generated maps and on simulated lidar
 scans of about 300 cells a side with a robot 7 wide. test/large_maps.stet sends maps with the longest
