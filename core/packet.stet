@@ -261,6 +261,7 @@ pub fn Packer.finish(take self) -> Broadcast {
   for packet in packets { tag = checksum(tag, packet) }
   spec unsealed = packets
   for index in 0..packets.size {
+    // Sealing a packet changes neither its size nor its tiles.
     invariant every i in 0..index {
       packets[i].size == unsealed[i].size
         and has_body(packets[i], layout, division.part(i))

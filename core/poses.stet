@@ -209,7 +209,6 @@ pub fn Poses.stops_at(self, cell: Point) -> List<Point> {
         proof spans_are_joined(self, previous, (start, end), before[before.size - 1], nearest)
         if distance(nearest, center) < distance(stops[stops.size - 1], center) {
           stops[stops.size - 1] = nearest
-          proof stop_is_moved(self, before, nearest)
         }
       }
     }

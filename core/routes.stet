@@ -311,10 +311,7 @@ fn Search.run(take floor: Poses, stops: [Stop]) -> Search {
   }
 
   var search = Search.new(floor, proof_only(stops.map(stop => index_of(floor, stop.pose))))
-  for index, stop in stops {
-    proof fitting_pose_has_index(search.floor, stop.pose)
-    search.start_at(stop.pose, index)
-  }
+  for index, stop in stops { search.start_at(stop.pose, index) }
 
   search.spread(stops.size - 1)
   search
@@ -373,7 +370,6 @@ fn Search.spread(edit self, meetings_wanted: Int) {
       and @has_same_setup(old self)
       and @has_started(@stops.size)
       and @waiting == []
-    invariant 0 <= cost < bucket_count and front == []
     invariant idle >= 0 and are_empty_behind(@buckets, cost, idle)
     decreases (@unreached(), bucket_count - idle)
 
@@ -523,10 +519,8 @@ fn Search.way_back(self, start: Int) -> List<Point> {
     invariant way[0] == @floor.pose(start) and way[way.size - 1] == @floor.pose(pose)
     decreases @ages.size - @ages[pose]
 
-    prove @has_trail(pose)
     spec later = pose
     pose -= @moves[@floor.tolls[pose] - arrived]
-    prove @has_trail(pose)
     proof neighbors_are_a_move(@floor, later, pose)
     way.push(@floor.pose(pose))
   }
@@ -543,7 +537,6 @@ fn corridor(way: [Point], width: Side, map: ProofOnly<Grid>) -> List<Rect> {
     if is_floor(other, result) { has_way(other, width, way[0], way[way.size - 1]) }
   }
 
-  prove every pose in way { is_on_a_map(pose) }
   var legs = List<Rect>(), leg_start = way[0]
   for i in 1..way.size {
     invariant map.is_free(swept(width, leg_start, way[i - 1]))

@@ -59,6 +59,8 @@ pub fn Survey.new(map: Grid) -> Survey {
   ]
   for level in 0..layout.levels {
     invariant layers.size == level + 1
+
+    // Each layer so far sums up the map, so halving the last one gives a layer that does too.
     invariant every below in 0..layers.size { layers[below].sums_up(map, below) }
     invariant layers[0].protects_only_floor(map)
 

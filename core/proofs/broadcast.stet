@@ -73,7 +73,6 @@ pub proof fn packet_says(sent: Broadcast, i: Int, found: Contents?) {
   squares.run_is_short(layout, all)
   prove cuts[i] < cuts[i + 1]
   spec tiles = all[cuts[i]..cuts[i + 1]]
-  prove layout.is_run(tiles)
   spec contents = Contents {
     layout,
     tag: sent.tag(),
@@ -83,7 +82,6 @@ pub proof fn packet_says(sent: Broadcast, i: Int, found: Contents?) {
   }
 
   prove spells(sent.packets[i], contents)
-  prove contents.next == sent.start(i + 1)
 }
 
 pub proof fn starts_are_apart(sent: Broadcast) {

@@ -73,20 +73,9 @@ proof fn pairs_look_down(
       has_room(highest, stride, x, y) == map.is_free(Rect { x, y, width, height: reach + gain })
     }
   } by {
-    spec near = Rect { x, y, width, height: reach }
-    spec far = Rect { ..near, y: y + gain }
     prove has_room(highest, stride, x, y)
       == (has_room(tolls, stride, x, y) and has_room(tolls, stride, x, y + gain))
-    halves_are_free(map, Rect { ..near, height: reach + gain }, near, far)
   }
-}
-
-proof fn halves_are_free(map: Grid, whole: Rect, near: Rect, far: Rect) {
-  require near.x == whole.x, near.y == whole.y, near.width == far.width, near.height == far.height
-  require far.x + far.width == whole.x + whole.width, far.y + far.height == whole.y + whole.height
-  require (far.y == near.y and near.x <= far.x <= near.x + near.width)
-    or (far.x == near.x and near.y <= far.y <= near.y + near.height)
-  claim map.is_free(whole) == (map.is_free(near) and map.is_free(far))
 }
 
 proof fn floor_is_room(poses: Poses) {
@@ -140,17 +129,4 @@ proof fn spans_are_joined(
   travel.move_is_way(map, width, upper, lower)
   travel.way_reverses(map, width, upper, old_stop)
   travel.ways_join(map, width, old_stop, upper, lower)
-}
-
-proof fn stop_is_moved(poses: Poses, stops: [Point], stop: Point) {
-  require stops.size > 0, has_way(poses.map, poses.robot_width, stops[stops.size - 1], stop)
-
-  spec moved = stops.with_item_at(stops.size - 1, stop)
-  claim every pose: Point {
-    if poses.reaches_any(pose, stops) { poses.reaches_any(pose, moved) }
-  } by {
-    if has_way(poses.map, poses.robot_width, pose, stops[stops.size - 1]) {
-      travel.ways_join(poses.map, poses.robot_width, pose, stops[stops.size - 1], stop)
-    }
-  }
 }

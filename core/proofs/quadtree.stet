@@ -222,13 +222,11 @@ proof fn quarter_is_added(
     builder.has_added(before, map, square.part(index))
   claim builder.has_added_quarters(opened, map, square, index + 1)
 
-  spec quarter = square.part(index)
   spec after = map.layout.first_from(square, index + 1)
   squares.quarter_is(square, index)
   quarter_has_area(square, index)
   if index > 0 {
     squares.later_quarter_is_largest(map.layout, square, index)
-    prove map.layout.first_from(square, index) == quarter
     prove every i in opened.nodes.size..before.nodes.size {
       is_closed(map, builder.nodes, i, after)
     }

@@ -172,10 +172,6 @@ proof fn completion_is_true(receiver: Receiver, sent: Broadcast) {
   require sent.is_whole(), sent.has_all(receiver.heard)
   claim (receiver.first_missing is none)
     == every bytes in sent.packets { receiver.heard.has(bytes) }
-
-  if receiver.tag is none {} else {
-    prove tracks(receiver.links, receiver.first_missing, sent, receiver.heard)
-  }
 }
 
 pub proof fn map_shows_heard(receiver: Receiver, sent: Broadcast) {

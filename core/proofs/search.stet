@@ -316,8 +316,6 @@ proof fn bucket_is_taken(search: Search, before: Search, bucket: Int) {
   require search.waiting == before.buckets[bucket],
     search.buckets == before.buckets.with_item_at(bucket, [])
   claim search.is_sound()
-
-  prove search.forgets_nothing()
 }
 
 proof fn visit_is_done(search: Search, before: Search) {
@@ -328,7 +326,6 @@ proof fn visit_is_done(search: Search, before: Search) {
   claim search.is_sound()
 
   prove search.has_sound_queue()
-  prove search.forgets_nothing()
 }
 
 // The `count` buckets before the one for this cost are empty.

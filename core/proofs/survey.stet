@@ -69,11 +69,6 @@ proof fn shift_keeps_order(a: Int, b: Int, level: Level) {
   claim if 0 <= a <= b { 0 <= a >> level <= b >> level }
 }
 
-proof fn span_halves(cells: Side, level: Level) {
-  require level > 0
-  claim span(cells, level) == (span(cells, level - 1) + 1) / 2
-}
-
 proof fn nothing_beyond_edges(map: Grid, level: Level, x: Int, y: Int) {
   require x >= span(map.width, level) or y >= span(map.height, level)
   decreases level
@@ -108,7 +103,6 @@ proof fn halving_sums_up(below: Layer, layer: Layer, map: Grid, level: Level) {
   require level < 15, below.sums_up(map, level), layer.is_half_of(below)
   claim layer.sums_up(map, level + 1)
 
-  span_halves(map.width, level + 1)
   prove every y in 0..layer.height {
     every x in 0..layer.width {
       layer.at(x, y) & ~protected_mark == kinds(map, level + 1, x, y)
@@ -187,8 +181,8 @@ proof fn kinds_have_cell(map: Grid, level: Level, x: Int, y: Int) {
 
 proof fn square_has_same_column(square: Square, x: Int, y: Int) {
   require square.is_aligned(), square.has(x, y)
-  claim x >> square.level == square.x >> square.level by { cases square.level }
-  claim y >> square.level == square.y >> square.level by { cases square.level }
+  claim x >> square.level == square.x >> square.level
+  claim y >> square.level == square.y >> square.level
 }
 
 // Whether all of the map's cells in the tile have its value.

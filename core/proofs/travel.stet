@@ -9,7 +9,7 @@ pub proof fn fit_is_on_map(map: Grid, width: Side, pose: Point) {
 
 pub proof fn way_exists(way: Way, map: Grid, width: Side, from: Point, to: Point) {
   require way.leads(map, width, from, to)
-  claim has_way(map, width, from, to) by { unfold has_way(map, width, from, to) }
+  claim has_way(map, width, from, to)
 }
 
 pub proof fn move_is_way(map: Grid, width: Side, from: Point, to: Point) {
