@@ -1,0 +1,28 @@
+// What a receiver does with a packet of another map, or one that was damaged on the way.
+
+import radiomap { Budget, Grid, Receiver, Rect, encode }
+
+// A walled room of 32 cells a side, with a box whose top left cell is (x, y).
+fn room(x: Int, y: Int, box_side: Int = 4) -> Grid {
+  var map = Grid.filled(32, 32, :blocked)
+  map.fill(Rect { x: 1, y: 1, width: 30, height: 30 }, :free)
+  map.fill(Rect { x, y, width: box_side, height: box_side }, :blocked)
+  map
+}
+
+fn packets_of(map: Grid) -> List<List<u8>> {
+  encode(map, [], 1, Budget { packets: 100, packet_bytes: 32 }).packets
+}
+
+fn receiver_of(packets: [List<u8>]) -> Receiver {
+  var receiver = Receiver.new()
+  for bytes in packets { receiver.add(bytes) }
+  receiver
+}
+
+test "a room whose box has moved isn't mixed with the room as it was" {
+  (first, second) = each((room(16, 7), room(8, 12)), (room(8, 12), room(16, 7)))
+  var receiver = receiver_of(packets_of(first))
+  for bytes in packets_of(second) { expect receiver.add(bytes) fails :other_map }
+  expect receiver.is_complete() and receiver.map == first
+}
