@@ -26,3 +26,26 @@ test "a room whose box has moved isn't mixed with the room as it was" {
   for bytes in packets_of(second) { expect receiver.add(bytes) fails :other_map }
   expect receiver.is_complete() and receiver.map == first
 }
+
+// Each pair of rooms is tried once. There are some 670,000, so a tag of 16 bits would mix about 10.
+test "a receiver refuses the packets of a room with the box anywhere else" {
+  set_time_limit(120s)
+  box_side = each(4, 1)
+  var rooms = List<List<List<u8>>>()
+  for y in 1..=31 - box_side {
+    for x in 1..=31 - box_side { rooms.push(packets_of(room(x, y, box_side))) }
+  }
+
+  var mixed = Set<(Int, Int)>()
+  for heard, packets in rooms {
+    var receiver = receiver_of(packets[..1])
+    for other in heard + 1..rooms.size {
+      for bytes in rooms[other] {
+        receiver.add(bytes) catch :other_map { continue }
+        mixed.add((heard, other))
+      }
+    }
+  }
+
+  expect mixed.size == 0
+}
