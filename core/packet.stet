@@ -4,7 +4,7 @@
 // Fields are packed from the lowest bit of each byte. n is the level of the map's root.
 //
 //   16 bits   the CRC-16/X-25 of the rest of the packet
-//   16 bits   a tag that's the same in all the packets of one encoding
+//   32 bits   a tag that's the same in all the packets of one encoding
 //    4 bits   n
 //    n bits   the map's width - 1
 //    n bits   the map's height - 1
@@ -20,16 +20,30 @@
 part proofs/packet, proofs/broadcast
 
 import crc
+import xxh
 import cursor/low_bits
 import ./grid { Cell, Grid }
 import ./squares { Layout, Level, Square, Tile }
 
 const crc16 = crc.Crc.of(0x8408)
 
-// The bits of the CRC, the tag and the level.
-const fixed_header_bits = 36
+// The CRC and the tag are a packet's seal, which is filled in last.
+const crc_bytes = 2
+const seal_bytes = crc_bytes + 4
+const seal_bits = 8 * seal_bytes
 
-fn checksum(earlier: u16, bytes: [u8]) -> u16 { ~u16.wrap(crc16.update_raw(u32(~earlier), bytes)) }
+// The bits of the seal and the level.
+const fixed_header_bits = seal_bits + 4
+
+fn checksum(bytes: [u8]) -> u16 { ~u16.wrap(crc16.update_raw(0xffff, bytes)) }
+
+// The tag comes from the contents, so a sender can't forget to change it when its map changes. It's
+// a hash, since with a CRC, an edit that went unnoticed on one map would do so on others too.
+fn tag_of(unsealed: [List<u8>]) -> u32 {
+  var hash = u64(0)
+  for packet in unsealed { hash = xxh.xxh64(packet, seed: hash) }
+  u32.wrap(hash)
+}
 
 fn header_bits(levels: Level) -> Int { fixed_header_bits + 4 * levels }
 
@@ -173,7 +187,9 @@ fn start_packet(edit writer: low_bits.Writer, layout: Layout, first: Square) {
   claim writer.position() == header_bits(layout.levels)
     and has_written_header(writer, layout, first)
 
-  writer.put(0, 32)  // `finish` fills in the CRC and the tag.
+  // `finish` fills in the CRC and the tag.
+  writer.put(0, 8 * crc_bytes)
+  writer.put(0, 32)
   put_field(edit writer, layout.levels, 4)
   for index, number in [layout.width - 1, layout.height - 1, first.x, first.y] {
     invariant writer.position() == fixed_header_bits + index * layout.levels
@@ -206,7 +222,7 @@ inline fn put_tile(
 }
 
 inline fn put_field(edit writer: low_bits.Writer, value: Int, bits: Int) {
-  proved require 0 <= bits <= 32, 0 <= value < 1 << bits, 32 <= writer.position() < 1 << 40
+  proved require 0 <= bits <= 32, 0 <= value < 1 << bits, seal_bits <= writer.position() < 1 << 40
   claim never panics
   claim writer.position() == (old writer).position() + bits
   claim has_written(writer, Field { at: (old writer).position(), bits, value })
@@ -256,9 +272,7 @@ pub fn Packer.finish(take self) -> Broadcast {
   packets.push(last)
   spec division = Division { layout, tiles, cuts: cuts + [tiles.size] }
 
-  // The tag comes from the contents, so a sender can't forget to change it when its map changes.
-  var tag = u16(0)
-  for packet in packets { tag = checksum(tag, packet) }
+  tag = tag_of(packets)
   spec unsealed = packets
   for index in 0..packets.size {
     // Sealing a packet changes neither its size nor its tiles.
@@ -274,20 +288,20 @@ pub fn Packer.finish(take self) -> Broadcast {
   Broadcast { packets, division: proof_only(division) }
 }
 
-fn seal(edit packet: List<u8>, tag: u16, layout: ProofOnly<Layout>, tiles: ProofOnly<List<Tile>>) {
+fn seal(edit packet: List<u8>, tag: u32, layout: ProofOnly<Layout>, tiles: ProofOnly<List<Tile>>) {
   proved require has_body(packet, layout, tiles)
   claim never panics
   claim packet.size == old packet.size
     and has_body(packet, layout, tiles)
     and is_sealed(packet, tag)
 
-  packet.store_le16(2, tag)
-  packet.store_le16(0, checksum(0, packet[2..]))
+  packet.store_le32(crc_bytes, tag)
+  packet.store_le16(0, checksum(packet[crc_bytes..]))
   proof sealing_keeps_body(packet, old packet, layout, tiles)
 }
 
 // What one packet says. `next` is where the following packet starts, or none if this is the last.
-pub data Contents { layout: Layout, tag: u16, start: Square, next: Square?, tiles: List<Tile> }
+pub data Contents { layout: Layout, tag: u32, start: Square, next: Square?, tiles: List<Tile> }
 
 // Returns none if the packet is damaged.
 pub fn read(padded: [u8]) -> Contents? {
@@ -311,12 +325,14 @@ pub fn read(padded: [u8]) -> Contents? {
     if spells(padded, contents) { packet == padded }
   }
 
-  if packet.size < 4 or packet.load_le16(0) != checksum(0, packet[2..]) { return none }
+  if packet.size < seal_bytes or packet.load_le16(0) != checksum(packet[crc_bytes..]) {
+    return none
+  }
 
   end = 8 * last + u64(packet[last]).bit_width() - 1
   (layout, start) = try read_header(packet)
   (tiles, next) = try read_tiles(packet, layout, start, end)
-  Contents { layout, tag: packet.load_le16(2), start, next, tiles }
+  Contents { layout, tag: packet.load_le32(crc_bytes), start, next, tiles }
 }
 
 // Returns the tiles from the header to the bit `end`, and where the tile after them would start.
@@ -398,9 +414,9 @@ fn read_header(packet: [u8]) -> (Layout, Square)? {
 }
 
 fn read_level(packet: [u8]) -> Level {
-  claim result == low_bits.number_at(packet, 32, 4)
+  claim result == low_bits.number_at(packet, seal_bits, 4)
 
-  bits = low_bits.peek_at(packet, 32)
+  bits = low_bits.peek_at(packet, seal_bits)
   Int(bits & 0xf)
 }
 

@@ -23,7 +23,7 @@ pub type Receiver {
   // All that has been heard so far. Before the first packet, it's a single unknown cell.
   pub readonly map: Grid,
   max_cells: Size,
-  tag: u16? = none,
+  tag: u32? = none,
 
   // Where each packet that came out of turn starts, and where the one after it does.
   links: Map<Square, Square?> = Map(),

@@ -13,8 +13,8 @@ pub spec fn Broadcast.has_all(self, heard: [List<u8>]) -> Bool {
   every bytes in heard { @packets.has(bytes) }
 }
 
-pub spec fn Broadcast.tag(self) -> u16 {
-  if @packets.size > 0 and @packets[0].size >= 4 { @packets[0].load_le16(2) } else { 0 }
+pub spec fn Broadcast.tag(self) -> u32 {
+  if @packets.size > 0 and @packets[0].size >= 6 { @packets[0].load_le32(2) } else { 0 }
 }
 
 spec fn Broadcast.tile_index(self, x: Int, y: Int) -> Int {
