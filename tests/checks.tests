@@ -1,6 +1,6 @@
 // What a receiver does with a packet of another map, or one that was damaged on the way.
 
-import radiomap { Budget, Grid, Receiver, Rect, encode }
+import radiomap { Budget, Grid, Receiver, Rect, decode, encode }
 
 // A walled room of 32 cells a side, with a box whose top left cell is (x, y).
 fn room(x: Int, y: Int, box_side: Int = 4) -> Grid {
@@ -48,4 +48,21 @@ test "a receiver refuses the packets of a room with the box anywhere else" {
   }
 
   expect mixed.size == 0
+}
+
+// This change to three bytes in a row leaves a CRC-16/X-25 as it was.
+test "a packet with three changed bytes is refused, whatever the receiver has heard" {
+  packets = packets_of(room(16, 7))
+  for index, bytes in packets {
+    others = packets[..index] + packets[index + 1..]
+    var fresh = Receiver.new(), waiting = receiver_of(others)
+    for at in 0..bytes.size - 2 {
+      var damaged = copy bytes
+      for i, change in [u8(0x11), 0x08, 0x01] { damaged[at + i] ^= change }
+      expect fresh.add(damaged) fails :damaged
+      expect waiting.add(damaged) fails :damaged
+    }
+
+    expect not waiting.is_complete() and waiting.map == decode(others)
+  }
 }
