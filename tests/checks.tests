@@ -1,6 +1,7 @@
 // What a receiver does with a packet of another map, or one that was damaged on the way.
 
 import radiomap { Budget, Grid, Receiver, Rect, decode, encode }
+import random
 
 // A walled room of 32 cells a side, with a box whose top left cell is (x, y).
 fn room(x: Int, y: Int, box_side: Int = 4) -> Grid {
@@ -65,4 +66,24 @@ test "a packet with three changed bytes is refused, whatever the receiver has he
 
     expect not waiting.is_complete() and waiting.map == decode(others)
   }
+}
+
+// A CRC of 16 bits would let about 10 of these through. Each is the first packet that its receiver
+// hears, so the tag is no help.
+test "of a million packets damaged at random, none is accepted" {
+  set_time_limit(120s)
+  packets = packets_of(room(16, 7))
+  var rng = random.new(1), accepted = 0
+  for _ in 0..1_000_000 {
+    var damaged = copy packets[rng.below(packets.size)], spots = List<Int>()
+    count = rng.between(3, 6)
+    while spots.size < count { spots.push_unique(rng.below(damaged.size)) }
+    for at in spots { damaged[at] ^= u8(rng.between(1, 255)) }
+
+    var receiver = Receiver.new()
+    receiver.add(damaged) catch :damaged { continue }
+    accepted += 1
+  }
+
+  expect accepted == 0
 }
