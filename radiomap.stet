@@ -50,7 +50,7 @@ pub fn encode(map: Grid, places: [Place], robot_width: Side, budget: Budget) -> 
   // It only fails for a bad place, or by asking for more than the budget has.
   claim (fails PlaceError) == not encoder.are_valid(map, places)
   claim if fails BudgetTooSmall(:needs_packets(count)) { count > budget.packets }
-  claim if fails BudgetTooSmall(:needs_packet_bytes(size)) { budget.packet_bytes < size <= 17 }
+  claim if fails BudgetTooSmall(:needs_packet_bytes(size)) { budget.packet_bytes < size <= 19 }
 
   encoder.encode(map, places, robot_width, budget)
 }

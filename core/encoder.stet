@@ -118,7 +118,7 @@ pub fn encode(map: Grid, places: [Place], robot_width: Side, budget: Budget) -> 
   claim if succeeds { result.plan.has_true_groups(map, robot_width, places) }
   claim (fails PlaceError) == not are_valid(map, places)
   claim if fails BudgetTooSmall(:needs_packets(count)) { count > budget.packets }
-  claim if fails BudgetTooSmall(:needs_packet_bytes(size)) { budget.packet_bytes < size <= 17 }
+  claim if fails BudgetTooSmall(:needs_packet_bytes(size)) { budget.packet_bytes < size <= 19 }
 
   // What the budget has to be, for the rules in proved.stet.
   spec least_bytes = packet.min_bytes(Layout.new(map.width, map.height))

@@ -3,7 +3,7 @@
 //
 // Fields are packed from the lowest bit of each byte. n is the level of the map's root.
 //
-//   16 bits   the CRC-16/X-25 of the rest of the packet
+//   32 bits   the CRC-32C of the rest of the packet
 //   32 bits   a tag that's the same in all the packets of one encoding
 //    4 bits   n
 //    n bits   the map's width - 1
@@ -25,17 +25,15 @@ import cursor/low_bits
 import ./grid { Cell, Grid }
 import ./squares { Layout, Level, Square, Tile }
 
-const crc16 = crc.Crc.of(0x8408)
-
 // The CRC and the tag are a packet's seal, which is filled in last.
-const crc_bytes = 2
+const crc_bytes = 4
 const seal_bytes = crc_bytes + 4
 const seal_bits = 8 * seal_bytes
 
 // The bits of the seal and the level.
 const fixed_header_bits = seal_bits + 4
 
-fn checksum(bytes: [u8]) -> u16 { ~u16.wrap(crc16.update_raw(0xffff, bytes)) }
+fn checksum(bytes: [u8]) -> u32 { crc.crc32c(0, bytes) }
 
 // The tag comes from the contents, so a sender can't forget to change it when its map changes. It's
 // a hash, since with a CRC, an edit that went unnoticed on one map would do so on others too.
@@ -188,7 +186,7 @@ fn start_packet(edit writer: low_bits.Writer, layout: Layout, first: Square) {
     and has_written_header(writer, layout, first)
 
   // `finish` fills in the CRC and the tag.
-  writer.put(0, 8 * crc_bytes)
+  writer.put(0, 32)
   writer.put(0, 32)
   put_field(edit writer, layout.levels, 4)
   for index, number in [layout.width - 1, layout.height - 1, first.x, first.y] {
@@ -296,7 +294,7 @@ fn seal(edit packet: List<u8>, tag: u32, layout: ProofOnly<Layout>, tiles: Proof
     and is_sealed(packet, tag)
 
   packet.store_le32(crc_bytes, tag)
-  packet.store_le16(0, checksum(packet[crc_bytes..]))
+  packet.store_le32(0, checksum(packet[crc_bytes..]))
   proof sealing_keeps_body(packet, old packet, layout, tiles)
 }
 
@@ -325,7 +323,7 @@ pub fn read(padded: [u8]) -> Contents? {
     if spells(padded, contents) { packet == padded }
   }
 
-  if packet.size < seal_bytes or packet.load_le16(0) != checksum(packet[crc_bytes..]) {
+  if packet.size < seal_bytes or packet.load_le32(0) != checksum(packet[crc_bytes..]) {
     return none
   }
 

@@ -13,10 +13,10 @@ fn tile(x: Int, y: Int, level: Int, cell: Cell) -> Tile {
 // Builds a packet with a correct CRC from its bits after the tag, written in the order they're
 // sent.
 fn sealed(bits: Str) -> List<u8> {
-  var writer = low_bits.Writer.append_to(List.filled(6, u8(0)))
+  var writer = low_bits.Writer.append_to(List.filled(8, u8(0)))
   for digit in bits.replace(" ", "").bytes { writer.put(Int(digit == '1'), 1) }
   var packet = writer.finish()
-  packet.store_le16(0, checksum(packet[2..]))
+  packet.store_le32(0, checksum(packet[4..]))
   packet
 }
 
@@ -31,7 +31,7 @@ fn random_tiles(layout: Layout, seed: u32) -> List<Tile> {
   tiles
 }
 
-test "the CRC has the standard's check value" { expect checksum("123456789") == 0x906e }
+test "the CRC has the standard's check value" { expect checksum("123456789") == 0xe306_9283 }
 
 test "the format, worked by hand" {
   // ..#
@@ -39,7 +39,7 @@ test "the format, worked by hand" {
   tiles = [tile(0, 0, 1, :free), tile(2, 0, 0, :blocked), tile(2, 1, 0, :unknown)]
   expected = sealed("0100  01 10 00 00  0110 00 11  1")
   packets = pack(Layout.new(3, 2), tiles, 32)
-  expect packets.size == 1 and packets[0][6..] == expected[6..]
+  expect packets.size == 1 and packets[0][8..] == expected[8..]
   expect read(expected)?.tiles == tiles
 }
 

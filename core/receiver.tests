@@ -49,7 +49,7 @@ test "a packet from before the map changed is refused" {
 
 test "a refused packet doesn't decide which map is being received" {
   var receiver = Receiver.new(max_cells: 15)
-  expect receiver.add([1, 2, 3, 4, 5, 6]) fails :damaged
+  expect receiver.add([1, 2, 3, 4, 5, 6, 7, 8, 9, 10]) fails :damaged
   expect receiver.add(packets_of(hall)[0]) fails :map_too_large(16)
   for bytes in packets_of(hall[..15]) { receiver.add(bytes) }
   expect receiver.is_complete() and "{receiver.map}" == hall[..15]

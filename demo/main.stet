@@ -42,7 +42,7 @@ fn send(map: Grid, packets: Size) -> Encoding {
 fn main() {
   map = Grid.parse(clubhouse)
 
-  for packets in [1, 2, 4, 6] {
+  for packets in [1, 3, 4, 6] {
     encoding = send(map, packets) catch BudgetTooSmall(problem) {
       Console.print("In {packets.with_noun("packet", "packets")}, {problem}.")
       continue

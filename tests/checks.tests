@@ -1,5 +1,6 @@
 // What a receiver does with a packet of another map, or one that was damaged on the way.
 
+import codec
 import radiomap { Budget, Grid, Receiver, Rect, decode, encode }
 import random
 
@@ -86,4 +87,22 @@ test "of a million packets damaged at random, none is accepted" {
   }
 
   expect accepted == 0
+}
+
+test "a packet in the format that had 16-bit checks is refused as damaged" {
+  hex = "3a4d4365f53fa72699c46653286c0a859964129b4261128510"
+  bytes = codec.from_hex(hex) else panic("the packet is written in hex")
+  var receiver = receiver_of(each([], packets_of(room(16, 7))))
+  expect receiver.add(bytes) fails :damaged
+}
+
+test "packets that are reversed, padded and repeated are all accepted" {
+  var receiver = Receiver.new()
+  for bytes in packets_of(room(16, 7)).reversed() {
+    padded = bytes + List.filled(40 - bytes.size, u8(0))
+    receiver.add(padded)
+    receiver.add(padded)
+  }
+
+  expect receiver.is_complete() and receiver.map == room(16, 7)
 }

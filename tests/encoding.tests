@@ -3,19 +3,19 @@ import random
 import ./model
 import ./samples
 
-const plenty = Budget { packets: 100_000, packet_bytes: 18 }
+const plenty = Budget { packets: 100_000, packet_bytes: 20 }
 
 test "with room to spare, the map arrives exactly" (seed: u32) {
   var rng = random.new(seed)
   map = samples.random_map(edit rng, 40)
   packets = encode(map, [], 1, plenty).packets
-  expect packets.all(packet => packet.size <= 18)
+  expect packets.all(packet => packet.size <= 20)
   expect decode(packets) == map
 }
 
 test "a map of one kind of cell takes one small packet" {
   map = Grid.filled(each(1, 300), each(1, 2, 513), each(Cell.all))
-  expect decode(encode(map, [], 1, Budget { packets: 1, packet_bytes: 14 }).packets) == map
+  expect decode(encode(map, [], 1, Budget { packets: 1, packet_bytes: 16 }).packets) == map
 }
 
 test "the longest sides can be sent" {
@@ -30,16 +30,16 @@ test "a budget that's too small is reported, with what would do" {
   map = Grid.parse("#?#?#?#?#?#?#?#?")
   expect encode(map, [], 1, Budget {
     packets: 9,
-    packet_bytes: each(0, 9),
-  }) fails :needs_packet_bytes(10)
+    packet_bytes: each(0, 11),
+  }) fails :needs_packet_bytes(12)
 
-  too_few = Budget { packets: each(0, 3), packet_bytes: 10 }
+  too_few = Budget { packets: each(0, 3), packet_bytes: 12 }
   expect encode(map, [], 1, too_few) fails :needs_packets(4)
-  expect decode(encode(map, [], 1, Budget { packets: 4, packet_bytes: 10 }).packets) == map
+  expect decode(encode(map, [], 1, Budget { packets: 4, packet_bytes: 12 }).packets) == map
 }
 
 test "the smallest packet allowed depends on the map's sides, and not on its cells" {
-  (side, least) = each((256, 12), (1024, 14))
+  (side, least) = each((256, 14), (1024, 16))
   var map = Grid.filled(side, 4, :free)
   map.set(0, 0, each(Cell.all))
   smaller = Budget { ..plenty, packet_bytes: least - 1 }
@@ -47,7 +47,7 @@ test "the smallest packet allowed depends on the map's sides, and not on its cel
   expect encode(map, [], 1, Budget { ..plenty, packet_bytes: least }).received == map
 }
 
-fn radio(packets: Size) -> Budget { Budget { packets, packet_bytes: 12 } }
+fn radio(packets: Size) -> Budget { Budget { packets, packet_bytes: 14 } }
 
 // Returns the fewest packets that will do, as the failure reports it.
 fn fewest_packets(map: Grid, places: [Place], robot_width: Int) -> Int {
@@ -85,7 +85,7 @@ test "a tight budget closes a doorway only if no route needs it" {
     """
 
   // In a byte less, the upper doorway could only be sent closed.
-  smaller = Budget { packets: 1, packet_bytes: 11 }
+  smaller = Budget { packets: 1, packet_bytes: 13 }
   expect encode(map, places, 2, smaller) fails :needs_packets(2)
   expect decode(encode(map, [], 2, smaller).packets).at(3, 1) == :blocked
 }
@@ -97,10 +97,10 @@ test "a hall of pillars keeps most of its floor when the budget is a packet shor
   }
 
   // In 18 packets, each pillar can be sent as a square of 8 cells a side.
-  expect encode(map, [], 3, Budget { packets: 18, packet_bytes: 34 }).sacrificed_area() <= 256 * 63
+  expect encode(map, [], 3, Budget { packets: 18, packet_bytes: 36 }).sacrificed_area() <= 256 * 63
 
   // A packet less has room for all but about a tenth of those.
-  encoding = encode(map, [], 3, Budget { packets: 17, packet_bytes: 34 })
+  encoding = encode(map, [], 3, Budget { packets: 17, packet_bytes: 36 })
   expect encoding.sacrificed_area() < map.cells.size / 3
 }
 
@@ -117,7 +117,7 @@ test "floor is given up only when every packet of the budget is used" (seed: u32
   robot_width = 1 + rng.below(3)
 
   // From this size up, a packet has room for the four quarters of any square.
-  packet_bytes = 14 + rng.below(21)
+  packet_bytes = 16 + rng.below(21)
   exact = encode(map, places, robot_width, Budget { ..plenty, packet_bytes }).packets.size
   for _ in 0..8 {
     budget = Budget { packets: 1 + rng.below(exact), packet_bytes }
@@ -138,7 +138,7 @@ test "at every budget, only floor is lost and places stay connected" (seed: u32)
   var coarser = Grid.filled(map.width, map.height, :blocked)
   for count in [fewest, fewest + 1, fewest + 2 + rng.below(6)] {
     packets = encode(map, places, robot_width, radio(count)).packets
-    expect packets.size <= count and packets.all(packet => packet.size <= 12)
+    expect packets.size <= count and packets.all(packet => packet.size <= 14)
 
     received = decode(packets)
     expect received.width == map.width and received.height == map.height

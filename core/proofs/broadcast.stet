@@ -14,7 +14,7 @@ pub spec fn Broadcast.has_all(self, heard: [List<u8>]) -> Bool {
 }
 
 pub spec fn Broadcast.tag(self) -> u32 {
-  if @packets.size > 0 and @packets[0].size >= 6 { @packets[0].load_le32(2) } else { 0 }
+  if @packets.size > 0 and @packets[0].size >= 8 { @packets[0].load_le32(4) } else { 0 }
 }
 
 spec fn Broadcast.tile_index(self, x: Int, y: Int) -> Int {

@@ -9,11 +9,11 @@ spec data Field { at: Int, bits: Int, value: Int }
 spec fn header_field(layout: Layout, first: Square, index: Int) -> Field {
   n = layout.levels
   match index {
-    0 => Field { at: 48, bits: 4, value: n }
-    1 => Field { at: 52, bits: n, value: layout.width - 1 }
-    2 => Field { at: 52 + n, bits: n, value: layout.height - 1 }
-    3 => Field { at: 52 + 2 * n, bits: n, value: first.x }
-    else => Field { at: 52 + 3 * n, bits: n, value: first.y }
+    0 => Field { at: 64, bits: 4, value: n }
+    1 => Field { at: 68, bits: n, value: layout.width - 1 }
+    2 => Field { at: 68 + n, bits: n, value: layout.height - 1 }
+    3 => Field { at: 68 + 2 * n, bits: n, value: first.x }
+    else => Field { at: 68 + 3 * n, bits: n, value: first.y }
   }
 }
 
@@ -68,7 +68,7 @@ proof fn code_fits(layout: Layout, tile: Tile) {
 // ### Writing
 
 spec fn has_written(writer: low_bits.Writer, field: Field) -> Bool {
-  field.at >= 48
+  field.at >= 64
     and field.bits >= 0
     and field.at + field.bits <= writer.position()
     and writer.number_at(field.at, field.bits) == field.value
@@ -106,7 +106,7 @@ proof fn field_is_kept(writer: low_bits.Writer, before: low_bits.Writer, field: 
 // ### Whole packets
 
 spec fn has_field(bytes: [u8], field: Field) -> Bool {
-  field.at >= 48 and low_bits.number_at(bytes, field.at, field.bits) == field.value
+  field.at >= 64 and low_bits.number_at(bytes, field.at, field.bits) == field.value
 }
 
 spec fn has_header(bytes: [u8], layout: Layout, first: Square) -> Bool {
@@ -115,7 +115,7 @@ spec fn has_header(bytes: [u8], layout: Layout, first: Square) -> Bool {
 
 // The last byte's highest 1 is at this bit.
 spec fn ends_at(bytes: [u8], end: Int) -> Bool {
-  end >= 52 and bytes.size == end / 8 + 1 and bytes[end / 8] >> (end % 8) == 1
+  end >= 68 and bytes.size == end / 8 + 1 and bytes[end / 8] >> (end % 8) == 1
 }
 
 // All of a packet but its CRC and its tag.
@@ -129,9 +129,9 @@ spec fn has_body(bytes: [u8], layout: Layout, tiles: [Tile]) -> Bool {
 }
 
 spec fn is_sealed(bytes: [u8], tag: u32) -> Bool {
-  6 <= bytes.size <= 1 << 48
-    and bytes.load_le32(2) == tag
-    and bytes.load_le16(0) == checksum(bytes[2..])
+  8 <= bytes.size <= 1 << 48
+    and bytes.load_le32(4) == tag
+    and bytes.load_le32(0) == checksum(bytes[4..])
 }
 
 // The bytes are the packet that says this.
@@ -197,7 +197,7 @@ proof fn padding_ends_body(
 proof fn sealing_keeps_body(bytes: [u8], before: [u8], layout: Layout, tiles: [Tile]) {
   require has_body(before, layout, tiles),
     bytes.size == before.size,
-    every i in 6..bytes.size { bytes[i] == before[i] }
+    every i in 8..bytes.size { bytes[i] == before[i] }
   claim has_body(bytes, layout, tiles)
 
   prove every field: Field {
@@ -241,8 +241,8 @@ pub spec fn Division.is_sent_as(self, packets: [List<u8>]) -> Bool {
     and @cuts[packets.size] == @tiles.size
     and @layout.is_run_from_root(@tiles)
     and packets.size > 0
-    and packets[0].size >= 6
-    and every bytes in packets { is_sealed(bytes, packets[0].load_le32(2)) }
+    and packets[0].size >= 8
+    and every bytes in packets { is_sealed(bytes, packets[0].load_le32(4)) }
 }
 
 proof fn body_is_added(
@@ -283,11 +283,11 @@ spec fn has_frame(bytes: [u8], contents: Contents) -> Bool {
 
 spec fn is_header(bytes: [u8], layout: Layout, first: Square) -> Bool {
   n = layout.levels
-  low_bits.number_at(bytes, 48, 4) == n
-    and low_bits.number_at(bytes, 52, n) == layout.width - 1
-    and low_bits.number_at(bytes, 52 + n, n) == layout.height - 1
-    and low_bits.number_at(bytes, 52 + 2 * n, n) == first.x
-    and low_bits.number_at(bytes, 52 + 3 * n, n) == first.y
+  low_bits.number_at(bytes, 64, 4) == n
+    and low_bits.number_at(bytes, 68, n) == layout.width - 1
+    and low_bits.number_at(bytes, 68 + n, n) == layout.height - 1
+    and low_bits.number_at(bytes, 68 + 2 * n, n) == first.x
+    and low_bits.number_at(bytes, 68 + 3 * n, n) == first.y
 }
 
 spec fn has_tiles(bytes: [u8], layout: Layout, tiles: [Tile], start: Square, end: Int) -> Bool {
