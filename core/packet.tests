@@ -65,6 +65,11 @@ test "the longest tile fits in the smallest packet, at every level" {
   expect packet.size == min_bytes(layout) and read(packet)?.tiles == [first]
 }
 
+test "the header and the end mark take 69 bits, and 4 more for each level" {
+  levels = each(0..=15)
+  expect Meter.new(Layout.new(1 << levels, 1), 32).capacity == 256 - 69 - 4 * levels
+}
+
 test "a radio may pad a packet with zeros" {
   packet = sealed("0000 10 1")
   expect read(packet + [0, 0, 0])?.tiles == [tile(0, 0, 0, :free)]

@@ -69,7 +69,7 @@ test "a packet with three changed bytes is refused, whatever the receiver has he
   }
 }
 
-// A CRC of 16 bits would let about 10 of these through. Each is the first packet that its receiver
+// A CRC of 16 bits would let about 7 of these through. Each is the first packet that its receiver
 // hears, so the tag is no help.
 test "of a million packets damaged at random, none is accepted" {
   set_time_limit(120s)

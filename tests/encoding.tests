@@ -47,6 +47,13 @@ test "the smallest packet allowed depends on the map's sides, and not on its cel
   expect encode(map, [], 1, Budget { ..plenty, packet_bytes: least }).received == map
 }
 
+test "an empty floor is sent exactly in the size that's asked for" {
+  (width, least) = each((256, 14), (1024, 16), (32_768, 19))
+  map = Grid.filled(width, 4, :free)
+  expect encode(map, [], 1, Budget { packets: 5, packet_bytes: 0 }) fails :needs_packet_bytes(least)
+  expect encode(map, [], 1, Budget { packets: 5, packet_bytes: least }).sacrificed_area() == 0
+}
+
 fn radio(packets: Size) -> Budget { Budget { packets, packet_bytes: 14 } }
 
 // Returns the fewest packets that will do, as the failure reports it.
@@ -97,7 +104,7 @@ test "a hall of pillars keeps most of its floor when the budget is a packet shor
   }
 
   // In 18 packets, each pillar can be sent as a square of 8 cells a side.
-  expect encode(map, [], 3, Budget { packets: 18, packet_bytes: 36 }).sacrificed_area() <= 256 * 63
+  expect encode(map, [], 3, Budget { packets: 18, packet_bytes: 36 }).sacrificed_area() <= 15_312
 
   // A packet less has room for all but about a tenth of those.
   encoding = encode(map, [], 3, Budget { packets: 17, packet_bytes: 36 })
