@@ -22,7 +22,7 @@ fn main() {
     """)
 
   places = [Place { name: "dock", x: 0, y: 0 }, Place { name: "door", x: 7, y: 0 }]
-  budget = Budget { packets: 1, packet_bytes: 10 }
+  budget = Budget { packets: 1, packet_bytes: 14 }
   encoding = radiomap.encode(map, places, robot_width: 2, budget: budget)
   for name in encoding.plan.cut_off { Console.print("There's no route to {name}.") }
   Console.print("{encoding.sacrificed_area()} cells were given up:\n{encoding.picture()}")
@@ -64,11 +64,26 @@ Received:
 
 The robot is a square, `robot_width` cells wide, and is at a place when it covers that cell. A doorway
 is sure to stay open only if it's the one way between two places. NOTES.md has the other decisions,
-and core/packet.stet describes the bytes. A packet's header takes about 9 bytes for a map of 256 cells
+and core/packet.stet describes the bytes. A packet's header takes about 13 bytes for a map of 256 cells
 a side.
 
 demo/main.stet sends a clubhouse in 32-byte packets and loses one. To see it, build it with
 `stet build demo/main.stet -o tmp/demo` and run `tmp/demo`.
+
+## Damaged and stale packets
+A packet that's wrongly accepted can show a wall as floor, so each has two checks of 32 bits. Neither
+relies on the other, and neither stops a deliberate forgery.
+
+| A packet that's | Is refused as | By | And gets through |
+|-|-|-|-|
+| Damaged by accident, even the first one heard | `:damaged` | A CRC-32C of the packet | About once in 4.3 billion |
+| From another map, or another version of this one | `:other_map` | A tag, which is a hash of the whole encoding | About once in 4.3 billion |
+
+All the packets of an encoding have one tag, so if two maps share it, all of their packets can mix. A
+receiver keeps to the map of the first packet that it accepts, and can't tell which of two is newer.
+
+The checks take 8 bytes of every packet. With 32-byte packets, a map needs a fifth to a quarter more
+of them than it would with checks of 16 bits, which would let about one in 65,536 through.
 
 ## Speed
 bench/main.stet gave these times on one core, for furnished rooms with 20 places and 32-byte packets.
@@ -77,10 +92,10 @@ needs about 22 bytes of memory for each cell, which would be some 24 GB for the 
 
 | Cells a side | Packets if exact | Fewest packets | Encode | Decode |
 |-:|-:|-:|-:|-:|
-| 256 | 31 | 5 | 1.2 ms | 0.04 ms |
-| 1,024 | 928 | 62 | 20 ms | 1 ms |
-| 4,096 | 16,150 | 857 | 0.6 s | 23 ms |
-| 32,768 | 1,134,694 | 56,677 | 105 s, in under 8 GB | 2.4 s |
+| 256 | 38 | 6 | 0.7 ms | 0.03 ms |
+| 1,024 | 1,131 | 75 | 13 ms | 0.7 ms |
+| 4,096 | 19,894 | 1,056 | 0.3 s | 17 ms |
+| 32,768 | 1,422,941 | 71,078 | 60 s, in about 8 GB | 1.4 s |
 
 ## How sure it is
 **Proved,** for every map, set of places, robot width and budget. The claims are on `encode` in
@@ -100,14 +115,15 @@ radiomap.stet, on `Receiver.add`, and in proved.stet. `encode` doesn't check its
 - The number of packets and the size of each are within the budget.
 - `encode` fails only for a bad place or by asking for more than the budget has. If it asks for more
   packets, it doesn't fail once it has them. If it asks for larger ones, it asks only once, and for
-  at most 15 bytes.
+  at most 19 bytes.
 - `encode`, `decode` and `Receiver.add` always end, and don't panic, whatever bytes arrive. A packet
   that's refused changes nothing.
 - `Grid.new`, `Grid.parse`, `picture` and `sacrificed_area` don't panic.
 
 **Where the proofs stop.**
 - What a receiver has is proved only while all that it has accepted are one encoding's packets, byte
-  for byte. A damaged or stale packet that gets past the 16-bit checks can show a wall as floor.
+  for byte. A damaged or stale packet that gets past the checks can show a wall as floor. The odds
+  of that come from the checks' sizes, and aren't proved.
 - Places are proved to be connected only once every packet has arrived. A lost one may cut a route.
 - They don't cover running out of memory, or out of stack in the encoder's recursion, which goes down
   at most 15 levels of squares. `encode` panics if it's given billions of places.
@@ -118,9 +134,10 @@ radiomap.stet, on `Receiver.add`, and in proved.stet. `encode` doesn't check its
 
 **Only tested:**
 - That damaged and stale packets are refused, that padded ones are accepted, and that `max_cells` is
-  enforced.
+  enforced. The tests try a million damaged packets and some 670,000 pairs of maps. That's enough to
+  catch a check of 16 bits, but not to measure odds of one in a billion.
 - How much floor is kept. A map that fits is sent exactly, and a larger budget keeps all that a
-  smaller one does. With packets of 12 bytes or more, floor is given up only when every packet of the
+  smaller one does. With packets of 16 bytes or more, floor is given up only when every packet of the
   budget is used. Another choice of squares may still keep a little more.
 - That the number of packets that's asked for is the least for the routes found. The size that's asked
   for suits any map with those sides, and may be a byte or two more than this one needs.
