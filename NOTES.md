@@ -8,18 +8,23 @@ None.
    A packet of another map, or one damaged by accident, gets past that at most once in a billion.
    Each of the two holds by itself, and the one for damage holds for the first packet that a receiver
    hears. Deliberate forgery is out of scope.
-2. Only floor is given up: once every packet has arrived, each wall is still a wall, and each
-   unexplored cell is still unknown.
+2. Only floor and hidden space are given up: once every packet has arrived, each wall is still a
+   wall, and each unexplored cell that isn't hidden is still unknown. With an exploring depth, an
+   unknown cell is near if at most that many steps lead to it from a free cell of the sender's map,
+   each up, down, left or right onto an unknown cell of the map. The other unknown cells are hidden.
+   With no depth, none is.
 3. Named places that the robot could travel between stay connected, or the budget is reported as too
    small.
 4. Each packet decodes by itself, in any order, padded with zeros or not, and the area of a missing
    packet is unknown.
 5. No packet is longer than the radio carries, and there are no more packets than the budget allows.
-6. The floor that's reported as sacrificed is exactly the floor that the receiver doesn't get.
+6. The floor that's reported as sacrificed is exactly the floor that the receiver doesn't get. The
+   hidden cells that are reported are exactly the unknown cells that it gets as wall.
 7. Nothing that comes over the radio crashes the receiver, and a packet that it refuses changes
    nothing.
 8. A receiver is complete just when every packet has arrived.
 9. `encode` always ends with an answer or a failure, and doesn't panic.
+10. A sender that gives no depth gets the same packets, byte for byte, as before there were depths.
 
 ## Other rules
 - The robot is a square that slides up, down, left and right. Places that only a diagonal passage too
@@ -27,12 +32,19 @@ None.
 - `encode` protects only the routes between named places, and the robot's spot at each. Any other
   doorway is free space like the rest, and a tight budget may close it, even if a place is in it. A
   loop of four places gets three routes, so neighbors may have to go the long way.
-- Walls and unexplored space are never merged. The border between them always costs its full price,
-  which sets a lower limit on the budget even when there are no places.
+- Walls are never merged with unexplored space that isn't hidden. The border between them always
+  costs its full price, which sets a lower limit on the budget even when there are no places.
+- A hidden cell is given up only as part of a nested square that's sent as all wall. That square has
+  to hold a wall, and no near cell or protected floor.
+- The places and the robot's width play no part in which cells are hidden, and the depth plays none
+  in the routes, stops, groups and cut-off places.
 - Sacrificed floor becomes blocked if it's merged with a wall, and unknown if it's merged with
   unexplored space. A square that's all floor is only lost as part of a larger one.
-- If the exact map fits, nothing is given up. With more packets of the same size, no floor is lost
-  that fewer would have kept.
+- If the exact map fits, nothing is given up. With more packets of the same size, no floor or hidden
+  space is lost that fewer would have kept.
+- Hidden space goes before floor, in the smallest squares first. If giving up hidden space alone
+  would fit the budget, no floor is given up.
+- A budget that works with no depth works with any, and a smaller depth never needs more packets.
 - The robot stays on the map and on free cells. Everything beyond the edges is unknown.
 - The spot where the robot stands at a place is protected too, even if the place is cut off. It's as
   nearly centered on the place as there's room for.
@@ -42,8 +54,8 @@ None.
   If there's a way round, a route may lead from that place to itself.
 - Routes prefer open floor, which is cheap to send, so they aren't always the shortest. There are
   just enough to join each group, and the trip between two of its places may get longer.
-- The number of packets that a failure asks for is the least for the routes that were found. Other
-  routes might need fewer.
+- The number of packets that a failure asks for is the least for the depth and the routes that were
+  found. Other routes might need fewer.
 - The smallest packet that's allowed depends only on the map's longer side, so a radio that works goes
   on working as the map is explored. It's 14 bytes for 256 cells, 16 for 1,024 and 19 for 32,768. A
   smaller one is refused, even if this map's tiles would fit in a byte or two less.
