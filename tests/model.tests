@@ -44,3 +44,24 @@ pub fn connections(map: Grid, robot_width: Int, places: [Place]) -> Set<(Text, T
 fn covering(robot_width: Int, x: Int, y: Int) -> List<(Int, Int)> {
   List.filled_by(robot_width * robot_width, i => (x - i % robot_width, y - i / robot_width))
 }
+
+// Returns the unknown cells that can be reached from a free cell in at most `depth` steps.
+pub fn near_cells(map: Grid, depth: Int) -> Set<(Int, Int)> {
+  var near = Set<(Int, Int)>()
+  for _ in 0..depth {
+    var found = Set<(Int, Int)>()
+    for y in 0..map.height {
+      for x in 0..map.width {
+        if map.at(x, y) != :unknown { continue }
+        for from in [(x + 1, y), (x - 1, y), (x, y + 1), (x, y - 1)] {
+          if map.at(from.0, from.1) == :free or near.has(from) { found.add((x, y)) }
+        }
+      }
+    }
+
+    if found == near { break }
+    near = found
+  }
+
+  near
+}

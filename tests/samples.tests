@@ -1,7 +1,7 @@
 // Maps for the tests to work on.
 
 import random
-import ../core/grid { Cell, Grid, Rect }
+import ../core/grid { Cell, Grid, Rect, Side }
 import ../core/routes { Place }
 
 // Returns a floor with walls, clutter and unexplored patches. It's mostly free, so that a robot can
@@ -17,6 +17,31 @@ pub fn random_map(edit rng: random.Rng, max_side: Int) -> Grid {
   }
 
   map
+}
+
+// Returns unexplored space with rooms in it. Their walls have gaps, and there's clutter on both
+// sides of them.
+pub fn random_scan(edit rng: random.Rng, max_side: Int) -> Grid {
+  var map = Grid.filled(1 + rng.below(max_side), 1 + rng.below(max_side), :unknown)
+  for _ in 0..1 + rng.below(5) {
+    (x, y) = (rng.below(map.width), rng.below(map.height))
+    (width, height) = (1 + rng.below(map.width - x), 1 + rng.below(map.height - y))
+    map.fill(Rect { x, y, width, height }, :blocked)
+    if width > 2 and height > 2 {
+      inside = Rect { x: x + 1, y: y + 1, width: width - 2, height: height - 2 }
+      map.fill(inside, if rng.chance(0.8) { :free } else { :unknown })
+    }
+  }
+
+  for _ in 0..rng.below(map.cells.size / 8 + 3) {
+    map.set(rng.below(map.width), rng.below(map.height), Cell.all[rng.below(3)])
+  }
+
+  map
+}
+
+pub fn random_depth(edit rng: random.Rng) -> Side {
+  if rng.chance(0.1) { 32_768 } else { 1 + rng.below(6) }
 }
 
 // Returns a floor with rows of identical pillars or shelves, so that many scraps cost the same.
