@@ -1,12 +1,13 @@
 // A map as nested squares, at every stage of coarsening.
 //
 // Stage 0 is the exact map. Each later stage joins the quarters of one more square into a single
-// tile, giving up their floor. That saves only a few bits, so some stage nearly fills any budget.
+// tile, giving up their floor and hidden space. That saves only a few bits, so some stage nearly
+// fills any budget.
 //
 // A merge is all the stages that it takes to make one square a tile. Those that lose the least
 // floor for each bit that they save come first, so when one ends, no choice of merges has both
 // fewer bits and more floor. (This is the optimal tree pruning of Breiman, Friedman, Olshen and
-// Stone.)
+// Stone.) Those that give up only hidden space lose no floor, so they come before all the rest.
 
 part proofs/quadtree
 
@@ -57,7 +58,7 @@ pub fn Quadtree.new(map: Survey) -> Quadtree {
   var nodes = take builder.nodes, merges = take builder.merges
 
   // The sort is stable, so a merge stays after those inside it that have the same price.
-  merges.sort_by_int(merge => merge.price())
+  merges.sort_by_int(merge => merge.turn(nodes))
   spec built = nodes
   last_stage = set_stages(edit nodes, merges)
   proof stages_keep_closed(map, nodes, built)
@@ -173,6 +174,14 @@ type Merge { node: u32, lost: u32, saved: u32 }
 
 // The floor lost for each bit saved, in fixed point.
 fn Merge.price(self) -> Int { (Int(@lost) << 20) / @saved }
+
+// Where the merge comes in the order. Those that lose no floor would all have the same price, so
+// they go by size, and a scrap of hidden space is given up before a wide stretch.
+inline fn Merge.turn(self, nodes: [Node]) -> Int {
+  proved require @node < nodes.size
+
+  if @lost == 0 { Int(nodes[@node].level) - (max_level + 1) } else { @price() }
+}
 
 fn Merge.costs_no_more_than(self, other: Merge) -> Bool {
   u64(@lost) * other.saved <= u64(other.lost) * @saved

@@ -1,6 +1,7 @@
 import random
+import ../tests/model
 import ../tests/samples
-import ./grid { Grid, Rect }
+import ./grid { Grid, Rect, Side }
 import ./receiver
 
 fn Quadtree.map_at(self, stage: Size) -> Grid { receiver.decode(@packets(stage, 32).packets) }
@@ -28,10 +29,20 @@ fn ends_of_merges(map: Survey) -> List<Int> {
   builder.merges.map(merge => Int(tree.nodes[merge.node].stage))
 }
 
+// The test that calls this runs both with no depth and with one.
+fn random_input(edit rng: random.Rng, longest: Int) -> (Grid, Side?) {
+  if each(false, true) {
+    (samples.random_scan(edit rng, longest), samples.random_depth(edit rng))
+  } else {
+    (samples.random_map(edit rng, longest), none)
+  }
+}
+
 fn floor_of(map: Grid) -> Int { map.cells.count(cell => cell == :free) }
 
 // Tries every way to merge a square, and returns the most floor that each number of bits can keep.
-fn every_choice(map: Grid, x: Int, y: Int, side: Int) -> Map<Int, Int> {
+// The cells in `kept` have to stay unknown.
+fn every_choice(map: Grid, kept: [(Int, Int)], x: Int, y: Int, side: Int) -> Map<Int, Int> {
   var cells = List<Cell>()
   for row in y..min(y + side, map.height) {
     cells.extend(map.row(row)[min(x, map.width)..min(x + side, map.width)])
@@ -47,7 +58,7 @@ fn every_choice(map: Grid, x: Int, y: Int, side: Int) -> Map<Int, Int> {
   half = side / 2
   for (left, top) in [(x, y), (x + half, y), (x, y + half), (x + half, y + half)] {
     var sums = Map<Int, Int>()
-    for bits, floor in every_choice(map, left, top, half) {
+    for bits, floor in every_choice(map, kept, left, top, half) {
       for other_bits, other_floor in best {
         edit most = sums.get_or_insert(bits + other_bits, 0)
         most = max(most, floor + other_floor)
@@ -57,7 +68,8 @@ fn every_choice(map: Grid, x: Int, y: Int, side: Int) -> Map<Int, Int> {
     best = sums
   }
 
-  if not (cells.has(:blocked) and cells.has(:unknown)) { _ = best.get_or_insert(tile_bits, 0) }
+  has_kept = kept.any(((column, row)) => x <= column < x + side and y <= row < y + side)
+  if not (cells.has(:blocked) and has_kept) { _ = best.get_or_insert(tile_bits, 0) }
   best
 }
 
@@ -73,12 +85,30 @@ test "a square with protected floor is never merged" {
   expect stages(map) == ["#..# ....", "#.## ..##"]
 }
 
+test "hidden space goes before floor, and its smallest squares first" {
+  expect stages(Survey.new(Grid.parse("#????#.#\n??????##"), 1)) == [
+    "#????#.# ??????##",
+    "##???#.# ##????##",
+    "##??##.# ##??####",
+    "######.# ########",
+    "######## ########",
+    "######## ########",
+    "######## ########",
+  ]
+}
+
+test "a square with a near cell never becomes wall" {
+  map = Grid.parse(".??#")
+  expect stages(Survey.new(map, 1)) == [".??#", ".?##", "??##"]
+  expect stages(Survey.new(map, 2)) == [".??#", "???#"]
+}
+
 test "when a merge ends, no other choice keeps more floor in as few bits" (seed: u32) {
   var rng = random.new(seed)
-  map = samples.random_map(edit rng, 16)
-  tree = Quadtree.new(Survey.new(map))
-  choices = every_choice(map, 0, 0, 1 << tree.layout.levels)
-  for stage in [0] + ends_of_merges(Survey.new(map)) {
+  (map, depth) = random_input(edit rng, 16)
+  tree = Quadtree.new(Survey.new(map, depth))
+  choices = every_choice(map, model.kept_unknown(map, depth), 0, 0, 1 << tree.layout.levels)
+  for stage in [0] + ends_of_merges(Survey.new(map, depth)) {
     bits = tree.bits_at(stage)
     floor = floor_of(tree.map_at(stage))
     expect choices.get(bits) == floor
@@ -91,7 +121,8 @@ test "when a merge ends, no other choice keeps more floor in as few bits" (seed:
 
 test "each stage saves a few bits, and no more" (seed: u32) {
   var rng = random.new(seed)
-  tree = Quadtree.new(Survey.new(samples.random_map(edit rng, 32)))
+  (map, depth) = random_input(edit rng, 32)
+  tree = Quadtree.new(Survey.new(map, depth))
   bits = List.filled_by(tree.last_stage + 1, stage => tree.bits_at(stage))
 
   // A step down and four quarters take at most 13 bits, and the tile that replaces them at least 2.
@@ -100,7 +131,8 @@ test "each stage saves a few bits, and no more" (seed: u32) {
 
 test "a later stage never takes more packets" (seed: u32) {
   var rng = random.new(seed)
-  tree = Quadtree.new(Survey.new(samples.random_map(edit rng, 32)))
+  (map, depth) = random_input(edit rng, 32)
+  tree = Quadtree.new(Survey.new(map, depth))
   size = packet.min_bytes(tree.layout) + rng.below(3)
   counts = List.filled_by(tree.last_stage + 1, stage => tree.packet_count(stage, size))
   expect counts.reversed().is_sorted()

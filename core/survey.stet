@@ -3,15 +3,19 @@
 part proofs/survey
 
 import ./grid { Cell, Grid, Rect, Side }
+import ./hidden { is_hidden }
 import ./squares { Layout, Level, Square, Tile }
 
-// What a square holds, with a bit for each kind of cell, and one for floor that has to stay free.
+// What a square holds, with a bit for each kind of cell, one for floor that has to stay free, and
+// one for unknown space that has to stay unknown. With no depth, all of that counts as near.
 pub type Marks = u8
 
 const free_mark: Marks = 1
 const blocked_mark: Marks = 2
 const unknown_mark: Marks = 4
 const protected_mark: Marks = 8
+const near_mark: Marks = 16
+const kind_marks = free_mark | blocked_mark | unknown_mark
 
 fn mark_of(cell: Cell) -> Marks {
   match cell {
@@ -23,17 +27,18 @@ fn mark_of(cell: Cell) -> Marks {
 
 // Returns the value of all of a square's cells, or none if they differ.
 pub fn uniform_cell(marks: Marks) -> Cell? {
-  if marks & ~protected_mark == free_mark { return :free }
-  if marks == blocked_mark { return :blocked }
-  if marks == unknown_mark { return :unknown }
+  if marks & kind_marks == free_mark { return :free }
+  if marks & kind_marks == blocked_mark { return :blocked }
+  if marks & kind_marks == unknown_mark { return :unknown }
   none
 }
 
-// Returns what a square of mixed cells becomes if its floor is given up, or none if it has to be
-// split: it's on a route, or it has both walls and unexplored space.
+// Returns what a square of mixed cells becomes if it's sent as one tile, or none if it has to be
+// split: it's on a route, or it has both walls and near unknown space.
 pub fn merged_cell(marks: Marks) -> Cell? {
   if marks == free_mark | blocked_mark { return :blocked }
-  if marks == free_mark | unknown_mark { return :unknown }
+  if marks & ~free_mark == blocked_mark | unknown_mark { return :blocked }
+  if marks & ~near_mark == free_mark | unknown_mark { return :unknown }
   none
 }
 
@@ -44,18 +49,19 @@ pub type Survey {
   pub readonly layout: Layout,
   layers: List<Layer>,
   pub readonly map: ProofOnly<Grid>,
+  pub readonly depth: ProofOnly<Side?>,
 }
   claim @layout.width == @map.width and @layout.height == @map.height
   claim @layers.size == @layout.levels + 1
   claim every level in 0..@layers.size { @layers[level].sums_up(@map, level) }
   claim @layers[0].protects_only_floor(@map)
 
-pub fn Survey.new(map: Grid) -> Survey {
-  claim result.map == map
+pub fn Survey.new(map: Grid, depth: Side? = none) -> Survey {
+  claim result.map == map and result.depth == depth
 
   layout = Layout.new(map.width, map.height)
   var layers: List<Layer> = [
-    Layer { width: map.width, height: map.height, marks: marks_of(map.cells) },
+    Layer { width: map.width, height: map.height, marks: cell_marks(map, depth) },
   ]
   for level in 0..layout.levels {
     invariant layers.size == level + 1
@@ -69,13 +75,13 @@ pub fn Survey.new(map: Grid) -> Survey {
     layers.push(halved)
   }
 
-  Survey { layout, layers, map: proof_only(map) }
+  Survey { layout, layers, map: proof_only(map), depth: proof_only(depth) }
 }
 
 pub fn Survey.marks(self, square: Square) -> Marks {
   proved require @layout.nests(square)
   claim never panics
-  claim result & ~protected_mark == kinds_in(@map, square)
+  claim result & kind_marks == kinds_in(@map, square)
   claim result == @layers[square.level].at(square.x >> square.level, square.y >> square.level)
 
   layer = @layers[square.level]
@@ -103,7 +109,7 @@ pub spec fn Survey.protects_all(self, floor: Rect) -> Bool {
 pub fn Survey.protect(edit self, floor: Rect) {
   proved require floor.width > 0, floor.height > 0, @map.is_free(floor)
   claim never panics
-  claim @map == old @map and @layout == old @layout
+  claim @map == old @map and @depth == old @depth and @layout == old @layout
   claim every y in 0..@layout.height {
     every x in 0..@layout.width {
       if floor.has(x, y) or (old self).protects(x, y) { @protects(x, y) }
@@ -166,10 +172,14 @@ fn add_protected_mark(edit row: [Marks]) {
   for edit marks in row { marks |= protected_mark }
 }
 
-simd fn marks_of(cells: [Cell]) -> List<Marks> {
-  claim result.size == cells.size and every i in 0..cells.size { result[i] == mark_of(cells[i]) }
+fn cell_marks(map: Grid, depth: Side?) -> List<Marks> {
+  steps = depth else return marks_of(map.cells, i => map.cells[i] == :unknown)
+  near = hidden.near_cells(map, steps)
+  marks_of(map.cells, i => near[i])
+}
 
-  List.filled_by(cells.size, i => mark_of(cells[i]))
+simd fn marks_of(cells: [Cell], is_near: pure fn(Int) -> Bool) -> List<Marks> {
+  List.filled_by(cells.size, i => mark_of(cells[i]) | (if is_near(i) { near_mark } else { 0 }))
 }
 
 fn Layer.halved(self) -> Layer {

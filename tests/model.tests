@@ -65,3 +65,11 @@ pub fn near_cells(map: Grid, depth: Int) -> Set<(Int, Int)> {
 
   near
 }
+
+// Returns the unknown cells that aren't hidden, which with no depth is all of them.
+pub fn kept_unknown(map: Grid, depth: Int?) -> List<(Int, Int)> {
+  if depth is some(steps) { return near_cells(map, steps).keys() }
+  List
+    .filled_by(map.cells.size, i => (i % map.width, i / map.width))
+    .filter(((x, y)) => map.at(x, y) == :unknown)
+}

@@ -46,7 +46,7 @@ spec fn Layer.sums_up(self, map: Grid, level: Int) -> Bool {
   @width == span(map.width, level)
     and @height == span(map.height, level)
     and every y in 0..@height {
-      every x in 0..@width { @at(x, y) & ~protected_mark == kinds(map, level, x, y) }
+      every x in 0..@width { @at(x, y) & kind_marks == kinds(map, level, x, y) }
     }
 }
 
@@ -84,18 +84,18 @@ proof fn nothing_beyond_edges(map: Grid, level: Level, x: Int, y: Int) {
 
 proof fn marks_are_kinds(layer: Layer, map: Grid, level: Level, x: Int, y: Int) {
   require layer.sums_up(map, level), x >= 0, y >= 0
-  claim layer.at(x, y) & ~protected_mark == kinds(map, level, x, y)
+  claim layer.at(x, y) & kind_marks == kinds(map, level, x, y)
 
   if x >= layer.width or y >= layer.height { nothing_beyond_edges(map, level, x, y) }
 }
 
 proof fn kinds_add_up(a: Marks, b: Marks, c: Marks, d: Marks) {
-  spec mask = ~protected_mark
+  spec mask = kind_marks
   claim ((a | b) | (c | d)) & mask == (a & mask) | (b & mask) | (c & mask) | (d & mask) by bits
 }
 
 proof fn protected_mark_is_apart(marks: Marks) {
-  claim (marks | protected_mark) & ~protected_mark == marks & ~protected_mark by bits
+  claim (marks | protected_mark) & kind_marks == marks & kind_marks by bits
   claim (marks | protected_mark) & protected_mark != 0 by bits
 }
 
@@ -104,9 +104,7 @@ proof fn halving_sums_up(below: Layer, layer: Layer, map: Grid, level: Level) {
   claim layer.sums_up(map, level + 1)
 
   prove every y in 0..layer.height {
-    every x in 0..layer.width {
-      layer.at(x, y) & ~protected_mark == kinds(map, level + 1, x, y)
-    }
+    every x in 0..layer.width { layer.at(x, y) & kind_marks == kinds(map, level + 1, x, y) }
   } by {
     marks_are_kinds(below, map, level, 2 * x, 2 * y)
     kinds_add_up(
@@ -129,9 +127,7 @@ proof fn protecting_keeps_kinds(
   claim layer.sums_up(map, level)
 
   prove every y in 0..layer.height {
-    every x in 0..layer.width {
-      layer.at(x, y) & ~protected_mark == before.at(x, y) & ~protected_mark
-    }
+    every x in 0..layer.width { layer.at(x, y) & kind_marks == before.at(x, y) & kind_marks }
   } by {
     protected_mark_is_apart(before.at(x, y))
   }
@@ -194,13 +190,18 @@ pub spec fn is_exact(map: Grid, tile: Tile) -> Bool {
   }
 }
 
-// Whether the only cells that the tile changes are floor that isn't protected.
+// Whether a cell may be sent as this one. Only floor that isn't protected may change, and hidden
+// space may become wall.
+pub spec fn Survey.allows_cell(self, x: Int, y: Int, cell: Cell) -> Bool {
+  @map.cell(x, y) == cell
+    or (@map.cell(x, y) == :free and not @protects(x, y))
+    or (is_hidden(@map, @depth, x, y) and cell == :blocked)
+}
+
 pub spec fn Survey.allows(self, tile: Tile) -> Bool {
   every y in 0..@map.height {
     every x in 0..@map.width {
-      if tile.square.has(x, y) and @map.cell(x, y) != tile.cell {
-        @map.cell(x, y) == :free and not @protects(x, y)
-      }
+      if tile.square.has(x, y) { @allows_cell(x, y, tile.cell) }
     }
   }
 }
