@@ -142,7 +142,7 @@ pub fn encode(map: Grid, places: [Place], robot_width: Side, budget: Budget) -> 
   proof plan_stays_free(tree.survey, plan, received)
   Encoding {
     packets: sent.packets,
-    sacrificed: sacrifice.lost_floor(map, received),
+    sacrificed: sacrifice.lost_strips(map, received, :free),
     received,
     plan,
     sent: proof_only(sent),
@@ -178,9 +178,9 @@ pub spec fn Encoding.keeps_promises(self, map: Grid, budget: Budget) -> Bool {
 // The strips cover just the floor that the receiver doesn't get, and their widths add up to its
 // area.
 pub spec fn Encoding.reports_sacrifice(self, map: Grid) -> Bool {
-  sacrifice.lists_lost_floor(@sacrificed, map, @received)
+  sacrifice.lists_lost(@sacrificed, map, @received, :free)
     and (every strip in @sacrificed { sacrifice.is_strip(map, strip) })
-    and @sacrificed.sum(strip => strip.width) == sacrifice.lost_area(map, @received)
+    and @sacrificed.sum(strip => strip.width) == sacrifice.lost_area(map, @received, :free)
 }
 
 // Each place is on the map, and has a name of its own.

@@ -1,6 +1,6 @@
 // Compares a map with what its receiver gets.
 
-import ./grid { Grid, Rect, max_side }
+import ./grid { Cell, Grid, Rect, max_side }
 
 // Each blocked cell is still blocked, and each unknown cell is still unknown.
 pub spec fn loses_only_floor(map: Grid, received: Grid) -> Bool {
@@ -10,26 +10,26 @@ pub spec fn loses_only_floor(map: Grid, received: Grid) -> Bool {
     and every i in 0..map.cells.size { map.cells[i] == :free or received.cells[i] == map.cells[i] }
 }
 
-// Whether a cell is free on the map, and isn't for the receiver.
-pub spec fn is_lost(map: Grid, received: Grid, x: Int, y: Int) -> Bool {
-  map.cell(x, y) == :free and received.cell(x, y) != :free
+// Whether a cell is of this kind on the map, and isn't for the receiver.
+pub spec fn is_lost(map: Grid, received: Grid, kind: Cell, x: Int, y: Int) -> Bool {
+  map.cell(x, y) == kind and received.cell(x, y) != kind
 }
 
 // Each lost cell is in one of the strips, and no other cell is in any, on the map or off it.
-pub spec fn lists_lost_floor(strips: [Rect], map: Grid, received: Grid) -> Bool {
+pub spec fn lists_lost(strips: [Rect], map: Grid, received: Grid, kind: Cell) -> Bool {
   every y: Int {
     every x: Int {
-      strips.count(strip => strip.has(x, y)) == Int(is_lost(map, received, x, y))
+      strips.count(strip => strip.has(x, y)) == Int(is_lost(map, received, kind, x, y))
     }
   }
 }
 
-pub spec fn lost_area(map: Grid, received: Grid) -> Int {
-  range_list(0, map.height).sum(y => lost_in_row(map, received, y))
+pub spec fn lost_area(map: Grid, received: Grid, kind: Cell) -> Int {
+  range_list(0, map.height).sum(y => lost_in_row(map, received, kind, y))
 }
 
-spec fn lost_in_row(map: Grid, received: Grid, y: Int) -> Int {
-  range_list(0, map.width).count(x => is_lost(map, received, x, y))
+spec fn lost_in_row(map: Grid, received: Grid, kind: Cell, y: Int) -> Int {
+  range_list(0, map.width).count(x => is_lost(map, received, kind, x, y))
 }
 
 pub spec fn is_strip(map: Grid, strip: Rect) -> Bool {
@@ -38,13 +38,13 @@ pub spec fn is_strip(map: Grid, strip: Rect) -> Bool {
     and 0 <= strip.x < strip.x + strip.width <= map.width
 }
 
-// Returns the floor of `map` that isn't free in `received`, as strips one cell high, in reading
-// order.
-pub fn lost_floor(map: Grid, received: Grid) -> List<Rect> {
+// Returns the cells of one kind in `map` that are of another in `received`, as strips one cell
+// high, in reading order.
+pub fn lost_strips(map: Grid, received: Grid, kind: Cell) -> List<Rect> {
   require map.width == received.width, map.height == received.height
-  claim lists_lost_floor(result, map, received)
+  claim lists_lost(result, map, received, kind)
   claim every strip in result { is_strip(map, strip) }
-  claim result.sum(strip => strip.width) == lost_area(map, received)
+  claim result.sum(strip => strip.width) == lost_area(map, received, kind)
   claim result.sum(strip => strip.width) <= 1 << 30
   claim never panics
 
@@ -52,19 +52,20 @@ pub fn lost_floor(map: Grid, received: Grid) -> List<Rect> {
   for row in 0..map.height {
     invariant every y: Int {
       every x: Int {
-        strips.count(strip => strip.has(x, y)) == Int(y < row and is_lost(map, received, x, y))
+        strips.count(strip => strip.has(x, y))
+          == Int(y < row and is_lost(map, received, kind, x, y))
       }
     }
 
     invariant strips.sum(strip => strip.width) <= row * max_side
 
-    add_strips(map, received, row, edit strips)
+    add_strips(map, received, kind, row, edit strips)
   }
 
   strips
 }
 
-fn add_strips(map: Grid, received: Grid, row: Int, edit strips: List<Rect>) {
+fn add_strips(map: Grid, received: Grid, kind: Cell, row: Int, edit strips: List<Rect>) {
   require map.width == received.width, map.height == received.height, 0 <= row < map.height
   proved require every strip in strips { is_strip(map, strip) }
   claim every strip in strips { is_strip(map, strip) }
@@ -73,32 +74,32 @@ fn add_strips(map: Grid, received: Grid, row: Int, edit strips: List<Rect>) {
     every x: Int {
       strips.count(strip => strip.has(x, y))
         == (old strips).count(strip => strip.has(x, y))
-          + Int(y == row and is_lost(map, received, x, y))
+          + Int(y == row and is_lost(map, received, kind, x, y))
     }
   }
 
   claim strips.sum(strip => strip.width)
-    == (old strips).sum(strip => strip.width) + lost_in_row(map, received, row)
+    == (old strips).sum(strip => strip.width) + lost_in_row(map, received, kind, row)
 
   before = map.row(row)
   after = received.row(row)
   var start = 0
   for column in 0..before.size {
     invariant 0 <= start <= column and strips.size <= old strips.size + start
-    invariant every x in start..column { is_lost(map, received, x, row) }
+    invariant every x in start..column { is_lost(map, received, kind, x, row) }
     invariant every y: Int {
       every x: Int {
         strips.count(strip => strip.has(x, y))
           == (old strips).count(strip => strip.has(x, y))
-            + Int(y == row and x < start and is_lost(map, received, x, y))
+            + Int(y == row and x < start and is_lost(map, received, kind, x, y))
       }
     }
 
     invariant strips.sum(strip => strip.width) + column - start
       == (old strips).sum(strip => strip.width)
-        + range_list(0, column).count(x => is_lost(map, received, x, row))
+        + range_list(0, column).count(x => is_lost(map, received, kind, x, row))
 
-    if before[column] == :free and after[column] != :free { continue }
+    if before[column] == kind and after[column] != kind { continue }
     if start < column {
       strips.push(Rect { x: start, y: row, width: column - start, height: 1 })
     }
