@@ -1,6 +1,7 @@
 // The rules that are about several calls: one robot encodes a map, and another hears some of it.
 
 import ./core/encoder
+import ./core/hidden { is_hidden }
 import ./core/travel { can_travel }
 import ./radiomap { Budget, BudgetTooSmall, Encoding, Grid, Place, Receiver, Side, decode, encode }
 
@@ -29,24 +30,26 @@ pub proof fn receiver_has_what_it_heard(encoding: Encoding, receiver: Receiver) 
 }
 
 // However little a receiver has heard, its robot is never told that a wall or an unexplored cell is
-// floor, or that an unexplored cell is a wall.
+// floor, or that an unexplored cell is a wall unless it's hidden.
 pub proof fn receiver_is_never_misled(
   map: Grid,
   places: [Place],
   robot_width: Side,
   budget: Budget,
+  depth: Side?,
   receiver: Receiver,
   x: Int,
   y: Int,
 ) {
-  claim if encode(map, places, robot_width, budget) returns encoding
+  claim if encode(map, places, robot_width, budget, depth) returns encoding
       and encoding.has_all(receiver.heard) {
     map.at(x, y) == :free
       or receiver.map.at(x, y) == map.at(x, y)
       or receiver.map.at(x, y) == :unknown
+      or (is_hidden(map, depth, x, y) and receiver.map.at(x, y) == :blocked)
   }
 
-  if encode(map, places, robot_width, budget) returns encoding
+  if encode(map, places, robot_width, budget, depth) returns encoding
       and encoding.has_all(receiver.heard) {
     receiver_has_what_it_heard(encoding, receiver)
   }
@@ -59,18 +62,19 @@ pub proof fn complete_receiver_has_same_trips(
   places: [Place],
   robot_width: Side,
   budget: Budget,
+  depth: Side?,
   receiver: Receiver,
   from: Place,
   to: Place,
 ) {
   require places.has(from), places.has(to), receiver.is_complete()
-  claim if encode(map, places, robot_width, budget) returns encoding
+  claim if encode(map, places, robot_width, budget, depth) returns encoding
       and encoding.has_all(receiver.heard) {
     can_travel(receiver.map, robot_width, from.cell(), to.cell())
       == can_travel(map, robot_width, from.cell(), to.cell())
   }
 
-  if encode(map, places, robot_width, budget) returns encoding
+  if encode(map, places, robot_width, budget, depth) returns encoding
       and encoding.has_all(receiver.heard) {
     receiver_has_what_it_heard(encoding, receiver)
     travel.less_floor_adds_no_trip(map, receiver.map, robot_width, from.cell(), to.cell())
@@ -84,11 +88,13 @@ pub proof fn asked_packets_are_enough(
   robot_width: Side,
   small: Budget,
   larger: Budget,
+  depth: Side?,
 ) {
   require larger.packet_bytes == small.packet_bytes
-  claim if encode(map, places, robot_width, small) fails BudgetTooSmall(:needs_packets(count))
-      and larger.packets >= count {
-    not (encode(map, places, robot_width, larger) fails _)
+  claim if encode(map, places, robot_width, small, depth) fails BudgetTooSmall(
+    :needs_packets(count)
+  ) and larger.packets >= count {
+    not (encode(map, places, robot_width, larger, depth) fails _)
   }
 }
 
@@ -99,9 +105,13 @@ pub proof fn asked_size_is_enough(
   robot_width: Side,
   small: Budget,
   larger: Budget,
+  depth: Side?,
 ) {
-  claim if encode(map, places, robot_width, small) fails BudgetTooSmall(:needs_packet_bytes(size))
-      and larger.packet_bytes >= size {
-    not (encode(map, places, robot_width, larger) fails BudgetTooSmall(:needs_packet_bytes(_)))
+  claim if encode(map, places, robot_width, small, depth) fails BudgetTooSmall(
+    :needs_packet_bytes(size)
+  ) and larger.packet_bytes >= size {
+    not (encode(map, places, robot_width, larger, depth) fails BudgetTooSmall(
+      :needs_packet_bytes(_)
+    ))
   }
 }

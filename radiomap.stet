@@ -29,13 +29,22 @@ pub type Receiver = receiver.Receiver
 
 // Describes the map in packets that fit the budget, giving up scraps of floor if it has to. Places
 // that a square robot, `robot_width` cells wide, can travel between stay connected.
-pub fn encode(map: Grid, places: [Place], robot_width: Side, budget: Budget) -> Encoding
-    fails BudgetTooSmall | PlaceError {
+//
+// With an `exploring_depth`, unknown cells that are more than that many steps from the floor are
+// hidden. They may be sent as wall, and are given up before any floor is.
+pub fn encode(
+  map: Grid,
+  places: [Place],
+  robot_width: Side,
+  budget: Budget,
+  exploring_depth: Side? = none,
+) -> Encoding fails BudgetTooSmall | PlaceError {
   claim never panics except ["deep recursion", routes.too_many_places]
   claim terminates
 
-  // The packets fit the budget, only floor is lost, and none of that is on a route.
-  claim if succeeds { result.keeps_promises(map, budget) }
+  // The packets fit the budget, only floor and hidden space are lost, and none of that is on a
+  // route.
+  claim if succeeds { result.keeps_promises_at(map, budget, exploring_depth) }
   claim if succeeds { decode(result.packets) == result.received }
   claim if succeeds { result.reports_sacrifice(map) }
 
@@ -52,7 +61,7 @@ pub fn encode(map: Grid, places: [Place], robot_width: Side, budget: Budget) -> 
   claim if fails BudgetTooSmall(:needs_packets(count)) { count > budget.packets }
   claim if fails BudgetTooSmall(:needs_packet_bytes(size)) { budget.packet_bytes < size <= 19 }
 
-  encoder.encode(map, places, robot_width, budget)
+  encoder.encode(map, places, robot_width, budget, exploring_depth)
 }
 
 // Returns the map that the packets describe, in which the areas of missing packets are unknown. It

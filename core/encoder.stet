@@ -2,7 +2,7 @@
 
 part proofs/encoder
 
-import ./grid { Grid, Rect, Side }
+import ./grid { Cell, Grid, Rect, Side }
 import ./packet { Broadcast }
 import ./poses { Poses }
 import ./quadtree { Quadtree }
@@ -47,6 +47,9 @@ pub type Encoding {
 
   // The floor that was given up, as strips one cell high that don't overlap.
   pub readonly sacrificed: List<Rect>,
+
+  // The hidden cells that were sent as wall, as strips of the same kind.
+  pub readonly hidden_given_up: List<Rect>,
   pub readonly plan: RoutePlan,
   sent: ProofOnly<Broadcast>,
 }
@@ -55,6 +58,8 @@ pub type Encoding {
   claim @plan.is_free_in(@received)
   claim every strip in @sacrificed { sacrifice.is_strip(@received, strip) }
   claim @sacrificed.sum(strip => strip.width) <= 1 << 30
+  claim every strip in @hidden_given_up { sacrifice.is_strip(@received, strip) }
+  claim @hidden_given_up.sum(strip => strip.width) <= 1 << 30
 
 // This leaves out `sent`, which only claims can read.
 pub Encoding is Equal {
@@ -62,6 +67,7 @@ pub Encoding is Equal {
     @packets == other.packets
       and @received == other.received
       and @sacrificed == other.sacrificed
+      and @hidden_given_up == other.hidden_given_up
       and @plan == other.plan
   }
 }
@@ -91,7 +97,16 @@ pub fn Encoding.sacrificed_area(self) -> Int {
   @sacrificed.sum(strip => strip.width)
 }
 
-// Draws the map with x for sacrificed floor, and o for the protected corridors.
+// The number of hidden cells that were sent as wall.
+pub fn Encoding.hidden_area_given_up(self) -> Int {
+  claim never panics
+  claim result == @hidden_given_up.sum(strip => strip.width)
+
+  @hidden_given_up.sum(strip => strip.width)
+}
+
+// Draws the map with x for sacrificed floor, + for hidden cells that were sent as wall, and o for
+// the protected corridors.
 pub fn Encoding.picture(self) -> Text {
   claim never panics
 
@@ -100,14 +115,19 @@ pub fn Encoding.picture(self) -> Text {
     grid.floor_is_on_map(@received, rect)
   }
 
-  sacrifice.picture(@received, @sacrificed, protected)
+  sacrifice.picture(@received, @sacrificed, @hidden_given_up, protected)
 }
 
-pub fn encode(map: Grid, places: [Place], robot_width: Side, budget: Budget) -> Encoding
-    fails BudgetTooSmall | PlaceError {
+pub fn encode(
+  map: Grid,
+  places: [Place],
+  robot_width: Side,
+  budget: Budget,
+  depth: Side?,
+) -> Encoding fails BudgetTooSmall | PlaceError {
   claim never panics except ["deep recursion", too_many_places]
   claim terminates
-  claim if succeeds { result.keeps_promises(map, budget) }
+  claim if succeeds { result.keeps_promises_at(map, budget, depth) }
   claim if succeeds { receiver.decode(result.packets) == result.received }
   claim if succeeds { result.reports_sacrifice(map) }
   claim if succeeds {
@@ -126,7 +146,7 @@ pub fn encode(map: Grid, places: [Place], robot_width: Side, budget: Budget) -> 
     == (are_valid(map, places) and budget.packet_bytes < least_bytes)
   claim if fails BudgetTooSmall(:needs_packet_bytes(size)) { size == least_bytes }
   claim if fails BudgetTooSmall(:needs_packets(count)) {
-    tree = prepare(map, places, robot_width).1
+    tree = prepare(map, places, robot_width, depth).1
     count == tree.packets_needed(tree.last_stage, budget.packet_bytes)
   }
 
@@ -134,15 +154,20 @@ pub fn encode(map: Grid, places: [Place], robot_width: Side, budget: Budget) -> 
   min_bytes = packet.min_bytes(Layout.new(map.width, map.height))
   if budget.packet_bytes < min_bytes { fail BudgetTooSmall.needs_packet_bytes(min_bytes) }
 
-  (plan, tree) = prepare(map, places, robot_width)
+  (plan, tree) = prepare(map, places, robot_width, depth)
   sent = tree.packets(first_stage_that_fits(tree, budget), budget.packet_bytes)
   received = receiver.decode(sent.packets) catch _ { never }
   proof receiver_gets_allowed_map(tree.survey, sent, received)
-  proof only_floor_is_lost(tree.survey, received)
+  proof only_floor_and_hidden_are_lost(tree.survey, received)
   proof plan_stays_free(tree.survey, plan, received)
   Encoding {
     packets: sent.packets,
     sacrificed: sacrifice.lost_strips(map, received, :free),
+    hidden_given_up: if depth is none {
+      []
+    } else {
+      sacrifice.lost_strips(map, received, :unknown)
+    },
     received,
     plan,
     sent: proof_only(sent),
@@ -150,11 +175,12 @@ pub fn encode(map: Grid, places: [Place], robot_width: Side, budget: Budget) -> 
 }
 
 // Finds the routes, and the stages of coarsening that leave them free.
-fn prepare(map: Grid, places: [Place], robot_width: Side) -> (RoutePlan, Quadtree) {
+fn prepare(map: Grid, places: [Place], robot_width: Side, depth: Side?) -> (RoutePlan, Quadtree) {
   proved require are_valid(map, places)
   claim never panics except ["deep recursion", too_many_places]
   claim terminates
-  claim result.1.survey.map == map and protects_plan(result.1.survey, result.0)
+  claim result.1.survey.map == map and result.1.survey.depth == depth
+  claim protects_plan(result.1.survey, result.0)
   claim result.0.is_free_in(map)
   claim result.0.has_true_routes(robot_width, places)
     and result.0.has_true_groups(map, robot_width, places)
@@ -162,25 +188,35 @@ fn prepare(map: Grid, places: [Place], robot_width: Side) -> (RoutePlan, Quadtre
     if result.0.is_free_in(other) { routes.keeps_connections(map, other, robot_width, places) }
   }
 
-  var survey = Survey.new(map)
+  var survey = Survey.new(map, depth)
   plan = routes.plan(Poses.new(survey, robot_width), places)
   protect(edit survey, plan.protected_floor())
   (plan, Quadtree.new(survey))
 }
 
+// For the claims of a caller that gives no depth.
 pub spec fn Encoding.keeps_promises(self, map: Grid, budget: Budget) -> Bool {
+  @keeps_promises_at(map, budget, none)
+}
+
+pub spec fn Encoding.keeps_promises_at(self, map: Grid, budget: Budget, depth: Side?) -> Bool {
   @packets.size <= budget.packets
     and (every bytes in @packets { bytes.size <= budget.packet_bytes })
-    and sacrifice.loses_only_floor(map, @received)
+    and sacrifice.loses_only_floor_and_hidden(map, @received, depth)
     and @plan.is_free_in(@received)
 }
 
-// The strips cover just the floor that the receiver doesn't get, and their widths add up to its
-// area.
+// One list has the floor that the receiver doesn't get, and the other has the unknown space.
 pub spec fn Encoding.reports_sacrifice(self, map: Grid) -> Bool {
-  sacrifice.lists_lost(@sacrificed, map, @received, :free)
-    and (every strip in @sacrificed { sacrifice.is_strip(map, strip) })
-    and @sacrificed.sum(strip => strip.width) == sacrifice.lost_area(map, @received, :free)
+  reports_lost(@sacrificed, map, @received, :free)
+    and reports_lost(@hidden_given_up, map, @received, :unknown)
+}
+
+// The strips cover just the lost cells of that kind, and their widths add up to the number of them.
+spec fn reports_lost(strips: [Rect], map: Grid, received: Grid, kind: Cell) -> Bool {
+  sacrifice.lists_lost(strips, map, received, kind)
+    and (every strip in strips { sacrifice.is_strip(map, strip) })
+    and strips.sum(strip => strip.width) == sacrifice.lost_area(map, received, kind)
 }
 
 // Each place is on the map, and has a name of its own.
@@ -207,7 +243,9 @@ fn check_places(map: Grid, places: [Place]) fails PlaceError {
 
 fn protect(edit survey: Survey, floor: [Rect]) {
   proved require routes.is_floor(survey.map, floor)
-  claim survey.map == old survey.map and survey.layout == old survey.layout
+  claim survey.map == old survey.map
+    and survey.depth == old survey.depth
+    and survey.layout == old survey.layout
   claim every rect in floor { survey.protects_all(rect) }
   claim never panics
 

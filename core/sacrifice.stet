@@ -1,13 +1,19 @@
 // Compares a map with what its receiver gets.
 
-import ./grid { Cell, Grid, Rect, max_side }
+import ./grid { Cell, Grid, Rect, Side, max_side }
+import ./hidden { is_hidden }
 
-// Each blocked cell is still blocked, and each unknown cell is still unknown.
-pub spec fn loses_only_floor(map: Grid, received: Grid) -> Bool {
+// Each blocked cell is still blocked, and each unknown cell is still unknown, unless it's hidden
+// and has become wall.
+pub spec fn loses_only_floor_and_hidden(map: Grid, received: Grid, depth: Side?) -> Bool {
   received.width == map.width
     and received.height == map.height
     and received.cells.size == map.cells.size
-    and every i in 0..map.cells.size { map.cells[i] == :free or received.cells[i] == map.cells[i] }
+    and every i in 0..map.cells.size {
+      map.cells[i] == :free
+        or received.cells[i] == map.cells[i]
+        or (is_hidden(map, depth, i % map.width, i / map.width) and received.cells[i] == :blocked)
+    }
 }
 
 // Whether a cell is of this kind on the map, and isn't for the receiver.
@@ -112,15 +118,17 @@ fn add_strips(map: Grid, received: Grid, kind: Cell, row: Int, edit strips: List
   }
 }
 
-// Draws a map as `Grid.text` does, with x for the floor that was sacrificed and o for what was
-// protected.
-pub fn picture(map: Grid, sacrificed: [Rect], protected: [Rect]) -> Text {
+// Draws a map as `Grid.text` does, with x for the floor that was sacrificed, + for the hidden space
+// that was given up and o for what was protected.
+pub fn picture(map: Grid, sacrificed: [Rect], given_up: [Rect], protected: [Rect]) -> Text {
   proved require every rect in sacrificed { map.has_rect(rect) }
+  proved require every rect in given_up { map.has_rect(rect) }
   proved require every rect in protected { map.has_rect(rect) }
   claim never panics
 
   var symbols = map.cells.map(cell => cell.symbol)
   for rect in sacrificed { draw(edit symbols, map, rect, 'x') }
+  for rect in given_up { draw(edit symbols, map, rect, '+') }
   for rect in protected { draw(edit symbols, map, rect, 'o') }
   symbols.chunks(map.width).map(row => row.utf8_lossy()).join("\n")
 }

@@ -1,4 +1,4 @@
-// Why the map that the packets decode to has all the walls, unknown space and protected floor.
+// Why the map that the packets decode to has all the walls, near space and protected floor.
 
 part of encoder
 
@@ -8,14 +8,12 @@ spec fn protects_plan(survey: Survey, plan: RoutePlan) -> Bool {
   }
 }
 
-// The only cells that differ from the survey's map are floor that isn't protected.
+// The only cells that differ from the survey's map are floor that isn't protected, and hidden
+// space that has become wall.
 spec fn is_allowed(survey: Survey, received: Grid) -> Bool {
   map = survey.map
   received.width == map.width and received.height == map.height and every y in 0..map.height {
-    every x in 0..map.width {
-      received.cell(x, y) == map.cell(x, y)
-        or (map.cell(x, y) == :free and not survey.protects(x, y))
-    }
+    every x in 0..map.width { survey.allows_cell(x, y, received.cell(x, y)) }
   }
 }
 
@@ -26,24 +24,22 @@ proof fn receiver_gets_allowed_map(survey: Survey, sent: Broadcast, received: Gr
   claim is_allowed(survey, received)
 
   prove every y in 0..received.height {
-    every x in 0..received.width {
-      received.cell(x, y) == survey.map.cell(x, y)
-        or (survey.map.cell(x, y) == :free and not survey.protects(x, y))
-    }
+    every x in 0..received.width { survey.allows_cell(x, y, received.cell(x, y)) }
   } by {
     packet.cell_has_tile(sent, x, y)
   }
 }
 
-proof fn only_floor_is_lost(survey: Survey, received: Grid) {
+proof fn only_floor_and_hidden_are_lost(survey: Survey, received: Grid) {
   spec map = survey.map
 
   require is_allowed(survey, received)
 
-  claim sacrifice.loses_only_floor(map, received)
+  claim sacrifice.loses_only_floor_and_hidden(map, received, survey.depth)
 
   prove every i in 0..map.cells.size {
-    map.cells[i] == :free or received.cells[i] == map.cells[i]
+    survey.allows_cell(i % map.width, i / map.width, received.cells[i])
+      and map.cell(i % map.width, i / map.width) == map.cells[i]
   } by {
     prove map.cell(i % map.width, i / map.width) == map.cells[i]
   }
