@@ -1,6 +1,6 @@
 // Slow and obvious versions of the spec's terms, which use only the package's data types.
 
-import ../core/grid { Grid }
+import ../core/grid { Grid, Rect }
 import ../core/routes { Place }
 
 // Whether a robot whose top left cell is (x, y) covers only free cells.
@@ -72,4 +72,35 @@ pub fn kept_unknown(map: Grid, depth: Int?) -> List<(Int, Int)> {
   List
     .filled_by(map.cells.size, i => (i % map.width, i / map.width))
     .filter(((x, y)) => map.at(x, y) == :unknown)
+}
+
+// Fills with wall each nested square that has a wall, no near cell and none of the protected floor.
+pub fn walled_in(map: Grid, near: Set<(Int, Int)>, protected: [Rect]) -> Grid {
+  var kept = copy near, walled = copy map, side = 1
+  for rect in protected { kept.extend(cells_of(rect)) }
+  while side < max(map.width, map.height) {
+    side *= 2
+    for top in 0..map.height by side {
+      for left in 0..map.width by side {
+        square = Rect {
+          x: left,
+          y: top,
+          width: min(side, map.width - left),
+          height: min(side, map.height - top),
+        }
+
+        cells = cells_of(square)
+        if cells.any(((x, y)) => map.at(x, y) == :blocked)
+            and not cells.any(cell => kept.has(cell)) {
+          walled.fill(square, :blocked)
+        }
+      }
+    }
+  }
+
+  walled
+}
+
+fn cells_of(rect: Rect) -> List<(Int, Int)> {
+  List.filled_by(rect.width * rect.height, i => (rect.x + i % rect.width, rect.y + i / rect.width))
 }

@@ -1,0 +1,174 @@
+// Exploring depths, on a round room and on generated maps.
+
+import radiomap { Budget, BudgetTooSmall, Cell, Grid, Place, Receiver, Rect, Side, decode, encode }
+import random
+import ./model
+import ./samples
+
+// Returns the fewest packets that will do, as the failure reports it.
+fn fewest_packets(
+  map: Grid,
+  places: [Place],
+  robot_width: Side,
+  packet_bytes: Size,
+  depth: Side?,
+) -> Int {
+  nothing = Budget { packets: 0, packet_bytes }
+  _ = encode(map, places, robot_width, nothing, depth) catch BudgetTooSmall(:needs_packets(count)) {
+    return count
+  }
+
+  panic("no map fits in no packets")
+}
+
+// Returns each such cell as a rectangle, in reading order.
+fn cells_of_kind(map: Grid, kind: Cell) -> List<Rect> {
+  all = List.filled_by(map.cells.size, i => Rect {
+    x: i % map.width,
+    y: i / map.width,
+    width: 1,
+    height: 1,
+  })
+
+  all.filter(cell => map.at(cell.x, cell.y) == kind)
+}
+
+// The door, on the east side, hasn't been explored.
+fn round_room() -> Grid {
+  var map = Grid.filled(256, 256, :unknown)
+  for y in 0..256 {
+    for x in 0..256 {
+      squared = (x - 128) * (x - 128) + (y - 128) * (y - 128)
+      is_door = x > 128 and 118 <= y <= 138
+      if squared < 100 * 100 {
+        map.set(x, y, :free)
+      } else if squared < 102 * 102 and not is_door {
+        map.set(x, y, :blocked)
+      }
+    }
+  }
+
+  map
+}
+
+fn radio(packets: Size) -> Budget { Budget { packets, packet_bytes: 32 } }
+
+test "a depth that reaches everywhere saves nothing" {
+  expect encode(round_room(), [], 7, radio(0)) fails :needs_packets(25)
+  expect encode(round_room(), [], 7, radio(0), 32_768) fails :needs_packets(25)
+}
+
+test "a round room takes a packet or two, and keeps the space beyond its door" {
+  (depth, count, near_count) = each((10, 2, 270), (1, 1, 21))
+  map = round_room()
+  expect encode(map, [], 7, radio(0), depth) fails :needs_packets(count)
+
+  near = model.near_cells(map, depth)
+  received = decode(encode(map, [], 7, radio(count), depth).packets)
+  expect near.size == near_count and near.all(((x, y)) => received.at(x, y) == :unknown)
+}
+
+test "a round room gives up its hidden space first, and keeps its route" {
+  set_time_limit(120s)
+  map = round_room()
+  places = [Place { name: "dock", x: 40, y: 128 }, Place { name: "door", x: 220, y: 128 }]
+  tight = encode(map, places, 7, radio(2), 1)
+  expect model.connections(decode(tight.packets), 7, places).has(("dock", "door"))
+  expect tight.plan.routes.size == 1 and tight.plan == encode(map, places, 7, radio(39)).plan
+
+  roomier = encode(map, places, 7, radio(25), 1)
+  expect roomier.sacrificed_area() == 0 and roomier.hidden_area_given_up() > 0
+  expect decode(encode(map, places, 7, radio(39), 1).packets) == map
+}
+
+test "a lost packet's area is unknown, even where it was given up" {
+  set_time_limit(120s)
+  encoding = encode(round_room(), [], 7, radio(25), 1)
+  expect encoding.packets.size == 25
+  whole = decode(encoding.packets)
+  for index in 0..25 {
+    var rest = copy encoding.packets, receiver = Receiver.new(), rng = random.new(u32(index))
+    lost = decode([rest.remove(index)])
+    rng.shuffle(edit rest)
+    for bytes in rest { receiver.add(bytes) }
+    expect not receiver.is_complete() and receiver.map != whole
+    for i, cell in receiver.map.cells {
+      expect cell == if lost.cells[i] == :unknown { whole.cells[i] } else { Cell.unknown }
+    }
+  }
+}
+
+test "at every budget and depth, only what may be given up is, and in order" (seed: u32) {
+  set_time_limit(120s)
+  var rng = random.new(seed)
+  map = samples.random_scan(edit rng, 24)
+  places = samples.random_places(edit rng, map)
+  (robot_width, depth) = (1 + rng.below(3), samples.random_depth(edit rng))
+  packet_bytes = 13 + rng.below(6)
+  exact = encode(map, places, robot_width, Budget { packets: 100_000, packet_bytes })
+  connections = model.connections(map, robot_width, places)
+  near = model.near_cells(map, depth)
+
+  // The map with all that can become wall as wall, and with just the hidden space that can.
+  most = model.walled_in(map, near, exact.plan.protected_floor())
+  all_floor = model.walled_in(map, near, cells_of_kind(map, :free))
+  enough_for_floor =
+    encode(all_floor, [], 1, Budget { packets: 100_000, packet_bytes }).packets.size
+
+  fewest = fewest_packets(map, places, robot_width, packet_bytes, depth)
+  var coarser = Grid.filled(map.width, map.height, :blocked)
+  for count in fewest..=exact.packets.size {
+    encoding = encode(map, places, robot_width, Budget { packets: count, packet_bytes }, depth)
+    expect encoding.packets.size <= count
+    expect encoding.packets.all(packet => packet.size <= packet_bytes)
+    expect packet_bytes < 16 or encoding.packets.size == count
+    expect encoding.plan == exact.plan
+    expect (encoding.sacrificed == []) == (count >= enough_for_floor)
+
+    received = decode(encoding.packets)
+    expect (received == map) == (count == exact.packets.size)
+    expect model.connections(received, robot_width, places) == connections
+    expect near.all(((x, y)) => received.at(x, y) == :unknown)
+    for i, cell in map.cells {
+      expect cell == :free or received.cells[i] == cell or received.cells[i] == most.cells[i]
+
+      // A larger budget keeps all that a smaller one does.
+      expect coarser.cells[i] != cell or received.cells[i] == cell
+    }
+
+    coarser = received
+  }
+}
+
+test "the hidden cells reported are exactly the unknown cells that arrive as wall" (seed: u32) {
+  var rng = random.new(seed)
+  map = samples.random_scan(edit rng, 40)
+  depth = samples.random_depth(edit rng)
+  count = fewest_packets(map, [], 1, 14, depth) + rng.below(8)
+  encoding = encode(map, [], 1, Budget { packets: count, packet_bytes: 14 }, depth)
+  received = decode(encoding.packets)
+  walled = cells_of_kind(map, :unknown).filter(cell => received.at(cell.x, cell.y) == :blocked)
+  expect encoding.hidden_given_up.all(strip => strip.height == 1)
+  expect encoding.hidden_given_up.flat_map(strip => List.filled_by(strip.width, i => Rect {
+    ..strip,
+    x: strip.x + i,
+    width: 1,
+  })) == walled
+
+  expect encoding.hidden_area_given_up() == walled.size
+  expect encoding.sacrificed_area()
+    == map.cells.count(cell => cell == :free) - received.cells.count(cell => cell == :free)
+
+  picture = encoding.picture()
+  expect picture.count("+") == walled.size
+  expect walled.all(cell => picture.bytes[cell.y * (map.width + 1) + cell.x] == '+')
+}
+
+test "a smaller depth never needs more packets, and no depth needs the most" (seed: u32) {
+  var rng = random.new(seed)
+  map = samples.random_scan(edit rng, 32)
+  places = samples.random_places(edit rng, map)
+  packet_bytes = 13 + rng.below(6)
+  depths: List<Side?> = [1, 2, 3, 5, 9, 32_768, none]
+  expect depths.map(depth => fewest_packets(map, places, 2, packet_bytes, depth)).is_sorted()
+}
