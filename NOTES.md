@@ -1,7 +1,13 @@
 # Notes
 
 ## Open questions
-None.
+- Should a spare packet be sent just to use the whole budget? The rule is that with packets of 16
+  bytes or more, hidden space is given up only when every packet is used, as floor is. On a map of
+  over 512 cells a side, in the smallest packets that it allows, one square can save two packets, for
+  floor with no depth too. A map of 2,048 by 8 that's unknown but for a wall at (515, 1) takes 5
+  packets of 16 bytes until the square of 4 by 4 around that wall is given up, and then 3. A budget
+  of 4 gets those 3. A fourth would keep no more of the map, so it isn't sent. One more byte in each
+  packet avoids this.
 
 ## Rules that must always hold
 1. A blocked or unknown cell never becomes free, whichever packets are lost, repeated or out of turn.

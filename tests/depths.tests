@@ -164,6 +164,32 @@ test "the hidden cells reported are exactly the unknown cells that arrive as wal
   expect walled.all(cell => picture.bytes[cell.y * (map.width + 1) + cell.x] == '+')
 }
 
+test "on a long map, every packet is used if they're a byte more than the smallest" (seed: u32) {
+  set_time_limit(120s)
+  var rng = random.new(seed)
+  (width, packet_bytes) = each((1024, 17), (2048, 17), (8192, 18))
+  var map = Grid.filled(width, 1 + rng.below(8), :unknown)
+  for _ in 0..3 {
+    map.set(rng.below(8) * width / 8 + rng.below(8), rng.below(map.height), :blocked)
+  }
+
+  exact = encode(map, [], 1, Budget { packets: 100_000, packet_bytes }).packets.size
+  count = 1 + rng.below(exact)
+  expect encode(map, [], 1, Budget { packets: count, packet_bytes }, 1).packets.size == count
+}
+
+// NOTES.md asks the owner about this.
+test "in the smallest packets of a long map, giving up one square can save two" {
+  var map = Grid.filled(2048, 8, each(Cell.unknown, Cell.free))
+  map.set(515, 1, :blocked)
+  expect encode(map, [], 1, Budget { packets: 5, packet_bytes: 16 }, 1).packets.size == 5
+
+  // The square of 2 cells a side around the wall saves no packet, and that of 4 saves two.
+  encoding = encode(map, [], 1, Budget { packets: 4, packet_bytes: 16 }, 1)
+  expect encoding.packets.size == 3
+  expect encoding.hidden_area_given_up() + encoding.sacrificed_area() == 15
+}
+
 test "a smaller depth never needs more packets, and no depth needs the most" (seed: u32) {
   var rng = random.new(seed)
   map = samples.random_scan(edit rng, 32)
