@@ -43,7 +43,7 @@ fn speckle(side: Side) -> Grid {
   }))
 }
 
-fn time(label: Str, map: Grid) {
+fn time(label: Str, map: Grid, depth: Side? = none) {
   var rng = random.new(2)
   places = List.filled_by(20, i => Place {
     name: "{i}",
@@ -51,14 +51,17 @@ fn time(label: Str, map: Grid) {
     y: rng.below(map.height),
   })
 
-  exact = packets_needed(map, places, Budget { packets: 1 << 32, packet_bytes: 32 })
-  fewest = packets_needed(map, places, Budget { packets: 0, packet_bytes: 32 })
+  exact = packets_needed(map, places, Budget { packets: 1 << 32, packet_bytes: 32 }, depth)
+  fewest = packets_needed(map, places, Budget { packets: 0, packet_bytes: 32 }, depth)
 
   start = Clock.monotonic()
-  encoding = radiomap.encode(map, places, robot_width, Budget {
-    packets: (exact + fewest) / 2,
-    packet_bytes: 32,
-  })
+  encoding = radiomap.encode(
+    map,
+    places,
+    robot_width,
+    Budget { packets: (exact + fewest) / 2, packet_bytes: 32 },
+    depth,
+  )
 
   encoded = Clock.monotonic()
   received = radiomap.decode(encoding.packets)
@@ -74,9 +77,9 @@ fn time(label: Str, map: Grid) {
   Console.print("  encode {encoded - start}, decode {decoded - encoded}")
 }
 
-fn packets_needed(map: Grid, places: [Place], budget: Budget) -> Int {
+fn packets_needed(map: Grid, places: [Place], budget: Budget, depth: Side?) -> Int {
   encoding = radiomap.encode(
-    map, places, robot_width, budget,
+    map, places, robot_width, budget, depth,
   ) catch BudgetTooSmall(:needs_packets(count)) {
     return count
   }
@@ -91,6 +94,10 @@ fn main() -> u8 {
   }
 
   time("building", building(side))
+  for depth in [1, 32_768] {
+    time("building at a depth of {depth}", building(side), depth)
+  }
+
   time("speckle", speckle(side))
   0
 }

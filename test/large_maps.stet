@@ -31,11 +31,14 @@ fn halls(width: Side, height: Side) -> (Grid, List<Rect>) {
   (map, doors)
 }
 
-fn fewest_packets(map: Grid, places: [Place]) -> Int {
-  _ = encode(map, places, robot_width, Budget {
-    packets: 0,
-    packet_bytes: 32,
-  }) catch BudgetTooSmall(:needs_packets(count)) {
+fn fewest_packets(map: Grid, places: [Place], depth: Side? = none) -> Int {
+  _ = encode(
+    map,
+    places,
+    robot_width,
+    Budget { packets: 0, packet_bytes: 32 },
+    depth,
+  ) catch BudgetTooSmall(:needs_packets(count)) {
     return count
   }
 
@@ -70,13 +73,49 @@ fn send(width: Side, height: Side) {
   Console.print("{width} x {height}: {encoding.packets.size} packets")
 }
 
+// Only one corner has been explored, so the largest depth has far to go. There are closed cupboards
+// all over, whose insides are hidden. So is any cell whose x + y is more than the depth.
+fn send_unexplored(width: Side, height: Side) {
+  depth = 32_768
+  var map = Grid.filled(width, height, :unknown)
+  map.set(0, 0, :free)
+  for y in 64..height - 4 by 64 {
+    for x in 64..width - 4 by 64 {
+      map.fill(Rect { x, y, width: 4, height: 4 }, :blocked)
+      map.fill(Rect { x: x + 1, y: y + 1, width: 2, height: 2 }, :unknown)
+    }
+  }
+
+  budget = Budget { packets: fewest_packets(map, [], depth), packet_bytes: 32 }
+  encoding = encode(map, [], robot_width, budget, depth)
+  if encoding.hidden_area_given_up() == 0 { panic("the fewest packets should give up some space") }
+
+  var received = decode(encoding.packets.reversed())
+  for strip in encoding.sacrificed { received.fill(strip, :free) }
+  for strip in encoding.hidden_given_up {
+    is_in_cupboard = strip.x % 64 == 1 and strip.width == 2 and 1 <= strip.y % 64 <= 2
+    if strip.x + strip.y <= depth and not is_in_cupboard {
+      panic("the near cell at ({strip.x}, {strip.y}) was given up")
+    }
+
+    received.fill(strip, :unknown)
+  }
+
+  if received != map { panic("something other than what's reported was lost") }
+  Console.print("{width} x {height}, unexplored: {encoding.packets.size} packets")
+}
+
 fn main() {
   if Env.args().first() is some(arg) {
     side = Side.of(arg.to_int() else 0) else panic("the side has to be from 1 to 32768")
     send(side, side)
+    send_unexplored(side, side)
   } else {
     send(32_768, 300)
     send(300, 32_768)
     send(3000, 3000)
+    send_unexplored(32_768, 300)
+    send_unexplored(300, 32_768)
+    send_unexplored(3000, 3000)
   }
 }

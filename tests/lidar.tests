@@ -1,8 +1,10 @@
-// Maps as a lidar makes them: tilted walls one cell thick, with unknown space behind them and in
-// every shadow. At 5 cm to a cell, the building is 12 m by 8 m, and the robot is 35 cm wide.
+// Maps as a lidar makes them: tilted walls a cell or two thick, with unknown space behind them
+// and in every shadow. At 5 cm to a cell, the building is 12 m by 8 m, and the robot is 35 cm wide.
 
 import math { tau }
-import radiomap { Budget, BudgetTooSmall, Cell, Grid, Place, Point, Receiver, decode, encode }
+import radiomap {
+  Budget, BudgetTooSmall, Cell, Grid, Place, Point, Receiver, Rect, Side, decode, encode,
+}
 import random
 import ./model
 
@@ -12,7 +14,11 @@ const map_height = 300
 const beams = 720
 
 // The building, turned about the middle of the map. Its own coordinates start from that middle.
-type Building { tilt: F64, truth: Grid = Grid.filled(map_width, map_height, :free) }
+type Building {
+  tilt: F64,
+  wall_width: Int,
+  truth: Grid = Grid.filled(map_width, map_height, :free),
+}
 
 fn Building.cell(self, x: F64, y: F64) -> Point {
   Point {
@@ -21,20 +27,20 @@ fn Building.cell(self, x: F64, y: F64) -> Point {
   }
 }
 
-// A wall's cells may touch only at their corners, so a stray beam sometimes gets through.
+// A thin wall's cells may touch only at their corners, so a stray beam sometimes gets through.
 fn Building.add_wall(edit self, xs: (Int, Int), ys: (Int, Int)) {
   for y in ys.0..=ys.1 {
     for x in xs.0..=xs.1 {
       cell = @cell(F64(x), F64(y))
-      @truth.set(cell.x, cell.y, :blocked)
+      @truth.fill(Rect { x: cell.x, y: cell.y, width: @wall_width, height: @wall_width }, :blocked)
     }
   }
 }
 
 // A hall runs between a lab and a closet to the north, and a store to the south. The lab's door is
 // wide, the closet's is too narrow, and the robot may or may not get through the store's.
-fn Building.new(degrees: Int, edit rng: random.Rng) -> Building {
-  var building = Building { tilt: F64(degrees).to_radians() }
+fn Building.new(degrees: Int, wall_width: Int, edit rng: random.Rng) -> Building {
+  var building = Building { tilt: F64(degrees).to_radians(), wall_width }
   for y in [-80, 80] { building.add_wall((-120, 120), (y, y)) }
   for x in [-120, 120] { building.add_wall((x, x), (-80, 80)) }
   building.add_wall((40, 40), (-80, -20))
@@ -75,9 +81,9 @@ const spots: List<(Text, F64, F64)> = [
 ]
 
 // Returns the map that scans from all the places make, and those places.
-fn scanned(degrees: Int, seed: u32) -> (Grid, List<Place>) {
+fn scanned(degrees: Int, seed: u32, wall_width: Int = 1) -> (Grid, List<Place>) {
   var rng = random.new(seed), map = Grid.filled(map_width, map_height, :unknown)
-  building = Building.new(degrees, edit rng)
+  building = Building.new(degrees, wall_width, edit rng)
   places = spots.map(((name, x, y)) => {
     cell = building.cell(x, y)
     Place { name, x: cell.x, y: cell.y }
@@ -89,8 +95,14 @@ fn scanned(degrees: Int, seed: u32) -> (Grid, List<Place>) {
 
 fn radio(packets: Size) -> Budget { Budget { packets, packet_bytes: 32 } }
 
-fn fewest_packets(map: Grid, places: [Place]) -> Int {
-  _ = encode(map, places, robot_width, radio(0)) catch BudgetTooSmall(:needs_packets(count)) {
+fn fewest_packets(map: Grid, places: [Place], depth: Side? = none) -> Int {
+  _ = encode(
+    map,
+    places,
+    robot_width,
+    radio(0),
+    depth,
+  ) catch BudgetTooSmall(:needs_packets(count)) {
     return count
   }
 
@@ -122,6 +134,30 @@ test "a scanned building keeps its connections, in the fewest packets and in mor
     for strip in encoding.sacrificed { received.fill(strip, :free) }
     expect received == map
   }
+}
+
+// README.md quotes these counts.
+test "a depth saves packets on a scan, and keeps its connections and near cells" {
+  set_time_limit(120s)
+  (map, places) = scanned(17, 2, wall_width: 2)
+  exact = encode(map, places, robot_width, radio(100_000))
+  expect (fewest_packets(map, places), exact.packets.size) == (51, 117)
+
+  (depth, fewest, with_all_floor) = each((20, 44, 114), (7, 39, 112), (1, 34, 109))
+  expect fewest_packets(map, places, depth) == fewest
+  expect encode(map, places, robot_width, radio(with_all_floor), depth).sacrificed == []
+  expect encode(map, places, robot_width, radio(with_all_floor - 1), depth).sacrificed != []
+
+  encoding = encode(map, places, robot_width, radio(fewest), depth)
+  var received = decode(encoding.packets)
+  expect encoding.plan == exact.plan
+  expect model.connections(received, robot_width, places)
+    == model.connections(map, robot_width, places)
+
+  expect model.near_cells(map, depth).all(((x, y)) => received.at(x, y) == :unknown)
+  for strip in encoding.sacrificed { received.fill(strip, :free) }
+  for strip in encoding.hidden_given_up { received.fill(strip, :unknown) }
+  expect received == map
 }
 
 test "a scanned building survives a radio that loses, repeats and reorders" (
