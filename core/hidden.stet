@@ -1,6 +1,8 @@
 // Tells the unknown space that opens onto floor, which is near, from the rest, which is hidden.
 
-import ./grid { Grid, Side, max_side }
+part proofs/hidden
+
+import ./grid { Grid, Side }
 
 // Whether at most this many steps lead to the cell from a free one. Each goes up, down, left or
 // right, onto an unknown cell of the map.
@@ -40,7 +42,12 @@ pub fn near_cells(map: Grid, depth: Side) -> List<Bool> {
 
   var flood = Flood { near: List.filled(map.cells.size, false) }
   flood.step_from_floor(map)
-  for _ in 1..depth { flood.step_from_front(map) }
+  for steps in 1..depth {
+    invariant flood.has_taken(map, steps)
+
+    flood.step_from_front(map, proof_only(steps + 1))
+  }
+
   take flood.near
 }
 
@@ -51,25 +58,56 @@ type Spot { x: u16, y: u16 }
 type Flood { near: List<Bool>, front: List<Spot> = [] }
 
 fn Flood.step_from_floor(edit self, map: Grid) {
-  for y in 0..map.height {
-    for x, cell in map.row(y) {
-      if cell == :free { @step_from(map, x, y) }
+  proved require @is_taking(map, 1)
+  claim never panics
+  claim @has_taken(map, 1)
+
+  for row in 0..map.height {
+    invariant @is_taking(map, 1) and @has_left_floor(map, 0, row)
+
+    for column, cell in map.row(row) {
+      invariant @is_taking(map, 1) and @has_left_floor(map, column, row)
+
+      if cell == :free { @step_from(map, column, row, proof_only(1)) }
     }
   }
+
+  proof first_step_is_taken(self, map)
 }
 
-fn Flood.step_from_front(edit self, map: Grid) {
-  for spot in replace(edit @front, []) { @step_from(map, spot.x, spot.y) }
+fn Flood.step_from_front(edit self, map: Grid, step: ProofOnly<Int>) {
+  proved require step > 1, @has_taken(map, step - 1)
+  claim never panics
+  claim @has_taken(map, step)
+
+  front = replace(edit @front, [])
+  proof next_step_starts(self, old self, map, step)
+  for index, spot in front {
+    invariant @is_taking(map, step)
+    invariant every i in 0..index { @has_left(map, front[i].x, front[i].y) }
+
+    @step_from(map, spot.x, spot.y, step)
+  }
+
+  proof next_step_is_taken(self, old self, map, step)
 }
 
-inline fn Flood.step_from(edit self, map: Grid, x: Int, y: Int) {
-  @step_onto(map, x - 1, y)
-  @step_onto(map, x + 1, y)
-  @step_onto(map, x, y - 1)
-  @step_onto(map, x, y + 1)
+inline fn Flood.step_from(edit self, map: Grid, x: Int, y: Int, step: ProofOnly<Int>) {
+  proved require step > 0, @is_taking(map, step), map.has(x, y), is_within(map, step - 1, x, y)
+  claim never panics
+  claim @is_taking(map, step) and @extends(old self, map) and @has_left(map, x, y)
+
+  @step_onto(map, x - 1, y, step)
+  @step_onto(map, x + 1, y, step)
+  @step_onto(map, x, y - 1, step)
+  @step_onto(map, x, y + 1, step)
 }
 
-inline fn Flood.step_onto(edit self, map: Grid, x: Int, y: Int) {
+inline fn Flood.step_onto(edit self, map: Grid, x: Int, y: Int, step: ProofOnly<Int>) {
+  proved require @is_taking(map, step), if is_unknown(map, x, y) { is_within(map, step, x, y) }
+  claim never panics
+  claim @is_taking(map, step) and @extends(old self, map) and @covers(map, x, y)
+
   if map.has(x, y) and map.at(x, y) == :unknown and not @near[y * map.width + x] {
     @near[y * map.width + x] = true
     @front.push(Spot { x: u16(x), y: u16(y) })

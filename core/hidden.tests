@@ -1,6 +1,7 @@
 import random
 import ../tests/model
 import ../tests/samples
+import ./grid { max_side }
 
 // Draws the map with n for each near cell, and a space after each row but the last.
 fn drawn(rows: Str, depth: Side) -> Text {

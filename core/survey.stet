@@ -55,23 +55,24 @@ pub type Survey {
   claim @layers.size == @layout.levels + 1
   claim every level in 0..@layers.size { @layers[level].sums_up(@map, level) }
   claim @layers[0].protects_only_floor(@map)
+  claim every level in 0..@layers.size { @layers[level].marks_near(@map, @depth, level) }
 
 pub fn Survey.new(map: Grid, depth: Side? = none) -> Survey {
   claim result.map == map and result.depth == depth
 
   layout = Layout.new(map.width, map.height)
-  var layers: List<Layer> = [
-    Layer { width: map.width, height: map.height, marks: cell_marks(map, depth) },
-  ]
+  var layers: List<Layer> = [Layer.of_cells(map, depth)]
   for level in 0..layout.levels {
     invariant layers.size == level + 1
 
     // Each layer so far sums up the map, so halving the last one gives a layer that does too.
     invariant every below in 0..layers.size { layers[below].sums_up(map, below) }
     invariant layers[0].protects_only_floor(map)
+    invariant every below in 0..layers.size { layers[below].marks_near(map, depth, below) }
 
     halved = layers[level].halved()
     proof halving_sums_up(layers[level], halved, map, level)
+    proof halving_marks_near(layers[level], halved, map, depth, level)
     layers.push(halved)
   }
 
@@ -127,6 +128,10 @@ pub fn Survey.protect(edit self, floor: Rect) {
     protecting_keeps_kinds(@layers[i], (old @layers)[i], shrunk(floor, i), @map, i)
   }
 
+  prove every i in 0..@layers.size { @layers[i].marks_near(@map, @depth, i) } by {
+    protecting_keeps_near(@layers[i], (old @layers)[i], shrunk(floor, i), @map, @depth, i)
+  }
+
   prove every y in 0..@layout.height {
     every x in 0..@layout.width {
       every i in 0..@layers.size {
@@ -172,10 +177,18 @@ fn add_protected_mark(edit row: [Marks]) {
   for edit marks in row { marks |= protected_mark }
 }
 
-fn cell_marks(map: Grid, depth: Side?) -> List<Marks> {
-  steps = depth else return marks_of(map.cells, i => map.cells[i] == :unknown)
-  near = hidden.near_cells(map, steps)
-  marks_of(map.cells, i => near[i])
+fn Layer.of_cells(map: Grid, depth: Side?) -> Layer {
+  claim result.sums_up(map, 0) and result.protects_only_floor(map)
+  claim result.marks_near(map, depth, 0)
+
+  marks = if depth is some(steps) {
+    near = hidden.near_cells(map, steps)
+    marks_of(map.cells, i => near[i])
+  } else {
+    marks_of(map.cells, i => map.cells[i] == :unknown)
+  }
+
+  Layer { width: map.width, height: map.height, marks }
 }
 
 simd fn marks_of(cells: [Cell], is_near: pure fn(Int) -> Bool) -> List<Marks> {

@@ -1,4 +1,4 @@
-// Why the tiles of any stage cover the map in order, and give up only floor that isn't protected.
+// Why the tiles of any stage cover the map in order, and give up only what the survey allows.
 
 part of quadtree
 
@@ -234,9 +234,7 @@ proof fn quarter_is_added(
 }
 
 spec fn can_merge(map: Survey, tile: Tile) -> Bool {
-  map.allows(tile) and tile.cell != :free and every cell: Cell {
-    holds(map.map, tile.square, cell) == (cell == tile.cell or cell == :free)
-  }
+  map.allows(tile) and survey.is_merged_kind(map.map, tile)
 }
 
 // The merges inside a node have given way to some of themselves, and the node's own.

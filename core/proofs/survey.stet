@@ -56,6 +56,19 @@ spec fn Layer.protects_only_floor(self, map: Grid) -> Bool {
   }
 }
 
+spec fn stays_unknown(map: Grid, depth: Side?, x: Int, y: Int) -> Bool {
+  map.cell(x, y) == :unknown and not is_hidden(map, depth, x, y)
+}
+
+// Each square that holds an unknown cell is marked as near, unless that cell is hidden.
+spec fn Layer.marks_near(self, map: Grid, depth: Side?, level: Int) -> Bool {
+  0 <= level < 16 and every y in 0..map.height {
+    every x in 0..map.width {
+      if stays_unknown(map, depth, x, y) { @at(x >> level, y >> level) & near_mark != 0 }
+    }
+  }
+}
+
 spec fn Layer.is_protected(self, before: Layer, squares: Rect) -> Bool {
   @width == before.width and @height == before.height and every y in 0..@height {
     every x in 0..@width {
@@ -97,6 +110,7 @@ proof fn kinds_add_up(a: Marks, b: Marks, c: Marks, d: Marks) {
 proof fn protected_mark_is_apart(marks: Marks) {
   claim (marks | protected_mark) & kind_marks == marks & kind_marks by bits
   claim (marks | protected_mark) & protected_mark != 0 by bits
+  claim (marks | protected_mark) & near_mark == marks & near_mark by bits
 }
 
 proof fn halving_sums_up(below: Layer, layer: Layer, map: Grid, level: Level) {
@@ -113,6 +127,71 @@ proof fn halving_sums_up(below: Layer, layer: Layer, map: Grid, level: Level) {
       below.at(2 * x, 2 * y + 1),
       below.at(2 * x + 1, 2 * y + 1),
     )
+  }
+}
+
+proof fn near_marks_add_up(a: Marks, b: Marks, c: Marks, d: Marks) {
+  claim (((a | b) | (c | d)) & near_mark != 0)
+    == (a & near_mark != 0
+      or b & near_mark != 0
+      or c & near_mark != 0
+      or d & near_mark != 0) by bits
+}
+
+proof fn near_mark_goes_up(below: Layer, layer: Layer, x: Int, y: Int) {
+  require layer.is_half_of(below), below.at(x, y) & near_mark != 0
+  claim layer.at(x >> 1, y >> 1) & near_mark != 0
+
+  spec left = 2 * (x >> 1)
+  spec top = 2 * (y >> 1)
+  prove layer.at(x >> 1, y >> 1) == below.pair(x >> 1, top) | below.pair(x >> 1, top + 1)
+  near_marks_add_up(
+    below.at(left, top),
+    below.at(left + 1, top),
+    below.at(left, top + 1),
+    below.at(left + 1, top + 1),
+  )
+}
+
+proof fn shifts_add_up(n: Int, level: Level) {
+  require 0 <= n < 1 << 15
+  claim (n >> level) >> 1 == n >> (level + 1) by { cases level }
+}
+
+proof fn halving_marks_near(below: Layer, layer: Layer, map: Grid, depth: Side?, level: Level) {
+  require level < 15, below.marks_near(map, depth, level), layer.is_half_of(below)
+  claim layer.marks_near(map, depth, level + 1)
+
+  prove every y in 0..map.height {
+    every x in 0..map.width {
+      if stays_unknown(map, depth, x, y) {
+        layer.at(x >> (level + 1), y >> (level + 1)) & near_mark != 0
+      }
+    }
+  } by {
+    near_mark_goes_up(below, layer, x >> level, y >> level)
+    shifts_add_up(x, level)
+    shifts_add_up(y, level)
+  }
+}
+
+proof fn protecting_keeps_near(
+  layer: Layer,
+  before: Layer,
+  squares: Rect,
+  map: Grid,
+  depth: Side?,
+  level: Level,
+) {
+  require before.marks_near(map, depth, level), layer.is_protected(before, squares)
+  claim layer.marks_near(map, depth, level)
+
+  prove every y in 0..map.height {
+    every x in 0..map.width {
+      if stays_unknown(map, depth, x, y) { layer.at(x >> level, y >> level) & near_mark != 0 }
+    }
+  } by {
+    protected_mark_is_apart(before.at(x >> level, y >> level))
   }
 }
 
@@ -219,6 +298,7 @@ pub proof fn marks_are_true(survey: Survey, square: Square) {
       if square.has(x, y) {
         marks & mark_of(survey.map.cell(x, y)) != 0
           and (marks & protected_mark != 0 or not survey.protects(x, y))
+          and (marks & near_mark != 0 or not stays_unknown(survey.map, survey.depth, x, y))
       }
     }
   } by {
@@ -232,6 +312,17 @@ pub spec fn holds(map: Grid, square: Square, cell: Cell) -> Bool {
   opaque
 
   kinds_in(map, square) & mark_of(cell) != 0
+}
+
+// The square has mixed cells, and the tile is a wall if any of them is, or else is unknown.
+pub spec fn is_merged_kind(map: Grid, tile: Tile) -> Bool {
+  has_floor = holds(map, tile.square, :free)
+  has_unknown = holds(map, tile.square, :unknown)
+  if holds(map, tile.square, :blocked) {
+    tile.cell == :blocked and (has_floor or has_unknown)
+  } else {
+    tile.cell == :unknown and has_floor and has_unknown
+  }
 }
 
 proof fn quarter_has_column(square: Square, index: Int) {
@@ -282,9 +373,5 @@ pub proof fn marks_say_what_is_held(survey: Survey, square: Square) {
     every cell: Cell { holds(survey.map, square, cell) == (cell == only) }
   }
 
-  claim if merged_cell(marks) is some(other) {
-    other != :free and every cell: Cell {
-      holds(survey.map, square, cell) == (cell == other or cell == :free)
-    }
-  }
+  claim if merged_cell(marks) is some(cell) { is_merged_kind(survey.map, Tile { square, cell }) }
 }
