@@ -1,7 +1,7 @@
 // The rules that are about several calls: one robot encodes a map, and another hears some of it.
 
 import ./core/encoder
-import ./core/hidden { is_hidden }
+import ./core/hidden { is_hidden, is_near }
 import ./core/travel { can_travel }
 import ./radiomap { Budget, BudgetTooSmall, Encoding, Grid, Place, Receiver, Side, decode, encode }
 
@@ -47,6 +47,33 @@ pub proof fn receiver_is_never_misled(
       or receiver.map.at(x, y) == map.at(x, y)
       or receiver.map.at(x, y) == :unknown
       or (is_hidden(map, depth, x, y) and receiver.map.at(x, y) == :blocked)
+  }
+
+  if encode(map, places, robot_width, budget, depth) returns encoding
+      and encoding.has_all(receiver.heard) {
+    receiver_has_what_it_heard(encoding, receiver)
+  }
+}
+
+// A robot whose receiver is complete still has every wall, and all the space that's near enough to
+// explore. An unexplored cell that it has as wall is reported, and no other cell is.
+pub proof fn complete_receiver_can_explore(
+  map: Grid,
+  places: [Place],
+  robot_width: Side,
+  budget: Budget,
+  depth: Side,
+  receiver: Receiver,
+  x: Int,
+  y: Int,
+) {
+  require receiver.is_complete()
+  claim if encode(map, places, robot_width, budget, depth) returns encoding
+      and encoding.has_all(receiver.heard) {
+    (map.at(x, y) != :blocked or receiver.map.at(x, y) == :blocked)
+      and (not is_near(map, depth, x, y) or receiver.map.at(x, y) == :unknown)
+      and encoding.hidden_given_up.count(strip => strip.has(x, y))
+        == Int(map.at(x, y) == :unknown and receiver.map.at(x, y) == :blocked)
   }
 
   if encode(map, places, robot_width, budget, depth) returns encoding
