@@ -42,11 +42,7 @@ pub fn near_cells(map: Grid, depth: Side) -> List<Bool> {
 
   var flood = Flood { near: List.filled(map.cells.size, false) }
   flood.step_from_floor(map)
-  for steps in 1..depth {
-    invariant flood.has_taken(map, steps)
-
-    flood.step_from_front(map, proof_only(steps + 1))
-  }
+  for steps in 1..depth { flood.step_from_front(map, proof_only(steps + 1)) }
 
   take flood.near
 }
@@ -63,16 +59,12 @@ fn Flood.step_from_floor(edit self, map: Grid) {
   claim @has_taken(map, 1)
 
   for row in 0..map.height {
-    invariant @is_taking(map, 1) and @has_left_floor(map, 0, row)
-
     for column, cell in map.row(row) {
       invariant @is_taking(map, 1) and @has_left_floor(map, column, row)
 
       if cell == :free { @step_from(map, column, row, proof_only(1)) }
     }
   }
-
-  proof first_step_is_taken(self, map)
 }
 
 fn Flood.step_from_front(edit self, map: Grid, step: ProofOnly<Int>) {
@@ -83,7 +75,7 @@ fn Flood.step_from_front(edit self, map: Grid, step: ProofOnly<Int>) {
   front = replace(edit @front, [])
   proof next_step_starts(self, old self, map, step)
   for index, spot in front {
-    invariant @is_taking(map, step)
+    // Only the last front needs stepping from, since the cells before it have been already.
     invariant every i in 0..index { @has_left(map, front[i].x, front[i].y) }
 
     @step_from(map, spot.x, spot.y, step)

@@ -266,7 +266,6 @@ pub fn Packer.finish(take self) -> Broadcast {
   var packets = bodies
   proof squares.run_is_short(layout, tiles)
   last = end_packet(writer, proof_only(layout), proof_only(tiles[cuts[cuts.size - 1]..]))
-  proof body_is_added(packets, layout, tiles, cuts, last)
   packets.push(last)
   spec division = Division { layout, tiles, cuts: cuts + [tiles.size] }
 

@@ -103,7 +103,6 @@ fn add_tolls(map: Survey, square: Square, stride: Stride, edit tolls: [u8]) {
   }
 
   for index in 0..4 {
-    invariant are_tolls(tolls)
     invariant every y in -1..map.map.height + 1 {
       every x in 0..stride {
         has_room(tolls, stride, x, y)

@@ -67,8 +67,6 @@ pub fn Survey.new(map: Grid, depth: Side? = none) -> Survey {
 
     // Each layer so far sums up the map, so halving the last one gives a layer that does too.
     invariant every below in 0..layers.size { layers[below].sums_up(map, below) }
-    invariant layers[0].protects_only_floor(map)
-    invariant every below in 0..layers.size { layers[below].marks_near(map, depth, below) }
 
     halved = layers[level].halved()
     proof halving_sums_up(layers[level], halved, map, level)

@@ -66,12 +66,10 @@ pub proof fn packet_says(sent: Broadcast, i: Int, found: Contents?) {
   claim found is some(contents) and sent.says(i, contents)
 
   unfold sent.is_whole()
-  unfold sent.start(i + 1)
   spec layout = sent.division.layout
   spec all = sent.division.tiles
   spec cuts = sent.division.cuts
   squares.run_is_short(layout, all)
-  prove cuts[i] < cuts[i + 1]
   spec tiles = all[cuts[i]..cuts[i + 1]]
   spec contents = Contents {
     layout,

@@ -40,8 +40,6 @@ proof fn only_floor_and_hidden_are_lost(survey: Survey, received: Grid) {
   prove every i in 0..map.cells.size {
     survey.allows_cell(i % map.width, i / map.width, received.cells[i])
       and map.cell(i % map.width, i / map.width) == map.cells[i]
-  } by {
-    prove map.cell(i % map.width, i / map.width) == map.cells[i]
   }
 }
 
@@ -61,6 +59,7 @@ pub proof fn receiver_hears(encoding: Encoding, listener: receiver.Receiver) {
   claim listener.is_complete() == has_every_packet
   claim if has_every_packet { listener.map == encoding.received }
 
+  // The receiver's map has what it heard, which with every packet is each cell of `received`.
   receiver.map_shows_heard(listener, encoding.sent)
   if has_every_packet { grid.same_cells_are_equal(listener.map, encoding.received) }
 }

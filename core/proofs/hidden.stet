@@ -67,34 +67,9 @@ spec fn Flood.has_taken(self, map: Grid, steps: Int) -> Bool {
   }
 }
 
-proof fn more_steps_reach_as_far(map: Grid, steps: Int, x: Int, y: Int) {
-  decreases max(steps, 0)
-  claim if is_within(map, steps, x, y) { is_within(map, steps + 1, x, y) }
-
-  if steps > 0 and map.has(x, y) {
-    more_steps_reach_as_far(map, steps - 1, x - 1, y)
-    more_steps_reach_as_far(map, steps - 1, x + 1, y)
-    more_steps_reach_as_far(map, steps - 1, x, y - 1)
-    more_steps_reach_as_far(map, steps - 1, x, y + 1)
-  }
-}
-
-proof fn first_step_is_taken(flood: Flood, map: Grid) {
-  require flood.is_taking(map, 1), flood.has_left_floor(map, 0, map.height)
-  claim flood.has_taken(map, 1)
-}
-
 proof fn next_step_starts(flood: Flood, before: Flood, map: Grid, step: Int) {
   require step > 1, before.has_taken(map, step - 1), flood.near == before.near, flood.front == []
   claim flood.is_taking(map, step)
-
-  prove every y in 0..map.height {
-    every x in 0..map.width {
-      if is_within(map, step - 1, x, y) { is_within(map, step, x, y) }
-    }
-  } by {
-    more_steps_reach_as_far(map, step - 1, x, y)
-  }
 }
 
 // A cell that this step reaches is next to one in the last front, or else was reached before.

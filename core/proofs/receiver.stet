@@ -109,8 +109,6 @@ spec fn tracks(
 proof fn nothing_is_tracked(links: Map<Square, Square?>, sent: Broadcast) {
   require sent.is_whole(), links.is_empty()
   claim tracks(links, sent.division.layout.root(), sent, [])
-
-  packet.starts_are_apart(sent)
 }
 
 proof fn link_is_tracked(

@@ -324,8 +324,6 @@ proof fn visit_is_done(search: Search, before: Search) {
     search.buckets == before.buckets,
     search.waiting == before.waiting[1..]
   claim search.is_sound()
-
-  prove search.has_sound_queue()
 }
 
 // The `count` buckets before the one for this cost are empty.

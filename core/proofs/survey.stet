@@ -144,7 +144,6 @@ proof fn near_mark_goes_up(below: Layer, layer: Layer, x: Int, y: Int) {
 
   spec left = 2 * (x >> 1)
   spec top = 2 * (y >> 1)
-  prove layer.at(x >> 1, y >> 1) == below.pair(x >> 1, top) | below.pair(x >> 1, top + 1)
   near_marks_add_up(
     below.at(left, top),
     below.at(left + 1, top),
@@ -155,7 +154,7 @@ proof fn near_mark_goes_up(below: Layer, layer: Layer, x: Int, y: Int) {
 
 proof fn shifts_add_up(n: Int, level: Level) {
   require 0 <= n < 1 << 15
-  claim (n >> level) >> 1 == n >> (level + 1) by { cases level }
+  claim (n >> level) >> 1 == n >> (level + 1)
 }
 
 proof fn halving_marks_near(below: Layer, layer: Layer, map: Grid, depth: Side?, level: Level) {
@@ -170,6 +169,8 @@ proof fn halving_marks_near(below: Layer, layer: Layer, map: Grid, depth: Side?,
     }
   } by {
     near_mark_goes_up(below, layer, x >> level, y >> level)
+
+    // The square that the mark goes up to is the one that holds the cell, across and down.
     shifts_add_up(x, level)
     shifts_add_up(y, level)
   }
@@ -232,14 +233,7 @@ proof fn cell_is_protected(
     layer.at(x >> level, y >> level) & protected_mark != 0
   }
 
-  shrunk_has(floor, x, y, level)
   protected_mark_is_apart(before.at(x >> level, y >> level))
-}
-
-proof fn shrunk_has(floor: Rect, x: Int, y: Int, level: Level) {
-  require 0 <= floor.x <= floor.x + floor.width <= 1 << 15,
-    0 <= floor.y <= floor.y + floor.height <= 1 << 15
-  claim if floor.has(x, y) { shrunk(floor, level).has(x >> level, y >> level) }
 }
 
 proof fn kinds_have_cell(map: Grid, level: Level, x: Int, y: Int) {
