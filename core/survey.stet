@@ -190,6 +190,10 @@ fn Layer.of_cells(map: Grid, depth: Side?) -> Layer {
 }
 
 simd fn marks_of(cells: [Cell], is_near: pure fn(Int) -> Bool) -> List<Marks> {
+  claim result.size == cells.size and every i in 0..cells.size {
+    result[i] == mark_of(cells[i]) | (if is_near(i) { near_mark } else { 0 })
+  }
+
   List.filled_by(cells.size, i => mark_of(cells[i]) | (if is_near(i) { near_mark } else { 0 }))
 }
 
