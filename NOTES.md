@@ -50,7 +50,7 @@
   space is lost that fewer would have kept.
 - Hidden space goes before floor, in the smallest squares first. If giving up hidden space alone
   would fit the budget, no floor is given up.
-- A budget that works with no depth works with any, and a smaller depth never needs more packets.
+- A budget that works with no depth works with any.
 - The robot stays on the map and on free cells. Everything beyond the edges is unknown.
 - The spot where the robot stands at a place is protected too, even if the place is cut off. It's as
   nearly centered on the place as there's room for.

@@ -4,7 +4,8 @@ unexplored space distinct.
 
 It finds routes wide enough for the robot between named places, and protects them. Then it describes
 the map as nested squares, giving up other floor, cheapest scraps first, until the packets fit your
-budget. Each packet decodes by itself, and the area of a missing one is unknown.
+budget. Each packet decodes by itself, and the area of a missing one is unknown. A sender may also give
+up the unknown space behind walls, by choosing an exploring depth.
 
 ## Using it
 Add the package with `stet add PATH club/radiomap`, where PATH is this folder.
@@ -56,8 +57,10 @@ Received:
 |-|-|
 | `Grid.new(width, height, cells)`, `Grid.filled`, `Grid.parse` | Make a map, of up to 32,768 cells a side. `at` reads it, and `set` and `fill` change it. |
 | `encode(map, places, robot_width, budget)` | Returns an `Encoding`. If the budget is too small, it fails with `:needs_packets(n)` or `:needs_packet_bytes(n)`. |
+| `encode(…, exploring_depth: n)` | The same, but it may also send hidden space as wall. See below. |
 | `encoding.packets`, `.received` | The bytes to send, and the map that they decode to. |
 | `encoding.sacrificed`, `.sacrificed_area()`, `.picture()` | The floor that was given up, as rectangles, a number of cells or a drawing. |
+| `encoding.hidden_given_up`, `.hidden_area_given_up()` | The hidden cells that were sent as wall, as strips one cell high in reading order, or a number of cells. The picture has `+` for them. With no depth there are none. |
 | `encoding.plan` | The `groups` of connected places, those that are `cut_off`, and the `routes`. |
 | `Receiver.new()`, `.add(packet)`, `.map`, `.is_complete()` | Rebuilds a map from packets in any order. It refuses one that's `:damaged` or from an `:other_map`, for which you start a new Receiver. |
 | `decode(packets)` | The same in one call, which fails if any packet is refused. |
@@ -69,6 +72,48 @@ a side.
 
 demo/main.stet sends a clubhouse in 32-byte packets and loses one. To see it, build it with
 `stet build demo/main.stet -o tmp/demo` and run `tmp/demo`.
+
+## Giving up the space behind walls
+A lidar scan leaves unknown cells behind every wall and inside every cupboard, and their border with
+the walls is costly to send. An exploring robot only needs the unknown space that opens onto floor, so
+a sender may give an exploring depth, from 1 to 32,768:
+
+```
+encoding = radiomap.encode(map, places, robot_width: 7, budget: budget, exploring_depth: 7)
+Console.print("{encoding.hidden_area_given_up()} hidden cells were sent as wall.")
+```
+
+An unknown cell is *near* if it can be reached from a free cell in at most that many steps, each up,
+down, left or right onto an unknown cell of the map. Near cells stay unknown. The other unknown cells
+are *hidden*. If the exact map doesn't fit, a nested square that holds a wall may be sent as all wall,
+so long as it holds no near cell and no protected floor. Hidden space goes before any floor does.
+
+**A receiver can't tell a given-up cell from a true wall.** The packets don't give the depth either.
+An unexplored room may look walled off just past its door, so don't keep those walls as fact, or let
+them overwrite what a robot has seen for itself. Only the sender has the report of what was given up.
+
+**To choose a depth,** ask how far into unknown space a robot has to see that the way is open, in cells.
+- A depth of 1 keeps just the edge of the explored floor, and saves the most. It suits a robot that
+  drives up to that edge and scans again.
+- If a robot only explores openings that it would fit into, give at least its width. If it plans
+  further into the unknown, give that distance.
+- 32,768 gives up only space that's sealed off, or further away than that. One gap in an outer wall can
+  make all the space outside near.
+
+A smaller depth never needs more packets. To see what one needs, ask with a budget of 0 packets. These
+are the counts for a simulated lidar scan of a building 12 m by 8 m, at 5 cm to a cell, with walls two
+cells thick, six places, a robot 7 wide and 32-byte packets (tests/lidar.tests):
+
+| Depth | Fewest packets | Fewest that keep all the floor |
+|-:|-:|-:|
+| None | 51 | 117 |
+| 20 | 44 | 114 |
+| 7 | 39 | 112 |
+| 1 | 34 | 109 |
+
+That scan is full of shadows, whose edges are near at any depth. A map whose walls are well explored
+saves far more: a round room 200 cells across, with one unexplored door, goes from 25 packets to 2 at a
+depth of 10, and to 1 at a depth of 1.
 
 ## Damaged and stale packets
 A packet that's wrongly accepted can show a wall as floor, so each has two checks of 32 bits. Neither
@@ -88,7 +133,8 @@ of them than it would with checks of 16 bits, which would let about one in 65,53
 ## Speed
 bench/main.stet gave these times on one core, for furnished rooms with 20 places and 32-byte packets.
 A map of pure speckle, which is the worst case, takes 6 to 10 times as long to encode. It also
-needs about 22 bytes of memory for each cell, which would be some 24 GB for the largest map.
+needs about 22 bytes of memory for each cell, which would be some 24 GB for the largest map. A depth
+adds a fifth to a third to the rooms' times, whether it's 1 or 32,768, since no cell is searched twice.
 
 | Cells a side | Packets if exact | Fewest packets | Encode | Decode |
 |-:|-:|-:|-:|-:|
@@ -98,7 +144,7 @@ needs about 22 bytes of memory for each cell, which would be some 24 GB for the 
 | 32,768 | 1,422,941 | 71,078 | 60 s, in about 8 GB | 1.4 s |
 
 ## How sure it is
-**Proved,** for every map, set of places, robot width and budget. The claims are on `encode` in
+**Proved,** for every map, set of places, robot width, budget and depth. The claims are on `encode` in
 radiomap.stet, on `Receiver.add`, and in proved.stet. `encode` doesn't check its own answer.
 - Places that the robot could travel between are still connected once every packet has arrived, and
   no others become connected. core/travel.stet says what it is to travel.
@@ -109,16 +155,18 @@ radiomap.stet, on `Receiver.add`, and in proved.stet. `encode` doesn't check its
   accepts the rest, if `max_cells` allows the map. A cell has its value in `encoding.received` if its
   packet came, and is unknown if it didn't. So a blocked or unknown cell never becomes free.
 - `is_complete` is true just when every packet has arrived. Each wall is then still a wall, and each
-  unexplored cell is still unknown.
+  unexplored cell is still unknown, unless it's hidden and has become wall. So each near cell is still
+  unknown. core/hidden.stet says which cells those are.
 - The sacrificed strips cover each cell of lost floor once, and nothing else. `sacrificed_area` is
-  the number of those cells.
+  the number of those cells. `hidden_given_up` and `hidden_area_given_up` are the same for the unknown
+  cells that arrive as wall.
 - The number of packets and the size of each are within the budget.
 - `encode` fails only for a bad place or by asking for more than the budget has. If it asks for more
   packets, it doesn't fail once it has them. If it asks for larger ones, it asks only once, and for
   at most 19 bytes.
 - `encode`, `decode` and `Receiver.add` always end, and don't panic, whatever bytes arrive. A packet
   that's refused changes nothing.
-- `Grid.new`, `Grid.parse`, `picture` and `sacrificed_area` don't panic.
+- `Grid.new`, `Grid.parse`, `picture`, `sacrificed_area` and `hidden_area_given_up` don't panic.
 
 **Where the proofs stop.**
 - What a receiver has is proved only while all that it has accepted are one encoding's packets, byte
@@ -129,21 +177,27 @@ radiomap.stet, on `Receiver.add`, and in proved.stet. `encode` doesn't check its
   at most 15 levels of squares. `encode` panics if it's given billions of places.
 - They assume the claims of Stet's own libraries, such as its bit writer and its union-find.
 
-**Checked at run time.** A robot's width and the sides given to `Grid.filled` have to be from 1 to
-32,768, and `Grid.set`, `fill` and `row` have to stay on the map. Otherwise the call panics.
+**Checked at run time.** A robot's width, an exploring depth and the sides given to `Grid.filled` have
+to be from 1 to 32,768, and `Grid.set`, `fill` and `row` have to stay on the map. Otherwise the call
+panics.
 
 **Only tested:**
 - That damaged and stale packets are refused, that padded ones are accepted, and that `max_cells` is
   enforced. The tests try a million damaged packets and some 670,000 pairs of maps. That's enough to
   catch a check of 16 bits, but not to measure odds of one in a billion.
-- How much floor is kept. A map that fits is sent exactly, and a larger budget keeps all that a
-  smaller one does. With packets of 16 bytes or more, floor is given up only when every packet of the
-  budget is used. Another choice of squares may still keep a little more.
-- That the number of packets that's asked for is the least for the routes found. The size that's asked
-  for suits any map with those sides, and may be a byte or two more than this one needs.
+- How much floor and hidden space are kept. A map that fits is sent exactly, hidden space goes before
+  floor and only in a square with a wall, and a larger budget keeps all that a smaller one does. With
+  packets of 16 bytes or more, either is given up only when every packet of the budget is used, except
+  on a map of over 512 cells a side in the smallest packets that it allows (see NOTES.md). Another
+  choice of squares may still keep a little more.
+- That the number of packets that's asked for is the least for the depth and the routes found, and is
+  no more for a smaller depth than for a larger one or none. The size that's asked for suits any map
+  with those sides, and may be a byte or two more than this one needs.
+- That `encoding.plan` is the same with any depth as with none, and that strips are in reading order.
 - What `Grid.parse` reads and `picture` draws, which route and stopping spot are chosen, and that
   the routes listed in `encoding.plan` are enough to join each group.
 
-The tests also compare connections with a slow, plain model, on generated maps and on simulated lidar
-scans of about 300 cells a side with a robot 7 wide. test/large_maps.stet sends maps with the longest
-sides through a built program. slow/largest_map.sh sends the largest map, and has to be run by hand.
+The tests also compare connections and near cells with a slow, plain model, on generated maps and on
+simulated lidar scans of about 300 cells a side with a robot 7 wide. test/large_maps.stet sends maps
+with the longest sides through a built program. slow/largest_map.sh sends the largest map, with no
+depth and with the largest, and has to be run by hand.
