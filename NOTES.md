@@ -1,13 +1,7 @@
 # Notes
 
 ## Open questions
-- Should a spare packet be sent just to use the whole budget? The rule is that with packets of 16
-  bytes or more, hidden space is given up only when every packet is used, as floor is. On a map of
-  over 512 cells a side, in the smallest packets that it allows, one square can save two packets, for
-  floor with no depth too. A map of 2,048 by 8 that's unknown but for a wall at (515, 1) takes 5
-  packets of 16 bytes until the square of 4 by 4 around that wall is given up, and then 3. A budget
-  of 4 gets those 3. A fourth would keep no more of the map, so it isn't sent. One more byte in each
-  packet avoids this.
+None.
 
 ## Rules that must always hold
 1. A blocked or unknown cell never becomes free, whichever packets are lost, repeated or out of turn.
@@ -48,6 +42,11 @@
   unexplored space. A square that's all floor is only lost as part of a larger one.
 - If the exact map fits, nothing is given up. With more packets of the same size, no floor or hidden
   space is lost that fewer would have kept.
+- With packets of 16 bytes or more, floor or hidden space is given up only when every packet of the
+  budget is used. The exception is a map of over 512 cells a side, in the smallest packets that it
+  allows, where one square can save two packets. A spare packet is never sent just to use the budget.
+  So a map of 2,048 by 8 that's unknown but for a wall at (515, 1) takes 5 packets of 16 bytes, and
+  with a depth, a budget of 4 gets 3.
 - Hidden space goes before floor, in the smallest squares first. If giving up hidden space alone
   would fit the budget, no floor is given up.
 - A budget that works with no depth works with any.

@@ -178,7 +178,7 @@ test "on a long map, every packet is used if they're a byte more than the smalle
   expect encode(map, [], 1, Budget { packets: count, packet_bytes }, 1).packets.size == count
 }
 
-// NOTES.md asks the owner about this.
+// A spare packet isn't sent just to use the budget.
 test "in the smallest packets of a long map, giving up one square can save two" {
   var map = Grid.filled(2048, 8, each(Cell.unknown, Cell.free))
   map.set(515, 1, :blocked)
