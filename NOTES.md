@@ -1,7 +1,11 @@
 # Notes
 
 ## Open questions
-None.
+- What should happen to a doorway that covers a wall or an unexplored cell, as when the door is shut
+  or the rectangle clips its frame? The ticket has each doorway arrive as open floor, but rule 1 and
+  SPEC.md say that such a cell never becomes free. So each cell of a doorway arrives as the sender has
+  it, and the picture has `o` only for its floor. That isn't a failure, just as a place on a wall
+  isn't, so a shut door doesn't stop the map from being sent. The other choice is to refuse it.
 
 ## Rules that must always hold
 1. A blocked or unknown cell never becomes free, whichever packets are lost, repeated or out of turn.
@@ -24,18 +28,29 @@ None.
    nothing.
 8. A receiver is complete just when every packet has arrived.
 9. `encode` always ends with an answer or a failure, and doesn't panic.
-10. A sender that gives no depth gets the same packets, byte for byte, as before there were depths.
+10. A sender that names no doorways gets the same packets, byte for byte, as before there were
+    doorways, and is no slower. If it gives no depth either, they're the same as before there were
+    depths.
+11. A named doorway is never closed to save packets. Once every packet has arrived, its floor is
+    still floor, and its unexplored cells are still unknown, even if they're hidden.
 
 ## Other rules
 - The robot is a square that slides up, down, left and right. Places that only a diagonal passage too
   narrow for the square joins aren't connected. At 45 degrees, a robot 7 wide needs a passage 10 wide.
-- `encode` protects only the routes between named places, and the robot's spot at each. Any other
-  doorway is free space like the rest, and a tight budget may close it, even if a place is in it. A
-  loop of four places gets three routes, so neighbors may have to go the long way.
+- `encode` protects only the routes between named places, the robot's spot at each, and the named
+  doorways. Any other doorway is free space like the rest, and a tight budget may close it, even if a
+  place is in it. A loop of four places gets three routes, so neighbors may have to go the long way.
+- A doorway is a rectangle of any size, even narrower than the robot. Only the rectangle is protected,
+  and not the way to it. Doorways may overlap or repeat, and their order doesn't change the packets.
+- Doorways play no part in the routes, stops, groups and cut-off places, or in which cells are hidden.
+- A doorway that isn't wholly on the map, or whose width or height is under 1, is a failure. It gives
+  the first such doorway's position in the list, from 0. Bad places are reported first, then bad
+  doorways, then the budget.
+- Two encodings that differ only in how their doorways were listed are equal if their pictures are.
 - Walls are never merged with unexplored space that isn't hidden. The border between them always
   costs its full price, which sets a lower limit on the budget even when there are no places.
 - A hidden cell is given up only as part of a nested square that's sent as all wall. That square has
-  to hold a wall, and no near cell or protected floor.
+  to hold a wall, and no near cell, protected floor or unexplored cell of a doorway.
 - The places and the robot's width play no part in which cells are hidden, and the depth plays none
   in the routes, stops, groups and cut-off places.
 - Sacrificed floor becomes blocked if it's merged with a wall, and unknown if it's merged with
@@ -59,12 +74,12 @@ None.
   If there's a way round, a route may lead from that place to itself.
 - Routes prefer open floor, which is cheap to send, so they aren't always the shortest. There are
   just enough to join each group, and the trip between two of its places may get longer.
-- The number of packets that a failure asks for is the least for the depth and the routes that were
-  found. Other routes might need fewer.
+- The number of packets that a failure asks for is the least for the doorways, the depth and the
+  routes that were found. Other routes might need fewer.
 - The smallest packet that's allowed depends only on the map's longer side, so a radio that works goes
   on working as the map is explored. It's 14 bytes for 256 cells, 16 for 1,024 and 19 for 32,768. A
   smaller one is refused, even if this map's tiles would fit in a byte or two less.
-- Places and their names aren't sent.
+- Places, their names and doorways aren't sent.
 - A receiver with no packets has a map of one unknown cell, since it doesn't know the size yet.
 - The same input always gives the same packets. The sender has no number to keep or to change.
 - A packet in the earlier format, which had 16-bit checks, is refused as `:damaged`, like any other
