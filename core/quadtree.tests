@@ -103,6 +103,12 @@ test "a square with a near cell never becomes wall" {
   expect stages(Survey.new(map, 2)) == [".??#", "???#"]
 }
 
+test "a doorway keeps its floor and its hidden cells, and its walls cost nothing" {
+  map = Grid.parse("#.#?")
+  (x, width, coarsest) = each((1, 1, "#.##"), (3, 1, "###?"), (2, 1, "####"), (0, 4, "#.#?"))
+  expect stages(Survey.new(map, 1, [Rect { x, y: 0, width, height: 1 }])).last() == coarsest
+}
+
 test "when a merge ends, no other choice keeps more floor in as few bits" (seed: u32) {
   var rng = random.new(seed)
   (map, depth) = random_input(edit rng, 16)

@@ -7,7 +7,8 @@ import ./hidden { is_hidden }
 import ./squares { Layout, Level, Square, Tile }
 
 // What a square holds, with a bit for each kind of cell, one for floor that has to stay free, and
-// one for unknown space that has to stay unknown. With no depth, all of that counts as near.
+// one for unknown space that has to stay unknown. With no depth, all of that counts as near. So
+// does any that's in a doorway.
 pub type Marks = u8
 
 const free_mark: Marks = 1
@@ -25,6 +26,13 @@ fn mark_of(cell: Cell) -> Marks {
   }
 }
 
+// Adds to a cell's marks the one that stops it from being given up. A wall needs none.
+fn kept(marks: Marks) -> Marks {
+  marks
+    | (if marks & free_mark != 0 { protected_mark } else { 0 })
+    | (if marks & unknown_mark != 0 { near_mark } else { 0 })
+}
+
 // Returns the value of all of a square's cells, or none if they differ.
 pub fn uniform_cell(marks: Marks) -> Cell? {
   if marks & kind_marks == free_mark { return :free }
@@ -34,7 +42,7 @@ pub fn uniform_cell(marks: Marks) -> Cell? {
 }
 
 // Returns what a square of mixed cells becomes if it's sent as one tile, or none if it has to be
-// split: it's on a route, or it has both walls and near unknown space.
+// split: it has protected floor, or it has both walls and near unknown space.
 pub fn merged_cell(marks: Marks) -> Cell? {
   if marks == free_mark | blocked_mark { return :blocked }
   if marks & ~free_mark == blocked_mark | unknown_mark { return :blocked }
@@ -57,11 +65,15 @@ pub type Survey {
   claim @layers[0].protects_only_floor(@map)
   claim every level in 0..@layers.size { @layers[level].marks_near(@map, @depth, level) }
 
-pub fn Survey.new(map: Grid, depth: Side? = none) -> Survey {
+pub fn Survey.new(map: Grid, depth: Side? = none, doorways: [Rect] = []) -> Survey {
+  proved require every doorway in doorways { map.has_rect(doorway) }
   claim result.map == map and result.depth == depth
 
   layout = Layout.new(map.width, map.height)
-  var layers: List<Layer> = [Layer.of_cells(map, depth)]
+  var cells = Layer.of_cells(map, depth)
+  for doorway in doorways { cells.keep(doorway) }
+
+  var layers: List<Layer> = [cells]
   for level in 0..layout.levels {
     invariant layers.size == level + 1
 
@@ -173,6 +185,17 @@ fn add_protected_mark(edit row: [Marks]) {
   claim every x in 0..row.size { row[x] == (old row)[x] | protected_mark }
 
   for edit marks in row { marks |= protected_mark }
+}
+
+fn Layer.keep(edit self, cells: Rect) {
+  for row in cells.y..cells.y + cells.height {
+    start = row * @width + cells.x
+    keep_row(edit @marks[start..start + cells.width])
+  }
+}
+
+simd fn keep_row(edit row: [Marks]) {
+  for edit marks in row { marks = kept(marks) }
 }
 
 fn Layer.of_cells(map: Grid, depth: Side?) -> Layer {
