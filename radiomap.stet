@@ -17,6 +17,7 @@ pub type Side = grid.Side
 
 pub type Place = routes.Place
 pub type PlaceError = encoder.PlaceError
+pub type DoorwayError = encoder.DoorwayError
 pub type Route = routes.Route
 pub type RoutePlan = routes.RoutePlan
 
@@ -32,13 +33,17 @@ pub type Receiver = receiver.Receiver
 //
 // With an `exploring_depth`, unknown cells that are more than that many steps from the floor are
 // hidden. They may be sent as wall, and are given up before any floor is.
+//
+// No cell of the `doorways` is given up, so their floor arrives as floor. A wall or an unknown cell
+// in one arrives as it is.
 pub fn encode(
   map: Grid,
   places: [Place],
   robot_width: Side,
   budget: Budget,
   exploring_depth: Side? = none,
-) -> Encoding fails BudgetTooSmall | PlaceError {
+  doorways: [Rect] = [],
+) -> Encoding fails BudgetTooSmall | PlaceError | DoorwayError {
   claim never panics except ["deep recursion", routes.too_many_places]
   claim terminates
 
@@ -61,7 +66,7 @@ pub fn encode(
   claim if fails BudgetTooSmall(:needs_packets(count)) { count > budget.packets }
   claim if fails BudgetTooSmall(:needs_packet_bytes(size)) { budget.packet_bytes < size <= 19 }
 
-  encoder.encode(map, places, robot_width, budget, exploring_depth)
+  encoder.encode(map, places, robot_width, budget, exploring_depth, doorways)
 }
 
 // Returns the map that the packets describe, in which the areas of missing packets are unknown. It

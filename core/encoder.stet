@@ -39,6 +39,15 @@ pub PlaceError is Shown {
   }
 }
 
+// The first doorway that has no cells or isn't wholly on the map, by its position in the list.
+pub data DoorwayError { index: Size }
+
+pub DoorwayError is Shown {
+  fn text(self) -> Text {
+    "doorway {@index} has to be at least 1 by 1, and wholly on the map"
+  }
+}
+
 pub type Encoding {
   pub readonly packets: List<List<u8>>,
 
@@ -124,7 +133,8 @@ pub fn encode(
   robot_width: Side,
   budget: Budget,
   depth: Side?,
-) -> Encoding fails BudgetTooSmall | PlaceError {
+  doorways: [Rect],
+) -> Encoding fails BudgetTooSmall | PlaceError | DoorwayError {
   claim never panics except ["deep recursion", too_many_places]
   claim terminates
   claim if succeeds { result.keeps_promises_at(map, budget, depth) }
@@ -146,15 +156,16 @@ pub fn encode(
     == (are_valid(map, places) and budget.packet_bytes < least_bytes)
   claim if fails BudgetTooSmall(:needs_packet_bytes(size)) { size == least_bytes }
   claim if fails BudgetTooSmall(:needs_packets(count)) {
-    tree = prepare(map, places, robot_width, depth).1
+    tree = prepare(map, places, robot_width, depth, doorways).1
     count == tree.packets_needed(tree.last_stage, budget.packet_bytes)
   }
 
   check_places(map, places)
+  check_doorways(map, doorways)
   min_bytes = packet.min_bytes(Layout.new(map.width, map.height))
   if budget.packet_bytes < min_bytes { fail BudgetTooSmall.needs_packet_bytes(min_bytes) }
 
-  (plan, tree) = prepare(map, places, robot_width, depth)
+  (plan, tree) = prepare(map, places, robot_width, depth, doorways)
   sent = tree.packets(first_stage_that_fits(tree, budget), budget.packet_bytes)
   received = receiver.decode(sent.packets) catch _ { never }
   proof receiver_gets_allowed_map(tree.survey, sent, received)
@@ -174,9 +185,15 @@ pub fn encode(
   }
 }
 
-// Finds the routes, and the stages of coarsening that leave them free.
-fn prepare(map: Grid, places: [Place], robot_width: Side, depth: Side?) -> (RoutePlan, Quadtree) {
-  proved require are_valid(map, places)
+// Finds the routes, and the stages of coarsening that leave them and the doorways open.
+fn prepare(
+  map: Grid,
+  places: [Place],
+  robot_width: Side,
+  depth: Side?,
+  doorways: [Rect],
+) -> (RoutePlan, Quadtree) {
+  proved require are_valid(map, places), are_valid_doorways(map, doorways)
   claim never panics except ["deep recursion", too_many_places]
   claim terminates
   claim result.1.survey.map == map and result.1.survey.depth == depth
@@ -188,7 +205,7 @@ fn prepare(map: Grid, places: [Place], robot_width: Side, depth: Side?) -> (Rout
     if result.0.is_free_in(other) { routes.keeps_connections(map, other, robot_width, places) }
   }
 
-  var survey = Survey.new(map, depth)
+  var survey = Survey.new(map, depth, doorways)
   plan = routes.plan(Poses.new(survey, robot_width), places)
   protect(edit survey, plan.protected_floor())
   (plan, Quadtree.new(survey))
@@ -238,6 +255,22 @@ fn check_places(map: Grid, places: [Place]) fails PlaceError {
     if not map.has(place.x, place.y) { fail :off_map(place.name) }
     if names.has(place.name) { fail :same_name(place.name) }
     names.add(place.name)
+  }
+}
+
+// Each doorway has some cells, and is wholly on the map.
+pub spec fn are_valid_doorways(map: Grid, doorways: [Rect]) -> Bool {
+  every doorway in doorways {
+    0 <= doorway.x < doorway.x + doorway.width <= map.width
+      and 0 <= doorway.y < doorway.y + doorway.height <= map.height
+  }
+}
+
+fn check_doorways(map: Grid, doorways: [Rect]) fails DoorwayError {
+  for index, doorway in doorways {
+    if doorway.width < 1 or doorway.height < 1 or not map.has_rect(doorway) {
+      fail DoorwayError { index }
+    }
   }
 }
 

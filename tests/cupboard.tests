@@ -86,6 +86,14 @@ test "a cell that meets floor only at a corner is hidden" {
   expect roomier.sacrificed == [] and decode(roomier.packets).at(5, 5) == :unknown
 }
 
+test "a doorway of one cell is kept, though hidden space could go with it" {
+  var map = cupboard()
+  map.set(4, 4, :free)
+  corner = [Rect { x: 4, y: 4, width: 1, height: 1 }]
+  expect encode(map, [], 1, one_packet(13), 32_768, corner) fails :needs_packets(2)
+  expect decode(encode(map, [], 1, one_packet(14), 32_768, corner).packets).at(4, 4) == :free
+}
+
 test "hidden space with no wall stays unknown" {
   map = Grid.filled(300, 200, :unknown)
   encoding = encode(map, [], 1, one_packet(32), exploring_depth: 1)

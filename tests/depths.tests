@@ -81,6 +81,24 @@ test "a round room gives up its hidden space first, and keeps its route" {
   expect decode(encode(map, places, 7, radio(39), 1).packets) == map
 }
 
+test "a round room keeps a doorway in one packet" {
+  map = round_room()
+  doorway = Rect { x: 208, y: 118, width: 20, height: 21 }
+  is_named = each(false, true)
+  doorways: List<Rect> = if is_named { [doorway] } else { [] }
+  received = decode(encode(map, [], 7, radio(1), 1, doorways).packets)
+  expect model.cells_of(doorway).count(((x, y)) => received.at(x, y) == :free)
+    == if is_named { 420 } else { 356 }
+
+  expect model.near_cells(map, 1).count(((x, y)) => received.at(x, y) == :unknown) == 21
+}
+
+test "a doorway that nearly fills a round room needs more packets" {
+  doorways = [Rect { x: 58, y: 58, width: 141, height: 141 }]
+  expect encode(round_room(), [], 7, radio(1), 1, doorways) fails :needs_packets(4)
+  expect encode(round_room(), [], 7, radio(1), doorways: doorways) fails :needs_packets(26)
+}
+
 test "a lost packet's area is unknown, even where it was given up" {
   set_time_limit(120s)
   encoding = encode(round_room(), [], 7, radio(25), 1)

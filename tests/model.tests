@@ -101,6 +101,6 @@ pub fn walled_in(map: Grid, near: Set<(Int, Int)>, protected: [Rect]) -> Grid {
   walled
 }
 
-fn cells_of(rect: Rect) -> List<(Int, Int)> {
+pub fn cells_of(rect: Rect) -> List<(Int, Int)> {
   List.filled_by(rect.width * rect.height, i => (rect.x + i % rect.width, rect.y + i / rect.width))
 }

@@ -1,0 +1,98 @@
+// Named doorways, between two rooms.
+
+import codec
+import radiomap { Budget, DoorwayError, Grid, Place, Rect, decode, encode }
+import ./model
+
+fn rooms() -> Grid {
+  Grid.parse("""
+    .......#........
+    ................
+    ................
+    .......#........
+    .......#........
+    ................
+    ................
+    .......#........
+    """)
+}
+
+const places: List<Place> = [
+  Place { name: "dock", x: 1, y: 1 },
+  Place { name: "desk", x: 14, y: 1 },
+]
+
+const upper = Rect { x: 6, y: 1, width: 3, height: 2 }
+const lower = Rect { x: 6, y: 5, width: 3, height: 2 }
+
+fn radio(packets: Size) -> Budget { Budget { packets, packet_bytes: 16 } }
+
+test "with no doorways, or just one on the route, the packet is what it was before doorways" {
+  plain = encode(rooms(), places, 2, radio(1))
+  expect plain.packets.map(packet => codec.hex(packet)) == ["9e6b053f20a3d8c4f407c04c6a2a6b01"]
+  expect plain.sacrificed_area() == 14
+  expect decode(plain.packets).at(7, each(5, 6)) == :blocked
+  expect encode(rooms(), places, 2, radio(1), doorways: []) == plain
+  expect encode(rooms(), places, 2, radio(1), doorways: [upper]).packets == plain.packets
+}
+
+test "a doorway off the route asks for another packet, and isn't closed" {
+  expect encode(rooms(), places, 2, radio(1), doorways: [lower]) fails :needs_packets(2)
+
+  encoding = encode(rooms(), places, 2, radio(2), doorways: [lower])
+  expect decode(encoding.packets) == rooms()
+  expect encoding.plan == encode(rooms(), places, 2, radio(1)).plan
+}
+
+test "a doorway is kept with no places, while other floor is sacrificed" {
+  encoding = encode(rooms(), [], 2, radio(1), doorways: [lower])
+  received = decode(encoding.packets)
+  expect encoding.sacrificed_area() > 0
+  expect model.cells_of(lower).all(((x, y)) => received.at(x, y) == :free)
+  expect encode(rooms(), [], 2, radio(1), doorways: [upper, lower]) fails :needs_packets(2)
+}
+
+test "a wall or an unexplored cell in a doorway arrives as it is" {
+  var map = rooms()
+  map.set(7, 6, :unknown)
+  with_frame = Rect { x: 7, y: 4, width: 1, height: 4 }
+  encoding = encode(map, [], 2, radio(1), doorways: [with_frame])
+  received = decode(encoding.packets)
+  expect encoding.sacrificed_area() > 0
+  expect model.cells_of(with_frame).map(((x, y)) => received.at(x, y))
+    == [:blocked, :free, :unknown, :blocked]
+}
+
+test "the first bad doorway is reported, after bad places and before the budget" {
+  too_wide = Rect { x: 14, y: 6, width: 3, height: 2 }
+  empty = Rect { x: 0, y: 0, width: 0, height: 2 }
+  budget = each(radio(2), radio(0), Budget { packets: 2, packet_bytes: 0 })
+  var doorways = [lower, too_wide, empty]
+  expect encode(rooms(), places, 2, budget, doorways: doorways) fails DoorwayError { index: 1 }
+
+  doorways[1].width = 2
+  expect encode(rooms(), places, 2, budget, doorways: doorways) fails DoorwayError { index: 2 }
+
+  moved = [places[0], Place { name: "desk", x: 16, y: 1 }]
+  expect encode(rooms(), moved, 2, budget, doorways: doorways) fails :off_map("desk")
+}
+
+test "a bad doorway is a failure, however large its numbers are" {
+  bad = each(-1, 16, Int.min_value(), Int.max_value())
+  good = Rect { x: 1, y: 0, width: 2, height: 2 }
+  doorway = each(
+    Rect { ..good, x: bad },
+    Rect { ..good, y: bad },
+    Rect { ..good, width: bad },
+    Rect { ..good, height: bad },
+    Rect { ..good, height: 0 },
+    Rect { x: bad, y: bad, width: bad, height: bad },
+  )
+
+  expect encode(rooms(), places, 2, radio(2), doorways: [doorway]) fails DoorwayError { index: 0 }
+}
+
+test "a bad doorway's message gives its position" {
+  problem = DoorwayError { index: 2 }
+  expect "{problem}" == "doorway 2 has to be at least 1 by 1, and wholly on the map"
+}
