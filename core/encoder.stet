@@ -60,17 +60,20 @@ pub type Encoding {
   // The hidden cells that were sent as wall, as strips of the same kind.
   pub readonly hidden_given_up: List<Rect>,
   pub readonly plan: RoutePlan,
+  doorways: List<Rect>,
   sent: ProofOnly<Broadcast>,
 }
   claim @sent.is_whole() and @sent.packets == @packets
   claim receiver.has_size(@received, @sent) and receiver.shows(@received, @sent, @packets)
   claim @plan.is_free_in(@received)
+  claim every doorway in @doorways { @received.has_rect(doorway) }
   claim every strip in @sacrificed { sacrifice.is_strip(@received, strip) }
   claim @sacrificed.sum(strip => strip.width) <= 1 << 30
   claim every strip in @hidden_given_up { sacrifice.is_strip(@received, strip) }
   claim @hidden_given_up.sum(strip => strip.width) <= 1 << 30
 
-// This leaves out `sent`, which only claims can read.
+// This leaves out `sent`, which only claims can read. Doorways show only in the picture, and
+// different lists of them can cover the same floor.
 pub Encoding is Equal {
   fn equals(self, other: Encoding) -> Bool {
     @packets == other.packets
@@ -78,6 +81,7 @@ pub Encoding is Equal {
       and @sacrificed == other.sacrificed
       and @hidden_given_up == other.hidden_given_up
       and @plan == other.plan
+      and (@doorways == other.doorways or @picture() == other.picture())
   }
 }
 
@@ -115,7 +119,7 @@ pub fn Encoding.hidden_area_given_up(self) -> Int {
 }
 
 // Draws the map with x for sacrificed floor, + for hidden cells that were sent as wall, and o for
-// the protected corridors.
+// the protected corridors and the floor of doorways.
 pub fn Encoding.picture(self) -> Text {
   claim never panics
 
@@ -124,7 +128,7 @@ pub fn Encoding.picture(self) -> Text {
     grid.floor_is_on_map(@received, rect)
   }
 
-  sacrifice.picture(@received, @sacrificed, @hidden_given_up, protected)
+  sacrifice.picture(@received, @sacrificed, @hidden_given_up, protected, @doorways)
 }
 
 pub fn encode(
@@ -181,6 +185,7 @@ pub fn encode(
     },
     received,
     plan,
+    doorways,
     sent: proof_only(sent),
   }
 }

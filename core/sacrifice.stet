@@ -119,17 +119,25 @@ fn add_strips(map: Grid, received: Grid, kind: Cell, row: Int, edit strips: List
 }
 
 // Draws a map as `Grid.text` does, with x for the floor that was sacrificed, + for the hidden space
-// that was given up and o for what was protected.
-pub fn picture(map: Grid, sacrificed: [Rect], given_up: [Rect], protected: [Rect]) -> Text {
+// that was given up and o for the floor that was protected. Only a doorway may cover other cells.
+pub fn picture(
+  map: Grid,
+  sacrificed: [Rect],
+  given_up: [Rect],
+  protected: [Rect],
+  doorways: [Rect],
+) -> Text {
   proved require every rect in sacrificed { map.has_rect(rect) }
   proved require every rect in given_up { map.has_rect(rect) }
   proved require every rect in protected { map.has_rect(rect) }
+  proved require every rect in doorways { map.has_rect(rect) }
   claim never panics
 
   var symbols = map.cells.map(cell => cell.symbol)
   for rect in sacrificed { draw(edit symbols, map, rect, 'x') }
   for rect in given_up { draw(edit symbols, map, rect, '+') }
   for rect in protected { draw(edit symbols, map, rect, 'o') }
+  for rect in doorways { draw_on_floor(edit symbols, map, rect, 'o') }
   symbols.chunks(map.width).map(row => row.utf8_lossy()).join("\n")
 }
 
@@ -139,5 +147,16 @@ fn draw(edit symbols: [u8], map: Grid, rect: Rect, symbol: u8) {
 
   for y in rect.y..rect.y + rect.height {
     symbols[y * map.width + rect.x..][..rect.width].fill(symbol)
+  }
+}
+
+fn draw_on_floor(edit symbols: [u8], map: Grid, rect: Rect, symbol: u8) {
+  proved require symbols.size == map.cells.size, map.has_rect(rect)
+  claim never panics
+
+  for y in rect.y..rect.y + rect.height {
+    for edit drawn in symbols[y * map.width + rect.x..][..rect.width] {
+      if drawn == Cell.free.symbol { drawn = symbol }
+    }
   }
 }

@@ -42,6 +42,16 @@ test "a doorway off the route asks for another packet, and isn't closed" {
   encoding = encode(rooms(), places, 2, radio(2), doorways: [lower])
   expect decode(encoding.packets) == rooms()
   expect encoding.plan == encode(rooms(), places, 2, radio(1)).plan
+  expect encoding.picture() == """
+    oooo...#ooooooo.
+    ooooooooooooooo.
+    ..oooooooo......
+    .......#........
+    .......#........
+    ......ooo.......
+    ......ooo.......
+    .......#........
+    """
 }
 
 test "a doorway is kept with no places, while other floor is sacrificed" {
@@ -50,6 +60,20 @@ test "a doorway is kept with no places, while other floor is sacrificed" {
   expect encoding.sacrificed_area() > 0
   expect model.cells_of(lower).all(((x, y)) => received.at(x, y) == :free)
   expect encode(rooms(), [], 2, radio(1), doorways: [upper, lower]) fails :needs_packets(2)
+}
+
+test "doorways that overlap and repeat are the same as one that covers their cells" {
+  (left, right) = (Rect { ..lower, width: 2 }, Rect { ..lower, x: 7, width: 2 })
+  pieces = encode(rooms(), [], 2, radio(1), doorways: [right, left, right])
+  whole = encode(rooms(), [], 2, radio(1), doorways: [lower])
+  expect pieces.packets == whole.packets and pieces.picture() == whole.picture()
+  expect pieces == whole
+}
+
+test "encodings that send the same differ if they protect different floor" {
+  first = encode(rooms(), [], 2, radio(2), doorways: [upper])
+  second = encode(rooms(), [], 2, radio(2), doorways: [lower])
+  expect first.packets == second.packets and first != second
 }
 
 test "a wall or an unexplored cell in a doorway arrives as it is" {
@@ -61,6 +85,8 @@ test "a wall or an unexplored cell in a doorway arrives as it is" {
   expect encoding.sacrificed_area() > 0
   expect model.cells_of(with_frame).map(((x, y)) => received.at(x, y))
     == [:blocked, :free, :unknown, :blocked]
+
+  expect encoding.picture().lines()[4..].map(row => row[7]) == "#o?#".bytes
 }
 
 test "the first bad doorway is reported, after bad places and before the budget" {
