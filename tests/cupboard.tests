@@ -94,6 +94,14 @@ test "a doorway of one cell is kept, though hidden space could go with it" {
   expect decode(encode(map, [], 1, one_packet(14), 32_768, corner).packets).at(4, 4) == :free
 }
 
+test "a doorway in hidden space isn't walled in" {
+  inside = [Rect { x: 5, y: 5, width: 1, height: 1 }]
+  expect encode(cupboard(), [], 1, one_packet(12), 1, inside) fails :needs_packets(2)
+
+  encoding = encode(cupboard(), [], 1, one_packet(14), 1, inside)
+  expect decode(encoding.packets).at(5, 5) == :unknown and encoding.hidden_area_given_up() > 0
+}
+
 test "hidden space with no wall stays unknown" {
   map = Grid.filled(300, 200, :unknown)
   encoding = encode(map, [], 1, one_packet(32), exploring_depth: 1)

@@ -1,8 +1,10 @@
-// Named doorways, between two rooms.
+// Named doorways, between two rooms and on generated maps.
 
 import codec
-import radiomap { Budget, DoorwayError, Grid, Place, Rect, decode, encode }
+import radiomap { Budget, DoorwayError, Grid, Place, Rect, Side, decode, encode }
+import random
 import ./model
+import ./samples
 
 fn rooms() -> Grid {
   Grid.parse("""
@@ -121,4 +123,59 @@ test "a bad doorway is a failure, however large its numbers are" {
 test "a bad doorway's message gives its position" {
   problem = DoorwayError { index: 2 }
   expect "{problem}" == "doorway 2 has to be at least 1 by 1, and wholly on the map"
+}
+
+test "generated doorways arrive as they are, in as few packets as the model needs" (seed: u32) {
+  set_time_limit(120s)
+  var rng = random.new(seed)
+  map = if rng.chance(0.5) {
+    samples.random_scan(edit rng, 24)
+  } else {
+    samples.random_map(edit rng, 24)
+  }
+
+  spots = if rng.chance(0.5) { samples.random_places(edit rng, map) } else { [] }
+  depth: Side? = if rng.chance(0.5) { samples.random_depth(edit rng) } else { none }
+  (robot_width, packet_bytes) = (1 + rng.below(3), 13 + rng.below(6))
+  doorways = samples.random_doorways(edit rng, map)
+  plenty = Budget { packets: 100_000, packet_bytes }
+  exact = encode(map, spots, robot_width, plenty)
+
+  protected = (exact.plan.protected_floor() + doorways).flat_map(rect => model.cells_of(rect))
+  floor = Set.of(protected.filter(((x, y)) => map.at(x, y) == :free))
+  kept = Set.of(protected + model.kept_unknown(map, depth))
+  fewest = encode(model.coarsest(map, kept), [], 1, plenty).packets.size
+  too_few = Budget { packets: fewest - 1, packet_bytes }
+  expect encode(map, spots, robot_width, too_few, depth, doorways) fails :needs_packets(fewest)
+
+  all_cells = model.cells_of(Rect { x: 0, y: 0, width: map.width, height: map.height })
+  all_floor = Set.of(all_cells.filter(((x, y)) => map.at(x, y) == :free))
+  enough_for_floor = encode(model.coarsest(map, kept.union(all_floor)), [], 1, plenty).packets.size
+
+  var coarser = Grid.filled(map.width, map.height, :blocked)
+  for count in fewest..=exact.packets.size {
+    budget = Budget { packets: count, packet_bytes }
+    encoding = encode(map, spots, robot_width, budget, depth, doorways)
+    expect encoding.plan == exact.plan
+    expect packet_bytes < 16 or encoding.packets.size == count
+    expect (encoding.sacrificed == []) == (count >= enough_for_floor)
+    expect (encoding.packets == exact.packets) == (count == exact.packets.size)
+
+    picture = encoding.picture()
+    expect picture.count("o") == floor.size
+    expect floor.all(((x, y)) => picture[y * (map.width + 1) + x] == 'o')
+
+    received = decode(encoding.packets)
+    expect kept.all(((x, y)) => received.at(x, y) == map.at(x, y))
+
+    // A larger budget keeps all that a smaller one does.
+    for i, cell in map.cells { expect coarser.cells[i] != cell or received.cells[i] == cell }
+    coarser = received
+  }
+
+  var shuffled = doorways + doorways
+  rng.shuffle(edit shuffled)
+  tight = Budget { packets: fewest, packet_bytes }
+  expect encode(map, spots, robot_width, tight, depth, shuffled)
+    == encode(map, spots, robot_width, tight, depth, doorways)
 }

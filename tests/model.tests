@@ -1,6 +1,6 @@
 // Slow and obvious versions of the spec's terms, which use only the package's data types.
 
-import ../core/grid { Grid, Rect }
+import ../core/grid { Cell, Grid, Rect }
 import ../core/routes { Place }
 
 // Whether a robot whose top left cell is (x, y) covers only free cells.
@@ -76,29 +76,48 @@ pub fn kept_unknown(map: Grid, depth: Int?) -> List<(Int, Int)> {
 
 // Fills with wall each nested square that has a wall, no near cell and none of the protected floor.
 pub fn walled_in(map: Grid, near: Set<(Int, Int)>, protected: [Rect]) -> Grid {
-  var kept = copy near, walled = copy map, side = 1
+  var kept = copy near, walled = copy map
   for rect in protected { kept.extend(cells_of(rect)) }
-  while side < max(map.width, map.height) {
-    side *= 2
-    for top in 0..map.height by side {
-      for left in 0..map.width by side {
-        square = Rect {
-          x: left,
-          y: top,
-          width: min(side, map.width - left),
-          height: min(side, map.height - top),
-        }
-
-        cells = cells_of(square)
-        if cells.any(((x, y)) => map.at(x, y) == :blocked)
-            and not cells.any(cell => kept.has(cell)) {
-          walled.fill(square, :blocked)
-        }
-      }
+  for square in nested_squares(map) {
+    cells = cells_of(square)
+    if cells.any(((x, y)) => map.at(x, y) == :blocked) and not cells.any(cell => kept.has(cell)) {
+      walled.fill(square, :blocked)
     }
   }
 
   walled
+}
+
+// Fills each nested square with wall if it has any, or else with unknown space if it has any,
+// unless that would change one of the kept cells.
+pub fn coarsest(map: Grid, kept: Set<(Int, Int)>) -> Grid {
+  var coarse = copy map
+  for square in nested_squares(map) {
+    cells = cells_of(square)
+    kinds = cells.map(((x, y)) => map.at(x, y))
+    kind: Cell = if kinds.has(:blocked) { :blocked } else { :unknown }
+    if kinds.has(kind) and cells.all(((x, y)) => map.at(x, y) == kind or not kept.has((x, y))) {
+      coarse.fill(square, kind)
+    }
+  }
+
+  coarse
+}
+
+// Returns the part that's on the map of each nested square that can be split, smallest first.
+fn nested_squares(map: Grid) -> List<Rect> {
+  var squares = List<Rect>(), side = 1
+  while side < max(map.width, map.height) {
+    side *= 2
+    for y in 0..map.height by side {
+      for x in 0..map.width by side {
+        (width, height) = (min(side, map.width - x), min(side, map.height - y))
+        squares.push(Rect { x, y, width, height })
+      }
+    }
+  }
+
+  squares
 }
 
 pub fn cells_of(rect: Rect) -> List<(Int, Int)> {

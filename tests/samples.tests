@@ -68,6 +68,16 @@ pub fn random_places(edit rng: random.Rng, map: Grid) -> List<Place> {
   })
 }
 
+// Most are small, and they may overlap, or cover cells that aren't free.
+pub fn random_doorways(edit rng: random.Rng, map: Grid) -> List<Rect> {
+  List.filled_by(1 + rng.below(5), _ => {
+    (x, y) = (rng.below(map.width), rng.below(map.height))
+    longest = if rng.chance(0.1) { max(map.width, map.height) } else { 4 }
+    width = 1 + rng.below(min(map.width - x, longest))
+    Rect { x, y, width, height: 1 + rng.below(min(map.height - y, longest)) }
+  })
+}
+
 // Returns a floor that thin walls divide into rooms, with doors from 3 to 12 cells wide. A row of
 // tolls is padded to a multiple of 64 cells, so the width is often near one.
 pub fn random_rooms(edit rng: random.Rng) -> Grid {
