@@ -1,7 +1,7 @@
 // Sends maps with the longest sides through a built program. Given a number, it sends a square map
 // with sides of that length instead.
 
-import radiomap { Budget, BudgetTooSmall, Grid, Place, Rect, Side, decode, encode }
+import radiomap { Budget, BudgetTooSmall, Encoding, Grid, Place, Rect, Side, decode, encode }
 
 const robot_width = 7
 const wall_spacing = 500
@@ -31,13 +31,14 @@ fn halls(width: Side, height: Side) -> (Grid, List<Rect>) {
   (map, doors)
 }
 
-fn fewest_packets(map: Grid, places: [Place], depth: Side? = none) -> Int {
+fn fewest_packets(map: Grid, places: [Place], depth: Side? = none, doorways: [Rect] = []) -> Int {
   _ = encode(
     map,
     places,
     robot_width,
     Budget { packets: 0, packet_bytes: 32 },
     depth,
+    doorways,
   ) catch BudgetTooSmall(:needs_packets(count)) {
     return count
   }
@@ -57,6 +58,26 @@ fn send(width: Side, height: Side) {
   })
 
   if encoding.plan.groups != [["first", "last"]] { panic("the places should be connected") }
+  check_halls(map, doors, encoding)
+  Console.print("{width} x {height}: {encoding.packets.size} packets")
+}
+
+// There are no places, so the doors stay open only because they're named. So is a quarter of the
+// map, walls and all.
+fn send_doorways(width: Side, height: Side) {
+  (map, doors) = halls(width, height)
+  doorways = doors + [Rect { x: 0, y: 0, width: width / 2, height: height / 2 }]
+  budget = Budget { packets: fewest_packets(map, [], doorways: doorways), packet_bytes: 32 }
+  encoding = encode(map, [], robot_width, budget, doorways: doorways)
+  if encoding.sacrificed.any(strip => strip.x < width / 2 and strip.y < height / 2) {
+    panic("floor was given up in the largest doorway")
+  }
+
+  check_halls(map, doors, encoding)
+  Console.print("{width} x {height}, with doorways: {encoding.packets.size} packets")
+}
+
+fn check_halls(map: Grid, doors: [Rect], encoding: Encoding) {
   if encoding.sacrificed_area() == 0 { panic("the fewest packets should give up some floor") }
 
   var received = decode(encoding.packets.reversed())
@@ -70,7 +91,6 @@ fn send(width: Side, height: Side) {
 
   for strip in encoding.sacrificed { received.fill(strip, :free) }
   if received != map { panic("something other than the sacrificed floor was lost") }
-  Console.print("{width} x {height}: {encoding.packets.size} packets")
 }
 
 // Only one corner has been explored, so the largest depth has far to go. There are closed cupboards
@@ -109,11 +129,15 @@ fn main() {
   if Env.args().first() is some(arg) {
     side = Side.of(arg.to_int() else 0) else panic("the side has to be from 1 to 32768")
     send(side, side)
+    send_doorways(side, side)
     send_unexplored(side, side)
   } else {
     send(32_768, 300)
     send(300, 32_768)
     send(3000, 3000)
+    send_doorways(32_768, 300)
+    send_doorways(300, 32_768)
+    send_doorways(3000, 3000)
     send_unexplored(32_768, 300)
     send_unexplored(300, 32_768)
     send_unexplored(3000, 3000)
