@@ -3,7 +3,9 @@
 import ./core/encoder
 import ./core/hidden { is_hidden, is_near }
 import ./core/travel { can_travel }
-import ./radiomap { Budget, BudgetTooSmall, Encoding, Grid, Place, Receiver, Side, decode, encode }
+import ./radiomap {
+  Budget, BudgetTooSmall, Encoding, Grid, Place, Receiver, Rect, Side, decode, encode,
+}
 
 // Each cell of the map is sent in one of the packets.
 pub proof fn each_cell_has_a_packet(encoding: Encoding, x: Int, y: Int) {
@@ -37,11 +39,12 @@ pub proof fn receiver_is_never_misled(
   robot_width: Side,
   budget: Budget,
   depth: Side?,
+  doorways: [Rect],
   receiver: Receiver,
   x: Int,
   y: Int,
 ) {
-  claim if encode(map, places, robot_width, budget, depth) returns encoding
+  claim if encode(map, places, robot_width, budget, depth, doorways) returns encoding
       and encoding.has_all(receiver.heard) {
     map.at(x, y) == :free
       or receiver.map.at(x, y) == map.at(x, y)
@@ -49,7 +52,7 @@ pub proof fn receiver_is_never_misled(
       or (is_hidden(map, depth, x, y) and receiver.map.at(x, y) == :blocked)
   }
 
-  if encode(map, places, robot_width, budget, depth) returns encoding
+  if encode(map, places, robot_width, budget, depth, doorways) returns encoding
       and encoding.has_all(receiver.heard) {
     receiver_has_what_it_heard(encoding, receiver)
   }
@@ -63,12 +66,13 @@ pub proof fn complete_receiver_can_explore(
   robot_width: Side,
   budget: Budget,
   depth: Side,
+  doorways: [Rect],
   receiver: Receiver,
   x: Int,
   y: Int,
 ) {
   require receiver.is_complete()
-  claim if encode(map, places, robot_width, budget, depth) returns encoding
+  claim if encode(map, places, robot_width, budget, depth, doorways) returns encoding
       and encoding.has_all(receiver.heard) {
     (map.at(x, y) != :blocked or receiver.map.at(x, y) == :blocked)
       and (not is_near(map, depth, x, y) or receiver.map.at(x, y) == :unknown)
@@ -76,7 +80,40 @@ pub proof fn complete_receiver_can_explore(
         == Int(map.at(x, y) == :unknown and receiver.map.at(x, y) == :blocked)
   }
 
-  if encode(map, places, robot_width, budget, depth) returns encoding
+  if encode(map, places, robot_width, budget, depth, doorways) returns encoding
+      and encoding.has_all(receiver.heard) {
+    receiver_has_what_it_heard(encoding, receiver)
+
+    // `encode` makes its promise by index, so this finds the cell's.
+    if map.has(x, y) {
+      spec index = y * map.width + x
+      prove 0 <= index < map.cells.size and index % map.width == x and index / map.width == y
+    }
+  }
+}
+
+// A robot whose receiver is complete finds each cell of a named doorway as the sender had it, so
+// floor is open and a wall isn't. No cell of it is reported as given up.
+pub proof fn complete_receiver_has_doorways(
+  map: Grid,
+  places: [Place],
+  robot_width: Side,
+  budget: Budget,
+  depth: Side?,
+  doorways: [Rect],
+  receiver: Receiver,
+  x: Int,
+  y: Int,
+) {
+  require receiver.is_complete(), any doorway in doorways { doorway.has(x, y) }
+  claim if encode(map, places, robot_width, budget, depth, doorways) returns encoding
+      and encoding.has_all(receiver.heard) {
+    receiver.map.at(x, y) == map.at(x, y)
+      and encoding.sacrificed.count(strip => strip.has(x, y)) == 0
+      and encoding.hidden_given_up.count(strip => strip.has(x, y)) == 0
+  }
+
+  if encode(map, places, robot_width, budget, depth, doorways) returns encoding
       and encoding.has_all(receiver.heard) {
     receiver_has_what_it_heard(encoding, receiver)
   }
@@ -90,18 +127,19 @@ pub proof fn complete_receiver_has_same_trips(
   robot_width: Side,
   budget: Budget,
   depth: Side?,
+  doorways: [Rect],
   receiver: Receiver,
   from: Place,
   to: Place,
 ) {
   require places.has(from), places.has(to), receiver.is_complete()
-  claim if encode(map, places, robot_width, budget, depth) returns encoding
+  claim if encode(map, places, robot_width, budget, depth, doorways) returns encoding
       and encoding.has_all(receiver.heard) {
     can_travel(receiver.map, robot_width, from.cell(), to.cell())
       == can_travel(map, robot_width, from.cell(), to.cell())
   }
 
-  if encode(map, places, robot_width, budget, depth) returns encoding
+  if encode(map, places, robot_width, budget, depth, doorways) returns encoding
       and encoding.has_all(receiver.heard) {
     receiver_has_what_it_heard(encoding, receiver)
     travel.less_floor_adds_no_trip(map, receiver.map, robot_width, from.cell(), to.cell())
@@ -116,12 +154,13 @@ pub proof fn asked_packets_are_enough(
   small: Budget,
   larger: Budget,
   depth: Side?,
+  doorways: [Rect],
 ) {
   require larger.packet_bytes == small.packet_bytes
-  claim if encode(map, places, robot_width, small, depth) fails BudgetTooSmall(
+  claim if encode(map, places, robot_width, small, depth, doorways) fails BudgetTooSmall(
     :needs_packets(count)
   ) and larger.packets >= count {
-    not (encode(map, places, robot_width, larger, depth) fails _)
+    not (encode(map, places, robot_width, larger, depth, doorways) fails _)
   }
 }
 
@@ -133,11 +172,12 @@ pub proof fn asked_size_is_enough(
   small: Budget,
   larger: Budget,
   depth: Side?,
+  doorways: [Rect],
 ) {
-  claim if encode(map, places, robot_width, small, depth) fails BudgetTooSmall(
+  claim if encode(map, places, robot_width, small, depth, doorways) fails BudgetTooSmall(
     :needs_packet_bytes(size)
   ) and larger.packet_bytes >= size {
-    not (encode(map, places, robot_width, larger, depth) fails BudgetTooSmall(
+    not (encode(map, places, robot_width, larger, depth, doorways) fails BudgetTooSmall(
       :needs_packet_bytes(_)
     ))
   }

@@ -61,8 +61,15 @@ pub fn encode(
   claim if succeeds { result.plan.has_true_routes(robot_width, places) }
   claim if succeeds { result.plan.has_true_groups(map, robot_width, places) }
 
-  // It only fails for a bad place, or by asking for more than the budget has.
+  // Each cell of a doorway arrives as it is.
+  claim if succeeds { encoder.keeps_doorways(map, result.received, doorways) }
+
+  // It only fails for a bad place, then for a bad doorway, or by asking for more than the budget
+  // has.
   claim (fails PlaceError) == not encoder.are_valid(map, places)
+  claim (fails DoorwayError)
+    == (encoder.are_valid(map, places) and not encoder.are_valid_doorways(map, doorways))
+  claim if fails DoorwayError(problem) { encoder.is_first_bad(map, doorways, problem.index) }
   claim if fails BudgetTooSmall(:needs_packets(count)) { count > budget.packets }
   claim if fails BudgetTooSmall(:needs_packet_bytes(size)) { budget.packet_bytes < size <= 19 }
 

@@ -144,6 +144,7 @@ pub fn encode(
   claim if succeeds { result.keeps_promises_at(map, budget, depth) }
   claim if succeeds { receiver.decode(result.packets) == result.received }
   claim if succeeds { result.reports_sacrifice(map) }
+  claim if succeeds { keeps_doorways(map, result.received, doorways) }
   claim if succeeds {
     routes.keeps_connections(map, result.received, robot_width, places)
   }
@@ -151,13 +152,17 @@ pub fn encode(
   claim if succeeds { result.plan.has_true_routes(robot_width, places) }
   claim if succeeds { result.plan.has_true_groups(map, robot_width, places) }
   claim (fails PlaceError) == not are_valid(map, places)
+  claim (fails DoorwayError) == (are_valid(map, places) and not are_valid_doorways(map, doorways))
+  claim if fails DoorwayError(problem) { is_first_bad(map, doorways, problem.index) }
   claim if fails BudgetTooSmall(:needs_packets(count)) { count > budget.packets }
   claim if fails BudgetTooSmall(:needs_packet_bytes(size)) { budget.packet_bytes < size <= 19 }
 
   // What the budget has to be, for the rules in proved.stet.
   spec least_bytes = packet.min_bytes(Layout.new(map.width, map.height))
   claim (fails BudgetTooSmall(:needs_packet_bytes(_)))
-    == (are_valid(map, places) and budget.packet_bytes < least_bytes)
+    == (are_valid(map, places)
+      and are_valid_doorways(map, doorways)
+      and budget.packet_bytes < least_bytes)
   claim if fails BudgetTooSmall(:needs_packet_bytes(size)) { size == least_bytes }
   claim if fails BudgetTooSmall(:needs_packets(count)) {
     tree = prepare(map, places, robot_width, depth, doorways).1
@@ -175,6 +180,7 @@ pub fn encode(
   proof receiver_gets_allowed_map(tree.survey, sent, received)
   proof only_floor_and_hidden_are_lost(tree.survey, received)
   proof plan_stays_free(tree.survey, plan, received)
+  proof doorways_are_kept(tree.survey, doorways, received)
   Encoding {
     packets: sent.packets,
     sacrificed: sacrifice.lost_strips(map, received, :free),
@@ -203,6 +209,7 @@ fn prepare(
   claim terminates
   claim result.1.survey.map == map and result.1.survey.depth == depth
   claim protects_plan(result.1.survey, result.0)
+  claim every doorway in doorways { result.1.survey.protects_all(doorway) }
   claim result.0.is_free_in(map)
   claim result.0.has_true_routes(robot_width, places)
     and result.0.has_true_groups(map, robot_width, places)
@@ -226,6 +233,17 @@ pub spec fn Encoding.keeps_promises_at(self, map: Grid, budget: Budget, depth: S
     and (every bytes in @packets { bytes.size <= budget.packet_bytes })
     and sacrifice.loses_only_floor_and_hidden(map, @received, depth)
     and @plan.is_free_in(@received)
+}
+
+// The receiver has each cell of each doorway as the sender does.
+pub spec fn keeps_doorways(map: Grid, received: Grid, doorways: [Rect]) -> Bool {
+  every doorway in doorways {
+    every y: Int {
+      every x: Int {
+        if doorway.has(x, y) { received.cell(x, y) == map.cell(x, y) }
+      }
+    }
+  }
 }
 
 // One list has the floor that the receiver doesn't get, and the other has the unknown space.
@@ -271,7 +289,17 @@ pub spec fn are_valid_doorways(map: Grid, doorways: [Rect]) -> Bool {
   }
 }
 
+pub spec fn is_first_bad(map: Grid, doorways: [Rect], index: Int) -> Bool {
+  0 <= index < doorways.size
+    and are_valid_doorways(map, doorways[..index])
+    and not are_valid_doorways(map, [doorways[index]])
+}
+
 fn check_doorways(map: Grid, doorways: [Rect]) fails DoorwayError {
+  claim succeeds == are_valid_doorways(map, doorways)
+  claim if fails problem { is_first_bad(map, doorways, problem.index) }
+  claim never panics
+
   for index, doorway in doorways {
     if doorway.width < 1 or doorway.height < 1 or not map.has_rect(doorway) {
       fail DoorwayError { index }
@@ -285,6 +313,10 @@ fn protect(edit survey: Survey, floor: [Rect]) {
     and survey.depth == old survey.depth
     and survey.layout == old survey.layout
   claim every rect in floor { survey.protects_all(rect) }
+  claim every rect: Rect {
+    if (old survey).protects_all(rect) { survey.protects_all(rect) }
+  }
+
   claim never panics
 
   for rect in floor { survey.protect(rect) }

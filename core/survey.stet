@@ -68,10 +68,19 @@ pub type Survey {
 pub fn Survey.new(map: Grid, depth: Side? = none, doorways: [Rect] = []) -> Survey {
   proved require every doorway in doorways { map.has_rect(doorway) }
   claim result.map == map and result.depth == depth
+  claim every doorway in doorways { result.protects_all(doorway) }
 
   layout = Layout.new(map.width, map.height)
   var cells = Layer.of_cells(map, depth)
-  for doorway in doorways { cells.keep(doorway) }
+  for index, doorway in doorways {
+    invariant cells.sums_up(map, 0) and cells.protects_only_floor(map)
+    invariant cells.marks_near(map, depth, 0)
+    invariant cells.marks_doorways(map, doorways[..index], 0)
+
+    spec before = cells
+    cells.keep(doorway)
+    proof keeping_marks_doorway(cells, before, map, depth, doorways[..index + 1])
+  }
 
   var layers: List<Layer> = [cells]
   for level in 0..layout.levels {
@@ -79,10 +88,12 @@ pub fn Survey.new(map: Grid, depth: Side? = none, doorways: [Rect] = []) -> Surv
 
     // Each layer so far sums up the map, so halving the last one gives a layer that does too.
     invariant every below in 0..layers.size { layers[below].sums_up(map, below) }
+    invariant every below in 0..layers.size { layers[below].marks_doorways(map, doorways, below) }
 
     halved = layers[level].halved()
     proof halving_sums_up(layers[level], halved, map, level)
     proof halving_marks_near(layers[level], halved, map, depth, level)
+    proof halving_marks_doorways(layers[level], halved, map, doorways, level)
     layers.push(halved)
   }
 
@@ -101,17 +112,17 @@ pub fn Survey.marks(self, square: Square) -> Marks {
   layer.marks[(square.y >> square.level) * layer.width + (square.x >> square.level)]
 }
 
-// Whether every square that holds this cell is marked as protected.
+// Whether every square that holds this cell has the mark that stops it from being given up.
 pub spec fn Survey.protects(self, x: Int, y: Int) -> Bool {
   every level in 0..@layout.levels + 1 {
-    @layers[level].at(x >> level, y >> level) & protected_mark != 0
+    @layers[level].at(x >> level, y >> level) & keeping_mark(@map.cell(x, y)) != 0
   }
 }
 
-pub spec fn Survey.protects_all(self, floor: Rect) -> Bool {
+pub spec fn Survey.protects_all(self, rect: Rect) -> Bool {
   every y in 0..@layout.height {
     every x in 0..@layout.width {
-      if floor.has(x, y) { @protects(x, y) }
+      if rect.has(x, y) { @protects(x, y) }
     }
   }
 }
@@ -146,7 +157,7 @@ pub fn Survey.protect(edit self, floor: Rect) {
     every x in 0..@layout.width {
       every i in 0..@layers.size {
         if floor.has(x, y) or (old self).protects(x, y) {
-          @layers[i].at(x >> i, y >> i) & protected_mark != 0
+          @layers[i].at(x >> i, y >> i) & keeping_mark(@map.cell(x, y)) != 0
         }
       }
     }
@@ -188,13 +199,21 @@ fn add_protected_mark(edit row: [Marks]) {
 }
 
 fn Layer.keep(edit self, cells: Rect) {
+  proved require @has_rect(cells)
+  claim never panics
+  claim @is_kept(old self, cells)
+
   for row in cells.y..cells.y + cells.height {
+    invariant @is_kept(old self, Rect { ..cells, height: row - cells.y })
+
     start = row * @width + cells.x
     keep_row(edit @marks[start..start + cells.width])
   }
 }
 
 simd fn keep_row(edit row: [Marks]) {
+  claim every x in 0..row.size { row[x] == kept((old row)[x]) }
+
   for edit marks in row { marks = kept(marks) }
 }
 

@@ -8,8 +8,8 @@ spec fn protects_plan(survey: Survey, plan: RoutePlan) -> Bool {
   }
 }
 
-// The only cells that differ from the survey's map are floor that isn't protected, and hidden
-// space that has become wall.
+// The only cells that differ from the survey's map are floor, and hidden space that has become
+// wall. None of them is protected.
 spec fn is_allowed(survey: Survey, received: Grid) -> Bool {
   map = survey.map
   received.width == map.width and received.height == map.height and every y in 0..map.height {
@@ -46,6 +46,11 @@ proof fn only_floor_and_hidden_are_lost(survey: Survey, received: Grid) {
 proof fn plan_stays_free(survey: Survey, plan: RoutePlan, received: Grid) {
   require is_allowed(survey, received), plan.is_free_in(survey.map), protects_plan(survey, plan)
   claim plan.is_free_in(received)
+}
+
+proof fn doorways_are_kept(survey: Survey, doorways: [Rect], received: Grid) {
+  require is_allowed(survey, received), every doorway in doorways { survey.protects_all(doorway) }
+  claim keeps_doorways(survey.map, received, doorways)
 }
 
 // ### Receivers

@@ -69,6 +69,36 @@ spec fn Layer.marks_near(self, map: Grid, depth: Side?, level: Int) -> Bool {
   }
 }
 
+// The mark that stops a square from being merged into anything but this kind of cell.
+spec fn keeping_mark(cell: Cell) -> Marks {
+  match cell {
+    :free => protected_mark
+    :blocked => blocked_mark
+    :unknown => near_mark
+  }
+}
+
+// Each square that holds a cell of a doorway has the mark that keeps that cell.
+spec fn Layer.marks_doorways(self, map: Grid, doorways: [Rect], level: Int) -> Bool {
+  0 <= level < 16 and every doorway in doorways {
+    every y in 0..map.height {
+      every x in 0..map.width {
+        if doorway.has(x, y) {
+          @at(x >> level, y >> level) & keeping_mark(map.cell(x, y)) != 0
+        }
+      }
+    }
+  }
+}
+
+spec fn Layer.is_kept(self, before: Layer, cells: Rect) -> Bool {
+  @width == before.width and @height == before.height and every y in 0..@height {
+    every x in 0..@width {
+      @at(x, y) == if cells.has(x, y) { kept(before.at(x, y)) } else { before.at(x, y) }
+    }
+  }
+}
+
 spec fn Layer.is_protected(self, before: Layer, squares: Rect) -> Bool {
   @width == before.width and @height == before.height and every y in 0..@height {
     every x in 0..@width {
@@ -130,21 +160,19 @@ proof fn halving_sums_up(below: Layer, layer: Layer, map: Grid, level: Level) {
   }
 }
 
-proof fn near_marks_add_up(a: Marks, b: Marks, c: Marks, d: Marks) {
-  claim (((a | b) | (c | d)) & near_mark != 0)
-    == (a & near_mark != 0
-      or b & near_mark != 0
-      or c & near_mark != 0
-      or d & near_mark != 0) by bits
+proof fn marks_add_up(mark: Marks, a: Marks, b: Marks, c: Marks, d: Marks) {
+  claim (((a | b) | (c | d)) & mark != 0)
+    == (a & mark != 0 or b & mark != 0 or c & mark != 0 or d & mark != 0) by bits
 }
 
-proof fn near_mark_goes_up(below: Layer, layer: Layer, x: Int, y: Int) {
-  require layer.is_half_of(below), below.at(x, y) & near_mark != 0
-  claim layer.at(x >> 1, y >> 1) & near_mark != 0
+proof fn mark_goes_up(mark: Marks, below: Layer, layer: Layer, x: Int, y: Int) {
+  require layer.is_half_of(below), below.at(x, y) & mark != 0
+  claim layer.at(x >> 1, y >> 1) & mark != 0
 
   spec left = 2 * (x >> 1)
   spec top = 2 * (y >> 1)
-  near_marks_add_up(
+  marks_add_up(
+    mark,
     below.at(left, top),
     below.at(left + 1, top),
     below.at(left, top + 1),
@@ -168,11 +196,73 @@ proof fn halving_marks_near(below: Layer, layer: Layer, map: Grid, depth: Side?,
       }
     }
   } by {
-    near_mark_goes_up(below, layer, x >> level, y >> level)
+    mark_goes_up(near_mark, below, layer, x >> level, y >> level)
 
     // The square that the mark goes up to is the one that holds the cell, across and down.
     shifts_add_up(x, level)
     shifts_add_up(y, level)
+  }
+}
+
+proof fn halving_marks_doorways(
+  below: Layer,
+  layer: Layer,
+  map: Grid,
+  doorways: [Rect],
+  level: Level,
+) {
+  require level < 15, below.marks_doorways(map, doorways, level), layer.is_half_of(below)
+  claim layer.marks_doorways(map, doorways, level + 1)
+
+  prove every doorway in doorways {
+    every y in 0..map.height {
+      every x in 0..map.width {
+        if doorway.has(x, y) {
+          layer.at(x >> (level + 1), y >> (level + 1)) & keeping_mark(map.cell(x, y)) != 0
+        }
+      }
+    }
+  } by {
+    mark_goes_up(keeping_mark(map.cell(x, y)), below, layer, x >> level, y >> level)
+
+    // The square that the mark goes up to is the one that holds the cell, across and down.
+    shifts_add_up(x, level)
+    shifts_add_up(y, level)
+  }
+}
+
+proof fn kept_adds_keeping_mark(marks: Marks, cell: Cell) {
+  require marks & kind_marks == mark_of(cell)
+  claim kept(marks) & keeping_mark(cell) != 0
+  claim kept(marks) & kind_marks == marks & kind_marks
+  claim if marks & near_mark != 0 { kept(marks) & near_mark != 0 }
+  claim cell == :free or kept(marks) & protected_mark == marks & protected_mark
+}
+
+// Keeping the last of the doorways marks it, and spoils nothing that the cells' marks said before.
+proof fn keeping_marks_doorway(
+  layer: Layer,
+  before: Layer,
+  map: Grid,
+  depth: Side?,
+  doorways: [Rect],
+) {
+  require doorways.size > 0, layer.is_kept(before, doorways[doorways.size - 1])
+  require before.sums_up(map, 0), before.protects_only_floor(map), before.marks_near(map, depth, 0)
+  require before.marks_doorways(map, doorways[..doorways.size - 1], 0)
+  claim layer.sums_up(map, 0) and layer.protects_only_floor(map) and layer.marks_near(map, depth, 0)
+  claim layer.marks_doorways(map, doorways, 0)
+
+  prove every y in 0..map.height {
+    every x in 0..map.width {
+      (was, now, cell) = (before.at(x, y), layer.at(x, y), map.cell(x, y))
+      kept(was) & keeping_mark(cell) != 0
+        and now & kind_marks == was & kind_marks
+        and (was & near_mark == 0 or now & near_mark != 0)
+        and (cell == :free or now & protected_mark == 0)
+    }
+  } by {
+    kept_adds_keeping_mark(before.at(x, y), map.cell(x, y))
   }
 }
 
@@ -227,10 +317,11 @@ proof fn cell_is_protected(
   x: Int,
   y: Int,
 ) {
-  require before.sums_up(map, level), map.has_rect(floor), map.has(x, y)
+  require before.sums_up(map, level), map.has_rect(floor), map.is_free(floor), map.has(x, y)
   require layer.is_protected(before, shrunk(floor, level))
-  claim if floor.has(x, y) or before.at(x >> level, y >> level) & protected_mark != 0 {
-    layer.at(x >> level, y >> level) & protected_mark != 0
+  claim if floor.has(x, y)
+      or before.at(x >> level, y >> level) & keeping_mark(map.cell(x, y)) != 0 {
+    layer.at(x >> level, y >> level) & keeping_mark(map.cell(x, y)) != 0
   }
 
   protected_mark_is_apart(before.at(x >> level, y >> level))
@@ -263,12 +354,12 @@ pub spec fn is_exact(map: Grid, tile: Tile) -> Bool {
   }
 }
 
-// Whether a cell may be sent as this one. Only floor that isn't protected may change, and hidden
+// Whether a cell may be sent as this one. Unless it's protected, floor may change, and hidden
 // space may become wall.
 pub spec fn Survey.allows_cell(self, x: Int, y: Int, cell: Cell) -> Bool {
   @map.cell(x, y) == cell
     or (@map.cell(x, y) == :free and not @protects(x, y))
-    or (is_hidden(@map, @depth, x, y) and cell == :blocked)
+    or (is_hidden(@map, @depth, x, y) and not @protects(x, y) and cell == :blocked)
 }
 
 pub spec fn Survey.allows(self, tile: Tile) -> Bool {
@@ -291,7 +382,7 @@ pub proof fn marks_are_true(survey: Survey, square: Square) {
     every x in 0..survey.map.width {
       if square.has(x, y) {
         marks & mark_of(survey.map.cell(x, y)) != 0
-          and (marks & protected_mark != 0 or not survey.protects(x, y))
+          and (marks & keeping_mark(survey.map.cell(x, y)) != 0 or not survey.protects(x, y))
           and (marks & near_mark != 0 or not stays_unknown(survey.map, survey.depth, x, y))
       }
     }
