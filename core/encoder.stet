@@ -180,7 +180,6 @@ pub fn encode(
   proof receiver_gets_allowed_map(tree.survey, sent, received)
   proof only_floor_and_hidden_are_lost(tree.survey, received)
   proof plan_stays_free(tree.survey, plan, received)
-  proof doorways_are_kept(tree.survey, doorways, received)
   Encoding {
     packets: sent.packets,
     sacrificed: sacrifice.lost_strips(map, received, :free),

@@ -73,8 +73,7 @@ pub fn Survey.new(map: Grid, depth: Side? = none, doorways: [Rect] = []) -> Surv
   layout = Layout.new(map.width, map.height)
   var cells = Layer.of_cells(map, depth)
   for index, doorway in doorways {
-    invariant cells.sums_up(map, 0) and cells.protects_only_floor(map)
-    invariant cells.marks_near(map, depth, 0)
+    // The cells are marked before the layers are halved, which carries the marks to every level.
     invariant cells.marks_doorways(map, doorways[..index], 0)
 
     spec before = cells

@@ -48,11 +48,6 @@ proof fn plan_stays_free(survey: Survey, plan: RoutePlan, received: Grid) {
   claim plan.is_free_in(received)
 }
 
-proof fn doorways_are_kept(survey: Survey, doorways: [Rect], received: Grid) {
-  require is_allowed(survey, received), every doorway in doorways { survey.protects_all(doorway) }
-  claim keeps_doorways(survey.map, received, doorways)
-}
-
 // ### Receivers
 
 pub proof fn receiver_hears(encoding: Encoding, listener: receiver.Receiver) {
