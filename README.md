@@ -5,7 +5,7 @@ unexplored space distinct.
 It finds routes wide enough for the robot between named places, and protects them. Then it describes
 the map as nested squares, giving up other floor, cheapest scraps first, until the packets fit your
 budget. Each packet decodes by itself, and the area of a missing one is unknown. A sender may also give
-up the unknown space behind walls, by choosing an exploring depth.
+up the unknown space behind walls, by choosing an exploring depth, and may name doorways to keep open.
 
 ## Using it
 Add the package with `stet add PATH club/radiomap`, where PATH is this folder.
@@ -58,6 +58,7 @@ Received:
 | `Grid.new(width, height, cells)`, `Grid.filled`, `Grid.parse` | Make a map, of up to 32,768 cells a side. `at` reads it, and `set` and `fill` change it. |
 | `encode(map, places, robot_width, budget)` | Returns an `Encoding`. If the budget is too small, it fails with `:needs_packets(n)` or `:needs_packet_bytes(n)`. |
 | `encode(…, exploring_depth: n)` | The same, but it may also send hidden space as wall. See below. |
+| `encode(…, doorways: rects)` | The same, but it never closes those doorways. See below. |
 | `encoding.packets`, `.received` | The bytes to send, and the map that they decode to. |
 | `encoding.sacrificed`, `.sacrificed_area()`, `.picture()` | The floor that was given up, as rectangles, a number of cells or a drawing. |
 | `encoding.hidden_given_up`, `.hidden_area_given_up()` | The hidden cells that were sent as wall, as strips one cell high in reading order, or a number of cells. The picture has `+` for them. With no depth there are none. |
@@ -66,12 +67,61 @@ Received:
 | `decode(packets)` | The same in one call, which fails if any packet is refused. |
 
 The robot is a square, `robot_width` cells wide, and is at a place when it covers that cell. A doorway
-is sure to stay open only if it's the one way between two places. NOTES.md has the other decisions,
-and core/packet.stet describes the bytes. A packet's header takes about 13 bytes for a map of 256 cells
-a side.
+is sure to stay open only if you name it, or it's the one way between two places. NOTES.md has the other
+decisions, and core/packet.stet describes the bytes. A packet's header takes about 13 bytes for a map of
+256 cells a side.
 
 demo/main.stet sends a clubhouse in 32-byte packets and loses one. To see it, build it with
 `stet build demo/main.stet -o tmp/demo` and run `tmp/demo`.
+
+## Keeping doorways open
+A tight budget closes doorways that are off the routes, which can make other trips longer. To keep one
+open, name it as a `Rect`, whose (x, y) is its top left cell. This one is the lower of two:
+
+```
+import club/radiomap { Budget, Grid, Place, Rect }
+
+fn main() {
+  map = Grid.parse("""
+    .......#........
+    ................
+    ................
+    .......#........
+    .......#........
+    ................
+    ................
+    .......#........
+    """)
+
+  places = [Place { name: "dock", x: 1, y: 1 }, Place { name: "desk", x: 14, y: 1 }]
+  doorways = [Rect { x: 6, y: 5, width: 3, height: 2 }]
+  budget = Budget { packets: 2, packet_bytes: 16 }
+  encoding = radiomap.encode(map, places, robot_width: 2, budget: budget, doorways: doorways)
+  Console.print(encoding.picture())
+}
+```
+
+It's protected floor, like the route, with a depth or without. One packet would have to close it, so
+that budget fails with `:needs_packets(2)`.
+
+```
+oooo...#ooooooo.
+ooooooooooooooo.
+..oooooooo......
+.......#........
+.......#........
+......ooo.......
+......ooo.......
+.......#........
+```
+
+- **Only the rectangle is protected, and not the way to it.** Make it as wide as the robot, and long
+  enough to reach the floor that you need on each side.
+- **Naming a doorway doesn't open a shut door.** A wall or an unknown cell in the rectangle arrives as
+  it is, even if it's hidden, and is drawn as `#` or `?`. The rest is still protected.
+- Doorways may be of any size, overlap or repeat, and come in any order. They aren't sent.
+- One that isn't wholly on the map, or whose width or height is under 1, fails with a `DoorwayError`.
+  Its `index` is the first such doorway's position in the list, from 0.
 
 ## Giving up the space behind walls
 A lidar scan leaves unknown cells behind every wall and inside every cupboard, and their border with
@@ -135,6 +185,7 @@ bench/main.stet gave these times on one core, for furnished rooms with 20 places
 A map of pure speckle, which is the worst case, takes 6 to 10 times as long to encode. It also
 needs about 22 bytes of memory for each cell, which would be some 24 GB for the largest map. A depth
 adds a fifth to a third to the rooms' times, whether it's 1 or 32,768, since no cell is searched twice.
+Each doorway adds one quick pass over its own cells.
 
 | Cells a side | Packets if exact | Fewest packets | Encode | Decode |
 |-:|-:|-:|-:|-:|
@@ -144,8 +195,9 @@ adds a fifth to a third to the rooms' times, whether it's 1 or 32,768, since no 
 | 32,768 | 1,422,941 | 71,078 | 60 s, in about 8 GB | 1.4 s |
 
 ## How sure it is
-**Proved,** for every map, set of places, robot width, budget and depth. The claims are on `encode` in
-radiomap.stet, on `Receiver.add`, and in proved.stet. `encode` doesn't check its own answer.
+**Proved,** for every map, set of places, robot width, budget, depth and list of doorways. The claims
+are on `encode` in radiomap.stet, on `Receiver.add`, and in proved.stet. `encode` doesn't check its own
+answer.
 - Places that the robot could travel between are still connected once every packet has arrived, and
   no others become connected. core/travel.stet says what it is to travel.
 - Each route's corridor is free, and is enough by itself to take the robot from one of its places to
@@ -157,13 +209,15 @@ radiomap.stet, on `Receiver.add`, and in proved.stet. `encode` doesn't check its
 - `is_complete` is true just when every packet has arrived. Each wall is then still a wall, and each
   unexplored cell is still unknown, unless it's hidden and has become wall. So each near cell is still
   unknown. core/hidden.stet says which cells those are.
+- Once every packet has arrived, the receiver has each cell of a named doorway as the sender does. So
+  its floor is open, and none of it is reported as given up.
 - The sacrificed strips cover each cell of lost floor once, and nothing else. `sacrificed_area` is
   the number of those cells. `hidden_given_up` and `hidden_area_given_up` are the same for the unknown
   cells that arrive as wall.
 - The number of packets and the size of each are within the budget.
-- `encode` fails only for a bad place or by asking for more than the budget has. If it asks for more
-  packets, it doesn't fail once it has them. If it asks for larger ones, it asks only once, and for
-  at most 19 bytes.
+- `encode` fails for a bad place, or else for the first bad doorway, and otherwise only by asking for
+  more than the budget has. If it asks for more packets, it doesn't fail once it has them. If it asks
+  for larger ones, it asks only once, and for at most 19 bytes.
 - `encode`, `decode` and `Receiver.add` always end, and don't panic, whatever bytes arrive. A packet
   that's refused changes nothing.
 - `Grid.new`, `Grid.parse`, `picture`, `sacrificed_area` and `hidden_area_given_up` don't panic.
@@ -190,14 +244,15 @@ panics.
   packets of 16 bytes or more, either is given up only when every packet of the budget is used, except
   on a map of over 512 cells a side in the smallest packets that it allows (see NOTES.md). Another
   choice of squares may still keep a little more.
-- That the number of packets that's asked for is the least for the depth and the routes found, and is
-  no more for a smaller depth than for a larger one or none. The size that's asked for suits any map
-  with those sides, and may be a byte or two more than this one needs.
-- That `encoding.plan` is the same with any depth as with none, and that strips are in reading order.
+- That the number of packets that's asked for is the least for the doorways, the depth and the routes
+  found, and is no more for a smaller depth than for a larger one or none. The size that's asked for
+  suits any map with those sides, and may be a byte or two more than this one needs.
+- That `encoding.plan` is the same with any depth and doorways as with none, that the doorways' order
+  and repeats don't change the packets, and that strips are in reading order.
 - What `Grid.parse` reads and `picture` draws, which route and stopping spot are chosen, and that
   the routes listed in `encoding.plan` are enough to join each group.
 
 The tests also compare connections and near cells with a slow, plain model, on generated maps and on
 simulated lidar scans of about 300 cells a side with a robot 7 wide. test/large_maps.stet sends maps
 with the longest sides through a built program. slow/largest_map.sh sends the largest map, with no
-depth and with the largest, and has to be run by hand.
+depth, with the largest and with doorways, and has to be run by hand.
