@@ -198,23 +198,33 @@ Each doorway adds one quick pass over its own cells.
 **Proved,** for every map, set of places, robot width, budget, depth and list of doorways. The claims
 are on `encode` in radiomap.stet, on `Receiver.add`, and in proved.stet. `encode` doesn't check its own
 answer.
-- Places that the robot could travel between are still connected once every packet has arrived, and
-  no others become connected. core/travel.stet says what it is to travel.
-- Each route's corridor is free, and is enough by itself to take the robot from one of its places to
-  the other. Two places share a group just when they're connected, and a place is listed as cut off
-  just when it can reach no other.
-- Each cell is sent in one packet. Whichever packets are lost, repeated or out of turn, a receiver
-  accepts the rest, if `max_cells` allows the map. A cell has its value in `encoding.received` if its
-  packet came, and is unknown if it didn't. So a blocked or unknown cell never becomes free.
-- `is_complete` is true just when every packet has arrived. Each wall is then still a wall, and each
-  unexplored cell is still unknown, unless it's hidden and has become wall. So each near cell is still
-  unknown. core/hidden.stet says which cells those are.
-- Once every packet has arrived, the receiver has each cell of a named doorway as the sender does. So
-  its floor is open, and none of it is reported as given up.
-- The sacrificed strips cover each cell of lost floor once, and nothing else. `sacrificed_area` is
-  the number of those cells. `hidden_given_up` and `hidden_area_given_up` are the same for the unknown
-  cells that arrive as wall.
+
+Whichever packets are lost, repeated or out of turn:
+- A blocked or unknown cell never becomes free.
+- A receiver accepts the packets that do come, if `max_cells` allows the map.
+- Each cell is sent in one packet. If that packet came, the receiver has the cell as
+  `encoding.received` does. If it didn't, the cell is unknown.
+- `is_complete` is true just when every packet has arrived.
+
+Once every packet has arrived:
+- Places that the robot could travel between are still connected, and no others become connected.
+  core/travel.stet says what it is to travel.
+- Each wall is still a wall. Each unexplored cell is still unknown, unless it's hidden and has become
+  wall. core/hidden.stet says which cells are hidden.
+- Each cell of a named doorway is as the sender has it, and isn't reported as given up. That covers
+  only the rectangle: lost floor beside it can still stop the robot from getting through.
+
+Of what `encode` returns:
 - The number of packets and the size of each are within the budget.
+- Each route's corridor arrives as floor, and is enough by itself to take the robot from one of its
+  places to the other.
+- Two places share a group just when they're connected, and a place is listed as cut off just when it
+  can reach no other.
+- `sacrificed` covers each cell of lost floor once, and nothing else. `sacrificed_area` is the number
+  of those cells. `hidden_given_up` and `hidden_area_given_up` are the same for the unknown cells that
+  arrive as wall.
+
+Of failures and panics:
 - `encode` fails for a bad place, or else for the first bad doorway, and otherwise only by asking for
   more than the budget has. If it asks for more packets, it doesn't fail once it has them. If it asks
   for larger ones, it asks only once, and for at most 19 bytes.
@@ -224,16 +234,19 @@ answer.
 
 **Where the proofs stop.**
 - What a receiver has is proved only while all that it has accepted are one encoding's packets, byte
-  for byte. A damaged or stale packet that gets past the checks can show a wall as floor. The odds
-  of that come from the checks' sizes, and aren't proved.
-- Places are proved to be connected only once every packet has arrived. A lost one may cut a route.
-- They don't cover running out of memory, or out of stack in the encoder's recursion, which goes down
-  at most 15 levels of squares. `encode` panics if it's given billions of places.
+  for byte. So if your radio pads packets with zeros, it's only tested.
+- A damaged or stale packet that gets past the checks can show a wall as floor. The odds of that come
+  from the checks' sizes, and aren't proved.
+- A lost packet may cut a route or hide a doorway, since its area is unknown.
+- They don't cover running out of memory. One packet of 17 bytes can describe a map that takes 1 GB,
+  and `Receiver.new` and `decode` accept it unless you give them a `max_cells`.
+- They don't cover running out of stack in the encoder's recursion, which goes down at most 15 levels
+  of squares. `encode` panics if it's given billions of places.
 - They assume the claims of Stet's own libraries, such as its bit writer and its union-find.
 
 **Checked at run time.** A robot's width, an exploring depth and the sides given to `Grid.filled` have
-to be from 1 to 32,768, and `Grid.set`, `fill` and `row` have to stay on the map. Otherwise the call
-panics.
+to be from 1 to 32,768. A budget's numbers can't be negative, and `Grid.set`, `fill` and `row` have to
+stay on the map. Otherwise the program panics.
 
 **Only tested:**
 - That damaged and stale packets are refused, that padded ones are accepted, and that `max_cells` is
