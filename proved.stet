@@ -31,6 +31,22 @@ pub proof fn receiver_has_what_it_heard(encoding: Encoding, receiver: Receiver) 
   encoder.receiver_hears(encoding, receiver)
 }
 
+// Unless a limit is given, no packets make a receiver hold a map of over 16,777,216 cells.
+pub fn default_receiver_stays_small(packets: [List<u8>]) -> Receiver {
+  claim result.map.cells.size <= 16_777_216
+
+  var receiver = Receiver.new()
+  for bytes in packets {
+    receiver.add(bytes) catch _ {}
+  }
+
+  receiver
+}
+
+pub proof fn default_decoding_stays_small(packets: [List<u8>]) {
+  claim if decode(packets) returns map { map.cells.size <= 16_777_216 }
+}
+
 // However little a receiver has heard, its robot is never told that a wall or an unexplored cell is
 // floor, or that an unexplored cell is a wall unless it's hidden.
 pub proof fn receiver_is_never_misled(

@@ -32,6 +32,7 @@ pub type Receiver {
   // The packets that have been accepted, for claims.
   pub readonly heard: ProofOnly<List<List<u8>>> = proof_only([]),
 }
+  claim @map.cells.size <= max(@max_cells, 1)
   claim (@tag is none) == @heard.is_empty()
   claim if @tag is none {
     @map.cells == [:unknown] and @links.is_empty() and @first_missing is not none
@@ -187,6 +188,7 @@ pub fn decode(packets: [List<u8>], max_cells: Size = system.default_decode_limit
     fails PacketError {
   claim never panics
   claim terminates
+  claim if succeeds { result.cells.size <= max(max_cells, 1) }
   claim every sent: Broadcast {
     if sent.is_whole() and sent.has_all(packets) and area(sent) <= max_cells {
       succeeds
