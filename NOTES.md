@@ -25,7 +25,7 @@
 6. The floor that's reported as sacrificed is exactly the floor that the receiver doesn't get. The
    hidden cells that are reported are exactly the unknown cells that it gets as wall.
 7. Nothing that comes over the radio crashes the receiver, and a packet that it refuses changes
-   nothing.
+   nothing. Unless its limit is raised, no packet makes it hold a map of more than 16,777,216 cells.
 8. A receiver is complete just when every packet has arrived.
 9. `encode` always ends with an answer or a failure, and doesn't panic.
 10. A sender that names no doorways gets the same packets, byte for byte, as before there were

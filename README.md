@@ -65,11 +65,18 @@ Received:
 | `encoding.plan` | The `groups` of connected places, those that are `cut_off`, and the `routes`. |
 | `Receiver.new()`, `.add(packet)`, `.map`, `.is_complete()` | Rebuilds a map from packets in any order. It refuses one that's `:damaged` or from an `:other_map`, for which you start a new Receiver. |
 | `decode(packets)` | The same in one call, which fails if any packet is refused. |
+| `Receiver.new(max_cells: n)`, `decode(packets, max_cells: n)` | The same, with your own limit on the map's size. See below. |
 
 The robot is a square, `robot_width` cells wide, and is at a place when it covers that cell. A doorway
 is sure to stay open only if you name it, or it's the one way between two places. NOTES.md has the other
 decisions, and core/packet.stet describes the bytes. A packet's header takes about 13 bytes for a map of
 256 cells a side.
+
+**A receiver takes a map of up to 16,777,216 cells,** which is 4,096 by 4,096 or any other shape of
+that area, and so does `decode`. A larger one is refused as `:map_too_large(cells)`, since each cell
+takes a byte, and one packet of 17 bytes can describe a map of 1 GB. To raise the limit or lower it,
+give `max_cells`. `Receiver.new(max_cells: 32_768 * 32_768)` takes any map. The limit doesn't apply to
+`encode`, so a sender isn't told that its map is too large for a receiver.
 
 demo/main.stet sends a clubhouse in 32-byte packets and loses one. To see it, build it with
 `stet build demo/main.stet -o tmp/demo` and run `tmp/demo`.
@@ -230,6 +237,8 @@ Of failures and panics:
   for larger ones, it asks only once, and for at most 19 bytes.
 - `encode`, `decode` and `Receiver.add` always end, and don't panic, whatever bytes arrive. A packet
   that's refused changes nothing.
+- Whatever bytes arrive, no packet gives a receiver or `decode` a map of more than `max_cells` cells,
+  or of more than 16,777,216 if no limit is given.
 - `Grid.new`, `Grid.parse`, `picture`, `sacrificed_area` and `hidden_area_given_up` don't panic.
 
 **Where the proofs stop.**
@@ -238,8 +247,8 @@ Of failures and panics:
 - A damaged or stale packet that gets past the checks can show a wall as floor. The odds of that come
   from the checks' sizes, and aren't proved.
 - A lost packet may cut a route or hide a doorway, since its area is unknown.
-- They don't cover running out of memory. One packet of 17 bytes can describe a map that takes 1 GB,
-  and `Receiver.new` and `decode` accept it unless you give them a `max_cells`.
+- They don't cover running out of memory. They limit the map that a receiver holds, and not what it
+  needs to read a packet or to note which ones have come.
 - They don't cover running out of stack in the encoder's recursion, which goes down at most 15 levels
   of squares. `encode` panics if it's given billions of places.
 - They assume the claims of Stet's own libraries, such as its bit writer and its union-find.
@@ -249,9 +258,9 @@ to be from 1 to 32,768. A budget's numbers can't be negative, and `Grid.set`, `f
 stay on the map. Otherwise the program panics.
 
 **Only tested:**
-- That damaged and stale packets are refused, that padded ones are accepted, and that `max_cells` is
-  enforced. The tests try a million damaged packets and some 670,000 pairs of maps. That's enough to
-  catch a check of 16 bits, but not to measure odds of one in a billion.
+- That damaged and stale packets are refused, that padded ones are accepted, and that the default limit
+  is no lower than 16,777,216 cells. The tests try a million damaged packets and some 670,000 pairs of
+  maps. That's enough to catch a check of 16 bits, but not to measure odds of one in a billion.
 - How much floor and hidden space are kept. A map that fits is sent exactly, hidden space goes before
   floor and only in a square with a wall, and a larger budget keeps all that a smaller one does. With
   packets of 16 bytes or more, either is given up only when every packet of the budget is used, except

@@ -15,9 +15,9 @@ pub proof fn each_cell_has_a_packet(encoding: Encoding, x: Int, y: Int) {
 
 // An encoding's packets are accepted in any order and any number of times, whichever are missing.
 // Each cell then has its value if its packet is there, and is unknown if it isn't.
-pub proof fn any_packets_decode(encoding: Encoding, heard: [List<u8>]) {
-  require encoding.has_all(heard)
-  claim encoding.is_heard_as(decode(heard), heard)
+pub proof fn any_packets_decode(encoding: Encoding, heard: [List<u8>], max_cells: Size) {
+  require encoding.has_all(heard), encoding.received.cells.size <= max_cells
+  claim encoding.is_heard_as(decode(heard, max_cells), heard)
 }
 
 // The same is true of a receiver, whatever it has refused along the way. It's complete just when it

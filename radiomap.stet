@@ -2,7 +2,6 @@
 
 pub module
 
-import system
 import ./core/encoder
 import ./core/grid
 import ./core/receiver
@@ -50,7 +49,10 @@ pub fn encode(
   // The packets fit the budget, only floor and hidden space are lost, and none of that is on a
   // route.
   claim if succeeds { result.keeps_promises_at(map, budget, exploring_depth) }
-  claim if succeeds { decode(result.packets) == result.received }
+  claim if succeeds {
+    decode(result.packets, max_cells: map.cells.size) == result.received
+  }
+
   claim if succeeds { result.reports_sacrifice(map) }
 
   // Connected places stay connected, and the plan says truly which they are.
@@ -78,7 +80,9 @@ pub fn encode(
 
 // Returns the map that the packets describe, in which the areas of missing packets are unknown. It
 // fails if any packet is refused. To skip those and carry on, use a Receiver.
-pub fn decode(packets: [List<u8>], max_cells: Size = system.default_decode_limit) -> Grid
+//
+// A map of more than `max_cells` cells is refused. That's 16,777,216 unless it's given.
+pub fn decode(packets: [List<u8>], max_cells: Size = receiver.default_max_cells) -> Grid
     fails PacketError {
   claim never panics
   claim terminates

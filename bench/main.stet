@@ -64,7 +64,7 @@ fn time(label: Str, map: Grid, depth: Side? = none) {
   )
 
   encoded = Clock.monotonic()
-  received = radiomap.decode(encoding.packets)
+  received = radiomap.decode(encoding.packets, max_cells: map.cells.size)
   decoded = Clock.monotonic()
 
   Console.print(

@@ -142,7 +142,10 @@ pub fn encode(
   claim never panics except ["deep recursion", too_many_places]
   claim terminates
   claim if succeeds { result.keeps_promises_at(map, budget, depth) }
-  claim if succeeds { receiver.decode(result.packets) == result.received }
+  claim if succeeds {
+    receiver.decode(result.packets, map.cells.size) == result.received
+  }
+
   claim if succeeds { result.reports_sacrifice(map) }
   claim if succeeds { keeps_doorways(map, result.received, doorways) }
   claim if succeeds {
@@ -176,7 +179,7 @@ pub fn encode(
 
   (plan, tree) = prepare(map, places, robot_width, depth, doorways)
   sent = tree.packets(first_stage_that_fits(tree, budget), budget.packet_bytes)
-  received = receiver.decode(sent.packets) catch _ { never }
+  received = receiver.decode(sent.packets, map.cells.size) catch _ { never }
   proof receiver_gets_allowed_map(tree.survey, sent, received)
   proof only_floor_and_hidden_are_lost(tree.survey, received)
   proof plan_stays_free(tree.survey, plan, received)

@@ -2,7 +2,6 @@
 
 part proofs/receiver
 
-import system
 import ./grid { Grid }
 import ./packet { Broadcast, Contents }
 import ./squares { Layout, Square, Tile }
@@ -64,9 +63,11 @@ pub spec fn area(sent: Broadcast) -> Int {
   sent.division.layout.width * sent.division.layout.height
 }
 
-// A packet of a few bytes can describe a map of 2^30 cells, each of which takes a byte. So if you
-// don't trust the sender, set `max_cells`.
-pub fn Receiver.new(max_cells: Size = system.default_decode_limit) -> Receiver {
+// A packet of a few bytes can describe a map of 2^30 cells, each of which takes a byte.
+pub const default_max_cells: Size = 4096 * 4096
+
+// The receiver refuses a map of more than `max_cells` cells, which is 16,777,216 unless it's given.
+pub fn Receiver.new(max_cells: Size = default_max_cells) -> Receiver {
   claim result.heard == [] and result.max_cells == max_cells
 
   Receiver { map: Grid.filled(1, 1, :unknown), max_cells, first_missing: Layout.new(1, 1).root() }
@@ -184,8 +185,7 @@ pub fn Receiver.is_complete(self) -> Bool {
 }
 
 // Returns the map that the packets describe, and fails if any of them is refused.
-pub fn decode(packets: [List<u8>], max_cells: Size = system.default_decode_limit) -> Grid
-    fails PacketError {
+pub fn decode(packets: [List<u8>], max_cells: Size = default_max_cells) -> Grid fails PacketError {
   claim never panics
   claim terminates
   claim if succeeds { result.cells.size <= max(max_cells, 1) }

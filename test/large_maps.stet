@@ -80,7 +80,7 @@ fn send_doorways(width: Side, height: Side) {
 fn check_halls(map: Grid, doors: [Rect], encoding: Encoding) {
   if encoding.sacrificed_area() == 0 { panic("the fewest packets should give up some floor") }
 
-  var received = decode(encoding.packets.reversed())
+  var received = decode(encoding.packets.reversed(), max_cells: map.cells.size)
   for door in doors {
     for y in door.y..door.y + door.height {
       for x in door.x..door.x + door.width {
@@ -110,7 +110,7 @@ fn send_unexplored(width: Side, height: Side) {
   encoding = encode(map, [], robot_width, budget, depth)
   if encoding.hidden_area_given_up() == 0 { panic("the fewest packets should give up some space") }
 
-  var received = decode(encoding.packets.reversed())
+  var received = decode(encoding.packets.reversed(), max_cells: map.cells.size)
   for strip in encoding.sacrificed { received.fill(strip, :free) }
   for strip in encoding.hidden_given_up {
     is_in_cupboard = strip.x % 64 == 1 and strip.width == 2 and 1 <= strip.y % 64 <= 2

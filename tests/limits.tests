@@ -1,7 +1,7 @@
-// How large a map a receiver takes. Each packet here is a whole map of floor.
+// How large a map a receiver takes. Each packet in hex is a whole map of floor.
 
 import codec
-import radiomap { Receiver, decode }
+import radiomap { Budget, Grid, Receiver, decode, encode }
 
 fn packet(hex: Str) -> List<u8> { codec.from_hex(hex) else panic("it isn't hex") }
 
@@ -38,4 +38,13 @@ test "a limit that's given may be higher or lower" {
   var lower = Receiver.new(max_cells: 16_777_215)
   expect lower.add(packet(square)) fails :map_too_large(16_777_216)
   expect decode([packet(square)], max_cells: 16_777_215) fails :map_too_large(16_777_216)
+}
+
+test "a sender may encode a map that's over a receiver's default limit" {
+  set_time_limit(120s)
+  map = Grid.filled(4097, 4096, :free)
+  encoding = encode(map, [], 1, Budget { packets: 1, packet_bytes: 32 })
+  expect encoding.received == map
+  expect decode(encoding.packets) fails :map_too_large(16_781_312)
+  expect decode(encoding.packets, max_cells: 16_781_312) == map
 }
