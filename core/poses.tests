@@ -34,6 +34,36 @@ test "the robot stops centered on a place, or as near to that as a wall allows" 
   expect poses.stops_at(Point { x: 8, y: 0 }) == [Point { x: 6, y: 0 }]
 }
 
+test "each side of a place has one stop, as near the middle as there's room for" (seed: u32) {
+  set_time_limit(120s)
+  var rng = random.new(seed)
+  width = 1 + rng.below(8)
+  var map = Grid.filled(width + rng.below(width + 2), width + rng.below(width + 2), :free)
+  for _ in 0..rng.below(5) {
+    map.set(rng.below(map.width), rng.below(map.height), :blocked)
+  }
+
+  poses = poses_of(map, width)
+  for _ in 0..20 {
+    (x, y) = (rng.below(map.width), rng.below(map.height))
+    stops = poses.stops_at(Point { x, y }).map(stop => (stop.x, stop.y))
+    sides = model.sides(map, width, x, y)
+    expect stops.size == sides.size
+    for side in sides {
+      steps = side.keys().map(pose => model.steps_to_middle(width, pose, x, y))
+      best = side.keys().filter(pose => model.steps_to_middle(width, pose, x, y) == steps.min())
+      expect stops.count(stop => best.has(stop)) == 1
+
+      // The highest pose that's nearest by the lower right middle cell is used if it's as good.
+      usual = side.keys().min_by(((left, top)) => {
+        ((left + width / 2 - x).abs() + (top + width / 2 - y).abs(), top)
+      })
+
+      if usual is some(pose) and best.has(pose) { expect stops.has(pose) }
+    }
+  }
+}
+
 test "a place in a pinch has a stop on each side, and one in a crack has none" {
   poses = poses_of(Grid.parse("..##.\n...#.\n#..#."), 2)
   expect poses.stops_at(Point { x: 1, y: 1 }) == [Point { x: 0, y: 0 }, Point { x: 1, y: 1 }]

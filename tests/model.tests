@@ -41,6 +41,35 @@ pub fn connections(map: Grid, robot_width: Int, places: [Place]) -> Set<(Text, T
   pairs
 }
 
+// Returns the poses that cover the cell (x, y), in sets that the robot can move within and go on
+// covering it. There's more than one set if the cell is in a pinch.
+pub fn sides(map: Grid, robot_width: Int, x: Int, y: Int) -> List<Set<(Int, Int)>> {
+  var unseen = Set.of(covering(robot_width, x, y)), found = List<Set<(Int, Int)>>()
+  unseen.retain(((left, top)) => fits(map, robot_width, left, top))
+  while unseen.keys().first() is some(start) {
+    var side = Set<(Int, Int)>(), to_try: List<(Int, Int)> = [start]
+    while to_try.pop() is some((left, top)) {
+      if not unseen.has((left, top)) { continue }
+      _ = unseen.swap_remove((left, top))
+      side.add((left, top))
+      to_try.extend([(left + 1, top), (left - 1, top), (left, top + 1), (left, top - 1)])
+    }
+
+    found.push(side)
+  }
+
+  found
+}
+
+// Counts the cells across plus the cells down from (x, y) to the robot's nearest middle cell.
+pub fn steps_to_middle(robot_width: Int, pose: (Int, Int), x: Int, y: Int) -> Int {
+  side = 2 - robot_width % 2
+  margin = (robot_width - side) / 2
+  middle = Rect { x: pose.0 + margin, y: pose.1 + margin, width: side, height: side }
+  cells_of(middle).map(cell => (cell.0 - x).abs() + (cell.1 - y).abs()).min()
+    else panic("no middle")
+}
+
 fn covering(robot_width: Int, x: Int, y: Int) -> List<(Int, Int)> {
   List.filled_by(robot_width * robot_width, i => (x - i % robot_width, y - i / robot_width))
 }
