@@ -30,7 +30,8 @@
 9. `encode` always ends with an answer or a failure, and doesn't panic.
 10. A sender that names no doorways gets the same packets, byte for byte, as before there were
     doorways, and is no slower. If it gives no depth either, they're the same as before there were
-    depths.
+    depths. The exception is a sender with a stop that's better centered by another middle cell than
+    the lower right one.
 11. A named doorway is never closed to save packets. Once every packet has arrived, its floor is
     still floor, and its unexplored cells are still unknown, even if they're hidden.
 
@@ -67,7 +68,9 @@
 - A budget that works with no depth works with any.
 - The robot stays on the map and on free cells. Everything beyond the edges is unknown.
 - The spot where the robot stands at a place is protected too, even if the place is cut off. It's as
-  nearly centered on the place as there's room for.
+  nearly centered on the place as there's room for, on each side of a pinch. That's counted in cells
+  across plus cells down to the nearest middle cell, of which a robot of even width has four. A tie
+  goes to the spot whose lower right middle cell is nearest, and then to the highest.
 - A place with no room for the robot, or no way to another place, isn't an error. It's listed as cut
   off. A place that's off the map, or has another's name, is an error.
 - A place in a pinch between two corners can be visited from both sides, and so can be in two groups.

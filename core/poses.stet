@@ -206,7 +206,7 @@ pub fn Poses.stops_at(self, cell: Point) -> List<Point> {
         stops.push(nearest)
       } else {
         proof spans_are_joined(self, previous, (start, end), before[before.size - 1], nearest)
-        if distance(nearest, center) < distance(stops[stops.size - 1], center) {
+        if @off_center(nearest, center) < @off_center(stops[stops.size - 1], center) {
           stops[stops.size - 1] = nearest
         }
       }
@@ -247,4 +247,15 @@ fn Poses.span_at(self, cell: Point, left: Int, y: Int) -> (Int, Int) {
   (left + first, left + last + 1)
 }
 
-fn distance(a: Point, b: Point) -> Int { (a.x - b.x).abs() + (a.y - b.y).abs() }
+// Returns how far the cell is from the robot's nearest middle cell, and then, to settle ties, from
+// its lower right one. `center` is the pose that has that one on the cell.
+fn Poses.off_center(self, pose: Point, center: Point) -> (Int, Int) {
+  proved require 0 <= pose.x < max_side, 0 <= pose.y < max_side
+  proved require -max_side <= center.x < max_side, -max_side <= center.y < max_side
+
+  // A robot of even width is still centered if it moves one cell right or down from there.
+  slack = 1 - @robot_width % 2
+  (across, down) = (pose.x - center.x, pose.y - center.y)
+  steps = (across - across.clamp(0, slack)).abs() + (down - down.clamp(0, slack)).abs()
+  (steps, across.abs() + down.abs())
+}
