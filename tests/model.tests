@@ -16,7 +16,11 @@ pub fn fits(map: Grid, robot_width: Int, x: Int, y: Int) -> Bool {
 
 // Returns each pose that the robot can get to, if it starts anywhere that covers the cell (x, y).
 pub fn reachable(map: Grid, robot_width: Int, x: Int, y: Int) -> Set<(Int, Int)> {
-  var found = Set<(Int, Int)>(), to_try = covering(robot_width, x, y)
+  reachable_from(map, robot_width, covering(robot_width, x, y))
+}
+
+pub fn reachable_from(map: Grid, robot_width: Int, poses: [(Int, Int)]) -> Set<(Int, Int)> {
+  var found = Set<(Int, Int)>(), to_try = copy poses
   while to_try.pop() is some((left, top)) {
     if found.has((left, top)) or not fits(map, robot_width, left, top) { continue }
     found.add((left, top))

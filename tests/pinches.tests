@@ -1,7 +1,9 @@
 // A place in a pinch has a stop on each side, and the robot can't pass from one to the other.
 
-import radiomap { Budget, BudgetTooSmall, Encoding, Grid, Place, Rect, encode }
+import radiomap { Budget, BudgetTooSmall, Encoding, Grid, Place, Rect, Route, Side, encode }
+import random
 import ./model
+import ./samples
 
 // A diagonal wall with a gap at (4, 4), and a way round its far end.
 fn divided_floor() -> Grid {
@@ -51,4 +53,68 @@ test "places on both sides of a pinch are joined by the way round" {
   expect encoding.plan.groups == [["dock", "desk", "bin"]] and encoding.plan.routes.size == 2
   expect encoding.plan.routes.count(route => goes_round(route.corridor)) == 1
   expect model.connections(encoding.received, 2, [dock, desk, bin]).size == 6
+}
+
+// One side of a place, by its position in the model's list.
+type End { name: Text, side: Int }
+
+// What a route joins, and all the poses that the robot can get to from it.
+type Link { from: End, to: End, floor: Set<(Int, Int)> }
+
+fn link_of(route: Route, map: Grid, width: Side, places: [Place]) -> Link {
+  (first, last) = (route.corridor[0], route.corridor[route.corridor.size - 1])
+  Link {
+    from: end_in(first, route.from, map, width, places),
+    to: end_in(last, route.to, map, width, places),
+    floor: model.reachable_from(map, width, [(first.x, first.y)]),
+  }
+}
+
+// A leg is a rectangle of floor, so it has room for the robot on only one side of a pinch.
+fn end_in(leg: Rect, name: Str, map: Grid, width: Side, places: [Place]) -> End {
+  place = places.first_where(place => place.name == name) else panic("it's a place's name")
+  poses =
+    model.cells_of(Rect { ..leg, width: leg.width - width + 1, height: leg.height - width + 1 })
+  side = model.sides(map, width, place.x, place.y).find_where(side => side.has_any(Set.of(poses)))
+  End { name, side: side else panic("a route ends at its places") }
+}
+
+// Whether the links lead between each two of the places, without passing through a pinch.
+fn join_all(links: [Link], names: [Text]) -> Bool {
+  names.all(name => {
+    var reached = Set.of(links.flat_map(link => [link.from, link.to]))
+    reached.retain(end => end.name == name)
+    for _ in links {
+      for link in links {
+        if reached.has(link.from) or reached.has(link.to) { reached.extend([link.from, link.to]) }
+      }
+    }
+
+    names.all(other => reached.any(end => end.name == other))
+  })
+}
+
+test "a group's routes join it, and wouldn't without any one of them" (seed: u32) {
+  set_time_limit(120s)
+  var rng = random.new(seed)
+  width = 2 + rng.below(3)
+  (map, places) = samples.random_pinches(edit rng, width)
+  plan = encode(map, places, width, Budget { packets: 1000, packet_bytes: 32 }).plan
+  links = plan.routes.map(route => link_of(route, map, width, places))
+  for link in links {
+    group = places
+      .filter(
+        place => model.sides(map, width, place.x, place.y).any(side => side.has_any(link.floor))
+      )
+      .map(place => place.name)
+
+    own = links.filter(other => other.floor == link.floor)
+    expect plan.groups.has(group) and join_all(own, group)
+    expect not join_all(own.filter(other => other != link), group)
+  }
+
+  var protected = Grid.filled(map.width, map.height, :blocked)
+  for rect in plan.protected_floor() { protected.fill(rect, :free) }
+  expect model.connections(protected, width, places) == model.connections(map, width, places)
+  expect plan.stops.size == places.sum(place => model.sides(map, width, place.x, place.y).size)
 }

@@ -68,6 +68,36 @@ pub fn random_places(edit rng: random.Rng, map: Grid) -> List<Place> {
   })
 }
 
+// Returns a floor with diagonal walls, and some places. The walls have gaps that are a cell too
+// short for the robot to pass, and most of the places are in those. Some are on the same cell.
+pub fn random_pinches(edit rng: random.Rng, robot_width: Side) -> (Grid, List<Place>) {
+  var map = Grid.filled(8 + rng.below(12), 8 + rng.below(12), :free), gaps = List<(Int, Int)>()
+  for _ in 0..1 + rng.below(3) {
+    (left, top) = (rng.below(map.width), rng.below(map.height / 2))
+    slope = if 2 * left < map.width { 1 } else { -1 }
+    var gap_end = -1
+    for i in 0..4 + rng.below(20) {
+      (x, y) = (left + slope * i, top + i)
+      if not map.has(x, y) { break }
+      if i < gap_end {
+        gaps.push((x, y))
+      } else {
+        map.set(x, y, :blocked)
+        if rng.chance(0.5) { gap_end = i + robot_width }
+      }
+    }
+  }
+
+  share = if rng.chance(0.3) { 1.0 } else { 0.6 }
+  places = List.filled_by(1 + rng.below(8), i => {
+    anywhere = (rng.below(map.width), rng.below(map.height))
+    (x, y) = if rng.chance(share) { rng.choice(gaps) else anywhere } else { anywhere }
+    Place { name: "place {i}", x, y }
+  })
+
+  (map, places)
+}
+
 // Most are small, and they may overlap, or cover cells that aren't free.
 pub fn random_doorways(edit rng: random.Rng, map: Grid) -> List<Rect> {
   List.filled_by(1 + rng.below(5), _ => {
