@@ -18,7 +18,7 @@
    each up, down, left or right onto an unknown cell of the map. The other unknown cells are hidden.
    With no depth, none is.
 3. Named places that the robot could travel between stay connected, or the budget is reported as too
-   small.
+   small. Every route is needed: without it, its group's other routes wouldn't join all of the group.
 4. Each packet decodes by itself, in any order, padded with zeros or not, and the area of a missing
    packet is unknown.
 5. No packet is longer than the radio carries, and there are no more packets than the budget allows.
@@ -30,8 +30,8 @@
 9. `encode` always ends with an answer or a failure, and doesn't panic.
 10. A sender that names no doorways gets the same packets, byte for byte, as before there were
     doorways, and is no slower. If it gives no depth either, they're the same as before there were
-    depths. The exception is a sender with a stop that's better centered by another middle cell than
-    the lower right one.
+    depths. The exceptions are a sender with a place in a pinch, and one with a stop that's better
+    centered by another middle cell than the lower right one. Any other gets the same plan too.
 11. A named doorway is never closed to save packets. Once every packet has arrived, its floor is
     still floor, and its unexplored cells are still unknown, even if they're hidden.
 
@@ -74,7 +74,10 @@
 - A place with no room for the robot, or no way to another place, isn't an error. It's listed as cut
   off. A place that's off the map, or has another's name, is an error.
 - A place in a pinch between two corners can be visited from both sides, and so can be in two groups.
-  If there's a way round, a route may lead from that place to itself.
+  Each side keeps its stop, with a route or without. The robot can't pass through the pinch, so a
+  group with places on both sides needs a way round, which may be a route from that place to itself.
+- Where a pinch leaves a choice of routes to drop, the costliest route that's kept is as cheap as the
+  search found it could be. Routes join only at their ends, even if their corridors cross.
 - Routes prefer open floor, which is cheap to send, so they aren't always the shortest. There are
   just enough to join each group, and the trip between two of its places may get longer.
 - The number of packets that a failure asks for is the least for the doorways, the depth and the

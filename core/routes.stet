@@ -1,10 +1,10 @@
 // Finds routes that join named places, wherever a robot can travel between them.
 //
 // One search spreads from all the places at once, cheapest poses first. Where two fronts that
-// aren't joined yet meet, the ways back to their places make a route. So each pose is visited at
-// most once, however many places there are.
+// aren't joined yet meet, the ways back to their places make a route, if their group needs it. So
+// each pose is visited at most once, however many places there are.
 
-part proofs/routes, proofs/search
+part pruning, proofs/routes, proofs/search
 
 import graph { UnionFind }
 import ./grid { Grid, Point, Rect, Side }
@@ -55,7 +55,7 @@ pub data RoutePlan {
   // The places from which it can't reach any other.
   cut_off: List<Text>,
 
-  // Enough routes to join each group.
+  // Just enough routes to join each group.
   routes: List<Route>,
 
   // Where the robot stands to visit each place that has room for it.
@@ -126,26 +126,24 @@ pub fn plan(take floor: Poses, places: [Place]) -> RoutePlan {
 
   stops = stops_of(floor, places)
   search = Search.run(floor, stops)
-  routes = search.meetings.map(meeting => search.route(meeting, stops, places))
+  labels = search.joined.labels(stops.size)
+  places_of = places_by_label(stops, labels, proof_only(places.size))
+  meetings = needed_meetings(search.meetings, stops, labels, places_of)
+  routes = meetings.map(meeting => search.route(meeting, stops, places))
   footprints = stops.map(stop => swept(search.floor.robot_width, stop.pose, stop.pose))
   prove every other: Grid {
     if is_floor(other, footprints) and every route in routes { is_floor(other, route.corridor) } {
       keeps_connections(map, other, width, places)
     }
   } by {
-    prove every i in 0..search.meetings.size { is_floor(other, routes[i].corridor) }
+    prove every i in 0..meetings.size { is_floor(other, routes[i].corridor) }
     prove every i in 0..stops.size { other.is_free(footprints[i]) }
     connections_are_kept(search, stops, places, other)
   }
 
-  prove every i in 0..search.meetings.size { is_floor(map, routes[i].corridor) }
+  prove every i in 0..meetings.size { is_floor(map, routes[i].corridor) }
   prove is_open(map, width, stops, search.meetings)
-  groups = groups_of(
-    stops,
-    search.joined.labels(stops.size),
-    proof_only(search.meetings),
-    proof_only(places.size),
-  )
+  groups = places_of.values().filter(group => group.size >= 2)
   proof groups_are_true(search, stops, places, groups)
   names = groups.map(group => group.map(index => places[index].name))
   proof names_keep_groups(places, groups, names)
@@ -218,29 +216,19 @@ pub const max_stops = (1 << 32) - 1
 
 pub fn too_many_places() -> never { panic("there are billions of places") }
 
-// Returns the places of each set of stops that have the same label, if there are two or more.
-fn groups_of(
+// Returns the places of each set of stops that have the same label.
+fn places_by_label(
   stops: [Stop],
   labels: [Size],
-  meetings: ProofOnly<List<Meeting>>,
   place_count: ProofOnly<Size>,
-) -> List<List<Size>> {
+) -> Map<Size, List<Size>> {
   proved require labels.size == stops.size, stops.size <= max_stops
-  proved require every i in 0..stops.size {
-    labels[i] == root(meetings, i) and stops[i].place < place_count
-  }
-
+  proved require every stop in stops { stop.place < place_count }
   proved require every j in 0..stops.size {
     every i in 0..j { stops[i].place <= stops[j].place }
   }
 
   claim never panics
-  claim every group in result { are_rising(group, place_count) and group.size >= 2 }
-  claim every from in 0..place_count {
-    every to in 0..place_count {
-      from == to or shares_group(result, from, to) == are_joined(stops, meetings, from, to)
-    }
-  }
 
   var groups = Map<Size, List<Size>>()
   for index, stop in stops {
@@ -260,14 +248,7 @@ fn groups_of(
     if group.last() != stop.place { group.push(stop.place) }
   }
 
-  all = groups.values()
-  prove every from in 0..place_count {
-    every to in 0..place_count {
-      shares_group(all, from, to) == are_joined(stops, meetings, from, to)
-    }
-  }
-
-  all.filter(group => group.size >= 2)
+  groups
 }
 
 // A pose's index, and the stop whose front got there first.

@@ -55,6 +55,21 @@ test "places on both sides of a pinch are joined by the way round" {
   expect model.connections(encoding.received, 2, [dock, desk, bin]).size == 6
 }
 
+test "the way round isn't kept for places in pinches that short routes can join" {
+  var map = divided_floor()
+  for i in [8, 12] { map.set(i, i, :free) }
+  gaps = [4, each(4, 8), each(4, 8, 12)]
+  in_gaps = List.filled_by(each(2, 3), i => Place { name: "gap {i}", x: gaps[i], y: gaps[i] })
+  places = match each(0..3) {
+    0 => in_gaps
+    1 => in_gaps + [desk]
+    else => [bin] + in_gaps
+  }
+
+  routes = encode(map, places, 2, Budget { packets: 100, packet_bytes: 14 }).plan.routes
+  expect routes.size == places.size - 1 and not routes.any(route => goes_round(route.corridor))
+}
+
 // One side of a place, by its position in the model's list.
 type End { name: Text, side: Int }
 
