@@ -1,6 +1,8 @@
 // A place in a pinch has a stop on each side, and the robot can't pass from one to the other.
 
-import radiomap { Budget, BudgetTooSmall, Encoding, Grid, Place, Rect, Route, Side, encode }
+import radiomap {
+  Budget, BudgetTooSmall, Encoding, Grid, Place, Rect, Route, RoutePlan, Side, encode,
+}
 import random
 import ./model
 import ./samples
@@ -68,6 +70,26 @@ test "the way round isn't kept for places in pinches that short routes can join"
 
   routes = encode(map, places, 2, Budget { packets: 100, packet_bytes: 14 }).plan.routes
   expect routes.size == places.size - 1 and not routes.any(route => goes_round(route.corridor))
+}
+
+fn plan_in_corners(places: [Place]) -> RoutePlan {
+  encode(Grid.parse("..#\n...\n#.."), places, 2, Budget { packets: 1, packet_bytes: 32 }).plan
+}
+
+test "places that are joined on both sides of a pinch are one group, with one route" {
+  plan = plan_in_corners([Place { name: "a", x: 1, y: 1 }, Place { name: "b", x: 1, y: 1 }])
+  expect plan.groups == [["a", "b"]] and plan.routes.size == 1 and plan.stops.size == 4
+}
+
+test "a place in a pinch may be in two different groups, each with its route" {
+  plan = plan_in_corners([
+    Place { name: "a", x: 0, y: 0 },
+    Place { name: "b", x: 1, y: 1 },
+    Place { name: "c", x: 2, y: 2 },
+  ])
+
+  expect plan.groups == [["a", "b"], ["b", "c"]]
+  expect plan.routes.map(route => [route.from, route.to].sorted()) == plan.groups
 }
 
 // One side of a place, by its position in the model's list.
