@@ -95,15 +95,20 @@ test "a place in a pinch may be in two different groups, each with its route" {
 // One side of a place, by its position in the model's list.
 type End { name: Text, side: Int }
 
-// What a route joins, and all the poses that the robot can get to from it.
-type Link { from: End, to: End, floor: Set<(Int, Int)> }
+// What a route joins, and all the places that the robot can get to from it.
+type Link { from: End, to: End, group: List<Text> }
 
 fn link_of(route: Route, map: Grid, width: Side, places: [Place]) -> Link {
   (first, last) = (route.corridor[0], route.corridor[route.corridor.size - 1])
+  floor = model.reachable_from(map, width, [(first.x, first.y)])
+  group = places.filter(place => {
+    model.sides(map, width, place.x, place.y).any(side => side.has_any(floor))
+  })
+
   Link {
     from: end_in(first, route.from, map, width, places),
     to: end_in(last, route.to, map, width, places),
-    floor: model.reachable_from(map, width, [(first.x, first.y)]),
+    group: group.map(place => place.name),
   }
 }
 
@@ -131,23 +136,22 @@ fn join_all(links: [Link], names: [Text]) -> Bool {
   })
 }
 
-test "a group's routes join it, and wouldn't without any one of them" (seed: u32) {
+test "a group is listed once, with routes that join it and are all needed" (seed: u32) {
   set_time_limit(120s)
   var rng = random.new(seed)
   width = 2 + rng.below(3)
   (map, places) = samples.random_pinches(edit rng, width)
   plan = encode(map, places, width, Budget { packets: 1000, packet_bytes: 32 }).plan
   links = plan.routes.map(route => link_of(route, map, width, places))
-  for link in links {
-    group = places
-      .filter(
-        place => model.sides(map, width, place.x, place.y).any(side => side.has_any(link.floor))
-      )
-      .map(place => place.name)
+  expect links.all(link => plan.groups.has(link.group))
+  for group in plan.groups {
+    expect plan.groups.count(other => Set.of(other) == Set.of(group)) == 1
 
-    own = links.filter(other => other.floor == link.floor)
-    expect plan.groups.has(group) and join_all(own, group)
-    expect not join_all(own.filter(other => other != link), group)
+    own = links.filter(link => link.group == group)
+    expect join_all(own, group)
+    for link in own {
+      expect not join_all(own.filter(other => other != link), group)
+    }
   }
 
   var protected = Grid.filled(map.width, map.height, :blocked)
