@@ -1,11 +1,11 @@
 # Notes
 
 ## Open questions
-- What should happen to a doorway that covers a wall or an unexplored cell, as when the door is shut
-  or the rectangle clips its frame? The ticket has each doorway arrive as open floor, but rule 1 and
-  SPEC.md say that such a cell never becomes free. So each cell of a doorway arrives as the sender has
-  it, and the picture has `o` only for its floor. That isn't a failure, just as a place on a wall
-  isn't, so a shut door doesn't stop the map from being sent. The other choice is to refuse it.
+- Should a group be listed if all of its places are in a larger one? With a and b in one pinch, and c
+  on just one side of it, there's a group of all three, and a group of a and b for the other side.
+  Each has its own routes, though the larger group's would keep a and b connected. They're different
+  groups, and a route is judged only by its own group's, so both are listed. The other choice is to
+  drop the smaller group and its routes, which could save packets.
 
 ## Rules that must always hold
 1. A blocked or unknown cell never becomes free, whichever packets are lost, repeated or out of turn.
@@ -76,6 +76,8 @@
 - A place in a pinch between two corners can be visited from both sides, and so can be in two groups.
   Each side keeps its stop, with a route or without. The robot can't pass through the pinch, so a
   group with places on both sides needs a way round, which may be a route from that place to itself.
+- A group is listed once, with one set of routes, even if its places are joined on both sides of a
+  pinch.
 - Where a pinch leaves a choice of routes to drop, the costliest route that's kept is as cheap as the
   search found it could be. Routes join only at their ends, even if their corridors cross.
 - Routes prefer open floor, which is cheap to send, so they aren't always the shortest. There are

@@ -16,9 +16,14 @@ fn needed_meetings(
   if not has_pinch(stops) { return meetings }
 
   meetings_at = meetings_by_stop(meetings, stops.size)
-  var is_needed = List.filled(meetings.size, false)
-  for label, hub in hubs_of(meetings, stops, labels) {
-    if places_of[label].size < 2 { continue }
+  var is_needed = List.filled(meetings.size, false), done = Set<List<Size>>()
+
+  // Trees on both sides of a pinch can have the same places. The one that joined them first is
+  // used.
+  for hub in hubs_of(meetings, stops, labels).sorted_by(hub => hub.meeting) {
+    group = places_of[labels[meetings[hub.meeting].from.stop]]
+    if group.size < 2 or done.has(group) { continue }
+    done.add(group)
     for branch in cut_back(tree_from(hub.meeting, meetings, meetings_at), stops) {
       is_needed[branch.meeting] = true
     }
@@ -54,8 +59,8 @@ fn meetings_by_stop(meetings: [Meeting], stop_count: Size) -> List<List<Size>> {
 // earlier ones aren't enough, so it's a safe point to cut back to.
 type Hub { meeting: Size, place_count: Size }
 
-// Returns the hub of each tree that has any meetings, by its label.
-fn hubs_of(meetings: [Meeting], stops: [Stop], labels: [Size]) -> Map<Size, Hub> {
+// Returns the hub of each tree that has any meetings.
+fn hubs_of(meetings: [Meeting], stops: [Stop], labels: [Size]) -> List<Hub> {
   var hubs = Map<Size, Hub>(), joined = UnionFind.new()
 
   // The places of each set of stops that's joined so far are kept at its lowest stop.
@@ -73,7 +78,7 @@ fn hubs_of(meetings: [Meeting], stops: [Stop], labels: [Size]) -> Map<Size, Hub>
     if hub.place_count > best.place_count { best = hub }
   }
 
-  hubs
+  hubs.values()
 }
 
 // A stop, the meeting that leads to it, and the position of the branch that it grows from.

@@ -49,7 +49,8 @@ pub spec fn is_floor(map: Grid, rects: [Rect]) -> Bool {
 }
 
 pub data RoutePlan {
-  // Each group has two or more places that the robot can travel between, in the order given.
+  // Each group has two or more places that the robot can travel between, in the order given. No
+  // two groups are the same, but a place in a pinch may be in several.
   groups: List<List<Text>>,
 
   // The places from which it can't reach any other.
@@ -143,7 +144,7 @@ pub fn plan(take floor: Poses, places: [Place]) -> RoutePlan {
 
   prove every i in 0..meetings.size { is_floor(map, routes[i].corridor) }
   prove is_open(map, width, stops, search.meetings)
-  groups = places_of.values().filter(group => group.size >= 2)
+  groups = groups_of(places_of)
   proof groups_are_true(search, stops, places, groups)
   names = groups.map(group => group.map(index => places[index].name))
   proof names_keep_groups(places, groups, names)
@@ -249,6 +250,11 @@ fn places_by_label(
   }
 
   groups
+}
+
+// Returns each list of two or more places, once.
+fn groups_of(places_of: Map<Size, List<Size>>) -> List<List<Size>> {
+  Set.of(places_of.values().filter(group => group.size >= 2)).keys()
 }
 
 // A pose's index, and the stop whose front got there first.

@@ -81,6 +81,21 @@ test "places that are joined on both sides of a pinch are one group, with one ro
   expect plan.groups == [["a", "b"]] and plan.routes.size == 1 and plan.stops.size == 4
 }
 
+test "a group that's joined on both sides of a wall keeps the shorter route" {
+  var map = Grid.filled(64, 64, :free)
+  for i in 0..64 {
+    if i != 4 and i != 20 { map.set(i, i, :blocked) }
+  }
+
+  // A spur on one side of the wall makes the way on that side long.
+  above = Rect { x: 13, y: 12, width: 40, height: 1 }
+  map.fill(each(above, Rect { x: 12, y: 13, width: 1, height: 40 }), :blocked)
+  places = [dock, Place { name: "desk", x: 20, y: 20 }]
+  plan = encode(map, places, 2, Budget { packets: 100, packet_bytes: 14 }).plan
+  expect plan.groups == [["dock", "desk"]] and plan.routes.size == 1
+  expect plan.routes[0].corridor.all(leg => max(leg.x + leg.width, leg.y + leg.height) < 53)
+}
+
 test "a place in a pinch may be in two different groups, each with its route" {
   plan = plan_in_corners([
     Place { name: "a", x: 0, y: 0 },
