@@ -62,6 +62,7 @@ pub fn encode(
 
   claim if succeeds { result.plan.has_true_routes(robot_width, places) }
   claim if succeeds { result.plan.has_true_groups(map, robot_width, places) }
+  claim if succeeds { result.plan.lists_groups_once() }
 
   // Each cell of a doorway arrives as it is.
   claim if succeeds { encoder.keeps_doorways(map, result.received, doorways) }

@@ -154,6 +154,7 @@ pub fn encode(
 
   claim if succeeds { result.plan.has_true_routes(robot_width, places) }
   claim if succeeds { result.plan.has_true_groups(map, robot_width, places) }
+  claim if succeeds { result.plan.lists_groups_once() }
   claim (fails PlaceError) == not are_valid(map, places)
   claim (fails DoorwayError) == (are_valid(map, places) and not are_valid_doorways(map, doorways))
   claim if fails DoorwayError(problem) { is_first_bad(map, doorways, problem.index) }
@@ -215,6 +216,7 @@ fn prepare(
   claim result.0.is_free_in(map)
   claim result.0.has_true_routes(robot_width, places)
     and result.0.has_true_groups(map, robot_width, places)
+    and result.0.lists_groups_once()
   claim every other: Grid {
     if result.0.is_free_in(other) { routes.keeps_connections(map, other, robot_width, places) }
   }

@@ -13,6 +13,14 @@ fn needed_meetings(
   labels: [Size],
   places_of: Map<Size, List<Size>>,
 ) -> List<Meeting> {
+  proved require stops.size <= max_stops, is_forest(meetings, stops.size)
+  proved require are_between(meetings, stops.size), are_labels(labels, meetings, stops.size)
+  proved require lists_places(places_of, stops, labels)
+  claim never panics
+  claim terminates
+  claim every meeting in result { meetings.has(meeting) }
+  claim keeps_joined(result, meetings, stops)
+
   if not has_pinch(stops) { return meetings }
 
   meetings_at = meetings_by_stop(meetings, stops.size)
@@ -20,20 +28,40 @@ fn needed_meetings(
 
   // Trees on both sides of a pinch can have the same places. The one that joined them first is
   // used.
-  for hub in hubs_of(meetings, stops, labels).sorted_by(hub => hub.meeting) {
+  hubs = hubs_of(meetings, stops, labels)
+  for at, hub in hubs {
+    invariant is_needed.size == meetings.size and done.size <= at
+    invariant every group in done { joins_group(is_needed, meetings, stops, group) }
+    invariant every earlier in hubs[..at] {
+      places_of.get(labels[meetings[earlier.meeting].from.stop]) is some(group)
+        and (group.size < 2 or done.has(group))
+    }
+
     group = places_of[labels[meetings[hub.meeting].from.stop]]
     if group.size < 2 or done.has(group) { continue }
+    tree = tree_from(hub.meeting, meetings, meetings_at)
+    kept = cut_back(tree, stops)
+    spec before = is_needed
+    for branch in kept { is_needed[branch.meeting] = true }
+    prove every i in 0..meetings.size { not before[i] or is_needed[i] }
+    proof kept_branches_join_group(is_needed, meetings, stops, tree, kept, group)
     done.add(group)
-    for branch in cut_back(tree_from(hub.meeting, meetings, meetings_at), stops) {
-      is_needed[branch.meeting] = true
-    }
   }
 
   var needed = List<Meeting>()
   for index, meeting in meetings {
+    invariant needed.size <= index and every chosen in needed { meetings.has(chosen) }
+    invariant every i in 0..index { not is_needed[i] or needed.has(meetings[i]) }
+
     if is_needed[index] { needed.push(meeting) }
   }
 
+  prove every meeting in meetings {
+    places_of.get(labels[meeting.from.stop]) is some(group)
+      and (group.size < 2 or joins_group(is_needed, meetings, stops, group))
+  }
+
+  proof joined_groups_keep_pairs(needed, is_needed, meetings, stops, labels, places_of)
   needed
 }
 
@@ -46,8 +74,14 @@ fn has_pinch(stops: [Stop]) -> Bool {
 }
 
 fn meetings_by_stop(meetings: [Meeting], stop_count: Size) -> List<List<Size>> {
+  proved require are_between(meetings, stop_count)
+  claim never panics
+  claim result.size == stop_count and are_meetings_at(result, meetings, meetings.size)
+
   var found = List.filled(stop_count, List<Size>())
   for index, meeting in meetings {
+    invariant found.size == stop_count and are_meetings_at(found, meetings, index)
+
     found[meeting.from.stop].push(index)
     found[meeting.to.stop].push(index)
   }
@@ -59,13 +93,28 @@ fn meetings_by_stop(meetings: [Meeting], stop_count: Size) -> List<List<Size>> {
 // earlier ones aren't enough, so it's a safe point to cut back to.
 type Hub { meeting: Size, place_count: Size }
 
-// Returns the hub of each tree that has any meetings.
+// Returns the hub of each tree that has any meetings, earliest first.
 fn hubs_of(meetings: [Meeting], stops: [Stop], labels: [Size]) -> List<Hub> {
+  proved require are_between(meetings, stops.size), labels.size == stops.size
+  claim never panics
+  claim every hub in result { hub.meeting < meetings.size }
+  claim every meeting in meetings {
+    any hub in result {
+      labels[meetings[hub.meeting].from.stop] == labels[meeting.from.stop]
+    }
+  }
+
   var hubs = Map<Size, Hub>(), joined = UnionFind.new()
 
   // The places of each set of stops that's joined so far are kept at its lowest stop.
   var places = stops.map(stop => Set.of([stop.place]))
   for index, meeting in meetings {
+    invariant places.size == stops.size
+    invariant every i in 0..index { hubs.has(labels[meetings[i].from.stop]) }
+    invariant every label, hub in hubs {
+      hub.meeting < index and labels[meetings[hub.meeting].from.stop] == label
+    }
+
     (from, to) = (joined.find(meeting.from.stop), joined.find(meeting.to.stop))
     _ = joined.union(from, to)
     var moved = replace(edit places[max(from, to)], Set())
@@ -78,7 +127,7 @@ fn hubs_of(meetings: [Meeting], stops: [Stop], labels: [Size]) -> List<Hub> {
     if hub.place_count > best.place_count { best = hub }
   }
 
-  hubs.values()
+  hubs.values().sorted_by(hub => hub.meeting)
 }
 
 // A stop, the meeting that leads to it, and the position of the branch that it grows from.
@@ -87,17 +136,44 @@ type Branch { stop: Size, meeting: Size, parent: Size }
 // Returns a branch for each stop that's joined to the hub. The first is its own parent. Earlier
 // meetings make cheaper routes, so they're followed first.
 fn tree_from(hub: Size, meetings: [Meeting], meetings_at: [List<Size>]) -> List<Branch> {
+  proved require hub < meetings.size, are_between(meetings, meetings_at.size)
+  proved require are_meetings_at(meetings_at, meetings, meetings.size)
+  claim never panics
+  claim terminates
+  claim result.size > 0 and result[0].stop == meetings[hub].from.stop
+  claim is_tree(result, meetings, meetings_at.size) and is_closed(result, meetings)
+
   var tree = List<Branch>(), reached = Set<Size>(), buds = Heap<Branch>()
   buds.push(Branch { stop: meetings[hub].from.stop, meeting: hub, parent: 0 }, is_earlier)
   while buds.pop(is_earlier) is some(branch) {
-    if reached.has(branch.stop) { continue }
-    reached.add(branch.stop)
-    for index in meetings_at[branch.stop] {
-      stop = meetings[index].other_end(branch.stop)
-      buds.push(Branch { stop, meeting: index, parent: tree.size }, is_earlier)
+    invariant is_tree(tree, meetings, meetings_at.size) and tree.all_distinct(grown => grown.stop)
+    invariant tree.size <= meetings_at.size and reached.size == tree.size
+    invariant every stop: Size { reached.has(stop) == has_stop(tree, stop) }
+    invariant if tree.is_empty() {
+      buds.items() == [Branch { stop: meetings[hub].from.stop, meeting: hub, parent: 0 }]
+    } else {
+      tree[0].stop == meetings[hub].from.stop
+        and every bud in buds.items() { bud.grows_from(tree, meetings) }
     }
 
+    invariant is_closed_but_for(tree, buds.items(), meetings)
+    decreases (meetings_at.size - tree.size, buds.size)
+
+    if reached.has(branch.stop) { continue }
+    reached.add(branch.stop)
     tree.push(branch)
+    proof pigeonhole_in_range(tree, grown => grown.stop, 0, meetings_at.size)
+    spec before = buds.items()
+    for at, index in meetings_at[branch.stop] {
+      invariant every bud in buds.items() { bud.grows_from(tree, meetings) }
+      invariant every bud in before { buds.items().has(bud) }
+      invariant every earlier in meetings_at[branch.stop][..at] {
+        has_stop(buds.items(), meetings[earlier].other_end(branch.stop))
+      }
+
+      stop = meetings[index].other_end(branch.stop)
+      buds.push(Branch { stop, meeting: index, parent: tree.size - 1 }, is_earlier)
+    }
   }
 
   tree
@@ -111,12 +187,32 @@ fn Meeting.other_end(self, stop: Size) -> Size {
 
 // Returns the branches that are needed to reach every place, dropping the latest first.
 fn cut_back(tree: [Branch], stops: [Stop]) -> List<Branch> {
+  proved require every at, branch in tree { branch.stop < stops.size and branch.parent <= at }
+  claim never panics
+  claim is_cut_from(result, tree, stops)
+
   // The first branch to each place that no kept branch leads to yet.
   var last_chance = Map<Size, Size>()
-  for at, branch in tree { _ = last_chance.get_or_insert(stops[branch.stop].place, at) }
+  for at, branch in tree {
+    invariant every i in 0..at { last_chance.has(stops[tree[i].stop].place) }
+    invariant every place, i in last_chance { i < at and stops[tree[i].stop].place == place }
+
+    _ = last_chance.get_or_insert(stops[branch.stop].place, at)
+  }
 
   var is_parent = List.filled(tree.size, false), kept = List<Branch>()
   for at, branch in reverse tree {
+    invariant is_parent.size == tree.size and kept.size <= tree.size - at
+    invariant every place, i in last_chance { i < at and stops[tree[i].stop].place == place }
+    invariant every other in tree {
+      last_chance.has(stops[other.stop].place) or has_place(kept, stops, stops[other.stop].place)
+    }
+
+    invariant every child in kept {
+      tree.has(child)
+        and if child.parent < at { is_parent[child.parent] } else { kept.has(tree[child.parent]) }
+    }
+
     place = stops[branch.stop].place
     if is_parent[at] or last_chance.get(place) == at {
       kept.push(branch)

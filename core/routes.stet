@@ -4,7 +4,7 @@
 // aren't joined yet meet, the ways back to their places make a route, if their group needs it. So
 // each pose is visited at most once, however many places there are.
 
-part pruning, proofs/routes, proofs/search
+part pruning, proofs/pruning, proofs/routes, proofs/search
 
 import graph { UnionFind }
 import ./grid { Grid, Point, Rect, Side }
@@ -95,6 +95,8 @@ pub spec fn RoutePlan.has_true_groups(self, map: Grid, width: Side, places: [Pla
     }
 }
 
+pub spec fn RoutePlan.lists_groups_once(self) -> Bool { @groups.all_distinct(group => group) }
+
 spec fn shares_group<T: Exact>(groups: [List<T>], a: T, b: T) -> Bool {
   any group in groups { group.has(a) and group.has(b) }
 }
@@ -122,6 +124,7 @@ pub fn plan(take floor: Poses, places: [Place]) -> RoutePlan {
 
   claim result.has_true_routes(width, places)
   claim result.has_true_groups(map, width, places)
+  claim result.lists_groups_once()
   claim never panics except [too_many_places]
   claim terminates
 
@@ -139,13 +142,14 @@ pub fn plan(take floor: Poses, places: [Place]) -> RoutePlan {
   } by {
     prove every i in 0..meetings.size { is_floor(other, routes[i].corridor) }
     prove every i in 0..stops.size { other.is_free(footprints[i]) }
-    connections_are_kept(search, stops, places, other)
+    connections_are_kept(search, meetings, stops, places, other)
   }
 
   prove every i in 0..meetings.size { is_floor(map, routes[i].corridor) }
-  prove is_open(map, width, stops, search.meetings)
+  prove is_open(map, width, stops, meetings)
   groups = groups_of(places_of)
-  proof groups_are_true(search, stops, places, groups)
+  proof groups_follow_labels(groups, places_of, stops, labels, search.meetings, places.size)
+  proof groups_are_true(search, meetings, stops, places, groups)
   names = groups.map(group => group.map(index => places[index].name))
   proof names_keep_groups(places, groups, names)
   RoutePlan { groups: names, cut_off: names_in_no_group(places, groups), routes, stops: footprints }
@@ -230,6 +234,8 @@ fn places_by_label(
   }
 
   claim never panics
+  claim lists_places(result, stops, labels)
+  claim every _, group in result { are_rising(group, place_count) }
 
   var groups = Map<Size, List<Size>>()
   for index, stop in stops {
@@ -254,6 +260,12 @@ fn places_by_label(
 
 // Returns each list of two or more places, once.
 fn groups_of(places_of: Map<Size, List<Size>>) -> List<List<Size>> {
+  claim never panics
+  claim result.all_distinct(group => group)
+  claim every group: List<Size> {
+    result.has(group) == (group.size >= 2 and places_of.values().has(group))
+  }
+
   Set.of(places_of.values().filter(group => group.size >= 2)).keys()
 }
 

@@ -233,12 +233,18 @@ proof fn joined_places_are_connected(
   }
 }
 
-proof fn connections_are_kept(search: Search, stops: [Stop], places: [Place], other: Grid) {
+proof fn connections_are_kept(
+  search: Search,
+  needed: [Meeting],
+  stops: [Stop],
+  places: [Place],
+  other: Grid,
+) {
   spec map = search.floor.map
   spec width = search.floor.robot_width
 
   require search.is_finished(stops), are_stops(map, width, stops, places, places.size)
-  require is_open(other, width, stops, search.meetings)
+  require keeps_joined(needed, search.meetings, stops), is_open(other, width, stops, needed)
 
   claim keeps_connections(map, other, width, places)
 
@@ -250,7 +256,7 @@ proof fn connections_are_kept(search: Search, stops: [Stop], places: [Place], ot
     }
   } by {
     connected_places_are_joined(search, stops, places, from, to)
-    joined_places_are_connected(other, width, stops, search.meetings, places, from, to)
+    joined_places_are_connected(other, width, stops, needed, places, from, to)
   }
 }
 
@@ -269,6 +275,43 @@ spec fn has_label(stops: [Stop], labels: [Size], count: Int, place: Int, label: 
   }
 }
 
+spec fn are_labels(labels: [Size], meetings: [Meeting], stop_count: Int) -> Bool {
+  labels.size == stop_count and every i in 0..stop_count { labels[i] == root(meetings, i) }
+}
+
+// Each label has just the places of its stops.
+spec fn lists_places(places_of: Map<Size, List<Size>>, stops: [Stop], labels: [Size]) -> Bool {
+  labels.size == stops.size
+    and (every i in 0..stops.size {
+      places_of.get(labels[i]) is some(group) and group.has(stops[i].place)
+    })
+    and every label, group in places_of {
+      every place in group { has_label(stops, labels, stops.size, place, label) }
+    }
+}
+
+proof fn groups_follow_labels(
+  groups: [List<Size>],
+  places_of: Map<Size, List<Size>>,
+  stops: [Stop],
+  labels: [Size],
+  meetings: [Meeting],
+  place_count: Size,
+) {
+  require are_labels(labels, meetings, stops.size), lists_places(places_of, stops, labels)
+  require every group: List<Size> {
+    groups.has(group) == (group.size >= 2 and places_of.values().has(group))
+  }
+
+  claim every from in 0..place_count {
+    every to in 0..place_count {
+      from == to or shares_group(groups, from, to) == are_joined(stops, meetings, from, to)
+    }
+  } by {
+    prove shares_group(places_of.values(), from, to) == are_joined(stops, meetings, from, to)
+  }
+}
+
 proof fn member_has_partner(groups: [List<Size>], place_count: Size, place: Size) {
   require every group in groups { are_rising(group, place_count) and group.size >= 2 }
   claim (any group in groups { group.has(place) })
@@ -280,13 +323,20 @@ proof fn member_has_partner(groups: [List<Size>], place_count: Size, place: Size
   }
 }
 
-proof fn groups_are_true(search: Search, stops: [Stop], places: [Place], groups: [List<Size>]) {
+proof fn groups_are_true(
+  search: Search,
+  needed: [Meeting],
+  stops: [Stop],
+  places: [Place],
+  groups: [List<Size>],
+) {
   spec map = search.floor.map
   spec width = search.floor.robot_width
 
   require search.is_finished(stops),
     are_stops(map, width, stops, places, places.size),
-    is_open(map, width, stops, search.meetings)
+    keeps_joined(needed, search.meetings, stops),
+    is_open(map, width, stops, needed)
   require every from in 0..places.size {
     every to in 0..places.size {
       from == to or shares_group(groups, from, to) == are_joined(stops, search.meetings, from, to)
@@ -301,7 +351,7 @@ proof fn groups_are_true(search: Search, stops: [Stop], places: [Place], groups:
     }
   } by {
     if are_joined(stops, search.meetings, from, to) {
-      joined_places_are_connected(map, width, stops, search.meetings, places, from, to)
+      joined_places_are_connected(map, width, stops, needed, places, from, to)
     } else if can_travel(map, width, places[from].cell(), places[to].cell()) {
       connected_places_are_joined(search, stops, places, from, to)
     }
@@ -320,5 +370,9 @@ proof fn names_keep_groups(places: [Place], groups: [List<Size>], names: [List<T
     every j in 0..places.size {
       shares_group(names, places[i].name, places[j].name) == shares_group(groups, i, j)
     }
+  }
+
+  claim every h in 0..groups.size {
+    every g in 0..h { groups[g] == groups[h] or names[g] != names[h] }
   }
 }
