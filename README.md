@@ -6,6 +6,7 @@ It finds routes wide enough for the robot between named places, and protects the
 the map as nested squares, giving up other floor, cheapest scraps first, until the packets fit your
 budget. Each packet decodes by itself, and the area of a missing one is unknown. A sender may also give
 up the unknown space behind walls, by choosing an exploring depth, and may name doorways to keep open.
+A tight budget can wall off the way to unexplored space, unless you put a place in the opening.
 
 ## Using it
 Add the package with `stet add PATH club/radiomap`, where PATH is this folder.
@@ -124,11 +125,35 @@ ooooooooooooooo.
 
 - **Only the rectangle is protected, and not the way to it.** Make it as wide as the robot, and long
   enough to reach the floor that you need on each side.
-- **Naming a doorway doesn't open a shut door.** A wall or an unknown cell in the rectangle arrives as
-  it is, even if it's hidden, and is drawn as `#` or `?`. The rest is still protected.
+- **Naming a doorway doesn't open a shut door.** A wall or an unknown cell in the rectangle isn't
+  refused. It arrives as it is, even if it's hidden, and is drawn as `#` or `?`. The rest is still
+  protected.
 - Doorways may be of any size, overlap or repeat, and come in any order. They aren't sent.
 - One that isn't wholly on the map, or whose width or height is under 1, fails with a `DoorwayError`.
   Its `index` is the first such doorway's position in the list, from 0.
+
+## Keeping the way to unexplored space
+**A tight budget can wall off the way to unexplored space, with a depth or without.** The floor in an
+opening is floor like any other, and may be sent as wall. The receiver then has a closed room, so an
+exploring robot may think that it has finished. `encode` doesn't fail, and only `sacrificed` and the
+picture show it. Here the robot is 2 wide, the one place is at (3, 3), and there's 1 packet of 14 bytes:
+
+```
+sent              received
+########????????  ########????????
+#......#????????  ########????????
+#......#????????  ##..####????????
+#.......????????  ##..####????????
+#.......????????  ########????????
+#......#????????  ########????????
+#......#????????  ########????????
+########????????  ########????????
+```
+
+**A place in the opening keeps the way to it** from each other place that the robot could reach it
+from. Put it on the floor beside the unknown cells, and check that it isn't in `plan.cut_off`. With a
+second place at (7, 3), this budget fails with `:needs_packets(2)`, and in 2 packets the robot can get
+to the opening. A named doorway would keep the opening, but not the way to it.
 
 ## Giving up the space behind walls
 A lidar scan leaves unknown cells behind every wall and inside every cupboard, and their border with
@@ -143,15 +168,16 @@ Console.print("{encoding.hidden_area_given_up()} hidden cells were sent as wall.
 An unknown cell is *near* if it can be reached from a free cell in at most that many steps, each up,
 down, left or right onto an unknown cell of the map. Near cells stay unknown. The other unknown cells
 are *hidden*. If the exact map doesn't fit, a nested square that holds a wall may be sent as all wall,
-so long as it holds no near cell and no protected floor. Hidden space goes before any floor does.
+so long as it holds no near cell and no protected floor. Hidden space goes before any floor does. A
+depth keeps the near cells, but not the floor that leads to them, which can still be walled off.
 
 **A receiver can't tell a given-up cell from a true wall.** The packets don't give the depth either.
 An unexplored room may look walled off just past its door, so don't keep those walls as fact, or let
 them overwrite what a robot has seen for itself. Only the sender has the report of what was given up.
 
-**To choose a depth,** ask how far into unknown space a robot has to see that the way is open, in cells.
-- A depth of 1 keeps just the edge of the explored floor, and saves the most. It suits a robot that
-  drives up to that edge and scans again.
+**To choose a depth,** ask how far past the floor a robot needs unknown space to stay unknown, in cells.
+- A depth of 1 keeps just the unknown cells that border the floor, and saves the most. It suits a robot
+  that drives up to that edge and scans again.
 - If a robot only explores openings that it would fit into, give at least its width. If it plans
   further into the unknown, give that distance.
 - 32,768 gives up only space that's sealed off, or further away than that. One gap in an outer wall can
@@ -246,6 +272,7 @@ Of failures and panics:
   for byte. So if your radio pads packets with zeros, it's only tested.
 - A damaged or stale packet that gets past the checks can show a wall as floor. The odds of that come
   from the checks' sizes, and aren't proved.
+- They keep near cells unknown, but don't keep a way to them.
 - A lost packet may cut a route or hide a doorway, since its area is unknown.
 - They don't cover running out of memory. They limit the map that a receiver holds, and not what it
   needs to read a packet or to note which ones have come.

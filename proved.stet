@@ -74,9 +74,10 @@ pub proof fn receiver_is_never_misled(
   }
 }
 
-// A robot whose receiver is complete still has every wall, and all the space that's near enough to
-// explore. An unexplored cell that it has as wall is reported, and no other cell is.
-pub proof fn complete_receiver_can_explore(
+// A robot whose receiver is complete still has every wall, and has each near cell as unknown,
+// though there may be no way to it. An unexplored cell that it has as wall is reported, and no
+// other is.
+pub proof fn complete_receiver_has_near_space(
   map: Grid,
   places: [Place],
   robot_width: Side,

@@ -33,6 +33,9 @@ pub type Receiver = receiver.Receiver
 // With an `exploring_depth`, unknown cells that are more than that many steps from the floor are
 // hidden. They may be sent as wall, and are given up before any floor is.
 //
+// With a depth or without, a tight budget can wall off the floor that leads to unexplored space. A
+// place in the opening keeps the way to it from the other places.
+//
 // No cell of the `doorways` is given up, so their floor arrives as floor. A wall or an unknown cell
 // in one arrives as it is.
 pub fn encode(
