@@ -125,12 +125,31 @@ fn send_unexplored(width: Side, height: Side) {
   Console.print("{width} x {height}, unexplored: {encoding.packets.size} packets")
 }
 
+// A diagonal wall divides the floor, with gaps that are a cell too short for the robot. All of the
+// many places are in those, so each has a stop on both sides, and needs a route on only one.
+fn send_pinches(side: Side) {
+  var map = Grid.filled(side, side, :free)
+  for i in 0..side by robot_width { map.set(i, i, :blocked) }
+  gap_count = side / robot_width - 3
+  places = List.filled_by(100_000, i => {
+    at = (1 + i % gap_count) * robot_width + 3
+    Place { name: "{i}", x: at, y: at }
+  })
+
+  plan = encode(map, places, robot_width, Budget { packets: 1 << 32, packet_bytes: 32 }).plan
+  if plan.stops.size != 2 * places.size { panic("each place should be in a pinch") }
+  if plan.groups != [places.map(place => place.name)] { panic("there should be one group") }
+  if plan.routes.size != places.size - 1 { panic("there should be just enough routes") }
+  Console.print("{side} x {side}, with pinches: {plan.routes.size} routes")
+}
+
 fn main() {
   if Env.args().first() is some(arg) {
     side = Side.of(arg.to_int() else 0) else panic("the side has to be from 1 to 32768")
     send(side, side)
     send_doorways(side, side)
     send_unexplored(side, side)
+    send_pinches(side)
   } else {
     send(32_768, 300)
     send(300, 32_768)
@@ -141,5 +160,6 @@ fn main() {
     send_unexplored(32_768, 300)
     send_unexplored(300, 32_768)
     send_unexplored(3000, 3000)
+    send_pinches(3000)
   }
 }
