@@ -63,7 +63,7 @@ Received:
 | `encoding.packets`, `.received` | The bytes to send, and the map that they decode to. |
 | `encoding.sacrificed`, `.sacrificed_area()`, `.picture()` | The floor that was given up, as rectangles, a number of cells or a drawing. |
 | `encoding.hidden_given_up`, `.hidden_area_given_up()` | The hidden cells that were sent as wall, as strips one cell high in reading order, or a number of cells. The picture has `+` for them. With no depth there are none. |
-| `encoding.plan` | The `groups` of connected places, those that are `cut_off`, and the `routes`. |
+| `encoding.plan` | The `groups` of connected places, those that are `cut_off`, the `routes` that join each group, with none to spare, and the robot's `stops`. |
 | `Receiver.new()`, `.add(packet)`, `.map`, `.is_complete()` | Rebuilds a map from packets in any order. It refuses one that's `:damaged` or from an `:other_map`, for which you start a new Receiver. |
 | `decode(packets)` | The same in one call, which fails if any packet is refused. |
 | `Receiver.new(max_cells: n)`, `decode(packets, max_cells: n)` | The same, with your own limit on the map's size. See below. |
@@ -252,7 +252,7 @@ Of what `encode` returns:
 - Each route's corridor arrives as floor, and is enough by itself to take the robot from one of its
   places to the other.
 - Two places share a group just when they're connected, and a place is listed as cut off just when it
-  can reach no other.
+  can reach no other. No group is listed twice.
 - `sacrificed` covers each cell of lost floor once, and nothing else. `sacrificed_area` is the number
   of those cells. `hidden_given_up` and `hidden_area_given_up` are the same for the unknown cells that
   arrive as wall.
@@ -298,10 +298,12 @@ stay on the map. Otherwise the program panics.
   suits any map with those sides, and may be a byte or two more than this one needs.
 - That `encoding.plan` is the same with any depth and doorways as with none, that the doorways' order
   and repeats don't change the packets, and that strips are in reading order.
-- What `Grid.parse` reads and `picture` draws, which route and stopping spot are chosen, and that
-  the routes listed in `encoding.plan` are enough to join each group.
+- That a group's own routes are enough to join it, and that each of them is needed.
+- That each side of a pinch has one stop, and that a stop is as nearly centered as there's room for.
+- What `Grid.parse` reads and `picture` draws, and which routes are chosen.
 
 The tests also compare connections and near cells with a slow, plain model, on generated maps and on
 simulated lidar scans of about 300 cells a side with a robot 7 wide. test/large_maps.stet sends maps
-with the longest sides through a built program. slow/largest_map.sh sends the largest map, with no
-depth, with the largest and with doorways, and has to be run by hand.
+with the longest sides, and 100,000 places in pinches, through a built program. slow/largest_map.sh
+sends the largest map, with no depth, with the largest, with doorways and with pinches, and has to be
+run by hand.
