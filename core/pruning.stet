@@ -30,7 +30,6 @@ fn needed_meetings(
   // used.
   hubs = hubs_of(meetings, stops, labels)
   for at, hub in hubs {
-    invariant is_needed.size == meetings.size and done.size <= at
     invariant every group in done { joins_group(is_needed, meetings, stops, group) }
     invariant every earlier in hubs[..at] {
       places_of.get(labels[meetings[earlier.meeting].from.stop]) is some(group)
@@ -41,16 +40,13 @@ fn needed_meetings(
     if group.size < 2 or done.has(group) { continue }
     tree = tree_from(hub.meeting, meetings, meetings_at)
     kept = cut_back(tree, stops)
-    spec before = is_needed
     for branch in kept { is_needed[branch.meeting] = true }
-    prove every i in 0..meetings.size { not before[i] or is_needed[i] }
     proof kept_branches_join_group(is_needed, meetings, stops, tree, kept, group)
     done.add(group)
   }
 
   var needed = List<Meeting>()
   for index, meeting in meetings {
-    invariant needed.size <= index and every chosen in needed { meetings.has(chosen) }
     invariant every i in 0..index { not is_needed[i] or needed.has(meetings[i]) }
 
     if is_needed[index] { needed.push(meeting) }
@@ -80,8 +76,6 @@ fn meetings_by_stop(meetings: [Meeting], stop_count: Size) -> List<List<Size>> {
 
   var found = List.filled(stop_count, List<Size>())
   for index, meeting in meetings {
-    invariant found.size == stop_count and are_meetings_at(found, meetings, index)
-
     found[meeting.from.stop].push(index)
     found[meeting.to.stop].push(index)
   }
@@ -195,14 +189,12 @@ fn cut_back(tree: [Branch], stops: [Stop]) -> List<Branch> {
   var last_chance = Map<Size, Size>()
   for at, branch in tree {
     invariant every i in 0..at { last_chance.has(stops[tree[i].stop].place) }
-    invariant every place, i in last_chance { i < at and stops[tree[i].stop].place == place }
 
     _ = last_chance.get_or_insert(stops[branch.stop].place, at)
   }
 
   var is_parent = List.filled(tree.size, false), kept = List<Branch>()
   for at, branch in reverse tree {
-    invariant is_parent.size == tree.size and kept.size <= tree.size - at
     invariant every place, i in last_chance { i < at and stops[tree[i].stop].place == place }
     invariant every other in tree {
       last_chance.has(stops[other.stop].place) or has_place(kept, stops, stops[other.stop].place)

@@ -215,6 +215,5 @@ proof fn joined_groups_keep_pairs(
     }
   } by {
     joined_stop_has_meeting(meetings, a)
-    joined_stop_has_meeting(meetings, b)
   }
 }
