@@ -183,7 +183,7 @@ pub fn Poses.stops_at(self, cell: Point) -> List<Point> {
 
   // In any row, the poses that cover the cell and have room are side by side, since two of them
   // cover all that those in between do. So a side is a series of rows whose spans overlap.
-  var stops = List<Point>(), previous = (0, 0)
+  var stops = List<Point>(), previous = (0, 0), least = (0, 0)
   proof nothing_fits_above(self, cell)
   for y in top..cell.y + 1 {
     invariant stops.size <= y - top and every stop in stops {
@@ -201,13 +201,16 @@ pub fn Poses.stops_at(self, cell: Point) -> List<Point> {
     spec before = stops
     if start < end {
       nearest = Point { x: center.x.clamp(start, end - 1), y }
+      offset = @off_center(nearest, center)
       proof span_is_joined(self, cell, (start, end), nearest)
       if max(start, previous.0) >= min(end, previous.1) {
         stops.push(nearest)
+        least = offset
       } else {
         proof spans_are_joined(self, previous, (start, end), before[before.size - 1], nearest)
-        if @off_center(nearest, center) < @off_center(stops[stops.size - 1], center) {
+        if offset < least {
           stops[stops.size - 1] = nearest
+          least = offset
         }
       }
     }
@@ -249,13 +252,13 @@ fn Poses.span_at(self, cell: Point, left: Int, y: Int) -> (Int, Int) {
 
 // Returns how far the cell is from the robot's nearest middle cell, and then, to settle ties, from
 // its lower right one. `center` is the pose that has that one on the cell.
-fn Poses.off_center(self, pose: Point, center: Point) -> (Int, Int) {
+inline fn Poses.off_center(self, pose: Point, center: Point) -> (Int, Int) {
   proved require 0 <= pose.x < max_side, 0 <= pose.y < max_side
   proved require -max_side <= center.x < max_side, -max_side <= center.y < max_side
 
-  // A robot of even width is still centered if it moves one cell right or down from there.
-  slack = 1 - @robot_width % 2
-  (across, down) = (pose.x - center.x, pose.y - center.y)
-  steps = (across - across.clamp(0, slack)).abs() + (down - down.clamp(0, slack)).abs()
-  (steps, across.abs() + down.abs())
+  distance = (pose.x - center.x).abs() + (pose.y - center.y).abs()
+  if @robot_width % 2 == 1 { return (distance, distance) }
+
+  // Once an even robot is right of that pose or below it, another middle cell is a step nearer.
+  (distance - Int(pose.x > center.x) - Int(pose.y > center.y), distance)
 }

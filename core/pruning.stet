@@ -13,7 +13,7 @@ fn needed_meetings(
   labels: [Size],
   places_of: Map<Size, List<Size>>,
 ) -> List<Meeting> {
-  proved require stops.size <= max_stops, is_forest(meetings, stops.size)
+  proved require stops.size <= max_stops
   proved require are_between(meetings, stops.size), are_labels(labels, meetings, stops.size)
   proved require lists_places(places_of, stops, labels)
   claim never panics
@@ -26,8 +26,7 @@ fn needed_meetings(
   meetings_at = meetings_by_stop(meetings, stops.size)
   var is_needed = List.filled(meetings.size, false), done = Set<List<Size>>()
 
-  // Trees on both sides of a pinch can have the same places. The one that joined them first is
-  // used.
+  // Trees on both sides of a pinch can have the same places. Only the first to join them is used.
   hubs = hubs_of(meetings, stops, labels)
   for at, hub in hubs {
     invariant every group in done { joins_group(is_needed, meetings, stops, group) }
