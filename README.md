@@ -135,8 +135,8 @@ ooooooooooooooo.
 ## Keeping the way to unexplored space
 **A tight budget can wall off the way to unexplored space, with a depth or without.** The floor in an
 opening is floor like any other, and may be sent as wall. The receiver then has a closed room, so an
-exploring robot may think that it has finished. `encode` doesn't fail, and only `sacrificed` and the
-picture show it. Here the robot is 2 wide, the one place is at (3, 3), and there's 1 packet of 14 bytes:
+exploring robot may think that it has finished. `encode` doesn't fail, and just reports that floor as
+sacrificed. Here the robot is 2 wide, the one place is at (3, 3), and there's 1 packet of 14 bytes:
 
 ```
 sent              received
@@ -263,8 +263,8 @@ Of failures and panics:
   for larger ones, it asks only once, and for at most 19 bytes.
 - `encode`, `decode` and `Receiver.add` always end, and don't panic, whatever bytes arrive. A packet
   that's refused changes nothing.
-- Whatever bytes arrive, no packet gives a receiver or `decode` a map of more than `max_cells` cells,
-  or of more than 16,777,216 if no limit is given.
+- Whatever bytes arrive, the map of a receiver or of `decode` is a single cell or is within `max_cells`.
+  If no limit is given, it has at most 16,777,216 cells.
 - `Grid.new`, `Grid.parse`, `picture`, `sacrificed_area` and `hidden_area_given_up` don't panic.
 
 **Where the proofs stop.**
