@@ -216,3 +216,12 @@ test "a smaller depth never needs more packets, and no depth needs the most" (se
   depths: List<Side?> = [1, 2, 3, 5, 9, 32_768, none]
   expect depths.map(depth => fewest_packets(map, places, 2, packet_bytes, depth)).is_sorted()
 }
+
+test "a depth can lose more floor than none, and give up no hidden space" {
+  map = Grid.parse("??#..###..##?????")
+  budget = Budget { packets: 2, packet_bytes: 13 }
+  expect encode(map, [], 1, budget).picture() == "??#.x###..##?????"
+
+  with_depth = encode(map, [], 1, budget, 9)
+  expect with_depth.picture() == "??#..###xx##?????" and with_depth.hidden_given_up == []
+}

@@ -91,6 +91,69 @@ test "a wall or an unexplored cell in a doorway arrives as it is" {
   expect encoding.picture().lines()[4..].map(row => row[7]) == "#o?#".bytes
 }
 
+test "routes and doorways are protected together, while hidden space is given up" {
+  map = Grid.parse("""
+    ????????????????
+    ?##############?
+    ?#.....#......#?
+    ?#............#?
+    ?#............#?
+    ?#.....#..###.#?
+    ?#.#...#..#?#.#?
+    ?#........###.??
+    ?#............#?
+    ?##############?
+    ????????????????
+    """)
+
+  ends = [Place { name: "dock", x: 2, y: 3 }, Place { name: "desk", x: 13, y: 3 }]
+  one_packet = Budget { packets: 1, packet_bytes: 24 }
+  expect encode(map, ends, 2, one_packet, 1).packets.size == 1
+
+  doorways = [Rect { x: 7, y: 6, width: 1, height: 4 }, Rect { x: 11, y: 6, width: 1, height: 1 }]
+  expect encode(map, ends, 2, one_packet, 1, doorways) fails :needs_packets(2)
+
+  encoding = encode(map, ends, 2, Budget { packets: 2, packet_bytes: 24 }, 1, doorways)
+  expect encoding.sacrificed == [] and encoding.hidden_area_given_up() == 32
+  expect encoding.picture() == """
+    ++++++++++++++++
+    +##############+
+    +#oooo.#oooooo#+
+    +#oooooooooooo#+
+    +#..oooooo....#+
+    +#.....#..###.#+
+    +#.#...#..#?#.#?
+    +#.....o..###.??
+    +#.....o......#+
+    +##############+
+    ????????????????
+    """
+
+  expect encoding.packets.map(packet => codec.hex(packet)) == [
+    "dbff0d06997ac48af40a806a6a525a52a632296a53cb14e3",
+    "f1a092f9997ac48af4aa07a548fca4f829143f0ac54fd11f",
+  ]
+}
+
+test "a doorway arrives as floor, but the way out of it isn't protected" {
+  map = Grid.parse("""
+    ......#.........
+    ................
+    ................
+    ......#.........
+    ......#.#.......
+    ................
+    ................
+    ......#.........
+    """)
+
+  doorway = Rect { x: 5, y: 5, width: 3, height: 2 }
+  encoding = encode(map, places, 2, Budget { packets: 3, packet_bytes: 14 }, doorways: [doorway])
+  received = decode(encoding.packets)
+  expect model.cells_of(doorway).all(((x, y)) => received.at(x, y) == :free)
+  expect encoding.sacrificed.flat_map(strip => model.cells_of(strip)) == [(9, 4), (8, 5), (9, 5)]
+}
+
 test "the first bad doorway is reported, after bad places and before the budget" {
   too_wide = Rect { x: 14, y: 6, width: 3, height: 2 }
   empty = Rect { x: 0, y: 0, width: 0, height: 2 }

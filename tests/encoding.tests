@@ -1,3 +1,4 @@
+import codec
 import radiomap { Budget, BudgetTooSmall, Cell, Grid, Place, Receiver, decode, encode }
 import random
 import ./model
@@ -186,6 +187,35 @@ test "a place has to be on the map, and have a name of its own" {
     "dock"
   )
   expect encode(map, [dock, Place { ..dock, x: 0 }], 1, plenty) fails :same_name("dock")
+}
+
+// Returns the message that `encode` fails with, for a robot 1 wide.
+fn refusal(map: Grid, places: [Place], budget: Budget) -> Text? {
+  _ = encode(map, places, 1, budget) catch problem { return "{problem}" }
+  none
+}
+
+test "the first bad place is the one that's reported" {
+  map = Grid.filled(4, 4, :free)
+  budget = Budget { packets: 1, packet_bytes: 32 }
+  a = Place { name: "a", x: 0, y: 0 }
+  another_a = Place { name: "a", x: 1, y: 0 }
+  b_off_map = Place { name: "b", x: 4, y: 0 }
+  expect refusal(map, [a, Place { ..a, x: 4 }], budget) == "the place a is off the map"
+  expect refusal(map, [a, another_a, b_off_map], budget) == "there's more than one place named a"
+  expect refusal(map, [b_off_map, a, another_a], budget) == "the place b is off the map"
+}
+
+test "a map of one cell takes one packet of 9 bytes, and a smaller budget is told so" {
+  map = Grid.parse(".")
+  expect refusal(map, [], Budget { packets: 0, packet_bytes: 32 })
+    == "the budget is too small: this map needs 1 packet"
+
+  expect refusal(map, [], Budget { packets: 1, packet_bytes: 0 })
+    == "the budget is too small: this map needs packets of 9 bytes"
+
+  packets = encode(map, [], 1, Budget { packets: 1, packet_bytes: 32 }).packets
+  expect packets.map(packet => codec.hex(packet)) == ["8d638045a1e24ea250"]
 }
 
 test "a budget can be as large as a Size" {

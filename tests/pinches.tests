@@ -107,6 +107,35 @@ test "a place in a pinch may be in two different groups, each with its route" {
   expect plan.routes.map(route => [route.from, route.to].sorted()) == plan.groups
 }
 
+test "a group is listed with its own routes, even if all of its places are in a larger one" {
+  plan = plan_in_corners([
+    Place { name: "a", x: 1, y: 1 },
+    Place { name: "b", x: 1, y: 1 },
+    Place { name: "c", x: 2, y: 2 },
+  ])
+
+  expect plan.groups == [["a", "b"], ["a", "b", "c"]]
+  expect plan.routes.size == 3 and plan.stops.size == 5 and plan.cut_off == []
+}
+
+test "the way round a pinch may be a route from its place to itself" {
+  var map = Grid.filled(8, 8, :free)
+  for i in [0, 1, 2, 3, 5] { map.set(i, i, :blocked) }
+  places = [dock, Place { ..desk, x: 2, y: 0 }, Place { ..bin, x: 0, y: 2 }]
+  plan = encode(map, places, 2, Budget { packets: 1, packet_bytes: 32 }).plan
+  expect plan.groups == [["dock", "desk", "bin"]]
+  expect plan.routes.map(route => [route.from, route.to].sorted()).sorted()
+    == [["bin", "dock"], ["desk", "dock"], ["dock", "dock"]]
+
+  has_way_round = each(true, false)
+  var corridors = Grid.filled(8, 8, :blocked)
+  for route in plan.routes.filter(route => has_way_round or route.from != route.to) {
+    for leg in route.corridor { corridors.fill(leg, :free) }
+  }
+
+  expect model.connections(corridors, 2, places).has(("desk", "bin")) == has_way_round
+}
+
 // One side of a place, by its position in the model's list.
 type End { name: Text, side: Int }
 
