@@ -323,7 +323,7 @@ fn protect(edit survey: Survey, floor: [Rect]) {
 
   claim never panics
 
-  for rect in floor { survey.protect(rect) }
+  for rect in floor { survey.protect_floor(rect) }
 }
 
 fn first_stage_that_fits(tree: Quadtree, budget: Budget) -> Size fails BudgetTooSmall {

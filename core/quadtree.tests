@@ -81,7 +81,7 @@ test "the smallest scrap goes first, and joins its neighbors' kind" {
 test "a square with protected floor is never merged" {
   var map = Survey.new(Grid.parse("#..#\n...."))
   expect stages(map).last() == "#### ####"
-  map.protect(Rect { x: 1, y: 1, width: 1, height: 1 })
+  map.protect_floor(Rect { x: 1, y: 1, width: 1, height: 1 })
   expect stages(map) == ["#..# ....", "#.## ..##"]
 }
 

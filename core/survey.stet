@@ -1,4 +1,7 @@
-// Says in one lookup which kinds of cell a square holds, for each of a map's nested squares.
+// Says in one lookup what a square holds, for each of a map's nested squares.
+//
+// A protected cell has to arrive as it is. Those are the cells of the doorways, the floor of the
+// routes, and all the unknown space that isn't hidden.
 
 part proofs/survey
 
@@ -6,17 +9,18 @@ import ./grid { Cell, Grid, Rect, Side }
 import ./hidden { is_hidden }
 import ./squares { Layout, Level, Square, Tile }
 
-// What a square holds, with a bit for each kind of cell, one for floor that has to stay free, and
-// one for unknown space that has to stay unknown. With no depth, all of that counts as near. So
-// does any that's in a doorway.
+// What a square holds, with a bit for each kind of cell, and one for each kind that's protected.
+// Walls need none, since they're never given up.
 pub type Marks = u8
 
 const free_mark: Marks = 1
 const blocked_mark: Marks = 2
 const unknown_mark: Marks = 4
-const protected_mark: Marks = 8
-const near_mark: Marks = 16
 const kind_marks = free_mark | blocked_mark | unknown_mark
+
+const protected_shift = 3
+const protected_floor_mark: Marks = free_mark << protected_shift
+const protected_unknown_mark: Marks = unknown_mark << protected_shift
 
 fn mark_of(cell: Cell) -> Marks {
   match cell {
@@ -26,11 +30,9 @@ fn mark_of(cell: Cell) -> Marks {
   }
 }
 
-// Adds to a cell's marks the one that stops it from being given up. A wall needs none.
-fn kept(marks: Marks) -> Marks {
-  marks
-    | (if marks & free_mark != 0 { protected_mark } else { 0 })
-    | (if marks & unknown_mark != 0 { near_mark } else { 0 })
+// Returns a square's marks once all that it holds is protected.
+fn protected(marks: Marks) -> Marks {
+  marks | ((marks & (free_mark | unknown_mark)) << protected_shift)
 }
 
 // Returns the value of all of a square's cells, or none if they differ.
@@ -42,11 +44,11 @@ pub fn uniform_cell(marks: Marks) -> Cell? {
 }
 
 // Returns what a square of mixed cells becomes if it's sent as one tile, or none if it has to be
-// split: it has protected floor, or it has both walls and near unknown space.
+// split: it has protected floor, or it has both walls and protected unknown space.
 pub fn merged_cell(marks: Marks) -> Cell? {
   if marks == free_mark | blocked_mark { return :blocked }
   if marks & ~free_mark == blocked_mark | unknown_mark { return :blocked }
-  if marks & ~near_mark == free_mark | unknown_mark { return :unknown }
+  if marks & ~protected_unknown_mark == free_mark | unknown_mark { return :unknown }
   none
 }
 
@@ -63,7 +65,7 @@ pub type Survey {
   claim @layers.size == @layout.levels + 1
   claim every level in 0..@layers.size { @layers[level].sums_up(@map, level) }
   claim @layers[0].protects_only_floor(@map)
-  claim every level in 0..@layers.size { @layers[level].marks_near(@map, @depth, level) }
+  claim every level in 0..@layers.size { @layers[level].protects_unhidden(@map, @depth, level) }
 
 pub fn Survey.new(map: Grid, depth: Side? = none, doorways: [Rect] = []) -> Survey {
   proved require every doorway in doorways { map.has_rect(doorway) }
@@ -72,27 +74,33 @@ pub fn Survey.new(map: Grid, depth: Side? = none, doorways: [Rect] = []) -> Surv
 
   layout = Layout.new(map.width, map.height)
   var cells = Layer.of_cells(map, depth)
+
+  // A square that only overlaps a doorway may still be merged, if the doorway's own cells wouldn't
+  // change. So just those cells are protected, and halving carries their marks to every level.
   for index, doorway in doorways {
-    // The cells are marked before the layers are halved, which carries the marks to every level.
-    invariant cells.marks_doorways(map, doorways[..index], 0)
+    invariant cells.sums_up(map, 0) and cells.protects_only_floor(map)
+    invariant cells.protects_unhidden(map, depth, 0)
+    invariant every earlier in doorways[..index] { cells.protects_all(map, earlier, 0) }
 
     spec before = cells
-    cells.keep(doorway)
-    proof keeping_marks_doorway(cells, before, map, depth, doorways[..index + 1])
+    cells.protect(doorway)
+    proof protecting_adds_cells(cells, before, map, doorway, 0)
   }
 
+  spec marked = cells
   var layers: List<Layer> = [cells]
   for level in 0..layout.levels {
     invariant layers.size == level + 1
 
     // Each layer so far sums up the map, so halving the last one gives a layer that does too.
     invariant every below in 0..layers.size { layers[below].sums_up(map, below) }
-    invariant every below in 0..layers.size { layers[below].marks_doorways(map, doorways, below) }
+    invariant every below in 0..layers.size {
+      layers[below].protects_as_much(below, marked, 0, map)
+    }
 
     halved = layers[level].halved()
     proof halving_sums_up(layers[level], halved, map, level)
-    proof halving_marks_near(layers[level], halved, map, depth, level)
-    proof halving_marks_doorways(layers[level], halved, map, doorways, level)
+    proof halving_protects_as_much(layers[level], halved, map, level)
     layers.push(halved)
   }
 
@@ -111,11 +119,10 @@ pub fn Survey.marks(self, square: Square) -> Marks {
   layer.marks[(square.y >> square.level) * layer.width + (square.x >> square.level)]
 }
 
-// Whether every square that holds this cell has the mark that stops it from being given up.
+// Whether each larger square that holds this cell has the mark that stops it from being given up.
+// The cell's own square needs none, since it's never mixed.
 pub spec fn Survey.protects(self, x: Int, y: Int) -> Bool {
-  every level in 0..@layout.levels + 1 {
-    @layers[level].at(x >> level, y >> level) & keeping_mark(@map.cell(x, y)) != 0
-  }
+  every level in 1..@layout.levels + 1 { @layers[level].protects(@map, x, y, level) }
 }
 
 pub spec fn Survey.protects_all(self, rect: Rect) -> Bool {
@@ -126,59 +133,44 @@ pub spec fn Survey.protects_all(self, rect: Rect) -> Bool {
   }
 }
 
-// Marks every square that overlaps this piece of floor.
-pub fn Survey.protect(edit self, floor: Rect) {
-  proved require floor.width > 0, floor.height > 0, @map.is_free(floor)
+// Protects floor that wasn't known when the survey was made, as a route's isn't. No square that
+// overlaps it can be merged, so they're all protected whole, and nothing has to be halved again.
+pub fn Survey.protect_floor(edit self, rect: Rect) {
+  proved require rect.width > 0, rect.height > 0, @map.is_free(rect)
   claim never panics
   claim @map == old @map and @depth == old @depth and @layout == old @layout
   claim every y in 0..@layout.height {
     every x in 0..@layout.width {
-      if floor.has(x, y) or (old self).protects(x, y) { @protects(x, y) }
+      if rect.has(x, y) or (old self).protects(x, y) { @protects(x, y) }
     }
   }
 
-  prove @map.cell(floor.x, floor.y) == :free
-  prove @map.cell(floor.x + floor.width - 1, floor.y + floor.height - 1) == :free
-  for level in 0..@layers.size {
-    proof shrunk_is_inside(@layers[level], @map, floor, level)
-    @layers[level].protect(shrunk(floor, level))
+  proof grid.floor_is_on_map(@map, rect)
+  for level in 1..@layers.size {
+    proof shrunk_is_inside(@layers[level], @map, rect, level)
+    @layers[level].protect(shrunk(rect, level))
   }
 
-  prove every i in 0..@layers.size { @layers[i].sums_up(@map, i) } by {
-    protecting_keeps_kinds(@layers[i], (old @layers)[i], shrunk(floor, i), @map, i)
-  }
-
-  prove every i in 0..@layers.size { @layers[i].marks_near(@map, @depth, i) } by {
-    protecting_keeps_near(@layers[i], (old @layers)[i], shrunk(floor, i), @map, @depth, i)
-  }
-
-  prove every y in 0..@layout.height {
-    every x in 0..@layout.width {
-      every i in 0..@layers.size {
-        if floor.has(x, y) or (old self).protects(x, y) {
-          @layers[i].at(x >> i, y >> i) & keeping_mark(@map.cell(x, y)) != 0
-        }
-      }
-    }
-  } by {
-    cell_is_protected(@layers[i], (old @layers)[i], @map, floor, i, x, y)
+  prove every i in 1..@layers.size { @layers[i].has_added((old @layers)[i], @map, rect, i) } by {
+    protecting_adds_cells(@layers[i], (old @layers)[i], @map, rect, i)
   }
 }
 
-// Returns the squares of a level that overlap some floor, as columns and rows of that level's
+// Returns the squares of a level that overlap some cells, as columns and rows of that level's
 // layer.
-fn shrunk(floor: Rect, level: Level) -> Rect {
-  left = floor.x >> level
-  top = floor.y >> level
+fn shrunk(cells: Rect, level: Level) -> Rect {
+  left = cells.x >> level
+  top = cells.y >> level
   Rect {
     x: left,
     y: top,
-    width: ((floor.x + floor.width - 1) >> level) - left + 1,
-    height: ((floor.y + floor.height - 1) >> level) - top + 1,
+    width: ((cells.x + cells.width - 1) >> level) - left + 1,
+    height: ((cells.y + cells.height - 1) >> level) - top + 1,
   }
 }
 
-fn Layer.protect(edit self, squares: Rect) {
+// Protects all that these squares hold.
+simd fn Layer.protect(edit self, squares: Rect) {
   proved require @has_rect(squares)
   claim never panics
   claim @is_protected(old self, squares)
@@ -187,38 +179,19 @@ fn Layer.protect(edit self, squares: Rect) {
     invariant @is_protected(old self, Rect { ..squares, height: row - squares.y })
 
     start = row * @width + squares.x
-    add_protected_mark(edit @marks[start..start + squares.width])
+    protect_row(edit @marks[start..start + squares.width])
   }
 }
 
-fn add_protected_mark(edit row: [Marks]) {
-  claim every x in 0..row.size { row[x] == (old row)[x] | protected_mark }
+inline fn protect_row(edit row: [Marks]) {
+  claim every x in 0..row.size { row[x] == protected((old row)[x]) }
 
-  for edit marks in row { marks |= protected_mark }
-}
-
-fn Layer.keep(edit self, cells: Rect) {
-  proved require @has_rect(cells)
-  claim never panics
-  claim @is_kept(old self, cells)
-
-  for row in cells.y..cells.y + cells.height {
-    invariant @is_kept(old self, Rect { ..cells, height: row - cells.y })
-
-    start = row * @width + cells.x
-    keep_row(edit @marks[start..start + cells.width])
-  }
-}
-
-simd fn keep_row(edit row: [Marks]) {
-  claim every x in 0..row.size { row[x] == kept((old row)[x]) }
-
-  for edit marks in row { marks = kept(marks) }
+  for edit marks in row { marks = protected(marks) }
 }
 
 fn Layer.of_cells(map: Grid, depth: Side?) -> Layer {
   claim result.sums_up(map, 0) and result.protects_only_floor(map)
-  claim result.marks_near(map, depth, 0)
+  claim result.protects_unhidden(map, depth, 0)
 
   marks = if depth is some(steps) {
     near = hidden.near_cells(map, steps)
@@ -230,12 +203,14 @@ fn Layer.of_cells(map: Grid, depth: Side?) -> Layer {
   Layer { width: map.width, height: map.height, marks }
 }
 
-simd fn marks_of(cells: [Cell], is_near: pure fn(Int) -> Bool) -> List<Marks> {
+simd fn marks_of(cells: [Cell], is_protected: pure fn(Int) -> Bool) -> List<Marks> {
   claim result.size == cells.size and every i in 0..cells.size {
-    result[i] == mark_of(cells[i]) | (if is_near(i) { near_mark } else { 0 })
+    result[i] == mark_of(cells[i]) | (if is_protected(i) { protected_unknown_mark } else { 0 })
   }
 
-  List.filled_by(cells.size, i => mark_of(cells[i]) | (if is_near(i) { near_mark } else { 0 }))
+  List.filled_by(cells.size, i => {
+    mark_of(cells[i]) | (if is_protected(i) { protected_unknown_mark } else { 0 })
+  })
 }
 
 fn Layer.halved(self) -> Layer {

@@ -21,7 +21,7 @@ spec fn Layer.is_half_of(self, below: Layer) -> Bool {
 // The kinds of cell in the square at column x and row y of a level.
 spec fn kinds(map: Grid, level: Int, x: Int, y: Int) -> Marks {
   decreases level
-  claim result < protected_mark
+  claim result < protected_floor_mark
 
   if level <= 0 {
     return if 0 <= x < map.width and 0 <= y < map.height { mark_of(map.cell(x, y)) } else { 0 }
@@ -52,7 +52,9 @@ spec fn Layer.sums_up(self, map: Grid, level: Int) -> Bool {
 
 spec fn Layer.protects_only_floor(self, map: Grid) -> Bool {
   every y in 0..@height {
-    every x in 0..@width { @at(x, y) & protected_mark == 0 or map.cell(x, y) == :free }
+    every x in 0..@width {
+      @at(x, y) & protected_floor_mark == 0 or map.cell(x, y) == :free
+    }
   }
 }
 
@@ -60,41 +62,48 @@ spec fn stays_unknown(map: Grid, depth: Side?, x: Int, y: Int) -> Bool {
   map.cell(x, y) == :unknown and not is_hidden(map, depth, x, y)
 }
 
-// Each square that holds an unknown cell is marked as near, unless that cell is hidden.
-spec fn Layer.marks_near(self, map: Grid, depth: Side?, level: Int) -> Bool {
-  0 <= level < 16 and every y in 0..map.height {
-    every x in 0..map.width {
-      if stays_unknown(map, depth, x, y) { @at(x >> level, y >> level) & near_mark != 0 }
-    }
-  }
-}
-
 // The mark that stops a square from being merged into anything but this kind of cell.
-spec fn keeping_mark(cell: Cell) -> Marks {
+spec fn protecting_mark(cell: Cell) -> Marks {
   match cell {
-    :free => protected_mark
+    :free => protected_floor_mark
     :blocked => blocked_mark
-    :unknown => near_mark
+    :unknown => protected_unknown_mark
   }
 }
 
-// Each square that holds a cell of a doorway has the mark that keeps that cell.
-spec fn Layer.marks_doorways(self, map: Grid, doorways: [Rect], level: Int) -> Bool {
-  0 <= level < 16 and every doorway in doorways {
-    every y in 0..map.height {
-      every x in 0..map.width {
-        if doorway.has(x, y) {
-          @at(x >> level, y >> level) & keeping_mark(map.cell(x, y)) != 0
-        }
-      }
+// The square that holds this cell, in the layer of this level, has the mark that protects it.
+spec fn Layer.protects(self, map: Grid, x: Int, y: Int, level: Int) -> Bool {
+  0 <= level < 16 and @at(x >> level, y >> level) & protecting_mark(map.cell(x, y)) != 0
+}
+
+spec fn Layer.protects_all(self, map: Grid, rect: Rect, level: Int) -> Bool {
+  every y in 0..map.height {
+    every x in 0..map.width {
+      if rect.has(x, y) { @protects(map, x, y, level) }
     }
   }
 }
 
-spec fn Layer.is_kept(self, before: Layer, cells: Rect) -> Bool {
-  @width == before.width and @height == before.height and every y in 0..@height {
-    every x in 0..@width {
-      @at(x, y) == if cells.has(x, y) { kept(before.at(x, y)) } else { before.at(x, y) }
+// Each unknown cell is protected, unless it's hidden.
+spec fn Layer.protects_unhidden(self, map: Grid, depth: Side?, level: Int) -> Bool {
+  every y in 0..map.height {
+    every x in 0..map.width {
+      if stays_unknown(map, depth, x, y) { @protects(map, x, y, level) }
+    }
+  }
+}
+
+// Each cell that the other layer protects is protected by this one too.
+spec fn Layer.protects_as_much(
+  self,
+  level: Int,
+  other: Layer,
+  other_level: Int,
+  map: Grid,
+) -> Bool {
+  every y in 0..map.height {
+    every x in 0..map.width {
+      if other.protects(map, x, y, other_level) { @protects(map, x, y, level) }
     }
   }
 }
@@ -102,10 +111,17 @@ spec fn Layer.is_kept(self, before: Layer, cells: Rect) -> Bool {
 spec fn Layer.is_protected(self, before: Layer, squares: Rect) -> Bool {
   @width == before.width and @height == before.height and every y in 0..@height {
     every x in 0..@width {
-      @at(x, y)
-        == if squares.has(x, y) { before.at(x, y) | protected_mark } else { before.at(x, y) }
+      @at(x, y) == if squares.has(x, y) { protected(before.at(x, y)) } else { before.at(x, y) }
     }
   }
+}
+
+// The layer now protects these cells, and all that was true of it before still is.
+spec fn Layer.has_added(self, before: Layer, map: Grid, cells: Rect, level: Int) -> Bool {
+  @protects_all(map, cells, level)
+    and @protects_as_much(level, before, level, map)
+    and @sums_up(map, level)
+    and if level == 0 and before.protects_only_floor(map) { @protects_only_floor(map) }
 }
 
 proof fn shift_keeps_order(a: Int, b: Int, level: Level) {
@@ -135,12 +151,6 @@ proof fn marks_are_kinds(layer: Layer, map: Grid, level: Level, x: Int, y: Int) 
 proof fn kinds_add_up(a: Marks, b: Marks, c: Marks, d: Marks) {
   spec mask = kind_marks
   claim ((a | b) | (c | d)) & mask == (a & mask) | (b & mask) | (c & mask) | (d & mask) by bits
-}
-
-proof fn protected_mark_is_apart(marks: Marks) {
-  claim (marks | protected_mark) & kind_marks == marks & kind_marks by bits
-  claim (marks | protected_mark) & protected_mark != 0 by bits
-  claim (marks | protected_mark) & near_mark == marks & near_mark by bits
 }
 
 proof fn halving_sums_up(below: Layer, layer: Layer, map: Grid, level: Level) {
@@ -185,18 +195,16 @@ proof fn shifts_add_up(n: Int, level: Level) {
   claim (n >> level) >> 1 == n >> (level + 1)
 }
 
-proof fn halving_marks_near(below: Layer, layer: Layer, map: Grid, depth: Side?, level: Level) {
-  require level < 15, below.marks_near(map, depth, level), layer.is_half_of(below)
-  claim layer.marks_near(map, depth, level + 1)
+proof fn halving_protects_as_much(below: Layer, layer: Layer, map: Grid, level: Level) {
+  require level < 15, layer.is_half_of(below)
+  claim layer.protects_as_much(level + 1, below, level, map)
 
   prove every y in 0..map.height {
     every x in 0..map.width {
-      if stays_unknown(map, depth, x, y) {
-        layer.at(x >> (level + 1), y >> (level + 1)) & near_mark != 0
-      }
+      if below.protects(map, x, y, level) { layer.protects(map, x, y, level + 1) }
     }
   } by {
-    mark_goes_up(near_mark, below, layer, x >> level, y >> level)
+    mark_goes_up(protecting_mark(map.cell(x, y)), below, layer, x >> level, y >> level)
 
     // The square that the mark goes up to is the one that holds the cell, across and down.
     shifts_add_up(x, level)
@@ -204,127 +212,53 @@ proof fn halving_marks_near(below: Layer, layer: Layer, map: Grid, depth: Side?,
   }
 }
 
-proof fn halving_marks_doorways(
-  below: Layer,
-  layer: Layer,
-  map: Grid,
-  doorways: [Rect],
-  level: Level,
-) {
-  require level < 15, below.marks_doorways(map, doorways, level), layer.is_half_of(below)
-  claim layer.marks_doorways(map, doorways, level + 1)
+proof fn shrunk_is_inside(layer: Layer, map: Grid, cells: Rect, level: Level) {
+  require layer.sums_up(map, level), map.has_rect(cells), cells.width > 0, cells.height > 0
+  claim layer.has_rect(shrunk(cells, level))
+}
 
-  prove every doorway in doorways {
-    every y in 0..map.height {
-      every x in 0..map.width {
-        if doorway.has(x, y) {
-          layer.at(x >> (level + 1), y >> (level + 1)) & keeping_mark(map.cell(x, y)) != 0
-        }
-      }
-    }
-  } by {
-    mark_goes_up(keeping_mark(map.cell(x, y)), below, layer, x >> level, y >> level)
+proof fn protected_adds_marks(marks: Marks, cell: Cell) {
+  claim protected(marks) & kind_marks == marks & kind_marks
+  claim if marks & kind_marks & mark_of(cell) != 0 or marks & protecting_mark(cell) != 0 {
+    protected(marks) & protecting_mark(cell) != 0
+  }
 
-    // The square that the mark goes up to is the one that holds the cell, across and down.
-    shifts_add_up(x, level)
-    shifts_add_up(y, level)
+  claim if marks & free_mark == 0 {
+    protected(marks) & protected_floor_mark == marks & protected_floor_mark
   }
 }
 
-proof fn kept_adds_keeping_mark(marks: Marks, cell: Cell) {
-  require marks & kind_marks == mark_of(cell)
-  claim kept(marks) & keeping_mark(cell) != 0
-  claim kept(marks) & kind_marks == marks & kind_marks
-  claim if marks & near_mark != 0 { kept(marks) & near_mark != 0 }
-  claim cell == :free or kept(marks) & protected_mark == marks & protected_mark
-}
-
-// Keeping the last of the doorways marks it, and spoils nothing that the cells' marks said before.
-proof fn keeping_marks_doorway(
-  layer: Layer,
-  before: Layer,
-  map: Grid,
-  depth: Side?,
-  doorways: [Rect],
-) {
-  require doorways.size > 0, layer.is_kept(before, doorways[doorways.size - 1])
-  require before.sums_up(map, 0), before.protects_only_floor(map), before.marks_near(map, depth, 0)
-  require before.marks_doorways(map, doorways[..doorways.size - 1], 0)
-  claim layer.sums_up(map, 0) and layer.protects_only_floor(map) and layer.marks_near(map, depth, 0)
-  claim layer.marks_doorways(map, doorways, 0)
-
-  prove every y in 0..map.height {
-    every x in 0..map.width {
-      (was, now, cell) = (before.at(x, y), layer.at(x, y), map.cell(x, y))
-      kept(was) & keeping_mark(cell) != 0
-        and now & kind_marks == was & kind_marks
-        and (was & near_mark == 0 or now & near_mark != 0)
-        and (cell == :free or now & protected_mark == 0)
-    }
-  } by {
-    kept_adds_keeping_mark(before.at(x, y), map.cell(x, y))
-  }
-}
-
-proof fn protecting_keeps_near(
-  layer: Layer,
-  before: Layer,
-  squares: Rect,
-  map: Grid,
-  depth: Side?,
-  level: Level,
-) {
-  require before.marks_near(map, depth, level), layer.is_protected(before, squares)
-  claim layer.marks_near(map, depth, level)
-
-  prove every y in 0..map.height {
-    every x in 0..map.width {
-      if stays_unknown(map, depth, x, y) { layer.at(x >> level, y >> level) & near_mark != 0 }
-    }
-  } by {
-    protected_mark_is_apart(before.at(x >> level, y >> level))
-  }
-}
-
-proof fn protecting_keeps_kinds(
-  layer: Layer,
-  before: Layer,
-  squares: Rect,
-  map: Grid,
-  level: Level,
-) {
-  require before.sums_up(map, level), layer.is_protected(before, squares)
-  claim layer.sums_up(map, level)
+proof fn protecting_adds_cells(layer: Layer, before: Layer, map: Grid, cells: Rect, level: Level) {
+  require before.sums_up(map, level), map.has_rect(cells)
+  require layer.is_protected(before, shrunk(cells, level))
+  claim layer.has_added(before, map, cells, level)
 
   prove every y in 0..layer.height {
     every x in 0..layer.width { layer.at(x, y) & kind_marks == before.at(x, y) & kind_marks }
   } by {
-    protected_mark_is_apart(before.at(x, y))
-  }
-}
-
-proof fn shrunk_is_inside(layer: Layer, map: Grid, floor: Rect, level: Level) {
-  require layer.sums_up(map, level), map.has_rect(floor), floor.width > 0, floor.height > 0
-  claim layer.has_rect(shrunk(floor, level))
-}
-
-proof fn cell_is_protected(
-  layer: Layer,
-  before: Layer,
-  map: Grid,
-  floor: Rect,
-  level: Level,
-  x: Int,
-  y: Int,
-) {
-  require before.sums_up(map, level), map.has_rect(floor), map.is_free(floor), map.has(x, y)
-  require layer.is_protected(before, shrunk(floor, level))
-  claim if floor.has(x, y)
-      or before.at(x >> level, y >> level) & keeping_mark(map.cell(x, y)) != 0 {
-    layer.at(x >> level, y >> level) & keeping_mark(map.cell(x, y)) != 0
+    protected_adds_marks(before.at(x, y), :free)
   }
 
-  protected_mark_is_apart(before.at(x >> level, y >> level))
+  prove every y in 0..map.height {
+    every x in 0..map.width {
+      if cells.has(x, y) or before.protects(map, x, y, level) { layer.protects(map, x, y, level) }
+    }
+  } by {
+    shift_keeps_order(x, map.width - 1, level)
+    shift_keeps_order(y, map.height - 1, level)
+    kinds_have_cell(map, level, x, y)
+    protected_adds_marks(before.at(x >> level, y >> level), map.cell(x, y))
+  }
+
+  if level == 0 and before.protects_only_floor(map) {
+    prove every y in 0..layer.height {
+      every x in 0..layer.width {
+        layer.at(x, y) & protected_floor_mark == 0 or map.cell(x, y) == :free
+      }
+    } by {
+      protected_adds_marks(before.at(x, y), map.cell(x, y))
+    }
+  }
 }
 
 proof fn kinds_have_cell(map: Grid, level: Level, x: Int, y: Int) {
@@ -382,8 +316,11 @@ pub proof fn marks_are_true(survey: Survey, square: Square) {
     every x in 0..survey.map.width {
       if square.has(x, y) {
         marks & mark_of(survey.map.cell(x, y)) != 0
-          and (marks & keeping_mark(survey.map.cell(x, y)) != 0 or not survey.protects(x, y))
-          and (marks & near_mark != 0 or not stays_unknown(survey.map, survey.depth, x, y))
+          and (marks & protecting_mark(survey.map.cell(x, y)) != 0
+            or not survey.protects(x, y)
+            or square.level == 0)
+          and (marks & protected_unknown_mark != 0
+            or not stays_unknown(survey.map, survey.depth, x, y))
       }
     }
   } by {
