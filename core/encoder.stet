@@ -123,12 +123,12 @@ pub fn Encoding.hidden_area_given_up(self) -> Int {
 pub fn Encoding.picture(self) -> Text {
   claim never panics
 
-  protected = @plan.protected_floor()
-  prove every rect in protected { @received.has_rect(rect) } by {
+  floor = @plan.protected_floor()
+  prove every rect in floor { @received.has_rect(rect) } by {
     grid.floor_is_on_map(@received, rect)
   }
 
-  sacrifice.picture(@received, @sacrificed, @hidden_given_up, protected, @doorways)
+  sacrifice.picture(@received, @sacrificed, @hidden_given_up, floor + @doorways)
 }
 
 pub fn encode(

@@ -119,44 +119,45 @@ fn add_strips(map: Grid, received: Grid, kind: Cell, row: Int, edit strips: List
 }
 
 // Draws a map as `Grid.text` does, with x for the floor that was sacrificed, + for the hidden space
-// that was given up and o for the floor that was protected. Only a doorway may cover other cells.
-pub fn picture(
-  map: Grid,
-  sacrificed: [Rect],
-  given_up: [Rect],
-  protected: [Rect],
-  doorways: [Rect],
-) -> Text {
+// that was given up and o for the floor in the protected rectangles.
+pub fn picture(map: Grid, sacrificed: [Rect], given_up: [Rect], protected: [Rect]) -> Text {
   proved require every rect in sacrificed { map.has_rect(rect) }
   proved require every rect in given_up { map.has_rect(rect) }
   proved require every rect in protected { map.has_rect(rect) }
-  proved require every rect in doorways { map.has_rect(rect) }
   claim never panics
 
-  var symbols = map.cells.map(cell => cell.symbol)
+  // The floor is drawn first, since a doorway's rectangle may cover other cells.
+  var symbols = List.filled(line_start(map, map.height), Cell.free.symbol)
+  for rect in protected { draw(edit symbols, map, rect, 'o') }
+  draw_all_but_floor(edit symbols, map)
   for rect in sacrificed { draw(edit symbols, map, rect, 'x') }
   for rect in given_up { draw(edit symbols, map, rect, '+') }
-  for rect in protected { draw(edit symbols, map, rect, 'o') }
-  for rect in doorways { draw_on_floor(edit symbols, map, rect, 'o') }
-  symbols.chunks(map.width).map(row => row.utf8_lossy()).join("\n")
+  symbols[..symbols.size - 1].utf8_lossy()
 }
 
+// A line has a symbol for each cell of a row, and then a line break.
+fn line_start(map: Grid, y: Int) -> Int { y * (map.width + 1) }
+
 fn draw(edit symbols: [u8], map: Grid, rect: Rect, symbol: u8) {
-  proved require symbols.size == map.cells.size, map.has_rect(rect)
+  proved require symbols.size == line_start(map, map.height), map.has_rect(rect)
   claim never panics
 
   for y in rect.y..rect.y + rect.height {
-    symbols[y * map.width + rect.x..][..rect.width].fill(symbol)
+    symbols[line_start(map, y) + rect.x..][..rect.width].fill(symbol)
   }
 }
 
-fn draw_on_floor(edit symbols: [u8], map: Grid, rect: Rect, symbol: u8) {
-  proved require symbols.size == map.cells.size, map.has_rect(rect)
+// Draws the walls, the unknown cells and the line breaks.
+simd fn draw_all_but_floor(edit symbols: [u8], map: Grid) {
+  proved require symbols.size == line_start(map, map.height)
   claim never panics
 
-  for y in rect.y..rect.y + rect.height {
-    for edit drawn in symbols[y * map.width + rect.x..][..rect.width] {
-      if drawn == Cell.free.symbol { drawn = symbol }
+  for y in 0..map.height {
+    edit line = symbols[line_start(map, y)..][..map.width + 1]
+    for x, cell in map.row(y) {
+      line[x] = if cell == :free { line[x] } else { cell.symbol }
     }
+
+    line[map.width] = '\n'
   }
 }
