@@ -5,6 +5,7 @@ pub module
 import ./core/encoder
 import ./core/grid
 import ./core/receiver
+import ./core/route_plan
 import ./core/routes
 
 pub type Cell = grid.Cell
@@ -14,11 +15,11 @@ pub type Point = grid.Point
 pub type Rect = grid.Rect
 pub type Side = grid.Side
 
-pub type Place = routes.Place
+pub type Place = route_plan.Place
 pub type PlaceError = encoder.PlaceError
 pub type DoorwayError = encoder.DoorwayError
-pub type Route = routes.Route
-pub type RoutePlan = routes.RoutePlan
+pub type Route = route_plan.Route
+pub type RoutePlan = route_plan.RoutePlan
 
 pub type Budget = encoder.Budget
 pub type BudgetTooSmall = encoder.BudgetTooSmall
@@ -60,7 +61,7 @@ pub fn encode(
 
   // Connected places stay connected, and the plan says truly which they are.
   claim if succeeds {
-    routes.keeps_connections(map, result.received, robot_width, places)
+    route_plan.keeps_connections(map, result.received, robot_width, places)
   }
 
   claim if succeeds { result.plan.has_true_routes(robot_width, places) }

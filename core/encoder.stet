@@ -7,7 +7,8 @@ import ./packet { Broadcast }
 import ./poses { Poses }
 import ./quadtree { Quadtree }
 import ./receiver
-import ./routes { Place, RoutePlan, too_many_places }
+import ./route_plan { Place, RoutePlan }
+import ./routes { too_many_places }
 import ./sacrifice
 import ./squares { Layout }
 import ./survey { Survey }
@@ -149,7 +150,7 @@ pub fn encode(
   claim if succeeds { result.reports_sacrifice(map) }
   claim if succeeds { keeps_doorways(map, result.received, doorways) }
   claim if succeeds {
-    routes.keeps_connections(map, result.received, robot_width, places)
+    route_plan.keeps_connections(map, result.received, robot_width, places)
   }
 
   claim if succeeds { result.plan.has_true_routes(robot_width, places) }
@@ -218,7 +219,9 @@ fn prepare(
     and result.0.has_true_groups(map, robot_width, places)
     and result.0.lists_groups_once()
   claim every other: Grid {
-    if result.0.is_free_in(other) { routes.keeps_connections(map, other, robot_width, places) }
+    if result.0.is_free_in(other) {
+      route_plan.keeps_connections(map, other, robot_width, places)
+    }
   }
 
   var survey = Survey.new(map, depth, doorways)
@@ -265,7 +268,7 @@ spec fn reports_lost(strips: [Rect], map: Grid, received: Grid, kind: Cell) -> B
 
 // Each place is on the map, and has a name of its own.
 pub spec fn are_valid(map: Grid, places: [Place]) -> Bool {
-  (every place in places { map.has(place.x, place.y) }) and routes.have_own_names(places)
+  (every place in places { map.has(place.x, place.y) }) and route_plan.have_own_names(places)
 }
 
 fn check_places(map: Grid, places: [Place]) fails PlaceError {
@@ -312,7 +315,7 @@ fn check_doorways(map: Grid, doorways: [Rect]) fails DoorwayError {
 }
 
 fn protect(edit survey: Survey, floor: [Rect]) {
-  proved require routes.is_floor(survey.map, floor)
+  proved require grid.is_floor(survey.map, floor)
   claim survey.map == old survey.map
     and survey.depth == old survey.depth
     and survey.layout == old survey.layout

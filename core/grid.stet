@@ -122,6 +122,11 @@ pub spec fn Grid.is_free(self, rect: Rect) -> Bool {
   }
 }
 
+// Each of the rectangles has some cells, and they're all free.
+pub spec fn is_floor(map: Grid, rects: [Rect]) -> Bool {
+  every rect in rects { rect.width > 0 and rect.height > 0 and map.is_free(rect) }
+}
+
 pub proof fn floor_is_on_map(map: Grid, rect: Rect) {
   require rect.width > 0, rect.height > 0, map.is_free(rect)
   claim map.has_rect(rect)

@@ -2,7 +2,7 @@
 
 import random
 import ../core/grid { Cell, Grid, Rect, Side }
-import ../core/routes { Place }
+import ../core/route_plan { Place }
 
 // Returns a floor with walls, clutter and unexplored patches. It's mostly free, so that a robot can
 // often get somewhere.
