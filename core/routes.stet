@@ -7,10 +7,11 @@
 part pruning, proofs/pruning, proofs/routes, proofs/search
 
 import graph { UnionFind }
+import ./corridors { corridor, swept }
 import ./grid { Grid, Point, Rect, Side, is_floor }
 import ./poses { Poses, max_toll, no_room }
 import ./route_plan { Place, Route, RoutePlan, have_own_names, keeps_connections, shares_group }
-import ./travel { can_travel, covers, fits, has_way, is_move }
+import ./travel { can_travel, covers, fits, has_way, is_move, is_on_a_map, is_path }
 
 type Stop { place: Size, pose: Point }
 
@@ -389,7 +390,7 @@ fn Search.route(self, meeting: Meeting, stops: [Stop], places: [Place]) -> Route
   out = @way_back(meeting.from.pose)
   back = @way_back(meeting.to.pose)
   proof neighbors_are_a_move(@floor, meeting.from.pose, meeting.to.pose)
-  proof paths_meet(@floor.map, width, out, back)
+  proof travel.paths_meet(@floor.map, width, out, back)
   route = Route {
     from: places[from.place].name,
     to: places[to.place].name,
@@ -428,50 +429,4 @@ fn Search.way_back(self, start: Int) -> List<Point> {
   }
 
   way
-}
-
-// Returns the area that the robot sweeps on each straight leg of a way.
-fn corridor(way: [Point], width: Side, map: ProofOnly<Grid>) -> List<Rect> {
-  proved require way.size >= 2, is_path(map, width, way)
-  claim never panics
-  claim is_floor(map, result)
-  claim every other: Grid {
-    if is_floor(other, result) { has_way(other, width, way[0], way[way.size - 1]) }
-  }
-
-  var legs = List<Rect>(), leg_start = way[0]
-  for i in 1..way.size {
-    invariant map.is_free(swept(width, leg_start, way[i - 1]))
-    invariant i == way.size or is_straight(leg_start, way[i - 1], way[i])
-    invariant every j in 0..i {
-      is_in_any(width, way[j], legs)
-        or (i < way.size and is_in(width, way[j], swept(width, leg_start, way[i - 1])))
-    }
-
-    proof leg_grows(map, width, leg_start, way[i - 1], way[i])
-    if i + 1 == way.size or step(way[i], way[i + 1]) != step(way[i - 1], way[i]) {
-      legs.push(swept(width, leg_start, way[i]))
-      leg_start = way[i]
-    }
-  }
-
-  prove every other: Grid {
-    if is_floor(other, legs) { has_way(other, width, way[0], way[way.size - 1]) }
-  } by {
-    corridor_has_way(other, width, way, legs)
-  }
-
-  legs
-}
-
-fn step(from: Point, to: Point) -> (Int, Int) { (to.x - from.x, to.y - from.y) }
-
-// Returns the area that the robot covers as it goes straight from one pose to another.
-fn swept(robot_width: Side, from: Point, to: Point) -> Rect {
-  Rect {
-    x: min(from.x, to.x),
-    y: min(from.y, to.y),
-    width: (from.x - to.x).abs() + robot_width,
-    height: (from.y - to.y).abs() + robot_width,
-  }
 }

@@ -1,68 +1,6 @@
-// Why a corridor leads from one stop to another, and why the corridors keep every connection.
+// Why the routes keep every connection, and why the groups are true.
 
 part of routes
-
-// ### Corridors
-
-spec fn is_on_a_map(pose: Point) -> Bool {
-  0 <= pose.x < grid.max_side and 0 <= pose.y < grid.max_side
-}
-
-spec fn is_path(map: Grid, width: Side, path: [Point]) -> Bool {
-  (every pose in path { fits(map, width, pose) })
-    and every i in 1..path.size { is_move(path[i - 1], path[i]) }
-}
-
-proof fn paths_meet(map: Grid, width: Side, out: [Point], back: [Point]) {
-  require out.size > 0,
-    back.size > 0,
-    is_path(map, width, out),
-    is_path(map, width, back),
-    is_move(out[0], back[0])
-  claim is_path(map, width, out.reversed() + back)
-}
-
-// The move from `last` to `next` carries on in the direction of the leg so far.
-spec fn is_straight(start: Point, last: Point, next: Point) -> Bool {
-  start == last
-    or (start.x == last.x
-      and last.x == next.x
-      and (start.y < last.y < next.y or start.y > last.y > next.y))
-    or (start.y == last.y
-      and last.y == next.y
-      and (start.x < last.x < next.x or start.x > last.x > next.x))
-}
-
-// At this pose, all of the robot is inside the leg.
-spec fn is_in(width: Side, pose: Point, leg: Rect) -> Bool {
-  leg.x <= pose.x <= leg.x + leg.width - width and leg.y <= pose.y <= leg.y + leg.height - width
-}
-
-spec fn is_in_any(width: Side, pose: Point, legs: [Rect]) -> Bool {
-  any leg in legs { is_in(width, pose, leg) }
-}
-
-proof fn leg_grows(map: Grid, width: Side, start: Point, last: Point, next: Point) {
-  require is_on_a_map(start),
-    is_on_a_map(last),
-    is_on_a_map(next),
-    is_move(last, next),
-    is_straight(start, last, next)
-  require map.is_free(swept(width, start, last)), fits(map, width, next)
-  claim map.is_free(swept(width, start, next))
-}
-
-proof fn corridor_has_way(map: Grid, width: Side, path: [Point], legs: [Rect]) {
-  require path.size > 0,
-    is_floor(map, legs),
-    every i in 1..path.size { is_move(path[i - 1], path[i]) }
-  require every pose in path { is_in_any(width, pose, legs) }
-  claim has_way(map, width, path[0], path[path.size - 1])
-
-  prove every pose in path { fits(map, width, pose) }
-
-  travel.way_exists(travel.Way { poses: path }, map, width, path[0], path[path.size - 1])
-}
 
 // ### Stops
 

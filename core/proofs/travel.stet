@@ -74,3 +74,23 @@ pub proof fn less_floor_adds_no_trip(map: Grid, less: Grid, width: Side, from: P
     if fits(less, width, pose) { fits(map, width, pose) }
   }
 }
+
+// ### Paths
+
+pub spec fn is_on_a_map(pose: Point) -> Bool {
+  0 <= pose.x < grid.max_side and 0 <= pose.y < grid.max_side
+}
+
+pub spec fn is_path(map: Grid, width: Side, path: [Point]) -> Bool {
+  (every pose in path { fits(map, width, pose) })
+    and every i in 1..path.size { is_move(path[i - 1], path[i]) }
+}
+
+pub proof fn paths_meet(map: Grid, width: Side, out: [Point], back: [Point]) {
+  require out.size > 0,
+    back.size > 0,
+    is_path(map, width, out),
+    is_path(map, width, back),
+    is_move(out[0], back[0])
+  claim is_path(map, width, out.reversed() + back)
+}
