@@ -6,7 +6,7 @@ import ./core/encoder
 import ./core/grid
 import ./core/receiver
 import ./core/route_plan
-import ./core/routes
+import ./core/stops
 
 pub type Cell = grid.Cell
 pub type Grid = grid.Grid
@@ -47,7 +47,7 @@ pub fn encode(
   exploring_depth: Side? = none,
   doorways: [Rect] = [],
 ) -> Encoding fails BudgetTooSmall | PlaceError | DoorwayError {
-  claim never panics except ["deep recursion", routes.too_many_places]
+  claim never panics except ["deep recursion", stops.too_many_places]
   claim terminates
 
   // The packets fit the budget, only floor and hidden space are lost, and none of that is on a

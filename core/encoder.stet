@@ -8,9 +8,10 @@ import ./poses { Poses }
 import ./quadtree { Quadtree }
 import ./receiver
 import ./route_plan { Place, RoutePlan }
-import ./routes { too_many_places }
+import ./routes
 import ./sacrifice
 import ./squares { Layout }
+import ./stops { max_stops, too_many_places }
 import ./survey { Survey }
 
 // The most that may be sent: this many packets, each of up to this many bytes.
@@ -275,7 +276,7 @@ fn check_places(map: Grid, places: [Place]) fails PlaceError {
   claim succeeds == are_valid(map, places)
   claim never panics except [too_many_places]
 
-  if places.size > routes.max_stops { too_many_places() }
+  if places.size > max_stops { too_many_places() }
   var names = Set<Text>()
   for index, place in places {
     invariant every name: Text {

@@ -11,9 +11,8 @@ import ./corridors { corridor, swept }
 import ./grid { Grid, Point, Rect, Side, is_floor }
 import ./poses { Poses, max_toll, no_room }
 import ./route_plan { Place, Route, RoutePlan, have_own_names, keeps_connections, shares_group }
+import ./stops { Stop, are_stops, max_stops, reaches_stop, stops_of, too_many_places }
 import ./travel { can_travel, covers, fits, has_way, is_move, is_on_a_map, is_path }
-
-type Stop { place: Size, pose: Point }
 
 pub fn plan(take floor: Poses, places: [Place]) -> RoutePlan {
   spec map = old floor.map
@@ -99,31 +98,6 @@ fn names_in_no_group(places: [Place], groups: [List<Size>]) -> List<Text> {
 
   names
 }
-
-fn stops_of(floor: Poses, places: [Place]) -> List<Stop> {
-  proved require floor.shows_room(), every place in places { floor.map.has(place.x, place.y) }
-  claim never panics except [too_many_places]
-  claim result.size <= max_stops
-  claim are_stops(floor.map, floor.robot_width, result, places, places.size)
-
-  var stops = List<Stop>()
-  for index, place in places {
-    invariant stops.size <= max_stops
-      and are_stops(floor.map, floor.robot_width, stops, places, index)
-
-    found = floor.stops_at(Point { x: place.x, y: place.y })
-    added = found.map(pose => Stop { place: index, pose })
-    stops.append(added)
-    if stops.size > max_stops { too_many_places() }
-  }
-
-  stops
-}
-
-// A Visit has 32 bits for its stop. So many places would take hundreds of gigabytes.
-pub const max_stops = (1 << 32) - 1
-
-pub fn too_many_places() -> never { panic("there are billions of places") }
 
 // Returns the places of each set of stops that have the same label.
 fn places_by_label(

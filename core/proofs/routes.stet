@@ -2,33 +2,6 @@
 
 part of routes
 
-// ### Stops
-
-spec fn reaches_stop(map: Grid, width: Side, stops: [Stop], place: Int, pose: Point) -> Bool {
-  any stop in stops { stop.place == place and has_way(map, width, pose, stop.pose) }
-}
-
-// The stops are those of the first `count` places, in order. Wherever the robot stands to visit one
-// of those, it can get to one of that place's stops.
-spec fn are_stops(map: Grid, width: Side, stops: [Stop], places: [Place], count: Int) -> Bool {
-  count <= places.size
-    and (every stop in stops {
-      stop.place < count
-        and fits(map, width, stop.pose)
-        and covers(width, stop.pose, places[stop.place].cell())
-    })
-    and (every j in 0..stops.size {
-      every i in 0..j { stops[i].place <= stops[j].place }
-    })
-    and every place in 0..count {
-      every pose: Point {
-        if fits(map, width, pose) and covers(width, pose, places[place].cell()) {
-          reaches_stop(map, width, stops, place, pose)
-        }
-      }
-    }
-}
-
 // ### Connections
 
 // The robot fits at each stop, and there's a way between the two stops of each meeting.
