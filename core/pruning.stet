@@ -174,10 +174,6 @@ fn tree_from(hub: Size, meetings: [Meeting], meetings_at: [List<Size>]) -> List<
 
 fn is_earlier(a: Branch, b: Branch) -> Bool { a.meeting < b.meeting }
 
-fn Meeting.other_end(self, stop: Size) -> Size {
-  if @from.stop == stop { @to.stop } else { @from.stop }
-}
-
 // Returns the branches that are needed to reach every place, dropping the latest first.
 fn cut_back(tree: [Branch], stops: [Stop]) -> List<Branch> {
   proved require every at, branch in tree { branch.stop < stops.size and branch.parent <= at }

@@ -1,12 +1,12 @@
 // Finds routes that join named places, wherever a robot can travel between them.
-//
-// One search spreads from all the places at once, cheapest poses first. Where two fronts that
-// aren't joined yet meet, the ways back to their places make a route, if their group needs it. So
-// each pose is visited at most once, however many places there are.
 
-part pruning, proofs/pruning, proofs/routes, proofs/search
+part pruning, proofs/pruning, proofs/routes
 
 import graph { UnionFind }
+import ./search {
+  Meeting, Search, are_between, are_labels, connected_stops_are_joined, joined_stop_has_meeting,
+  meetings_join_their_stops, root,
+}
 import ./corridors { corridor, swept }
 import ./grid { Grid, Point, Rect, Side, is_floor }
 import ./poses { Poses, max_toll, no_room }
@@ -33,10 +33,10 @@ pub fn plan(take floor: Poses, places: [Place]) -> RoutePlan {
 
   stops = stops_of(floor, places)
   search = Search.run(floor, stops)
-  labels = search.joined.labels(stops.size)
+  labels = search.labels(stops)
   places_of = places_by_label(stops, labels, proof_only(places.size))
   meetings = needed_meetings(search.meetings, stops, labels, places_of)
-  routes = meetings.map(meeting => search.route(meeting, stops, places))
+  routes = meetings.map(meeting => route_through(meeting, search, stops, places))
   footprints = stops.map(stop => swept(search.floor.robot_width, stop.pose, stop.pose))
   prove every other: Grid {
     if is_floor(other, footprints) and every route in routes { is_floor(other, route.corridor) } {
@@ -56,6 +56,42 @@ pub fn plan(take floor: Poses, places: [Place]) -> RoutePlan {
   names = groups.map(group => group.map(index => places[index].name))
   proof names_keep_groups(places, groups, names)
   RoutePlan { groups: names, cut_off: names_in_no_group(places, groups), routes, stops: footprints }
+}
+
+fn route_through(meeting: Meeting, search: Search, stops: [Stop], places: [Place]) -> Route {
+  spec width = search.floor.robot_width
+  proved require search.is_finished(stops),
+    search.is_meeting(meeting),
+    are_stops(search.floor.map, width, stops, places, places.size)
+  claim never panics
+  claim terminates
+  claim is_floor(search.floor.map, result.corridor)
+  claim every other: Grid {
+    if is_floor(other, result.corridor) {
+      has_way(other, width, stops[meeting.from.stop].pose, stops[meeting.to.stop].pose)
+    }
+  }
+
+  claim any from in places {
+    any to in places { result.joins(width, from, to) }
+  }
+
+  from = stops[meeting.from.stop]
+  to = stops[meeting.to.stop]
+  way = search.way_through(meeting, proof_only(stops))
+  route = Route {
+    from: places[from.place].name,
+    to: places[to.place].name,
+    corridor: corridor(way, search.floor.robot_width, search.floor.map),
+  }
+
+  prove every other: Grid {
+    if is_floor(other, route.corridor) {
+      can_travel(other, width, places[from.place].cell(), places[to.place].cell())
+    }
+  }
+
+  route
 }
 
 fn names_in_no_group(places: [Place], groups: [List<Size>]) -> List<Text> {
@@ -145,262 +181,4 @@ fn groups_of(places_of: Map<Size, List<Size>>) -> List<List<Size>> {
   }
 
   Set.of(places_of.values().filter(group => group.size >= 2)).keys()
-}
-
-// A pose's index, and the stop whose front got there first.
-type Visit { pose: u32, stop: u32 }
-type Meeting { from: Visit, to: Visit }
-
-// Once a pose has been reached, its toll is replaced by one of these: `at_stop`, or `arrived` plus
-// the direction of the move that reached it.
-const at_stop: u8 = max_toll + 1
-const arrived: u8 = max_toll + 2
-
-// No queued pose costs more than `max_toll` above the cheapest, so the queue is a ring of buckets.
-const bucket_count = 2 * max_toll
-
-type Search {
-  floor: Poses,
-  moves: [Int; 4],
-  first_stop: List<u32>,
-  buckets: List<List<Visit>>,
-  joined: UnionFind = UnionFind.new(),
-  meetings: List<Meeting> = [],
-
-  // Each stop's pose, and the visits that have left the buckets and are still to be stepped from.
-  stops: ProofOnly<List<Int>>,
-  waiting: ProofOnly<List<Visit>> = proof_only([]),
-
-  // How many poses hadn't been reached when each one was, which rises on the way back to a stop.
-  ages: ProofOnly<List<Int>>,
-}
-
-fn Search.run(take floor: Poses, stops: [Stop]) -> Search {
-  proved require floor.shows_room(), poses.are_tolls(floor.tolls), stops.size <= max_stops
-  proved require every stop in stops { fits(floor.map, floor.robot_width, stop.pose) }
-  claim never panics
-  claim terminates
-  claim result.floor.map == old floor.map and result.floor.robot_width == old floor.robot_width
-  claim result.is_finished(stops)
-
-  prove every stop in stops { has_index(floor, stop.pose) } by {
-    fitting_pose_has_index(floor, stop.pose)
-  }
-
-  var search = Search.new(floor, proof_only(stops.map(stop => index_of(floor, stop.pose))))
-  for index, stop in stops { search.start_at(stop.pose, index) }
-
-  search.spread(stops.size - 1)
-  search
-}
-
-fn Search.new(take floor: Poses, stops: ProofOnly<List<Int>>) -> Search {
-  proved require floor.shows_room(), poses.are_tolls(floor.tolls), stops.size <= max_stops
-  claim result.is_sound()
-    and result.floor == old floor
-    and result.stops == stops
-    and result.waiting == []
-
-  moves = [1, -1, floor.stride, -floor.stride]
-  first_stop = List.filled(floor.tolls.size, u32(0))
-  Search {
-    ages: proof_only(first_stop.map(_ => 0)),
-    floor,
-    moves,
-    first_stop,
-    buckets: List.filled(bucket_count, List<Visit>()),
-    stops,
-  }
-}
-
-fn Search.start_at(edit self, pose: Point, stop: Size) {
-  proved require @is_sound(), stop < @stops.size, @has_started(stop)
-  proved require has_index(@floor, pose), @stops[stop] == index_of(@floor, pose)
-  proved require every toll in @floor.tolls { toll <= at_stop or toll == no_room }
-  claim never panics
-  claim @is_sound() and @has_same_setup(old self) and @waiting == old @waiting
-  claim @has_started(stop + 1)
-  claim every toll in @floor.tolls { toll <= at_stop or toll == no_room }
-
-  visit = Visit { pose: u32(@floor.index(pose)), stop: u32(stop) }
-  if @floor.tolls[visit.pose] == at_stop {
-    @meet(visit, visit.pose)
-  } else {
-    @reach(visit, at_stop, 0)
-  }
-}
-
-// Goes on until there have been that many meetings, or there's nowhere left to go.
-fn Search.spread(edit self, meetings_wanted: Int) {
-  proved require @is_sound(), @has_started(@stops.size), @waiting == []
-  claim never panics
-  claim terminates
-  claim @is_sound() and @has_same_setup(old self) and @has_started(@stops.size) and @waiting == []
-  claim @meetings.size >= meetings_wanted or every bucket in @buckets { bucket.is_empty() }
-
-  var cost = 0, front = List<Visit>()
-
-  // The number of buckets that have been emptied since a pose was last reached.
-  spec var idle = 0
-  while @meetings.size < meetings_wanted and @buckets.any(bucket => not bucket.is_empty()) {
-    invariant @is_sound()
-      and @has_same_setup(old self)
-      and @has_started(@stops.size)
-      and @waiting == []
-    invariant idle >= 0 and are_empty_behind(@buckets, cost, idle)
-    decreases (@unreached(), bucket_count - idle)
-
-    // Some bucket isn't empty, so the search can't go all the way round the ring and gain nothing.
-    prove idle < bucket_count
-
-    spec before = self
-    swap(edit front, edit @buckets[cost])
-    @waiting = proof_only(front)
-    proof bucket_is_taken(self, before, cost)
-    @step_from_each(front, cost)
-    spec idle = if @unreached() < before.unreached() { 0 } else { idle + 1 }
-    front.clear()
-    cost = (cost + 1) % bucket_count
-  }
-}
-
-inline fn Search.step_from_each(edit self, front: [Visit], cost: Int) {
-  proved require @is_sound(), @has_started(@stops.size), @waiting == front, 0 <= cost < bucket_count
-  claim never panics
-  claim @is_sound() and @has_same_setup(old self) and @has_started(@stops.size) and @waiting == []
-  claim @gains_or_rests(old self)
-
-  for index, visit in front {
-    if front.get(index + 8) is some(later) { @prefetch_around(later.pose) }
-    @step_from(visit, cost)
-    spec stepped = self
-    @waiting = proof_only(@waiting[1..])
-    proof visit_is_done(self, stepped)
-  }
-}
-
-// A front crosses many rows, so on a large map nearly every step would wait for memory.
-inline fn Search.prefetch_around(self, pose: u32) {
-  for row in -1..=1 {
-    @floor.tolls.prefetch(Int(pose) + row * @floor.stride)
-    @first_stop.prefetch(Int(pose) + row * @floor.stride)
-  }
-}
-
-inline fn Search.step_from(edit self, visit: Visit, cost: Int) {
-  proved require @is_sound(), @is_visit(visit), 0 <= cost < bucket_count
-  claim never panics
-  claim @is_sound() and @extends(old self) and @gains_or_rests(old self)
-  claim @is_settled(visit.pose)
-
-  for direction in 0..4 {
-    invariant @is_sound() and @extends(old self) and @gains_or_rests(old self) and @is_visit(visit)
-    invariant every earlier in 0..direction {
-      @is_joined_to(visit.pose, visit.pose + @moves[earlier])
-    }
-
-    proof room_has_neighbors(@floor, visit.pose)
-    next = u32(Int(visit.pose) + @moves[direction])
-    toll = @floor.tolls[next]
-    if toll <= max_toll {
-      // A toll doesn't depend on the way in, so the first arrival is the cheapest.
-      @reach(
-        Visit { pose: next, stop: visit.stop },
-        arrived + u8(direction),
-        (cost + toll) % bucket_count,
-      )
-    } else if toll != no_room and @first_stop[next] != visit.stop {
-      @meet(visit, next)
-    }
-  }
-}
-
-// Marks a pose with how it was reached, and queues it.
-inline fn Search.reach(edit self, visit: Visit, mark: u8, bucket: Int) {
-  proved require @is_sound(), @can_reach(visit, mark), 0 <= bucket < bucket_count
-  claim never panics
-  claim @is_sound() and @extends(old self) and @unreached() < (old self).unreached()
-  claim @floor.tolls == (old @floor.tolls).with_item_at(visit.pose, mark) and @is_visit(visit)
-
-  @ages = proof_only(@ages.with_item_at(visit.pose, @unreached() - 1))
-  @floor.tolls[visit.pose] = mark
-  @first_stop[visit.pose] = visit.stop
-  @buckets[bucket].push(visit)
-}
-
-fn Search.meet(edit self, from: Visit, pose: u32) {
-  proved require @is_sound(),
-    @is_reached(pose),
-    @is_meeting(Meeting { from, to: Visit { pose, stop: @first_stop[pose] } })
-  claim never panics
-  claim @is_sound() and @extends(old self) and @floor == old @floor and @buckets == old @buckets
-  claim root(@meetings, from.stop) == root(@meetings, @first_stop[pose])
-
-  to = Visit { pose, stop: @first_stop[pose] }
-  proof meeting_merges_sets(@meetings, Meeting { from, to })
-  if @joined.union(from.stop, to.stop) { @meetings.push(Meeting { from, to }) }
-}
-
-fn Search.route(self, meeting: Meeting, stops: [Stop], places: [Place]) -> Route {
-  spec width = @floor.robot_width
-  proved require @is_finished(stops),
-    @is_meeting(meeting),
-    are_stops(@floor.map, width, stops, places, places.size)
-  claim never panics
-  claim terminates
-  claim is_floor(@floor.map, result.corridor)
-  claim every other: Grid {
-    if is_floor(other, result.corridor) {
-      has_way(other, width, stops[meeting.from.stop].pose, stops[meeting.to.stop].pose)
-    }
-  }
-
-  claim any from in places {
-    any to in places { result.joins(width, from, to) }
-  }
-
-  from = stops[meeting.from.stop]
-  to = stops[meeting.to.stop]
-  out = @way_back(meeting.from.pose)
-  back = @way_back(meeting.to.pose)
-  proof neighbors_are_a_move(@floor, meeting.from.pose, meeting.to.pose)
-  proof travel.paths_meet(@floor.map, width, out, back)
-  route = Route {
-    from: places[from.place].name,
-    to: places[to.place].name,
-    corridor: corridor(out.reversed() + back, @floor.robot_width, @floor.map),
-  }
-
-  prove every other: Grid {
-    if is_floor(other, route.corridor) {
-      can_travel(other, width, places[from.place].cell(), places[to.place].cell())
-    }
-  }
-
-  route
-}
-
-// Returns each pose on the way from this one back to its stop.
-fn Search.way_back(self, start: Int) -> List<Point> {
-  proved require @is_sound(), @is_reached(start)
-  claim never panics
-  claim terminates
-  claim 0 < result.size <= 1 << 32 and is_path(@floor.map, @floor.robot_width, result)
-  claim result[0] == @floor.pose(start)
-    and result[result.size - 1] == @floor.pose(@stops[@first_stop[start]])
-
-  var way: List<Point> = [@floor.pose(start)], pose = start
-  while @floor.tolls[pose] != at_stop {
-    invariant @is_reached(pose) and @first_stop[pose] == @first_stop[start]
-    invariant 0 < way.size <= @ages[pose] + 1 and is_path(@floor.map, @floor.robot_width, way)
-    invariant way[0] == @floor.pose(start) and way[way.size - 1] == @floor.pose(pose)
-    decreases @ages.size - @ages[pose]
-
-    spec later = pose
-    pose -= @moves[@floor.tolls[pose] - arrived]
-    proof neighbors_are_a_move(@floor, later, pose)
-    way.push(@floor.pose(pose))
-  }
-
-  way
 }

@@ -2,35 +2,7 @@
 
 part of routes
 
-// ### Sets of stops
-
-spec fn are_between(meetings: [Meeting], stop_count: Int) -> Bool {
-  every meeting in meetings {
-    meeting.from.stop < stop_count and meeting.to.stop < stop_count
-  }
-}
-
-proof fn meetings_join_their_stops(meetings: [Meeting]) {
-  decreases meetings.size
-  claim every meeting in meetings {
-    root(meetings, meeting.from.stop) == root(meetings, meeting.to.stop)
-  }
-
-  if meetings.size > 0 { meetings_join_their_stops(meetings[..meetings.size - 1]) }
-}
-
-// A stop that's joined to another is in the same set as some meeting.
-proof fn joined_stop_has_meeting(meetings: [Meeting], stop: Int) {
-  decreases meetings.size
-  claim root(meetings, stop) == stop
-    or any meeting in meetings { root(meetings, meeting.from.stop) == root(meetings, stop) }
-
-  if meetings.size > 0 { joined_stop_has_meeting(meetings[..meetings.size - 1], stop) }
-}
-
 // ### Trees
-
-spec fn Meeting.touches(self, stop: Int) -> Bool { @from.stop == stop or @to.stop == stop }
 
 spec fn are_meetings_at(meetings_at: [List<Size>], meetings: [Meeting], count: Int) -> Bool {
   count <= meetings.size and every stop in 0..meetings_at.size {

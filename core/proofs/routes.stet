@@ -186,10 +186,6 @@ spec fn has_label(stops: [Stop], labels: [Size], count: Int, place: Int, label: 
   }
 }
 
-spec fn are_labels(labels: [Size], meetings: [Meeting], stop_count: Int) -> Bool {
-  labels.size == stop_count and every i in 0..stop_count { labels[i] == root(meetings, i) }
-}
-
 // Each label has just the places of its stops.
 spec fn lists_places(places_of: Map<Size, List<Size>>, stops: [Stop], labels: [Size]) -> Bool {
   labels.size == stops.size

@@ -1,11 +1,13 @@
 // What stays true as the search spreads, and why it ends with every connected pair of stops joined.
 
-part of routes
+part of search
 
 // ### Sets of stops
 
+pub spec fn Meeting.touches(self, stop: Int) -> Bool { @from.stop == stop or @to.stop == stop }
+
 // The lowest of the stops that the meetings join this one to.
-spec fn root(meetings: [Meeting], stop: Int) -> Int {
+pub spec fn root(meetings: [Meeting], stop: Int) -> Int {
   opaque
 
   decreases meetings.size
@@ -17,6 +19,10 @@ spec fn root(meetings: [Meeting], stop: Int) -> Int {
 
 spec fn merged(root: Int, a: Int, b: Int) -> Int {
   if root == a or root == b { min(a, b) } else { root }
+}
+
+pub spec fn are_labels(labels: [Size], meetings: [Meeting], stop_count: Int) -> Bool {
+  labels.size == stop_count and every i in 0..stop_count { labels[i] == root(meetings, i) }
 }
 
 // Each meeting is between two of the stops that weren't joined yet.
@@ -98,6 +104,30 @@ proof fn enough_meetings_join_all(meetings: [Meeting], stop_count: Size, stop: I
 
   forest_has_few_meetings(meetings, stop_count)
   if root(meetings, stop) > 0 { sets_are_counted(meetings, root(meetings, stop), stop_count) }
+}
+
+pub spec fn are_between(meetings: [Meeting], stop_count: Int) -> Bool {
+  every meeting in meetings {
+    meeting.from.stop < stop_count and meeting.to.stop < stop_count
+  }
+}
+
+pub proof fn meetings_join_their_stops(meetings: [Meeting]) {
+  decreases meetings.size
+  claim every meeting in meetings {
+    root(meetings, meeting.from.stop) == root(meetings, meeting.to.stop)
+  }
+
+  if meetings.size > 0 { meetings_join_their_stops(meetings[..meetings.size - 1]) }
+}
+
+// A stop that's joined to another is in the same set as some meeting.
+pub proof fn joined_stop_has_meeting(meetings: [Meeting], stop: Int) {
+  decreases meetings.size
+  claim root(meetings, stop) == stop
+    or any meeting in meetings { root(meetings, meeting.from.stop) == root(meetings, stop) }
+
+  if meetings.size > 0 { joined_stop_has_meeting(meetings[..meetings.size - 1], stop) }
 }
 
 // ### Poses as indexes
@@ -189,7 +219,7 @@ spec fn Search.has_sound_queue(self) -> Bool {
 }
 
 // A stop that shares its pose with an earlier one meets it there.
-spec fn Search.is_meeting(self, meeting: Meeting) -> Bool {
+pub spec fn Search.is_meeting(self, meeting: Meeting) -> Bool {
   @is_visit(meeting.to)
     and @is_reached(meeting.from.pose)
     and is_near(@floor, meeting.from.pose, meeting.to.pose)
@@ -337,7 +367,7 @@ spec fn are_empty_behind(buckets: [List<Visit>], cost: Int, count: Int) -> Bool 
 
 // ### What a finished search has found
 
-spec fn Search.is_finished(self, stops: [Stop]) -> Bool {
+pub spec fn Search.is_finished(self, stops: [Stop]) -> Bool {
   @is_sound()
     and @stops.size == stops.size
     and @has_started(stops.size)
@@ -369,7 +399,7 @@ proof fn path_stays_in_set(search: Search, path: [Point], set: Int, at: Int) {
   }
 }
 
-proof fn connected_stops_are_joined(search: Search, stops: [Stop], a: Int, b: Int) {
+pub proof fn connected_stops_are_joined(search: Search, stops: [Stop], a: Int, b: Int) {
   spec map = search.floor.map
   spec width = search.floor.robot_width
 
