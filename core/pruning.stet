@@ -4,44 +4,45 @@
 // stops, and its group only has to reach one. So each tree is cut back until every branch ends at a
 // place that no other leads to.
 
-part of routes
+part proofs/pruning
+
+import graph { UnionFind }
+import ./groups { Groups, is_joined_to }
+import ./search { Meeting, are_between, are_joined, root }
+import ./stops { Stop, max_stops }
 
 // Returns just enough of the meetings to join each group, in the same order.
-fn needed_meetings(
-  meetings: [Meeting],
-  stops: [Stop],
-  labels: [Size],
-  places_of: Map<Size, List<Size>>,
-) -> List<Meeting> {
+pub fn needed_meetings(meetings: [Meeting], stops: [Stop], groups: Groups) -> List<Meeting> {
   proved require stops.size <= max_stops
-  proved require are_between(meetings, stops.size), are_labels(labels, meetings, stops.size)
-  proved require lists_places(places_of, stops, labels)
+  proved require are_between(meetings, stops.size), groups.follow(stops, meetings)
   claim never panics
   claim terminates
   claim every meeting in result { meetings.has(meeting) }
   claim keeps_joined(result, meetings, stops)
 
+  // With no pinch, each stop is the only one of its place, so every meeting is needed. Most plans
+  // are like that, and this spares them the work of growing the trees.
   if not has_pinch(stops) { return meetings }
 
   meetings_at = meetings_by_stop(meetings, stops.size)
-  var is_needed = List.filled(meetings.size, false), done = Set<List<Size>>()
-
-  // Trees on both sides of a pinch can have the same places. Only the first to join them is used.
-  hubs = hubs_of(meetings, stops, labels)
+  var is_needed = List.filled(meetings.size, false)
+  hubs = hubs_of(meetings, stops, groups)
   for at, hub in hubs {
-    invariant every group in done { joins_group(is_needed, meetings, stops, group) }
     invariant every earlier in hubs[..at] {
-      places_of.get(labels[meetings[earlier.meeting].from.stop]) is some(group)
-        and (group.size < 2 or done.has(group))
+      joins_group(is_needed, meetings, stops, groups.members[earlier.group])
     }
 
-    group = places_of[labels[meetings[hub.meeting].from.stop]]
-    if group.size < 2 or done.has(group) { continue }
     tree = tree_from(hub.meeting, meetings, meetings_at)
     kept = cut_back(tree, stops)
     for branch in kept { is_needed[branch.meeting] = true }
-    proof kept_branches_join_group(is_needed, meetings, stops, tree, kept, group)
-    done.add(group)
+    proof kept_branches_join_group(
+      is_needed,
+      meetings,
+      stops,
+      tree,
+      kept,
+      groups.members[hub.group],
+    )
   }
 
   var needed = List<Meeting>()
@@ -51,12 +52,7 @@ fn needed_meetings(
     if is_needed[index] { needed.push(meeting) }
   }
 
-  prove every meeting in meetings {
-    places_of.get(labels[meeting.from.stop]) is some(group)
-      and (group.size < 2 or joins_group(is_needed, meetings, stops, group))
-  }
-
-  proof joined_groups_keep_pairs(needed, is_needed, meetings, stops, labels, places_of)
+  proof joined_groups_keep_pairs(needed, is_needed, meetings, stops, groups)
   needed
 }
 
@@ -82,18 +78,22 @@ fn meetings_by_stop(meetings: [Meeting], stop_count: Size) -> List<List<Size>> {
   found
 }
 
-// The meeting at which all of a tree's places were first joined. No later one is needed, and the
-// earlier ones aren't enough, so it's a safe point to cut back to.
-type Hub { meeting: Size, place_count: Size }
+// The meeting at which all of a group's places were first joined. No later one is needed, and the
+// earlier ones aren't enough, so it's a safe point to cut back to. If the group has a tree on each
+// side of a pinch, only the one with the hub is used.
+type Hub { group: Size, meeting: Size, place_count: Size }
 
-// Returns the hub of each tree that has any meetings, earliest first.
-fn hubs_of(meetings: [Meeting], stops: [Stop], labels: [Size]) -> List<Hub> {
-  proved require are_between(meetings, stops.size), labels.size == stops.size
+// Returns the hub of each group.
+fn hubs_of(meetings: [Meeting], stops: [Stop], groups: Groups) -> List<Hub> {
+  proved require are_between(meetings, stops.size), groups.of_stop.size == stops.size
   claim never panics
-  claim every hub in result { hub.meeting < meetings.size }
+  claim every hub in result {
+    hub.meeting < meetings.size and groups.of_stop[meetings[hub.meeting].from.stop] == hub.group
+  }
+
   claim every meeting in meetings {
-    any hub in result {
-      labels[meetings[hub.meeting].from.stop] == labels[meeting.from.stop]
+    if groups.of_stop[meeting.from.stop] is some(group) {
+      any hub in result { hub.group == group }
     }
   }
 
@@ -103,11 +103,17 @@ fn hubs_of(meetings: [Meeting], stops: [Stop], labels: [Size]) -> List<Hub> {
   var places = stops.map(stop => Set.of([stop.place]))
   for index, meeting in meetings {
     invariant places.size == stops.size
-    invariant every i in 0..index { hubs.has(labels[meetings[i].from.stop]) }
-    invariant every label, hub in hubs {
-      hub.meeting < index and labels[meetings[hub.meeting].from.stop] == label
+    invariant every i in 0..index {
+      if groups.of_stop[meetings[i].from.stop] is some(group) { hubs.has(group) }
     }
 
+    invariant every group, hub in hubs {
+      hub.group == group
+        and hub.meeting < index
+        and groups.of_stop[meetings[hub.meeting].from.stop] == group
+    }
+
+    group = groups.of_stop[meeting.from.stop] else continue
     (from, to) = (joined.find(meeting.from.stop), joined.find(meeting.to.stop))
     _ = joined.union(from, to)
     var moved = replace(edit places[max(from, to)], Set())
@@ -115,12 +121,12 @@ fn hubs_of(meetings: [Meeting], stops: [Stop], labels: [Size]) -> List<Hub> {
     if moved.size > merged.size { swap(edit moved, edit merged) }
     merged.add_all(moved)
 
-    hub = Hub { meeting: index, place_count: merged.size }
-    edit best = hubs.get_or_insert(labels[meeting.from.stop], hub)
+    hub = Hub { group, meeting: index, place_count: merged.size }
+    edit best = hubs.get_or_insert(group, hub)
     if hub.place_count > best.place_count { best = hub }
   }
 
-  hubs.values().sorted_by(hub => hub.meeting)
+  hubs.values()
 }
 
 // A stop, the meeting that leads to it, and the position of the branch that it grows from.

@@ -1,18 +1,19 @@
 // Finds routes that join named places, wherever a robot can travel between them.
+//
+// The search joins the places' stops, and so sorts the places into groups. Each of its meetings
+// that a group needs becomes a route.
 
-part pruning, proofs/pruning, proofs/routes
+part proofs/routes
 
-import graph { UnionFind }
-import ./search {
-  Meeting, Search, are_between, are_labels, connected_stops_are_joined, joined_stop_has_meeting,
-  meetings_join_their_stops, root,
-}
 import ./corridors { corridor, swept }
-import ./grid { Grid, Point, Rect, Side, is_floor }
-import ./poses { Poses, max_toll, no_room }
+import ./grid { Grid, Point, Side, is_floor }
+import ./groups { Groups }
+import ./poses { Poses }
+import ./pruning { keeps_joined, needed_meetings }
 import ./route_plan { Place, Route, RoutePlan, have_own_names, keeps_connections, shares_group }
-import ./stops { Stop, are_stops, max_stops, reaches_stop, stops_of, too_many_places }
-import ./travel { can_travel, covers, fits, has_way, is_move, is_on_a_map, is_path }
+import ./search { Meeting, Search, are_joined, connected_stops_are_joined, root }
+import ./stops { Stop, are_stops, reaches_stop, stops_of, too_many_places }
+import ./travel { can_travel, covers, fits, has_way }
 
 pub fn plan(take floor: Poses, places: [Place]) -> RoutePlan {
   spec map = old floor.map
@@ -33,9 +34,8 @@ pub fn plan(take floor: Poses, places: [Place]) -> RoutePlan {
 
   stops = stops_of(floor, places)
   search = Search.run(floor, stops)
-  labels = search.labels(stops)
-  places_of = places_by_label(stops, labels, proof_only(places.size))
-  meetings = needed_meetings(search.meetings, stops, labels, places_of)
+  groups = Groups.new(search, stops, proof_only(places.size))
+  meetings = needed_meetings(search.meetings, stops, groups)
   routes = meetings.map(meeting => route_through(meeting, search, stops, places))
   footprints = stops.map(stop => swept(search.floor.robot_width, stop.pose, stop.pose))
   prove every other: Grid {
@@ -50,12 +50,13 @@ pub fn plan(take floor: Poses, places: [Place]) -> RoutePlan {
 
   prove every i in 0..meetings.size { is_floor(map, routes[i].corridor) }
   prove is_open(map, width, stops, meetings)
-  groups = groups_of(places_of)
-  proof groups_follow_labels(groups, places_of, stops, labels, search.meetings, places.size)
-  proof groups_are_true(search, meetings, stops, places, groups)
-  names = groups.map(group => group.map(index => places[index].name))
-  proof names_keep_groups(places, groups, names)
-  RoutePlan { groups: names, cut_off: names_in_no_group(places, groups), routes, stops: footprints }
+  proof groups_are_true(search, meetings, stops, places, groups.members)
+  RoutePlan {
+    groups: groups.names(places),
+    cut_off: groups.cut_off(places),
+    routes,
+    stops: footprints,
+  }
 }
 
 fn route_through(meeting: Meeting, search: Search, stops: [Stop], places: [Place]) -> Route {
@@ -92,93 +93,4 @@ fn route_through(meeting: Meeting, search: Search, stops: [Stop], places: [Place
   }
 
   route
-}
-
-fn names_in_no_group(places: [Place], groups: [List<Size>]) -> List<Text> {
-  proved require have_own_names(places),
-    every group in groups { are_rising(group, places.size) and group.size >= 2 }
-  claim never panics
-  claim every i in 0..places.size {
-    result.has(places[i].name)
-      == not any j in 0..places.size { j != i and shares_group(groups, i, j) }
-  }
-
-  var is_connected = List.filled(places.size, false)
-  for done, group in groups {
-    invariant every i in 0..places.size {
-      is_connected[i] == any earlier in groups[..done] { earlier.has(i) }
-    }
-
-    spec before = is_connected
-    for at, index in group {
-      invariant every i in 0..places.size { is_connected[i] == (before[i] or group[..at].has(i)) }
-
-      is_connected[index] = true
-    }
-  }
-
-  prove every i in 0..places.size {
-    is_connected[i] == any j in 0..places.size { j != i and shares_group(groups, i, j) }
-  } by {
-    member_has_partner(groups, places.size, i)
-  }
-
-  var names = List<Text>()
-  for index, place in places {
-    invariant every i in 0..places.size {
-      names.has(places[i].name) == (i < index and not is_connected[i])
-    }
-
-    if not is_connected[index] { names.push(place.name) }
-  }
-
-  names
-}
-
-// Returns the places of each set of stops that have the same label.
-fn places_by_label(
-  stops: [Stop],
-  labels: [Size],
-  place_count: ProofOnly<Size>,
-) -> Map<Size, List<Size>> {
-  proved require labels.size == stops.size, stops.size <= max_stops
-  proved require every stop in stops { stop.place < place_count }
-  proved require every j in 0..stops.size {
-    every i in 0..j { stops[i].place <= stops[j].place }
-  }
-
-  claim never panics
-  claim lists_places(result, stops, labels)
-  claim every _, group in result { are_rising(group, place_count) }
-
-  var groups = Map<Size, List<Size>>()
-  for index, stop in stops {
-    invariant groups.size <= index
-    invariant every i in 0..index {
-      groups.get(labels[i]) is some(group) and group.has(stops[i].place)
-    }
-
-    invariant every label, group in groups {
-      are_rising(group, place_count)
-        and group.size <= index
-        and every place in group { has_label(stops, labels, index, place, label) }
-    }
-
-    edit group = groups.get_or_insert(labels[index], [])
-    prove every place in group { place <= stop.place }
-    if group.last() != stop.place { group.push(stop.place) }
-  }
-
-  groups
-}
-
-// Returns each list of two or more places, once.
-fn groups_of(places_of: Map<Size, List<Size>>) -> List<List<Size>> {
-  claim never panics
-  claim result.all_distinct(group => group)
-  claim every group: List<Size> {
-    result.has(group) == (group.size >= 2 and places_of.values().has(group))
-  }
-
-  Set.of(places_of.values().filter(group => group.size >= 2)).keys()
 }

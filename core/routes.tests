@@ -1,7 +1,7 @@
 import random
 import ../tests/model
 import ../tests/samples
-import ./grid { Grid, Side }
+import ./grid { Grid, Rect, Side }
 import ./survey { Survey }
 
 fn plan_on(map: Grid, robot_width: Side, places: [Place]) -> RoutePlan {

@@ -38,17 +38,19 @@ pub spec fn reaches_stop(map: Grid, width: Side, stops: [Stop], place: Int, pose
   any stop in stops { stop.place == place and has_way(map, width, pose, stop.pose) }
 }
 
+pub spec fn are_in_order(stops: [Stop], place_count: Int) -> Bool {
+  (every stop in stops { stop.place < place_count }) and every j in 0..stops.size {
+    every i in 0..j { stops[i].place <= stops[j].place }
+  }
+}
+
 // The stops are those of the first `count` places, in order. Wherever the robot stands to visit one
 // of those, it can get to one of that place's stops.
 pub spec fn are_stops(map: Grid, width: Side, stops: [Stop], places: [Place], count: Int) -> Bool {
   count <= places.size
+    and are_in_order(stops, count)
     and (every stop in stops {
-      stop.place < count
-        and fits(map, width, stop.pose)
-        and covers(width, stop.pose, places[stop.place].cell())
-    })
-    and (every j in 0..stops.size {
-      every i in 0..j { stops[i].place <= stops[j].place }
+      fits(map, width, stop.pose) and covers(width, stop.pose, places[stop.place].cell())
     })
     and every place in 0..count {
       every pose: Point {

@@ -1,6 +1,6 @@
 // Why the meetings that are kept still join every pair of places that all of them did.
 
-part of routes
+part of pruning
 
 // ### Trees
 
@@ -109,7 +109,7 @@ proof fn kept_branch_is_joined(
 
   if at > 0 {
     kept_branch_is_joined(needed, meetings, stops, tree, kept, tree[at].parent)
-    meetings_join_their_stops(needed)
+    search.meetings_join_their_stops(needed)
   }
 }
 
@@ -124,12 +124,7 @@ proof fn kept_branches_join_group(
   require tree.size > 0, is_tree(tree, meetings, stops.size), is_closed(tree, meetings)
   require is_cut_from(kept, tree, stops), is_needed.size == meetings.size
   require every branch in kept { is_needed[branch.meeting] }
-  require every place in group {
-    any i in 0..stops.size {
-      stops[i].place == place and root(meetings, i) == root(meetings, tree[0].stop)
-    }
-  }
-
+  require every place in group { is_joined_to(stops, meetings, place, tree[0].stop) }
   claim joins_group(is_needed, meetings, stops, group)
 
   prove every place in group { has_place(kept, stops, place) } by {
@@ -152,7 +147,7 @@ proof fn kept_branches_join_group(
 }
 
 // The needed meetings join each two places that all of the meetings do.
-spec fn keeps_joined(needed: [Meeting], meetings: [Meeting], stops: [Stop]) -> Bool {
+pub spec fn keeps_joined(needed: [Meeting], meetings: [Meeting], stops: [Stop]) -> Bool {
   every a in 0..stops.size {
     every b in 0..stops.size {
       if root(meetings, a) == root(meetings, b) {
@@ -167,14 +162,14 @@ proof fn joined_groups_keep_pairs(
   is_needed: [Bool],
   meetings: [Meeting],
   stops: [Stop],
-  labels: [Size],
-  places_of: Map<Size, List<Size>>,
+  groups: Groups,
 ) {
-  require are_between(meetings, stops.size), are_labels(labels, meetings, stops.size)
-  require lists_places(places_of, stops, labels), has_marked(needed, is_needed, meetings)
+  require are_between(meetings, stops.size), groups.follow(stops, meetings)
+  require has_marked(needed, is_needed, meetings)
   require every meeting in meetings {
-    places_of.get(labels[meeting.from.stop]) is some(group)
-      and (group.size < 2 or joins_group(is_needed, meetings, stops, group))
+    if groups.of_stop[meeting.from.stop] is some(group) {
+      joins_group(is_needed, meetings, stops, groups.members[group])
+    }
   }
 
   claim keeps_joined(needed, meetings, stops)
@@ -186,6 +181,6 @@ proof fn joined_groups_keep_pairs(
       }
     }
   } by {
-    joined_stop_has_meeting(meetings, a)
+    search.joined_stop_has_meeting(meetings, a)
   }
 }

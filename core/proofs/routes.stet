@@ -44,15 +44,6 @@ proof fn joined_stops_have_way(
   }
 }
 
-// The meetings join a stop of one place to a stop of the other.
-spec fn are_joined(stops: [Stop], meetings: [Meeting], from: Int, to: Int) -> Bool {
-  any a in 0..stops.size {
-    any b in 0..stops.size {
-      stops[a].place == from and stops[b].place == to and root(meetings, a) == root(meetings, b)
-    }
-  }
-}
-
 proof fn connected_places_are_joined(
   search: Search,
   stops: [Stop],
@@ -173,63 +164,6 @@ proof fn connections_are_kept(
 
 // ### Groups
 
-spec fn are_rising(group: [Size], place_count: Int) -> Bool {
-  (every place in group { place < place_count }) and every j in 0..group.size {
-    every i in 0..j { group[i] < group[j] }
-  }
-}
-
-// One of the first `count` stops is this place's, and has this label.
-spec fn has_label(stops: [Stop], labels: [Size], count: Int, place: Int, label: Int) -> Bool {
-  any i in 0..min(count, min(stops.size, labels.size)) {
-    stops[i].place == place and labels[i] == label
-  }
-}
-
-// Each label has just the places of its stops.
-spec fn lists_places(places_of: Map<Size, List<Size>>, stops: [Stop], labels: [Size]) -> Bool {
-  labels.size == stops.size
-    and (every i in 0..stops.size {
-      places_of.get(labels[i]) is some(group) and group.has(stops[i].place)
-    })
-    and every label, group in places_of {
-      every place in group { has_label(stops, labels, stops.size, place, label) }
-    }
-}
-
-proof fn groups_follow_labels(
-  groups: [List<Size>],
-  places_of: Map<Size, List<Size>>,
-  stops: [Stop],
-  labels: [Size],
-  meetings: [Meeting],
-  place_count: Size,
-) {
-  require are_labels(labels, meetings, stops.size), lists_places(places_of, stops, labels)
-  require every group: List<Size> {
-    groups.has(group) == (group.size >= 2 and places_of.values().has(group))
-  }
-
-  claim every from in 0..place_count {
-    every to in 0..place_count {
-      from == to or shares_group(groups, from, to) == are_joined(stops, meetings, from, to)
-    }
-  } by {
-    prove shares_group(places_of.values(), from, to) == are_joined(stops, meetings, from, to)
-  }
-}
-
-proof fn member_has_partner(groups: [List<Size>], place_count: Size, place: Size) {
-  require every group in groups { are_rising(group, place_count) and group.size >= 2 }
-  claim (any group in groups { group.has(place) })
-    == any other in 0..place_count { other != place and shares_group(groups, place, other) }
-
-  if groups.first_where(group => group.has(place)) is some(group) {
-    spec other = if group[0] == place { group[1] } else { group[0] }
-    prove other != place and other < place_count and shares_group(groups, place, other)
-  }
-}
-
 proof fn groups_are_true(
   search: Search,
   needed: [Meeting],
@@ -262,24 +196,5 @@ proof fn groups_are_true(
     } else if can_travel(map, width, places[from].cell(), places[to].cell()) {
       connected_places_are_joined(search, stops, places, from, to)
     }
-  }
-}
-
-proof fn names_keep_groups(places: [Place], groups: [List<Size>], names: [List<Text>]) {
-  require have_own_names(places), names.size == groups.size
-  require every g in 0..groups.size {
-    names[g].size == groups[g].size and every k in 0..groups[g].size {
-      groups[g][k] < places.size and names[g][k] == places[groups[g][k]].name
-    }
-  }
-
-  claim every i in 0..places.size {
-    every j in 0..places.size {
-      shares_group(names, places[i].name, places[j].name) == shares_group(groups, i, j)
-    }
-  }
-
-  claim every h in 0..groups.size {
-    every g in 0..h { groups[g] == groups[h] or names[g] != names[h] }
   }
 }

@@ -25,6 +25,15 @@ pub spec fn are_labels(labels: [Size], meetings: [Meeting], stop_count: Int) -> 
   labels.size == stop_count and every i in 0..stop_count { labels[i] == root(meetings, i) }
 }
 
+// The meetings join a stop of one place to a stop of the other.
+pub spec fn are_joined(stops: [Stop], meetings: [Meeting], from: Int, to: Int) -> Bool {
+  any a in 0..stops.size {
+    any b in 0..stops.size {
+      stops[a].place == from and stops[b].place == to and root(meetings, a) == root(meetings, b)
+    }
+  }
+}
+
 // Each meeting is between two of the stops that weren't joined yet.
 spec fn is_forest(meetings: [Meeting], stop_count: Int) -> Bool {
   opaque
