@@ -1,6 +1,6 @@
 import random
-import ../tests/model
-import ../tests/samples
+import ../tests/support/model
+import ../tests/support/samples
 import ./grid { max_side }
 
 // Draws the map with n for each near cell, and a space after each row but the last.

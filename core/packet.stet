@@ -22,7 +22,7 @@ part proofs/packet, proofs/broadcast
 import crc
 import xxh
 import cursor/low_bits
-import ./grid { Cell, Grid }
+import ./grid { Cell }
 import ./squares { Layout, Level, Square, Tile }
 
 // The CRC and the tag are a packet's seal, which is filled in last.

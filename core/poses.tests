@@ -1,6 +1,6 @@
 import random
-import ../tests/model
-import ../tests/samples
+import ../tests/support/model
+import ../tests/support/samples
 import ./grid { Grid }
 
 fn poses_of(map: Grid, robot_width: Side) -> Poses { Poses.new(Survey.new(map), robot_width) }

@@ -1,4 +1,3 @@
-import ./grid { Cell }
 import ./squares { Tile }
 
 // Sends a row of cells, each as a tile of its own, in the smallest packets.

@@ -1,6 +1,6 @@
 import random
-import ../tests/model
-import ../tests/samples
+import ../tests/support/model
+import ../tests/support/samples
 import ./grid { Grid, Rect, Side }
 import ./survey { Survey }
 

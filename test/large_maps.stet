@@ -1,7 +1,8 @@
 // Sends maps with the longest sides through a built program. Given a number, it sends a square map
 // with sides of that length instead.
 
-import radiomap { Budget, BudgetTooSmall, Encoding, Grid, Place, Rect, Side, decode, encode }
+import radiomap { Encoding, Grid, Place, Rect, Side, decode, encode }
+import ../tests/support/sending { radio, send_in_fewest }
 
 const robot_width = 7
 const wall_spacing = 500
@@ -31,32 +32,13 @@ fn halls(width: Side, height: Side) -> (Grid, List<Rect>) {
   (map, doors)
 }
 
-fn fewest_packets(map: Grid, places: [Place], depth: Side? = none, doorways: [Rect] = []) -> Int {
-  _ = encode(
-    map,
-    places,
-    robot_width,
-    Budget { packets: 0, packet_bytes: 32 },
-    depth,
-    doorways,
-  ) catch BudgetTooSmall(:needs_packets(count)) {
-    return count
-  }
-
-  panic("no map fits in no packets")
-}
-
 fn send(width: Side, height: Side) {
   (map, doors) = halls(width, height)
   places = [
     Place { name: "first", x: 0, y: 0 },
     Place { name: "last", x: width - 1, y: height - 1 },
   ]
-  encoding = encode(map, places, robot_width, Budget {
-    packets: fewest_packets(map, places),
-    packet_bytes: 32,
-  })
-
+  encoding = send_in_fewest(map, places, robot_width, bytes: 32)
   if encoding.plan.groups != [["first", "last"]] { panic("the places should be connected") }
   check_halls(map, doors, encoding)
   Console.print("{width} x {height}: {encoding.packets.size} packets")
@@ -67,8 +49,7 @@ fn send(width: Side, height: Side) {
 fn send_doorways(width: Side, height: Side) {
   (map, doors) = halls(width, height)
   doorways = doors + [Rect { x: 0, y: 0, width: width / 2, height: height / 2 }]
-  budget = Budget { packets: fewest_packets(map, [], doorways: doorways), packet_bytes: 32 }
-  encoding = encode(map, [], robot_width, budget, doorways: doorways)
+  encoding = send_in_fewest(map, [], robot_width, bytes: 32, doorways: doorways)
   if encoding.sacrificed.any(strip => strip.x < width / 2 and strip.y < height / 2) {
     panic("floor was given up in the largest doorway")
   }
@@ -106,8 +87,7 @@ fn send_unexplored(width: Side, height: Side) {
     }
   }
 
-  budget = Budget { packets: fewest_packets(map, [], depth), packet_bytes: 32 }
-  encoding = encode(map, [], robot_width, budget, depth)
+  encoding = send_in_fewest(map, [], robot_width, bytes: 32, depth: depth)
   if encoding.hidden_area_given_up() == 0 { panic("the fewest packets should give up some space") }
 
   var received = decode(encoding.packets.reversed(), max_cells: map.cells.size)
@@ -136,7 +116,7 @@ fn send_pinches(side: Side) {
     Place { name: "{i}", x: at, y: at }
   })
 
-  plan = encode(map, places, robot_width, Budget { packets: 1 << 32, packet_bytes: 32 }).plan
+  plan = encode(map, places, robot_width, radio(1 << 32, bytes: 32)).plan
   if plan.stops.size != 2 * places.size { panic("each place should be in a pinch") }
   if plan.groups != [places.map(place => place.name)] { panic("there should be one group") }
   if plan.routes.size != places.size - 1 { panic("there should be just enough routes") }

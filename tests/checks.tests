@@ -1,8 +1,9 @@
 // What a receiver does with a packet of another map, or one that was damaged on the way.
 
 import codec
-import radiomap { Budget, Grid, Receiver, Rect, decode, encode }
+import radiomap { Grid, Receiver, Rect, decode, encode }
 import random
+import ./support/sending { radio }
 
 // A walled room of 32 cells a side, with a box whose top left cell is (x, y).
 fn room(x: Int, y: Int, box_side: Int = 4) -> Grid {
@@ -12,9 +13,7 @@ fn room(x: Int, y: Int, box_side: Int = 4) -> Grid {
   map
 }
 
-fn packets_of(map: Grid) -> List<List<u8>> {
-  encode(map, [], 1, Budget { packets: 100, packet_bytes: 32 }).packets
-}
+fn packets_of(map: Grid) -> List<List<u8>> { encode(map, [], 1, radio(100, bytes: 32)).packets }
 
 fn receiver_of(packets: [List<u8>]) -> Receiver {
   var receiver = Receiver.new()

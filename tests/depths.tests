@@ -1,25 +1,10 @@
 // Exploring depths, on a round room and on generated maps.
 
-import radiomap { Budget, BudgetTooSmall, Cell, Grid, Place, Receiver, Rect, Side, decode, encode }
+import radiomap { Cell, Grid, Place, Receiver, Rect, Side, decode, encode }
 import random
-import ./model
-import ./samples
-
-// Returns the fewest packets that will do, as the failure reports it.
-fn fewest_packets(
-  map: Grid,
-  places: [Place],
-  robot_width: Side,
-  packet_bytes: Size,
-  depth: Side?,
-) -> Int {
-  nothing = Budget { packets: 0, packet_bytes }
-  _ = encode(map, places, robot_width, nothing, depth) catch BudgetTooSmall(:needs_packets(count)) {
-    return count
-  }
-
-  panic("no map fits in no packets")
-}
+import ./support/model
+import ./support/samples
+import ./support/sending { fewest_packets, radio }
 
 // Returns each such cell as a rectangle, in reading order.
 fn cells_of_kind(map: Grid, kind: Cell) -> List<Rect> {
@@ -51,20 +36,18 @@ fn round_room() -> Grid {
   map
 }
 
-fn radio(packets: Size) -> Budget { Budget { packets, packet_bytes: 32 } }
-
 test "a depth that reaches everywhere saves nothing" {
-  expect encode(round_room(), [], 7, radio(0)) fails :needs_packets(25)
-  expect encode(round_room(), [], 7, radio(0), 32_768) fails :needs_packets(25)
+  expect encode(round_room(), [], 7, radio(0, bytes: 32)) fails :needs_packets(25)
+  expect encode(round_room(), [], 7, radio(0, bytes: 32), 32_768) fails :needs_packets(25)
 }
 
 test "a round room takes a packet or two, and keeps the space beyond its door" {
   (depth, count, near_count) = each((10, 2, 270), (1, 1, 21))
   map = round_room()
-  expect encode(map, [], 7, radio(0), depth) fails :needs_packets(count)
+  expect encode(map, [], 7, radio(0, bytes: 32), depth) fails :needs_packets(count)
 
   near = model.near_cells(map, depth)
-  received = decode(encode(map, [], 7, radio(count), depth).packets)
+  received = decode(encode(map, [], 7, radio(count, bytes: 32), depth).packets)
   expect near.size == near_count and near.all(((x, y)) => received.at(x, y) == :unknown)
 }
 
@@ -72,13 +55,14 @@ test "a round room gives up its hidden space first, and keeps its route" {
   set_time_limit(120s)
   map = round_room()
   places = [Place { name: "dock", x: 40, y: 128 }, Place { name: "door", x: 220, y: 128 }]
-  tight = encode(map, places, 7, radio(2), 1)
+  tight = encode(map, places, 7, radio(2, bytes: 32), 1)
   expect model.connections(decode(tight.packets), 7, places).has(("dock", "door"))
-  expect tight.plan.routes.size == 1 and tight.plan == encode(map, places, 7, radio(39)).plan
+  expect tight.plan.routes.size == 1
+    and tight.plan == encode(map, places, 7, radio(39, bytes: 32)).plan
 
-  roomier = encode(map, places, 7, radio(25), 1)
+  roomier = encode(map, places, 7, radio(25, bytes: 32), 1)
   expect roomier.sacrificed_area() == 0 and roomier.hidden_area_given_up() > 0
-  expect decode(encode(map, places, 7, radio(39), 1).packets) == map
+  expect decode(encode(map, places, 7, radio(39, bytes: 32), 1).packets) == map
 }
 
 test "a round room keeps a doorway in one packet" {
@@ -86,7 +70,7 @@ test "a round room keeps a doorway in one packet" {
   doorway = Rect { x: 208, y: 118, width: 20, height: 21 }
   is_named = each(false, true)
   doorways: List<Rect> = if is_named { [doorway] } else { [] }
-  received = decode(encode(map, [], 7, radio(1), 1, doorways).packets)
+  received = decode(encode(map, [], 7, radio(1, bytes: 32), 1, doorways).packets)
   expect model.cells_of(doorway).count(((x, y)) => received.at(x, y) == :free)
     == if is_named { 420 } else { 356 }
 
@@ -95,13 +79,15 @@ test "a round room keeps a doorway in one packet" {
 
 test "a doorway that nearly fills a round room needs more packets" {
   doorways = [Rect { x: 58, y: 58, width: 141, height: 141 }]
-  expect encode(round_room(), [], 7, radio(1), 1, doorways) fails :needs_packets(4)
-  expect encode(round_room(), [], 7, radio(1), doorways: doorways) fails :needs_packets(26)
+  expect encode(round_room(), [], 7, radio(1, bytes: 32), 1, doorways) fails :needs_packets(4)
+  expect encode(round_room(), [], 7, radio(1, bytes: 32), doorways: doorways) fails :needs_packets(
+    26
+  )
 }
 
 test "a lost packet's area is unknown, even where it was given up" {
   set_time_limit(120s)
-  encoding = encode(round_room(), [], 7, radio(25), 1)
+  encoding = encode(round_room(), [], 7, radio(25, bytes: 32), 1)
   expect encoding.packets.size == 25
   whole = decode(encoding.packets)
   for index in 0..25 {
@@ -123,20 +109,19 @@ test "at every budget and depth, only what may be given up is, and in order" (se
   places = samples.random_places(edit rng, map)
   (robot_width, depth) = (1 + rng.below(3), samples.random_depth(edit rng))
   packet_bytes = 13 + rng.below(6)
-  exact = encode(map, places, robot_width, Budget { packets: 100_000, packet_bytes })
+  exact = encode(map, places, robot_width, radio(100_000, packet_bytes))
   connections = model.connections(map, robot_width, places)
   near = model.near_cells(map, depth)
 
   // The map with all that can become wall as wall, and with just the hidden space that can.
   most = model.walled_in(map, near, exact.plan.protected_floor())
   all_floor = model.walled_in(map, near, cells_of_kind(map, :free))
-  enough_for_floor =
-    encode(all_floor, [], 1, Budget { packets: 100_000, packet_bytes }).packets.size
+  enough_for_floor = encode(all_floor, [], 1, radio(100_000, packet_bytes)).packets.size
 
   fewest = fewest_packets(map, places, robot_width, packet_bytes, depth)
   var coarser = Grid.filled(map.width, map.height, :blocked)
   for count in fewest..=exact.packets.size {
-    encoding = encode(map, places, robot_width, Budget { packets: count, packet_bytes }, depth)
+    encoding = encode(map, places, robot_width, radio(count, packet_bytes), depth)
     expect encoding.packets.size <= count
     expect encoding.packets.all(packet => packet.size <= packet_bytes)
     expect packet_bytes < 16 or encoding.packets.size == count
@@ -162,8 +147,8 @@ test "the hidden cells reported are exactly the unknown cells that arrive as wal
   var rng = random.new(seed)
   map = samples.random_scan(edit rng, 40)
   depth = samples.random_depth(edit rng)
-  count = fewest_packets(map, [], 1, 14, depth) + rng.below(8)
-  encoding = encode(map, [], 1, Budget { packets: count, packet_bytes: 14 }, depth)
+  count = fewest_packets(map, [], 1, bytes: 14, depth: depth) + rng.below(8)
+  encoding = encode(map, [], 1, radio(count, bytes: 14), depth)
   received = decode(encoding.packets)
   walled = cells_of_kind(map, :unknown).filter(cell => received.at(cell.x, cell.y) == :blocked)
   expect encoding.hidden_given_up.all(strip => strip.height == 1)
@@ -191,19 +176,19 @@ test "on a long map, every packet is used if they're a byte more than the smalle
     map.set(rng.below(8) * width / 8 + rng.below(8), rng.below(map.height), :blocked)
   }
 
-  exact = encode(map, [], 1, Budget { packets: 100_000, packet_bytes }).packets.size
+  exact = encode(map, [], 1, radio(100_000, packet_bytes)).packets.size
   count = 1 + rng.below(exact)
-  expect encode(map, [], 1, Budget { packets: count, packet_bytes }, 1).packets.size == count
+  expect encode(map, [], 1, radio(count, packet_bytes), 1).packets.size == count
 }
 
 // A spare packet isn't sent just to use the budget.
 test "in the smallest packets of a long map, giving up one square can save two" {
   var map = Grid.filled(2048, 8, each(Cell.unknown, Cell.free))
   map.set(515, 1, :blocked)
-  expect encode(map, [], 1, Budget { packets: 5, packet_bytes: 16 }, 1).packets.size == 5
+  expect encode(map, [], 1, radio(5, bytes: 16), 1).packets.size == 5
 
   // The square of 2 cells a side around the wall saves no packet, and that of 4 saves two.
-  encoding = encode(map, [], 1, Budget { packets: 4, packet_bytes: 16 }, 1)
+  encoding = encode(map, [], 1, radio(4, bytes: 16), 1)
   expect encoding.packets.size == 3
   expect encoding.hidden_area_given_up() + encoding.sacrificed_area() == 15
 }
@@ -219,7 +204,7 @@ test "a smaller depth never needs more packets, and no depth needs the most" (se
 
 test "a depth can lose more floor than none, and give up no hidden space" {
   map = Grid.parse("??#..###..##?????")
-  budget = Budget { packets: 2, packet_bytes: 13 }
+  budget = radio(2, bytes: 13)
   expect encode(map, [], 1, budget).picture() == "??#.x###..##?????"
 
   with_depth = encode(map, [], 1, budget, 9)

@@ -1,10 +1,11 @@
 // Named doorways, between two rooms and on generated maps.
 
 import codec
-import radiomap { Budget, DoorwayError, Grid, Place, Rect, Side, decode, encode }
+import radiomap { DoorwayError, Grid, Place, Rect, Side, decode, encode }
 import random
-import ./model
-import ./samples
+import ./support/model
+import ./support/samples
+import ./support/sending { radio }
 
 fn rooms() -> Grid {
   Grid.parse("""
@@ -27,23 +28,21 @@ const places: List<Place> = [
 const upper = Rect { x: 6, y: 1, width: 3, height: 2 }
 const lower = Rect { x: 6, y: 5, width: 3, height: 2 }
 
-fn radio(packets: Size) -> Budget { Budget { packets, packet_bytes: 16 } }
-
 test "with no doorways, or just one on the route, the packet is what it was before doorways" {
-  plain = encode(rooms(), places, 2, radio(1))
+  plain = encode(rooms(), places, 2, radio(1, bytes: 16))
   expect plain.packets.map(packet => codec.hex(packet)) == ["9e6b053f20a3d8c4f407c04c6a2a6b01"]
   expect plain.sacrificed_area() == 14
   expect decode(plain.packets).at(7, each(5, 6)) == :blocked
-  expect encode(rooms(), places, 2, radio(1), doorways: []) == plain
-  expect encode(rooms(), places, 2, radio(1), doorways: [upper]).packets == plain.packets
+  expect encode(rooms(), places, 2, radio(1, bytes: 16), doorways: []) == plain
+  expect encode(rooms(), places, 2, radio(1, bytes: 16), doorways: [upper]).packets == plain.packets
 }
 
 test "a doorway off the route asks for another packet, and isn't closed" {
-  expect encode(rooms(), places, 2, radio(1), doorways: [lower]) fails :needs_packets(2)
+  expect encode(rooms(), places, 2, radio(1, bytes: 16), doorways: [lower]) fails :needs_packets(2)
 
-  encoding = encode(rooms(), places, 2, radio(2), doorways: [lower])
+  encoding = encode(rooms(), places, 2, radio(2, bytes: 16), doorways: [lower])
   expect decode(encoding.packets) == rooms()
-  expect encoding.plan == encode(rooms(), places, 2, radio(1)).plan
+  expect encoding.plan == encode(rooms(), places, 2, radio(1, bytes: 16)).plan
   expect encoding.picture() == """
     oooo...#ooooooo.
     ooooooooooooooo.
@@ -57,24 +56,26 @@ test "a doorway off the route asks for another packet, and isn't closed" {
 }
 
 test "a doorway is kept with no places, while other floor is sacrificed" {
-  encoding = encode(rooms(), [], 2, radio(1), doorways: [lower])
+  encoding = encode(rooms(), [], 2, radio(1, bytes: 16), doorways: [lower])
   received = decode(encoding.packets)
   expect encoding.sacrificed_area() > 0
   expect model.cells_of(lower).all(((x, y)) => received.at(x, y) == :free)
-  expect encode(rooms(), [], 2, radio(1), doorways: [upper, lower]) fails :needs_packets(2)
+  expect encode(rooms(), [], 2, radio(1, bytes: 16), doorways: [upper, lower]) fails :needs_packets(
+    2
+  )
 }
 
 test "doorways that overlap and repeat are the same as one that covers their cells" {
   (left, right) = (Rect { ..lower, width: 2 }, Rect { ..lower, x: 7, width: 2 })
-  pieces = encode(rooms(), [], 2, radio(1), doorways: [right, left, right])
-  whole = encode(rooms(), [], 2, radio(1), doorways: [lower])
+  pieces = encode(rooms(), [], 2, radio(1, bytes: 16), doorways: [right, left, right])
+  whole = encode(rooms(), [], 2, radio(1, bytes: 16), doorways: [lower])
   expect pieces.packets == whole.packets and pieces.picture() == whole.picture()
   expect pieces == whole
 }
 
 test "encodings that send the same differ if they protect different floor" {
-  first = encode(rooms(), [], 2, radio(2), doorways: [upper])
-  second = encode(rooms(), [], 2, radio(2), doorways: [lower])
+  first = encode(rooms(), [], 2, radio(2, bytes: 16), doorways: [upper])
+  second = encode(rooms(), [], 2, radio(2, bytes: 16), doorways: [lower])
   expect first.packets == second.packets and first != second
 }
 
@@ -82,7 +83,7 @@ test "a wall or an unexplored cell in a doorway arrives as it is" {
   var map = rooms()
   map.set(7, 6, :unknown)
   with_frame = Rect { x: 7, y: 4, width: 1, height: 4 }
-  encoding = encode(map, [], 2, radio(1), doorways: [with_frame])
+  encoding = encode(map, [], 2, radio(1, bytes: 16), doorways: [with_frame])
   received = decode(encoding.packets)
   expect encoding.sacrificed_area() > 0
   expect model.cells_of(with_frame).map(((x, y)) => received.at(x, y))
@@ -107,13 +108,13 @@ test "routes and doorways are protected together, while hidden space is given up
     """)
 
   ends = [Place { name: "dock", x: 2, y: 3 }, Place { name: "desk", x: 13, y: 3 }]
-  one_packet = Budget { packets: 1, packet_bytes: 24 }
+  one_packet = radio(1, bytes: 24)
   expect encode(map, ends, 2, one_packet, 1).packets.size == 1
 
   doorways = [Rect { x: 7, y: 6, width: 1, height: 4 }, Rect { x: 11, y: 6, width: 1, height: 1 }]
   expect encode(map, ends, 2, one_packet, 1, doorways) fails :needs_packets(2)
 
-  encoding = encode(map, ends, 2, Budget { packets: 2, packet_bytes: 24 }, 1, doorways)
+  encoding = encode(map, ends, 2, radio(2, bytes: 24), 1, doorways)
   expect encoding.sacrificed == [] and encoding.hidden_area_given_up() == 32
   expect encoding.picture() == """
     ++++++++++++++++
@@ -148,7 +149,7 @@ test "a doorway arrives as floor, but the way out of it isn't protected" {
     """)
 
   doorway = Rect { x: 5, y: 5, width: 3, height: 2 }
-  encoding = encode(map, places, 2, Budget { packets: 3, packet_bytes: 14 }, doorways: [doorway])
+  encoding = encode(map, places, 2, radio(3, bytes: 14), doorways: [doorway])
   received = decode(encoding.packets)
   expect model.cells_of(doorway).all(((x, y)) => received.at(x, y) == :free)
   expect encoding.sacrificed.flat_map(strip => model.cells_of(strip)) == [(9, 4), (8, 5), (9, 5)]
@@ -157,7 +158,7 @@ test "a doorway arrives as floor, but the way out of it isn't protected" {
 test "the first bad doorway is reported, after bad places and before the budget" {
   too_wide = Rect { x: 14, y: 6, width: 3, height: 2 }
   empty = Rect { x: 0, y: 0, width: 0, height: 2 }
-  budget = each(radio(2), radio(0), Budget { packets: 2, packet_bytes: 0 })
+  budget = each(radio(2, bytes: 16), radio(0, bytes: 16), radio(2, bytes: 0))
   var doorways = [lower, too_wide, empty]
   expect encode(rooms(), places, 2, budget, doorways: doorways) fails DoorwayError { index: 1 }
 
@@ -180,7 +181,9 @@ test "a bad doorway is a failure, however large its numbers are" {
     Rect { x: bad, y: bad, width: bad, height: bad },
   )
 
-  expect encode(rooms(), places, 2, radio(2), doorways: [doorway]) fails DoorwayError { index: 0 }
+  expect encode(rooms(), places, 2, radio(2, bytes: 16), doorways: [doorway]) fails DoorwayError {
+    index: 0,
+  }
 }
 
 test "a bad doorway's message gives its position" {
@@ -201,14 +204,14 @@ test "generated doorways arrive as they are, in as few packets as the model need
   depth: Side? = if rng.chance(0.5) { samples.random_depth(edit rng) } else { none }
   (robot_width, packet_bytes) = (1 + rng.below(3), 13 + rng.below(6))
   doorways = samples.random_doorways(edit rng, map)
-  plenty = Budget { packets: 100_000, packet_bytes }
+  plenty = radio(100_000, packet_bytes)
   exact = encode(map, spots, robot_width, plenty)
 
   protected = (exact.plan.protected_floor() + doorways).flat_map(rect => model.cells_of(rect))
   floor = Set.of(protected.filter(((x, y)) => map.at(x, y) == :free))
   kept = Set.of(protected + model.kept_unknown(map, depth))
   fewest = encode(model.coarsest(map, kept), [], 1, plenty).packets.size
-  too_few = Budget { packets: fewest - 1, packet_bytes }
+  too_few = radio(fewest - 1, packet_bytes)
   expect encode(map, spots, robot_width, too_few, depth, doorways) fails :needs_packets(fewest)
 
   all_cells = model.cells_of(Rect { x: 0, y: 0, width: map.width, height: map.height })
@@ -217,7 +220,7 @@ test "generated doorways arrive as they are, in as few packets as the model need
 
   var coarser = Grid.filled(map.width, map.height, :blocked)
   for count in fewest..=exact.packets.size {
-    budget = Budget { packets: count, packet_bytes }
+    budget = radio(count, packet_bytes)
     encoding = encode(map, spots, robot_width, budget, depth, doorways)
     expect encoding.plan == exact.plan
     expect packet_bytes < 16 or encoding.packets.size == count
@@ -238,7 +241,7 @@ test "generated doorways arrive as they are, in as few packets as the model need
 
   var shuffled = doorways + doorways
   rng.shuffle(edit shuffled)
-  tight = Budget { packets: fewest, packet_bytes }
+  tight = radio(fewest, packet_bytes)
   expect encode(map, spots, robot_width, tight, depth, shuffled)
     == encode(map, spots, robot_width, tight, depth, doorways)
 }

@@ -1,10 +1,11 @@
 import codec
 import radiomap { Budget, BudgetTooSmall, Cell, Grid, Place, Receiver, decode, encode }
 import random
-import ./model
-import ./samples
+import ./support/model
+import ./support/samples
+import ./support/sending { fewest_packets, radio, send_in_fewest }
 
-const plenty = Budget { packets: 100_000, packet_bytes: 20 }
+const plenty = radio(100_000, bytes: 20)
 
 test "with room to spare, the map arrives exactly" (seed: u32) {
   var rng = random.new(seed)
@@ -16,7 +17,7 @@ test "with room to spare, the map arrives exactly" (seed: u32) {
 
 test "a map of one kind of cell takes one small packet" {
   map = Grid.filled(each(1, 300), each(1, 2, 513), each(Cell.all))
-  expect decode(encode(map, [], 1, Budget { packets: 1, packet_bytes: 16 }).packets) == map
+  expect decode(encode(map, [], 1, radio(1, bytes: 16)).packets) == map
 }
 
 test "the longest sides can be sent" {
@@ -29,41 +30,27 @@ test "the longest sides can be sent" {
 
 test "a budget that's too small is reported, with what would do" {
   map = Grid.parse("#?#?#?#?#?#?#?#?")
-  expect encode(map, [], 1, Budget {
-    packets: 9,
-    packet_bytes: each(0, 11),
-  }) fails :needs_packet_bytes(12)
+  expect encode(map, [], 1, radio(9, bytes: each(0, 11))) fails :needs_packet_bytes(12)
 
-  too_few = Budget { packets: each(0, 3), packet_bytes: 12 }
+  too_few = radio(each(0, 3), bytes: 12)
   expect encode(map, [], 1, too_few) fails :needs_packets(4)
-  expect decode(encode(map, [], 1, Budget { packets: 4, packet_bytes: 12 }).packets) == map
+  expect decode(encode(map, [], 1, radio(4, bytes: 12)).packets) == map
 }
 
 test "the smallest packet allowed depends on the map's sides, and not on its cells" {
   (side, least) = each((256, 14), (1024, 16))
   var map = Grid.filled(side, 4, :free)
   map.set(0, 0, each(Cell.all))
-  smaller = Budget { ..plenty, packet_bytes: least - 1 }
+  smaller = radio(100_000, bytes: least - 1)
   expect encode(map, [], 1, smaller) fails :needs_packet_bytes(least)
-  expect encode(map, [], 1, Budget { ..plenty, packet_bytes: least }).received == map
+  expect encode(map, [], 1, radio(100_000, bytes: least)).received == map
 }
 
 test "an empty floor is sent exactly in the size that's asked for" {
   (width, least) = each((256, 14), (1024, 16), (32_768, 19))
   map = Grid.filled(width, 4, :free)
-  expect encode(map, [], 1, Budget { packets: 5, packet_bytes: 0 }) fails :needs_packet_bytes(least)
-  expect encode(map, [], 1, Budget { packets: 5, packet_bytes: least }).sacrificed_area() == 0
-}
-
-fn radio(packets: Size) -> Budget { Budget { packets, packet_bytes: 14 } }
-
-// Returns the fewest packets that will do, as the failure reports it.
-fn fewest_packets(map: Grid, places: [Place], robot_width: Int) -> Int {
-  _ = encode(map, places, robot_width, radio(0)) catch BudgetTooSmall(:needs_packets(count)) {
-    return count
-  }
-
-  panic("no map fits in no packets")
+  expect encode(map, [], 1, radio(5, bytes: 0)) fails :needs_packet_bytes(least)
+  expect encode(map, [], 1, radio(5, bytes: least)).sacrificed_area() == 0
 }
 
 test "a tight budget closes a doorway only if no route needs it" {
@@ -81,7 +68,7 @@ test "a tight budget closes a doorway only if no route needs it" {
   places = [Place { name: "west", x: 0, y: 1 }, Place { name: "east", x: 7, y: 1 }]
 
   // The tiles of this map take 31 bits, which is just what one packet has room for.
-  expect "{decode(encode(map, places, 2, radio(1)).packets)}" == """
+  expect "{decode(encode(map, places, 2, radio(1, bytes: 14)).packets)}" == """
     ...#....
     ........
     ........
@@ -93,7 +80,7 @@ test "a tight budget closes a doorway only if no route needs it" {
     """
 
   // In a byte less, the upper doorway could only be sent closed.
-  smaller = Budget { packets: 1, packet_bytes: 13 }
+  smaller = radio(1, bytes: 13)
   expect encode(map, places, 2, smaller) fails :needs_packets(2)
   expect decode(encode(map, [], 2, smaller).packets).at(3, 1) == :blocked
 }
@@ -105,10 +92,10 @@ test "a hall of pillars keeps most of its floor when the budget is a packet shor
   }
 
   // In 18 packets, each pillar can be sent as a square of 8 cells a side.
-  expect encode(map, [], 3, Budget { packets: 18, packet_bytes: 36 }).sacrificed_area() <= 15_312
+  expect encode(map, [], 3, radio(18, bytes: 36)).sacrificed_area() <= 15_312
 
   // A packet less has room for all but about a tenth of those.
-  encoding = encode(map, [], 3, Budget { packets: 17, packet_bytes: 36 })
+  encoding = encode(map, [], 3, radio(17, bytes: 36))
   expect encoding.sacrificed_area() < map.cells.size / 3
 }
 
@@ -126,9 +113,9 @@ test "floor is given up only when every packet of the budget is used" (seed: u32
 
   // From this size up, a packet has room for the four quarters of any square.
   packet_bytes = 16 + rng.below(21)
-  exact = encode(map, places, robot_width, Budget { ..plenty, packet_bytes }).packets.size
+  exact = encode(map, places, robot_width, radio(100_000, packet_bytes)).packets.size
   for _ in 0..8 {
-    budget = Budget { packets: 1 + rng.below(exact), packet_bytes }
+    budget = radio(1 + rng.below(exact), packet_bytes)
     encoding = encode(map, places, robot_width, budget) catch BudgetTooSmall(_) { continue }
     expect encoding.packets.size == budget.packets
   }
@@ -140,12 +127,12 @@ test "at every budget, only floor is lost and places stay connected" (seed: u32)
   places = samples.random_places(edit rng, map)
   robot_width = 1 + rng.below(4)
   connections = model.connections(map, robot_width, places)
-  fewest = fewest_packets(map, places, robot_width)
-  expect encode(map, places, robot_width, radio(fewest - 1)) fails :needs_packets(_)
+  fewest = fewest_packets(map, places, robot_width, bytes: 14)
+  expect encode(map, places, robot_width, radio(fewest - 1, bytes: 14)) fails :needs_packets(_)
 
   var coarser = Grid.filled(map.width, map.height, :blocked)
   for count in [fewest, fewest + 1, fewest + 2 + rng.below(6)] {
-    packets = encode(map, places, robot_width, radio(count)).packets
+    packets = encode(map, places, robot_width, radio(count, bytes: 14)).packets
     expect packets.size <= count and packets.all(packet => packet.size <= 14)
 
     received = decode(packets)
@@ -166,7 +153,8 @@ test "a lost packet leaves its area unknown, and nothing else changes" (seed: u3
   var rng = random.new(seed)
   map = samples.random_map(edit rng, 24)
   places = samples.random_places(edit rng, map)
-  var packets = encode(map, places, 2, radio(fewest_packets(map, places, 2) + 3)).packets
+  var packets =
+    encode(map, places, 2, radio(fewest_packets(map, places, 2, bytes: 14) + 3, bytes: 14)).packets
   whole = decode(packets)
   rng.shuffle(edit packets)
   cut = rng.below(packets.size + 1)
@@ -197,7 +185,7 @@ fn refusal(map: Grid, places: [Place], budget: Budget) -> Text? {
 
 test "the first bad place is the one that's reported" {
   map = Grid.filled(4, 4, :free)
-  budget = Budget { packets: 1, packet_bytes: 32 }
+  budget = radio(1, bytes: 32)
   a = Place { name: "a", x: 0, y: 0 }
   another_a = Place { name: "a", x: 1, y: 0 }
   b_off_map = Place { name: "b", x: 4, y: 0 }
@@ -208,19 +196,18 @@ test "the first bad place is the one that's reported" {
 
 test "a map of one cell takes one packet of 9 bytes, and a smaller budget is told so" {
   map = Grid.parse(".")
-  expect refusal(map, [], Budget { packets: 0, packet_bytes: 32 })
-    == "the budget is too small: this map needs 1 packet"
+  expect refusal(map, [], radio(0, bytes: 32)) == "the budget is too small: this map needs 1 packet"
 
-  expect refusal(map, [], Budget { packets: 1, packet_bytes: 0 })
+  expect refusal(map, [], radio(1, bytes: 0))
     == "the budget is too small: this map needs packets of 9 bytes"
 
-  packets = encode(map, [], 1, Budget { packets: 1, packet_bytes: 32 }).packets
+  packets = encode(map, [], 1, radio(1, bytes: 32)).packets
   expect packets.map(packet => codec.hex(packet)) == ["8d638045a1e24ea250"]
 }
 
 test "a budget can be as large as a Size" {
   map = Grid.parse(".#?")
-  huge = Budget { packets: 1 << 56, packet_bytes: 1 << 56 }
+  huge = radio(1 << 56, bytes: 1 << 56)
   expect decode(encode(map, [], 32_768, huge).packets) == map
 }
 
@@ -228,7 +215,12 @@ test "the sacrificed floor is exactly what the receiver doesn't get" (seed: u32)
   var rng = random.new(seed)
   map = samples.random_map(edit rng, 40)
   places = samples.random_places(edit rng, map)
-  encoding = encode(map, places, 2, radio(fewest_packets(map, places, 2) + rng.below(4)))
+  encoding = encode(
+    map,
+    places,
+    2,
+    radio(fewest_packets(map, places, 2, bytes: 14) + rng.below(4), bytes: 14),
+  )
   var restored = decode(encoding.packets)
   expect restored == encoding.received
   expect encoding.sacrificed_area()
@@ -249,7 +241,7 @@ test "the picture shows the sacrificed floor and the corridor" {
   places = [Place { name: "west", x: 0, y: 0 }, Place { name: "east", x: 7, y: 0 }]
 
   // The exact map takes 42 bits, and the two cheapest merges save the 11 that don't fit.
-  encoding = encode(map, places, 2, radio(1))
+  encoding = encode(map, places, 2, radio(1, bytes: 14))
   expect encoding.sacrificed_area() == 3
   expect encoding.picture() == """
     oooooooo
@@ -261,7 +253,7 @@ test "the picture shows the sacrificed floor and the corridor" {
 
 test "encodings are equal if they send and report the same" {
   map = Grid.parse("..#")
-  expect encode(map, [], 1, plenty) == encode(map, [], 1, radio(1))
+  expect encode(map, [], 1, plenty) == encode(map, [], 1, radio(1, bytes: 14))
   expect encode(map, [], 1, plenty) != encode(Grid.parse("..?"), [], 1, plenty)
   expect encode(map, [], 1, plenty) != encode(map, [Place { name: "dock", x: 0, y: 0 }], 1, plenty)
 }
@@ -278,7 +270,7 @@ test "wide robots and many places, on maps of a hundred cells a side" (seed: u32
   })
 
   connections = model.connections(map, robot_width, places)
-  encoding = encode(map, places, robot_width, radio(fewest_packets(map, places, robot_width)))
+  encoding = send_in_fewest(map, places, robot_width, bytes: 14)
   expect model.connections(decode(encoding.packets), robot_width, places) == connections
 
   // Each corridor is enough by itself.

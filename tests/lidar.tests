@@ -2,11 +2,10 @@
 // and in every shadow. At 5 cm to a cell, the building is 12 m by 8 m, and the robot is 35 cm wide.
 
 import math { tau }
-import radiomap {
-  Budget, BudgetTooSmall, Cell, Grid, Place, Point, Receiver, Rect, Side, decode, encode,
-}
+import radiomap { Cell, Grid, Place, Point, Receiver, Rect, decode, encode }
 import random
-import ./model
+import ./support/model
+import ./support/sending { fewest_packets, radio }
 
 const robot_width = 7
 const map_width = 310
@@ -93,22 +92,6 @@ fn scanned(degrees: Int, seed: u32, wall_width: Int = 1) -> (Grid, List<Place>) 
   (map, places)
 }
 
-fn radio(packets: Size) -> Budget { Budget { packets, packet_bytes: 32 } }
-
-fn fewest_packets(map: Grid, places: [Place], depth: Side? = none) -> Int {
-  _ = encode(
-    map,
-    places,
-    robot_width,
-    radio(0),
-    depth,
-  ) catch BudgetTooSmall(:needs_packets(count)) {
-    return count
-  }
-
-  panic("no map fits in no packets")
-}
-
 fn count_of(map: Grid, kind: Cell) -> Int { map.cells.count(cell => cell == kind) }
 
 test "a scanned building keeps its connections, in the fewest packets and in more" {
@@ -119,11 +102,11 @@ test "a scanned building keeps its connections, in the fewest packets and in mor
   expect connections.has(("dock", "exit")) and connections.has(("dock", "lab"))
   expect not connections.has(("dock", "closet"))
 
-  exact = encode(map, places, robot_width, radio(100_000))
-  fewest = fewest_packets(map, places)
+  exact = encode(map, places, robot_width, radio(100_000, bytes: 32))
+  fewest = fewest_packets(map, places, robot_width, bytes: 32)
   expect exact.received == map and fewest < exact.packets.size
   for count in [fewest, (fewest + exact.packets.size) / 2] {
-    encoding = encode(map, places, robot_width, radio(count))
+    encoding = encode(map, places, robot_width, radio(count, bytes: 32))
     expect encoding.packets.size <= count and encoding.packets.all(packet => packet.size <= 32)
     expect encoding.plan.cut_off
       == places.map(place => place.name).filter(name => not connections.any(pair => pair.0 == name))
@@ -140,15 +123,16 @@ test "a scanned building keeps its connections, in the fewest packets and in mor
 test "a depth saves packets on a scan, and keeps its connections and near cells" {
   set_time_limit(120s)
   (map, places) = scanned(17, 2, wall_width: 2)
-  exact = encode(map, places, robot_width, radio(100_000))
-  expect (fewest_packets(map, places), exact.packets.size) == (51, 117)
+  exact = encode(map, places, robot_width, radio(100_000, bytes: 32))
+  expect (fewest_packets(map, places, robot_width, bytes: 32), exact.packets.size) == (51, 117)
 
   (depth, fewest, with_all_floor) = each((20, 44, 114), (7, 39, 112), (1, 34, 109))
-  expect fewest_packets(map, places, depth) == fewest
-  expect encode(map, places, robot_width, radio(with_all_floor), depth).sacrificed == []
-  expect encode(map, places, robot_width, radio(with_all_floor - 1), depth).sacrificed != []
+  expect fewest_packets(map, places, robot_width, bytes: 32, depth: depth) == fewest
+  expect encode(map, places, robot_width, radio(with_all_floor, bytes: 32), depth).sacrificed == []
+  expect encode(map, places, robot_width, radio(with_all_floor - 1, bytes: 32), depth).sacrificed
+    != []
 
-  encoding = encode(map, places, robot_width, radio(fewest), depth)
+  encoding = encode(map, places, robot_width, radio(fewest, bytes: 32), depth)
   var received = decode(encoding.packets)
   expect encoding.plan == exact.plan
   expect model.connections(received, robot_width, places)
@@ -166,7 +150,12 @@ test "a scanned building survives a radio that loses, repeats and reorders" (
 ) {
   set_time_limit(120s)
   (map, places) = scanned(degrees, seed)
-  encoding = encode(map, places, robot_width, radio(fewest_packets(map, places) + 2))
+  encoding = encode(
+    map,
+    places,
+    robot_width,
+    radio(fewest_packets(map, places, robot_width, bytes: 32) + 2, bytes: 32),
+  )
   packets = encoding.packets
   var rng = random.new(seed), receiver = Receiver.new(), heard = Set<Int>()
   for _ in packets {

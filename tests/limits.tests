@@ -1,7 +1,8 @@
 // How large a map a receiver takes. Each packet in hex is a whole map of floor.
 
 import codec
-import radiomap { Budget, Grid, Receiver, decode, encode }
+import radiomap { Grid, Receiver, decode, encode }
+import ./support/sending { radio }
 
 fn packet(hex: Str) -> List<u8> { codec.from_hex(hex) else panic("it isn't hex") }
 
@@ -63,7 +64,7 @@ test "a large map's packet is refused as too large, as another map's or as damag
 test "a sender may encode a map that's over a receiver's default limit" {
   set_time_limit(120s)
   map = Grid.filled(4097, 4096, :free)
-  encoding = encode(map, [], 1, Budget { packets: 1, packet_bytes: 32 })
+  encoding = encode(map, [], 1, radio(1, bytes: 32))
   expect encoding.received == map
   expect decode(encoding.packets) fails :map_too_large(16_781_312)
   expect decode(encoding.packets, max_cells: 16_781_312) == map

@@ -1,7 +1,8 @@
 // The floor that leads to unexplored space isn't protected, unless a place is put on it.
 
-import radiomap { Budget, Encoding, Grid, Place, Side, decode, encode }
-import ./model
+import radiomap { Encoding, Grid, Place, Side, decode, encode }
+import ./support/model
+import ./support/sending { radio }
 
 const room = """
   ########????????
@@ -18,7 +19,7 @@ const dock = Place { name: "dock", x: 3, y: 3 }
 const opening = Place { name: "opening", x: 7, y: 3 }
 
 fn send(places: [Place], packets: Size, depth: Side?) -> Encoding {
-  encode(Grid.parse(room), places, 2, Budget { packets, packet_bytes: 14 }, depth)
+  encode(Grid.parse(room), places, 2, radio(packets, bytes: 14), depth)
 }
 
 test "a tight budget can wall off the way to unexplored space, with a depth or without" {

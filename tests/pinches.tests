@@ -1,11 +1,10 @@
 // A place in a pinch has a stop on each side, and the robot can't pass from one to the other.
 
-import radiomap {
-  Budget, BudgetTooSmall, Encoding, Grid, Place, Rect, Route, RoutePlan, Side, encode,
-}
+import radiomap { Encoding, Grid, Place, Rect, Route, RoutePlan, Side, encode }
 import random
-import ./model
-import ./samples
+import ./support/model
+import ./support/samples
+import ./support/sending { radio, send_in_fewest }
 
 // A diagonal wall with a gap at (4, 4), and a way round its far end.
 fn divided_floor() -> Grid {
@@ -22,11 +21,7 @@ const desk = Place { name: "desk", x: 12, y: 2 }
 const bin = Place { name: "bin", x: 2, y: 12 }
 
 fn send(places: [Place], packets: Size) -> Encoding {
-  encode(divided_floor(), places, 2, Budget { packets, packet_bytes: 14 })
-}
-
-fn send_in_fewest(places: [Place]) -> Encoding {
-  send(places, 0) catch BudgetTooSmall(:needs_packets(count)) { send(places, count) }
+  encode(divided_floor(), places, 2, radio(packets, bytes: 14))
 }
 
 fn goes_round(corridor: [Rect]) -> Bool { corridor.any(leg => leg.y + leg.height > 59) }
@@ -51,7 +46,7 @@ test "a place beside a pinch gets only the short route" {
 }
 
 test "places on both sides of a pinch are joined by the way round" {
-  encoding = send_in_fewest([dock, desk, bin])
+  encoding = send_in_fewest(divided_floor(), [dock, desk, bin], 2, bytes: 14)
   expect encoding.plan.groups == [["dock", "desk", "bin"]] and encoding.plan.routes.size == 2
   expect encoding.plan.routes.count(route => goes_round(route.corridor)) == 1
   expect model.connections(encoding.received, 2, [dock, desk, bin]).size == 6
@@ -68,12 +63,12 @@ test "the way round isn't kept for places in pinches that short routes can join"
     else => [bin] + in_gaps
   }
 
-  routes = encode(map, places, 2, Budget { packets: 100, packet_bytes: 14 }).plan.routes
+  routes = encode(map, places, 2, radio(100, bytes: 14)).plan.routes
   expect routes.size == places.size - 1 and not routes.any(route => goes_round(route.corridor))
 }
 
 fn plan_in_corners(places: [Place]) -> RoutePlan {
-  encode(Grid.parse("..#\n...\n#.."), places, 2, Budget { packets: 1, packet_bytes: 32 }).plan
+  encode(Grid.parse("..#\n...\n#.."), places, 2, radio(1, bytes: 32)).plan
 }
 
 test "places that are joined on both sides of a pinch are one group, with one route" {
@@ -91,7 +86,7 @@ test "a group that's joined on both sides of a wall keeps the shorter route" {
   above = Rect { x: 13, y: 12, width: 40, height: 1 }
   map.fill(each(above, Rect { x: 12, y: 13, width: 1, height: 40 }), :blocked)
   places = [dock, Place { name: "desk", x: 20, y: 20 }]
-  plan = encode(map, places, 2, Budget { packets: 100, packet_bytes: 14 }).plan
+  plan = encode(map, places, 2, radio(100, bytes: 14)).plan
   expect plan.groups == [["dock", "desk"]] and plan.routes.size == 1
   expect plan.routes[0].corridor.all(leg => max(leg.x + leg.width, leg.y + leg.height) < 53)
 }
@@ -122,7 +117,7 @@ test "the way round a pinch may be a route from its place to itself" {
   var map = Grid.filled(8, 8, :free)
   for i in [0, 1, 2, 3, 5] { map.set(i, i, :blocked) }
   places = [dock, Place { ..desk, x: 2, y: 0 }, Place { ..bin, x: 0, y: 2 }]
-  plan = encode(map, places, 2, Budget { packets: 1, packet_bytes: 32 }).plan
+  plan = encode(map, places, 2, radio(1, bytes: 32)).plan
   expect plan.groups == [["dock", "desk", "bin"]]
   expect plan.routes.map(route => [route.from, route.to].sorted()).sorted()
     == [["bin", "dock"], ["desk", "dock"], ["dock", "dock"]]
@@ -185,7 +180,7 @@ test "a group is listed once, with routes that join it and are all needed" (seed
   var rng = random.new(seed)
   width = 2 + rng.below(3)
   (map, places) = samples.random_pinches(edit rng, width)
-  plan = encode(map, places, width, Budget { packets: 1000, packet_bytes: 32 }).plan
+  plan = encode(map, places, width, radio(1000, bytes: 32)).plan
   links = plan.routes.map(route => link_of(route, map, width, places))
   expect links.all(link => plan.groups.has(link.group))
   for group in plan.groups {

@@ -1,10 +1,11 @@
 // Where the robot stands to visit a place.
 
-import radiomap { Budget, Grid, Place, Rect, Side, encode }
+import radiomap { Grid, Place, Rect, Side, encode }
+import ./support/sending { radio }
 
 fn stops_on(map: Grid, robot_width: Side, x: Int, y: Int) -> List<Rect> {
   places = [Place { name: "dock", x, y }]
-  encode(map, places, robot_width, Budget { packets: 1, packet_bytes: 32 }).plan.stops
+  encode(map, places, robot_width, radio(1, bytes: 32)).plan.stops
 }
 
 fn square(x: Int, y: Int, side: Side) -> Rect { Rect { x, y, width: side, height: side } }

@@ -1,7 +1,7 @@
 // Slow and obvious versions of the spec's terms, which use only the package's data types.
 
-import ../core/grid { Cell, Grid, Rect }
-import ../core/route_plan { Place }
+import ../../core/grid { Cell, Grid, Rect }
+import ../../core/route_plan { Place }
 
 // Whether a robot whose top left cell is (x, y) covers only free cells.
 pub fn fits(map: Grid, robot_width: Int, x: Int, y: Int) -> Bool {

@@ -1,8 +1,8 @@
 // Maps for the tests to work on.
 
 import random
-import ../core/grid { Cell, Grid, Rect, Side }
-import ../core/route_plan { Place }
+import ../../core/grid { Cell, Grid, Rect, Side }
+import ../../core/route_plan { Place }
 
 // Returns a floor with walls, clutter and unexplored patches. It's mostly free, so that a robot can
 // often get somewhere.
