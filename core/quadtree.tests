@@ -38,8 +38,6 @@ fn random_input(edit rng: random.Rng, longest: Int) -> (Grid, Side?) {
   }
 }
 
-fn floor_of(map: Grid) -> Int { map.cells.count(cell => cell == :free) }
-
 // Tries every way to merge a square, and returns the most floor that each number of bits can keep.
 // The cells in `kept` have to stay unknown.
 fn every_choice(map: Grid, kept: [(Int, Int)], x: Int, y: Int, side: Int) -> Map<Int, Int> {
@@ -116,7 +114,7 @@ test "when a merge ends, no other choice keeps more floor in as few bits" (seed:
   choices = every_choice(map, model.kept_unknown(map, depth), 0, 0, 1 << tree.layout.levels)
   for stage in [0] + ends_of_merges(Survey.new(map, depth)) {
     bits = tree.bits_at(stage)
-    floor = floor_of(tree.map_at(stage))
+    floor = model.floor_area(tree.map_at(stage))
     expect choices.get(bits) == floor
     expect choices.all((other_bits, other_floor) => other_bits > bits or other_floor <= floor)
   }

@@ -69,9 +69,7 @@ test "the corridors are free, and by themselves join all that the map does" (see
   expect found.cut_off
     == places.map(place => place.name).filter(name => not expected.any(pair => pair.0 == name))
 
-  var corridors = Grid.filled(map.width, map.height, :blocked)
-  for rect in found.protected_floor() { corridors.fill(rect, :free) }
-
+  corridors = model.with_only_floor(map, found.protected_floor())
   for i, cell in corridors.cells { expect cell != :free or map.cells[i] == :free }
   expect model.connections(corridors, robot_width, places) == expected
 }

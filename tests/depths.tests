@@ -6,18 +6,6 @@ import ./support/model
 import ./support/samples
 import ./support/sending { fewest_packets, radio }
 
-// Returns each such cell as a rectangle, in reading order.
-fn cells_of_kind(map: Grid, kind: Cell) -> List<Rect> {
-  all = List.filled_by(map.cells.size, i => Rect {
-    x: i % map.width,
-    y: i / map.width,
-    width: 1,
-    height: 1,
-  })
-
-  all.filter(cell => map.at(cell.x, cell.y) == kind)
-}
-
 // The door, on the east side, hasn't been explored.
 fn round_room() -> Grid {
   var map = Grid.filled(256, 256, :unknown)
@@ -114,8 +102,9 @@ test "at every budget and depth, only what may be given up is, and in order" (se
   near = model.near_cells(map, depth)
 
   // The map with all that can become wall as wall, and with just the hidden space that can.
-  most = model.walled_in(map, near, exact.plan.protected_floor())
-  all_floor = model.walled_in(map, near, cells_of_kind(map, :free))
+  protected = exact.plan.protected_floor().flat_map(rect => model.cells_of(rect))
+  most = model.walled_in(map, near.union(Set.of(protected)))
+  all_floor = model.walled_in(map, near.union(Set.of(model.cells_of_kind(map, :free))))
   enough_for_floor = encode(all_floor, [], 1, radio(100_000, packet_bytes)).packets.size
 
   fewest = fewest_packets(map, places, robot_width, packet_bytes, depth)
@@ -150,21 +139,15 @@ test "the hidden cells reported are exactly the unknown cells that arrive as wal
   count = fewest_packets(map, [], 1, bytes: 14, depth: depth) + rng.below(8)
   encoding = encode(map, [], 1, radio(count, bytes: 14), depth)
   received = decode(encoding.packets)
-  walled = cells_of_kind(map, :unknown).filter(cell => received.at(cell.x, cell.y) == :blocked)
+  walled = model.cells_of_kind(map, :unknown).filter(((x, y)) => received.at(x, y) == :blocked)
   expect encoding.hidden_given_up.all(strip => strip.height == 1)
-  expect encoding.hidden_given_up.flat_map(strip => List.filled_by(strip.width, i => Rect {
-    ..strip,
-    x: strip.x + i,
-    width: 1,
-  })) == walled
-
+  expect encoding.hidden_given_up.flat_map(strip => model.cells_of(strip)) == walled
   expect encoding.hidden_area_given_up() == walled.size
-  expect encoding.sacrificed_area()
-    == map.cells.count(cell => cell == :free) - received.cells.count(cell => cell == :free)
+  expect encoding.sacrificed_area() == model.floor_area(map) - model.floor_area(received)
 
   picture = encoding.picture()
   expect picture.count("+") == walled.size
-  expect walled.all(cell => picture.bytes[cell.y * (map.width + 1) + cell.x] == '+')
+  expect walled.all(((x, y)) => picture.bytes[y * (map.width + 1) + x] == '+')
 }
 
 test "on a long map, every packet is used if they're a byte more than the smallest" (seed: u32) {

@@ -214,8 +214,7 @@ test "generated doorways arrive as they are, in as few packets as the model need
   too_few = radio(fewest - 1, packet_bytes)
   expect encode(map, spots, robot_width, too_few, depth, doorways) fails :needs_packets(fewest)
 
-  all_cells = model.cells_of(Rect { x: 0, y: 0, width: map.width, height: map.height })
-  all_floor = Set.of(all_cells.filter(((x, y)) => map.at(x, y) == :free))
+  all_floor = Set.of(model.cells_of_kind(map, :free))
   enough_for_floor = encode(model.coarsest(map, kept.union(all_floor)), [], 1, plenty).packets.size
 
   var coarser = Grid.filled(map.width, map.height, :blocked)

@@ -223,8 +223,7 @@ test "the sacrificed floor is exactly what the receiver doesn't get" (seed: u32)
   )
   var restored = decode(encoding.packets)
   expect restored == encoding.received
-  expect encoding.sacrificed_area()
-    == map.cells.count(cell => cell == :free) - restored.cells.count(cell => cell == :free)
+  expect encoding.sacrificed_area() == model.floor_area(map) - model.floor_area(restored)
 
   for strip in encoding.sacrificed { restored.fill(strip, :free) }
   expect restored == map
@@ -275,8 +274,7 @@ test "wide robots and many places, on maps of a hundred cells a side" (seed: u32
 
   // Each corridor is enough by itself.
   for route in encoding.plan.routes {
-    var corridor = Grid.filled(map.width, map.height, :blocked)
-    for leg in route.corridor { corridor.fill(leg, :free) }
+    corridor = model.with_only_floor(map, route.corridor)
     ends = places.filter(place => place.name == route.from or place.name == route.to)
     expect route.from == route.to
       or model.connections(corridor, robot_width, ends).has((route.from, route.to))

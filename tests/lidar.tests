@@ -92,8 +92,6 @@ fn scanned(degrees: Int, seed: u32, wall_width: Int = 1) -> (Grid, List<Place>) 
   (map, places)
 }
 
-fn count_of(map: Grid, kind: Cell) -> Int { map.cells.count(cell => cell == kind) }
-
 test "a scanned building keeps its connections, in the fewest packets and in more" {
   set_time_limit(120s)
   (degrees, seed) = each((3, 1), (17, 2), (45, 3), (118, 4))
@@ -113,7 +111,7 @@ test "a scanned building keeps its connections, in the fewest packets and in mor
 
     var received = decode(encoding.packets)
     expect model.connections(received, robot_width, places) == connections
-    expect encoding.sacrificed_area() == count_of(map, :free) - count_of(received, :free)
+    expect encoding.sacrificed_area() == model.floor_area(map) - model.floor_area(received)
     for strip in encoding.sacrificed { received.fill(strip, :free) }
     expect received == map
   }

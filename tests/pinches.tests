@@ -123,11 +123,8 @@ test "the way round a pinch may be a route from its place to itself" {
     == [["bin", "dock"], ["desk", "dock"], ["dock", "dock"]]
 
   has_way_round = each(true, false)
-  var corridors = Grid.filled(8, 8, :blocked)
-  for route in plan.routes.filter(route => has_way_round or route.from != route.to) {
-    for leg in route.corridor { corridors.fill(leg, :free) }
-  }
-
+  routes = plan.routes.filter(route => has_way_round or route.from != route.to)
+  corridors = model.with_only_floor(map, routes.flat_map(route => route.corridor))
   expect model.connections(corridors, 2, places).has(("desk", "bin")) == has_way_round
 }
 
@@ -193,8 +190,7 @@ test "a group is listed once, with routes that join it and are all needed" (seed
     }
   }
 
-  var protected = Grid.filled(map.width, map.height, :blocked)
-  for rect in plan.protected_floor() { protected.fill(rect, :free) }
+  protected = model.with_only_floor(map, plan.protected_floor())
   expect model.connections(protected, width, places) == model.connections(map, width, places)
   expect plan.stops.size == places.sum(place => model.sides(map, width, place.x, place.y).size)
 }

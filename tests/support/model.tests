@@ -102,15 +102,12 @@ pub fn near_cells(map: Grid, depth: Int) -> Set<(Int, Int)> {
 // Returns the unknown cells that aren't hidden, which with no depth is all of them.
 pub fn kept_unknown(map: Grid, depth: Int?) -> List<(Int, Int)> {
   if depth is some(steps) { return near_cells(map, steps).keys() }
-  List
-    .filled_by(map.cells.size, i => (i % map.width, i / map.width))
-    .filter(((x, y)) => map.at(x, y) == :unknown)
+  cells_of_kind(map, :unknown)
 }
 
-// Fills with wall each nested square that has a wall, no near cell and none of the protected floor.
-pub fn walled_in(map: Grid, near: Set<(Int, Int)>, protected: [Rect]) -> Grid {
-  var kept = copy near, walled = copy map
-  for rect in protected { kept.extend(cells_of(rect)) }
+// Fills with wall each nested square that has a wall and none of the kept cells.
+pub fn walled_in(map: Grid, kept: Set<(Int, Int)>) -> Grid {
+  var walled = copy map
   for square in nested_squares(map) {
     cells = cells_of(square)
     if cells.any(((x, y)) => map.at(x, y) == :blocked) and not cells.any(cell => kept.has(cell)) {
@@ -155,4 +152,19 @@ fn nested_squares(map: Grid) -> List<Rect> {
 
 pub fn cells_of(rect: Rect) -> List<(Int, Int)> {
   List.filled_by(rect.width * rect.height, i => (rect.x + i % rect.width, rect.y + i / rect.width))
+}
+
+// Returns each such cell of the map, in reading order.
+pub fn cells_of_kind(map: Grid, kind: Cell) -> List<(Int, Int)> {
+  whole = Rect { x: 0, y: 0, width: map.width, height: map.height }
+  cells_of(whole).filter(((x, y)) => map.at(x, y) == kind)
+}
+
+pub fn floor_area(map: Grid) -> Int { map.cells.count(cell => cell == :free) }
+
+// Returns a map of the same size whose only floor is these rectangles.
+pub fn with_only_floor(map: Grid, rects: [Rect]) -> Grid {
+  var walled = Grid.filled(map.width, map.height, :blocked)
+  for rect in rects { walled.fill(rect, :free) }
+  walled
 }
