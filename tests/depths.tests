@@ -1,27 +1,110 @@
-// Exploring depths, on a round room and on generated maps.
+// Exploring depths, and the hidden space that they let a sender give up.
 
+import codec
 import radiomap { Cell, Grid, Place, Receiver, Rect, Side, decode, encode }
 import random
+import sim
+import tasks
 import ./support/model
-import ./support/samples
+import ./support/samples { cupboard, round_room }
 import ./support/sending { fewest_packets, radio }
 
-// The door, on the east side, hasn't been explored.
-fn round_room() -> Grid {
-  var map = Grid.filled(256, 256, :unknown)
-  for y in 0..256 {
-    for x in 0..256 {
-      squared = (x - 128) * (x - 128) + (y - 128) * (y - 128)
-      is_door = x > 128 and 118 <= y <= 138
-      if squared < 100 * 100 {
-        map.set(x, y, :free)
-      } else if squared < 102 * 102 and not is_door {
-        map.set(x, y, :blocked)
-      }
-    }
-  }
+test "with a depth, the inside of a cupboard is sent as wall and reported" {
+  expect encode(cupboard(), [], 1, radio(1, bytes: 12)) fails :needs_packets(3)
 
+  encoding = encode(cupboard(), [], 1, radio(1, bytes: 12), exploring_depth: each(1, 32_768))
+  var expected = Grid.filled(8, 8, :free)
+  expected.fill(Rect { x: 4, y: 4, width: 4, height: 4 }, :blocked)
+  expect decode(encoding.packets) == expected
+  expect encoding.sacrificed == [] and encoding.sacrificed_area() == 0
+  expect encoding.hidden_area_given_up() == 4
+  expect encoding.hidden_given_up
+    == [Rect { x: 5, y: 5, width: 2, height: 1 }, Rect { x: 5, y: 6, width: 2, height: 1 }]
+
+  expect encoding.picture() == """
+    ........
+    ........
+    ........
+    ........
+    ....####
+    ....#++#
+    ....#++#
+    ....####
+    """
+}
+
+test "if the exact map fits, a depth changes nothing" {
+  encoding = encode(cupboard(), [], 1, radio(1, bytes: 15), exploring_depth: 1)
+  expect decode(encoding.packets) == cupboard()
+  expect encoding.sacrificed == [] and encoding.hidden_given_up == []
+  expect encoding.hidden_area_given_up() == 0 and encoding.picture() == "{cupboard()}"
+
+  plain = encode(cupboard(), [], 1, radio(1, bytes: 15))
+  expect plain.packets.map(packet => codec.hex(packet)) == ["c565275dada9445df303b68131c608"]
+  expect plain == encoding
+}
+
+fn cupboard_with_gap() -> Grid {
+  var map = cupboard()
+  map.set(5, 4, :unknown)
   map
+}
+
+test "the deeper a gap is explored, the more packets it needs" {
+  (depth, count) = each((1, 4), (2, 4), (3, 5), (4, 6))
+  nothing = radio(0, bytes: 11)
+  expect encode(cupboard_with_gap(), [], 1, nothing, depth) fails :needs_packets(count)
+  expect encode(cupboard_with_gap(), [], 1, nothing) fails :needs_packets(6)
+}
+
+test "the cells near a gap arrive unknown" {
+  encoding = encode(cupboard_with_gap(), [], 1, radio(5, bytes: 11), 3)
+  received = decode(encoding.packets)
+  expect encoding.sacrificed == []
+  for (x, y) in [(5, 4), (5, 5), (6, 5), (5, 6)] { expect received.at(x, y) == :unknown }
+}
+
+test "a cell that meets floor only at a corner is hidden" {
+  var map = cupboard()
+  map.set(4, 4, :free)
+  expect encode(map, [], 1, radio(1, bytes: 13)) fails :needs_packets(2)
+  expect encode(map, [], 1, radio(1, bytes: 13), 32_768).sacrificed
+    == [Rect { x: 4, y: 4, width: 1, height: 1 }]
+
+  roomier = encode(map, [], 1, radio(1, bytes: 14), 32_768)
+  expect roomier.sacrificed == [] and decode(roomier.packets).at(5, 5) == :unknown
+}
+
+test "hidden space with no wall stays unknown" {
+  map = Grid.filled(300, 200, :unknown)
+  encoding = encode(map, [], 1, radio(1, bytes: 32), exploring_depth: 1)
+  expect decode(encoding.packets) == map
+  expect encoding.sacrificed == [] and encoding.hidden_given_up == []
+}
+
+test "encodings that send the same differ if they gave up different hidden space" {
+  var smaller = cupboard()
+  smaller.set(5, 5, :blocked)
+  first = encode(cupboard(), [], 1, radio(1, bytes: 12), 1)
+  second = encode(smaller, [], 1, radio(1, bytes: 12), 1)
+  expect first.packets == second.packets and first != second
+}
+
+test "a depth doesn't change the smallest packet allowed" {
+  too_small = radio(1, bytes: 10)
+  expect encode(cupboard(), [], 1, too_small) fails :needs_packet_bytes(11)
+  expect encode(cupboard(), [], 1, too_small, each(1, 32_768)) fails :needs_packet_bytes(11)
+}
+
+test "a depth that's out of range panics, as such a robot width does" {
+  bad: Int = each(-1, 0, 32_769)
+  sim.allow_panics(2)
+  expect tasks.isolated(
+    () => encode(cupboard(), [], bad, radio(1, bytes: 32)).packets
+  ) fails tasks.StopReport { .. }
+  expect tasks.isolated(
+    () => encode(cupboard(), [], 1, radio(1, bytes: 32), bad).packets
+  ) fails tasks.StopReport { .. }
 }
 
 test "a depth that reaches everywhere saves nothing" {
@@ -51,26 +134,6 @@ test "a round room gives up its hidden space first, and keeps its route" {
   roomier = encode(map, places, 7, radio(25, bytes: 32), 1)
   expect roomier.sacrificed_area() == 0 and roomier.hidden_area_given_up() > 0
   expect decode(encode(map, places, 7, radio(39, bytes: 32), 1).packets) == map
-}
-
-test "a round room keeps a doorway in one packet" {
-  map = round_room()
-  doorway = Rect { x: 208, y: 118, width: 20, height: 21 }
-  is_named = each(false, true)
-  doorways: List<Rect> = if is_named { [doorway] } else { [] }
-  received = decode(encode(map, [], 7, radio(1, bytes: 32), 1, doorways).packets)
-  expect model.cells_of(doorway).count(((x, y)) => received.at(x, y) == :free)
-    == if is_named { 420 } else { 356 }
-
-  expect model.near_cells(map, 1).count(((x, y)) => received.at(x, y) == :unknown) == 21
-}
-
-test "a doorway that nearly fills a round room needs more packets" {
-  doorways = [Rect { x: 58, y: 58, width: 141, height: 141 }]
-  expect encode(round_room(), [], 7, radio(1, bytes: 32), 1, doorways) fails :needs_packets(4)
-  expect encode(round_room(), [], 7, radio(1, bytes: 32), doorways: doorways) fails :needs_packets(
-    26
-  )
 }
 
 test "a lost packet's area is unknown, even where it was given up" {

@@ -1,10 +1,10 @@
-// Named doorways, between two rooms and on generated maps.
+// Named doorways.
 
 import codec
 import radiomap { DoorwayError, Grid, Place, Rect, Side, decode, encode }
 import random
 import ./support/model
-import ./support/samples
+import ./support/samples { cupboard, round_room }
 import ./support/sending { radio }
 
 fn rooms() -> Grid {
@@ -28,7 +28,7 @@ const places: List<Place> = [
 const upper = Rect { x: 6, y: 1, width: 3, height: 2 }
 const lower = Rect { x: 6, y: 5, width: 3, height: 2 }
 
-test "with no doorways, or just one on the route, the packet is what it was before doorways" {
+test "with no doorways, or just one on the route, the packet is the same, byte for byte" {
   plain = encode(rooms(), places, 2, radio(1, bytes: 16))
   expect plain.packets.map(packet => codec.hex(packet)) == ["9e6b053f20a3d8c4f407c04c6a2a6b01"]
   expect plain.sacrificed_area() == 14
@@ -56,13 +56,12 @@ test "a doorway off the route asks for another packet, and isn't closed" {
 }
 
 test "a doorway is kept with no places, while other floor is sacrificed" {
-  encoding = encode(rooms(), [], 2, radio(1, bytes: 16), doorways: [lower])
+  budget = radio(1, bytes: 16)
+  encoding = encode(rooms(), [], 2, budget, doorways: [lower])
   received = decode(encoding.packets)
   expect encoding.sacrificed_area() > 0
   expect model.cells_of(lower).all(((x, y)) => received.at(x, y) == :free)
-  expect encode(rooms(), [], 2, radio(1, bytes: 16), doorways: [upper, lower]) fails :needs_packets(
-    2
-  )
+  expect encode(rooms(), [], 2, budget, doorways: [upper, lower]) fails :needs_packets(2)
 }
 
 test "doorways that overlap and repeat are the same as one that covers their cells" {
@@ -155,6 +154,41 @@ test "a doorway arrives as floor, but the way out of it isn't protected" {
   expect encoding.sacrificed.flat_map(strip => model.cells_of(strip)) == [(9, 4), (8, 5), (9, 5)]
 }
 
+test "a doorway of one cell is kept, though hidden space could go with it" {
+  var map = cupboard()
+  map.set(4, 4, :free)
+  corner = [Rect { x: 4, y: 4, width: 1, height: 1 }]
+  expect encode(map, [], 1, radio(1, bytes: 13), 32_768, corner) fails :needs_packets(2)
+  expect decode(encode(map, [], 1, radio(1, bytes: 14), 32_768, corner).packets).at(4, 4) == :free
+}
+
+test "a doorway in hidden space isn't walled in" {
+  inside = [Rect { x: 5, y: 5, width: 1, height: 1 }]
+  expect encode(cupboard(), [], 1, radio(1, bytes: 12), 1, inside) fails :needs_packets(2)
+
+  encoding = encode(cupboard(), [], 1, radio(1, bytes: 14), 1, inside)
+  expect decode(encoding.packets).at(5, 5) == :unknown and encoding.hidden_area_given_up() > 0
+}
+
+test "a round room keeps a doorway in one packet" {
+  map = round_room()
+  doorway = Rect { x: 208, y: 118, width: 20, height: 21 }
+  is_named = each(false, true)
+  doorways: List<Rect> = if is_named { [doorway] } else { [] }
+  received = decode(encode(map, [], 7, radio(1, bytes: 32), 1, doorways).packets)
+  expect model.cells_of(doorway).count(((x, y)) => received.at(x, y) == :free)
+    == if is_named { 420 } else { 356 }
+
+  expect model.near_cells(map, 1).count(((x, y)) => received.at(x, y) == :unknown) == 21
+}
+
+test "a doorway that nearly fills a round room needs more packets" {
+  doorways = [Rect { x: 58, y: 58, width: 141, height: 141 }]
+  budget = radio(1, bytes: 32)
+  expect encode(round_room(), [], 7, budget, 1, doorways) fails :needs_packets(4)
+  expect encode(round_room(), [], 7, budget, doorways: doorways) fails :needs_packets(26)
+}
+
 test "the first bad doorway is reported, after bad places and before the budget" {
   too_wide = Rect { x: 14, y: 6, width: 3, height: 2 }
   empty = Rect { x: 0, y: 0, width: 0, height: 2 }
@@ -181,9 +215,8 @@ test "a bad doorway is a failure, however large its numbers are" {
     Rect { x: bad, y: bad, width: bad, height: bad },
   )
 
-  expect encode(rooms(), places, 2, radio(2, bytes: 16), doorways: [doorway]) fails DoorwayError {
-    index: 0,
-  }
+  budget = radio(2, bytes: 16)
+  expect encode(rooms(), places, 2, budget, doorways: [doorway]) fails DoorwayError { index: 0 }
 }
 
 test "a bad doorway's message gives its position" {

@@ -4,6 +4,38 @@ import random
 import ../../core/grid { Cell, Grid, Rect, Side }
 import ../../core/route_plan { Place }
 
+// The cupboard is small enough to work out by hand.
+pub fn cupboard() -> Grid {
+  Grid.parse("""
+    ........
+    ........
+    ........
+    ........
+    ....####
+    ....#??#
+    ....#??#
+    ....####
+    """)
+}
+
+// The door, on the east side, hasn't been explored.
+pub fn round_room() -> Grid {
+  var map = Grid.filled(256, 256, :unknown)
+  for y in 0..256 {
+    for x in 0..256 {
+      squared = (x - 128) * (x - 128) + (y - 128) * (y - 128)
+      is_door = x > 128 and 118 <= y <= 138
+      if squared < 100 * 100 {
+        map.set(x, y, :free)
+      } else if squared < 102 * 102 and not is_door {
+        map.set(x, y, :blocked)
+      }
+    }
+  }
+
+  map
+}
+
 // Returns a floor with walls, clutter and unexplored patches. It's mostly free, so that a robot can
 // often get somewhere.
 pub fn random_map(edit rng: random.Rng, max_side: Int) -> Grid {
