@@ -185,7 +185,7 @@ them overwrite what a robot has seen for itself. Only the sender has the report 
 
 A smaller depth never needs more packets. To see what one needs, ask with a budget of 0 packets. These
 are the counts for a simulated lidar scan of a building 12 m by 8 m, at 5 cm to a cell, with walls two
-cells thick, six places, a robot 7 wide and 32-byte packets (tests/lidar.tests):
+cells thick, six places, a robot 7 wide and 32-byte packets (tests/depths.tests):
 
 | Depth | Fewest packets | Fewest that keep all the floor |
 |-:|-:|-:|

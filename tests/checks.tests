@@ -3,6 +3,7 @@
 import codec
 import radiomap { Grid, Receiver, Rect, decode, encode }
 import random
+import ./support/samples
 import ./support/sending { radio }
 
 // A walled room of 32 cells a side, with a box whose top left cell is (x, y).
@@ -104,4 +105,25 @@ test "packets that are reversed, padded and repeated are all accepted" {
   }
 
   expect receiver.is_complete() and receiver.map == room(16, 7)
+}
+
+test "a receiver ignores damaged and stale packets among padded and repeated ones" {
+  var rng = random.new(each(0..20))
+  map = samples.random_rooms(edit rng)
+  var earlier = copy map
+  earlier.set(rng.below(map.width), rng.below(map.height), :unknown)
+  packets = encode(map, [], 1, radio(100_000, bytes: 20)).packets
+  stale = encode(earlier, [], 1, radio(100_000, bytes: 20)).packets
+
+  var receiver = Receiver.new(), shuffled = packets + packets
+  rng.shuffle(edit shuffled)
+  for bytes in shuffled {
+    var damaged = copy bytes
+    damaged[rng.below(bytes.size)] ^= u8(1 + rng.below(255))
+    expect receiver.add(damaged) fails :damaged
+    receiver.add(bytes + List.filled(rng.below(3), u8(0)))
+    expect receiver.add(stale[rng.below(stale.size)]) fails :other_map
+  }
+
+  expect receiver.is_complete() and receiver.map == map
 }

@@ -1,10 +1,11 @@
 // Exploring depths, and the hidden space that they let a sender give up.
 
 import codec
-import radiomap { Cell, Grid, Place, Receiver, Rect, Side, decode, encode }
+import radiomap { Cell, Grid, Place, Rect, Side, decode, encode }
 import random
 import sim
 import tasks
+import ./support/lidar
 import ./support/model
 import ./support/samples { cupboard, round_room }
 import ./support/sending { fewest_packets, radio }
@@ -136,21 +137,28 @@ test "a round room gives up its hidden space first, and keeps its route" {
   expect decode(encode(map, places, 7, radio(39, bytes: 32), 1).packets) == map
 }
 
-test "a lost packet's area is unknown, even where it was given up" {
+// README.md quotes these counts.
+test "a depth saves packets on a scan, and keeps its connections and near cells" {
   set_time_limit(120s)
-  encoding = encode(round_room(), [], 7, radio(25, bytes: 32), 1)
-  expect encoding.packets.size == 25
-  whole = decode(encoding.packets)
-  for index in 0..25 {
-    var rest = copy encoding.packets, receiver = Receiver.new(), rng = random.new(u32(index))
-    lost = decode([rest.remove(index)])
-    rng.shuffle(edit rest)
-    for bytes in rest { receiver.add(bytes) }
-    expect not receiver.is_complete() and receiver.map != whole
-    for i, cell in receiver.map.cells {
-      expect cell == if lost.cells[i] == :unknown { whole.cells[i] } else { Cell.unknown }
-    }
-  }
+  (map, places) = lidar.scanned(17, 2, wall_width: 2)
+  width = lidar.robot_width
+  exact = encode(map, places, width, radio(100_000, bytes: 32))
+  expect (fewest_packets(map, places, width, bytes: 32), exact.packets.size) == (51, 117)
+
+  (depth, fewest, with_all_floor) = each((20, 44, 114), (7, 39, 112), (1, 34, 109))
+  expect fewest_packets(map, places, width, bytes: 32, depth: depth) == fewest
+  expect encode(map, places, width, radio(with_all_floor, bytes: 32), depth).sacrificed == []
+  expect encode(map, places, width, radio(with_all_floor - 1, bytes: 32), depth).sacrificed != []
+
+  encoding = encode(map, places, width, radio(fewest, bytes: 32), depth)
+  var received = decode(encoding.packets)
+  expect encoding.plan == exact.plan
+  expect model.connections(received, width, places) == model.connections(map, width, places)
+
+  expect model.near_cells(map, depth).all(((x, y)) => received.at(x, y) == :unknown)
+  for strip in encoding.sacrificed { received.fill(strip, :free) }
+  for strip in encoding.hidden_given_up { received.fill(strip, :unknown) }
+  expect received == map
 }
 
 test "at every budget and depth, only what may be given up is, and in order" (seed: u32) {

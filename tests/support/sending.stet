@@ -1,4 +1,4 @@
-// Budgets for the tests. This isn't a .tests file, since test/large_maps.stet is built with it.
+// Ways to call `encode`. This isn't a .tests file, since test/large_maps.stet is built with it.
 
 import radiomap { Budget, BudgetTooSmall, Encoding, Grid, Place, Rect, Side, encode }
 
@@ -37,4 +37,10 @@ pub fn send_in_fewest(
 ) -> Encoding {
   fewest = fewest_packets(map, places, robot_width, bytes, depth, doorways)
   encode(map, places, robot_width, radio(fewest, bytes), depth, doorways)
+}
+
+// Returns the message that `encode` fails with, for a robot 1 wide.
+pub fn refusal(map: Grid, places: [Place], budget: Budget) -> Text? {
+  _ = encode(map, places, 1, budget) catch problem { return "{problem}" }
+  none
 }
