@@ -2,8 +2,10 @@
 
 pub module
 
+import ./core/budget
 import ./core/encoder
 import ./core/grid
+import ./core/input
 import ./core/receiver
 import ./core/route_plan
 import ./core/stops
@@ -16,13 +18,13 @@ pub type Rect = grid.Rect
 pub type Side = grid.Side
 
 pub type Place = route_plan.Place
-pub type PlaceError = encoder.PlaceError
-pub type DoorwayError = encoder.DoorwayError
+pub type PlaceError = input.PlaceError
+pub type DoorwayError = input.DoorwayError
 pub type Route = route_plan.Route
 pub type RoutePlan = route_plan.RoutePlan
 
-pub type Budget = encoder.Budget
-pub type BudgetTooSmall = encoder.BudgetTooSmall
+pub type Budget = budget.Budget
+pub type BudgetTooSmall = budget.BudgetTooSmall
 pub type Encoding = encoder.Encoding
 
 pub type PacketError = receiver.PacketError
@@ -73,10 +75,10 @@ pub fn encode(
 
   // It only fails for a bad place, then for a bad doorway, or by asking for more than the budget
   // has.
-  claim (fails PlaceError) == not encoder.are_valid(map, places)
+  claim (fails PlaceError) == not input.are_valid_places(map, places)
   claim (fails DoorwayError)
-    == (encoder.are_valid(map, places) and not encoder.are_valid_doorways(map, doorways))
-  claim if fails DoorwayError(problem) { encoder.is_first_bad(map, doorways, problem.index) }
+    == (input.are_valid_places(map, places) and not input.are_valid_doorways(map, doorways))
+  claim if fails DoorwayError(problem) { input.is_first_bad_doorway(map, doorways, problem.index) }
   claim if fails BudgetTooSmall(:needs_packets(count)) { count > budget.packets }
   claim if fails BudgetTooSmall(:needs_packet_bytes(size)) { budget.packet_bytes < size <= 19 }
 

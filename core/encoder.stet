@@ -2,7 +2,12 @@
 
 part proofs/encoder
 
+import ./budget { Budget, BudgetTooSmall, check_packet_bytes, first_stage_that_fits }
 import ./grid { Cell, Grid, Rect, Side }
+import ./input {
+  DoorwayError, PlaceError, are_valid_doorways, are_valid_places, check_doorways, check_places,
+  is_first_bad_doorway,
+}
 import ./packet { Broadcast }
 import ./poses { Poses }
 import ./quadtree { Quadtree }
@@ -11,44 +16,8 @@ import ./route_plan { Place, RoutePlan }
 import ./routes
 import ./sacrifice
 import ./squares { Layout }
-import ./stops { max_stops, too_many_places }
+import ./stops { too_many_places }
 import ./survey { Survey }
-
-// The most that may be sent: this many packets, each of up to this many bytes.
-pub data Budget { packets: Size, packet_bytes: Size }
-
-// The count is the least that would do. The size has room for any tile of a map with these sides.
-pub type BudgetTooSmall = needs_packets(Int) | needs_packet_bytes(Int)
-
-pub BudgetTooSmall is Shown {
-  fn text(self) -> Text {
-    match self {
-      :needs_packets(count) =>
-        "the budget is too small: this map needs {count.with_noun("packet", "packets")}"
-      :needs_packet_bytes(size) => "the budget is too small: this map needs packets of {size} bytes"
-    }
-  }
-}
-
-pub type PlaceError = off_map(Text) | same_name(Text)
-
-pub PlaceError is Shown {
-  fn text(self) -> Text {
-    match self {
-      :off_map(name) => "the place {name} is off the map"
-      :same_name(name) => "there's more than one place named {name}"
-    }
-  }
-}
-
-// The first doorway that has no cells or isn't wholly on the map, by its position in the list.
-pub data DoorwayError { index: Size }
-
-pub DoorwayError is Shown {
-  fn text(self) -> Text {
-    "doorway {@index} has to be at least 1 by 1, and wholly on the map"
-  }
-}
 
 pub type Encoding {
   pub readonly packets: List<List<u8>>,
@@ -157,16 +126,17 @@ pub fn encode(
   claim if succeeds { result.plan.has_true_routes(robot_width, places) }
   claim if succeeds { result.plan.has_true_groups(map, robot_width, places) }
   claim if succeeds { result.plan.lists_groups_once() }
-  claim (fails PlaceError) == not are_valid(map, places)
-  claim (fails DoorwayError) == (are_valid(map, places) and not are_valid_doorways(map, doorways))
-  claim if fails DoorwayError(problem) { is_first_bad(map, doorways, problem.index) }
+  claim (fails PlaceError) == not are_valid_places(map, places)
+  claim (fails DoorwayError)
+    == (are_valid_places(map, places) and not are_valid_doorways(map, doorways))
+  claim if fails DoorwayError(problem) { is_first_bad_doorway(map, doorways, problem.index) }
   claim if fails BudgetTooSmall(:needs_packets(count)) { count > budget.packets }
   claim if fails BudgetTooSmall(:needs_packet_bytes(size)) { budget.packet_bytes < size <= 19 }
 
   // What the budget has to be, for the rules in proved.stet.
   spec least_bytes = packet.min_bytes(Layout.new(map.width, map.height))
   claim (fails BudgetTooSmall(:needs_packet_bytes(_)))
-    == (are_valid(map, places)
+    == (are_valid_places(map, places)
       and are_valid_doorways(map, doorways)
       and budget.packet_bytes < least_bytes)
   claim if fails BudgetTooSmall(:needs_packet_bytes(size)) { size == least_bytes }
@@ -177,8 +147,7 @@ pub fn encode(
 
   check_places(map, places)
   check_doorways(map, doorways)
-  min_bytes = packet.min_bytes(Layout.new(map.width, map.height))
-  if budget.packet_bytes < min_bytes { fail BudgetTooSmall.needs_packet_bytes(min_bytes) }
+  check_packet_bytes(Layout.new(map.width, map.height), budget)
 
   (plan, tree) = prepare(map, places, robot_width, depth, doorways)
   sent = tree.packets(first_stage_that_fits(tree, budget), budget.packet_bytes)
@@ -209,7 +178,7 @@ fn prepare(
   depth: Side?,
   doorways: [Rect],
 ) -> (RoutePlan, Quadtree) {
-  proved require are_valid(map, places), are_valid_doorways(map, doorways)
+  proved require are_valid_places(map, places), are_valid_doorways(map, doorways)
   claim never panics except ["deep recursion", too_many_places]
   claim terminates
   claim result.1.survey.map == map and result.1.survey.depth == depth
@@ -267,54 +236,6 @@ spec fn reports_lost(strips: [Rect], map: Grid, received: Grid, kind: Cell) -> B
     and strips.sum(strip => strip.width) == sacrifice.lost_area(map, received, kind)
 }
 
-// Each place is on the map, and has a name of its own.
-pub spec fn are_valid(map: Grid, places: [Place]) -> Bool {
-  (every place in places { map.has(place.x, place.y) }) and route_plan.have_own_names(places)
-}
-
-fn check_places(map: Grid, places: [Place]) fails PlaceError {
-  claim succeeds == are_valid(map, places)
-  claim never panics except [too_many_places]
-
-  if places.size > max_stops { too_many_places() }
-  var names = Set<Text>()
-  for index, place in places {
-    invariant every name: Text {
-      names.has(name) == any earlier in places[..index] { earlier.name == name }
-    }
-
-    if not map.has(place.x, place.y) { fail :off_map(place.name) }
-    if names.has(place.name) { fail :same_name(place.name) }
-    names.add(place.name)
-  }
-}
-
-// Each doorway has some cells, and is wholly on the map.
-pub spec fn are_valid_doorways(map: Grid, doorways: [Rect]) -> Bool {
-  every doorway in doorways {
-    0 <= doorway.x < doorway.x + doorway.width <= map.width
-      and 0 <= doorway.y < doorway.y + doorway.height <= map.height
-  }
-}
-
-pub spec fn is_first_bad(map: Grid, doorways: [Rect], index: Int) -> Bool {
-  0 <= index < doorways.size
-    and are_valid_doorways(map, doorways[..index])
-    and not are_valid_doorways(map, [doorways[index]])
-}
-
-fn check_doorways(map: Grid, doorways: [Rect]) fails DoorwayError {
-  claim succeeds == are_valid_doorways(map, doorways)
-  claim if fails problem { is_first_bad(map, doorways, problem.index) }
-  claim never panics
-
-  for index, doorway in doorways {
-    if doorway.width < 1 or doorway.height < 1 or not map.has_rect(doorway) {
-      fail DoorwayError { index }
-    }
-  }
-}
-
 fn protect(edit survey: Survey, floor: [Rect]) {
   proved require grid.is_floor(survey.map, floor)
   claim survey.map == old survey.map
@@ -328,35 +249,4 @@ fn protect(edit survey: Survey, floor: [Rect]) {
   claim never panics
 
   for rect in floor { survey.protect_floor(rect) }
-}
-
-fn first_stage_that_fits(tree: Quadtree, budget: Budget) -> Size fails BudgetTooSmall {
-  proved require budget.packet_bytes >= packet.min_bytes(tree.layout)
-  claim if fails problem {
-    problem is :needs_packets(count)
-      and count > budget.packets
-      and count == tree.packets_needed(tree.last_stage, budget.packet_bytes)
-  }
-
-  claim never panics
-  claim terminates
-  claim if succeeds {
-    tree.packets_needed(result, budget.packet_bytes) <= budget.packets
-  }
-
-  if tree.packet_count(0, budget.packet_bytes) <= budget.packets { return 0 }
-  fewest = tree.packet_count(tree.last_stage, budget.packet_bytes)
-  if fewest > budget.packets { fail :needs_packets(fewest) }
-
-  var too_large = 0, fits = tree.last_stage
-  while fits - too_large > 1 {
-    stage = (too_large + fits) / 2
-    if tree.packet_count(stage, budget.packet_bytes) <= budget.packets {
-      fits = stage
-    } else {
-      too_large = stage
-    }
-  }
-
-  fits
 }
