@@ -1,6 +1,6 @@
 // The rules that are about several calls: one robot encodes a map, and another hears some of it.
 
-import ./core/encoder
+import ./core/encoding { receiver_hears }
 import ./core/hidden { is_hidden, is_near }
 import ./core/travel { can_travel }
 import ./radiomap {
@@ -28,7 +28,7 @@ pub proof fn receiver_has_what_it_heard(encoding: Encoding, receiver: Receiver) 
   claim receiver.is_complete() == every bytes in encoding.packets { receiver.heard.has(bytes) }
   claim if receiver.is_complete() { receiver.map == encoding.received }
 
-  encoder.receiver_hears(encoding, receiver)
+  receiver_hears(encoding, receiver)
 }
 
 // Unless a limit is given, no packets make a receiver hold a map of over 16,777,216 cells.

@@ -4,10 +4,12 @@ pub module
 
 import ./core/budget
 import ./core/encoder
+import ./core/encoding
 import ./core/grid
 import ./core/input
 import ./core/receiver
 import ./core/route_plan
+import ./core/sacrifice
 import ./core/stops
 
 pub type Cell = grid.Cell
@@ -25,7 +27,7 @@ pub type RoutePlan = route_plan.RoutePlan
 
 pub type Budget = budget.Budget
 pub type BudgetTooSmall = budget.BudgetTooSmall
-pub type Encoding = encoder.Encoding
+pub type Encoding = encoding.Encoding
 
 pub type PacketError = receiver.PacketError
 pub type Receiver = receiver.Receiver
@@ -51,10 +53,14 @@ pub fn encode(
 ) -> Encoding fails BudgetTooSmall | PlaceError | DoorwayError {
   claim never panics except ["deep recursion", stops.too_many_places]
   claim terminates
+  claim if succeeds { result.is_within(budget) }
 
-  // The packets fit the budget, only floor and hidden space are lost, and none of that is on a
-  // route.
-  claim if succeeds { result.keeps_promises_at(map, budget, exploring_depth) }
+  // Only floor and hidden space are lost, and none of that is on a route.
+  claim if succeeds {
+    sacrifice.loses_only_floor_and_hidden(map, result.received, exploring_depth)
+      and result.plan.is_free_in(result.received)
+  }
+
   claim if succeeds {
     decode(result.packets, max_cells: map.cells.size) == result.received
   }
@@ -71,7 +77,7 @@ pub fn encode(
   claim if succeeds { result.plan.lists_groups_once() }
 
   // Each cell of a doorway arrives as it is.
-  claim if succeeds { encoder.keeps_doorways(map, result.received, doorways) }
+  claim if succeeds { sacrifice.keeps_doorways(map, result.received, doorways) }
 
   // It only fails for a bad place, then for a bad doorway, or by asking for more than the budget
   // has.

@@ -16,6 +16,17 @@ pub spec fn loses_only_floor_and_hidden(map: Grid, received: Grid, depth: Side?)
     }
 }
 
+// The receiver has each cell of each doorway as the sender does.
+pub spec fn keeps_doorways(map: Grid, received: Grid, doorways: [Rect]) -> Bool {
+  every doorway in doorways {
+    every y: Int {
+      every x: Int {
+        if doorway.has(x, y) { received.cell(x, y) == map.cell(x, y) }
+      }
+    }
+  }
+}
+
 // Whether a cell is of this kind on the map, and isn't for the receiver.
 pub spec fn is_lost(map: Grid, received: Grid, kind: Cell, x: Int, y: Int) -> Bool {
   map.cell(x, y) == kind and received.cell(x, y) != kind

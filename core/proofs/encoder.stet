@@ -47,19 +47,3 @@ proof fn plan_stays_free(survey: Survey, plan: RoutePlan, received: Grid) {
   require is_allowed(survey, received), plan.is_free_in(survey.map), protects_plan(survey, plan)
   claim plan.is_free_in(received)
 }
-
-// ### Receivers
-
-pub proof fn receiver_hears(encoding: Encoding, listener: receiver.Receiver) {
-  spec has_every_packet = every bytes in encoding.packets { listener.heard.has(bytes) }
-
-  require encoding.has_all(listener.heard)
-
-  claim encoding.is_heard_as(listener.map, listener.heard)
-  claim listener.is_complete() == has_every_packet
-  claim if has_every_packet { listener.map == encoding.received }
-
-  // The receiver's map has what it heard, which with every packet is each cell of `received`.
-  receiver.map_shows_heard(listener, encoding.sent)
-  if has_every_packet { grid.same_cells_are_equal(listener.map, encoding.received) }
-}
