@@ -113,17 +113,17 @@ fn prepare(
   Prepared { plan, tree: Quadtree.new(survey) }
 }
 
-fn protect_floor(edit survey: Survey, floor: [Rect]) {
-  proved require grid.is_floor(survey.map, floor)
+fn protect_floor(edit survey: Survey, rects: [Rect]) {
+  proved require grid.is_floor(survey.map, rects)
   claim survey.map == old survey.map
     and survey.depth == old survey.depth
     and survey.layout == old survey.layout
-  claim every rect in floor { survey.protects_all(rect) }
+  claim every rect in rects { survey.protects_all(rect) }
   claim every rect: Rect {
     if (old survey).protects_all(rect) { survey.protects_all(rect) }
   }
 
   claim never panics
 
-  for rect in floor { survey.protect_floor(rect) }
+  for rect in rects { survey.protect_floor(rect) }
 }

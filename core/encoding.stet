@@ -101,12 +101,12 @@ pub fn Encoding.hidden_area_given_up(self) -> Int {
 pub fn Encoding.picture(self) -> Text {
   claim never panics
 
-  floor = @plan.protected_floor()
-  prove every rect in floor { @received.has_rect(rect) } by {
+  planned = @plan.protected_floor()
+  prove every rect in planned { @received.has_rect(rect) } by {
     grid.floor_is_on_map(@received, rect)
   }
 
-  sacrifice.picture(@received, @sacrificed, @hidden_given_up, floor + @doorways)
+  sacrifice.picture(@received, @sacrificed, @hidden_given_up, planned + @doorways)
 }
 
 // ### What an encoding promises

@@ -6,7 +6,7 @@ part proofs/poses
 
 import ./grid { Grid, Point, Rect, Side, max_side }
 import ./squares { Level, Square }
-import ./survey { Survey }
+import ./survey { Survey, marks_are_true, uniform_cell }
 import ./travel { covers, fits, has_way }
 
 pub const max_toll = 16
@@ -38,14 +38,14 @@ pub spec fn are_tolls(tolls: [u8]) -> Bool {
 // bits.
 fn toll(level: Level) -> u8 { u8(max(max_toll >> level, 1)) }
 
-pub fn Poses.new(map: Survey, robot_width: Side) -> Poses {
-  claim result.map == map.map and result.robot_width == robot_width
+pub fn Poses.new(survey: Survey, robot_width: Side) -> Poses {
+  claim result.map == survey.map and result.robot_width == robot_width
   claim result.shows_room() and are_tolls(result.tolls)
 
   // A stride near a power of two would put all of a search's front in the same few cache sets.
-  stride: Stride = map.layout.width.round_up(64) + 32
-  var tolls = List.filled(stride * (map.layout.height + 2), no_room)
-  add_tolls(map, map.layout.root(), stride, edit tolls)
+  stride: Stride = survey.layout.width.round_up(64) + 32
+  var tolls = List.filled(stride * (survey.layout.height + 2), no_room)
+  add_tolls(survey, survey.layout.root(), stride, edit tolls)
 
   // A pose has the highest toll of the cells that it covers. Each pass doubles how far that looks.
   var spare = List.filled(tolls.size, u8(0))
@@ -53,7 +53,7 @@ pub fn Poses.new(map: Survey, robot_width: Side) -> Poses {
     invariant shows_floor(
       tolls,
       stride,
-      map.map,
+      survey.map,
       if pass > 0 { robot_width } else { 1 },
       if pass > 1 { robot_width } else { 1 },
     )
@@ -65,9 +65,9 @@ pub fn Poses.new(map: Survey, robot_width: Side) -> Poses {
       gain = min(reach, robot_width - reach)
       highest_of_pairs(tolls, gain * step, edit spare)
       proof if pass == 0 {
-        pairs_look_across(tolls, spare, stride, map.map, reach, gain)
+        pairs_look_across(tolls, spare, stride, survey.map, reach, gain)
       } else {
-        pairs_look_down(tolls, spare, stride, map.map, robot_width, reach, gain)
+        pairs_look_down(tolls, spare, stride, survey.map, robot_width, reach, gain)
       }
 
       swap(edit tolls, edit spare)
@@ -75,45 +75,46 @@ pub fn Poses.new(map: Survey, robot_width: Side) -> Poses {
     }
   }
 
-  poses = Poses { robot_width, stride, tolls, map: map.map }
+  poses = Poses { robot_width, stride, tolls, map: survey.map }
   proof floor_is_room(poses)
   poses
 }
 
 // Gives each free cell of the square the toll of the largest free square that holds it.
-fn add_tolls(map: Survey, square: Square, stride: Stride, edit tolls: [u8]) {
-  proved require map.layout.nests(square), has_rows(tolls, stride, map.map), are_tolls(tolls)
+fn add_tolls(survey: Survey, square: Square, stride: Stride, edit tolls: [u8]) {
+  proved require survey.layout.nests(square), has_rows(tolls, stride, survey.map), are_tolls(tolls)
   decreases square.level
   claim never panics except ["deep recursion"]
   claim are_tolls(tolls)
-  claim every y in -1..map.map.height + 1 {
+  claim every y in -1..survey.map.height + 1 {
     every x in 0..stride {
       has_room(tolls, stride, x, y)
-        == (has_room(old tolls, stride, x, y) or (square.has(x, y) and map.map.cell(x, y) == :free))
+        == (has_room(old tolls, stride, x, y)
+          or (square.has(x, y) and survey.map.cell(x, y) == :free))
     }
   }
 
-  proof survey.marks_are_true(map, square)
-  if survey.uniform_cell(map.marks(square)) is some(cell) {
+  proof marks_are_true(survey, square)
+  if uniform_cell(survey.marks(square)) is some(cell) {
     if cell == :free {
-      fill_tolls(map.layout.clip(square), toll(square.level), stride, edit tolls, map.map)
+      fill_tolls(survey.layout.clip(square), toll(square.level), stride, edit tolls, survey.map)
     }
 
     return
   }
 
   for index in 0..4 {
-    invariant every y in -1..map.map.height + 1 {
+    invariant every y in -1..survey.map.height + 1 {
       every x in 0..stride {
         has_room(tolls, stride, x, y)
           == (has_room(old tolls, stride, x, y)
-            or (is_in_first_quarters(square, index, x, y) and map.map.cell(x, y) == :free))
+            or (is_in_first_quarters(square, index, x, y) and survey.map.cell(x, y) == :free))
       }
     }
 
     proof squares.quarter_is(square, index)
     quarter = square.quarter(index)
-    if map.layout.has(quarter) { add_tolls(map, quarter, stride, edit tolls) }
+    if survey.layout.has(quarter) { add_tolls(survey, quarter, stride, edit tolls) }
   }
 }
 

@@ -14,7 +14,10 @@ part proofs/quadtree
 import ./grid { Cell, Grid, max_level, max_side }
 import ./packet { Broadcast }
 import ./squares { Layout, Square, Tile }
-import ./survey { Survey, holds }
+import ./survey {
+  Survey, holds, is_merged_kind, marks_are_true, marks_say_what_is_held, merged_cell,
+  nothing_is_held_off_the_map, quarters_hold_the_same, uniform_cell,
+}
 
 // A square that is a tile or may become one. The fields are narrow since there can be millions.
 type Node {
@@ -48,21 +51,21 @@ pub type Quadtree {
   claim 0 < @nodes.size < 1 << 32 and @layout.corner(@nodes[0].tile().square) == @layout.root()
   claim are_closed(@survey, @nodes, 0, none)
 
-pub fn Quadtree.new(map: Survey) -> Quadtree {
+pub fn Quadtree.new(survey: Survey) -> Quadtree {
   claim never panics except ["deep recursion"]
   claim terminates
-  claim result.survey == map
+  claim result.survey == survey
 
   var builder = Builder {}
-  _ = builder.add_square(map, map.layout.root())
+  _ = builder.add_square(survey, survey.layout.root())
   var nodes = take builder.nodes, merges = take builder.merges
 
   // The sort is stable, so a merge stays after those inside it that have the same price.
   merges.sort_by_int(merge => merge.turn(nodes))
   spec built = nodes
   last_stage = set_stages(edit nodes, merges)
-  proof stages_keep_closed(map, nodes, built)
-  Quadtree { layout: map.layout, nodes, last_stage, survey: proof_only(map) }
+  proof stages_keep_closed(survey, nodes, built)
+  Quadtree { layout: survey.layout, nodes, last_stage, survey: proof_only(survey) }
 }
 
 // Gives each square that has no stage yet one of its own, a merge at a time, and returns the last.
@@ -166,7 +169,7 @@ pub fn Quadtree.packets(self, stage: Size, packet_bytes: Size) -> Broadcast {
 }
 
 // The cells of floor that a square has, and the bits that it takes to send it exactly.
-type Totals { floor: Int, bits: Int }
+type Totals { floor_area: Int, bits: Int }
 
 // What merging a node loses and saves, beyond the merges inside it that come earlier.
 type Merge { node: u32, lost: u32, saved: u32 }
@@ -189,63 +192,67 @@ fn Merge.costs_no_more_than(self, other: Merge) -> Bool {
 
 type Builder { nodes: List<Node> = [], merges: List<Merge> = [] }
 
-inline fn Builder.add_square(edit self, map: Survey, square: Square) -> Totals {
-  proved require map.layout.nests(square), @has_room_for(square)
+inline fn Builder.add_square(edit self, survey: Survey, square: Square) -> Totals {
+  proved require survey.layout.nests(square), @has_room_for(square)
   decreases (square.level, 1)
   claim never panics except ["deep recursion"]
   claim terminates
-  claim @has_added(old self, map, square)
-    and fit_square(result, @merges[old @merges.size..], map.map, square)
+  claim @has_added(old self, survey, square)
+    and fit_square(result, @merges[old @merges.size..], survey.map, square)
 
-  marks = map.marks(square)
-  proof survey.marks_are_true(map, square)
-  proof survey.marks_say_what_is_held(map, square)
+  marks = survey.marks(square)
+  proof marks_are_true(survey, square)
+  proof marks_say_what_is_held(survey, square)
 
   // allow(deep-input): each call goes down a level, and there are at most `max_level` of them.
-  cell = survey.uniform_cell(marks) else return @add_mixed(map, square, survey.merged_cell(marks))
-  @add_node(map.layout, Tile { square, cell }, stage: 0)
-  rect = map.layout.clip(square)
-  proof clipped_area_is_less(map.layout, square)
+  cell = uniform_cell(marks) else return @add_mixed(survey, square, merged_cell(marks))
+  @add_node(survey.layout, Tile { square, cell }, stage: 0)
+  rect = survey.layout.clip(square)
+  proof clipped_area_is_less(survey.layout, square)
   Totals {
-    floor: if cell == :free { rect.width * rect.height } else { 0 },
+    floor_area: if cell == :free { rect.width * rect.height } else { 0 },
     bits: packet.leaf_bits(square.level, cell),
   }
 }
 
-fn Builder.add_mixed(edit self, map: Survey, square: Square, merged: Cell?) -> Totals {
-  proved require map.layout.nests(square), @has_room_for(square), square.level > 0
-  proved require if merged is some(cell) { can_merge(map, Tile { square, cell }) }
+fn Builder.add_mixed(edit self, survey: Survey, square: Square, merged: Cell?) -> Totals {
+  proved require survey.layout.nests(square), @has_room_for(square), square.level > 0
+  proved require if merged is some(cell) { can_merge(survey, Tile { square, cell }) }
   decreases (square.level, 0)
   claim never panics except ["deep recursion"]
   claim terminates
-  claim @has_added(old self, map, square)
-    and fit_square(result, @merges[old @merges.size..], map.map, square)
+  claim @has_added(old self, survey, square)
+    and fit_square(result, @merges[old @merges.size..], survey.map, square)
 
   node = @nodes.size
   first_inner = @merges.size
   if merged is some(cell) {
-    @add_node(map.layout, Tile { square, cell }, stage: no_stage)
+    @add_node(survey.layout, Tile { square, cell }, stage: no_stage)
   }
 
   spec opened = self
-  var totals = Totals { floor: 0, bits: 1 }
+  var totals = Totals { floor_area: 0, bits: 1 }
   for index in 0..4 {
-    invariant @has_added_quarters(opened, map, square, index)
-    invariant fit_quarters(totals, @merges[first_inner..], map.map, square, index)
+    invariant @has_added_quarters(opened, survey, square, index)
+    invariant fit_quarters(totals, @merges[first_inner..], survey.map, square, index)
 
     spec before = self
     spec totals_before = totals
     proof squares.quarter_is(square, index)
-    proof quarter_has_room(self, opened, map, square, index)
+    proof quarter_has_room(self, opened, survey, square, index)
     quarter = square.quarter(index)
-    if not map.layout.has(quarter) {
-      proof quarter_is_skipped(self, opened, totals, map, square, index)
+    if not survey.layout.has(quarter) {
+      proof quarter_is_skipped(self, opened, totals, survey, square, index)
       continue
     }
 
-    part = @add_square(map, quarter)
-    totals = Totals { floor: totals.floor + part.floor, bits: totals.bits + part.bits }
-    proof quarter_is_added(self, before, opened, map, square, index)
+    part = @add_square(survey, quarter)
+    totals = Totals {
+      floor_area: totals.floor_area + part.floor_area,
+      bits: totals.bits + part.bits,
+    }
+
+    proof quarter_is_added(self, before, opened, survey, square, index)
     prove @merges[first_inner..] == before.merges[first_inner..] + @merges[before.merges.size..]
     proof totals_add_up(
       totals,
@@ -253,19 +260,22 @@ fn Builder.add_mixed(edit self, map: Survey, square: Square, merged: Cell?) -> T
       part,
       before.merges[first_inner..],
       @merges[before.merges.size..],
-      map.map,
+      survey.map,
       square,
       index,
     )
   }
 
-  proof quarters_fit_square(totals, @merges[first_inner..], map, square, merged)
+  proof quarters_fit_square(totals, @merges[first_inner..], survey, square, merged)
   spec split = self
   if merged is some(cell) {
     @nodes[node].end = u32(@nodes.size)
     saved = totals.bits - packet.leaf_bits(square.level, cell)
-    @add_merge(Merge { node: u32(node), lost: u32(totals.floor), saved: u32(saved) }, first_inner)
-    proof merge_closes_square(self, split, opened, old self, map, Tile { square, cell })
+    @add_merge(
+      Merge { node: u32(node), lost: u32(totals.floor_area), saved: u32(saved) },
+      first_inner,
+    )
+    proof merge_closes_square(self, split, opened, old self, survey, Tile { square, cell })
   }
 
   totals

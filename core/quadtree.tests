@@ -16,16 +16,16 @@ fn Quadtree.bits_at(self, stage: Size) -> Int {
   bits
 }
 
-fn stages(map: Survey) -> List<Text> {
-  tree = Quadtree.new(map)
+fn stages(survey: Survey) -> List<Text> {
+  tree = Quadtree.new(survey)
   List.filled_by(tree.last_stage + 1, stage => "{tree.map_at(stage)}".replace("\n", " "))
 }
 
 // Returns the stage at which each merge ends.
-fn ends_of_merges(map: Survey) -> List<Int> {
-  tree = Quadtree.new(map)
+fn ends_of_merges(survey: Survey) -> List<Int> {
+  tree = Quadtree.new(survey)
   var builder = Builder {}
-  _ = builder.add_square(map, map.layout.root())
+  _ = builder.add_square(survey, survey.layout.root())
   builder.merges.map(merge => Int(tree.nodes[merge.node].stage))
 }
 
@@ -77,10 +77,10 @@ test "the smallest scrap goes first, and joins its neighbors' kind" {
 }
 
 test "a square with protected floor is never merged" {
-  var map = Survey.new(Grid.parse("#..#\n...."))
-  expect stages(map).last() == "#### ####"
-  map.protect_floor(Rect { x: 1, y: 1, width: 1, height: 1 })
-  expect stages(map) == ["#..# ....", "#.## ..##"]
+  var survey = Survey.new(Grid.parse("#..#\n...."))
+  expect stages(survey).last() == "#### ####"
+  survey.protect_floor(Rect { x: 1, y: 1, width: 1, height: 1 })
+  expect stages(survey) == ["#..# ....", "#.## ..##"]
 }
 
 test "hidden space goes before floor, and its smallest squares first" {

@@ -8,18 +8,18 @@ part proofs/routes
 import ./corridors { corridor, swept }
 import ./grid { Grid, Point, Side, is_floor }
 import ./groups { Groups }
-import ./poses { Poses }
+import ./poses { Poses, are_tolls }
 import ./pruning { keeps_joined, needed_meetings }
 import ./route_plan { Place, Route, RoutePlan, have_own_names, keeps_connections, shares_group }
 import ./search { Meeting, Search, are_joined, connected_stops_are_joined, root }
 import ./stops { Stop, are_stops, reaches_stop, stops_of, too_many_places }
 import ./travel { can_travel, covers, fits, has_way }
 
-pub fn plan(take floor: Poses, places: [Place]) -> RoutePlan {
-  spec map = old floor.map
-  spec width = old floor.robot_width
-  proved require floor.shows_room(), poses.are_tolls(floor.tolls)
-  proved require every place in places { floor.map.has(place.x, place.y) }
+pub fn plan(take poses: Poses, places: [Place]) -> RoutePlan {
+  spec map = old poses.map
+  spec width = old poses.robot_width
+  proved require poses.shows_room(), are_tolls(poses.tolls)
+  proved require every place in places { poses.map.has(place.x, place.y) }
   proved require have_own_names(places)
   claim result.is_free_in(map)
   claim every other: Grid {
@@ -32,12 +32,12 @@ pub fn plan(take floor: Poses, places: [Place]) -> RoutePlan {
   claim never panics except [too_many_places]
   claim terminates
 
-  stops = stops_of(floor, places)
-  search = Search.run(floor, stops)
+  stops = stops_of(poses, places)
+  search = Search.run(poses, stops)
   groups = Groups.new(search, stops, proof_only(places.size))
   meetings = needed_meetings(search.meetings, stops, groups)
   routes = meetings.map(meeting => route_through(meeting, search, stops, places))
-  footprints = stops.map(stop => swept(search.floor.robot_width, stop.pose, stop.pose))
+  footprints = stops.map(stop => swept(search.poses.robot_width, stop.pose, stop.pose))
   prove every other: Grid {
     if is_floor(other, footprints) and every route in routes { is_floor(other, route.corridor) } {
       keeps_connections(map, other, width, places)
@@ -60,13 +60,13 @@ pub fn plan(take floor: Poses, places: [Place]) -> RoutePlan {
 }
 
 fn route_through(meeting: Meeting, search: Search, stops: [Stop], places: [Place]) -> Route {
-  spec width = search.floor.robot_width
+  spec width = search.poses.robot_width
   proved require search.is_finished(stops),
     search.is_meeting(meeting),
-    are_stops(search.floor.map, width, stops, places, places.size)
+    are_stops(search.poses.map, width, stops, places, places.size)
   claim never panics
   claim terminates
-  claim is_floor(search.floor.map, result.corridor)
+  claim is_floor(search.poses.map, result.corridor)
   claim every other: Grid {
     if is_floor(other, result.corridor) {
       has_way(other, width, stops[meeting.from.stop].pose, stops[meeting.to.stop].pose)
@@ -83,7 +83,7 @@ fn route_through(meeting: Meeting, search: Search, stops: [Stop], places: [Place
   route = Route {
     from: places[from.place].name,
     to: places[to.place].name,
-    corridor: corridor(way, search.floor.robot_width, search.floor.map),
+    corridor: corridor(way, search.poses.robot_width, search.poses.map),
   }
 
   prove every other: Grid {

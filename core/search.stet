@@ -8,7 +8,7 @@ part proofs/search
 
 import graph { UnionFind }
 import ./grid { Point }
-import ./poses { Poses, max_toll, no_room }
+import ./poses { Poses, are_tolls, max_toll, no_room }
 import ./stops { Stop, max_stops }
 import ./travel { fits, has_way, is_move, is_on_a_map, is_path }
 
@@ -31,7 +31,7 @@ const arrived: u8 = max_toll + 2
 const bucket_count = 2 * max_toll
 
 pub type Search {
-  pub readonly floor: Poses,
+  pub readonly poses: Poses,
   moves: [Int; 4],
   first_stop: List<u32>,
   buckets: List<List<Visit>>,
@@ -48,19 +48,19 @@ pub type Search {
   ages: ProofOnly<List<Int>>,
 }
 
-pub fn Search.run(take floor: Poses, stops: [Stop]) -> Search {
-  proved require floor.shows_room(), poses.are_tolls(floor.tolls), stops.size <= max_stops
-  proved require every stop in stops { fits(floor.map, floor.robot_width, stop.pose) }
+pub fn Search.run(take poses: Poses, stops: [Stop]) -> Search {
+  proved require poses.shows_room(), are_tolls(poses.tolls), stops.size <= max_stops
+  proved require every stop in stops { fits(poses.map, poses.robot_width, stop.pose) }
   claim never panics
   claim terminates
-  claim result.floor.map == old floor.map and result.floor.robot_width == old floor.robot_width
+  claim result.poses.map == old poses.map and result.poses.robot_width == old poses.robot_width
   claim result.is_finished(stops)
 
-  prove every stop in stops { has_index(floor, stop.pose) } by {
-    fitting_pose_has_index(floor, stop.pose)
+  prove every stop in stops { has_index(poses, stop.pose) } by {
+    fitting_pose_has_index(poses, stop.pose)
   }
 
-  var search = Search.new(floor, proof_only(stops.map(stop => index_of(floor, stop.pose))))
+  var search = Search.new(poses, proof_only(stops.map(stop => index_of(poses, stop.pose))))
   for index, stop in stops { search.start_at(stop.pose, index) }
 
   search.spread(stops.size - 1)
@@ -82,29 +82,29 @@ pub fn Search.way_through(self, meeting: Meeting, stops: ProofOnly<List<Stop>>) 
   proved require @is_finished(stops), @is_meeting(meeting)
   claim never panics
   claim terminates
-  claim result.size >= 2 and is_path(@floor.map, @floor.robot_width, result)
+  claim result.size >= 2 and is_path(@poses.map, @poses.robot_width, result)
   claim result[0] == stops[meeting.from.stop].pose
     and result[result.size - 1] == stops[meeting.to.stop].pose
 
   out = @way_back(meeting.from.pose)
   back = @way_back(meeting.to.pose)
-  proof neighbors_are_a_move(@floor, meeting.from.pose, meeting.to.pose)
-  proof travel.paths_meet(@floor.map, @floor.robot_width, out, back)
+  proof neighbors_are_a_move(@poses, meeting.from.pose, meeting.to.pose)
+  proof travel.paths_meet(@poses.map, @poses.robot_width, out, back)
   out.reversed() + back
 }
 
-fn Search.new(take floor: Poses, stops: ProofOnly<List<Int>>) -> Search {
-  proved require floor.shows_room(), poses.are_tolls(floor.tolls), stops.size <= max_stops
+fn Search.new(take poses: Poses, stops: ProofOnly<List<Int>>) -> Search {
+  proved require poses.shows_room(), are_tolls(poses.tolls), stops.size <= max_stops
   claim result.is_sound()
-    and result.floor == old floor
+    and result.poses == old poses
     and result.stops == stops
     and result.waiting == []
 
-  moves = [1, -1, floor.stride, -floor.stride]
-  first_stop = List.filled(floor.tolls.size, u32(0))
+  moves = [1, -1, poses.stride, -poses.stride]
+  first_stop = List.filled(poses.tolls.size, u32(0))
   Search {
     ages: proof_only(first_stop.map(_ => 0)),
-    floor,
+    poses,
     moves,
     first_stop,
     buckets: List.filled(bucket_count, List<Visit>()),
@@ -114,15 +114,15 @@ fn Search.new(take floor: Poses, stops: ProofOnly<List<Int>>) -> Search {
 
 fn Search.start_at(edit self, pose: Point, stop: Size) {
   proved require @is_sound(), stop < @stops.size, @has_started(stop)
-  proved require has_index(@floor, pose), @stops[stop] == index_of(@floor, pose)
-  proved require every toll in @floor.tolls { toll <= at_stop or toll == no_room }
+  proved require has_index(@poses, pose), @stops[stop] == index_of(@poses, pose)
+  proved require every toll in @poses.tolls { toll <= at_stop or toll == no_room }
   claim never panics
   claim @is_sound() and @has_same_setup(old self) and @waiting == old @waiting
   claim @has_started(stop + 1)
-  claim every toll in @floor.tolls { toll <= at_stop or toll == no_room }
+  claim every toll in @poses.tolls { toll <= at_stop or toll == no_room }
 
-  visit = Visit { pose: u32(@floor.index(pose)), stop: u32(stop) }
-  if @floor.tolls[visit.pose] == at_stop {
+  visit = Visit { pose: u32(@poses.index(pose)), stop: u32(stop) }
+  if @poses.tolls[visit.pose] == at_stop {
     @meet(visit, visit.pose)
   } else {
     @reach(visit, at_stop, 0)
@@ -181,8 +181,8 @@ inline fn Search.step_from_each(edit self, front: [Visit], cost: Int) {
 // A front crosses many rows, so on a large map nearly every step would wait for memory.
 inline fn Search.prefetch_around(self, pose: u32) {
   for row in -1..=1 {
-    @floor.tolls.prefetch(Int(pose) + row * @floor.stride)
-    @first_stop.prefetch(Int(pose) + row * @floor.stride)
+    @poses.tolls.prefetch(Int(pose) + row * @poses.stride)
+    @first_stop.prefetch(Int(pose) + row * @poses.stride)
   }
 }
 
@@ -198,9 +198,9 @@ inline fn Search.step_from(edit self, visit: Visit, cost: Int) {
       @is_joined_to(visit.pose, visit.pose + @moves[earlier])
     }
 
-    proof room_has_neighbors(@floor, visit.pose)
+    proof room_has_neighbors(@poses, visit.pose)
     next = u32(Int(visit.pose) + @moves[direction])
-    toll = @floor.tolls[next]
+    toll = @poses.tolls[next]
     if toll <= max_toll {
       // A toll doesn't depend on the way in, so the first arrival is the cheapest.
       @reach(
@@ -219,10 +219,10 @@ inline fn Search.reach(edit self, visit: Visit, mark: u8, bucket: Int) {
   proved require @is_sound(), @can_reach(visit, mark), 0 <= bucket < bucket_count
   claim never panics
   claim @is_sound() and @extends(old self) and @unreached() < (old self).unreached()
-  claim @floor.tolls == (old @floor.tolls).with_item_at(visit.pose, mark) and @is_visit(visit)
+  claim @poses.tolls == (old @poses.tolls).with_item_at(visit.pose, mark) and @is_visit(visit)
 
   @ages = proof_only(@ages.with_item_at(visit.pose, @unreached() - 1))
-  @floor.tolls[visit.pose] = mark
+  @poses.tolls[visit.pose] = mark
   @first_stop[visit.pose] = visit.stop
   @buckets[bucket].push(visit)
 }
@@ -232,7 +232,7 @@ fn Search.meet(edit self, from: Visit, pose: u32) {
     @is_reached(pose),
     @is_meeting(Meeting { from, to: Visit { pose, stop: @first_stop[pose] } })
   claim never panics
-  claim @is_sound() and @extends(old self) and @floor == old @floor and @buckets == old @buckets
+  claim @is_sound() and @extends(old self) and @poses == old @poses and @buckets == old @buckets
   claim root(@meetings, from.stop) == root(@meetings, @first_stop[pose])
 
   to = Visit { pose, stop: @first_stop[pose] }
@@ -245,21 +245,21 @@ fn Search.way_back(self, start: Int) -> List<Point> {
   proved require @is_sound(), @is_reached(start)
   claim never panics
   claim terminates
-  claim 0 < result.size <= 1 << 32 and is_path(@floor.map, @floor.robot_width, result)
-  claim result[0] == @floor.pose(start)
-    and result[result.size - 1] == @floor.pose(@stops[@first_stop[start]])
+  claim 0 < result.size <= 1 << 32 and is_path(@poses.map, @poses.robot_width, result)
+  claim result[0] == @poses.pose(start)
+    and result[result.size - 1] == @poses.pose(@stops[@first_stop[start]])
 
-  var way: List<Point> = [@floor.pose(start)], pose = start
-  while @floor.tolls[pose] != at_stop {
+  var way: List<Point> = [@poses.pose(start)], pose = start
+  while @poses.tolls[pose] != at_stop {
     invariant @is_reached(pose) and @first_stop[pose] == @first_stop[start]
-    invariant 0 < way.size <= @ages[pose] + 1 and is_path(@floor.map, @floor.robot_width, way)
-    invariant way[0] == @floor.pose(start) and way[way.size - 1] == @floor.pose(pose)
+    invariant 0 < way.size <= @ages[pose] + 1 and is_path(@poses.map, @poses.robot_width, way)
+    invariant way[0] == @poses.pose(start) and way[way.size - 1] == @poses.pose(pose)
     decreases @ages.size - @ages[pose]
 
     spec later = pose
-    pose -= @moves[@floor.tolls[pose] - arrived]
-    proof neighbors_are_a_move(@floor, later, pose)
-    way.push(@floor.pose(pose))
+    pose -= @moves[@poses.tolls[pose] - arrived]
+    proof neighbors_are_a_move(@poses, later, pose)
+    way.push(@poses.pose(pose))
   }
 
   way

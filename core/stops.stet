@@ -14,18 +14,18 @@ pub const max_stops = (1 << 32) - 1
 pub fn too_many_places() -> never { panic("there are billions of places") }
 
 // Returns the stops of each place in turn.
-pub fn stops_of(floor: Poses, places: [Place]) -> List<Stop> {
-  proved require floor.shows_room(), every place in places { floor.map.has(place.x, place.y) }
+pub fn stops_of(poses: Poses, places: [Place]) -> List<Stop> {
+  proved require poses.shows_room(), every place in places { poses.map.has(place.x, place.y) }
   claim never panics except [too_many_places]
   claim result.size <= max_stops
-  claim are_stops(floor.map, floor.robot_width, result, places, places.size)
+  claim are_stops(poses.map, poses.robot_width, result, places, places.size)
 
   var stops = List<Stop>()
   for index, place in places {
     invariant stops.size <= max_stops
-      and are_stops(floor.map, floor.robot_width, stops, places, index)
+      and are_stops(poses.map, poses.robot_width, stops, places, index)
 
-    found = floor.stops_at(Point { x: place.x, y: place.y })
+    found = poses.stops_at(Point { x: place.x, y: place.y })
     added = found.map(pose => Stop { place: index, pose })
     stops.append(added)
     if stops.size > max_stops { too_many_places() }

@@ -16,25 +16,25 @@ spec fn is_split(nodes: [Node], index: Int) -> Bool {
     and nodes[index + 1].y == nodes[index].y
 }
 
-spec fn is_tile_of(map: Survey, node: Node) -> Bool {
+spec fn is_tile_of(survey: Survey, node: Node) -> Bool {
   opaque
 
-  map.layout.nests(node.tile().square)
-    and map.allows(node.tile())
-    and node.bits == packet.tile_bits(map.layout, node.tile())
+  survey.layout.nests(node.tile().square)
+    and survey.allows(node.tile())
+    and node.bits == packet.tile_bits(survey.layout, node.tile())
 }
 
 // The node can be sent as a tile, and `end` leads on from it. If it might not be, it's split.
-spec fn is_closed(map: Survey, nodes: [Node], index: Int, after: Square?) -> Bool {
+spec fn is_closed(survey: Survey, nodes: [Node], index: Int, after: Square?) -> Bool {
   node = nodes.get(index) else return false
-  is_tile_of(map, node)
+  is_tile_of(survey, node)
     and index < node.end <= nodes.size
-    and map.layout.next(node.tile().square) == start_at(map.layout, nodes, node.end, after)
+    and survey.layout.next(node.tile().square) == start_at(survey.layout, nodes, node.end, after)
     and (node.stage == 0 or is_split(nodes, index))
 }
 
-spec fn are_closed(map: Survey, nodes: [Node], from: Int, after: Square?) -> Bool {
-  every index in from..nodes.size { is_closed(map, nodes, index, after) }
+spec fn are_closed(survey: Survey, nodes: [Node], from: Int, after: Square?) -> Bool {
+  every index in from..nodes.size { is_closed(survey, nodes, index, after) }
 }
 
 spec fn differ_only_in_stages(nodes: [Node], built: [Node]) -> Bool {
@@ -46,9 +46,9 @@ spec fn differ_only_in_stages(nodes: [Node], built: [Node]) -> Bool {
 
 spec fn unstaged(nodes: [Node]) -> Int { nodes.count(node => node.stage == no_stage) }
 
-proof fn stages_keep_closed(map: Survey, nodes: [Node], built: [Node]) {
-  require are_closed(map, built, 0, none), differ_only_in_stages(nodes, built)
-  claim are_closed(map, nodes, 0, none)
+proof fn stages_keep_closed(survey: Survey, nodes: [Node], built: [Node]) {
+  require are_closed(survey, built, 0, none), differ_only_in_stages(nodes, built)
+  claim are_closed(survey, nodes, 0, none)
 }
 
 // ### Counting packets
@@ -107,11 +107,11 @@ spec fn starts_like(nodes: [Node], index: Int, square: Square) -> Bool {
   0 <= index < nodes.size and nodes[index].x == square.x and nodes[index].y == square.y
 }
 
-spec fn Builder.has_added(self, before: Builder, map: Survey, square: Square) -> Bool {
+spec fn Builder.has_added(self, before: Builder, survey: Survey, square: Square) -> Bool {
   @extends(before)
     and @nodes.size < before.nodes.size + 2 * square.area()
     and starts_like(@nodes, before.nodes.size, square)
-    and are_closed(map, @nodes, before.nodes.size, map.layout.next(square))
+    and are_closed(survey, @nodes, before.nodes.size, survey.layout.next(square))
 }
 
 spec fn Builder.has_pushed(self, before: Builder, layout: Layout, tile: Tile) -> Bool {
@@ -151,7 +151,7 @@ proof fn quarter_has_area(square: Square, index: Int) {
 spec fn Builder.has_added_quarters(
   self,
   before: Builder,
-  map: Survey,
+  survey: Survey,
   square: Square,
   count: Int,
 ) -> Bool {
@@ -161,21 +161,21 @@ spec fn Builder.has_added_quarters(
     } else {
       @nodes.size + 1 < before.nodes.size + 2 * area_of_quarters(square, count) + Int(count == 1)
         and starts_like(@nodes, before.nodes.size, square)
-        and are_closed(map, @nodes, before.nodes.size, map.layout.first_from(square, count))
+        and are_closed(survey, @nodes, before.nodes.size, survey.layout.first_from(square, count))
     }
 }
 
 proof fn quarter_has_room(
   builder: Builder,
   opened: Builder,
-  map: Survey,
+  survey: Survey,
   square: Square,
   index: Int,
 ) {
   require square.is_aligned(),
     square.level > 0,
     0 <= index < 4,
-    builder.has_added_quarters(opened, map, square, index)
+    builder.has_added_quarters(opened, survey, square, index)
   require opened.nodes.size + 2 * square.area() <= (1 << 31) + 2,
     opened.merges.size <= opened.nodes.size
   claim builder.has_room_for(square.part(index))
@@ -186,55 +186,55 @@ proof fn quarter_is_skipped(
   builder: Builder,
   opened: Builder,
   totals: Totals,
-  map: Survey,
+  survey: Survey,
   square: Square,
   index: Int,
 ) {
   spec inside = builder.merges[opened.merges.size..]
 
-  require map.layout.nests(square),
+  require survey.layout.nests(square),
     square.level > 0,
     0 <= index < 4,
-    not map.layout.has(square.part(index))
-  require builder.has_added_quarters(opened, map, square, index),
-    fit_quarters(totals, inside, map.map, square, index)
+    not survey.layout.has(square.part(index))
+  require builder.has_added_quarters(opened, survey, square, index),
+    fit_quarters(totals, inside, survey.map, square, index)
 
-  claim builder.has_added_quarters(opened, map, square, index + 1)
-  claim fit_quarters(totals, inside, map.map, square, index + 1)
+  claim builder.has_added_quarters(opened, survey, square, index + 1)
+  claim fit_quarters(totals, inside, survey.map, square, index + 1)
 
   squares.quarter_is(square, index)
-  survey.nothing_is_held_off_the_map(map.map, square.part(index))
+  nothing_is_held_off_the_map(survey.map, square.part(index))
 }
 
 proof fn quarter_is_added(
   builder: Builder,
   before: Builder,
   opened: Builder,
-  map: Survey,
+  survey: Survey,
   square: Square,
   index: Int,
 ) {
-  require map.layout.nests(square),
+  require survey.layout.nests(square),
     square.level > 0,
     0 <= index < 4,
-    map.layout.has(square.part(index))
-  require before.has_added_quarters(opened, map, square, index),
-    builder.has_added(before, map, square.part(index))
-  claim builder.has_added_quarters(opened, map, square, index + 1)
+    survey.layout.has(square.part(index))
+  require before.has_added_quarters(opened, survey, square, index),
+    builder.has_added(before, survey, square.part(index))
+  claim builder.has_added_quarters(opened, survey, square, index + 1)
 
-  spec after = map.layout.first_from(square, index + 1)
+  spec after = survey.layout.first_from(square, index + 1)
   squares.quarter_is(square, index)
   quarter_has_area(square, index)
   if index > 0 {
-    squares.later_quarter_is_largest(map.layout, square, index)
+    squares.later_quarter_is_largest(survey.layout, square, index)
     prove every i in opened.nodes.size..before.nodes.size {
-      is_closed(map, builder.nodes, i, after)
+      is_closed(survey, builder.nodes, i, after)
     }
   }
 }
 
-spec fn can_merge(map: Survey, tile: Tile) -> Bool {
-  map.allows(tile) and survey.is_merged_kind(map.map, tile)
+spec fn can_merge(survey: Survey, tile: Tile) -> Bool {
+  survey.allows(tile) and is_merged_kind(survey.map, tile)
 }
 
 // The merges inside a node have given way to some of themselves, and the node's own.
@@ -252,27 +252,27 @@ proof fn merge_closes_square(
   split: Builder,
   opened: Builder,
   before: Builder,
-  map: Survey,
+  survey: Survey,
   tile: Tile,
 ) {
   spec node = before.nodes.size
 
-  require map.layout.nests(tile.square),
+  require survey.layout.nests(tile.square),
     tile.square.level > 0,
-    map.allows(tile),
+    survey.allows(tile),
     split.nodes.size < 1 << 32
-  require opened.has_pushed(before, map.layout, tile),
-    split.has_added_quarters(opened, map, tile.square, 4)
+  require opened.has_pushed(before, survey.layout, tile),
+    split.has_added_quarters(opened, survey, tile.square, 4)
   require builder.nodes
     == split.nodes.with_item_at(node, Node { ..split.nodes[node], end: u32(split.nodes.size) })
   require builder.has_merged(split, u32(node), before.merges.size)
 
-  claim builder.has_added(before, map, tile.square)
+  claim builder.has_added(before, survey, tile.square)
 
-  spec after = map.layout.next(tile.square)
+  spec after = survey.layout.next(tile.square)
   prove every i: Int { is_split(builder.nodes, i) == is_split(split.nodes, i) }
 
-  prove every i in node + 1..builder.nodes.size { is_closed(map, builder.nodes, i, after) }
+  prove every i in node + 1..builder.nodes.size { is_closed(survey, builder.nodes, i, after) }
 }
 
 // ### Why every merge saves some bits, and the totals fit in 32
@@ -291,7 +291,7 @@ spec fn lost_by(merges: [Merge]) -> Int {
 
 // Even after all its merges, a square takes as many bits as one tile would.
 spec fn fit_square(totals: Totals, merges: [Merge], map: Grid, square: Square) -> Bool {
-  lost_by(merges) <= totals.floor <= square.area()
+  lost_by(merges) <= totals.floor_area <= square.area()
     and totals.bits < 3 * square.area()
     and totals.bits - saved_by(merges)
       >= Int(square.level > 0) + if holds(map, square, :blocked) { 1 } else { 2 }
@@ -334,7 +334,7 @@ spec fn fit_quarters(
   square: Square,
   count: Int,
 ) -> Bool {
-  lost_by(merges) <= totals.floor <= area_of_quarters(square, count)
+  lost_by(merges) <= totals.floor_area <= area_of_quarters(square, count)
     and totals.bits <= 1 + 3 * area_of_quarters(square, count) - min(count, 2)
     and totals.bits - saved_by(merges) >= least_bits(map, square, count)
 }
@@ -352,7 +352,8 @@ proof fn totals_add_up(
   require square.is_aligned(), square.level > 0, 0 <= index < 4
   require fit_quarters(before, earlier, map, square, index),
     fit_square(part, added, map, square.part(index))
-  require totals.floor == before.floor + part.floor, totals.bits == before.bits + part.bits
+  require totals.floor_area == before.floor_area + part.floor_area,
+    totals.bits == before.bits + part.bits
   claim fit_quarters(totals, earlier + added, map, square, index + 1)
 
   quarter_has_area(square, index)
@@ -361,22 +362,22 @@ proof fn totals_add_up(
 proof fn quarters_fit_square(
   totals: Totals,
   merges: [Merge],
-  map: Survey,
+  survey: Survey,
   square: Square,
   merged: Cell?,
 ) {
-  require square.is_aligned(), square.level > 0, fit_quarters(totals, merges, map.map, square, 4)
-  require if merged is some(cell) { can_merge(map, Tile { square, cell }) }
-  claim fit_square(totals, merges, map.map, square)
+  require square.is_aligned(), square.level > 0, fit_quarters(totals, merges, survey.map, square, 4)
+  require if merged is some(cell) { can_merge(survey, Tile { square, cell }) }
+  claim fit_square(totals, merges, survey.map, square)
     and area_of_quarters(square, 4) == square.area()
     and square.area() <= 1 << 30
   claim if merged is some(cell) {
     totals.bits - saved_by(merges) > packet.leaf_bits(square.level, cell)
   }
 
-  survey.quarters_hold_the_same(map.map, square, :free)
-  survey.quarters_hold_the_same(map.map, square, :blocked)
-  survey.quarters_hold_the_same(map.map, square, :unknown)
+  quarters_hold_the_same(survey.map, square, :free)
+  quarters_hold_the_same(survey.map, square, :blocked)
+  quarters_hold_the_same(survey.map, square, :unknown)
 }
 
 proof fn clipped_area_is_less(layout: Layout, square: Square) {

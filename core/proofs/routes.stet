@@ -51,8 +51,8 @@ proof fn connected_places_are_joined(
   from: Int,
   to: Int,
 ) {
-  spec map = search.floor.map
-  spec width = search.floor.robot_width
+  spec map = search.poses.map
+  spec width = search.poses.robot_width
 
   require search.is_finished(stops), are_stops(map, width, stops, places, places.size)
   require 0 <= from < places.size,
@@ -82,8 +82,8 @@ proof fn way_joins_places(
   start: Point,
   end: Point,
 ) {
-  spec map = search.floor.map
-  spec width = search.floor.robot_width
+  spec map = search.poses.map
+  spec width = search.poses.robot_width
 
   require search.is_finished(stops), has_way(map, width, start, end)
   require reaches_stop(map, width, stops, from, start), reaches_stop(map, width, stops, to, end)
@@ -142,8 +142,8 @@ proof fn connections_are_kept(
   places: [Place],
   other: Grid,
 ) {
-  spec map = search.floor.map
-  spec width = search.floor.robot_width
+  spec map = search.poses.map
+  spec width = search.poses.robot_width
 
   require search.is_finished(stops), are_stops(map, width, stops, places, places.size)
   require keeps_joined(needed, search.meetings, stops), is_open(other, width, stops, needed)
@@ -171,8 +171,8 @@ proof fn groups_are_true(
   places: [Place],
   groups: [List<Size>],
 ) {
-  spec map = search.floor.map
-  spec width = search.floor.robot_width
+  spec map = search.poses.map
+  spec width = search.poses.robot_width
 
   require search.is_finished(stops),
     are_stops(map, width, stops, places, places.size),

@@ -141,49 +141,49 @@ pub proof fn joined_stop_has_meeting(meetings: [Meeting], stop: Int) {
 
 // ### Poses as indexes
 
-spec fn index_of(floor: Poses, pose: Point) -> Int { (pose.y + 1) * floor.stride + pose.x }
+spec fn index_of(poses: Poses, pose: Point) -> Int { (pose.y + 1) * poses.stride + pose.x }
 
-spec fn has_room(floor: Poses, index: Int) -> Bool {
-  0 <= index < floor.tolls.size and floor.tolls[index] != no_room
+spec fn has_room(poses: Poses, index: Int) -> Bool {
+  0 <= index < poses.tolls.size and poses.tolls[index] != no_room
 }
 
-spec fn has_index(floor: Poses, pose: Point) -> Bool {
+spec fn has_index(poses: Poses, pose: Point) -> Bool {
   is_on_a_map(pose)
-    and has_room(floor, index_of(floor, pose))
-    and floor.pose(index_of(floor, pose)) == pose
+    and has_room(poses, index_of(poses, pose))
+    and poses.pose(index_of(poses, pose)) == pose
 }
 
-spec fn is_near(floor: Poses, a: Int, b: Int) -> Bool {
-  -1 <= a - b <= 1 or a - b == floor.stride or b - a == floor.stride
+spec fn are_neighbors(poses: Poses, a: Int, b: Int) -> Bool {
+  -1 <= a - b <= 1 or a - b == poses.stride or b - a == poses.stride
 }
 
-proof fn fitting_pose_has_index(floor: Poses, pose: Point) {
-  require floor.shows_room(), fits(floor.map, floor.robot_width, pose)
-  claim has_index(floor, pose)
+proof fn fitting_pose_has_index(poses: Poses, pose: Point) {
+  require poses.shows_room(), fits(poses.map, poses.robot_width, pose)
+  claim has_index(poses, pose)
 
-  travel.fit_is_on_map(floor.map, floor.robot_width, pose)
+  travel.fit_is_on_map(poses.map, poses.robot_width, pose)
 }
 
-proof fn room_has_neighbors(floor: Poses, index: Int) {
-  require floor.shows_room(), has_room(floor, index)
-  claim floor.stride <= index < floor.tolls.size - floor.stride
+proof fn room_has_neighbors(poses: Poses, index: Int) {
+  require poses.shows_room(), has_room(poses, index)
+  claim poses.stride <= index < poses.tolls.size - poses.stride
 
-  travel.fit_is_on_map(floor.map, floor.robot_width, floor.pose(index))
+  travel.fit_is_on_map(poses.map, poses.robot_width, poses.pose(index))
 }
 
-proof fn neighbors_are_a_move(floor: Poses, a: Int, b: Int) {
-  require floor.shows_room(), has_room(floor, a), has_room(floor, b), is_near(floor, a, b)
-  claim is_move(floor.pose(a), floor.pose(b))
+proof fn neighbors_are_a_move(poses: Poses, a: Int, b: Int) {
+  require poses.shows_room(), has_room(poses, a), has_room(poses, b), are_neighbors(poses, a, b)
+  claim is_move(poses.pose(a), poses.pose(b))
 }
 
 // ### The search's invariant
 
-spec fn Search.unreached(self) -> Int { @floor.tolls.count(toll => toll <= max_toll) }
+spec fn Search.unreached(self) -> Int { @poses.tolls.count(toll => toll <= max_toll) }
 
 spec fn Search.is_reached(self, pose: Int) -> Bool {
-  0 <= pose < @floor.tolls.size
+  0 <= pose < @poses.tolls.size
     and pose < @first_stop.size
-    and max_toll < @floor.tolls[pose] < no_room
+    and max_toll < @poses.tolls[pose] < no_room
 }
 
 spec fn Search.is_visit(self, visit: Visit) -> Bool {
@@ -191,22 +191,22 @@ spec fn Search.is_visit(self, visit: Visit) -> Bool {
 }
 
 spec fn Search.has_shape(self) -> Bool {
-  @floor.shows_room()
-    and @floor.tolls.size < 1 << 31
-    and @first_stop.size == @floor.tolls.size
-    and @ages.size == @floor.tolls.size
+  @poses.shows_room()
+    and @poses.tolls.size < 1 << 31
+    and @first_stop.size == @poses.tolls.size
+    and @ages.size == @poses.tolls.size
     and @buckets.size == bucket_count
     and @stops.size <= max_stops
     and @moves[0] == 1
     and @moves[1] == -1
-    and @moves[2] == @floor.stride
-    and @moves[3] == -@floor.stride
+    and @moves[2] == @poses.stride
+    and @moves[3] == -@poses.stride
 }
 
 // The pose is its stop's, or was reached from an older one of the same stop.
 spec fn Search.has_trail(self, pose: Int) -> Bool {
-  if not (@is_reached(pose) and @ages.size == @floor.tolls.size) { return false }
-  mark = @floor.tolls[pose]
+  if not (@is_reached(pose) and @ages.size == @poses.tolls.size) { return false }
+  mark = @poses.tolls[pose]
   stop = @first_stop[pose]
   if not (stop < @stops.size and @unreached() <= @ages[pose] < @ages.size) { return false }
   if mark == at_stop { return @stops[stop] == pose }
@@ -216,7 +216,7 @@ spec fn Search.has_trail(self, pose: Int) -> Bool {
 }
 
 spec fn Search.has_trails(self) -> Bool {
-  every pose in 0..@floor.tolls.size {
+  every pose in 0..@poses.tolls.size {
     if @is_reached(pose) { @has_trail(pose) }
   }
 }
@@ -231,7 +231,7 @@ spec fn Search.has_sound_queue(self) -> Bool {
 pub spec fn Search.is_meeting(self, meeting: Meeting) -> Bool {
   @is_visit(meeting.to)
     and @is_reached(meeting.from.pose)
-    and is_near(@floor, meeting.from.pose, meeting.to.pose)
+    and are_neighbors(@poses, meeting.from.pose, meeting.to.pose)
     and meeting.from.stop < @stops.size
     and meeting.to.stop < @stops.size
     and @first_stop[meeting.from.pose] < @stops.size
@@ -246,7 +246,7 @@ spec fn Search.has_sound_sets(self) -> Bool {
 
 // The other pose has no room, or was reached from a stop that's joined to this one's.
 spec fn Search.is_joined_to(self, pose: Int, other: Int) -> Bool {
-  not has_room(@floor, other)
+  not has_room(@poses, other)
     or (@is_reached(pose)
       and @is_reached(other)
       and root(@meetings, @first_stop[pose]) == root(@meetings, @first_stop[other]))
@@ -255,8 +255,8 @@ spec fn Search.is_joined_to(self, pose: Int, other: Int) -> Bool {
 spec fn Search.is_settled(self, pose: Int) -> Bool {
   @is_joined_to(pose, pose + 1)
     and @is_joined_to(pose, pose - 1)
-    and @is_joined_to(pose, pose + @floor.stride)
-    and @is_joined_to(pose, pose - @floor.stride)
+    and @is_joined_to(pose, pose + @poses.stride)
+    and @is_joined_to(pose, pose - @poses.stride)
 }
 
 spec fn has_pose(visits: [Visit], pose: Int) -> Bool {
@@ -268,7 +268,7 @@ spec fn is_queued(buckets: [List<Visit>], pose: Int) -> Bool {
 }
 
 spec fn Search.forgets_nothing(self) -> Bool {
-  every pose in 0..@floor.tolls.size {
+  every pose in 0..@poses.tolls.size {
     if @is_reached(pose) {
       @is_settled(pose) or is_queued(@buckets, pose) or has_pose(@waiting, pose)
     }
@@ -288,10 +288,10 @@ spec fn Search.has_started(self, count: Int) -> Bool {
 }
 
 spec fn Search.has_same_setup(self, before: Search) -> Bool {
-  @floor.map == before.floor.map
-    and @floor.robot_width == before.floor.robot_width
-    and @floor.stride == before.floor.stride
-    and @floor.tolls.size == before.floor.tolls.size
+  @poses.map == before.poses.map
+    and @poses.robot_width == before.poses.robot_width
+    and @poses.stride == before.poses.stride
+    and @poses.tolls.size == before.poses.tolls.size
     and @first_stop.size == before.first_stop.size
     and @moves == before.moves
     and @stops == before.stops
@@ -301,8 +301,8 @@ spec fn Search.has_same_setup(self, before: Search) -> Bool {
 spec fn Search.extends(self, before: Search) -> Bool {
   @has_same_setup(before)
     and @waiting == before.waiting
-    and (every pose in 0..@floor.tolls.size {
-      has_room(@floor, pose) == has_room(before.floor, pose)
+    and (every pose in 0..@poses.tolls.size {
+      has_room(@poses, pose) == has_room(before.poses, pose)
         and if before.is_reached(pose) {
           @is_reached(pose) and @first_stop[pose] == before.first_stop[pose]
         }
@@ -324,8 +324,8 @@ spec fn Search.gains_or_rests(self, before: Search) -> Bool {
 }
 
 spec fn Search.can_reach(self, visit: Visit, mark: u8) -> Bool {
-  if not (visit.pose < @floor.tolls.size
-      and @floor.tolls[visit.pose] <= max_toll
+  if not (visit.pose < @poses.tolls.size
+      and @poses.tolls[visit.pose] <= max_toll
       and visit.stop < @stops.size) {
     return false
   }
@@ -340,7 +340,7 @@ spec fn Search.can_reach(self, visit: Visit, mark: u8) -> Bool {
 
 spec fn Search.differs_only_in_queue(self, before: Search) -> Bool {
   @has_same_setup(before)
-    and @floor == before.floor
+    and @poses == before.poses
     and @first_stop == before.first_stop
     and @ages == before.ages
     and @meetings == before.meetings
@@ -380,14 +380,14 @@ pub spec fn Search.is_finished(self, stops: [Stop]) -> Bool {
   @is_sound()
     and @stops.size == stops.size
     and @has_started(stops.size)
-    and (every i in 0..stops.size { @floor.pose(@stops[i]) == stops[i].pose })
+    and (every i in 0..stops.size { @poses.pose(@stops[i]) == stops[i].pose })
     and @waiting == []
     and (@meetings.size >= stops.size - 1 or every bucket in @buckets { bucket.is_empty() })
 }
 
 // The pose was reached from a stop in this set.
 spec fn Search.is_in_set(self, pose: Point, set: Int) -> Bool {
-  index = index_of(@floor, pose)
+  index = index_of(@poses, pose)
   @is_reached(index) and root(@meetings, @first_stop[index]) == set
 }
 
@@ -395,7 +395,7 @@ proof fn path_stays_in_set(search: Search, path: [Point], set: Int, at: Int) {
   require search.is_sound(),
     search.waiting == [],
     every bucket in search.buckets { bucket.is_empty() }
-  require is_path(search.floor.map, search.floor.robot_width, path),
+  require is_path(search.poses.map, search.poses.robot_width, path),
     0 <= at < path.size,
     search.is_in_set(path[0], set)
   decreases at
@@ -403,14 +403,14 @@ proof fn path_stays_in_set(search: Search, path: [Point], set: Int, at: Int) {
 
   if at > 0 {
     path_stays_in_set(search, path, set, at - 1)
-    fitting_pose_has_index(search.floor, path[at])
+    fitting_pose_has_index(search.poses, path[at])
     prove is_move(path[at - 1], path[at])
   }
 }
 
 pub proof fn connected_stops_are_joined(search: Search, stops: [Stop], a: Int, b: Int) {
-  spec map = search.floor.map
-  spec width = search.floor.robot_width
+  spec map = search.poses.map
+  spec width = search.poses.robot_width
 
   require search.is_finished(stops), 0 <= a < stops.size, 0 <= b < stops.size
   require has_way(map, width, stops[a].pose, stops[b].pose)
