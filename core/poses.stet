@@ -165,6 +165,17 @@ pub fn Poses.pose(self, index: Int) -> Point {
   Point { x: index % @stride, y: index / @stride - 1 }
 }
 
+// The poses in one row whose columns are from `start` up to, but not including, `end`.
+type Span { start: Int, end: Int }
+
+fn Span.overlaps(self, other: Span) -> Bool { max(@start, other.start) < min(@end, other.end) }
+
+// How many steps a cell is from the robot's nearest middle cell, and then, to settle ties, from its
+// lower right one.
+type OffCenter { from_nearest: Int, from_lower_right: Int }
+
+OffCenter is Ordered
+
 // Returns the poses from which the robot visits a cell of the map, which it does by covering it.
 //
 // Usually there's one, as nearly centered on the cell as there's room for. But a cell in a pinch
@@ -180,11 +191,14 @@ pub fn Poses.stops_at(self, cell: Point) -> List<Point> {
 
   left = max(cell.x - @robot_width + 1, 0)
   top = max(cell.y - @robot_width + 1, 0)
-  center = Point { x: cell.x - @robot_width / 2, y: cell.y - @robot_width / 2 }
+
+  // The pose that has its lower right middle cell on the cell, whether or not there's room for it.
+  centered = Point { x: cell.x - @robot_width / 2, y: cell.y - @robot_width / 2 }
 
   // In any row, the poses that cover the cell and have room are side by side, since two of them
   // cover all that those in between do. So a side is a series of rows whose spans overlap.
-  var stops = List<Point>(), previous = (0, 0), least = (0, 0)
+  var stops = List<Point>(), span_above = Span { start: 0, end: 0 }
+  var last_stop_offset = OffCenter { from_nearest: 0, from_lower_right: 0 }
   proof nothing_fits_above(self, cell)
   for y in top..cell.y + 1 {
     invariant stops.size <= y - top and every stop in stops {
@@ -195,28 +209,28 @@ pub fn Poses.stops_at(self, cell: Point) -> List<Point> {
       if @visits(pose, cell) and pose.y < y { @reaches_any(pose, stops) }
     }
 
-    invariant previous.0 == previous.1
-      or (stops.size > 0 and @span_reaches(previous, y - 1, stops[stops.size - 1]))
+    invariant span_above.start == span_above.end
+      or (stops.size > 0 and @span_reaches(span_above, y - 1, stops[stops.size - 1]))
 
-    (start, end) = @span_at(cell, left, y)
+    span = @span_at(cell, left, y)
     spec before = stops
-    if start < end {
-      nearest = Point { x: center.x.clamp(start, end - 1), y }
-      offset = @off_center(nearest, center)
-      proof span_is_joined(self, cell, (start, end), nearest)
-      if max(start, previous.0) >= min(end, previous.1) {
+    if span.start < span.end {
+      nearest = Point { x: centered.x.clamp(span.start, span.end - 1), y }
+      offset = @off_center(nearest, centered)
+      proof span_is_joined(self, cell, span, nearest)
+      if not span.overlaps(span_above) {
         stops.push(nearest)
-        least = offset
+        last_stop_offset = offset
       } else {
-        proof spans_are_joined(self, previous, (start, end), before[before.size - 1], nearest)
-        if offset < least {
+        proof spans_are_joined(self, span_above, span, before[before.size - 1], nearest)
+        if offset < last_stop_offset {
           stops[stops.size - 1] = nearest
-          least = offset
+          last_stop_offset = offset
         }
       }
     }
 
-    previous = (start, end)
+    span_above = span
   }
 
   stops
@@ -233,33 +247,37 @@ pub spec fn Poses.reaches_any(self, pose: Point, stops: [Point]) -> Bool {
 }
 
 // Returns the columns, from `left` on, of the poses in row y that visit the cell.
-fn Poses.span_at(self, cell: Point, left: Int, y: Int) -> (Int, Int) {
+fn Poses.span_at(self, cell: Point, left: Int, y: Int) -> Span {
   proved require @shows_room(), @map.has(cell.x, cell.y)
   proved require left == max(cell.x - @robot_width + 1, 0),
     max(cell.y - @robot_width + 1, 0) <= y <= cell.y
   claim never panics
-  claim 0 <= result.0 <= result.1 <= @map.width
-  claim every x: Int { @visits(Point { x, y }, cell) == (result.0 <= x < result.1) }
+  claim 0 <= result.start <= result.end <= @map.width
+  claim every x: Int {
+    @visits(Point { x, y }, cell) == (result.start <= x < result.end)
+  }
 
   row = @tolls[@index(Point { x: left, y })..][..cell.x - left + 1]
   prove every x in left..cell.x + 1 { (row[x - left] != no_room) == @visits(Point { x, y }, cell) }
 
   proof nothing_fits_above(self, cell)
-  first = row.find_where(toll => toll != no_room) else return (left, left)
+  first = row.find_where(toll => toll != no_room) else return Span { start: left, end: left }
   last = row.find_last_where(toll => toll != no_room) else first
 
-  (left + first, left + last + 1)
+  Span { start: left + first, end: left + last + 1 }
 }
 
-// Returns how far the cell is from the robot's nearest middle cell, and then, to settle ties, from
-// its lower right one. `center` is the pose that has that one on the cell.
-inline fn Poses.off_center(self, pose: Point, center: Point) -> (Int, Int) {
+// Returns how far off center a cell is at this pose, given the pose that's centered on it.
+inline fn Poses.off_center(self, pose: Point, centered: Point) -> OffCenter {
   proved require 0 <= pose.x < max_side, 0 <= pose.y < max_side
-  proved require -max_side <= center.x < max_side, -max_side <= center.y < max_side
+  proved require -max_side <= centered.x < max_side, -max_side <= centered.y < max_side
 
-  distance = (pose.x - center.x).abs() + (pose.y - center.y).abs()
-  if @robot_width % 2 == 1 { return (distance, distance) }
+  steps = (pose.x - centered.x).abs() + (pose.y - centered.y).abs()
+  if @robot_width % 2 == 1 {
+    return OffCenter { from_nearest: steps, from_lower_right: steps }
+  }
 
   // Once an even robot is right of that pose or below it, another middle cell is a step nearer.
-  (distance - Int(pose.x > center.x) - Int(pose.y > center.y), distance)
+  saved = Int(pose.x > centered.x) + Int(pose.y > centered.y)
+  OffCenter { from_nearest: steps - saved, from_lower_right: steps }
 }

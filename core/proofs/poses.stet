@@ -90,19 +90,19 @@ proof fn nothing_fits_above(poses: Poses, cell: Point) {
 }
 
 // There's a way to the stop from each pose in this span of row y.
-spec fn Poses.span_reaches(self, span: (Int, Int), y: Int, stop: Point) -> Bool {
+spec fn Poses.span_reaches(self, span: Span, y: Int, stop: Point) -> Bool {
   every pose: Point {
-    if pose.y == y and span.0 <= pose.x < span.1 { has_way(@map, @robot_width, pose, stop) }
+    if pose.y == y and span.start <= pose.x < span.end { has_way(@map, @robot_width, pose, stop) }
   }
 }
 
-proof fn span_is_joined(poses: Poses, cell: Point, span: (Int, Int), stop: Point) {
-  require 0 <= span.0 <= stop.x < span.1 <= poses.map.width
-  require every x in span.0..span.1 { poses.visits(Point { x, y: stop.y }, cell) }
+proof fn span_is_joined(poses: Poses, cell: Point, span: Span, stop: Point) {
+  require 0 <= span.start <= stop.x < span.end <= poses.map.width
+  require every x in span.start..span.end { poses.visits(Point { x, y: stop.y }, cell) }
   claim poses.span_reaches(span, stop.y, stop)
 
   prove every pose: Point {
-    if pose.y == stop.y and span.0 <= pose.x < span.1 {
+    if pose.y == stop.y and span.start <= pose.x < span.end {
       has_way(poses.map, poses.robot_width, pose, stop)
     }
   } by {
@@ -110,21 +110,16 @@ proof fn span_is_joined(poses: Poses, cell: Point, span: (Int, Int), stop: Point
   }
 }
 
-proof fn spans_are_joined(
-  poses: Poses,
-  above: (Int, Int),
-  below: (Int, Int),
-  old_stop: Point,
-  stop: Point,
-) {
-  require 0 <= max(above.0, below.0) < min(above.1, below.1) <= max_side, 0 <= stop.y < max_side
+proof fn spans_are_joined(poses: Poses, above: Span, below: Span, old_stop: Point, stop: Point) {
+  require 0 <= max(above.start, below.start) < min(above.end, below.end) <= max_side,
+    0 <= stop.y < max_side
   require poses.span_reaches(above, stop.y - 1, old_stop), poses.span_reaches(below, stop.y, stop)
   claim has_way(poses.map, poses.robot_width, old_stop, stop)
   claim poses.span_reaches(below, stop.y, old_stop)
 
   spec map = poses.map
   spec width = poses.robot_width
-  spec upper = Point { x: max(above.0, below.0), y: stop.y - 1 }
+  spec upper = Point { x: max(above.start, below.start), y: stop.y - 1 }
   spec lower = Point { ..upper, y: stop.y }
   travel.move_is_way(map, width, upper, lower)
   travel.way_reverses(map, width, upper, old_stop)
