@@ -31,7 +31,7 @@ pub type Encoding {
   claim every strip in @hidden_given_up { sacrifice.is_strip(@received, strip) }
   claim @hidden_given_up.sum(strip => strip.width) <= 1 << 30
 
-internal fn Encoding.new(
+internal inline fn Encoding.new(
   map: Grid,
   depth: Side?,
   doorways: [Rect],
