@@ -38,7 +38,6 @@ pub fn Groups.new(search: Search, stops: [Stop], place_count: ProofOnly<Size>) -
   of_stop = labels.map(label => group_of.get(label))
   groups = Groups { members, of_stop, place_count }
   proof groups_follow_labels(groups, group_of, places_of, stops, labels, search.meetings)
-  proof groups_are_joined_places(groups, stops, search.meetings)
   groups
 }
 

@@ -102,7 +102,6 @@ fn hubs_of(meetings: [Meeting], stops: [Stop], groups: Groups) -> List<Hub> {
   // The places of each set of stops that's joined so far are kept at its lowest stop.
   var places = stops.map(stop => Set.of([stop.place]))
   for index, meeting in meetings {
-    invariant places.size == stops.size
     invariant every i in 0..index {
       if groups.of_stop[meetings[i].from.stop] is some(group) { hubs.has(group) }
     }

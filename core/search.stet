@@ -89,7 +89,6 @@ pub fn Search.way_through(self, meeting: Meeting, stops: ProofOnly<List<Stop>>) 
   out = @way_back(meeting.from.pose)
   back = @way_back(meeting.to.pose)
   proof neighbors_are_a_move(@poses, meeting.from.pose, meeting.to.pose)
-  proof travel.paths_meet(@poses.map, @poses.robot_width, out, back)
   out.reversed() + back
 }
 

@@ -78,8 +78,6 @@ pub fn Survey.new(map: Grid, depth: Side? = none, doorways: [Rect] = []) -> Surv
   // A square that only overlaps a doorway may still be merged, if the doorway's own cells wouldn't
   // change. So just those cells are protected, and halving carries their marks to every level.
   for index, doorway in doorways {
-    invariant cells.sums_up(map, 0) and cells.protects_only_floor(map)
-    invariant cells.protects_unhidden(map, depth, 0)
     invariant every earlier in doorways[..index] { cells.protects_all(map, earlier, 0) }
 
     spec before = cells

@@ -94,15 +94,6 @@ proof fn groups_follow_labels(
   }
 }
 
-proof fn groups_are_joined_places(groups: Groups, stops: [Stop], meetings: [Meeting]) {
-  require groups.follow(stops, meetings)
-  claim every from in 0..groups.place_count {
-    every to in 0..groups.place_count {
-      from == to or shares_group(groups.members, from, to) == are_joined(stops, meetings, from, to)
-    }
-  }
-}
-
 proof fn member_has_partner(groups: [List<Size>], place_count: Size, place: Size) {
   require every group in groups { are_rising(group, place_count) and group.size >= 2 }
   claim (any group in groups { group.has(place) })

@@ -206,8 +206,10 @@ proof fn halving_protects_as_much(below: Layer, layer: Layer, map: Grid, level: 
   } by {
     mark_goes_up(protecting_mark(map.cell(x, y)), below, layer, x >> level, y >> level)
 
-    // The square that the mark goes up to is the one that holds the cell, across and down.
+    // The square that the mark goes up to is the one that holds the cell, across.
     shifts_add_up(x, level)
+
+    // The same is true going down.
     shifts_add_up(y, level)
   }
 }
@@ -244,8 +246,6 @@ proof fn protecting_adds_cells(layer: Layer, before: Layer, map: Grid, cells: Re
       if cells.has(x, y) or before.protects(map, x, y, level) { layer.protects(map, x, y, level) }
     }
   } by {
-    shift_keeps_order(x, map.width - 1, level)
-    shift_keeps_order(y, map.height - 1, level)
     kinds_have_cell(map, level, x, y)
     protected_adds_marks(before.at(x >> level, y >> level), map.cell(x, y))
   }

@@ -1,4 +1,4 @@
-// Ways can be started, turned round and joined.
+// Ways can be started, turned round and joined. A path is a way with its ends left unsaid.
 
 part of travel
 
@@ -84,13 +84,4 @@ pub spec fn is_on_a_map(pose: Point) -> Bool {
 pub spec fn is_path(map: Grid, width: Side, path: [Point]) -> Bool {
   (every pose in path { fits(map, width, pose) })
     and every i in 1..path.size { is_move(path[i - 1], path[i]) }
-}
-
-pub proof fn paths_meet(map: Grid, width: Side, out: [Point], back: [Point]) {
-  require out.size > 0,
-    back.size > 0,
-    is_path(map, width, out),
-    is_path(map, width, back),
-    is_move(out[0], back[0])
-  claim is_path(map, width, out.reversed() + back)
 }
