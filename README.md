@@ -290,8 +290,7 @@ Two kinds of input are much slower.
 - A map of pure speckle takes 6 to 10 times as long to encode. It also needs about 22 bytes of memory
   for each cell, which would be some 24 GB for the largest map.
 - A very wide robot is slow on a diagonal route, since each short leg of it covers the robot's whole
-  area. On the largest map, a robot thousands of cells wide can take minutes in `encode`, and again in
-  `picture`.
+  area. On the largest map, a robot thousands of cells wide can take minutes to encode and draw.
 
 ## What's proved, and what's only tested
 ### Proved

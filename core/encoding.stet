@@ -31,6 +31,7 @@ pub type Encoding {
   claim every strip in @hidden_given_up { sacrifice.is_strip(@received, strip) }
   claim @hidden_given_up.sum(strip => strip.width) <= 1 << 30
 
+// Works out the report, from the sender's map and the one that its packets decode to.
 internal inline fn Encoding.new(
   map: Grid,
   depth: Side?,

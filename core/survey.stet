@@ -144,6 +144,8 @@ pub fn Survey.protect_floor(edit self, rect: Rect) {
   }
 
   proof grid.floor_is_on_map(@map, rect)
+
+  // Single cells are never merged, and marking them would be most of the work.
   for level in 1..@layers.size {
     proof shrunk_is_inside(@layers[level], @map, rect, level)
     @layers[level].protect(shrunk(rect, level))
